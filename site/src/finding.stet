@@ -1,0 +1,47 @@
+// Decides what kind of disagreement an item is on the closing date.
+import time { Date }
+import ./line { Line, Side }
+import ./tally { Tally }
+
+// Where a case holds a side, that's the one that has booked the goods.
+pub type Finding =
+  | not_yet_booked
+  | amounts_agree
+  | fees_differ
+  | amounts_differ
+  | currencies_differ
+  | in_transit(Side)
+  | booked_apart
+  | unmatched(Side)
+
+pub fn diagnose(lines: [Line], closing: Date) -> Finding {
+  if lines.all(line => line.booked > closing) { return :not_yet_booked }
+
+  now = Tally.at(lines, closing)
+  in_the_end = Tally.in_the_end(lines)
+  is_comparable = has_one_currency(lines)
+  if is_comparable and now.totals_agree() { return :amounts_agree }
+
+  if now.lone_side() is some(side) {
+    if straddles(lines, closing) { return :in_transit(side) }
+    return if in_the_end.of(side.other()).has_goods() { :booked_apart } else { :unmatched(side) }
+  }
+
+  if not is_comparable { return :currencies_differ }
+  if now.goods_agree() { return :fees_differ }
+  if in_the_end.goods_agree() or in_the_end.totals_agree() { return :booked_apart }
+  :amounts_differ
+}
+
+pub fn has_one_currency(lines: [Line]) -> Bool {
+  lines.all(line => line.currency == lines[0].currency)
+}
+
+// Whether the goods had left, and hadn't arrived, when the books closed. Both dates have to be
+// known, and if the ledgers give different ones, this has to hold for all of them.
+pub fn straddles(lines: [Line], closing: Date) -> Bool {
+  lines.any(line => line.shipped is not none)
+    and lines.any(line => line.arrived is not none)
+    and not lines.any(line => line.shipped is some(day) and day > closing)
+    and not lines.any(line => line.arrived is some(day) and day <= closing)
+}

@@ -1,0 +1,166 @@
+// Splits one item's gap into layers. The brief's three rules are the claims on `explain`.
+import time { Date }
+import ./finding { diagnose, has_one_currency, straddles }
+import ./line { Line, Money, Side, balance, gap, yen_code }
+import ./tally { Tally, end_of_time }
+
+// Two valuations of one amount that are further apart than this are likelier to be a slip of the
+// keyboard than a move in the market.
+pub const max_rate_spread_percent = 20
+
+pub table Layer | label: Str {
+  transit       | "Goods in transit"
+  exchange      | "Exchange rates"
+  fees          | "Fees"
+  dispute       | "Disputes"
+  unresolved    | "Unresolved"
+}
+
+// Each is in yen, and is positive where the seller's figure is the higher.
+pub data Layers {
+  transit: Int = 0,
+  exchange: Int = 0,
+  fees: Int = 0,
+  dispute: Int = 0,
+  unresolved: Int = 0,
+}
+
+pub fn Layers.total(self) -> Int { @transit + @exchange + @fees + @dispute + @unresolved }
+
+pub fn Layers.of(self, layer: Layer) -> Int {
+  match layer {
+    :transit => @transit
+    :exchange => @exchange
+    :fees => @fees
+    :dispute => @dispute
+    :unresolved => @unresolved
+  }
+}
+
+pub fn explain(lines: [Line], closing: Date) -> Layers {
+  // The explanations and the unresolved remainder equal the gap.
+  claim result.total() == gap(lines, closing)
+
+  // Rates are blamed only where both sides booked the same amount of one foreign currency. If a fee
+  // is all that differs, they're blamed for the goods alone.
+  claim if result.exchange != 0 {
+    every a in lines {
+      a.currency != "JPY" and every b in lines { a.currency == b.currency }
+    }
+  }
+
+  claim if result.exchange != 0 and total_excess(lines, closing) != 0 {
+    goods_excess(lines, closing) == 0 and result.exchange == goods_excess_in_yen(lines, closing)
+  }
+
+  // An item is in transit only if shipment and arrival straddle the closing date, by every record.
+  claim if result.transit != 0 {
+    (any line in lines { line.shipped is some(day) and day <= closing })
+      and (any line in lines { line.arrived is some(day) and day > closing })
+      and every line in lines {
+        (if line.shipped is some(day) { day <= closing })
+          and (if line.arrived is some(day) { day > closing })
+      }
+  }
+
+  // The rules above would allow explaining nothing. But equal amounts at believable rates are all
+  // exchange, and a shipment at sea that only the seller has recorded is all in transit.
+  spec sold = balance(lines, :seller, closing)
+  spec bought = balance(lines, :buyer, closing)
+  claim if has_one_currency(lines)
+      and (every line in lines { line.currency != "JPY" })
+      and total_excess(lines, closing) == 0
+      and 5 * sold <= 6 * bought
+      and 5 * bought <= 6 * sold {
+    result == Layers { exchange: sold - bought }
+  }
+
+  claim if (every line in lines { line.side == :seller })
+      and straddles(lines, closing)
+      and goods_excess(lines, closing) != 0
+      and total_excess(lines, closing) != 0 {
+    result == Layers { transit: sold }
+  }
+
+  // Nobody is accused of a dispute over amounts that agree once everything has been booked.
+  claim if result.dispute != 0 { total_excess(lines, end_of_time) != 0 }
+
+  now = Tally.at(lines, closing)
+  var layers = match diagnose(lines, closing) {
+    :amounts_agree => Layers { exchange: rate_effect(lines, now.seller.yen(), now.buyer.yen()) }
+    :fees_differ => Layers {
+      exchange: rate_effect(lines, now.seller.goods.yen, now.buyer.goods.yen),
+      fees: now.fees_gap(),
+    }
+    :amounts_differ => dispute_layers(now)
+    :in_transit(side) => transit_layers(lines, now, side)
+    :not_yet_booked | :currencies_differ | :booked_apart | :unmatched(_) => Layers {}
+  }
+
+  layers.unresolved = gap(lines, closing) - layers.total()
+  layers
+}
+
+// The difference between two valuations of the same amount, if exchange rates could account for it.
+fn rate_effect(lines: [Line], seller_yen: Int, buyer_yen: Int) -> Int {
+  difference = seller_yen - buyer_yen
+  smaller = min(seller_yen.abs(), buyer_yen.abs())
+  is_plausible = i128(difference.abs()) * 100 <= i128(smaller) * max_rate_spread_percent
+  if is_plausible and lines.all(line => line.currency != yen_code) { difference } else { 0 }
+}
+
+// Until the amounts are agreed, whatever the rates contribute stays part of the dispute.
+fn dispute_layers(now: Tally) -> Layers {
+  fees = if now.fees_agree() { 0 } else { now.fees_gap() }
+  Layers { fees, dispute: now.goods_gap() + now.fees_gap() - fees }
+}
+
+// Only what the other side goes on to book is in transit, so a voyage can't hide a dispute.
+fn transit_layers(lines: [Line], now: Tally, early_side: Side) -> Layers {
+  in_the_end = Tally.in_the_end(lines)
+  late = in_the_end.of(early_side.other())
+  if not has_one_currency(lines) or in_the_end.totals_agree() {
+    return Layers { transit: now.goods_gap() + now.fees_gap() }
+  }
+
+  // With nothing to compare yet, the early side's document is taken as it stands.
+  early = now.of(early_side)
+  sign = if early_side == :seller { 1 } else { -1 }
+  if not late.has_goods() {
+    return Layers { transit: sign * early.yen(), fees: now.fees_gap() - sign * early.fees.yen }
+  }
+
+  accepted = sign * accepted_yen(early.goods, late.goods)
+  fees = if in_the_end.fees_agree() { 0 } else { now.fees_gap() }
+  Layers { transit: accepted + now.fees_gap() - fees, fees, dispute: now.goods_gap() - accepted }
+}
+
+// The part of `claimed` that `accepted` covers, at the claimant's own rate.
+fn accepted_yen(claimed: Money, accepted: Money) -> Int {
+  if (claimed.amount < 0) != (accepted.amount < 0) { return 0 }
+  (part, whole) = (accepted.amount.units.abs(), claimed.amount.units.abs())
+  if part >= whole { claimed.yen } else { Int(i128(claimed.yen) * part / whole) }
+}
+
+// How much more of something the seller has booked than the buyer. The claims are stated with
+// these, and not with the code's tallies, so that one slip can't change both.
+spec fn excess(lines: [Line], closing: Date, measure: fn(Line) -> Int) -> Int {
+  lines.sum(line => if line.side == :seller and line.booked <= closing { measure(line) } else { 0 })
+    - lines.sum(line => if line.side == :buyer and line.booked <= closing {
+      measure(line)
+    } else {
+      0
+    })
+}
+
+spec fn goods_excess(lines: [Line], closing: Date) -> Int {
+  excess(lines, closing, line => line.goods.amount.units)
+}
+
+spec fn total_excess(lines: [Line], closing: Date) -> Int {
+  goods_excess(lines, closing) + excess(lines, closing, line => line.fees.amount.units)
+}
+
+spec fn goods_excess_in_yen(lines: [Line], closing: Date) -> Int {
+  excess(lines, closing, line => line.goods.yen)
+}

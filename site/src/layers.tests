@@ -1,0 +1,100 @@
+import ./helpers { april, invoice, march }
+import ./line { Amount }
+
+const sale = invoice(:seller, 1000, 150_000)
+const shipment = Line { ..sale, booked: march(25), shipped: march(25), arrived: april(5) }
+
+fn receipt(dollars: Amount, yen: Int) -> Line {
+  Line { ..invoice(:buyer, dollars, yen), booked: april(5) }
+}
+
+fn with_fee(line: Line, dollars: Amount, yen: Int) -> Line {
+  Line { ..line, fees: Money { amount: dollars, yen } }
+}
+
+fn at_month_end(lines: [Line]) -> Layers { explain(lines, march(31)) }
+
+test "the same amount at two rates is an exchange difference" {
+  expect at_month_end([sale, invoice(:buyer, 1000, 148_000)]) == Layers { exchange: 2000 }
+}
+
+test "amounts that differ by one cent are a dispute, with nothing put down to rates" {
+  expect at_month_end([sale, invoice(:buyer, 999.99, 147_999)]) == Layers { dispute: 2001 }
+}
+
+test "a rate that's too far out to believe is left unresolved" {
+  expect at_month_end([sale, invoice(:buyer, 1000, 125_000)]) == Layers { exchange: 25_000 }
+  expect at_month_end([sale, invoice(:buyer, 1000, 124_999)]) == Layers { unresolved: 25_001 }
+}
+
+test "the same number in two currencies isn't the same amount" {
+  in_euros = Line { ..invoice(:buyer, 1000, 161_000), currency: "EUR" }
+  expect at_month_end([sale, in_euros]) == Layers { unresolved: -11_000 }
+}
+
+test "a fee that one side left out is a layer beside the rate on the goods" {
+  lines = [with_fee(sale, 40, 6000), invoice(:buyer, 1000, 148_000)]
+  expect at_month_end(lines) == Layers { exchange: 2000, fees: 6000 }
+}
+
+test "a fee that's itemized by one side and included by the other is no difference" {
+  lines = [with_fee(sale, 40, 6000), invoice(:buyer, 1040, 156_000)]
+  expect at_month_end(lines) == Layers {}
+}
+
+test "a fee is a layer beside a dispute only if the fees differ" {
+  short = invoice(:buyer, 900, 133_200)
+  expect at_month_end([with_fee(sale, 40, 6000), short]) == Layers { fees: 6000, dispute: 16_800 }
+  expect at_month_end([with_fee(sale, 40, 6000), with_fee(short, 40, 5920)])
+    == Layers { dispute: 16_880 }
+}
+
+test "goods are in transit from the day they ship until the day before they arrive" {
+  lines = [
+    Line { ..shipment, booked: march(20) },
+    Line { ..receipt(1000, 148_000), booked: april(7) },
+  ]
+  expect explain(lines, march(19)) == Layers {}
+  expect explain(lines, march(24)) == Layers { unresolved: 150_000 }
+  expect explain(lines, march(25)) == Layers { transit: 150_000 }
+  expect explain(lines, april(4)) == Layers { transit: 150_000 }
+  expect explain(lines, april(5)) == Layers { unresolved: 150_000 }
+  expect explain(lines, april(7)) == Layers { exchange: 2000 }
+}
+
+test "goods aren't in transit if a date is missing, or if one ledger says that they've arrived" {
+  unresolved = Layers { unresolved: 150_000 }
+  expect at_month_end([Line { ..shipment, arrived: none }]) == unresolved
+  expect at_month_end([Line { ..shipment, shipped: none }]) == unresolved
+  expect at_month_end([shipment, Line { ..receipt(1000, 150_000), arrived: march(30) }])
+    == unresolved
+}
+
+test "goods at sea that both sides have booked leave no transit gap" {
+  expect at_month_end([shipment, invoice(:buyer, 1000, 149_000)]) == Layers { exchange: 1000 }
+}
+
+test "a voyage doesn't hide a short receipt or a refused fee" {
+  lines = [with_fee(shipment, 40, 6000), receipt(900, 133_200)]
+  expect at_month_end(lines) == Layers { transit: 135_000, fees: 6000, dispute: 15_000 }
+}
+
+test "a fee travels with the goods if nothing contradicts it" {
+  sent = with_fee(shipment, 40, 6000)
+  expect at_month_end([sent]) == Layers { transit: 156_000 }
+  expect at_month_end([sent, receipt(1040, 153_920)]) == Layers { transit: 156_000 }
+}
+
+test "no more is in transit than was booked" {
+  expect at_month_end([shipment, receipt(1200, 180_000)]) == Layers { transit: 150_000 }
+}
+
+test "goods that the buyer has booked first make a negative gap" {
+  lines = [Line { ..shipment, side: :buyer }, Line { ..receipt(750, 111_000), side: :seller }]
+  expect at_month_end(lines) == Layers { transit: -112_500, dispute: -37_500 }
+}
+
+test "a second part that's booked after the close isn't a dispute" {
+  lines = [sale, invoice(:buyer, 600, 90_000), receipt(400, 60_000)]
+  expect at_month_end(lines) == Layers { unresolved: 60_000 }
+}

@@ -1,0 +1,69 @@
+// One line of a ledger, and the balances that lines add up to.
+import time { Date }
+
+// An amount in a document's own currency. Dinars need the third place.
+pub type Amount = Decimal(3)
+
+pub const yen_code = "JPY"
+
+pub table Side | label: Str {
+  seller       | "Seller"
+  buyer        | "Buyer"
+}
+
+pub fn Side.other(self) -> Side {
+  if self == :seller { :buyer } else { :seller }
+}
+
+pub table Kind | label: Str {
+  invoice      | "Invoice"
+  credit_note  | "Credit note"
+  fee          | "Fee"
+  payment      | "Payment"
+}
+
+// The agreed point at which the goods become the receiver's.
+pub table Ownership | label: Str {
+  on_shipment       | "on shipment"
+  on_arrival        | "on arrival"
+}
+
+// An amount, and what one ledger says that it's worth.
+pub data Money { amount: Amount = 0, yen: Int = 0 }
+
+// What a line adds to the debt is split into its goods and its fees. Both are negative on a line
+// that reduces the debt, whichever side's ledger it's in.
+pub data Line {
+  side: Side,
+  number: Int,  // Where the line is in the pasted text, counted from 1.
+  reference: Text,
+  kind: Kind = :invoice,
+  applies_to: Text = "",
+  booked: Date,
+  currency: Text,
+  goods: Money,
+  fees: Money = Money {},
+  shipped: Date? = none,
+  arrived: Date? = none,
+  ownership: Ownership? = none,
+  memo: Text = "",
+}
+
+pub fn Line.amount(self) -> Amount { @goods.amount + @fees.amount }
+
+pub fn Line.yen(self) -> Int { @goods.yen + @fees.yen }
+
+// The books close at the end of the closing date, so a line of that day is in them.
+pub fn Line.is_in_books(self, side: Side, closing: Date) -> Bool {
+  @side == side and @booked <= closing
+}
+
+// What one side says that the buyer owes the seller, in yen.
+pub fn balance(lines: [Line], side: Side, closing: Date) -> Int {
+  lines.sum(line => if line.is_in_books(side, closing) { line.yen() } else { 0 })
+}
+
+// How much more the seller says that it's owed than the buyer says that it owes.
+pub fn gap(lines: [Line], closing: Date) -> Int {
+  balance(lines, :seller, closing) - balance(lines, :buyer, closing)
+}

@@ -1,0 +1,56 @@
+// Adds up what each side has booked for one item, so that the two can be compared.
+import time { Date }
+import ./line { Amount, Line, Money, Side }
+
+pub data Entry { goods: Money, fees: Money }
+
+pub fn Entry.amount(self) -> Amount { @goods.amount + @fees.amount }
+
+pub fn Entry.yen(self) -> Int { @goods.yen + @fees.yen }
+
+pub fn Entry.has_goods(self) -> Bool { @goods.amount != 0 }
+
+pub data Tally { seller: Entry, buyer: Entry }
+
+pub const end_of_time = Date { year: 9999, month: 12, day: 31 }
+
+pub fn Tally.at(lines: [Line], closing: Date) -> Tally {
+  Tally { seller: entry(lines, :seller, closing), buyer: entry(lines, :buyer, closing) }
+}
+
+// Counts every line, even those that were booked after the closing date.
+pub fn Tally.in_the_end(lines: [Line]) -> Tally { Tally.at(lines, end_of_time) }
+
+fn entry(lines: [Line], side: Side, closing: Date) -> Entry {
+  Entry {
+    goods: total(lines, side, closing, line => line.goods),
+    fees: total(lines, side, closing, line => line.fees),
+  }
+}
+
+fn total(lines: [Line], side: Side, closing: Date, part: fn(Line) -> Money) -> Money {
+  Money {
+    amount: lines.sum(line => if line.is_in_books(side, closing) { part(line).amount } else { 0 }),
+    yen: lines.sum(line => if line.is_in_books(side, closing) { part(line).yen } else { 0 }),
+  }
+}
+
+pub fn Tally.of(self, side: Side) -> Entry {
+  if side == :seller { @seller } else { @buyer }
+}
+
+pub fn Tally.totals_agree(self) -> Bool { @seller.amount() == @buyer.amount() }
+
+pub fn Tally.goods_agree(self) -> Bool { @seller.goods.amount == @buyer.goods.amount }
+
+pub fn Tally.fees_agree(self) -> Bool { @seller.fees.amount == @buyer.fees.amount }
+
+pub fn Tally.goods_gap(self) -> Int { @seller.goods.yen - @buyer.goods.yen }
+
+pub fn Tally.fees_gap(self) -> Int { @seller.fees.yen - @buyer.fees.yen }
+
+// The side that has booked the goods, if the other hasn't.
+pub fn Tally.lone_side(self) -> Side? {
+  if @seller.has_goods() == @buyer.has_goods() { return none }
+  if @seller.has_goods() { Side.seller } else { Side.buyer }
+}
