@@ -1,0 +1,114 @@
+// Reads a pasted ledger. Every row under the headings becomes either a line or a problem.
+import csv
+import unicode
+import ./columns { Column }
+import ./line { Line, Side }
+import ./row { Problem, Row }
+
+// A ledger's amounts and yen may each come to this much, which keeps every later sum in range.
+const max_volume = 1_000_000_000_000_000
+
+pub data Ledger {
+  lines: List<Line> = [],
+  problems: List<Problem> = [],
+  ignored_headings: List<Text> = [],
+}
+
+data Record { number: Int, cells: List<Text> }
+
+pub fn read(text: Str, side: Side) -> Ledger {
+  read_table(text, side) catch problem { Ledger { problems: [problem] } }
+}
+
+fn read_table(text: Str, side: Side) -> Ledger {
+  separator = csv.guess_separator(text)
+  records = split_records(text, separator)
+  if records.is_empty() { return Ledger {} }
+
+  // A report often has a title above its headings.
+  start = records.find_where(
+    record => record.cells.count(cell => Column.named(cell) is not none) >= 2
+  )
+    else fail Problem {
+      line_number: records[0].number,
+      message: "Begin with a row of headings, such as Reference, Date, Currency, Amount and Rate.",
+    }
+
+  headings = records[start]
+  columns = read_headings(headings)
+
+  var ledger = Ledger {}, volume: i128 = 0
+  ledger.ignored_headings =
+    headings.cells.filter(cell => not cell.is_empty() and Column.named(cell) is none)
+  for record in records[start + 1..] {
+    _ = {
+      row = read_row(record, columns, may_be_short: separator != ',')
+      line = row.line(side)
+      if volume + size_of(line) > max_volume { row.refuse("It's too large to add up.") }
+      volume += size_of(line)
+      ledger.lines.push(line)
+    } catch problem {
+      ledger.problems.push(problem)
+    }
+  }
+
+  ledger
+}
+
+fn size_of(line: Line) -> Int { max(line.yen().abs(), line.amount().abs().to_int(:up)) }
+
+fn split_records(text: Str, separator: csv.Separator) -> List<Record> {
+  repaired =
+    csv.repair(text, separator, csv.Leniency { quotes: :allow_bare, trim_around_quotes: true })
+  var reader = csv.reader(repaired, separator), records = List<Record>()
+  loop {
+    has_row = reader.next() catch error {
+      fail Problem {
+        line_number: error.line,
+        message: "Nothing could be read, since {error.kind.message()}.",
+      }
+    }
+
+    if not has_row { return records }
+
+    cells = reader.row.map(cell => Text(unicode.trim(cell)))
+    if cells.any(cell => not cell.is_empty()) {
+      records.push(Record { number: reader.line, cells })
+    }
+  }
+}
+
+fn read_headings(headings: Record) -> List<Column?> {
+  columns = headings.cells.map(cell => Column.named(cell))
+  for column in Column.all {
+    uses = columns.count(found => found == column)
+    if uses == 0 and column.is_required {
+      fail Problem { line_number: headings.number, message: "There's no {column.label} column." }
+    }
+
+    if uses > 1 {
+      fail Problem {
+        line_number: headings.number,
+        message: "Two columns could be {column.label}. Rename one.",
+      }
+    }
+  }
+
+  columns
+}
+
+// Between commas, a row of the wrong length may be the only sign that 1,200 was split in two.
+fn read_row(record: Record, columns: [Column?], may_be_short: Bool) -> Row {
+  var row = Row { number: record.number, cells: Map() }
+  if record.cells.size > columns.size or (record.cells.size < columns.size and not may_be_short) {
+    row.refuse(
+      "It has {record.cells.size.with_noun("cell", "cells")}, under {columns.size} headings."
+    )
+  }
+
+  for at, cell in record.cells {
+    if columns[at] is some(column) and not cell.is_empty() { row.cells[column] = cell }
+  }
+
+  row
+}

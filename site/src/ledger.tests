@@ -1,0 +1,84 @@
+import ./helpers { april, march }
+import ./line { Money }
+
+const headings = "Reference;Date;Currency;Amount;Rate;Yen;Type;Fee;Shipped;Arrived;Terms\n"
+
+fn line_of(row: Str) -> Line {
+  [line] = read(headings + row, :seller).lines else panic("the row is one line")
+  line
+}
+
+fn problems_in(text: Str) -> List<Text> {
+  read(text, :seller).problems.map(problem => "{problem.line_number}: {problem.message}")
+}
+
+test "a spreadsheet's paste is read, under a title and with columns in any order" {
+  ledger = read(
+    "Payables, March\n\n通貨\t金額\tCost center\t請求書番号\t計上日\tレート\n"
+      + "usd\t1,000.00\t7\tA-1\t2026/3/10\t150\n\t\t\t\t\t\n",
+    :buyer,
+  )
+  expect ledger.problems.is_empty() and ledger.ignored_headings == ["Cost center"]
+  expect ledger.lines == [Line { ..helpers.invoice(:buyer, 1000, 150_000), number: 4 }]
+}
+
+test "a value is rounded to the nearest yen, unless the ledger states it" {
+  expect line_of("A;2026-03-10;USD;10.01;150").yen() == 1502
+  expect line_of("A;2026-03-10;USD;-10.01;150").yen() == -1502
+  expect line_of("A;2026-03-10;USD;10.01;150;1501").yen() == 1501
+  expect line_of("A;2026-03-10;JPY;5000").yen() == 5000
+}
+
+test "credit notes and payments reduce the debt, however they're signed" {
+  written = each("100;;15000;Credit note", "-100;;15000;CN", "-100;150", "100;150;;Payment")
+  expect line_of("A;2026-03-10;USD;{written}").goods == Money { amount: -100, yen: -15_000 }
+}
+
+test "an included fee is taken out of the goods" {
+  line = line_of("A;2026-03-10;USD;1040;150;;;40")
+  expect line.goods == Money { amount: 1000, yen: 150_000 }
+  expect line.fees == Money { amount: 40, yen: 6000 }
+  expect line_of("A;2026-03-10;USD;25;150;;Fee").fees == Money { amount: 25, yen: 3750 }
+}
+
+test "goods have a voyage, and a payment doesn't" {
+  line = line_of("A;2026-03-10;JPY;1;;;;;2026-03-25;2026-04-05;DAP")
+  expect line.shipped == march(25) and line.arrived == april(5) and line.ownership == :on_arrival
+  expect line_of("A;2026-03-10;JPY;1;;;Payment;;2026-03-25;2026-04-05").shipped is none
+}
+
+test "a row that can't be read is reported, and the others are kept" {
+  (row, message) = each(
+    (";2026-03-10;JPY;1", "It has no reference."),
+    ("A;3/4/2026;JPY;1", "Date “3/4/2026” isn't a date such as 2026-03-31 or 31 Mar 2026."),
+    ("A;2026-03-10;USD;12,50;150", "Amount “12,50” isn't a number such as 1,234.50."),
+    ("A;2026-03-10;USD;1", "It needs a Rate or a Yen value."),
+    ("A;2026-03-10;JPY;1.5", "It has a fraction of a yen."),
+    ("A;2026-03-10;JPY;100;;101", "It's in yen, but its Amount and its Yen differ."),
+    ("A;2026-03-10;USD;1;;-150", "Its Amount and its Yen have opposite signs."),
+    ("A;2026-03-10;JPY;1;;;;2", "Its Fee is more than its Amount, which includes the fee."),
+    ("A;2026-03-10;JPY;1;;;;;2026-03-02;2026-03-01", "It arrives before it's shipped."),
+    ("A;2026-03-10;JPY;9000000000000000", "It's too large to add up."),
+    ("A;2026-03-10;USD;9000000000000000;150", "It's too large to add up."),
+  )
+  text = "{headings}{row}\nB;2026-03-10;JPY;1"
+  expect problems_in(text) == ["2: {message}"]
+  expect read(text, :seller).lines.map(line => line.reference) == ["B"]
+}
+
+test "a number that's split by its own comma is noticed" {
+  expect problems_in("Ref,Date,Currency,Amount\nA,2026-03-10,JPY,1,200")
+    == ["2: It has 5 cells, under 4 headings."]
+  expect problems_in("Ref,Date,Currency,Amount,Memo,Note\nA,2026-03-10,JPY,1,200")
+    == ["2: It has 5 cells, under 6 headings."]
+}
+
+test "headings that are missing or doubled are reported" {
+  expect problems_in("").is_empty()
+  expect problems_in("A,2026-03-10,JPY,1")[0].starts_with("1: Begin with a row of headings")
+  expect problems_in("Ref,Date,Amount") == ["1: There's no Currency column."]
+  expect problems_in("Ref,Date,Posted,Currency,Amount")
+    == ["1: Two columns could be Date. Rename one."]
+}
+
+test "any text can be pasted" (rows: List<Text>) { _ = read(headings + rows.join(";"), :seller) }

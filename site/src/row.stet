@@ -1,0 +1,107 @@
+// Turns one row of cells into a ledger line, or says what's wrong with it.
+import time { Date }
+import ./cells
+import ./columns { Column }
+import ./line { Amount, Kind, Line, Money, Side, yen_code }
+
+// A blank cell is left out.
+pub data Row { number: Int, cells: Map<Column, Text> }
+
+pub data Problem { line_number: Int, message: Text }
+
+pub fn Row.line(self, side: Side) -> Line {
+  reference = @cells.get(:reference) else ""
+  if cells.squeezed(reference).is_empty() { @refuse("It has no reference.") }
+
+  booked = @date(:booked) else @refuse("It has no date.")
+  currency =
+    @read(:currency, "a three-letter code", cells.read_currency) else @refuse("It has no currency.")
+  written = @number_in(:amount) else @refuse("It has no amount.")
+  kind = @read(:kind, "Invoice, Credit note, Fee or Payment", cells.read_kind)
+    else if written < 0 { Kind.credit_note } else { Kind.invoice }
+  amount = signed(written, kind)
+  whole = Money { amount, yen: @yen(amount, currency, kind) }
+  fees = if kind == :fee { whole } else { @included_fee(whole) }
+  (shipped, arrived) = if kind == :payment { (none, none) } else { @voyage() }
+
+  Line {
+    side,
+    number: @number,
+    reference,
+    kind,
+    applies_to: @cells.get(:applies_to) else "",
+    booked,
+    currency,
+    goods: Money { amount: whole.amount - fees.amount, yen: whole.yen - fees.yen },
+    fees,
+    shipped,
+    arrived,
+    ownership: @read(:terms, "an Incoterm, Shipment or Arrival", cells.read_ownership),
+    memo: @cells.get(:memo) else "",
+  }
+}
+
+// Some systems print credit notes and payments with a minus, and some don't.
+fn signed(amount: Amount, kind: Kind) -> Amount {
+  if kind is :credit_note | :payment { -amount.abs() } else { amount }
+}
+
+fn Row.yen(self, amount: Amount, currency: Str, kind: Kind) -> Int {
+  stated = @number_in(:yen).map(yen => signed(yen, kind))
+  if currency == yen_code and stated is some(yen) and yen != amount {
+    @refuse("It's in yen, but its Amount and its Yen differ.")
+  }
+
+  yen = if currency == yen_code { amount } else { stated else @converted(amount) }
+  if yen.units % 1000 != 0 { @refuse("It has a fraction of a yen.") }
+  if (amount > 0 and yen < 0) or (amount < 0 and yen > 0) {
+    @refuse("Its Amount and its Yen have opposite signs.")
+  }
+
+  yen.to_int(:down)
+}
+
+fn Row.converted(self, amount: Amount) -> Amount {
+  rate = @read(:rate, "a number above zero", cells.read_rate)
+    else @refuse("It needs a Rate or a Yen value.")
+  amount.mul_to_places(rate, 0, :half_up) else @refuse("It's too large to add up.")
+}
+
+// The fee is valued at the line's own rate.
+fn Row.included_fee(self, whole: Money) -> Money {
+  size = (@number_in(:fee) else 0).abs()
+  if size == 0 { return Money {} }
+  if size > whole.amount.abs() {
+    @refuse("Its Fee is more than its Amount, which includes the fee.")
+  }
+
+  Money {
+    amount: if whole.amount < 0 { -size } else { size },
+    yen: Int(i128(whole.yen) * size.units / whole.amount.abs().units),
+  }
+}
+
+fn Row.voyage(self) -> (Date?, Date?) {
+  (shipped, arrived) = (@date(:shipped), @date(:arrived))
+  if shipped is some(start) and arrived is some(end) and end < start {
+    @refuse("It arrives before it's shipped.")
+  }
+
+  (shipped, arrived)
+}
+
+fn Row.date(self, column: Column) -> Date? {
+  @read(column, "a date such as 2026-03-31 or 31 Mar 2026", cells.read_date)
+}
+
+fn Row.number_in(self, column: Column) -> Amount? {
+  @read(column, "a number such as 1,234.50", cells.read_amount)
+}
+
+// Returns none for a blank cell, and fails for one that can't be read.
+fn Row.read<T: Owned>(self, column: Column, expected: Str, parse: fn(Str) -> T?) -> T? {
+  cell = try @cells.get(column)
+  parse(cell) else @refuse("{column.label} “{cell}” isn't {expected}.")
+}
+
+pub fn Row.refuse(self, message: Str) -> never { fail Problem { line_number: @number, message } }
