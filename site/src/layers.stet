@@ -1,7 +1,7 @@
 // Splits one item's gap into layers. The brief's three rules are the claims on `explain`.
 import time { Date }
 import ./finding { diagnose, has_one_currency, straddles }
-import ./line { Line, Money, Side, balance, gap, yen_code }
+import ./line { Line, Money, Side, balance, exact_gap, gap, yen_code }
 import ./tally { Tally, end_of_time }
 
 // Two valuations of one amount that are further apart than this are likelier to be a slip of the
@@ -27,6 +27,11 @@ pub data Layers {
 
 pub fn Layers.total(self) -> Int { @transit + @exchange + @fees + @dispute + @unresolved }
 
+// The same for claims, whose numbers have no limit.
+pub spec fn Layers.exact_total(self) -> Int {
+  @transit + @exchange + @fees + @dispute + @unresolved
+}
+
 pub fn Layers.of(self, layer: Layer) -> Int {
   match layer {
     :transit => @transit
@@ -39,7 +44,7 @@ pub fn Layers.of(self, layer: Layer) -> Int {
 
 pub fn explain(lines: [Line], closing: Date) -> Layers {
   // The explanations and the unresolved remainder equal the gap.
-  claim result.total() == gap(lines, closing)
+  claim result.exact_total() == exact_gap(lines, closing)
 
   // Rates are blamed only where both sides booked the same amount of one foreign currency. If a fee
   // is all that differs, they're blamed for the goods alone.

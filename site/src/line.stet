@@ -65,5 +65,17 @@ pub fn balance(lines: [Line], side: Side, closing: Date) -> Int {
 
 // How much more the seller says that it's owed than the buyer says that it owes.
 pub fn gap(lines: [Line], closing: Date) -> Int {
+  claim result == exact_gap(lines, closing)
+
   balance(lines, :seller, closing) - balance(lines, :buyer, closing)
+}
+
+// The same for claims, whose numbers have no limit.
+pub spec fn exact_gap(lines: [Line], closing: Date) -> Int {
+  lines.sum(line => share_of_gap(line, closing))
+}
+
+pub spec fn share_of_gap(line: Line, closing: Date) -> Int {
+  yen = line.goods.yen + line.fees.yen
+  if line.booked > closing { 0 } else if line.side == :seller { yen } else { -yen }
 }

@@ -1,0 +1,96 @@
+// Both ledgers, gathered into items, and the statement that they give on any closing date.
+import time { Date }
+import ./layers { Layer, Layers, explain }
+import ./line { Line, balance, exact_gap }
+import ./pairing { Basis, Choices, Placement }
+
+// The lines of both ledgers that are about one piece of trade.
+pub data Item { id: Text, basis: Basis, lines: List<Line> }
+
+pub type Books { pub readonly lines: List<Line>, pub readonly items: List<Item> }
+  // Pairing never loses a yen, or counts one twice.
+  claim every closing: Date {
+    @items.sum(item => exact_gap(item.lines, closing)) == exact_gap(@lines, closing)
+  }
+
+pub fn Books.new(lines: [Line], choices: Choices) -> Books {
+  claim result.lines == lines
+
+  Books { lines, items: gather(lines, pairing.propose(lines, choices)) }
+}
+
+fn gather(lines: [Line], placements: [Placement]) -> List<Item> {
+  require placements.size == lines.size
+  claim every closing: Date {
+    result.sum(item => exact_gap(item.lines, closing)) == exact_gap(lines, closing)
+  }
+
+  var items = Map<Text, Item>()
+  for at, line in lines {
+    invariant every closing: Date {
+      items.values().sum(item => exact_gap(item.lines, closing)) == exact_gap(lines[..at], closing)
+    }
+
+    (id, basis) = (placements[at].item_id, placements[at].basis)
+    items.get_or_insert(id, Item { id, basis, lines: [] }).lines.push(line)
+  }
+
+  items.values()
+}
+
+pub data Explained { item: Item, layers: Layers }
+
+pub type Statement {
+  pub readonly closing: Date,
+  pub readonly seller_balance: Int,
+  pub readonly buyer_balance: Int,
+  pub readonly entries: List<Explained>,
+  pub readonly totals: Layers,
+}
+  // The explanations and the unresolved remainder equal the total gap, to the yen.
+  claim @totals.exact_total() == @seller_balance - @buyer_balance
+  claim is_sum_of(@totals, @entries)
+
+pub fn Statement.gap(self) -> Int { @seller_balance - @buyer_balance }
+
+// The balances are added up from the ledgers themselves, and not from the items.
+pub fn Books.statement(self, closing: Date) -> Statement {
+  claim result.closing == closing
+  claim result.seller_balance == balance(@lines, :seller, closing)
+  claim result.buyer_balance == balance(@lines, :buyer, closing)
+  claim result.entries
+    == @items.map(item => Explained { item, layers: explain(item.lines, closing) })
+
+  entries = @items.map(item => Explained { item, layers: explain(item.lines, closing) })
+  prove entries.sum(entry => entry.layers.exact_total())
+    == @items.sum(item => exact_gap(item.lines, closing))
+  Statement {
+    closing,
+    seller_balance: balance(@lines, :seller, closing),
+    buyer_balance: balance(@lines, :buyer, closing),
+    entries,
+    totals: sum_of(entries),
+  }
+}
+
+fn sum_of(entries: [Explained]) -> Layers {
+  claim is_sum_of(result, entries)
+  claim result.exact_total() == entries.sum(entry => entry.layers.exact_total())
+
+  var sum = Layers {}
+  for entry in entries {
+    sum.transit += entry.layers.transit
+    sum.exchange += entry.layers.exchange
+    sum.fees += entry.layers.fees
+    sum.dispute += entry.layers.dispute
+    sum.unresolved += entry.layers.unresolved
+  }
+
+  sum
+}
+
+spec fn is_sum_of(sum: Layers, entries: [Explained]) -> Bool {
+  every layer: Layer {
+    sum.of(layer) == entries.sum(entry => entry.layers.of(layer))
+  }
+}

@@ -1,0 +1,167 @@
+// Proposes which lines belong together. Whatever it proposes, books.stet keeps the totals right.
+import json { Json }
+import time
+import unicode
+import ./cells
+import ./line { Amount, Kind, Line, Side }
+
+// Documents with different references are paired by their amount only this close together.
+pub const max_days_apart = 45
+
+pub table Basis | label: Str {
+  none_found    | "In one ledger only"
+  reference     | "Paired by reference"
+  amount        | "Paired by amount"
+  netted        | "Credit note netted"
+  hand          | "Paired by hand"
+}
+
+// What the accountant has decided, by the documents' keys. `pairs` is from the seller's to the
+// buyer's.
+pub data Choices { pairs: Map<Text, Text> = Map(), kept_apart: Set<Text> = Set() }
+pub Choices is Json
+
+// The item that a line goes in, and why.
+pub data Placement { item_id: Text, basis: Basis }
+
+// All the lines that have one key. `side` is none if both ledgers have some.
+data Document { first: Line, side: Side?, seller_excess: Amount = 0, placement: Placement }
+
+// A fee goes with its invoice, but a credit note or a payment is a document of its own.
+pub fn document_key(line: Line) -> Text {
+  reference = if line.kind == :fee { target(line) } else { line.reference }
+  key_of(family(line.kind), reference, line.currency)
+}
+
+// The invoice that a fee or a credit note is about.
+fn target(line: Line) -> Str {
+  if line.applies_to.is_empty() { line.reference } else { line.applies_to }
+}
+
+fn family(kind: Kind) -> Kind {
+  if kind == :fee { :invoice } else { kind }
+}
+
+fn key_of(kind: Kind, reference: Str, currency: Str) -> Text {
+  "{kind.name}:{reference_key(reference)}:{currency}"
+}
+
+// Punctuation is dropped except between digits, where it tells 1-11 from 11-1.
+fn reference_key(reference: Str) -> Text {
+  var key = "", is_after_digit = false, is_after_break = false
+  for char in cells.plain(reference).chars {
+    is_kept = char.is_digit() or unicode.is_letter(char)
+    if char.is_digit() and is_after_digit and is_after_break { key.push('-') }
+    if is_kept {
+      key.push_char(char)
+      is_after_digit = char.is_digit()
+    }
+
+    is_after_break = not is_kept
+  }
+
+  key
+}
+
+// Returns a placement for each line, in order.
+pub fn propose(lines: [Line], choices: Choices) -> List<Placement> {
+  claim result.size == lines.size
+
+  keys = lines.map(document_key)
+  var documents = collect(lines, keys)
+  pair_by_hand(edit documents, choices)
+  net_credit_notes(edit documents, choices)
+  pair_alike(edit documents, choices, :reference)
+  pair_alike(edit documents, choices, :amount)
+  keys.map(key => documents[key].placement)
+}
+
+fn collect(lines: [Line], keys: [Text]) -> Map<Text, Document> {
+  var documents = Map<Text, Document>()
+  for at, line in lines {
+    placement = Placement { item_id: keys[at], basis: :none_found }
+    edit document =
+      documents.get_or_insert(keys[at], Document { first: line, side: line.side, placement })
+    document.seller_excess += if line.side == :seller { line.amount() } else { -line.amount() }
+    if document.side != line.side {
+      document.side = none
+      document.placement.basis = :reference
+    }
+  }
+
+  documents
+}
+
+fn Document.is_loose(self) -> Bool { @placement.basis == :none_found }
+
+fn join(edit documents: Map<Text, Document>, host: Str, guest: Str, basis: Basis) {
+  documents[host].placement.basis = basis
+  documents[guest].placement = Placement { item_id: host, basis }
+}
+
+// A choice is ignored while the ledgers don't have both of its documents, each on its own.
+fn pair_by_hand(edit documents: Map<Text, Document>, choices: Choices) {
+  for sold, bought in choices.pairs {
+    if is_loose_on(documents, sold, :seller) and is_loose_on(documents, bought, :buyer) {
+      join(edit documents, sold, bought, :hand)
+    }
+  }
+}
+
+fn is_loose_on(documents: Map<Text, Document>, key: Str, side: Side) -> Bool {
+  documents.get(key) is some(document) and document.is_loose() and document.side == side
+}
+
+// One side may book an invoice and its credit notes, while the other books what's left of it.
+fn net_credit_notes(edit documents: Map<Text, Document>, choices: Choices) {
+  var notes = Map<Text, List<Text>>()
+  for key, note in documents {
+    if note.is_loose() and note.first.kind == :credit_note and not choices.kept_apart.has(key) {
+      notes.get_or_insert(key_of(:invoice, target(note.first), note.first.currency), []).push(key)
+    }
+  }
+
+  for invoice_key, keys in notes {
+    invoice = documents.get(invoice_key) else continue
+    left_over = invoice.seller_excess + keys.sum(key => documents[key].seller_excess)
+    if invoice.side is not none or left_over != 0 { continue }
+    for key in keys { join(edit documents, invoice_key, key, :netted) }
+  }
+}
+
+// Pairs two loose documents that look alike, but only if no third one does.
+fn pair_alike(edit documents: Map<Text, Document>, choices: Choices, basis: Basis) {
+  var alike = Map<Text, List<Text>>()
+  for key, document in documents {
+    if document.is_loose() and not choices.kept_apart.has(key) {
+      alike.get_or_insert(document.likeness(basis), []).push(key)
+    }
+  }
+
+  for _, keys in alike {
+    [first, second] = keys else continue
+    (a, b) = (documents[first], documents[second])
+    days_apart = time.days_between(a.first.booked, b.first.booked).abs()
+    if a.side == b.side or (basis == :amount and days_apart > max_days_apart) { continue }
+    join(edit documents, first, second, basis)
+  }
+}
+
+// By reference, this finds a document that the two sides have booked in different currencies.
+fn Document.likeness(self, basis: Basis) -> Text {
+  if basis == :reference { return key_of(@first.kind, @first.reference, "") }
+  amount = if @side == :seller { @seller_excess } else { -@seller_excess }
+  "{@first.kind.name}:{amount}:{@first.currency}"
+}
+
+pub fn Choices.pair(edit self, sold: Line, bought: Line) {
+  @separate([sold, bought])
+  @pairs[document_key(sold)] = document_key(bought)
+}
+
+pub fn Choices.separate(edit self, lines: [Line]) {
+  for key in lines.map(document_key) {
+    @pairs.retain((sold, bought) => sold != key and bought != key)
+    @kept_apart.add(key)
+  }
+}
