@@ -49,6 +49,7 @@ pub type Statement {
 }
   // The explanations and the unresolved remainder equal the total gap, to the yen.
   claim @totals.exact_total() == @seller_balance - @buyer_balance
+  claim @entries.sum(entry => entry.layers.exact_total()) == @seller_balance - @buyer_balance
   claim is_sum_of(@totals, @entries)
 
 pub fn Statement.gap(self) -> Int { @seller_balance - @buyer_balance }

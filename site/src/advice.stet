@@ -1,0 +1,48 @@
+// Suggests which side should make a correction.
+import time { Date }
+import ./finding
+import ./layers { Layer }
+import ./line { Line, Ownership, Side }
+import ./tally { Tally }
+
+// The lines' own terms come before the companies' `usual` ones. It's none if they contradict.
+pub fn agreed_ownership(lines: [Line], usual: Ownership) -> Ownership? {
+  stated = lines.filter_map(line => line.ownership)
+  first = stated.first() else return usual
+  if stated.all(other => other == first) { first } else { none }
+}
+
+// Whether the goods had changed hands at the close. It's none if the lines don't settle that.
+pub fn has_changed_hands(lines: [Line], closing: Date, usual: Ownership) -> Bool? {
+  ownership = try agreed_ownership(lines, usual)
+  days =
+    lines.filter_map(line => if ownership == :on_shipment { line.shipped } else { line.arrived })
+  if days.is_empty() { return none }
+  if days.all(day => day <= closing) { return true }
+  if days.all(day => day > closing) { false } else { none }
+}
+
+// A dispute gets no suggestion, since only the two companies can say who's right.
+pub fn suggest(lines: [Line], layer: Layer, closing: Date, usual: Ownership) -> Side? {
+  now = Tally.at(lines, closing)
+  match layer {
+    :transit => side_out_of_step(lines, closing, usual)
+    :exchange => Side.buyer
+    :fees => if now.seller.fees.yen.abs() < now.buyer.fees.yen.abs() {
+      Side.seller
+    } else {
+      Side.buyer
+    }
+    :dispute => none
+    :unresolved => {
+      if not Tally.in_the_end(lines).totals_agree() { return none }
+      if finding.has_one_currency(lines) { side_out_of_step(lines, closing, usual) } else { none }
+    }
+  }
+}
+
+// If the goods have changed hands, one side is late. If they haven't, the other is early.
+fn side_out_of_step(lines: [Line], closing: Date, usual: Ownership) -> Side? {
+  booked_by = try Tally.at(lines, closing).lone_side()
+  if try has_changed_hands(lines, closing, usual) { booked_by.other() } else { booked_by }
+}
