@@ -23,6 +23,7 @@ html { background: var(--paper) }
 .app { max-width: 86rem; margin-inline: auto; padding: 0 clamp(.75rem, 2.5vw, 2rem) 3rem }
 
 .top-bar { display: flex; flex-wrap: wrap; align-items: center; gap: .25rem 2rem; padding-block: .7rem }
+.tools { --gap: .25rem; margin-inline-start: auto }
 .top-bar h1 { display: flex; align-items: center; gap: .6rem; font-size: 1.4rem; white-space: nowrap }
 
 .top-bar h1 svg {

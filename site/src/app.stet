@@ -1,15 +1,59 @@
 import icons { Icon }
+import widgets/shortcuts { Command }
+import widgets/tooltips
+import ./desk
+import ./views/closing_date { ClosingDate }
 import ./views/face_off { FaceOff }
 import ./views/waterfall { Waterfall }
 
+type Shortcut = undo | redo
+
+const commands: List<Command<Shortcut>> = [
+  Command { id: Shortcut.undo, label: "Undo", keys: "mod+z" },
+  Command { id: Shortcut.redo, label: "Redo", keys: "mod+shift+z" },
+]
+
 view Page() {
-  <div class="app">
+  var listener = shortcuts.Listener()
+
+  <div
+    class="app"
+    on.keydown={match @listener.press(event, commands) else return {
+      :undo => desk.step_back()
+      :redo => desk.step_forward()
+    }}
+  >
     <header class="top-bar">
       <h1><Icon name={icons.arrow_left_right}/>"Face to Face"</h1>
+      <UndoButtons/>
     </header>
     <main class="screen">
       <FaceOff/>
-      <div class="pair"><Waterfall/></div>
+      <div class="pair"><Waterfall/><ClosingDate/></div>
     </main>
+    <tooltips.Tooltips/>
+  </div>
+}
+
+view UndoButtons() {
+  <div class="row tools">
+    <button
+      class="ghost icon"
+      aria-label="Undo"
+      data-tip="Undo"
+      disabled={not desk.can_undo}
+      on.click={desk.step_back()}
+    >
+      <Icon name={icons.undo_2}/>
+    </button>
+    <button
+      class="ghost icon"
+      aria-label="Redo"
+      data-tip="Redo"
+      disabled={not desk.can_redo}
+      on.click={desk.step_forward()}
+    >
+      <Icon name={icons.redo_2}/>
+    </button>
   </div>
 }

@@ -1,11 +1,18 @@
 // The page's state: the saved workpaper, and the figures that follow from it.
 import storage
+import time { Date }
+import extra/undo
 import ./books { Books }
 import ./ledger
 import ./sample
-import ./work { Workpaper }
+import ./work { Work, Workpaper }
 
-live saved = storage.slot("workpaper", Workpaper(sample.example()))
+// Another tab's work would be lost to an Undo here, so it clears the history.
+live saved =
+  storage.slot("workpaper", Workpaper(sample.example()), on.outside_change: forget_history())
+
+var history = undo.History<Work>.new(max_steps: 100)
+var last_gesture = ""
 
 pub live work = @saved.value.work
 
@@ -13,9 +20,52 @@ pub live work = @saved.value.work
 live seller_text = @work.seller.ledger
 live buyer_text = @work.buyer.ledger
 live choices = @work.choices
+pub live month_end = @work.month_end
 pub live closing = @work.closing
 
 pub live sold = ledger.read(@seller_text, :seller)
 pub live bought = ledger.read(@buyer_text, :buyer)
 pub live books = Books(@sold.lines + @bought.lines, @choices)
 pub live statement = @books.statement(@closing)
+
+pub live can_undo = @history.can_undo()
+pub live can_redo = @history.can_redo()
+
+// Changes in a row that name the same `gesture`, such as the steps of a drag, are undone together.
+fn revise(change: fn(edit Work), gesture: Str = "") {
+  var revised = copy @work
+  change(edit revised)
+  if revised == @work { return }
+
+  if gesture.is_empty() or gesture != @last_gesture { @history.record(@work) }
+  save(revised)
+  @last_gesture = gesture
+}
+
+fn save(revised: Work) { @saved.change(it => it.revise(revised)) }
+
+pub fn step_back() {
+  var earlier = copy @work
+  if @history.undo(edit earlier) { save(earlier) }
+  @last_gesture = ""
+}
+
+pub fn step_forward() {
+  var later = copy @work
+  if @history.redo(edit later) { save(later) }
+  @last_gesture = ""
+}
+
+fn forget_history() {
+  @history.clear()
+  @last_gesture = ""
+}
+
+pub fn set_month_end(date: Date) {
+  revise(it => (it.month_end, it.closing) = (date, date), gesture: "month end")
+}
+
+pub fn slide_closing(days_after_month_end: Int) {
+  date = @month_end.plus_days(days_after_month_end) else return
+  revise(it => it.closing = date, gesture: "slide")
+}
