@@ -9,6 +9,7 @@
   --paper: light-dark(#f5f1e8, #14161c);
   --sheet: light-dark(#fffefb, #1d2029);
   --vermilion: light-dark(#c63d26, #f07a62);
+  --background: var(--sheet);
 }
 
 html { background: var(--paper) }
@@ -24,7 +25,7 @@ html { background: var(--paper) }
 
 .top-bar { display: flex; flex-wrap: wrap; align-items: center; gap: .25rem 2rem; padding-block: .7rem }
 .tools { --gap: .25rem; margin-inline-start: auto }
-.top-bar h1 { display: flex; align-items: center; gap: .6rem; font-size: 1.4rem; white-space: nowrap }
+.top-bar h1 { margin: 0; display: flex; align-items: center; gap: .6rem; font-size: 1.4rem; white-space: nowrap }
 
 .top-bar h1 svg {
   width: 1.8rem;
@@ -58,4 +59,16 @@ html { background: var(--paper) }
   min-height: 2.25rem;
 }
 
-.panel h2 { font: 700 1.3rem var(--font-heading) }
+.panel h2 { margin: 0; font: 700 1.3rem var(--font-heading) }
+
+.layer-chip {
+  display: inline-flex;
+  align-items: center;
+  gap: .35em;
+  padding: .1rem .55rem;
+  border-left: 3px solid var(--layer);
+  border-radius: .25rem;
+  background: color-mix(in srgb, var(--layer) 14%, transparent);
+  font-size: .85rem;
+  white-space: nowrap;
+}

@@ -2,9 +2,7 @@ import icons { Icon }
 import widgets/shortcuts { Command }
 import widgets/tooltips
 import ./desk
-import ./views/closing_date { ClosingDate }
-import ./views/face_off { FaceOff }
-import ./views/waterfall { Waterfall }
+import ./views/reconcile { Reconcile }
 
 type Shortcut = undo | redo
 
@@ -27,10 +25,7 @@ view Page() {
       <h1><Icon name={icons.arrow_left_right}/>"Face to Face"</h1>
       <UndoButtons/>
     </header>
-    <main class="screen">
-      <FaceOff/>
-      <div class="pair"><Waterfall/><ClosingDate/></div>
-    </main>
+    <main class="screen"><Reconcile/></main>
     <tooltips.Tooltips/>
   </div>
 }

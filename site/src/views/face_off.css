@@ -13,8 +13,8 @@
     #1b2b4d;
 }
 
-h2 { font: 600 1rem var(--font-sans); color: inherit; overflow-wrap: anywhere }
-p { color: #b9c6df; font-size: .875rem }
+h2 { margin: 0; font: 600 1rem var(--font-sans); color: inherit; overflow-wrap: anywhere }
+p { margin: 0; color: #b9c6df; font-size: .875rem }
 strong { font: 400 1.9rem/1.25 var(--font-heading); font-variant-numeric: lining-nums tabular-nums }
 .buyer { text-align: end }
 

@@ -11,6 +11,8 @@
   text-align: start;
 }
 
+button.step:hover, button.step[aria-pressed=true] { background: color-mix(in srgb, var(--layer) 13%, transparent) }
+
 .name::before {
   content: "";
   display: inline-block;

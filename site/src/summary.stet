@@ -1,0 +1,47 @@
+// The few facts by which an item is known in a list.
+import time { Date }
+import ./line { Line, Side }
+import ./show
+import ./tally { Tally }
+
+// An item is named after the seller's invoice, if it has one.
+pub fn main_line(lines: [Line]) -> Line {
+  lines.min_by(line => (line.kind != :invoice, Int(line.side))) else panic("an item has a line")
+}
+
+pub fn memo(lines: [Line]) -> Text {
+  lines.first_where(line => not line.memo.is_empty())?.memo else main_line(lines).kind.label
+}
+
+// The dates that all the lines agree that the goods were away between.
+pub data Voyage { shipped: Date?, arrived: Date? }
+
+pub fn voyage(lines: [Line]) -> Voyage {
+  Voyage {
+    shipped: lines.filter_map(line => line.shipped).max(),
+    arrived: lines.filter_map(line => line.arrived).min(),
+  }
+}
+
+pub fn Voyage.text(self) -> Text {
+  match (@shipped, @arrived) {
+    (some(start), some(end)) => "Shipped {show.day(start)}, arrival {show.day(end)}"
+    (some(start), none) => "Shipped {show.day(start)}, no arrival date"
+    (none, some(end)) => "No shipment date, arrival {show.day(end)}"
+    (none, none) => "No shipment"
+  }
+}
+
+// `yen` is none if the side has nothing in its books at the close, and `detail` then says why.
+pub data Booking { yen: Int?, detail: Text }
+
+pub fn booking(lines: [Line], side: Side, closing: Date) -> Booking {
+  first = lines.filter(line => line.side == side).min_by(line => line.booked)
+    else return Booking { yen: none, detail: "Not in its ledger" }
+  if first.booked > closing {
+    return Booking { yen: none, detail: "Booked {show.day(first.booked)}" }
+  }
+
+  entry = Tally.at(lines, closing).of(side)
+  Booking { yen: entry.yen(), detail: show.amount(entry.amount(), first.currency) }
+}

@@ -1,0 +1,4 @@
+.two-lines { display: grid; line-height: 1.3 }
+.two-lines small { color: var(--muted-foreground); font-size: .8rem }
+.seller, .buyer, .gap { white-space: nowrap; font-variant-numeric: tabular-nums }
+.chips { display: flex; flex-wrap: wrap; gap: .3rem }
