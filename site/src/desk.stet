@@ -3,7 +3,9 @@ import storage
 import time { Date }
 import extra/undo
 import ./books { Books }
+import ./corrections { Difference }
 import ./ledger
+import ./line { Side }
 import ./sample
 import ./work { Work, Workpaper }
 
@@ -68,4 +70,18 @@ pub fn set_month_end(date: Date) {
 pub fn slide_closing(days_after_month_end: Int) {
   date = @month_end.plus_days(days_after_month_end) else return
   revise(it => it.closing = date, gesture: "slide")
+}
+
+pub fn assign(difference: Difference, side: Side?) {
+  revise(it => {
+    if side is some(chosen) {
+      it.assignments[difference] = chosen
+    } else {
+      _ = it.assignments.swap_remove(difference)
+    }
+  })
+}
+
+pub fn set_note(item_id: Str, note: Str) {
+  revise(it => it.notes[item_id] = note, gesture: "note on {item_id}")
 }

@@ -1,6 +1,6 @@
 // How figures and dates are written, on the page and in what it exports.
 import time { Date }
-import ./line { Amount, yen_code }
+import ./line { Amount, Line, yen_code }
 
 pub fn yen(value: Int) -> Text { "{minus_if(value < 0)}¥{value.abs().with_commas()}" }
 
@@ -12,6 +12,13 @@ pub fn amount(value: Amount, currency: Str) -> Text {
   digits = value.abs().text()
   unneeded = if currency == yen_code { ".000" } else { "0" }
   "{minus_if(value < 0)}{currency} {(digits.strip_suffix(unneeded) else digits).with_commas()}"
+}
+
+// The rate that a foreign line's two values imply.
+pub fn rate(line: Line) -> Text? {
+  if line.currency == yen_code or line.amount() == 0 { return none }
+  implied = F64(line.yen()) * 1000.0 / F64(line.amount().units)
+  implied.to_fixed(if implied < 10.0 { 6 } else { 2 })
 }
 
 fn minus_if(is_negative: Bool) -> Str {

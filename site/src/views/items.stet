@@ -9,6 +9,7 @@ import ../layers { Layer }
 import ../line { Side, balance }
 import ../show
 import ../summary
+import ./item_sheet { ItemSheet }
 import ./voyage { VoyageLine }
 
 // What the table sorts and searches. `at` is the item's place in the statement.
@@ -40,6 +41,7 @@ fn row_for(at: Int, entry: Explained, closing: time.Date) -> ItemRow {
 }
 
 pub view Items(edit only: Layer?) {
+  var open_id: Text? = none
   live rows = {
     var found = List<ItemRow>()
     for at, entry in desk.statement.entries {
@@ -79,16 +81,19 @@ pub view Items(edit only: Layer?) {
     >
       view cell(row, field) {
         entry = desk.statement.entries.get(row.at) else return
-        <Cell entry={entry} field={field}/>
+        <Cell entry={entry} field={field} on.open={@open_id = row.id}/>
       }
     </data_table.Table>
     <data_table.Footer table={@table}/>
   </section>
+  if desk.statement.entries.first_where(entry => @open_id == entry.item.id) is some(entry) {
+    <ItemSheet entry={entry} on.close={@open_id = none}/>
+  }
 }
 
-view Cell(entry: Explained, field: Str) {
+view Cell(entry: Explained, field: Str, on.open) {
   match field {
-    "document" => <Document entry={entry}/>
+    "document" => <Document entry={entry} on.open={on.open()}/>
     "date" => <span class="muted">{show.day(summary.main_line(entry.item.lines).booked)}</span>
     "seller" => <Booking entry={entry} side={:seller}/>
     "voyage" => <VoyageLine
@@ -101,9 +106,11 @@ view Cell(entry: Explained, field: Str) {
   }
 }
 
-view Document(entry: Explained) {
+view Document(entry: Explained, on.open) {
   <div class="two-lines">
-    <strong class="reference">{summary.main_line(entry.item.lines).reference}</strong>
+    <button class="plain row-link reference" on.click={on.open()}>
+      {summary.main_line(entry.item.lines).reference}
+    </button>
     <small>
       {summary.memo(entry.item.lines)}
       if entry.item.basis is :amount | :netted | :hand { <em>" · {entry.item.basis.label}"</em> }
@@ -129,6 +136,7 @@ view Chips(entry: Explained) {
     for difference in @differences key difference.layer {
       <span class="layer-chip layer-{difference.layer.name}">
         "{difference.layer.label} " <b>{show.signed_yen(difference.yen)}</b>
+        if desk.work.assignments.get(difference) is some(side) { <i>" → {side.label}"</i> }
       </span>
     }
     if @differences.is_empty() {

@@ -1,0 +1,85 @@
+// Says in words why an item's gap is what it is.
+import time { Date }
+import ./advice
+import ./finding { diagnose }
+import ./layers { Layers, max_rate_spread_percent }
+import ./line { Line, Ownership }
+import ./show
+import ./summary
+import ./tally { Tally }
+
+pub fn tell(lines: [Line], layers: Layers, closing: Date, usual: Ownership) -> Text {
+  now = Tally.at(lines, closing)
+  currency = lines[0].currency
+  match diagnose(lines, closing) {
+    :not_yet_booked => "Neither side had booked this by {show.day(closing)}."
+    :amounts_agree =>
+      "Both sides have {show.amount(now.seller.amount(), currency)} in their books.{rates(layers)}"
+    :fees_differ => "{fees(now, currency)}{rates(layers)}"
+    :amounts_differ =>
+      "The seller has booked {show.amount(now.seller.amount(), currency)} and the buyer "
+        + "{show.amount(now.buyer.amount(), currency)}. The amounts differ in the document’s own currency, "
+        + "so none of the gap is put down to exchange rates."
+    :currencies_differ =>
+      "The two sides have booked this in different currencies, so their amounts can’t be compared."
+    :in_transit(side) => "The goods were on their way on {show.day(closing)}, and only the {side.name} had booked them. "
+      + ownership(lines, closing, usual)
+      + later_dispute(lines, layers)
+    :booked_apart =>
+      "Some or all of this was booked before the close by one side, and after it by the other."
+        + why_not_in_transit(lines, closing)
+    :unmatched(side) => "Only the {side.name} has booked this.{why_not_in_transit(lines, closing)}"
+  }
+}
+
+fn rates(layers: Layers) -> Text {
+  if layers.unresolved != 0 {
+    " The yen values are more than {max_rate_spread_percent}% apart, which is too far to blame on exchange rates."
+  } else if layers.exchange != 0 {
+    " Their exchange rates differ, which accounts for {show.yen(layers.exchange.abs())}."
+  } else {
+    ""
+  }
+}
+
+fn fees(now: Tally, currency: Str) -> Text {
+  opening = if now.seller.has_goods() { "The goods agree, but the" } else { "The" }
+  "{opening} seller has booked fees of {show.amount(now.seller.fees.amount, currency)} "
+    + "and the buyer {show.amount(now.buyer.fees.amount, currency)}."
+}
+
+fn ownership(lines: [Line], closing: Date, usual: Ownership) -> Text {
+  point = advice.agreed_ownership(lines, usual)
+    else return "The ledgers disagree about when ownership passes."
+  outcome = if advice.has_changed_hands(lines, closing, usual) == true {
+    "they had changed hands, and belong in both sets of books"
+  } else {
+    "they hadn’t changed hands, and were booked too early"
+  }
+
+  "Ownership passes {point.label}, so {outcome}."
+}
+
+fn later_dispute(lines: [Line], layers: Layers) -> Text {
+  if layers.dispute == 0 and layers.fees == 0 { return "" }
+  (later, currency) = (Tally.in_the_end(lines), lines[0].currency)
+  " Once everything is booked, the seller has {show.amount(later.seller.amount(), currency)} "
+    + "and the buyer {show.amount(later.buyer.amount(), currency)}."
+}
+
+fn why_not_in_transit(lines: [Line], closing: Date) -> Text {
+  voyage = summary.voyage(lines)
+  if voyage.arrived is some(day) and day <= closing {
+    return " It isn’t in transit, since the goods arrived on {show.day(day)}."
+  }
+
+  if voyage.shipped is some(day) and day > closing {
+    return " It isn’t in transit, since the goods didn’t leave until {show.day(day)}."
+  }
+
+  if voyage.shipped is none or voyage.arrived is none {
+    " It can’t count as in transit without both a shipment date and an arrival date."
+  } else {
+    ""
+  }
+}

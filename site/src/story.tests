@@ -1,0 +1,33 @@
+import ./helpers { april, invoice, march }
+import ./layers { explain }
+
+const sale = invoice(:seller, 1000, 150_000)
+
+fn told(lines: [Line]) -> Text {
+  tell(lines, explain(lines, march(31)), march(31), :on_shipment)
+}
+
+test "an item that isn't in transit says why not" {
+  expect told([Line { ..sale, shipped: march(20) }])
+    == "Only the seller has booked this. It can’t count as in transit without both a shipment date and an arrival date."
+  expect told([Line { ..sale, shipped: april(1), arrived: april(9) }])
+    .ends_with("didn’t leave until 1 Apr.")
+  expect told([Line { ..sale, shipped: march(1), arrived: march(31) }])
+    .ends_with("arrived on 31 Mar.")
+}
+
+test "rates are named only where they're blamed" {
+  expect told([sale, invoice(:buyer, 1000, 150_000)])
+    == "Both sides have USD 1,000.00 in their books."
+  expect told([sale, invoice(:buyer, 1000, 151_000)]).ends_with("which accounts for ¥1,000.")
+  expect told([sale, invoice(:buyer, 1000, 15_000)])
+    .ends_with("too far to blame on exchange rates.")
+  expect told([sale, invoice(:buyer, 900, 134_000)])
+    .starts_with("The seller has booked USD 1,000.00 and the buyer USD 900.00.")
+}
+
+test "contradictory terms are pointed out" {
+  sent = Line { ..sale, shipped: march(20), arrived: april(2), ownership: :on_shipment }
+  received = Line { ..sent, side: :buyer, booked: april(2), ownership: :on_arrival }
+  expect told([sent, received]).ends_with("The ledgers disagree about when ownership passes.")
+}

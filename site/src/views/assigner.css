@@ -1,0 +1,2 @@
+button { min-width: 8.6rem; white-space: nowrap }
+button[aria-pressed=true] { color: var(--primary-foreground); background: var(--primary) }

@@ -1,0 +1,32 @@
+// Chooses which side corrects a difference.
+import icons { Icon }
+import ../advice
+import ../corrections { Difference }
+import ../desk
+import ../line { Line, Side }
+import ../summary
+
+pub view Assigner(difference: Difference, lines: [Line]) {
+  live assigned = desk.work.assignments.get(difference)
+  live suggested = advice.suggest(lines, difference.layer, desk.closing, desk.work.usual_ownership)
+  live subject = "{summary.main_line(lines).reference}, {difference.layer.label}"
+
+  <div class="segmented assigner" role="group" aria-label="Who corrects {@subject}">
+    for side in Side.all {
+      <button
+        class="small"
+        aria-label="{side.label} corrects {@subject}"
+        aria-pressed={@assigned == side}
+        data-tip={if @suggested == side { "Suggested" } else { none }}
+        on.click={desk.assign(difference, if @assigned == side { none } else { side })}
+      >
+        if @assigned == side {
+          <Icon name={icons.check}/>
+        } else if @suggested == side and @assigned is none {
+          <Icon name={icons.lightbulb}/>
+        }
+        "{side.label} corrects"
+      </button>
+    }
+  </div>
+}

@@ -1,0 +1,81 @@
+// One item in full: its story, each side's lines, and what's to be done about it.
+import icons { Icon }
+import widgets/dialog
+import ../books { Explained }
+import ../corrections { differences_in }
+import ../desk
+import ../line { Line, Side }
+import ../show
+import ../story
+import ../summary
+import ./assigner { Assigner }
+import ./voyage { VoyageLine }
+
+pub view ItemSheet(entry: Explained, on.close) {
+  live lines = entry.item.lines
+  live reference = summary.main_line(@lines).reference
+  live voyage = summary.voyage(@lines)
+
+  <dialog.Sheet side={:right} class="item-sheet" aria-label={@reference} on.close={on.close()}>
+    <div class="heading">
+      <div>
+        <h2>{@reference}</h2>
+        <p class="muted">"{summary.memo(@lines)} · {entry.item.basis.label}"</p>
+      </div>
+      <strong>{show.signed_yen(entry.layers.total())}</strong>
+      <button class="ghost icon" aria-label="Close" on.click={on.close()}>
+        <Icon name={icons.x}/>
+      </button>
+    </div>
+    <p class="story">{story.tell(@lines, entry.layers, desk.closing, desk.work.usual_ownership)}</p>
+    if @voyage.shipped is not none and @voyage.arrived is not none {
+      <figure>
+        <VoyageLine voyage={@voyage} is_in_transit={entry.layers.transit != 0}/>
+        <figcaption>{@voyage.text()}</figcaption>
+      </figure>
+    }
+    <div class="facing">
+      for side in Side.all {
+        <Lines side={side} lines={@lines.filter(line => line.side == side)}/>
+      }
+    </div>
+    for difference in differences_in(entry) key difference.layer {
+      <div class="difference">
+        <span class="layer-chip layer-{difference.layer.name}">
+          "{difference.layer.label} " <b>{show.signed_yen(difference.yen)}</b>
+        </span>
+        <Assigner difference={difference} lines={@lines}/>
+      </div>
+    }
+    <label>
+      "Note for the reconciliation"
+      <textarea
+        key={entry.item.id}
+        rows="2"
+        value={desk.work.notes.get(entry.item.id) else ""}
+        on.input={desk.set_note(entry.item.id, value)}
+      ></textarea>
+    </label>
+  </dialog.Sheet>
+}
+
+view Lines(side: Side, lines: List<Line>) {
+  <div class="lines {side.name}">
+    <h3>{desk.work.name_of(side)}</h3>
+    for line in lines key line.number {
+      <div class="line" class.late={line.booked > desk.closing}>
+        <b>"{line.kind.label} {line.reference}"</b>
+        <span>"{show.amount(line.amount(), line.currency)} = {show.yen(line.yen())}"</span>
+        if show.rate(line) is some(rate) { <small>"At ¥{rate} to the {line.currency}"</small> }
+        if line.fees.amount != 0 and line.kind != :fee {
+          <small>"Includes fees of {show.amount(line.fees.amount, line.currency)}"</small>
+        }
+        <small>
+          "Line {line.number}, booked {show.day(line.booked)}"
+          if line.booked > desk.closing { ", after the close" }
+        </small>
+      </div>
+    }
+    if lines.is_empty() { <div class="line late">"Nothing in this ledger"</div> }
+  </div>
+}

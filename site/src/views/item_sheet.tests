@@ -1,0 +1,45 @@
+import test_tabs { css, open_tab }
+
+with test_tabs
+
+test "a document opens to its story and both sides' lines" {
+  tab = open_tab("/")
+  tab.click("INV-2610")
+  expect tab.texts(css(".story")) == [
+    "The goods were on their way on 31 Mar, and only the seller had booked them. Ownership passes on "
+      + "arrival, so they hadn’t changed hands, and were booked too early. Once everything is booked, "
+      + "the seller has USD 12,000.00 and the buyer USD 11,400.00.",
+  ]
+  expect tab.texts(css(".lines.buyer .line > *")) == [
+    "Invoice inv 2610",
+    "USD 11,400.00 = ¥1,711,140",
+    "At ¥150.10 to the USD",
+    "Line 13, booked 7 Apr, after the close",
+  ]
+  expect tab.attribute("Seller corrects INV-2610, Goods in transit", "data-tip") == "Suggested"
+  tab.press("escape")
+  expect tab.count(css(".story")) == 0
+}
+
+test "each layer is assigned by itself, and a second press takes it back" {
+  tab = open_tab("/")
+  tab.click("INV-2603")
+  tab.click("Buyer corrects INV-2603, Fees")
+  tab.click("Buyer corrects INV-2603, Exchange rates")
+  tab.click("Seller corrects INV-2603, Fees")
+  tab.click("Buyer corrects INV-2603, Exchange rates")
+  tab.click("Close")
+  expect tab.texts(css(".layer-chip:has(i)")) == ["Fees +¥243,600 → Seller"]
+}
+
+test "a note stays with its own document, even if the sheet is closed at once" {
+  tab = open_tab("/")
+  tab.click("INV-2604")
+  tab.type("Note for the reconciliation", "Price list is out of date")
+  tab.press("escape")
+  tab.click("INV-2603")
+  expect tab.value("Note for the reconciliation") == ""
+  tab.reload()
+  tab.click("INV-2604")
+  expect tab.value("Note for the reconciliation") == "Price list is out of date"
+}
