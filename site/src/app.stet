@@ -2,6 +2,7 @@ import icons { Icon }
 import widgets/shortcuts { Command }
 import widgets/tooltips
 import ./desk
+import ./views/item_sheet { OpenItem }
 import ./views/reconcile { Reconcile }
 
 type Shortcut = undo | redo
@@ -26,6 +27,7 @@ view Page() {
       <UndoButtons/>
     </header>
     <main class="screen"><Reconcile/></main>
+    <OpenItem/>
     <tooltips.Tooltips/>
   </div>
 }

@@ -5,7 +5,8 @@ import extra/undo
 import ./books { Books }
 import ./corrections { Difference }
 import ./ledger
-import ./line { Side }
+import ./line { Line, Side }
+import ./pairing { document_key }
 import ./sample
 import ./work { Work, Workpaper }
 
@@ -85,3 +86,17 @@ pub fn assign(difference: Difference, side: Side?) {
 pub fn set_note(item_id: Str, note: Str) {
   revise(it => it.notes[item_id] = note, gesture: "note on {item_id}")
 }
+
+// The pair takes the id of the seller's document, so a note on the buyer's moves there.
+pub fn pair(one: Line, other: Line) {
+  (sale, purchase) = if one.side == :seller { (one, other) } else { (other, one) }
+  revise(it => {
+    it.choices.pair(sale, purchase)
+    if it.notes.swap_remove(document_key(purchase)) is some(moved) {
+      edit note = it.notes.get_or_insert(document_key(sale), "")
+      note = "{note}\n{moved}".trim()
+    }
+  })
+}
+
+pub fn separate(lines: [Line]) { revise(it => it.choices.separate(lines)) }

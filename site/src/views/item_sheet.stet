@@ -1,7 +1,7 @@
 // One item in full: its story, each side's lines, and what's to be done about it.
 import icons { Icon }
 import widgets/dialog
-import ../books { Explained }
+import ../books { Explained, Item }
 import ../corrections { differences_in }
 import ../desk
 import ../line { Line, Side }
@@ -9,9 +9,22 @@ import ../show
 import ../story
 import ../summary
 import ./assigner { Assigner }
+import ./partner { Partner }
 import ./voyage { VoyageLine }
 
-pub view ItemSheet(entry: Explained, on.close) {
+// The open item is known by one of its lines, so that it stays open as it's paired or separated.
+var opened: Line? = none
+
+pub fn open(item: Item) { @opened = summary.main_line(item.lines) }
+
+pub view OpenItem() {
+  line = @opened else return
+  entry = desk.statement.entries.first_where(entry => entry.item.lines.has(line)) else return
+
+  <ItemSheet entry={entry} on.close={@opened = none}/>
+}
+
+view ItemSheet(entry: Explained, on.close) {
   live lines = entry.item.lines
   live reference = summary.main_line(@lines).reference
   live voyage = summary.voyage(@lines)
@@ -39,6 +52,7 @@ pub view ItemSheet(entry: Explained, on.close) {
         <Lines side={side} lines={@lines.filter(line => line.side == side)}/>
       }
     </div>
+    <Partner key={entry.item.id} item={entry.item}/>
     for difference in differences_in(entry) key difference.layer {
       <div class="difference">
         <span class="layer-chip layer-{difference.layer.name}">

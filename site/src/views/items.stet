@@ -9,7 +9,7 @@ import ../layers { Layer }
 import ../line { Side, balance }
 import ../show
 import ../summary
-import ./item_sheet { ItemSheet }
+import ./item_sheet
 import ./voyage { VoyageLine }
 
 // What the table sorts and searches. `at` is the item's place in the statement.
@@ -41,7 +41,6 @@ fn row_for(at: Int, entry: Explained, closing: time.Date) -> ItemRow {
 }
 
 pub view Items(edit only: Layer?) {
-  var open_id: Text? = none
   live rows = {
     var found = List<ItemRow>()
     for at, entry in desk.statement.entries {
@@ -81,19 +80,16 @@ pub view Items(edit only: Layer?) {
     >
       view cell(row, field) {
         entry = desk.statement.entries.get(row.at) else return
-        <Cell entry={entry} field={field} on.open={@open_id = row.id}/>
+        <Cell entry={entry} field={field}/>
       }
     </data_table.Table>
     <data_table.Footer table={@table}/>
   </section>
-  if desk.statement.entries.first_where(entry => @open_id == entry.item.id) is some(entry) {
-    <ItemSheet entry={entry} on.close={@open_id = none}/>
-  }
 }
 
-view Cell(entry: Explained, field: Str, on.open) {
+view Cell(entry: Explained, field: Str) {
   match field {
-    "document" => <Document entry={entry} on.open={on.open()}/>
+    "document" => <Document entry={entry}/>
     "date" => <span class="muted">{show.day(summary.main_line(entry.item.lines).booked)}</span>
     "seller" => <Booking entry={entry} side={:seller}/>
     "voyage" => <VoyageLine
@@ -106,9 +102,9 @@ view Cell(entry: Explained, field: Str, on.open) {
   }
 }
 
-view Document(entry: Explained, on.open) {
+view Document(entry: Explained) {
   <div class="two-lines">
-    <button class="plain row-link reference" on.click={on.open()}>
+    <button class="plain row-link reference" on.click={item_sheet.open(entry.item)}>
       {summary.main_line(entry.item.lines).reference}
     </button>
     <small>

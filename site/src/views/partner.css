@@ -1,0 +1,1 @@
+.separate { align-self: start }
