@@ -72,3 +72,7 @@ html { background: var(--paper) }
   font-size: .85rem;
   white-space: nowrap;
 }
+
+/* The tabs are numbered, since they're the steps of the work. */
+.steps-bar { counter-reset: step; border: 0; box-shadow: none }
+.steps-bar [role=tab]::before { content: counter(step) / ""; counter-increment: step; color: var(--vermilion); font-weight: 700 }

@@ -1,8 +1,13 @@
 import icons { Icon }
 import widgets/shortcuts { Command }
+import widgets/tabs
+import widgets/toasts
 import widgets/tooltips
 import ./desk
+import ./screens { Screen }
 import ./views/item_sheet { OpenItem }
+import ./views/ledgers { Ledgers }
+import ./views/notices { NothingYet, Notices }
 import ./views/reconcile { Reconcile }
 
 type Shortcut = undo | redo
@@ -22,12 +27,32 @@ view Page() {
       :redo => desk.step_forward()
     }}
   >
-    <header class="top-bar">
+    <header class="top-bar" id="top">
       <h1><Icon name={icons.arrow_left_right}/>"Face to Face"</h1>
+      <tabs.Tabs
+        id="steps"
+        class="steps-bar"
+        aria-label="Steps"
+        items={Screen.all}
+        selected={screens.current}
+        on.select={screens.go_to(value)}
+      >
+        view label(screen) { {screen.label} }
+      </tabs.Tabs>
       <UndoButtons/>
     </header>
-    <main class="screen"><Reconcile/></main>
+    <main>
+      <tabs.Panel id="steps" class="screen">
+        <Notices/>
+        match screens.current {
+          :ledgers => <Ledgers/>
+          _ if desk.books.lines.is_empty() => <NothingYet/>
+          :reconcile => <Reconcile/>
+        }
+      </tabs.Panel>
+    </main>
     <OpenItem/>
+    <toasts.ToastList/>
     <tooltips.Tooltips/>
   </div>
 }

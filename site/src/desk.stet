@@ -5,7 +5,7 @@ import extra/undo
 import ./books { Books }
 import ./corrections { Difference }
 import ./ledger
-import ./line { Line, Side }
+import ./line { Line, Ownership, Side }
 import ./pairing { document_key }
 import ./sample
 import ./work { Work, Workpaper }
@@ -28,6 +28,7 @@ pub live closing = @work.closing
 
 pub live sold = ledger.read(@seller_text, :seller)
 pub live bought = ledger.read(@buyer_text, :buyer)
+pub live problem_count = @sold.problems.size + @bought.problems.size
 pub live books = Books(@sold.lines + @bought.lines, @choices)
 pub live statement = @books.statement(@closing)
 
@@ -100,3 +101,18 @@ pub fn pair(one: Line, other: Line) {
 }
 
 pub fn separate(lines: [Line]) { revise(it => it.choices.separate(lines)) }
+
+pub fn set_name(side: Side, name: Str) {
+  revise(it => it.company(side).name = name, gesture: "{side.name}’s name")
+}
+
+// A paste is a step of its own, so that Undo can bring back what it replaced.
+pub fn set_ledger(side: Side, text: Str) {
+  is_typing = (text.size - @work.company(side).ledger.size).abs() <= 4
+  revise(
+    it => it.company(side).ledger = text,
+    gesture: if is_typing { "{side.name}’s ledger" } else { "" },
+  )
+}
+
+pub fn set_usual_ownership(point: Ownership) { revise(it => it.usual_ownership = point) }

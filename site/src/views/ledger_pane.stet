@@ -1,0 +1,91 @@
+// One company's name and ledger, and how that was read.
+import icons { Icon }
+import uploads { DropZone, FileButton }
+import extra/code_view { CodeField, Mark }
+import widgets/toasts
+import ../desk
+import ../ledger { Ledger }
+import ../line { Side }
+import ../show
+
+const most_problems_listed = 8
+
+pub view LedgerPane(side: Side, ledger: Ledger) {
+  live saved_text = desk.work.company(side).ledger
+
+  // The field needs a var of its own, which has to follow an Undo or a file that's opened.
+  var text = desk.work.company(side).ledger
+  task follow_saved_text {
+    restart on @saved_text
+
+    @text = @saved_text
+  }
+
+  live marks =
+    ledger.problems.map(problem => Mark { line: Size(problem.line_number), start: 0, end: 10_000 })
+
+  <DropZone class="panel ledger-{side.name}" on.files={for file in value { open_file(side, file) }}>
+    <header>
+      <h2>
+        if side == :seller { "Seller’s receivables" } else { "Buyer’s payables" }
+      </h2>
+      <FileButton
+        class="small"
+        aria-label="Open the {side.name}’s file"
+        accept=".csv,.tsv,.txt"
+        multiple={false}
+        on.files={for file in value { open_file(side, file) }}
+      >
+        <Icon name={icons.folder_open}/>"Open a file"
+      </FileButton>
+    </header>
+    <label>
+      "{side.label}’s name"
+      <input value={desk.work.company(side).name} on.input={desk.set_name(side, value)}/>
+    </label>
+    <CodeField
+      aria-label="{side.label}’s ledger"
+      placeholder="Copy the rows and their headings from a spreadsheet, and paste them here."
+      indent="\t"
+      marks={@marks}
+      value={edit @text}
+      on.input={desk.set_ledger(side, @text)}
+    />
+    <Report ledger={ledger}/>
+  </DropZone>
+}
+
+action open_file(side: Side, file: File) {
+  queue if running
+
+  if await Files.read_text(file) is some(text) {
+    desk.set_ledger(side, text)
+  } else {
+    toasts.show(
+      "That file isn’t UTF-8 text. Open it in a spreadsheet, and paste its rows.",
+      kind: :error,
+    )
+  }
+}
+
+view Report(ledger: Ledger) {
+  live dates = ledger.lines.map(line => line.booked)
+
+  <div class="report" role="status">
+    if @dates.min() is some(first) and @dates.max() is some(last) {
+      <p class="status success">
+        "{ledger.lines.size.with_noun("line", "lines")} read, from {show.date(first)} to {show.date(last)}"
+      </p>
+    }
+    if not ledger.ignored_headings.is_empty() {
+      <p class="status warning">"Columns not used: {ledger.ignored_headings.join(", ")}"</p>
+    }
+    for at, problem in ledger.problems key at {
+      if at >= most_problems_listed { continue }
+      <p class="status danger">"Line {problem.line_number}: {problem.message}"</p>
+    }
+    if ledger.problems.size > most_problems_listed {
+      <p class="status danger">"And {ledger.problems.size - most_problems_listed} more"</p>
+    }
+  </div>
+}

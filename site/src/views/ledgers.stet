@@ -1,0 +1,59 @@
+// The screen where both ledgers are pasted.
+import icons { Icon }
+import ../columns { Column, explanation }
+import ../desk
+import ../line { Ownership }
+import ../screens
+import ./ledger_pane { LedgerPane }
+
+pub view Ledgers() {
+  <Agreement/>
+  <div class="pair">
+    <LedgerPane side={:seller} ledger={desk.sold}/>
+    <LedgerPane side={:buyer} ledger={desk.bought}/>
+  </div>
+  <ColumnGuide/>
+}
+
+view Agreement() {
+  <section class="panel agreement">
+    <label>
+      "Month end"
+      <input type="date" required value={desk.month_end} on.change={desk.set_month_end(value)}/>
+    </label>
+    <label>
+      "Where a line has no terms, ownership passes"
+      <select value={desk.work.usual_ownership} on.change={desk.set_usual_ownership(value)}>
+        for point in Ownership.all { <option value={point.name}>{point.label}</option> }
+      </select>
+    </label>
+    <button
+      class="primary"
+      disabled={desk.books.lines.is_empty()}
+      on.click={screens.go_to(:reconcile)}
+    >
+      "Compare the ledgers"<Icon name={icons.arrow_right}/>
+    </button>
+  </section>
+}
+
+view ColumnGuide() {
+  <section class="panel">
+    <header>
+      <h2>"What a ledger can have"</h2>
+      <small class="muted">
+        "In any order. Common English and Japanese headings are understood too."
+      </small>
+    </header>
+    <dl class="guide">
+      for column in Column.all {
+        <div>
+          <dt>
+            {column.label} if column.is_required { <span class="badge">"Required"</span> }
+          </dt>
+          <dd>{explanation(column)}</dd>
+        </div>
+      }
+    </dl>
+  </section>
+}

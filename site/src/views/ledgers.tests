@@ -1,0 +1,77 @@
+import test_tabs { BrowserTab, css, open_tab }
+
+with test_tabs
+
+const headings = "Reference\tDate\tCurrency\tAmount\tRate\tShipped\tArrived\n"
+const sale = "A-1\t2026-03-20\tUSD\t1,000\t150\t2026-03-20\t2026-04-02\n"
+
+fn with_ledgers(seller: Str, buyer: Str) -> BrowserTab {
+  tab = open_tab("/")
+  tab.click("Ledgers")
+  tab.type("Seller’s ledger", seller)
+  tab.type("Buyer’s ledger", buyer)
+  tab
+}
+
+test "pasted ledgers are compared at the month end that's chosen" {
+  tab = with_ledgers(headings + sale, headings + "a1\t2026-04-02\tUSD\t1,000\t149")
+  expect tab.is_visible("1 line read, from 20 Mar 2026 to 20 Mar 2026")
+  tab.type("Seller’s name", "Kaiyo")
+  tab.type("Month end", "2026-04-30")
+  tab.click("Compare the ledgers")
+  expect tab.texts(css(".face-off h2"))
+    == ["Kaiyo", "Gap on 30 Apr 2026", "Asanagi Asia, Singapore"]
+  expect tab.texts(css(".layer-chip")) == ["Exchange rates +¥1,000"]
+}
+
+test "the usual terms decide who's suggested where a line has none" {
+  tab = with_ledgers(headings + sale, headings)
+  tab.type("Where a line has no terms, ownership passes", "on arrival")
+  tab.click("Compare the ledgers")
+  tab.click("A-1")
+  expect tab.attribute("Seller corrects A-1, Goods in transit", "data-tip") == "Suggested"
+}
+
+test "a bad row is named, and the figures warn that it's missing" {
+  tab = with_ledgers(headings + sale + "A-2\t2026-03-21\tUSD\t5", headings)
+  expect tab.is_visible("Line 3: It needs a Rate or a Yen value.")
+  tab.click("Compare the ledgers")
+  expect tab.is_visible("These figures are incomplete, because the ledgers have 1 problem.")
+  tab.click("Show me")
+  expect tab.is_visible("Seller’s ledger")
+}
+
+test "Undo brings back a ledger that was pasted over" {
+  tab = with_ledgers("", "")
+  tab.click("Reconcile")
+  expect tab.is_visible("There’s nothing to compare yet")
+  tab.click("Paste the ledgers")
+  tab.click("Undo")
+  expect tab.value("Buyer’s ledger").starts_with("Invoice no")
+    and tab.value("Seller’s ledger") == ""
+}
+
+test "a tab that's typed into a ledger is saved like any other key" {
+  tab = with_ledgers("Reference", "")
+  tab.press_in("Seller’s ledger", "tab")
+  typed = tab.value("Seller’s ledger")
+  expect typed.has('\t')
+  tab.reload()
+  tab.click("Ledgers")
+  expect tab.value("Seller’s ledger") == typed
+}
+
+test "a file can be dropped on a ledger, unless it isn't UTF-8" {
+  tab = with_ledgers("", "")
+  tab.add_file(
+    "march.csv",
+    "text/csv",
+    "\u{feff}Ref,Date,Ccy,Amount\r\nB,2026-03-05,JPY,\"7,000\"\r\n".bytes,
+  )
+  tab.add_file("old.csv", "text/csv", [0x8b, 0xe0, 0x8a, 0x7a])
+  tab.drop_files(css(".ledger-buyer"), ["march.csv"])
+  tab.drop_files(css(".ledger-buyer"), ["old.csv"])
+  expect tab.has_text(css(".toast"), "isn’t UTF-8")
+  tab.click("Compare the ledgers")
+  expect tab.texts(css(".face-off strong")) == ["¥0", "−¥7,000", "¥7,000"]
+}
