@@ -32,6 +32,13 @@ pub live problem_count = @sold.problems.size + @bought.problems.size
 pub live books = Books(@sold.lines + @bought.lines, @choices)
 pub live statement = @books.statement(@closing)
 
+pub live is_example =
+  @seller_text == sample.example().seller.ledger and @buyer_text == sample.example().buyer.ledger
+
+// Sliding the example's date about isn't work that anyone would miss.
+pub live has_work_to_lose = not (@seller_text.is_blank() and @buyer_text.is_blank())
+  and Work { ..@work, closing: @month_end } != sample.example()
+
 pub live can_undo = @history.can_undo()
 pub live can_redo = @history.can_redo()
 
@@ -116,3 +123,8 @@ pub fn set_ledger(side: Side, text: Str) {
 }
 
 pub fn set_usual_ownership(point: Ownership) { revise(it => it.usual_ownership = point) }
+
+pub fn replace_all(fresh: Work) {
+  @saved.set(Workpaper(fresh))
+  forget_history()
+}

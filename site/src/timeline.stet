@@ -2,6 +2,7 @@
 import time { Date }
 import ./books { Books }
 import ./layers { Layer, Layers }
+import ./line { Line }
 
 // How many days the closing date can be slid in each direction.
 pub const reach = 14
@@ -53,4 +54,15 @@ fn stack(layers: Layers, zero_line: F64, scale: F64) -> List<Block> {
   }
 
   blocks
+}
+
+// The end of the month that has the most lines, if none at all is booked in `month_end`'s month.
+pub fn likelier_month_end(lines: [Line], month_end: Date) -> Date? {
+  var counts = Map<Date, Int>()
+  for line in lines {
+    counts.get_or_insert(line.booked.year_month().last_day(), 0) += 1
+  }
+
+  if counts.has(month_end.year_month().last_day()) { return none }
+  counts.keys().max_by(last_day => counts[last_day])
 }

@@ -1,5 +1,4 @@
 import ./helpers { april, invoice, march }
-import ./line { Line }
 import ./pairing { Choices }
 
 test "each day stacks its layers on either side of zero, to one scale" {

@@ -5,6 +5,7 @@ import ../desk
 import ../line { Ownership }
 import ../screens
 import ./ledger_pane { LedgerPane }
+import ./start_over { load_example, start_blank }
 
 pub view Ledgers() {
   <Agreement/>
@@ -27,6 +28,8 @@ view Agreement() {
         for point in Ownership.all { <option value={point.name}>{point.label}</option> }
       </select>
     </label>
+    <button class="ghost example" on.click={load_example()}>"Load the example"</button>
+    <button class="ghost" on.click={start_blank()}>"Start afresh"</button>
     <button
       class="primary"
       disabled={desk.books.lines.is_empty()}

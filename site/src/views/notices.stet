@@ -1,8 +1,30 @@
 // What the accountant should know before she trusts the figures.
 import ../desk
 import ../screens
+import ../show
+import ../timeline
+import ./start_over { load_example, start_blank }
 
 pub view Notices() {
+  if desk.is_example and screens.current == :reconcile {
+    <div class="notice">
+      <span>
+        <b>"Two sister companies disagree about what one owes the other. "</b>
+        "This invented month shows why. Whatever you paste stays in your browser."
+      </span>
+      <button class="primary small" on.click={start_blank()}>"Use my own ledgers"</button>
+    </div>
+  }
+  if timeline.likelier_month_end(desk.books.lines, desk.month_end) is some(likelier) {
+    <div class="notice">
+      <span>
+        "Nothing in these ledgers was booked in the month of {show.date(desk.month_end)}."
+      </span>
+      <button class="small" on.click={desk.set_month_end(likelier)}>
+        "Close on {show.date(likelier)}"
+      </button>
+    </div>
+  }
   if desk.problem_count > 0 and screens.current != :ledgers {
     <div class="notice trouble" role="alert">
       <span>
@@ -18,6 +40,9 @@ pub view NothingYet() {
   <section class="panel empty">
     <h2>"There’s nothing to compare yet"</h2>
     <p>"Paste the seller’s and the buyer’s ledgers, and their differences will show here."</p>
-    <button class="primary" on.click={screens.go_to(:ledgers)}>"Paste the ledgers"</button>
+    <div class="row">
+      <button class="primary" on.click={screens.go_to(:ledgers)}>"Paste the ledgers"</button>
+      <button on.click={load_example()}>"Load the example"</button>
+    </div>
   </section>
 }

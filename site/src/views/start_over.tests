@@ -1,0 +1,32 @@
+import test_tabs { css, open_tab }
+
+with test_tabs
+
+test "the untouched example gives way to empty ledgers at once" {
+  tab = open_tab("/")
+  tab.type("Closing date", "3")
+  tab.click("Use my own ledgers")
+  expect tab.value("Seller’s ledger") == "" and tab.value("Buyer’s name") == ""
+  expect tab.is_disabled("Compare the ledgers")
+
+  tab.type(
+    "Seller’s ledger",
+    "Ref,Date,Ccy,Amount\nA,2031-01-31,JPY,1\nB,2031-02-03,JPY,20\nC,2031-02-28,JPY,300",
+  )
+  tab.click("Close on 28 Feb 2031")
+  tab.click("Compare the ledgers")
+  expect tab.texts(css(".face-off h2")) == ["The seller", "Gap on 28 Feb 2031", "The buyer"]
+  expect tab.texts(css("#gap")) == ["¥321"] and tab.count(css(".notice")) == 0
+}
+
+test "work is only replaced if the accountant agrees" {
+  tab = open_tab("/")
+  tab.click("Ledgers")
+  tab.type("Seller’s name", "Kaiyo")
+  tab.click("Start afresh")
+  tab.click("Cancel")
+  expect tab.value("Seller’s name") == "Kaiyo"
+  tab.click("Load the example")
+  tab.click("Replace it")
+  expect tab.texts(css(".face-off .seller h2")) == ["Asanagi Metals, Kobe"]
+}
