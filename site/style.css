@@ -76,3 +76,23 @@ html { background: var(--paper) }
 /* The tabs are numbered, since they're the steps of the work. */
 .steps-bar { counter-reset: step; border: 0; box-shadow: none }
 .steps-bar [role=tab]::before { content: counter(step) / ""; counter-increment: step; color: var(--vermilion); font-weight: 700 }
+
+.two-lines { display: grid; line-height: 1.3 }
+.two-lines small { color: var(--muted-foreground); font-size: .8rem }
+.reference { font-weight: 700; text-align: start }
+
+.notice {
+  --tone: var(--primary);
+  display: flex;
+  margin: 0;
+  flex-wrap: wrap;
+  align-items: center;
+  justify-content: space-between;
+  gap: .4rem 1rem;
+  padding: .4rem .5rem .4rem 1.25rem;
+  border-radius: var(--radius);
+  background: color-mix(in srgb, var(--tone) 13%, var(--sheet));
+  font-size: .9rem;
+}
+
+.notice.trouble { --tone: var(--vermilion) }

@@ -1,5 +1,7 @@
 // Suggests which side should make a correction.
 import time { Date }
+import ./books { Statement }
+import ./corrections { Assignments, differences_in }
 import ./finding
 import ./layers { Layer }
 import ./line { Line, Ownership, Side }
@@ -45,4 +47,20 @@ pub fn suggest(lines: [Line], layer: Layer, closing: Date, usual: Ownership) -> 
 fn side_out_of_step(lines: [Line], closing: Date, usual: Ownership) -> Side? {
   booked_by = try Tally.at(lines, closing).lone_side()
   if try has_changed_hands(lines, closing, usual) { booked_by.other() } else { booked_by }
+}
+
+// A suggested side for each difference that has one, and hasn't been assigned.
+pub fn suggestions(statement: Statement, assigned: Assignments, usual: Ownership) -> Assignments {
+  claim every difference, _ in result { not assigned.has(difference) }
+
+  var suggested: Assignments = Map()
+  for entry in statement.entries {
+    for difference in differences_in(entry) {
+      if assigned.has(difference) { continue }
+      suggested[difference] =
+        suggest(entry.item.lines, difference.layer, statement.closing, usual) else continue
+    }
+  }
+
+  suggested
 }

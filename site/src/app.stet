@@ -6,6 +6,7 @@ import widgets/toasts
 import widgets/tooltips
 import ./desk
 import ./screens { Screen }
+import ./views/correct { Correct }
 import ./views/item_sheet { OpenItem }
 import ./views/ledgers { Ledgers }
 import ./views/notices { NothingYet, Notices }
@@ -49,6 +50,7 @@ view Page() {
           :ledgers => <Ledgers/>
           _ if desk.books.lines.is_empty() => <NothingYet/>
           :reconcile => <Reconcile/>
+          :correct => <Correct/>
         }
       </tabs.Panel>
     </main>

@@ -2,8 +2,9 @@
 import storage
 import time { Date }
 import extra/undo
+import ./advice
 import ./books { Books }
-import ./corrections { Difference }
+import ./corrections { Difference, settle }
 import ./ledger
 import ./line { Line, Ownership, Side }
 import ./pairing { document_key }
@@ -31,6 +32,8 @@ pub live bought = ledger.read(@buyer_text, :buyer)
 pub live problem_count = @sold.problems.size + @bought.problems.size
 pub live books = Books(@sold.lines + @bought.lines, @choices)
 pub live statement = @books.statement(@closing)
+pub live settlement = settle(@statement, @work.assignments)
+pub live suggestions = advice.suggestions(@statement, @work.assignments, @work.usual_ownership)
 
 pub live is_example =
   @seller_text == sample.example().seller.ledger and @buyer_text == sample.example().buyer.ledger
@@ -128,3 +131,9 @@ pub fn replace_all(fresh: Work) {
   @saved.set(Workpaper(fresh))
   forget_history()
 }
+
+pub fn accept_suggestions() {
+  revise(it => for difference, side in @suggestions { it.assignments[difference] = side })
+}
+
+pub fn clear_assignments() { revise(it => it.assignments.clear()) }

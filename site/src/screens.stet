@@ -3,6 +3,7 @@
 pub table Screen | label: Str {
   ledgers        | "Ledgers"
   reconcile      | "Reconcile"
+  correct        | "Correct"
 }
 
 pub var current = Screen.reconcile

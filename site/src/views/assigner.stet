@@ -22,7 +22,7 @@ pub view Assigner(difference: Difference, lines: [Line]) {
       >
         if @assigned == side {
           <Icon name={icons.check}/>
-        } else if @suggested == side and @assigned is none {
+        } else if @suggested == side {
           <Icon name={icons.lightbulb}/>
         }
         "{side.label} corrects"

@@ -52,12 +52,12 @@ pub view Items(edit only: Layer?) {
   }
 
   live columns = [
-    column("document", "Document", width: 210, also_shows: ["words"]),
-    column("date", "Date", width: 85, searchable: false),
-    column("seller", "Seller’s books", width: 135, numeric: true),
-    column("voyage", "Voyage", sortable: false, width: 220, has_data: false),
-    column("buyer", "Buyer’s books", width: 135, numeric: true),
-    column("gap", "Gap", width: 120, numeric: true),
+    column("document", "Document", also_shows: ["words"]),
+    column("date", "Date", searchable: false),
+    column("seller", "Seller’s books", numeric: true),
+    column("voyage", "Voyage", sortable: false, has_data: false),
+    column("buyer", "Buyer’s books", numeric: true),
+    column("gap", "Gap", numeric: true),
     column("layers", "Explained by", sortable: false, has_data: false),
   ]
 
