@@ -1,0 +1,122 @@
+// The reconciliation as a few plain tables, which the page and both exports all draw from.
+import time { Date }
+import ./books { Explained, Statement }
+import ./corrections { Difference, Settlement, settle }
+import ./journal
+import ./layers { Layer }
+import ./line { Line, Side, balance }
+import ./show
+import ./story
+import ./summary
+import ./work { SignOff, Work, Workpaper }
+
+pub type Cell = words(Text) | yen(Int)
+
+pub data Section { title: Text, headings: List<Text>, rows: List<List<Cell>> }
+
+pub data Figure { label: Text, yen: Int, is_total: Bool = false }
+
+pub data Figures { title: Text, figures: List<Figure> }
+
+pub data Report { title: Text, parties: Text, status: Text, totals: List<Figures>, details: List<Section> }
+
+pub fn Report.new(paper: Workpaper, statement: Statement, problem_count: Int) -> Report {
+  work = paper.work
+  settlement = settle(statement, work.assignments)
+  names = Map.of(statement.entries, entry => (entry.item.id, summary.main_line(entry.item.lines).reference))
+  Report {
+    title: "Intercompany reconciliation at {show.date(statement.closing)}",
+    parties: "{work.name_of(:seller)} (seller) and {work.name_of(:buyer)} (buyer)",
+    status: status(paper.sign_off, problem_count),
+    totals: [the_gap(statement), its_layers(statement), after_corrections(statement, settlement)],
+    details: [postings(settlement, names), carried_forward(settlement.open, names), documents(statement, work)],
+  }
+}
+
+fn status(sign_off: SignOff?, problem_count: Int) -> Text {
+  signed = sign_off else {
+    if problem_count == 0 { return "Draft, not signed off" }
+    return "Draft, and incomplete: the ledgers have {problem_count.with_noun("problem", "problems")}"
+  }
+
+  review = if signed.reviewer.is_empty() { "" } else { ", and reviewed by {signed.reviewer}" }
+  "Signed off on {show.date(signed.date)} by {signed.preparer}{review}"
+}
+
+fn the_gap(statement: Statement) -> Figures {
+  Figures {
+    title: "As booked",
+    figures: [
+      Figure { label: "Seller’s receivable", yen: statement.seller_balance },
+      Figure { label: "Buyer’s payable", yen: statement.buyer_balance },
+      Figure { label: "Gap", yen: statement.gap(), is_total: true },
+    ],
+  }
+}
+
+fn its_layers(statement: Statement) -> Figures {
+  var figures = Layer.all.map(layer => Figure { label: layer.label, yen: statement.totals.of(layer) })
+  figures.push(Figure { label: "All layers", yen: statement.totals.total(), is_total: true })
+  Figures { title: "The gap in layers", figures }
+}
+
+fn after_corrections(statement: Statement, settlement: Settlement) -> Figures {
+  Figures {
+    title: "After corrections",
+    figures: [
+      Figure { label: "Seller’s corrections", yen: settlement.seller_balance - statement.seller_balance },
+      Figure { label: "Buyer’s corrections", yen: settlement.buyer_balance - statement.buyer_balance },
+      Figure { label: "Corrected receivable", yen: settlement.seller_balance },
+      Figure { label: "Corrected payable", yen: settlement.buyer_balance },
+      Figure { label: "Carried forward", yen: settlement.gap(), is_total: true },
+    ],
+  }
+}
+
+fn postings(settlement: Settlement, names: Map<Text, Text>) -> Section {
+  var rows = List<List<Cell>>()
+  for made in settlement.corrections.sorted_by(made => Int(made.side)) {
+    posting = journal.posting(made)
+    rows.push([
+      :words(made.side.label),
+      :words(names[made.difference.item_id]),
+      :words(made.difference.layer.label),
+      :words(posting.debit),
+      :words(posting.credit),
+      :yen(posting.yen),
+    ])
+  }
+
+  Section { title: "Corrections to post", headings: ["Side", "Document", "Layer", "Debit", "Credit", "Yen"], rows }
+}
+
+fn carried_forward(open: [Difference], names: Map<Text, Text>) -> Section {
+  var rows = List<List<Cell>>()
+  for difference in open {
+    rows.push([:words(names[difference.item_id]), :words(difference.layer.label), :yen(difference.yen)])
+  }
+
+  Section { title: "Differences carried forward", headings: ["Document", "Layer", "Yen"], rows }
+}
+
+fn documents(statement: Statement, work: Work) -> Section {
+  var headings: List<Text> = ["Seller’s documents", "Buyer’s documents", "Seller", "Buyer", "Gap"]
+  for layer in Layer.all { headings.push(layer.label) }
+  headings.extend(["Explanation", "Note"])
+  Section { title: "Documents", headings, rows: statement.entries.map(entry => document_row(entry, statement.closing, work)) }
+}
+
+fn document_row(entry: Explained, closing: Date, work: Work) -> List<Cell> {
+  lines = entry.item.lines
+  var row = Side.all.map(side => Cell.words(references(lines, side)))
+  for side in Side.all { row.push(:yen(balance(lines, side, closing))) }
+  row.push(:yen(entry.layers.total()))
+  for layer in Layer.all { row.push(:yen(entry.layers.of(layer))) }
+  row.push(:words("{entry.item.basis.label}. {story.tell(lines, entry.layers, closing, work.usual_ownership)}"))
+  row.push(:words(work.notes.get(entry.item.id) else ""))
+  row
+}
+
+fn references(lines: [Line], side: Side) -> Text {
+  lines.filter(line => line.side == side).map(line => line.reference).join(", ")
+}
