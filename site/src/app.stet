@@ -11,6 +11,7 @@ import ./views/item_sheet { OpenItem }
 import ./views/ledgers { Ledgers }
 import ./views/notices { NothingYet, Notices }
 import ./views/reconcile { Reconcile }
+import ./views/sign_off { SignOffScreen }
 
 type Shortcut = undo | redo
 
@@ -51,6 +52,7 @@ view Page() {
           _ if desk.books.lines.is_empty() => <NothingYet/>
           :reconcile => <Reconcile/>
           :correct => <Correct/>
+          :sign_off => <SignOffScreen/>
         }
       </tabs.Panel>
     </main>

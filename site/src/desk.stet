@@ -1,6 +1,8 @@
 // The page's state: the saved workpaper, and the figures that follow from it.
+import locale
 import storage
 import time { Date }
+import unicode
 import extra/undo
 import ./advice
 import ./books { Books }
@@ -8,8 +10,9 @@ import ./corrections { Difference, settle }
 import ./ledger
 import ./line { Line, Ownership, Side }
 import ./pairing { document_key }
+import ./report { Report }
 import ./sample
-import ./work { Work, Workpaper }
+import ./work { SignOff, Work, Workpaper }
 
 // Another tab's work would be lost to an Undo here, so it clears the history.
 live saved =
@@ -19,6 +22,8 @@ var history = undo.History<Work>.new(max_steps: 100)
 var last_gesture = ""
 
 pub live work = @saved.value.work
+pub live sign_off = @saved.value.sign_off
+pub live is_signed = @sign_off is not none
 
 // Each input has a live value of its own, so that moving the date doesn't read the ledgers again.
 live seller_text = @work.seller.ledger
@@ -33,6 +38,7 @@ pub live problem_count = @sold.problems.size + @bought.problems.size
 pub live books = Books(@sold.lines + @bought.lines, @choices)
 pub live statement = @books.statement(@closing)
 pub live settlement = settle(@statement, @work.assignments)
+pub live report = Report(@saved.value, @statement, @problem_count)
 pub live suggestions = advice.suggestions(@statement, @work.assignments, @work.usual_ownership)
 
 pub live is_example =
@@ -40,7 +46,7 @@ pub live is_example =
 
 // Sliding the example's date about isn't work that anyone would miss.
 pub live has_work_to_lose = not (@seller_text.is_blank() and @buyer_text.is_blank())
-  and Work { ..@work, closing: @month_end } != sample.example()
+  and (@is_signed or Work { ..@work, closing: @month_end } != sample.example())
 
 pub live can_undo = @history.can_undo()
 pub live can_redo = @history.can_redo()
@@ -49,7 +55,7 @@ pub live can_redo = @history.can_redo()
 fn revise(change: fn(edit Work), gesture: Str = "") {
   var revised = copy @work
   change(edit revised)
-  if revised == @work { return }
+  if @is_signed or revised == @work { return }
 
   if gesture.is_empty() or gesture != @last_gesture { @history.record(@work) }
   save(revised)
@@ -137,3 +143,19 @@ pub fn accept_suggestions() {
 }
 
 pub fn clear_assignments() { revise(it => it.assignments.clear()) }
+
+pub fn today() -> Date { locale.local_date(Clock.now()) else time.date(Clock.now()) }
+
+// Undo doesn't reach back past a signature.
+pub fn sign(preparer: Str, reviewer: Str) {
+  signature = SignOff {
+    preparer: unicode.trim(preparer),
+    reviewer: unicode.trim(reviewer),
+    date: today(),
+  }
+
+  @saved.change(it => it.sign(signature))
+  forget_history()
+}
+
+pub fn reopen() { @saved.change(it => it.reopen()) }

@@ -18,18 +18,31 @@ pub data Figure { label: Text, yen: Int, is_total: Bool = false }
 
 pub data Figures { title: Text, figures: List<Figure> }
 
-pub data Report { title: Text, parties: Text, status: Text, totals: List<Figures>, details: List<Section> }
+pub data Report {
+  title: Text,
+  parties: Text,
+  status: Text,
+  totals: List<Figures>,
+  details: List<Section>,
+}
 
 pub fn Report.new(paper: Workpaper, statement: Statement, problem_count: Int) -> Report {
   work = paper.work
   settlement = settle(statement, work.assignments)
-  names = Map.of(statement.entries, entry => (entry.item.id, summary.main_line(entry.item.lines).reference))
+  names = Map.of(
+    statement.entries,
+    entry => (entry.item.id, summary.main_line(entry.item.lines).reference),
+  )
   Report {
     title: "Intercompany reconciliation at {show.date(statement.closing)}",
     parties: "{work.name_of(:seller)} (seller) and {work.name_of(:buyer)} (buyer)",
     status: status(paper.sign_off, problem_count),
     totals: [the_gap(statement), its_layers(statement), after_corrections(statement, settlement)],
-    details: [postings(settlement, names), carried_forward(settlement.open, names), documents(statement, work)],
+    details: [
+      postings(settlement, names),
+      carried_forward(settlement.open, names),
+      documents(statement, work),
+    ],
   }
 }
 
@@ -55,7 +68,8 @@ fn the_gap(statement: Statement) -> Figures {
 }
 
 fn its_layers(statement: Statement) -> Figures {
-  var figures = Layer.all.map(layer => Figure { label: layer.label, yen: statement.totals.of(layer) })
+  var figures =
+    Layer.all.map(layer => Figure { label: layer.label, yen: statement.totals.of(layer) })
   figures.push(Figure { label: "All layers", yen: statement.totals.total(), is_total: true })
   Figures { title: "The gap in layers", figures }
 }
@@ -64,8 +78,14 @@ fn after_corrections(statement: Statement, settlement: Settlement) -> Figures {
   Figures {
     title: "After corrections",
     figures: [
-      Figure { label: "Seller’s corrections", yen: settlement.seller_balance - statement.seller_balance },
-      Figure { label: "Buyer’s corrections", yen: settlement.buyer_balance - statement.buyer_balance },
+      Figure {
+        label: "Seller’s corrections",
+        yen: settlement.seller_balance - statement.seller_balance,
+      },
+      Figure {
+        label: "Buyer’s corrections",
+        yen: settlement.buyer_balance - statement.buyer_balance,
+      },
       Figure { label: "Corrected receivable", yen: settlement.seller_balance },
       Figure { label: "Corrected payable", yen: settlement.buyer_balance },
       Figure { label: "Carried forward", yen: settlement.gap(), is_total: true },
@@ -87,13 +107,21 @@ fn postings(settlement: Settlement, names: Map<Text, Text>) -> Section {
     ])
   }
 
-  Section { title: "Corrections to post", headings: ["Side", "Document", "Layer", "Debit", "Credit", "Yen"], rows }
+  Section {
+    title: "Corrections to post",
+    headings: ["Side", "Document", "Layer", "Debit", "Credit", "Yen"],
+    rows,
+  }
 }
 
 fn carried_forward(open: [Difference], names: Map<Text, Text>) -> Section {
   var rows = List<List<Cell>>()
   for difference in open {
-    rows.push([:words(names[difference.item_id]), :words(difference.layer.label), :yen(difference.yen)])
+    rows.push([
+      :words(names[difference.item_id]),
+      :words(difference.layer.label),
+      :yen(difference.yen),
+    ])
   }
 
   Section { title: "Differences carried forward", headings: ["Document", "Layer", "Yen"], rows }
@@ -103,7 +131,11 @@ fn documents(statement: Statement, work: Work) -> Section {
   var headings: List<Text> = ["Seller’s documents", "Buyer’s documents", "Seller", "Buyer", "Gap"]
   for layer in Layer.all { headings.push(layer.label) }
   headings.extend(["Explanation", "Note"])
-  Section { title: "Documents", headings, rows: statement.entries.map(entry => document_row(entry, statement.closing, work)) }
+  Section {
+    title: "Documents",
+    headings,
+    rows: statement.entries.map(entry => document_row(entry, statement.closing, work)),
+  }
 }
 
 fn document_row(entry: Explained, closing: Date, work: Work) -> List<Cell> {
@@ -112,7 +144,11 @@ fn document_row(entry: Explained, closing: Date, work: Work) -> List<Cell> {
   for side in Side.all { row.push(:yen(balance(lines, side, closing))) }
   row.push(:yen(entry.layers.total()))
   for layer in Layer.all { row.push(:yen(entry.layers.of(layer))) }
-  row.push(:words("{entry.item.basis.label}. {story.tell(lines, entry.layers, closing, work.usual_ownership)}"))
+  row.push(
+    :words(
+      "{entry.item.basis.label}. {story.tell(lines, entry.layers, closing, work.usual_ownership)}"
+    )
+  )
   row.push(:words(work.notes.get(entry.item.id) else ""))
   row
 }

@@ -4,6 +4,7 @@ pub table Screen | label: Str {
   ledgers        | "Ledgers"
   reconcile      | "Reconcile"
   correct        | "Correct"
+  sign_off       | "Sign off"
 }
 
 pub var current = Screen.reconcile

@@ -15,6 +15,7 @@ pub view Assigner(difference: Difference, lines: [Line]) {
     for side in Side.all {
       <button
         class="small"
+        disabled={desk.is_signed}
         aria-label="{side.label} corrects {@subject}"
         aria-pressed={@assigned == side}
         data-tip={if @suggested == side { "Suggested" } else { none }}

@@ -10,9 +10,11 @@ pub view ClosingDate() {
 
   <section class="panel">
     <header>
-      <h2>"Drag the closing date"</h2>
+      <h2>
+        if desk.is_signed { "The gap, day by day" } else { "Drag the closing date" }
+      </h2>
       <div class="row">
-        if @offset != 0 {
+        if @offset != 0 and not desk.is_signed {
           <button class="ghost small" on.click={desk.slide_closing(0)}>
             "Back to {show.day(desk.month_end)}"
           </button>
@@ -20,7 +22,7 @@ pub view ClosingDate() {
         <button
           class="icon small"
           aria-label="A day earlier"
-          disabled={@offset <= -reach}
+          disabled={desk.is_signed or @offset <= -reach}
           on.click={desk.slide_closing(@offset - 1)}
         >
           <Icon name={icons.chevron_left}/>
@@ -28,7 +30,7 @@ pub view ClosingDate() {
         <button
           class="icon small"
           aria-label="A day later"
-          disabled={@offset >= reach}
+          disabled={desk.is_signed or @offset >= reach}
           on.click={desk.slide_closing(@offset + 1)}
         >
           <Icon name={icons.chevron_right}/>
@@ -42,6 +44,7 @@ pub view ClosingDate() {
       </div>
       <input
         type="range"
+        disabled={desk.is_signed}
         aria-label="Closing date"
         aria-valuetext={show.date(desk.closing)}
         min={-reach}

@@ -7,6 +7,7 @@ import ../corrections { Correction, Difference, differences_in }
 import ../desk
 import ../journal
 import ../layers { Layer }
+import ../screens
 import ../show
 import ../summary
 import ./assigner { Assigner }
@@ -55,21 +56,7 @@ pub view Correct() {
       </h2>
       <div class="row">
         <data_table.Search table={@table} label="Search differences"/>
-        <button
-          class="ghost"
-          disabled={desk.work.assignments.is_empty()}
-          on.click={desk.clear_assignments()}
-        >
-          "Clear all"
-        </button>
-        <button
-          class="primary"
-          disabled={desk.suggestions.is_empty()}
-          on.click={desk.accept_suggestions()}
-        >
-          <Icon name={icons.lightbulb}/>
-          "Accept {desk.suggestions.size.with_noun("suggestion", "suggestions")}"
-        </button>
+        <NextSteps/>
       </div>
     </header>
     <p class="muted policy">
@@ -89,6 +76,26 @@ pub view Correct() {
     </data_table.Table>
     <data_table.Footer table={@table}/>
   </section>
+}
+
+view NextSteps() {
+  <button
+    class="ghost"
+    disabled={desk.is_signed or desk.work.assignments.is_empty()}
+    on.click={desk.clear_assignments()}
+  >
+    "Clear all"
+  </button>
+  if desk.suggestions.is_empty() or desk.is_signed {
+    <button class="primary" on.click={screens.go_to(:sign_off)}>
+      "Go to sign-off"<Icon name={icons.arrow_right}/>
+    </button>
+  } else {
+    <button class="primary" on.click={desk.accept_suggestions()}>
+      <Icon name={icons.lightbulb}/>
+      "Accept {desk.suggestions.size.with_noun("suggestion", "suggestions")}"
+    </button>
+  }
 }
 
 view Cell(item: Item, difference: Difference, field: Str) {

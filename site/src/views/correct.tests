@@ -18,7 +18,7 @@ test "the suggestions follow ownership, and leave the disputes and the missing i
   expect tab.texts(css(".face-off p"))
     == ["after corrections of −¥2,216,700", "after corrections of +¥4,540,400"]
   expect tab.texts(css(".face-off strong")) == ["¥47,865,500", "¥1,166,400", "¥46,699,100"]
-  expect tab.is_visible("11 of 14 differences assigned") and tab.is_disabled("Accept 0 suggestions")
+  expect tab.is_visible("11 of 14 differences assigned") and tab.is_visible("Go to sign-off")
 
   tab.click("Seller corrects INV-2604, Disputes")
   tab.click("Seller corrects INV-2610, Disputes")

@@ -52,7 +52,7 @@ view ItemSheet(entry: Explained, on.close) {
         <Lines side={side} lines={@lines.filter(line => line.side == side)}/>
       }
     </div>
-    <Partner key={entry.item.id} item={entry.item}/>
+    if not desk.is_signed { <Partner key={entry.item.id} item={entry.item}/> }
     for difference in differences_in(entry) key difference.layer {
       <div class="difference">
         <span class="layer-chip layer-{difference.layer.name}">
@@ -66,6 +66,7 @@ view ItemSheet(entry: Explained, on.close) {
       <textarea
         key={entry.item.id}
         rows="2"
+        readonly={desk.is_signed}
         value={desk.work.notes.get(entry.item.id) else ""}
         on.input={desk.set_note(entry.item.id, value)}
       ></textarea>

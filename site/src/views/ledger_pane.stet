@@ -34,6 +34,7 @@ pub view LedgerPane(side: Side, ledger: Ledger) {
         aria-label="Open the {side.name}’s file"
         accept=".csv,.tsv,.txt"
         multiple={false}
+        disabled={desk.is_signed}
         on.files={for file in value { open_file(side, file) }}
       >
         <Icon name={icons.folder_open}/>"Open a file"
@@ -41,13 +42,18 @@ pub view LedgerPane(side: Side, ledger: Ledger) {
     </header>
     <label>
       "{side.label}’s name"
-      <input value={desk.work.company(side).name} on.input={desk.set_name(side, value)}/>
+      <input
+        readonly={desk.is_signed}
+        value={desk.work.company(side).name}
+        on.input={desk.set_name(side, value)}
+      />
     </label>
     <CodeField
       aria-label="{side.label}’s ledger"
       placeholder="Copy the rows and their headings from a spreadsheet, and paste them here."
       indent="\t"
       marks={@marks}
+      disabled={desk.is_signed}
       value={edit @text}
       on.input={desk.set_ledger(side, @text)}
     />

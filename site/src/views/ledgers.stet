@@ -20,11 +20,21 @@ view Agreement() {
   <section class="panel agreement">
     <label>
       "Month end"
-      <input type="date" required value={desk.month_end} on.change={desk.set_month_end(value)}/>
+      <input
+        type="date"
+        required
+        disabled={desk.is_signed}
+        value={desk.month_end}
+        on.change={desk.set_month_end(value)}
+      />
     </label>
     <label>
       "Where a line has no terms, ownership passes"
-      <select value={desk.work.usual_ownership} on.change={desk.set_usual_ownership(value)}>
+      <select
+        disabled={desk.is_signed}
+        value={desk.work.usual_ownership}
+        on.change={desk.set_usual_ownership(value)}
+      >
         for point in Ownership.all { <option value={point.name}>{point.label}</option> }
       </select>
     </label>

@@ -3,10 +3,16 @@ import ../desk
 import ../screens
 import ../show
 import ../timeline
+import ./sign_off
 import ./start_over { load_example, start_blank }
 
 pub view Notices() {
-  if desk.is_example and screens.current == :reconcile {
+  if desk.sign_off is some(signed) and screens.current != :sign_off {
+    <div class="notice">
+      <span>"{signed.preparer} signed this off on {show.date(signed.date)}, so it’s locked."</span>
+      <button class="small" on.click={sign_off.ask_to_reopen()}>"Reopen"</button>
+    </div>
+  } else if desk.is_example and screens.current == :reconcile {
     <div class="notice">
       <span>
         <b>"Two sister companies disagree about what one owes the other. "</b>
@@ -15,7 +21,8 @@ pub view Notices() {
       <button class="primary small" on.click={start_blank()}>"Use my own ledgers"</button>
     </div>
   }
-  if timeline.likelier_month_end(desk.books.lines, desk.month_end) is some(likelier) {
+  if timeline.likelier_month_end(desk.books.lines, desk.month_end) is some(likelier)
+      and not desk.is_signed {
     <div class="notice">
       <span>
         "Nothing in these ledgers was booked in the month of {show.date(desk.month_end)}."

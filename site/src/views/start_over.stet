@@ -1,6 +1,4 @@
 // Replaces all the work, once the accountant has agreed to lose it.
-import locale
-import time
 import widgets/dialog
 import ../desk
 import ../sample
@@ -8,7 +6,7 @@ import ../screens { Screen }
 import ../work { Work }
 
 pub fn start_blank() {
-  today = locale.local_date(Clock.now()) else time.date(Clock.now())
+  today = desk.today()
   month_end = today.with_day(1).plus_days(-1) else today
   start_over(Work { month_end, closing: month_end }, :ledgers)
 }

@@ -1,0 +1,95 @@
+import test_tabs { BrowserTab, css, open_tab }
+
+with test_tabs
+
+const carry_forward = "Carry forward 3 open differences, ¥1,166,400 in all"
+
+fn ready_to_sign() -> BrowserTab {
+  tab = open_tab("/")
+  tab.click("Correct")
+  tab.click("Accept 11 suggestions")
+  tab.click("Go to sign-off")
+  tab
+}
+
+fn signed() -> BrowserTab {
+  tab = ready_to_sign()
+  tab.type("Prepared by", " Sato Emi ")
+  tab.click(carry_forward)
+  tab.click("Sign and lock")
+  tab
+}
+
+test "the statement shows the gap, its layers and the corrected balances" {
+  expect ready_to_sign().texts(css("dt, dd")).chunks(2).map(row => row.join(" ")) == [
+    "Seller’s receivable ¥50,082,200", "Buyer’s payable ¥42,158,700", "Gap ¥7,923,500",
+    "Goods in transit ¥4,935,600", "Exchange rates ¥299,400", "Fees ¥262,100", "Disputes ¥781,400",
+    "Unresolved ¥1,645,000", "All layers ¥7,923,500",
+    "Seller’s corrections −¥2,216,700", "Buyer’s corrections ¥4,540,400",
+    "Corrected receivable ¥47,865,500", "Corrected payable ¥46,699,100",
+    "Carried forward ¥1,166,400",
+  ]
+}
+
+test "signing needs a name, and a tick for just the differences that are open" {
+  tab = ready_to_sign()
+  tab.click(carry_forward)
+  tab.type("Prepared by", "\u{3000}")
+  expect tab.is_disabled("Sign and lock") and tab.is_visible("Give the preparer’s name.")
+  tab.type("Prepared by", "Sato")
+  expect not tab.is_disabled("Sign and lock")
+  tab.click("Undo")
+  expect not tab.is_checked("Carry forward 14 open differences, ¥7,923,500 in all")
+  tab.press_in("Prepared by", "enter")
+  expect tab.texts(css(".stage")) == ["Draft, not signed off"]
+}
+
+test "ledgers that are missing or have problems can't be signed" {
+  (ledger, obstacle) =
+    each(("", "Paste both ledgers first."), ("?", "Mend the ledgers’ problems first."))
+  tab = open_tab("/")
+  tab.click("Ledgers")
+  tab.type("Buyer’s ledger", ledger)
+  tab.click("Sign off")
+  expect tab.is_disabled("Sign and lock") and tab.is_visible(obstacle)
+}
+
+test "a closing date that was left moved is pointed out before signing" {
+  tab = open_tab("/")
+  tab.click("A day later")
+  tab.click("Sign off")
+  expect tab.texts(css(".paper h2")) == ["Intercompany reconciliation at 1 Apr 2026"]
+  tab.click("Back to 31 Mar")
+  expect tab.texts(css(".paper h2")) == ["Intercompany reconciliation at 31 Mar 2026"]
+}
+
+test "signed work is locked in every tab, until it's reopened" {
+  tab = signed()
+  expect tab.texts(css(".stage"))[0].ends_with(" by Sato Emi") and tab.count(css(".seal")) == 1
+  expect tab.is_disabled("Undo")
+
+  other = open_tab("/")
+  expect other.is_disabled("Closing date") and other.is_disabled("A day later")
+  other.click("Correct")
+  expect other.is_disabled("Seller corrects INV-2604, Disputes") and other.is_disabled("Clear all")
+  other.click("Reopen")
+  other.click("Cancel")
+  expect other.is_disabled("Clear all")
+  other.click("Reopen")
+  other.click("Withdraw the sign-off")
+  expect not other.is_disabled("Clear all")
+  expect tab.texts(css(".stage")) == ["Draft, not signed off"] and tab.count(css(".seal")) == 0
+}
+
+test "an export says whether it's signed, and has the page's figures" {
+  tab = signed()
+  tab.click("Spreadsheet (CSV)")
+  tab.click("Reopen")
+  tab.click("Withdraw the sign-off")
+  tab.click("Printable document")
+  [sheet, draft] = tab.downloads() else panic("there are two")
+  expect sheet.name == "reconciliation-2026-03-31-signed.csv"
+  expect sheet.body.contains("by Sato Emi") and sheet.body.contains("Carried forward,1166400")
+  expect draft.name == "reconciliation-2026-03-31-draft.html"
+  expect draft.body.contains("Draft, not signed off") and not draft.body.contains("Sato")
+}
