@@ -6,8 +6,8 @@
   --radius: .6rem;
   --font-size: 15px;
   --font-heading: "Iowan Old Style", "Palatino Linotype", Palatino, "Hiragino Mincho ProN", "Liberation Serif", serif;
-  --paper: light-dark(#f5f1e8, #14161c);
-  --sheet: light-dark(#fffefb, #1d2029);
+  --paper: light-dark(#f5f1e8, #141311);
+  --sheet: light-dark(#fffefb, #1f1d1a);
   --vermilion: light-dark(#c63d26, #f07a62);
   --background: var(--sheet);
 }
@@ -69,7 +69,7 @@ html { background: var(--paper) }
   border-left: 3px solid var(--layer);
   border-radius: .25rem;
   background: color-mix(in srgb, var(--layer) 14%, transparent);
-  font-size: .85rem;
+  font-size: .8rem;
   white-space: nowrap;
 }
 
@@ -77,8 +77,8 @@ html { background: var(--paper) }
 .steps-bar { counter-reset: step; border: 0; box-shadow: none }
 .steps-bar [role=tab]::before { content: counter(step) / ""; counter-increment: step; color: var(--vermilion); font-weight: 700 }
 
-.two-lines { display: grid; line-height: 1.3 }
-.two-lines small { color: var(--muted-foreground); font-size: .8rem }
+.two-lines { display: grid; white-space: normal; line-height: 1.3 }
+.two-lines small { color: var(--muted-foreground); font-size: .8rem; font-weight: 400 }
 .reference { font-weight: 700; text-align: start }
 
 .notice {
@@ -95,4 +95,15 @@ html { background: var(--paper) }
   font-size: .9rem;
 }
 
+.notice > span { flex: 1 1 18rem }
 .notice.trouble { --tone: var(--vermilion) }
+
+/* The tables are a little tighter than usual, so that they fit a small laptop. */
+@media (48rem <= width < 84rem) {
+  .panel :is(th, td):not(:first-child) { padding-inline: .5rem }
+}
+
+@media (max-width: 40rem) {
+  .steps-bar { order: 1; width: 100% }
+  .panel { padding-inline: .9rem }
+}

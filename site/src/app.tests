@@ -15,3 +15,23 @@ test "a layer's bar starts where the one before it ends" {
   style = open_tab("/").attribute(css(".step.layer-unresolved .bar"), "style") else ""
   expect style.contains("left: 79.2%") and style.contains("width: 20.8%")
 }
+
+test "every screen fits a phone and a laptop" {
+  set_time_limit(120s)
+  tab = open_tab("/")
+  for width in [390, 1024, 1360] {
+    tab.resize(width, 800)
+    for screen in ["Ledgers", "Reconcile", "Correct", "Sign off"] {
+      tab.click(screen)
+      expect not tab.overflows_horizontally(css("html"))
+      if screen is "Reconcile" | "Correct" {
+        expect not tab.overflows_horizontally(css(":has(> table)"))
+      }
+    }
+  }
+}
+
+test "the page survives being used at random" {
+  set_time_limit(120s)
+  open_tab("/").run_random_steps(150)
+}

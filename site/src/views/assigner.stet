@@ -26,7 +26,7 @@ pub view Assigner(difference: Difference, lines: [Line]) {
         } else if @suggested == side {
           <Icon name={icons.lightbulb}/>
         }
-        "{side.label} corrects"
+        <span>{side.label}<span class="wide-only">" corrects"</span></span>
       </button>
     }
   </div>

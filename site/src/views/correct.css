@@ -1,4 +1,3 @@
-.two-lines { min-width: 12rem }
 .policy { margin: 0; font-size: .9rem }
-.posting { font-size: .85rem; white-space: nowrap }
+.posting { min-width: 12.5rem; font-size: .85rem }
 .posting span + span { padding-inline-start: 1em }

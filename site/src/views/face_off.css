@@ -16,11 +16,16 @@
 h2 { margin: 0; font: 600 1rem var(--font-sans); color: inherit; overflow-wrap: anywhere }
 p { margin: 0; color: #b9c6df; font-size: .875rem }
 strong { font: 400 1.9rem/1.25 var(--font-heading); font-variant-numeric: lining-nums tabular-nums }
+.change, strong { white-space: nowrap }
 .buyer { text-align: end }
 
 .gap { min-width: 19rem; text-align: center }
 .gap h2 { color: #e9c98a; font-size: .8rem; letter-spacing: .08em; text-transform: uppercase }
 .gap strong { font-size: 2.9rem; line-height: 1.15 }
+
+@media (max-width: 70rem) {
+  .face-off { background: #1b2b4d }
+}
 
 @media (max-width: 56rem) {
   .face-off { grid-template-columns: 1fr 1fr; align-items: end; gap: 1rem; padding: 1rem }

@@ -1,5 +1,6 @@
 // The two companies' balances, face to face across the gap.
 import ../desk
+import ../line { Side }
 import ../show
 
 pub view FaceOff() {
@@ -7,29 +8,36 @@ pub view FaceOff() {
     seller={desk.statement.seller_balance}
     buyer={desk.statement.buyer_balance}
     title="Gap on {show.date(desk.closing)}"
-    seller_caption="says it is owed"
-    buyer_caption="says it owes"
-  />
+  >
+    view caption(side) {
+      if side == :seller { "says it is owed" } else { "says it owes" }
+    }
+  </Band>
 }
 
 pub view FaceOffAfterCorrections() {
-  live seller = desk.settlement.seller_balance
-  live buyer = desk.settlement.buyer_balance
+  live seller_change = desk.settlement.seller_balance - desk.statement.seller_balance
+  live buyer_change = desk.settlement.buyer_balance - desk.statement.buyer_balance
 
   <Band
-    seller={@seller}
-    buyer={@buyer}
+    seller={desk.settlement.seller_balance}
+    buyer={desk.settlement.buyer_balance}
     title="Gap left on {show.date(desk.closing)}"
-    seller_caption="after corrections of {show.signed_yen(@seller - desk.statement.seller_balance)}"
-    buyer_caption="after corrections of {show.signed_yen(@buyer - desk.statement.buyer_balance)}"
-  />
+  >
+    view caption(side) {
+      "after corrections of "
+      <span class="change">
+        {show.signed_yen(if side == :seller { @seller_change } else { @buyer_change })}
+      </span>
+    }
+  </Band>
 }
 
-view Band(seller: Int, buyer: Int, title: Str, seller_caption: Str, buyer_caption: Str) {
+view Band(seller: Int, buyer: Int, title: Str, caption: view(Side)) {
   <section class="face-off" aria-label="Balances">
     <div class="seller">
       <h2>{desk.work.name_of(:seller)}</h2>
-      <p>{seller_caption}</p>
+      <p>caption(:seller)</p>
       <strong>{show.yen(seller)}</strong>
     </div>
     <div class="gap">
@@ -38,7 +46,7 @@ view Band(seller: Int, buyer: Int, title: Str, seller_caption: Str, buyer_captio
     </div>
     <div class="buyer">
       <h2>{desk.work.name_of(:buyer)}</h2>
-      <p>{buyer_caption}</p>
+      <p>caption(:buyer)</p>
       <strong>{show.yen(buyer)}</strong>
     </div>
   </section>

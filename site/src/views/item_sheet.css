@@ -15,3 +15,7 @@ h3 { color: var(--muted-foreground); font: 600 .85rem var(--font-sans) }
 .late { border: 1px dashed var(--input); background: none }
 
 .difference { display: flex; flex-wrap: wrap; align-items: center; justify-content: space-between; gap: .5rem }
+
+@media (max-width: 32rem) {
+  .facing { grid-template-columns: 1fr }
+}

@@ -53,6 +53,7 @@ view ItemSheet(entry: Explained, on.close) {
       }
     </div>
     if not desk.is_signed { <Partner key={entry.item.id} item={entry.item}/> }
+    if not differences_in(entry).is_empty() { <h3>"Who corrects it"</h3> }
     for difference in differences_in(entry) key difference.layer {
       <div class="difference">
         <span class="layer-chip layer-{difference.layer.name}">

@@ -1,4 +1,4 @@
-.voyage { position: relative; min-width: 9rem; height: 2.4rem; overflow: hidden; color: var(--input) }
+.voyage { position: relative; min-width: min(10rem, 11vw); height: 2.4rem; overflow: hidden; color: var(--input) }
 .at-sea { color: var(--layer) }
 span { position: absolute }
 

@@ -44,3 +44,9 @@ button.step:hover, button.step[aria-pressed=true] { background: color-mix(in srg
   border-radius: 0;
   font-weight: 700;
 }
+
+@media (max-width: 32rem) {
+  .step { row-gap: .2rem }
+  .track { grid-area: 2 / 1 / 3 / -1; height: .5rem }
+  .figure { grid-column: 3 }
+}
