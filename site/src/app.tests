@@ -35,3 +35,18 @@ test "the page survives being used at random" {
   set_time_limit(120s)
   open_tab("/").run_random_steps(150)
 }
+
+test "saved work that can't be read is reported" {
+  tab = open_tab("/")
+  tab.store(:local, "workpaper", "damaged")
+  tab.reload()
+  expect tab.is_visible("The work that was saved in this browser couldn’t be read.")
+}
+
+test "the work goes on when the browser has no room to save it" {
+  tab = open_tab("/")
+  tab.set_storage_full(true)
+  tab.click("A day later")
+  tab.click("A day later")
+  expect tab.texts(css("#gap")) == ["¥5,155,900"]
+}

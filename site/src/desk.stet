@@ -22,6 +22,7 @@ var history = undo.History<Work>.new(max_steps: 100)
 var last_gesture = ""
 
 pub live work = @saved.value.work
+pub live is_unreadable = @saved.is_unreadable
 pub live sign_off = @saved.value.sign_off
 pub live is_signed = @sign_off is not none
 

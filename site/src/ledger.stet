@@ -27,7 +27,7 @@ fn read_table(text: Str, side: Side) -> Ledger {
 
   // A report often has a title above its headings.
   start = records.find_where(
-    record => record.cells.count(cell => Column.named(cell) is not none) >= 2
+    record => record.cells.count(cell => Column.named(cell) is not none) >= 3
   )
     else fail Problem {
       line_number: records[0].number,
@@ -42,7 +42,7 @@ fn read_table(text: Str, side: Side) -> Ledger {
     headings.cells.filter(cell => not cell.is_empty() and Column.named(cell) is none)
   for record in records[start + 1..] {
     _ = {
-      row = read_row(record, columns, may_be_short: separator != ',')
+      row = read_row(record, columns, separator)
       line = row.line(side)
       if volume + size_of(line) > max_volume { row.refuse("It's too large to add up.") }
       volume += size_of(line)
@@ -98,7 +98,8 @@ fn read_headings(headings: Record) -> List<Column?> {
 }
 
 // Between commas, a row of the wrong length may be the only sign that 1,200 was split in two.
-fn read_row(record: Record, columns: [Column?], may_be_short: Bool) -> Row {
+fn read_row(record: Record, columns: [Column?], separator: csv.Separator) -> Row {
+  may_be_short = separator != ','
   var row = Row { number: record.number, cells: Map() }
   if record.cells.size > columns.size or (record.cells.size < columns.size and not may_be_short) {
     row.refuse(
@@ -107,6 +108,10 @@ fn read_row(record: Record, columns: [Column?], may_be_short: Bool) -> Row {
   }
 
   for at, cell in record.cells {
+    if cell.has('\n') and cell.bytes.count(byte => byte == separator) >= columns.size - 1 {
+      row.refuse("A stray quotation mark has joined it to the rows below.")
+    }
+
     if columns[at] is some(column) and not cell.is_empty() { row.cells[column] = cell }
   }
 

@@ -82,3 +82,15 @@ test "headings that are missing or doubled are reported" {
 }
 
 test "any text can be pasted" (rows: List<Text>) { _ = read(headings + rows.join(";"), :seller) }
+
+test "a title that looks like two headings is passed over" {
+  expect read("Currency\tJPY\nRef\tDate\tCcy\tAmount\nA\t2026-03-10\tJPY\t1", :seller).lines.size
+    == 1
+}
+
+test "rows can't vanish into a quoted memo, though a memo may have two lines" {
+  start = "Ref;Date;Ccy;Amount;Memo\nA;2026-03-10;JPY;1;\"Pipe\n"
+  expect problems_in(start + "B;2026-03-10;JPY;2;Pipe 12\"")
+    == ["2: A stray quotation mark has joined it to the rows below."]
+  expect problems_in(start + "and rod\"").is_empty()
+}

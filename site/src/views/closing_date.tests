@@ -49,3 +49,12 @@ test "Undo can't erase what another tab has done" {
   second.type("Closing date", "5")
   expect first.texts(css(".cursor")) == ["5 Apr"] and first.is_disabled("Undo")
 }
+
+test "the closing date's column is drawn from that day's layers" {
+  tab = open_tab("/")
+  transit = tab.attribute(css("g.closing .layer-transit"), "height")?.to_float() else 0.0
+  fees = tab.attribute(css("g.closing .layer-fees"), "height")?.to_float() else 0.0
+  expect (transit / fees - 4_935_600.0 / 262_100.0).abs() < 0.01
+  expect tab.attribute(css("g.closing .layer-fees"), "x") == "14.1"
+  expect tab.texts(css(".axis span")) == ["17 Mar", "24 Mar", "31 Mar", "7 Apr", "14 Apr"]
+}

@@ -5,6 +5,7 @@ import extra/data_table { column }
 import ../books { Explained }
 import ../corrections { differences_in }
 import ../desk
+import ../finding { diagnose }
 import ../layers { Layer }
 import ../line { Side, balance }
 import ../show
@@ -136,9 +137,12 @@ view Chips(entry: Explained) {
       </span>
     }
     if @differences.is_empty() {
-      is_booked = entry.item.lines.any(line => line.booked <= desk.closing)
       <span class="muted">
-        if is_booked { "Agreed" } else { "After the close" }
+        match diagnose(entry.item.lines, desk.closing) {
+          :not_yet_booked => "After the close"
+          :amounts_agree => "Agreed"
+          else => "The yen agree, but the amounts don’t"
+        }
       </span>
     }
   </div>

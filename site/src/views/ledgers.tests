@@ -75,3 +75,9 @@ test "a file can be dropped on a ledger, unless it isn't UTF-8" {
   tab.click("Compare the ledgers")
   expect tab.texts(css(".face-off strong")) == ["¥0", "−¥7,000", "¥7,000"]
 }
+
+test "amounts that differ aren't called agreed because their yen happen to match" {
+  tab = with_ledgers(headings + sale, headings + "A-1\t2026-03-20\tUSD\t1,200\t125")
+  tab.click("Compare the ledgers")
+  expect tab.texts(css(".chips")) == ["The yen agree, but the amounts don’t"]
+}

@@ -7,6 +7,11 @@ import ./sign_off
 import ./start_over { load_example, start_blank }
 
 pub view Notices() {
+  if desk.is_unreadable {
+    <p class="notice trouble" role="alert">
+      "The work that was saved in this browser couldn’t be read."
+    </p>
+  }
   if desk.sign_off is some(signed) and screens.current != :sign_off {
     <div class="notice">
       <span>"{signed.preparer} signed this off on {show.date(signed.date)}, so it’s locked."</span>
