@@ -44,7 +44,7 @@ fn read_table(text: Str, side: Side) -> Ledger {
     _ = {
       row = read_row(record, columns, separator)
       line = row.line(side)
-      if volume + size_of(line) > max_volume { row.refuse("It's too large to add up.") }
+      if volume + size_of(line) > max_volume { row.refuse("It’s too large to add up.") }
       volume += size_of(line)
       ledger.lines.push(line)
     } catch problem {
@@ -83,7 +83,7 @@ fn read_headings(headings: Record) -> List<Column?> {
   for column in Column.all {
     uses = columns.count(found => found == column)
     if uses == 0 and column.is_required {
-      fail Problem { line_number: headings.number, message: "There's no {column.label} column." }
+      fail Problem { line_number: headings.number, message: "There’s no {column.label} column." }
     }
 
     if uses > 1 {

@@ -50,16 +50,16 @@ test "goods have a voyage, and a payment doesn't" {
 test "a row that can't be read is reported, and the others are kept" {
   (row, message) = each(
     (";2026-03-10;JPY;1", "It has no reference."),
-    ("A;3/4/2026;JPY;1", "Date “3/4/2026” isn't a date such as 2026-03-31 or 31 Mar 2026."),
-    ("A;2026-03-10;USD;12,50;150", "Amount “12,50” isn't a number such as 1,234.50."),
+    ("A;3/4/2026;JPY;1", "Date “3/4/2026” isn’t a date such as 2026-03-31 or 31 Mar 2026."),
+    ("A;2026-03-10;USD;12,50;150", "Amount “12,50” isn’t a number such as 1,234.50."),
     ("A;2026-03-10;USD;1", "It needs a Rate or a Yen value."),
     ("A;2026-03-10;JPY;1.5", "It has a fraction of a yen."),
-    ("A;2026-03-10;JPY;100;;101", "It's in yen, but its Amount and its Yen differ."),
+    ("A;2026-03-10;JPY;100;;101", "It’s in yen, but its Amount and its Yen differ."),
     ("A;2026-03-10;USD;1;;-150", "Its Amount and its Yen have opposite signs."),
     ("A;2026-03-10;JPY;1;;;;2", "Its Fee is more than its Amount, which includes the fee."),
-    ("A;2026-03-10;JPY;1;;;;;2026-03-02;2026-03-01", "It arrives before it's shipped."),
-    ("A;2026-03-10;JPY;9000000000000000", "It's too large to add up."),
-    ("A;2026-03-10;USD;9000000000000000;150", "It's too large to add up."),
+    ("A;2026-03-10;JPY;1;;;;;2026-03-02;2026-03-01", "It arrives before it’s shipped."),
+    ("A;2026-03-10;JPY;9000000000000000", "It’s too large to add up."),
+    ("A;2026-03-10;USD;9000000000000000;150", "It’s too large to add up."),
   )
   text = "{headings}{row}\nB;2026-03-10;JPY;1"
   expect problems_in(text) == ["2: {message}"]
@@ -76,7 +76,7 @@ test "a number that's split by its own comma is noticed" {
 test "headings that are missing or doubled are reported" {
   expect problems_in("").is_empty()
   expect problems_in("A,2026-03-10,JPY,1")[0].starts_with("1: Begin with a row of headings")
-  expect problems_in("Ref,Date,Amount") == ["1: There's no Currency column."]
+  expect problems_in("Ref,Date,Amount") == ["1: There’s no Currency column."]
   expect problems_in("Ref,Date,Posted,Currency,Amount")
     == ["1: Two columns could be Date. Rename one."]
 }

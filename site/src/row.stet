@@ -49,7 +49,7 @@ fn signed(amount: Amount, kind: Kind) -> Amount {
 fn Row.yen(self, amount: Amount, currency: Str, kind: Kind) -> Int {
   stated = @number_in(:yen).map(yen => signed(yen, kind))
   if currency == yen_code and stated is some(yen) and yen != amount {
-    @refuse("It's in yen, but its Amount and its Yen differ.")
+    @refuse("It’s in yen, but its Amount and its Yen differ.")
   }
 
   yen = if currency == yen_code { amount } else { stated else @converted(amount) }
@@ -64,7 +64,7 @@ fn Row.yen(self, amount: Amount, currency: Str, kind: Kind) -> Int {
 fn Row.converted(self, amount: Amount) -> Amount {
   rate = @read(:rate, "a number above zero", cells.read_rate)
     else @refuse("It needs a Rate or a Yen value.")
-  amount.mul_to_places(rate, 0, :half_up) else @refuse("It's too large to add up.")
+  amount.mul_to_places(rate, 0, :half_up) else @refuse("It’s too large to add up.")
 }
 
 // The fee is valued at the line's own rate.
@@ -84,7 +84,7 @@ fn Row.included_fee(self, whole: Money) -> Money {
 fn Row.voyage(self) -> (Date?, Date?) {
   (shipped, arrived) = (@date(:shipped), @date(:arrived))
   if shipped is some(start) and arrived is some(end) and end < start {
-    @refuse("It arrives before it's shipped.")
+    @refuse("It arrives before it’s shipped.")
   }
 
   (shipped, arrived)
@@ -101,7 +101,7 @@ fn Row.number_in(self, column: Column) -> Amount? {
 // Returns none for a blank cell, and fails for one that can't be read.
 fn Row.read<T: Owned>(self, column: Column, expected: Str, parse: fn(Str) -> T?) -> T? {
   cell = try @cells.get(column)
-  parse(cell) else @refuse("{column.label} “{cell}” isn't {expected}.")
+  parse(cell) else @refuse("{column.label} “{cell}” isn’t {expected}.")
 }
 
 pub fn Row.refuse(self, message: Str) -> never { fail Problem { line_number: @number, message } }

@@ -3,7 +3,7 @@ import time { Date }
 import ./advice
 import ./finding { diagnose }
 import ./layers { Layers, max_rate_spread_percent }
-import ./line { Line, Ownership }
+import ./line { Amount, Line, Ownership }
 import ./show
 import ./summary
 import ./tally { Tally }
@@ -44,8 +44,12 @@ fn rates(layers: Layers) -> Text {
 
 fn fees(now: Tally, currency: Str) -> Text {
   opening = if now.seller.has_goods() { "The goods agree, but the" } else { "The" }
-  "{opening} seller has booked fees of {show.amount(now.seller.fees.amount, currency)} "
-    + "and the buyer {show.amount(now.buyer.fees.amount, currency)}."
+  (sold, bought) = (now.seller.fees.amount, now.buyer.fees.amount)
+  "{opening} seller has booked {some_fees(sold, currency)}, while the buyer has booked {some_fees(bought, currency)}."
+}
+
+fn some_fees(amount: Amount, currency: Str) -> Text {
+  if amount == 0 { "no fees" } else { "fees of {show.amount(amount, currency)}" }
 }
 
 fn ownership(lines: [Line], closing: Date, usual: Ownership) -> Text {

@@ -1,5 +1,6 @@
 import ./helpers { april, invoice, march }
 import ./layers { explain }
+import ./line { Money }
 
 const sale = invoice(:seller, 1000, 150_000)
 
@@ -30,4 +31,10 @@ test "contradictory terms are pointed out" {
   sent = Line { ..sale, shipped: march(20), arrived: april(2), ownership: :on_shipment }
   received = Line { ..sent, side: :buyer, booked: april(2), ownership: :on_arrival }
   expect told([sent, received]).ends_with("The ledgers disagree about when ownership passes.")
+}
+
+test "a fee is put on the side that booked it" {
+  with_freight = Line { ..sale, fees: Money { amount: 40, yen: 6000 } }
+  expect told([with_freight, invoice(:buyer, 1000, 150_000)])
+    == "The goods agree, but the seller has booked fees of USD 40.00, while the buyer has booked no fees."
 }
