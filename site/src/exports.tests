@@ -55,9 +55,13 @@ test "the spreadsheet has every figure as a plain number, and no formula" {
     "Document|Layer|Yen",
     "'007|Unresolved|-900",
     "Documents",
-    "Seller’s documents|Buyer’s documents|Seller|Buyer|Gap|Goods in transit|Exchange rates|Fees|Disputes|Unresolved|Explanation|Note",
-    "A-1|A-1|150000|148000|2000|0|2000|0|0|0|Paired by reference. Both sides have USD 1,000.00 in their books. Their exchange rates differ, which accounts for ¥2,000.|",
-    "|'007|0|900|-900|0|0|0|0|-900|In one ledger only. Only the buyer has booked this. It can’t count as in transit without both a shipment date and an arrival date.|'=Ask <Lim>",
+    "Seller’s documents|Buyer’s documents|Seller|Buyer|Gap|Goods in transit|Exchange rates|Fees|Disputes|Unresolved",
+    "A-1|A-1|150000|148000|2000|0|2000|0|0|0",
+    "|'007|0|900|-900|0|0|0|0|-900",
+    "Explanations",
+    "Document|Pairing|Explanation|Note",
+    "A-1|Paired by reference|Both sides have USD 1,000.00 in their books. Their exchange rates differ, which accounts for ¥2,000.|",
+    "'007|In one ledger only|Only the buyer has booked this. It can’t count as in transit without both a shipment date and an arrival date.|'=Ask <Lim>",
   ]
 }
 

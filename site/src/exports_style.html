@@ -12,5 +12,5 @@
   th, td { padding: .35em .5em; text-align: left; vertical-align: top }
   th { background: #f5f1e8; vertical-align: bottom }
   .yen { text-align: right; font-variant-numeric: tabular-nums }
-  td.yen { white-space: nowrap }
+  td:first-child, td.yen { white-space: nowrap }
 </style>

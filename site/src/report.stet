@@ -41,7 +41,8 @@ pub fn Report.new(paper: Workpaper, statement: Statement, problem_count: Int) ->
     details: [
       postings(settlement, names),
       carried_forward(settlement.open, names),
-      documents(statement, work),
+      documents(statement),
+      explanations(statement, work),
     ],
   }
 }
@@ -127,30 +128,35 @@ fn carried_forward(open: [Difference], names: Map<Text, Text>) -> Section {
   Section { title: "Differences carried forward", headings: ["Document", "Layer", "Yen"], rows }
 }
 
-fn documents(statement: Statement, work: Work) -> Section {
+fn documents(statement: Statement) -> Section {
   var headings: List<Text> = ["Seller’s documents", "Buyer’s documents", "Seller", "Buyer", "Gap"]
   for layer in Layer.all { headings.push(layer.label) }
-  headings.extend(["Explanation", "Note"])
-  Section {
-    title: "Documents",
-    headings,
-    rows: statement.entries.map(entry => document_row(entry, statement.closing, work)),
-  }
+  rows = statement.entries.map(entry => document_row(entry, statement.closing))
+  Section { title: "Documents", headings, rows }
 }
 
-fn document_row(entry: Explained, closing: Date, work: Work) -> List<Cell> {
+fn document_row(entry: Explained, closing: Date) -> List<Cell> {
   lines = entry.item.lines
   var row = Side.all.map(side => Cell.words(references(lines, side)))
   for side in Side.all { row.push(:yen(balance(lines, side, closing))) }
   row.push(:yen(entry.layers.total()))
   for layer in Layer.all { row.push(:yen(entry.layers.of(layer))) }
-  row.push(
-    :words(
-      "{entry.item.basis.label}. {story.tell(lines, entry.layers, closing, work.usual_ownership)}"
-    )
-  )
-  row.push(:words(work.notes.get(entry.item.id) else ""))
   row
+}
+
+fn explanations(statement: Statement, work: Work) -> Section {
+  var rows = List<List<Cell>>()
+  for entry in statement.entries {
+    lines = entry.item.lines
+    rows.push([
+      :words(summary.main_line(lines).reference),
+      :words(entry.item.basis.label),
+      :words(story.tell(lines, entry.layers, statement.closing, work.usual_ownership)),
+      :words(work.notes.get(entry.item.id) else ""),
+    ])
+  }
+
+  Section { title: "Explanations", headings: ["Document", "Pairing", "Explanation", "Note"], rows }
 }
 
 fn references(lines: [Line], side: Side) -> Text {
