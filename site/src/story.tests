@@ -38,3 +38,11 @@ test "a fee is put on the side that booked it" {
   expect told([with_freight, invoice(:buyer, 1000, 150_000)])
     == "The goods agree, but the seller has booked fees of USD 40.00, while the buyer has booked no fees."
 }
+
+test "where the ledgers give different dates, the one that rules out transit is named" {
+  expected = Line { ..sale, shipped: march(20), arrived: april(2) }
+  received = Line { ..expected, side: :buyer, booked: april(2), arrived: march(30) }
+  expect told([expected, received]).ends_with("arrived on 30 Mar.")
+  expect told([expected, Line { ..received, shipped: april(1), arrived: none }])
+    .ends_with("leave until 1 Apr.")
+}

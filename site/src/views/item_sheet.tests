@@ -24,6 +24,7 @@ test "a document opens to its story and both sides' lines" {
 test "each layer is assigned by itself, and a second press takes it back" {
   tab = open_tab("/")
   tab.click("INV-2603")
+  expect tab.is_visible("Includes fees of EUR 1,500.00")
   tab.click("Buyer corrects INV-2603, Fees")
   tab.click("Buyer corrects INV-2603, Exchange rates")
   tab.click("Seller corrects INV-2603, Fees")

@@ -37,3 +37,23 @@ test "choosing a layer lists its documents, which follow the closing date" {
   tab.click("Goods in transit only · Show all")
   expect tab.count(css(".reference")) == 15 and tab.count(css(".ship")) == 0
 }
+
+test "the table sorts by each side's yen, and by the gap" {
+  (heading, lowest) = each(
+    ("Seller’s books", ["INV-2613", "CN-0312", "INV-2612", "BK-0331", "INV-2607"]),
+    ("Buyer’s books", ["CN-0312", "BK-0331", "INV-2607", "INV-2608", "INV-2609"]),
+    ("Gap", ["INV-2612", "INV-2602", "INV-2606", "INV-2613", "BK-0331"]),
+  )
+  tab = open_tab("/")
+  tab.click(heading)
+  expect tab.texts(css(".reference"))[..5].join(" ") == lowest.join(" ")
+}
+
+test "a line that's booked on the closing date is in the books, and the voyage's line follows" {
+  tab = open_tab("/")
+  tab.type("Search documents", "Bearing")
+  wait(1s)
+  tab.type("Closing date", "2")
+  expect tab.texts(css(".items .buyer > *")) == ["¥2,767,600", "USD 18,500.00"]
+  expect (tab.attribute(css(".voyage .closing"), "style") else "").contains("left: 56.9%")
+}
