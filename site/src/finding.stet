@@ -39,7 +39,7 @@ pub fn has_one_currency(lines: [Line]) -> Bool {
 
 // Whether the goods had left, and hadn't arrived, when the books closed. Both dates have to be
 // known, and if the ledgers give different ones, this has to hold for all of them.
-pub fn straddles(lines: [Line], closing: Date) -> Bool {
+fn straddles(lines: [Line], closing: Date) -> Bool {
   lines.any(line => line.shipped is not none)
     and lines.any(line => line.arrived is not none)
     and not lines.any(line => line.shipped is some(day) and day > closing)

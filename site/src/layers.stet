@@ -1,7 +1,7 @@
 // Splits one item's gap into layers. The brief's three rules are the claims on `explain`.
 import time { Date }
-import ./finding { diagnose, has_one_currency, straddles }
-import ./line { Line, Money, Side, balance, exact_gap, gap, yen_code }
+import ./finding { diagnose, has_one_currency }
+import ./line { Line, Money, Side, exact_gap, gap, yen_code }
 import ./tally { Tally, end_of_time }
 
 // Two valuations of one amount that are further apart than this are likelier to be a slip of the
@@ -48,32 +48,19 @@ pub fn explain(lines: [Line], closing: Date) -> Layers {
 
   // Rates are blamed only where both sides booked the same amount of one foreign currency. If a fee
   // is all that differs, they're blamed for the goods alone.
-  claim if result.exchange != 0 {
-    every a in lines {
-      a.currency != "JPY" and every b in lines { a.currency == b.currency }
-    }
-  }
-
+  claim if result.exchange != 0 { is_one_foreign_currency(lines) }
   claim if result.exchange != 0 and total_excess(lines, closing) != 0 {
     goods_excess(lines, closing) == 0 and result.exchange == goods_excess_in_yen(lines, closing)
   }
 
   // An item is in transit only if shipment and arrival straddle the closing date, by every record.
-  claim if result.transit != 0 {
-    (any line in lines { line.shipped is some(day) and day <= closing })
-      and (any line in lines { line.arrived is some(day) and day > closing })
-      and every line in lines {
-        (if line.shipped is some(day) { day <= closing })
-          and (if line.arrived is some(day) { day > closing })
-      }
-  }
+  claim if result.transit != 0 { is_under_way(lines, closing) }
 
   // The rules above would allow explaining nothing. But equal amounts at believable rates are all
   // exchange, and a shipment at sea that only the seller has recorded is all in transit.
-  spec sold = balance(lines, :seller, closing)
-  spec bought = balance(lines, :buyer, closing)
-  claim if has_one_currency(lines)
-      and (every line in lines { line.currency != "JPY" })
+  spec sold = booked_yen(lines, :seller, closing)
+  spec bought = booked_yen(lines, :buyer, closing)
+  claim if is_one_foreign_currency(lines)
       and total_excess(lines, closing) == 0
       and 5 * sold <= 6 * bought
       and 5 * bought <= 6 * sold {
@@ -81,7 +68,7 @@ pub fn explain(lines: [Line], closing: Date) -> Layers {
   }
 
   claim if (every line in lines { line.side == :seller })
-      and straddles(lines, closing)
+      and is_under_way(lines, closing)
       and goods_excess(lines, closing) != 0
       and total_excess(lines, closing) != 0 {
     result == Layers { transit: sold }
@@ -90,6 +77,7 @@ pub fn explain(lines: [Line], closing: Date) -> Layers {
   // Nobody is accused of a dispute over amounts that agree once everything has been booked.
   claim if result.dispute != 0 { total_excess(lines, end_of_time) != 0 }
 
+  proof gap_is_difference_of_sides(lines, closing)
   now = Tally.at(lines, closing)
   var layers = match diagnose(lines, closing) {
     :amounts_agree => Layers { exchange: rate_effect(lines, now.seller.yen(), now.buyer.yen()) }
@@ -147,15 +135,36 @@ fn accepted_yen(claimed: Money, accepted: Money) -> Int {
   if part >= whole { claimed.yen } else { Int(i128(claimed.yen) * part / whole) }
 }
 
-// How much more of something the seller has booked than the buyer. The claims are stated with
-// these, and not with the code's tallies, so that one slip can't change both.
+// The claims are stated with the definitions below, and not with the code's own tests and tallies,
+// so that one slip can't change both.
+
+spec fn is_one_foreign_currency(lines: [Line]) -> Bool {
+  every a in lines {
+    a.currency != "JPY" and every b in lines { a.currency == b.currency }
+  }
+}
+
+spec fn is_under_way(lines: [Line], closing: Date) -> Bool {
+  (any line in lines { line.shipped is some(day) and day <= closing })
+    and (any line in lines { line.arrived is some(day) and day > closing })
+    and every line in lines {
+      (if line.shipped is some(day) { day <= closing })
+        and (if line.arrived is some(day) { day > closing })
+    }
+}
+
+spec fn booked(lines: [Line], side: Side, closing: Date, measure: fn(Line) -> Int) -> Int {
+  lines.sum(line => if line.side == side and line.booked <= closing { measure(line) } else { 0 })
+}
+
+spec fn booked_yen(lines: [Line], side: Side, closing: Date) -> Int {
+  booked(lines, side, closing, line => line.goods.yen)
+    + booked(lines, side, closing, line => line.fees.yen)
+}
+
+// How much more of something the seller has booked than the buyer.
 spec fn excess(lines: [Line], closing: Date, measure: fn(Line) -> Int) -> Int {
-  lines.sum(line => if line.side == :seller and line.booked <= closing { measure(line) } else { 0 })
-    - lines.sum(line => if line.side == :buyer and line.booked <= closing {
-      measure(line)
-    } else {
-      0
-    })
+  booked(lines, :seller, closing, measure) - booked(lines, :buyer, closing, measure)
 }
 
 spec fn goods_excess(lines: [Line], closing: Date) -> Int {
@@ -168,4 +177,11 @@ spec fn total_excess(lines: [Line], closing: Date) -> Int {
 
 spec fn goods_excess_in_yen(lines: [Line], closing: Date) -> Int {
   excess(lines, closing, line => line.goods.yen)
+}
+
+proof fn gap_is_difference_of_sides(lines: [Line], closing: Date) {
+  claim exact_gap(lines, closing)
+    == booked_yen(lines, :seller, closing) - booked_yen(lines, :buyer, closing)
+
+  if lines.size > 0 { gap_is_difference_of_sides(lines[..lines.size - 1], closing) }
 }
