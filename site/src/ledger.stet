@@ -14,7 +14,8 @@ pub data Ledger {
   ignored_headings: List<Text> = [],
 }
 
-data Record { number: Int, cells: List<Text> }
+// `enclosed` is the most separators in any one cell that runs over a line's end.
+data Record { number: Int, cells: List<Text>, enclosed: Int }
 
 pub fn read(text: Str, side: Side) -> Ledger {
   read_table(text, side) catch problem { Ledger { problems: [problem] } }
@@ -36,6 +37,7 @@ fn read_table(text: Str, side: Side) -> Ledger {
 
   headings = records[start]
   columns = read_headings(headings)
+  refuse_if_joined(headings, columns, separator)
 
   var ledger = Ledger {}, volume: i128 = 0
   ledger.ignored_headings =
@@ -73,9 +75,18 @@ fn split_records(text: Str, separator: csv.Separator) -> List<Record> {
 
     cells = reader.row.map(cell => Text(unicode.trim(cell)))
     if cells.any(cell => not cell.is_empty()) {
-      records.push(Record { number: reader.line, cells })
+      records.push(Record { number: reader.line, cells, enclosed: enclosed(reader.row, separator) })
     }
   }
+}
+
+// This has to see the cells before they're trimmed, since a ditto mark opens one with a line's end.
+fn enclosed(cells: [Text], separator: csv.Separator) -> Int {
+  cells
+      .filter(cell => cell.has('\n') or cell.has('\r'))
+      .map(cell => cell.bytes.count(byte => byte == separator))
+      .max()
+    else 0
 }
 
 fn read_headings(headings: Record) -> List<Column?> {
@@ -98,20 +109,32 @@ fn read_headings(headings: Record) -> List<Column?> {
 }
 
 // Between commas, a row of the wrong length may be the only sign that 1,200 was split in two.
+fn may_be_short(separator: csv.Separator) -> Bool { separator != ',' }
+
+// Two stray quotes make one cell of all that's between them, which is at least a row's worth.
+fn refuse_if_joined(record: Record, columns: [Column?], separator: csv.Separator) {
+  last_required = columns.find_last_where(column => column?.is_required == true)
+    else panic("the headings have the required columns")
+  fewest_separators = if may_be_short(separator) { last_required } else { columns.size - 1 }
+  if record.enclosed >= fewest_separators {
+    fail Problem {
+      line_number: record.number,
+      message: "A stray quotation mark has joined it to the rows below.",
+    }
+  }
+}
+
 fn read_row(record: Record, columns: [Column?], separator: csv.Separator) -> Row {
-  may_be_short = separator != ','
   var row = Row { number: record.number, cells: Map() }
-  if record.cells.size > columns.size or (record.cells.size < columns.size and not may_be_short) {
+  is_short = record.cells.size < columns.size
+  if record.cells.size > columns.size or (is_short and not may_be_short(separator)) {
     row.refuse(
       "It has {record.cells.size.with_noun("cell", "cells")}, under {columns.size} headings."
     )
   }
 
+  refuse_if_joined(record, columns, separator)
   for at, cell in record.cells {
-    if cell.has('\n') and cell.bytes.count(byte => byte == separator) >= columns.size - 1 {
-      row.refuse("A stray quotation mark has joined it to the rows below.")
-    }
-
     if columns[at] is some(column) and not cell.is_empty() { row.cells[column] = cell }
   }
 

@@ -94,3 +94,42 @@ test "rows can't vanish into a quoted memo, though a memo may have two lines" {
     == ["2: A stray quotation mark has joined it to the rows below."]
   expect problems_in(start + "and rod\"").is_empty()
 }
+
+test "rows can't vanish behind ditto marks, short rows, lone CRs or a quote in the headings" {
+  (text, number) = each(
+    ("Ref;Date;Ccy;Amount;Memo\nA;2026-03-10;JPY;1;\"\nB;2026-03-10;JPY;2;\"\n", 2),
+    ("Ref;Date;Ccy;Amount;Memo;Rate\nA;2026-03-10;JPY;1;\"Pipe\nB;2026-03-10;JPY;2;12\"", 2),
+    ("Ref;Date;Ccy;Amount;Memo\rA;2026-03-10;JPY;1;\"Pipe\rB;2026-03-10;JPY;2;12\"\r", 2),
+    ("Ref;Date;Ccy;Amount;\"Memo\nA;2026-03-10;JPY;1;12\"\nB;2026-03-10;JPY;2;Pipe", 1),
+  )
+  expect problems_in(text) == ["{number}: A stray quotation mark has joined it to the rows below."]
+}
+
+test "a memo of two lines may have separators of its own" {
+  expect problems_in("Ref;Date;Ccy;Amount;Memo\nA;2026-03-10;JPY;1;\"Pipe; rod\nand coil; wire\"")
+    .is_empty()
+}
+
+table Memo | typed: Str {
+  blank    | ""
+  word     | "Pipe"
+  ditto    | "\""
+  opening  | "\"Pipe"
+  inches   | "12\""
+  quoted   | "\"Pipe\""
+}
+
+type Memos = List<Memo> where it.size <= 5
+
+test "whatever quotes its memos have, a ledger without problems has all its rows" (memos: Memos) {
+  for separator in ["\t", ";", ","] {
+    for line_end in ["\n", "\r\n", "\r"] {
+      for last_heading in ["Memo", "Memo;Rate"] {
+        var text = "Ref;Date;Ccy;Amount;{last_heading}{line_end}"
+        for at, memo in memos { text.add("R{at};2026-03-10;JPY;1;{memo.typed}{line_end}") }
+        ledger = read(text.replace(";", separator), :seller)
+        expect ledger.lines.size == memos.size or not ledger.problems.is_empty()
+      }
+    }
+  }
+}
