@@ -18,6 +18,16 @@ pub data Ledger {
 data Record { number: Int, cells: List<Text>, enclosed: Int }
 
 pub fn read(text: Str, side: Side) -> Ledger {
+  // Either the whole text is refused, or each row under the headings is one line or one problem.
+  claim if split_records(text, csv.guess_separator(text)) returns records {
+    is_refused(result) or accounts_for(result, under_headings(records))
+  } else {
+    is_refused(result)
+  }
+
+  claim every line in result.lines { line.side == side }
+  claim result.lines.sum(line => (line.goods.yen + line.fees.yen).abs()) <= 1_000_000_000_000_000
+
   read_table(text, side) catch problem { Ledger { problems: [problem] } }
 }
 
@@ -27,22 +37,42 @@ fn read_table(text: Str, side: Side) -> Ledger {
   if records.is_empty() { return Ledger {} }
 
   // A report often has a title above its headings.
-  start = records.find_where(
-    record => record.cells.count(cell => Column.named(cell) is not none) >= 3
-  )
-    else fail Problem {
-      line_number: records[0].number,
-      message: "Begin with a row of headings, such as Reference, Date, Currency, Amount and Rate.",
-    }
+  start = records.find_where(is_headings) else fail Problem {
+    line_number: records[0].number,
+    message: "Begin with a row of headings, such as Reference, Date, Currency, Amount and Rate.",
+  }
 
   headings = records[start]
   columns = read_headings(headings)
   refuse_if_joined(headings, columns, separator)
 
-  var ledger = Ledger {}, volume: i128 = 0
+  var ledger = read_rows(records[start + 1..], columns, separator, side)
   ledger.ignored_headings =
     headings.cells.filter(cell => not cell.is_empty() and Column.named(cell) is none)
-  for record in records[start + 1..] {
+  ledger
+}
+
+fn is_headings(record: Record) -> Bool {
+  record.cells.count(cell => Column.named(cell) is not none) >= 3
+}
+
+fn read_rows(
+  records: [Record],
+  columns: [Column?],
+  separator: csv.Separator,
+  side: Side,
+) -> Ledger {
+  claim accounts_for(result, records)
+  claim every line in result.lines { line.side == side }
+  claim result.lines.sum(line => (line.goods.yen + line.fees.yen).abs()) <= max_volume
+
+  var ledger = Ledger {}, volume: i128 = 0
+  for at, record in records {
+    invariant accounts_for(ledger, records[..at])
+    invariant ledger.lines.sum(line => (line.goods.yen + line.fees.yen).abs())
+      <= volume
+      <= max_volume
+
     _ = {
       row = read_row(record, columns, separator)
       line = row.line(side)
@@ -125,6 +155,9 @@ fn refuse_if_joined(record: Record, columns: [Column?], separator: csv.Separator
 }
 
 fn read_row(record: Record, columns: [Column?], separator: csv.Separator) -> Row {
+  claim if succeeds { result.number == record.number }
+  claim if fails problem { problem.line_number == record.number }
+
   var row = Row { number: record.number, cells: Map() }
   is_short = record.cells.size < columns.size
   if record.cells.size > columns.size or (is_short and not may_be_short(separator)) {
@@ -139,4 +172,21 @@ fn read_row(record: Record, columns: [Column?], separator: csv.Separator) -> Row
   }
 
   row
+}
+
+spec fn is_refused(ledger: Ledger) -> Bool {
+  ledger.lines.is_empty() and not ledger.problems.is_empty()
+}
+
+spec fn under_headings(records: [Record]) -> [Record] {
+  if records.find_where(is_headings) is some(start) { records[start + 1..] } else { records }
+}
+
+// Rows are told apart by the line of the text that they start on.
+spec fn accounts_for(ledger: Ledger, records: [Record]) -> Bool {
+  every number: Int {
+    ledger.lines.count(line => line.number == number)
+        + ledger.problems.count(problem => problem.line_number == number)
+      == records.count(record => record.number == number)
+  }
 }

@@ -1,5 +1,5 @@
 import ./helpers { april, march }
-import ./line { Money }
+import ./line { Amount, Money }
 
 const headings = "Reference;Date;Currency;Amount;Rate;Yen;Type;Fee;Shipped;Arrived;Terms\n"
 
@@ -132,4 +132,69 @@ test "whatever quotes its memos have, a ledger without problems has all its rows
       }
     }
   }
+}
+
+test "every row of a long ledger is a line or a problem" {
+  var text: Text = headings
+  for at in 1..=5000 {
+    text.add("R{at};2026-03-10;USD;{at};{if at % 1000 == 0 { "" } else { "150" }}\n")
+  }
+
+  ledger = read(text, :seller)
+  expect ledger.problems.map(problem => problem.line_number) == [1001, 2001, 3001, 4001, 5001]
+  expect ledger.lines.size == 4995 and ledger.lines[4994].reference == "R4999"
+
+  // 1 to 5,000 add up to 12,502,500, and the five that have no rate to 15,000.
+  expect ledger.lines.sum(line => line.yen()) == 12_487_500 * 150
+}
+
+test "the limit is on the whole ledger, and a credit note doesn't make room" {
+  text = headings
+    + "A;2026-03-10;JPY;600000000000000\nB;2026-03-10;JPY;-399999999999999\n"
+    + "C;2026-03-10;JPY;2\nD;2026-03-10;JPY;1"
+  expect problems_in(text) == ["4: It’s too large to add up."]
+  expect read(text, :seller).lines.map(line => line.reference) == ["A", "B", "D"]
+}
+
+test "a credit note's included fee reduces the debt too" {
+  line = line_of("A;2026-03-10;USD;1040;150;;Credit note;{each("40", "-40")}")
+  expect line.goods == Money { amount: -1000, yen: -150_000 }
+  expect line.fees == Money { amount: -40, yen: -6000 }
+}
+
+test "a fee that isn't a whole number of yen leaves the line's value as it was" {
+  line = line_of("A;2026-03-10;USD;3;;100;;1")
+  expect (line.goods.yen, line.fees.yen) == (67, 33)
+}
+
+test "each column goes to its own field" {
+  text = "Memo;Applies to;Terms;Arrived;Shipped;Fee;Type;Yen;Amount;Currency;Date;Reference\n"
+    + "Coil;A-1;FOB;2026-04-05;2026-03-25;2;CN;1500;10;eur;2026-03-26;CN-1"
+  expect read(text, :buyer).lines == [
+    Line {
+      side: :buyer,
+      number: 2,
+      reference: "CN-1",
+      kind: :credit_note,
+      applies_to: "A-1",
+      booked: march(26),
+      currency: "EUR",
+      goods: Money { amount: -8, yen: -1200 },
+      fees: Money { amount: -2, yen: -300 },
+      shipped: march(25),
+      arrived: april(5),
+      ownership: :on_shipment,
+      memo: "Coil",
+    },
+  ]
+}
+
+test "a ledger's values are read as they were written" (cents: i32, rate_in_sen: u16, day: u8) {
+  (amount, sen) = (Amount.units(Int(cents) * 10), Int(rate_in_sen) + 1)
+  booked = march(Int(day) % 31 + 1)
+  line = line_of("A;{booked};USD;{amount};{sen / 100}.{(sen % 100).zero_pad(2)}")
+  expect line.amount() == amount and line.booked == booked
+
+  // Cents times sen are ten-thousandths of a yen.
+  expect (line.yen() * 10_000 - Int(cents) * sen).abs() <= 5000
 }

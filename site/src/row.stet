@@ -10,6 +10,22 @@ pub data Row { number: Int, cells: Map<Column, Text> }
 pub data Problem { line_number: Int, message: Text }
 
 pub fn Row.line(self, side: Side) -> Line {
+  claim if succeeds { result.side == side and result.number == @number }
+  claim if fails problem { problem.line_number == @number }
+
+  // A credit note or a payment never adds to the debt, and a payment has no voyage.
+  claim if succeeds and result.kind is :credit_note | :payment {
+    result.goods.amount.units + result.fees.amount.units <= 0
+  }
+
+  claim if succeeds and result.kind == :payment { result.shipped is none and result.arrived is none }
+
+  // A line in yen is worth its own amount, so it can't differ by a rate.
+  claim if succeeds and result.currency == "JPY" {
+    result.goods.amount.units + result.fees.amount.units
+      == (result.goods.yen + result.fees.yen) * 1000
+  }
+
   reference = @cells.get(:reference) else ""
   if cells.squeezed(reference).is_empty() { @refuse("It has no reference.") }
 
