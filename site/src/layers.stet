@@ -1,8 +1,13 @@
 // Splits one item's gap into layers. The brief's three rules are the claims on `explain`.
 import time { Date }
+import ./facts {
+  are_near, booked_goods, booked_goods_yen, booked_yen, eventual_goods_excess,
+  eventual_total_excess, fees_excess, fees_excess_in_yen, goods_excess, goods_excess_in_yen,
+  is_one_currency, is_one_foreign_currency, is_under_way, total_excess,
+}
 import ./finding { diagnose, has_one_currency }
 import ./line { Line, Money, Side, exact_gap, gap, yen_code }
-import ./tally { Tally, end_of_time }
+import ./tally { Tally }
 
 // Two valuations of one amount that are further apart than this are likelier to be a slip of the
 // keyboard than a move in the market.
@@ -56,17 +61,20 @@ pub fn explain(lines: [Line], closing: Date) -> Layers {
   // An item is in transit only if shipment and arrival straddle the closing date, by every record.
   claim if result.transit != 0 { is_under_way(lines, closing) }
 
-  // The rules above would allow explaining nothing. But equal amounts at believable rates are all
-  // exchange, and a shipment at sea that only the seller has recorded is all in transit.
+  // The rules above would allow explaining nothing. But equal amounts are all exchange if their
+  // rates are believable, and all unresolved if they aren't.
   spec sold = booked_yen(lines, :seller, closing)
   spec bought = booked_yen(lines, :buyer, closing)
-  claim if is_one_foreign_currency(lines)
-      and total_excess(lines, closing) == 0
-      and 5 * sold <= 6 * bought
-      and 5 * bought <= 6 * sold {
-    result == Layers { exchange: sold - bought }
+  claim if is_one_foreign_currency(lines) and total_excess(lines, closing) == 0 {
+    result
+      == if are_near(sold, bought) {
+        Layers { exchange: sold - bought }
+      } else {
+        Layers { unresolved: sold - bought }
+      }
   }
 
+  // A shipment at sea that only the seller has recorded is all in transit.
   claim if (every line in lines { line.side == :seller })
       and is_under_way(lines, closing)
       and goods_excess(lines, closing) != 0
@@ -75,7 +83,41 @@ pub fn explain(lines: [Line], closing: Date) -> Layers {
   }
 
   // Nobody is accused of a dispute over amounts that agree once everything has been booked.
-  claim if result.dispute != 0 { total_excess(lines, end_of_time) != 0 }
+  claim if result.dispute != 0 { is_one_currency(lines) and eventual_total_excess(lines) != 0 }
+
+  // Goods that both sides have booked, for amounts that differ and go on differing, are a dispute.
+  // So is the rest of their gap, but for fees that differ too.
+  claim if is_one_currency(lines)
+      and booked_goods(lines, :seller, closing) != 0
+      and booked_goods(lines, :buyer, closing) != 0
+      and goods_excess(lines, closing) != 0
+      and total_excess(lines, closing) != 0
+      and eventual_goods_excess(lines) != 0
+      and eventual_total_excess(lines) != 0 {
+    fees = if fees_excess(lines, closing) == 0 { 0 } else { fees_excess_in_yen(lines, closing) }
+    result.fees == fees
+      and result.dispute == sold - bought - fees
+      and result.transit == 0
+      and result.exchange == 0
+  }
+
+  // If only the fees differ, they're the fee layer, and believable rates explain the goods.
+  claim if is_one_currency(lines)
+      and goods_excess(lines, closing) == 0
+      and fees_excess(lines, closing) != 0 {
+    result.fees == fees_excess_in_yen(lines, closing)
+      and result.transit == 0
+      and result.dispute == 0
+      and if is_one_foreign_currency(lines)
+          and are_near(
+            booked_goods_yen(lines, :seller, closing),
+            booked_goods_yen(lines, :buyer, closing),
+          ) {
+            result.exchange == goods_excess_in_yen(lines, closing)
+          } else {
+            result.exchange == 0
+          }
+  }
 
   proof gap_is_difference_of_sides(lines, closing)
   now = Tally.at(lines, closing)
@@ -133,50 +175,6 @@ fn accepted_yen(claimed: Money, accepted: Money) -> Int {
   if (claimed.amount < 0) != (accepted.amount < 0) { return 0 }
   (part, whole) = (accepted.amount.units.abs(), claimed.amount.units.abs())
   if part >= whole { claimed.yen } else { Int(i128(claimed.yen) * part / whole) }
-}
-
-// The claims are stated with the definitions below, and not with the code's own tests and tallies,
-// so that one slip can't change both.
-
-spec fn is_one_foreign_currency(lines: [Line]) -> Bool {
-  every a in lines {
-    a.currency != "JPY" and every b in lines { a.currency == b.currency }
-  }
-}
-
-spec fn is_under_way(lines: [Line], closing: Date) -> Bool {
-  (any line in lines { line.shipped is some(day) and day <= closing })
-    and (any line in lines { line.arrived is some(day) and day > closing })
-    and every line in lines {
-      (if line.shipped is some(day) { day <= closing })
-        and (if line.arrived is some(day) { day > closing })
-    }
-}
-
-spec fn booked(lines: [Line], side: Side, closing: Date, measure: fn(Line) -> Int) -> Int {
-  lines.sum(line => if line.side == side and line.booked <= closing { measure(line) } else { 0 })
-}
-
-spec fn booked_yen(lines: [Line], side: Side, closing: Date) -> Int {
-  booked(lines, side, closing, line => line.goods.yen)
-    + booked(lines, side, closing, line => line.fees.yen)
-}
-
-// How much more of something the seller has booked than the buyer.
-spec fn excess(lines: [Line], closing: Date, measure: fn(Line) -> Int) -> Int {
-  booked(lines, :seller, closing, measure) - booked(lines, :buyer, closing, measure)
-}
-
-spec fn goods_excess(lines: [Line], closing: Date) -> Int {
-  excess(lines, closing, line => line.goods.amount.units)
-}
-
-spec fn total_excess(lines: [Line], closing: Date) -> Int {
-  goods_excess(lines, closing) + excess(lines, closing, line => line.fees.amount.units)
-}
-
-spec fn goods_excess_in_yen(lines: [Line], closing: Date) -> Int {
-  excess(lines, closing, line => line.goods.yen)
 }
 
 proof fn gap_is_difference_of_sides(lines: [Line], closing: Date) {

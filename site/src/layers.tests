@@ -98,3 +98,20 @@ test "a second part that's booked after the close isn't a dispute" {
   lines = [sale, invoice(:buyer, 600, 90_000), receipt(400, 60_000)]
   expect at_month_end(lines) == Layers { unresolved: 60_000 }
 }
+
+test "a dispute is one in any year" {
+  day = Date { year: each(1999, 2027, 2100, 9999), month: 12, day: 31 }
+  lines = [invoice(:seller, 100, 15_000), invoice(:buyer, 90, 13_500)]
+  expect explain(lines.map(line => Line { ..line, booked: day }), day) == Layers { dispute: 1500 }
+}
+
+fn credit_note(side: Side, yen: Int) -> Line {
+  Line { ..invoice(side, -100, -yen), kind: :credit_note }
+}
+
+test "a credit note's rates are judged as an invoice's are" {
+  sold = credit_note(:seller, 15_000)
+  expect at_month_end([sold, credit_note(:buyer, 14_800)]) == Layers { exchange: -200 }
+  expect at_month_end([sold, credit_note(:buyer, 12_500)]) == Layers { exchange: -2500 }
+  expect at_month_end([sold, credit_note(:buyer, 12_499)]) == Layers { unresolved: -2501 }
+}

@@ -18,7 +18,9 @@ pub fn Row.line(self, side: Side) -> Line {
     result.goods.amount.units + result.fees.amount.units <= 0
   }
 
-  claim if succeeds and result.kind == :payment { result.shipped is none and result.arrived is none }
+  claim if succeeds and result.kind == :payment {
+    result.shipped is none and result.arrived is none
+  }
 
   // A line in yen is worth its own amount, so it can't differ by a rate.
   claim if succeeds and result.currency == "JPY" {

@@ -1,5 +1,6 @@
 // Adds up what each side has booked for one item, so that the two can be compared.
 import time { Date }
+import ./facts { eventual_fees_excess, eventual_goods }
 import ./line { Amount, Line, Money, Side }
 
 pub data Entry { goods: Money, fees: Money }
@@ -12,14 +13,21 @@ pub fn Entry.has_goods(self) -> Bool { @goods.amount != 0 }
 
 pub data Tally { seller: Entry, buyer: Entry }
 
-pub const end_of_time = Date { year: 9999, month: 12, day: 31 }
+const end_of_time = Date { year: 9999, month: 12, day: 31 }
 
 pub fn Tally.at(lines: [Line], closing: Date) -> Tally {
   Tally { seller: entry(lines, :seller, closing), buyer: entry(lines, :buyer, closing) }
 }
 
 // Counts every line, even those that were booked after the closing date.
-pub fn Tally.in_the_end(lines: [Line]) -> Tally { Tally.at(lines, end_of_time) }
+pub fn Tally.in_the_end(lines: [Line]) -> Tally {
+  claim result.seller.goods.amount.units == eventual_goods(lines, :seller)
+  claim result.buyer.goods.amount.units == eventual_goods(lines, :buyer)
+  claim result.seller.fees.amount.units - result.buyer.fees.amount.units
+    == eventual_fees_excess(lines)
+
+  Tally.at(lines, end_of_time)
+}
 
 fn entry(lines: [Line], side: Side, closing: Date) -> Entry {
   Entry {
