@@ -23,7 +23,11 @@ pub fn diagnose(lines: [Line], closing: Date) -> Finding {
   if is_comparable and now.totals_agree() { return :amounts_agree }
 
   if now.lone_side() is some(side) {
-    if straddles(lines, closing) { return :in_transit(side) }
+    if straddles(lines, closing) and not has_payment(lines) {
+      is_alone = lines.all(line => line.side == side)
+      return if is_comparable or is_alone { :in_transit(side) } else { :currencies_differ }
+    }
+
     return if in_the_end.of(side.other()).has_goods() { :booked_apart } else { :unmatched(side) }
   }
 
@@ -36,6 +40,9 @@ pub fn diagnose(lines: [Line], closing: Date) -> Finding {
 pub fn has_one_currency(lines: [Line]) -> Bool {
   lines.all(line => line.currency == lines[0].currency)
 }
+
+// A payment has no dates of its own, but can be paired by hand with a document that has.
+pub fn has_payment(lines: [Line]) -> Bool { lines.any(line => line.kind == :payment) }
 
 // Whether the goods had left, and hadn't arrived, when the books closed. Both dates have to be
 // known, and if the ledgers give different ones, this has to hold for all of them.

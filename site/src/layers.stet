@@ -5,7 +5,7 @@ import ./facts {
   eventual_total_excess, fees_excess, fees_excess_in_yen, goods_excess, goods_excess_in_yen,
   is_one_currency, is_one_foreign_currency, is_under_way, total_excess,
 }
-import ./finding { diagnose, has_one_currency }
+import ./finding { diagnose }
 import ./line { Line, Money, Side, exact_gap, gap, yen_code }
 import ./tally { Tally }
 
@@ -60,6 +60,9 @@ pub fn explain(lines: [Line], closing: Date) -> Layers {
 
   // An item is in transit only if shipment and arrival straddle the closing date, by every record.
   claim if result.transit != 0 { is_under_way(lines, closing) }
+  claim if result.transit != 0 {
+    every line in lines { line.kind != :payment }
+  }
 
   // The rules above would allow explaining nothing. But equal amounts are all exchange if their
   // rates are believable, and all unresolved if they aren't.
@@ -74,12 +77,12 @@ pub fn explain(lines: [Line], closing: Date) -> Layers {
       }
   }
 
-  // A shipment at sea that only the seller has recorded is all in transit.
-  claim if (every line in lines { line.side == :seller })
+  // A shipment at sea that only one side has recorded is all in transit.
+  claim if (every line in lines { line.side == lines[0].side and line.kind != :payment })
       and is_under_way(lines, closing)
       and goods_excess(lines, closing) != 0
       and total_excess(lines, closing) != 0 {
-    result == Layers { transit: sold }
+    result == Layers { transit: sold - bought }
   }
 
   // Nobody is accused of a dispute over amounts that agree once everything has been booked.
@@ -128,7 +131,7 @@ pub fn explain(lines: [Line], closing: Date) -> Layers {
       fees: now.fees_gap(),
     }
     :amounts_differ => dispute_layers(now)
-    :in_transit(side) => transit_layers(lines, now, side)
+    :in_transit(side) => transit_layers(lines, closing, now, side)
     :not_yet_booked | :currencies_differ | :booked_apart | :unmatched(_) => Layers {}
   }
 
@@ -151,17 +154,18 @@ fn dispute_layers(now: Tally) -> Layers {
 }
 
 // Only what the other side goes on to book is in transit, so a voyage can't hide a dispute.
-fn transit_layers(lines: [Line], now: Tally, early_side: Side) -> Layers {
+fn transit_layers(lines: [Line], closing: Date, now: Tally, early_side: Side) -> Layers {
   in_the_end = Tally.in_the_end(lines)
   late = in_the_end.of(early_side.other())
-  if not has_one_currency(lines) or in_the_end.totals_agree() {
-    return Layers { transit: now.goods_gap() + now.fees_gap() }
-  }
+  if in_the_end.totals_agree() { return Layers { transit: now.goods_gap() + now.fees_gap() } }
 
-  // With nothing to compare yet, the early side's document is taken as it stands.
+  // With nothing to compare yet, the early side's document is taken as it stands. But a document
+  // that's booked after the close, and leaves no goods, says that none were accepted.
   early = now.of(early_side)
   sign = if early_side == :seller { 1 } else { -1 }
-  if not late.has_goods() {
+  is_answered =
+    lines.any(line => line.side != early_side and line.kind != :fee and line.booked > closing)
+  if not late.has_goods() and not is_answered {
     return Layers { transit: sign * early.yen(), fees: now.fees_gap() - sign * early.fees.yen }
   }
 

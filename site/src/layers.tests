@@ -115,3 +115,29 @@ test "a credit note's rates are judged as an invoice's are" {
   expect at_month_end([sold, credit_note(:buyer, 12_500)]) == Layers { exchange: -2500 }
   expect at_month_end([sold, credit_note(:buyer, 12_499)]) == Layers { unresolved: -2501 }
 }
+
+test "a voyage doesn't hide a receipt of nothing, or one of the opposite sign" {
+  disputed = Layers { dispute: 150_000 }
+  expect at_month_end([shipment, receipt(0, 0)]) == disputed
+  expect at_month_end([shipment, receipt(1000, 148_000), receipt(-1000, -148_000)]) == disputed
+  expect at_month_end([shipment, receipt(-1000, -148_000)]) == disputed
+}
+
+test "a purchase that was reversed before the close, or a later fee, isn't a refusal of the goods" {
+  in_transit = Layers { transit: 150_000 }
+  reversed = [shipment, invoice(:buyer, 1000, 148_000), invoice(:buyer, -1000, -148_000)]
+  expect at_month_end(reversed) == in_transit
+  expect at_month_end([shipment, Line { ..with_fee(receipt(0, 0), 25, 3700), kind: :fee }])
+    == in_transit
+}
+
+test "a voyage doesn't hide a receipt in another currency" {
+  in_yen = Line { ..receipt(15_000, 15_000), currency: "JPY" }
+  expect at_month_end([shipment, in_yen]) == Layers { unresolved: 150_000 }
+}
+
+test "a payment isn't in transit, even if it's paired by hand with goods that are" {
+  paid = Line { ..invoice(:seller, -100, -15_000), kind: :payment }
+  returned = Line { ..receipt(-100, -15_000), shipped: march(25), arrived: april(5) }
+  expect at_month_end([paid, returned]) == Layers { unresolved: -15_000 }
+}

@@ -1,7 +1,7 @@
 // Says in words why an item's gap is what it is.
 import time { Date }
 import ./advice
-import ./finding { diagnose }
+import ./finding { diagnose, has_payment }
 import ./layers { Layers, max_rate_spread_percent }
 import ./line { Amount, Line, Ownership }
 import ./show
@@ -72,6 +72,8 @@ fn later_dispute(lines: [Line], layers: Layers) -> Text {
 }
 
 fn why_not_in_transit(lines: [Line], closing: Date) -> Text {
+  if has_payment(lines) { return " A payment is never in transit." }
+
   voyage = summary.voyage(lines)
   if voyage.arrived is some(day) and day <= closing {
     return " It isn’t in transit, since the goods arrived on {show.day(day)}."

@@ -46,3 +46,12 @@ test "where the ledgers give different dates, the one that rules out transit is 
   expect told([expected, Line { ..received, shipped: april(1), arrived: none }])
     .ends_with("leave until 1 Apr.")
 }
+
+test "two currencies and a payment are each given as the reason, on a voyage too" {
+  sent = Line { ..sale, shipped: march(20), arrived: april(2) }
+  booked = each(march(30), april(2))
+  expect told([sent, Line { ..sent, side: :buyer, booked, currency: "EUR" }])
+    == "The two sides have booked this in different currencies, so their amounts can’t be compared."
+  expect told([Line { ..invoice(:buyer, -100, -15_000), kind: :payment }])
+    == "Only the buyer has booked this. A payment is never in transit."
+}
