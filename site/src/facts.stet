@@ -92,3 +92,55 @@ pub spec fn fees_excess_in_yen(lines: [Line], closing: Date) -> Int {
 pub spec fn are_near(a: Int, b: Int) -> Bool {
   (5 * a <= 6 * b and 5 * b <= 6 * a) or (5 * a >= 6 * b and 5 * b >= 6 * a)
 }
+
+// Whether `early` alone has booked goods that are under way at the close, in one currency.
+pub spec fn is_sent_ahead(lines: [Line], early: Side, closing: Date) -> Bool {
+  is_under_way(lines, closing)
+    and (every line in lines { line.kind != :payment })
+    and (is_one_currency(lines) or every line in lines { line.side == early })
+    and booked_goods(lines, early, closing) != 0
+    and booked_goods(lines, opposite(early), closing) == 0
+    and (total_excess(lines, closing) != 0 or not is_one_currency(lines))
+}
+
+pub spec fn opposite(side: Side) -> Side {
+  if side == :seller { :buyer } else { :seller }
+}
+
+// Whether a side has said how much of the goods it accepts, which may be none.
+pub spec fn has_answered(lines: [Line], side: Side, closing: Date) -> Bool {
+  eventual_goods(lines, side) != 0 or any line in lines {
+    line.side == side and line.kind != :fee and line.booked > closing
+  }
+}
+
+// What `accepted` is worth, out of `claimed` that's worth `yen`.
+pub spec fn accepted_worth(yen: Int, claimed: Int, accepted: Int) -> Int {
+  if (claimed < 0) != (accepted < 0) { return 0 }
+  if accepted.abs() >= claimed.abs() { yen } else { yen * accepted.abs() / claimed.abs() }
+}
+
+// Whether an item is in two currencies, or is missing or late on one side without being under way.
+pub spec fn needs_a_person(lines: [Line], closing: Date) -> Bool {
+  if not is_one_currency(lines) {
+    return (any line in lines { line.side == :seller })
+      and any line in lines { line.side == :buyer }
+  }
+
+  if total_excess(lines, closing) == 0 or goods_excess(lines, closing) == 0 { return false }
+  if booked_goods(lines, :seller, closing) == 0 or booked_goods(lines, :buyer, closing) == 0 {
+    return not is_under_way(lines, closing)
+  }
+
+  eventual_goods_excess(lines) == 0 or eventual_total_excess(lines) == 0
+}
+
+pub proof fn absent_side_has_nothing(lines: [Line], side: Side, closing: Date) {
+  claim if every line in lines { line.side != side } {
+    booked_goods(lines, side, closing) == 0
+      and booked(lines, side, closing, line => line.fees.amount.units) == 0
+      and booked_goods_yen(lines, side, closing) == 0
+      and booked(lines, side, closing, line => line.fees.yen) == 0
+      and eventual_goods(lines, side) == 0
+  }
+}

@@ -1,5 +1,6 @@
 // Decides what kind of disagreement an item is on the closing date.
 import time { Date }
+import ./facts { is_one_currency, is_sent_ahead, is_under_way, needs_a_person }
 import ./line { Line, Side }
 import ./tally { Tally }
 
@@ -15,6 +16,14 @@ pub type Finding =
   | unmatched(Side)
 
 pub fn diagnose(lines: [Line], closing: Date) -> Finding {
+  claim every side: Side {
+    (result == :in_transit(side)) == is_sent_ahead(lines, side, closing)
+  }
+
+  claim if needs_a_person(lines, closing) {
+    result is :not_yet_booked | :currencies_differ | :booked_apart | :unmatched(_)
+  }
+
   if lines.all(line => line.booked > closing) { return :not_yet_booked }
 
   now = Tally.at(lines, closing)
@@ -38,6 +47,8 @@ pub fn diagnose(lines: [Line], closing: Date) -> Finding {
 }
 
 pub fn has_one_currency(lines: [Line]) -> Bool {
+  claim result == is_one_currency(lines)
+
   lines.all(line => line.currency == lines[0].currency)
 }
 
@@ -47,6 +58,8 @@ pub fn has_payment(lines: [Line]) -> Bool { lines.any(line => line.kind == :paym
 // Whether the goods had left, and hadn't arrived, when the books closed. Both dates have to be
 // known, and if the ledgers give different ones, this has to hold for all of them.
 fn straddles(lines: [Line], closing: Date) -> Bool {
+  claim result == is_under_way(lines, closing)
+
   lines.any(line => line.shipped is not none)
     and lines.any(line => line.arrived is not none)
     and not lines.any(line => line.shipped is some(day) and day > closing)

@@ -1,9 +1,11 @@
 // Splits one item's gap into layers. The brief's three rules are the claims on `explain`.
 import time { Date }
 import ./facts {
-  are_near, booked_goods, booked_goods_yen, booked_yen, eventual_goods_excess,
-  eventual_total_excess, fees_excess, fees_excess_in_yen, goods_excess, goods_excess_in_yen,
-  is_one_currency, is_one_foreign_currency, is_under_way, total_excess,
+  absent_side_has_nothing, accepted_worth, booked, eventual_fees_excess, eventual_goods,
+  has_answered, is_sent_ahead, needs_a_person, opposite, are_near, booked_goods, booked_goods_yen,
+  booked_yen, eventual_goods_excess, eventual_total_excess, fees_excess, fees_excess_in_yen,
+  goods_excess, goods_excess_in_yen, is_one_currency, is_one_foreign_currency, is_under_way,
+  total_excess,
 }
 import ./finding { diagnose }
 import ./line { Line, Money, Side, exact_gap, gap, yen_code }
@@ -77,12 +79,25 @@ pub fn explain(lines: [Line], closing: Date) -> Layers {
       }
   }
 
+  claim if is_one_currency(lines) and total_excess(lines, closing) == 0 {
+    result.transit == 0 and result.fees == 0 and result.dispute == 0
+  }
+
   // A shipment at sea that only one side has recorded is all in transit.
   claim if (every line in lines { line.side == lines[0].side and line.kind != :payment })
       and is_under_way(lines, closing)
       and goods_excess(lines, closing) != 0
       and total_excess(lines, closing) != 0 {
     result == Layers { transit: sold - bought }
+  }
+
+  // Once the other side has a line too, no more is in transit than it accepts.
+  claim if result.transit != 0 {
+    is_sent_ahead(lines, :seller, closing) or is_sent_ahead(lines, :buyer, closing)
+  }
+
+  claim every early: Side {
+    if is_sent_ahead(lines, early, closing) { splits_voyage(result, lines, early, closing) }
   }
 
   // Nobody is accused of a dispute over amounts that agree once everything has been booked.
@@ -122,7 +137,12 @@ pub fn explain(lines: [Line], closing: Date) -> Layers {
           }
   }
 
+  // What no rule explains is left unresolved, all of it.
+  claim if needs_a_person(lines, closing) { result == Layers { unresolved: sold - bought } }
+
   proof gap_is_difference_of_sides(lines, closing)
+  proof absent_side_has_nothing(lines, :seller, closing)
+  proof absent_side_has_nothing(lines, :buyer, closing)
   now = Tally.at(lines, closing)
   var layers = match diagnose(lines, closing) {
     :amounts_agree => Layers { exchange: rate_effect(lines, now.seller.yen(), now.buyer.yen()) }
@@ -131,7 +151,7 @@ pub fn explain(lines: [Line], closing: Date) -> Layers {
       fees: now.fees_gap(),
     }
     :amounts_differ => dispute_layers(now)
-    :in_transit(side) => transit_layers(lines, closing, now, side)
+    :in_transit(side) => transit_layers(lines, closing, side)
     :not_yet_booked | :currencies_differ | :booked_apart | :unmatched(_) => Layers {}
   }
 
@@ -154,8 +174,10 @@ fn dispute_layers(now: Tally) -> Layers {
 }
 
 // Only what the other side goes on to book is in transit, so a voyage can't hide a dispute.
-fn transit_layers(lines: [Line], closing: Date, now: Tally, early_side: Side) -> Layers {
-  in_the_end = Tally.in_the_end(lines)
+fn transit_layers(lines: [Line], closing: Date, early_side: Side) -> Layers {
+  claim splits_voyage(result, lines, early_side, closing)
+
+  (now, in_the_end) = (Tally.at(lines, closing), Tally.in_the_end(lines))
   late = in_the_end.of(early_side.other())
   if in_the_end.totals_agree() { return Layers { transit: now.goods_gap() + now.fees_gap() } }
 
@@ -176,9 +198,65 @@ fn transit_layers(lines: [Line], closing: Date, now: Tally, early_side: Side) ->
 
 // The part of `claimed` that `accepted` covers, at the claimant's own rate.
 fn accepted_yen(claimed: Money, accepted: Money) -> Int {
+  claim result == accepted_worth(claimed.yen, claimed.amount.units, accepted.amount.units)
+
   if (claimed.amount < 0) != (accepted.amount < 0) { return 0 }
   (part, whole) = (accepted.amount.units.abs(), claimed.amount.units.abs())
   if part >= whole { claimed.yen } else { Int(i128(claimed.yen) * part / whole) }
+}
+
+// How a gap is split while the goods are under way, and only `early` has booked them.
+spec fn splits_voyage(layers: Layers, lines: [Line], early: Side, closing: Date) -> Bool {
+  late = opposite(early)
+  sign = if early == :seller { 1 } else { -1 }
+  (goods_gap, fees_gap) = (goods_excess_in_yen(lines, closing), fees_excess_in_yen(lines, closing))
+  if layers.exchange != 0 { return false }
+  if eventual_total_excess(lines) == 0 {
+    return layers.transit == goods_gap + fees_gap and layers.fees == 0 and layers.dispute == 0
+  }
+
+  if not has_answered(lines, late, closing) {
+    return layers.transit == sign * booked_yen(lines, early, closing)
+      and layers.fees == -sign * booked(lines, late, closing, line => line.fees.yen)
+      and layers.dispute == 0
+  }
+
+  accepted = sign * accepted_worth(
+    booked_goods_yen(lines, early, closing),
+    booked_goods(lines, early, closing),
+    eventual_goods(lines, late),
+  )
+  layers.dispute == goods_gap - accepted
+    and layers.fees == (if eventual_fees_excess(lines) == 0 { 0 } else { fees_gap })
+    and layers.transit == accepted + fees_gap - layers.fees
+}
+
+// The harm, in the accountant's words: if one side has booked goods that are at sea, and the other
+// goes on to book less of them, the shortfall is a dispute already, at the first side's own rate.
+pub proof fn voyage_hides_no_dispute(lines: [Line], early: Side, closing: Date) {
+  spec late = opposite(early)
+  spec claimed = booked_goods(lines, early, closing).abs()
+  spec accepted = eventual_goods(lines, late).abs()
+  spec worth = booked_goods_yen(lines, early, closing).abs()
+
+  require is_sent_ahead(lines, early, closing) and booked_goods_yen(lines, late, closing) == 0
+  require 0 < accepted < claimed and eventual_total_excess(lines) != 0
+
+  claim if explain(lines, closing) returns layers {
+    layers.dispute.abs() * claimed >= worth * (claimed - accepted)
+  }
+
+  shortfall_is_left(
+    booked_goods_yen(lines, early, closing),
+    booked_goods(lines, early, closing),
+    eventual_goods(lines, late),
+  )
+}
+
+proof fn shortfall_is_left(yen: Int, claimed: Int, accepted: Int) {
+  require accepted.abs() < claimed.abs()
+  claim (yen - accepted_worth(yen, claimed, accepted)).abs() * claimed.abs()
+    >= yen.abs() * (claimed.abs() - accepted.abs())
 }
 
 proof fn gap_is_difference_of_sides(lines: [Line], closing: Date) {
