@@ -1,17 +1,33 @@
 // Both ledgers, gathered into items, and the statement that they give on any closing date.
 import time { Date }
+import ./facts { booked_yen }
 import ./layers { Layer, Layers, explain }
-import ./line { Line, balance, exact_gap }
+import ./line { Line, Side, balance, exact_gap }
 import ./pairing { Basis, Choices, Placement }
 
 // The lines of both ledgers that are about one piece of trade.
 pub data Item { id: Text, basis: Basis, lines: List<Line> }
 
 pub type Books { pub readonly lines: List<Line>, pub readonly items: List<Item> }
-  // Pairing never loses a yen, or counts one twice.
+  // Pairing never loses a line, counts one twice or changes one.
+  claim every line: Line {
+    @items.sum(item => item.lines.count_of(line)) == @lines.count_of(line)
+  }
+
+  // So it loses no yen, from either balance or from the gap.
+  claim every side: Side {
+    every closing: Date {
+      @items.sum(item => booked_yen(item.lines, side, closing)) == booked_yen(@lines, side, closing)
+    }
+  }
+
   claim every closing: Date {
     @items.sum(item => exact_gap(item.lines, closing)) == exact_gap(@lines, closing)
   }
+
+  // An assignment or a note names its item by id, and an item is named after one of its lines.
+  claim has_distinct_ids(@items)
+  claim every item in @items { not item.lines.is_empty() }
 
 pub fn Books.new(lines: [Line], choices: Choices) -> Books {
   claim result.lines == lines
@@ -21,12 +37,36 @@ pub fn Books.new(lines: [Line], choices: Choices) -> Books {
 
 fn gather(lines: [Line], placements: [Placement]) -> List<Item> {
   require placements.size == lines.size
+  claim every line: Line {
+    result.sum(item => item.lines.count_of(line)) == lines.count_of(line)
+  }
+
+  claim every side: Side {
+    every closing: Date {
+      result.sum(item => booked_yen(item.lines, side, closing)) == booked_yen(lines, side, closing)
+    }
+  }
+
+  claim has_distinct_ids(result)
+  claim every item in result { not item.lines.is_empty() }
   claim every closing: Date {
     result.sum(item => exact_gap(item.lines, closing)) == exact_gap(lines, closing)
   }
 
   var items = Map<Text, Item>()
   for at, line in lines {
+    invariant every id, item in items { item.id == id and not item.lines.is_empty() }
+    invariant every counted: Line {
+      items.values().sum(item => item.lines.count_of(counted)) == lines[..at].count_of(counted)
+    }
+
+    invariant every side: Side {
+      every closing: Date {
+        items.values().sum(item => booked_yen(item.lines, side, closing))
+          == booked_yen(lines[..at], side, closing)
+      }
+    }
+
     invariant every closing: Date {
       items.values().sum(item => exact_gap(item.lines, closing)) == exact_gap(lines[..at], closing)
     }
@@ -36,6 +76,12 @@ fn gather(lines: [Line], placements: [Placement]) -> List<Item> {
   }
 
   items.values()
+}
+
+spec fn has_distinct_ids(items: [Item]) -> Bool {
+  every later in 0..items.size {
+    every earlier in 0..later { items[earlier].id != items[later].id }
+  }
 }
 
 pub data Explained { item: Item, layers: Layers }
@@ -57,8 +103,8 @@ pub fn Statement.gap(self) -> Int { @seller_balance - @buyer_balance }
 // The balances are added up from the ledgers themselves, and not from the items.
 pub fn Books.statement(self, closing: Date) -> Statement {
   claim result.closing == closing
-  claim result.seller_balance == balance(@lines, :seller, closing)
-  claim result.buyer_balance == balance(@lines, :buyer, closing)
+  claim result.seller_balance == booked_yen(@lines, :seller, closing)
+  claim result.buyer_balance == booked_yen(@lines, :buyer, closing)
   claim result.entries
     == @items.map(item => Explained { item, layers: explain(item.lines, closing) })
 

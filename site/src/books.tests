@@ -86,3 +86,62 @@ test "every line is in exactly one item" (drawn: List<(Side, Kind, Few, Few, Few
   gathered = Books(lines, Choices {}).items.flat_map(item => item.lines)
   expect gathered.sorted_by(line => line.number) == lines
 }
+
+data Drawn { side: Side, kind: Kind, name: Few, target: Few, size: Few, month: Few, is_euro: Bool }
+
+type Decision = pair(Few, Few) | separate(Few)
+
+fn lines_of(drawn: [Drawn]) -> List<Line> {
+  var lines = List<Line>()
+  for number, one in drawn {
+    lines.push(Line {
+      ..sold("R{one.name}", Amount(one.size - 1)),
+      side: one.side,
+      kind: one.kind,
+      number,
+      applies_to: "R{one.target}",
+      booked: march(1).plus_months(one.month) else panic("that's in 2026"),
+      currency: if one.is_euro { "EUR" } else { "USD" },
+    })
+  }
+
+  lines
+}
+
+fn item_of(books: Books, line: Line) -> Item {
+  books.items.first_where(item => item.lines.has(line)) else panic("it's in an item")
+}
+
+fn without_partner(books: Books, side: Side) -> List<Item> {
+  books.items.filter(item => item.basis == :none_found and item.lines[0].side == side)
+}
+
+test "each decision by hand is followed, and loses no line" (
+  drawn: List<Drawn>,
+  decisions: List<Decision>,
+) {
+  lines = lines_of(drawn)
+  var choices = Choices {}, books = Books(lines, choices)
+  for decision in decisions {
+    match decision {
+      :pair(first, second) => {
+        sale = without_partner(books, :seller).get(first) else continue
+        purchase = without_partner(books, :buyer).get(second) else continue
+        choices.pair(sale.lines[0], purchase.lines[0])
+        paired = item_of(Books(lines, choices), sale.lines[0])
+        expect paired.basis == :hand
+        expect paired.lines == (sale.lines + purchase.lines).sorted_by(line => line.number)
+      }
+      :separate(at) => {
+        joined =
+          books.items.filter(item => item.basis is :amount | :netted | :hand).get(at) else continue
+        choices.separate(joined.lines)
+        apart = Books(lines, choices)
+        expect joined.lines.all(line => item_of(apart, line).lines.size < joined.lines.size)
+      }
+    }
+
+    books = Books(lines, choices)
+    expect books.items.flat_map(item => item.lines).sorted_by(line => line.number) == lines
+  }
+}

@@ -1,5 +1,6 @@
 // One line of a ledger, and the balances that lines add up to.
 import time { Date }
+import ./facts { booked_yen }
 
 // An amount in a document's own currency. Dinars need the third place.
 pub type Amount = Decimal(3)
@@ -60,6 +61,8 @@ pub fn Line.is_in_books(self, side: Side, closing: Date) -> Bool {
 
 // What one side says that the buyer owes the seller, in yen.
 pub fn balance(lines: [Line], side: Side, closing: Date) -> Int {
+  claim result == booked_yen(lines, side, closing)
+
   lines.sum(line => if line.is_in_books(side, closing) { line.yen() } else { 0 })
 }
 
