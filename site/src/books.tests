@@ -145,3 +145,24 @@ test "each decision by hand is followed, and loses no line" (
     expect books.items.flat_map(item => item.lines).sorted_by(line => line.number) == lines
   }
 }
+
+fn groups(lines: [Line]) -> List<List<Int>> {
+  Books(lines, Choices {}).items.map(item => item.lines.map(line => line.number).sorted()).sorted()
+}
+
+test "the order of the rows doesn't change what's paired" (drawn: List<Drawn>) {
+  lines = lines_of(drawn)
+  expect groups(lines) == groups(lines.reversed())
+}
+
+test "an invoice finds its partner though its fee is listed above it" {
+  fee = Line { ..sold("F-1", 5), kind: :fee, applies_to: "A" }
+  expect grouping([fee, sold("A", 100), bought("P", 105)]) == ["amount: F-1, A, P"]
+  expect grouping([fee, sold("A", 100), Line { ..bought("A", 90), currency: "EUR" }])
+    == ["reference: F-1, A, A"]
+}
+
+test "a document in parts is dated by its earliest" {
+  second_part = Line { ..sold("A", 60), booked: april(30) }
+  expect grouping([second_part, sold("A", 40), bought("P", 100)]) == ["amount: A, A, P"]
+}

@@ -1,6 +1,6 @@
 // Proposes which lines belong together. Whatever it proposes, books.stet keeps the totals right.
 import json { Json }
-import time
+import time { Date }
 import unicode
 import ./cells
 import ./line { Amount, Kind, Line, Side }
@@ -24,7 +24,8 @@ pub Choices is Json
 // The item that a line goes in, and why.
 pub data Placement { item_id: Text, basis: Basis }
 
-// All the lines that have one key. `side` is none if both ledgers have some.
+// All the lines that have one key. `side` is none if both ledgers have some. `first` is the line that
+// stands for them, by `precedence`.
 data Document { first: Line, side: Side?, seller_excess: Amount = 0, placement: Placement }
 
 // A fee goes with its invoice, but a credit note or a payment is a document of its own.
@@ -83,6 +84,7 @@ fn collect(lines: [Line], keys: [Text]) -> Map<Text, Document> {
     edit document =
       documents.get_or_insert(keys[at], Document { first: line, side: line.side, placement })
     document.seller_excess += if line.side == :seller { line.amount() } else { -line.amount() }
+    if precedence(line) < precedence(document.first) { document.first = line }
     if document.side != line.side {
       document.side = none
       document.placement.basis = :reference
@@ -90,6 +92,11 @@ fn collect(lines: [Line], keys: [Text]) -> Map<Text, Document> {
   }
 
   documents
+}
+
+// An invoice comes before its fees, and nothing depends on the order of the rows.
+fn precedence(line: Line) -> (Bool, Date, Str, Str) {
+  (line.kind == :fee, line.booked, line.reference, line.applies_to)
 }
 
 fn Document.is_loose(self) -> Bool { @placement.basis == :none_found }
