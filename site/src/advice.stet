@@ -26,6 +26,8 @@ pub fn has_changed_hands(lines: [Line], closing: Date, usual: Ownership) -> Bool
 
 // A dispute gets no suggestion, since only the two companies can say who's right.
 pub fn suggest(lines: [Line], layer: Layer, closing: Date, usual: Ownership) -> Side? {
+  claim if layer == :dispute { result is none }
+
   now = Tally.at(lines, closing)
   match layer {
     :transit => side_out_of_step(lines, closing, usual)
@@ -52,6 +54,7 @@ fn side_out_of_step(lines: [Line], closing: Date, usual: Ownership) -> Side? {
 // A suggested side for each difference that has one, and hasn't been assigned.
 pub fn suggestions(statement: Statement, assigned: Assignments, usual: Ownership) -> Assignments {
   claim every difference, _ in result { not assigned.has(difference) }
+  claim every difference, _ in result { difference.layer != :dispute }
 
   var suggested: Assignments = Map()
   for entry in statement.entries {

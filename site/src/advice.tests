@@ -33,3 +33,31 @@ test "a fee goes to the side that hasn't booked it" {
   charged = Line { ..invoice(:buyer, 10, 1500), fees: Money { amount: -1, yen: -150 } }
   expect suggest([shipment, charged], :fees, march(31), :on_shipment) == :seller
 }
+
+test "nothing is suggested where the lines don't say whether the goods had changed hands" {
+  undated = Line { ..shipment, shipped: none }
+  expect suggest([undated, receipt], :unresolved, april(5), :on_shipment) is none
+  later = Line { ..receipt, arrived: april(7) }
+  expect suggest([shipment, later], :unresolved, april(5), :on_arrival) is none
+}
+
+test "nothing is suggested for the same number in two currencies" {
+  in_euros = Line { ..receipt, currency: "EUR" }
+  expect suggest([shipment, in_euros], :unresolved, april(5), :on_arrival) is none
+}
+
+test "goods change hands on the day itself" {
+  expect has_changed_hands([shipment], march(24), :on_shipment) == false
+  expect has_changed_hands([shipment], march(25), :on_shipment) == true
+  expect has_changed_hands([shipment], april(4), :on_arrival) == false
+  expect has_changed_hands([shipment], april(5), :on_arrival) == true
+}
+
+test "a fee that only the seller has charged goes to the buyer, on a credit note too" {
+  charged = Line {
+    ..shipment,
+    fees: each(Money { amount: 1, yen: 150 }, Money { amount: -1, yen: -150 }),
+  }
+
+  expect suggest([charged, invoice(:buyer, 10, 1500)], :fees, march(31), :on_shipment) == :buyer
+}

@@ -1,7 +1,7 @@
 // Both ledgers, gathered into items, and the statement that they give on any closing date.
 import time { Date }
 import ./facts { booked_yen }
-import ./layers { Layer, Layers, explain }
+import ./layers { Layers, explain }
 import ./line { Line, Side, balance, exact_gap }
 import ./pairing { Basis, Choices, Placement }
 
@@ -137,7 +137,9 @@ fn sum_of(entries: [Explained]) -> Layers {
 }
 
 spec fn is_sum_of(sum: Layers, entries: [Explained]) -> Bool {
-  every layer: Layer {
-    sum.of(layer) == entries.sum(entry => entry.layers.of(layer))
-  }
+  sum.transit == entries.sum(entry => entry.layers.transit)
+    and sum.exchange == entries.sum(entry => entry.layers.exchange)
+    and sum.fees == entries.sum(entry => entry.layers.fees)
+    and sum.dispute == entries.sum(entry => entry.layers.dispute)
+    and sum.unresolved == entries.sum(entry => entry.layers.unresolved)
 }

@@ -14,6 +14,11 @@ pub type Assignments = Map<Difference, Side>
 pub fn differences_in(entry: Explained) -> List<Difference> {
   claim result.sum(difference => difference.yen) == entry.layers.exact_total()
 
+  // Each layer that has an amount is one difference, of just that amount, under this item's id.
+  claim every difference: Difference {
+    result.count_of(difference) == if is_in(difference, entry) { 1 } else { 0 }
+  }
+
   var differences = List<Difference>()
   for layer in Layer.all {
     yen = entry.layers.of(layer)
@@ -52,6 +57,13 @@ pub fn settle(statement: Statement, assignments: Assignments) -> Settlement {
   claim every made in result.corrections { assignments.get(made.difference) == made.side }
   claim every open in result.open { not assignments.has(open) }
 
+  // Each of the statement's differences is either corrected or open, and nothing else is.
+  claim every difference: Difference {
+    result.corrections.count(made => made.difference == difference)
+        + result.open.count_of(difference)
+      == statement.entries.count(entry => is_in(difference, entry))
+  }
+
   var settlement = Settlement {
     seller_balance: statement.seller_balance,
     buyer_balance: statement.buyer_balance,
@@ -61,6 +73,11 @@ pub fn settle(statement: Statement, assignments: Assignments) -> Settlement {
   for at, difference in differences {
     invariant settlement.seller_balance - settlement.buyer_balance
       == settlement.open.sum(open => open.yen) + differences[at..].sum(rest => rest.yen)
+    invariant every counted: Difference {
+      settlement.corrections.count(made => made.difference == counted)
+          + settlement.open.count_of(counted)
+        == differences[..at].count_of(counted)
+    }
 
     side = assignments.get(difference) else {
       settlement.open.push(difference)
@@ -80,16 +97,35 @@ pub fn settle(statement: Statement, assignments: Assignments) -> Settlement {
 fn all_differences(statement: Statement) -> List<Difference> {
   claim result.sum(difference => difference.yen)
     == statement.seller_balance - statement.buyer_balance
+  claim every difference: Difference {
+    result.count_of(difference) == statement.entries.count(entry => is_in(difference, entry))
+  }
 
   var differences = List<Difference>()
   for at, entry in statement.entries {
     invariant differences.sum(difference => difference.yen)
       == statement.entries[..at].sum(done => done.layers.exact_total())
+    invariant every counted: Difference {
+      differences.count_of(counted) == statement.entries[..at].count(done => is_in(counted, done))
+    }
 
     differences.append(differences_in(entry))
   }
 
   differences
+}
+
+spec fn is_in(difference: Difference, entry: Explained) -> Bool {
+  layers = entry.layers
+  difference.item_id == entry.item.id
+    and difference.yen != 0
+    and difference.yen == match difference.layer {
+      :transit => layers.transit
+      :exchange => layers.exchange
+      :fees => layers.fees
+      :dispute => layers.dispute
+      :unresolved => layers.unresolved
+    }
 }
 
 spec fn taken_by(corrections: [Correction], side: Side) -> Int {
