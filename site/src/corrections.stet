@@ -115,7 +115,7 @@ fn all_differences(statement: Statement) -> List<Difference> {
   differences
 }
 
-spec fn is_in(difference: Difference, entry: Explained) -> Bool {
+pub spec fn is_in(difference: Difference, entry: Explained) -> Bool {
   layers = entry.layers
   difference.item_id == entry.item.id
     and difference.yen != 0

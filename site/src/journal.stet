@@ -1,6 +1,9 @@
 // Writes a correction as a journal entry, for the side that has to post it.
-import ./corrections { Correction }
-import ./layers { Layer }
+import time { Date }
+import ./books { Explained, Item }
+import ./corrections { Correction, is_in }
+import ./facts { goods_excess, total_excess }
+import ./layers { Layer, explain }
 import ./line { Side }
 
 pub data Posting { debit: Text, credit: Text, yen: Int }
@@ -16,6 +19,17 @@ table other_account(layer: Layer, side: Side) -> Str {
 
 // A debit raises the seller's receivable, and a credit raises the buyer's payable.
 pub fn posting(correction: Correction) -> Posting {
+  // Once it's posted, its side's balance has moved to the other's by the whole difference.
+  spec difference = correction.difference
+  claim result.yen >= 0
+  claim debited(result, "Intercompany receivable")
+    == if correction.side == :seller { -difference.yen } else { 0 }
+  claim debited(result, "Intercompany payable")
+    == if correction.side == :buyer { -difference.yen } else { 0 }
+
+  // Only an exchange difference is posted as one.
+  claim touches(result, "Exchange gain or loss") == (difference.layer == :exchange)
+
   own = if correction.side == :seller { "Intercompany receivable" } else { "Intercompany payable" }
   other = other_account(correction.difference.layer, correction.side)
   yen = correction.change().abs()
@@ -24,4 +38,28 @@ pub fn posting(correction: Correction) -> Posting {
   } else {
     Posting { debit: other, credit: own, yen }
   }
+}
+
+// The brief's rule on rates, followed from an item's lines to the entry that gets posted.
+pub proof fn rates_are_not_blamed_in_the_journal(
+  item: Item,
+  closing: Date,
+  correction: Correction,
+) {
+  require goods_excess(item.lines, closing) != 0 and total_excess(item.lines, closing) != 0
+  claim if explain(item.lines, closing) returns layers
+      and is_in(correction.difference, Explained { item, layers })
+      and posting(correction) returns entry {
+    not touches(entry, "Exchange gain or loss")
+  }
+}
+
+spec fn touches(entry: Posting, account: Str) -> Bool {
+  entry.debit == account or entry.credit == account
+}
+
+// What an entry debits to an account, less what it credits.
+spec fn debited(entry: Posting, account: Str) -> Int {
+  (if entry.debit == account { entry.yen } else { 0 })
+    - if entry.credit == account { entry.yen } else { 0 }
 }
