@@ -1,6 +1,11 @@
+import time
+import ./advice
 import ./books { Books }
 import ./corrections { Difference }
 import ./helpers { april, invoice, march }
+import ./ledger
+import ./line { Line }
+import ./sample
 import ./work { Company, SignOff, Work, Workpaper }
 
 // The buyer is to correct A-1's ¥2,000 of exchange difference, and 007's ¥900 is left open.
@@ -71,4 +76,181 @@ test "the document has the same figures, and shows what was typed as text" {
   expect page.contains("<td>Intercompany payable</td><td class='yen'>¥2,000</td>")
   expect page.contains("Ito &amp; Co &lt;Kobe&gt;") and page.contains("=Ask &lt;Lim&gt;")
   expect page.contains("Signed off on 3 Apr 2026 by Sato")
+}
+
+// The document's paragraphs, headings and table rows, with a bar between cells.
+fn printed_rows(report: Report) -> List<Text> {
+  (_, some(body)) = document(report).cut_text("</style>") else panic("it has a style")
+  var text = ""
+  for piece in body.split('<') {
+    (tag, some(words)) = piece.cut('>') else continue
+    text.add(match tag {
+      "/td" | "/th" => "|"
+      "/tr" | "/p" | "/h1" | "/h2" => "\n"
+      else => words.trim().replace("&lt;", "<").replace("&gt;", ">").replace("&amp;", "&")
+    })
+  }
+
+  text.lines().map(row => Text(row.strip_suffix("|") else row))
+}
+
+test "the document has every table, row by row" {
+  expect printed_rows(signed_report()) == [
+    "Intercompany reconciliation at 31 Mar 2026",
+    "Ito & Co <Kobe> (seller) and The buyer (buyer)",
+    "Signed off on 3 Apr 2026 by Sato, and reviewed by Mori",
+    "As booked",
+    "Seller’s receivable|¥150,000",
+    "Buyer’s payable|¥148,900",
+    "Gap|¥1,100",
+    "The gap in layers",
+    "Goods in transit|¥0",
+    "Exchange rates|¥2,000",
+    "Fees|¥0",
+    "Disputes|¥0",
+    "Unresolved|−¥900",
+    "All layers|¥1,100",
+    "After corrections",
+    "Seller’s corrections|¥0",
+    "Buyer’s corrections|¥2,000",
+    "Corrected receivable|¥150,000",
+    "Corrected payable|¥150,900",
+    "Carried forward|−¥900",
+    "Corrections to post",
+    "Side|Document|Layer|Debit|Credit|Yen",
+    "Buyer|A-1|Exchange rates|Exchange gain or loss|Intercompany payable|¥2,000",
+    "Differences carried forward",
+    "Document|Layer|Yen",
+    "007|Unresolved|−¥900",
+    "Documents",
+    "Seller’s documents|Buyer’s documents|Seller|Buyer|Gap|Goods in transit|Exchange rates|Fees|Disputes|Unresolved",
+    "A-1|A-1|¥150,000|¥148,000|¥2,000|¥0|¥2,000|¥0|¥0|¥0",
+    "|007|¥0|¥900|−¥900|¥0|¥0|¥0|¥0|−¥900",
+    "Explanations",
+    "Document|Pairing|Explanation|Note",
+    "A-1|Paired by reference|Both sides have USD 1,000.00 in their books. Their exchange rates differ, which accounts for ¥2,000.|",
+    "007|In one ledger only|Only the buyer has booked this. It can’t count as in transit without both a shipment date and an arrival date.|=Ask <Lim>",
+  ]
+}
+
+// A draft in which every suggestion has been accepted.
+fn draft_of(lines: [Line], closing: time.Date) -> Report {
+  var work = Work { month_end: closing, closing }
+  statement = Books(lines, work.choices).statement(closing)
+  work.assignments = advice.suggestions(statement, Map(), :on_shipment)
+  Report(Workpaper(work), statement, 0)
+}
+
+fn example_at(closing: time.Date) -> Report {
+  work = sample.example()
+  (sold, bought) =
+    (ledger.read(work.seller.ledger, :seller), ledger.read(work.buyer.ledger, :buyer))
+  draft_of(sold.lines + bought.lines, closing)
+}
+
+// Both exports as rows of cells, with their yen as plain numbers.
+fn both_exports(report: Report) -> List<List<List<Text>>> {
+  printed = printed_rows(report).map(row => row.split('|').list().map(cell => {
+    if not cell.starts_with("¥") and not cell.starts_with("−¥") { return Text(cell) }
+    cell.replace("¥", "").replace(",", "").replace("−", "-")
+  }))
+
+  sheet = csv.rows(spreadsheet(report), ',') catch _ { panic("it's CSV") }
+  [printed, sheet]
+}
+
+// The rows under a table's title and headings.
+fn table_of(rows: [List<Text>], title: Str) -> List<List<Text>> {
+  start = rows.find_where(row => row.size == 1 and row[0] == title) else panic("it has that table")
+  rest = rows[start + 2..]
+  rest[..(rest.find_where(row => row.size == 1) else rest.size)]
+}
+
+fn yen_in(cell: Str) -> Int { cell.to_int() else panic("it's a number") }
+
+fn figure(rows: [List<Text>], label: Str) -> Int {
+  row = rows.first_where(row => row.size == 2 and row[0] == label) else panic("it has that figure")
+  yen_in(row[1])
+}
+
+test "both exports list the example's documents as they were worked out by hand" {
+  for rows in both_exports(example_at(march(31))) {
+    expect table_of(rows, "Documents").map(row => row.join("|")) == [
+      "INV-2601|inv 2601|12583200|12440400|142800|0|142800|0|0|0",
+      "INV-2602|inv 2602|6480000|6480000|0|0|0|0|0|0",
+      "INV-2603|inv 2603|7551600|7209000|342600|0|99000|243600|0|0",
+      "INV-2604|inv 2604|7813000|7122200|690800|0|0|0|690800|0",
+      "INV-2605|PO-88213|4320000|4262400|57600|0|57600|0|0|0",
+      "INV-2606, CN-0311|inv 2606|4200000|4200000|0|0|0|0|0|0",
+      "INV-2607||385000|0|385000|0|0|0|0|385000",
+      "INV-2608|inv 2608|1260000|0|1260000|0|0|0|0|1260000",
+      "INV-2609|inv 2609|2797200|0|2797200|2797200|0|0|0|0",
+      "INV-2610|inv 2610|1812000|0|1812000|1721400|0|0|90600|0",
+      "INV-2611||880200|0|880200|880200|0|0|0|0",
+      "INV-2613|inv 2613|0|0|0|0|0|0|0|0",
+      "CN-0312|CN-0312|0|-476800|476800|476800|0|0|0|0",
+      "INV-2612|inv 2612|0|940000|-940000|-940000|0|0|0|0",
+      "|BK-0331|0|-18500|18500|0|0|18500|0|0",
+    ]
+  }
+}
+
+// Does what an auditor would, from the export alone: foots each table, and posts the journal.
+fn expect_to_tie_out(rows: [List<Text>], document_count: Int) {
+  documents = table_of(rows, "Documents")
+  expect documents.size == document_count and table_of(rows, "Explanations").size == document_count
+  totals = [
+    "Seller’s receivable", "Buyer’s payable", "Gap", "Goods in transit", "Exchange rates", "Fees",
+    "Disputes", "Unresolved",
+  ]
+  for at, label in totals {
+    expect documents.sum(row => yen_in(row[at + 2])) == figure(rows, label)
+  }
+
+  var debited = Map<Text, Int>()
+  for row in table_of(rows, "Corrections to post") {
+    debited.get_or_insert(row[3], 0) += yen_in(row[5])
+    debited.get_or_insert(row[4], 0) -= yen_in(row[5])
+  }
+
+  receivable = figure(rows, "Seller’s receivable") + debited["Intercompany receivable"]
+  payable = figure(rows, "Buyer’s payable") - debited["Intercompany payable"]
+  expect receivable == figure(rows, "Corrected receivable")
+  expect payable == figure(rows, "Corrected payable")
+  expect receivable - payable == figure(rows, "Carried forward")
+  expect receivable - payable
+    == table_of(rows, "Differences carried forward").sum(row => yen_in(row[2]))
+}
+
+test "both exports tie out as the closing date moves" {
+  for rows in both_exports(example_at(each(march(29), march(31), april(2), april(6)))) {
+    expect_to_tie_out(rows, 15)
+  }
+}
+
+test "both exports of a long ledger have every document" {
+  set_time_limit(120s)
+  var lines = List<Line>()
+  for at in 1..=1200 {
+    sale = invoice(:seller, 100, 15_000 + at, reference: "R{at}")
+    lines.push(Line { ..sale, shipped: march(20), arrived: april(9), ownership: :on_arrival })
+    if at % 3 > 0 {
+      lines.push(invoice(:buyer, if at % 3 == 1 { 100 } else { 90 }, 14_000, reference: "R{at}"))
+    }
+  }
+
+  for rows in both_exports(draft_of(lines, march(31))) { expect_to_tie_out(rows, 1200) }
+}
+
+test "an export says if rows were left out, whether or not it's signed" {
+  var paper = Workpaper(Work { month_end: march(31), closing: march(31) })
+  statement = Books([], paper.work.choices).statement(march(31))
+  rows = printed_rows(Report(paper, statement, 1))
+  expect rows[2] == "Draft, and incomplete: the ledgers have 1 problem"
+  expect rows.count(row => row == "There are none.") == 4
+
+  // A later version of the page may find a problem in a ledger that has been signed.
+  paper.sign(SignOff { preparer: "Sato", reviewer: "", date: april(3) })
+  expect printed_rows(Report(paper, statement, 2))[2]
+    == "Signed off on 3 Apr 2026 by Sato, but incomplete: the ledgers have 2 problems"
 }

@@ -48,13 +48,13 @@ pub fn Report.new(paper: Workpaper, statement: Statement, problem_count: Int) ->
 }
 
 fn status(sign_off: SignOff?, problem_count: Int) -> Text {
-  signed = sign_off else {
-    if problem_count == 0 { return "Draft, not signed off" }
-    return "Draft, and incomplete: the ledgers have {problem_count.with_noun("problem", "problems")}"
-  }
+  incomplete = "incomplete: the ledgers have {problem_count.with_noun("problem", "problems")}"
+  signed = sign_off
+    else return if problem_count == 0 { "Draft, not signed off" } else { "Draft, and {incomplete}" }
 
   review = if signed.reviewer.is_empty() { "" } else { ", and reviewed by {signed.reviewer}" }
-  "Signed off on {show.date(signed.date)} by {signed.preparer}{review}"
+  warning = if problem_count == 0 { "" } else { ", but {incomplete}" }
+  "Signed off on {show.date(signed.date)} by {signed.preparer}{review}{warning}"
 }
 
 fn the_gap(statement: Statement) -> Figures {
