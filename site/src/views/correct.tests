@@ -80,3 +80,9 @@ test "the differences are listed layer by layer, the largest first" {
       "INV-2607 Unresolved +¥385,000",
     ]
 }
+
+test "a dispute that the buyer corrects is posted to its purchases" {
+  tab = open_corrections()
+  tab.click("Buyer corrects INV-2604, Disputes")
+  expect tab.texts(css(".posting span")) == ["Dr Intercompany purchases", "Cr Intercompany payable"]
+}

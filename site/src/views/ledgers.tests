@@ -81,3 +81,38 @@ test "amounts that differ aren't called agreed because their yen happen to match
   tab.click("Compare the ledgers")
   expect tab.texts(css(".chips")) == ["The yen agree, but the amounts don’t"]
 }
+
+test "long ledgers are counted to their last rows, on the page and in its export" {
+  set_time_limit(120s)
+  var sold: Text = headings, bought: Text = headings
+  for at in 1..=600 {
+    sold.add("R{at}\t2026-03-20\tUSD\t100\t150\n")
+    bought.add("R{at}\t2026-03-20\tUSD\t{if at == 600 { 90 } else { 100 }}\t148\n")
+  }
+
+  tab = with_ledgers("", "")
+  tab.paste("Seller’s ledger", sold)
+  tab.paste("Buyer’s ledger", bought)
+  expect tab.texts(css(".report"))
+    == List.filled(2, Text("600 lines read, from 20 Mar 2026 to 20 Mar 2026"))
+  tab.click("Compare the ledgers")
+
+  // 599 invoices are ¥200 apart, and the last is ¥15,000 against ¥13,320.
+  expect tab.texts(css(".face-off strong")) == ["¥9,000,000", "¥121,480", "¥8,878,520"]
+  expect tab.texts(css(".step .figure")) == ["¥0", "+¥119,800", "¥0", "+¥1,680", "¥0", "¥121,480"]
+  tab.click("Sign off")
+  tab.click("Spreadsheet (CSV)")
+  expect tab.downloads()[0].body.contains("R600,R600,15000,13320,1680,0,0,0,1680,0")
+}
+
+// In thousandths, these amounts are past what a JavaScript number holds exactly.
+test "the largest ledgers are still right to the yen" {
+  tab = with_ledgers(
+    headings + "A\t2026-03-20\tIDR\t999,999,999,999,999.999\t1\t2026-03-20\t2026-04-02",
+    headings + "A\t2026-04-02\tIDR\t999,999,999,999,999.998\t1",
+  )
+  tab.click("Compare the ledgers")
+
+  // The shortfall is worth a thousandth of a yen, and the accepted part is rounded down.
+  expect tab.texts(css(".layer-chip")) == ["Goods in transit +¥999,999,999,999,999", "Disputes +¥1"]
+}

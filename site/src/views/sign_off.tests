@@ -93,3 +93,23 @@ test "an export says whether it's signed, and has the page's figures" {
   expect draft.name == "reconciliation-2026-03-31-draft.html"
   expect draft.body.contains("Draft, not signed off") and not draft.body.contains("Sato")
 }
+
+test "a tick lapses when another tab changes what's open" {
+  tab = ready_to_sign()
+  tab.type("Prepared by", "Sato")
+  tab.click(carry_forward)
+  expect not tab.is_disabled("Sign and lock")
+  other = open_tab("/")
+  other.click("Correct")
+  other.click("Seller corrects INV-2604, Disputes")
+  expect tab.is_disabled("Sign and lock")
+  expect not tab.is_checked("Carry forward 2 open differences, ¥475,600 in all")
+}
+
+test "the printable document that's downloaded has the documents and the sign-off" {
+  tab = signed()
+  tab.click("Printable document")
+  [page] = tab.downloads() else panic("there's one")
+  expect page.name == "reconciliation-2026-03-31-signed.html" and page.body.contains("by Sato Emi")
+  expect page.body.contains("<td>INV-2605</td><td>PO-88213</td><td class='yen'>¥4,320,000</td>")
+}

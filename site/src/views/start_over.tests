@@ -30,3 +30,16 @@ test "work is only replaced if the accountant agrees" {
   tab.click("Replace it")
   expect tab.texts(css(".face-off .seller h2")) == ["Asanagi Metals, Kobe"]
 }
+
+test "signed work is only replaced if she agrees, even if it's the untouched example" {
+  tab = open_tab("/")
+  tab.click("Sign off")
+  tab.type("Prepared by", "Sato")
+  tab.click("Carry forward 14 open differences, ¥7,923,500 in all")
+  tab.click("Sign and lock")
+  tab.click("Ledgers")
+  tab.click("Start afresh")
+  tab.click("Cancel")
+  tab.click("Sign off")
+  expect tab.texts(css(".stage"))[0].ends_with(" by Sato")
+}
