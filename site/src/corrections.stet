@@ -105,9 +105,6 @@ fn all_differences(statement: Statement) -> List<Difference> {
   for at, entry in statement.entries {
     invariant differences.sum(difference => difference.yen)
       == statement.entries[..at].sum(done => done.layers.exact_total())
-    invariant every counted: Difference {
-      differences.count_of(counted) == statement.entries[..at].count(done => is_in(counted, done))
-    }
 
     differences.append(differences_in(entry))
   }

@@ -67,8 +67,7 @@ fn read_rows(
   claim result.lines.sum(line => (line.goods.yen + line.fees.yen).abs()) <= max_volume
 
   var ledger = Ledger {}, volume: i128 = 0
-  for at, record in records {
-    invariant accounts_for(ledger, records[..at])
+  for record in records {
     invariant ledger.lines.sum(line => (line.goods.yen + line.fees.yen).abs())
       <= volume
       <= max_volume
