@@ -166,3 +166,23 @@ test "a document in parts is dated by its earliest" {
   second_part = Line { ..sold("A", 60), booked: april(30) }
   expect grouping([second_part, sold("A", 40), bought("P", 100)]) == ["amount: A, A, P"]
 }
+
+test "a payment is never guessed to be a credit note, by its reference or by its amount" {
+  note = Line { ..sold("A", -100), kind: :credit_note }
+  paid = Line { ..bought(each("A", "P"), -100), kind: :payment }
+  expect grouping([note, paid]).size == 2
+}
+
+test "a credit note isn't netted against an invoice that has no partner" {
+  note = Line { ..sold("CN", -100), kind: :credit_note, applies_to: "A" }
+  expect grouping([sold("A", 100), note, bought("P", 100)]) == ["amount: A, P", "none_found: CN"]
+}
+
+test "a buyer's document follows the latest choice, until it has a partner by reference" {
+  (a, b, q) = (sold("A", 100), sold("B", 80), bought("Q", 70))
+  var choices = Choices {}
+  choices.pair(a, q)
+  choices.pair(b, q)
+  expect grouping([a, b, q], choices: choices) == ["none_found: A", "hand: B, Q"]
+  expect grouping([b, sold("Q", 70), q], choices: choices) == ["none_found: B", "reference: Q, Q"]
+}
