@@ -1,11 +1,10 @@
 // Splits one item's gap into layers. The brief's three rules are the claims on `explain`.
 import time { Date }
 import ./facts {
-  absent_side_has_nothing, accepted_worth, booked, eventual_fees_excess, eventual_goods,
-  has_answered, is_sent_ahead, needs_a_person, opposite, are_near, booked_goods, booked_goods_yen,
-  booked_yen, eventual_goods_excess, eventual_total_excess, fees_excess, fees_excess_in_yen,
-  goods_excess, goods_excess_in_yen, is_one_currency, is_one_foreign_currency, is_under_way,
-  total_excess,
+  absent_side_has_nothing, accepted_worth, are_near, booked, booked_goods, booked_goods_yen,
+  booked_yen, eventual_fees_excess, eventual_goods, eventual_goods_excess, eventual_total_excess,
+  fees_excess, fees_excess_in_yen, goods_excess, goods_excess_in_yen, has_answered, is_one_currency,
+  is_one_foreign_currency, is_sent_ahead, is_under_way, needs_a_person, opposite, total_excess,
 }
 import ./finding { diagnose }
 import ./line { Line, Money, Side, exact_gap, gap, yen_code }
@@ -79,6 +78,7 @@ pub fn explain(lines: [Line], closing: Date) -> Layers {
       }
   }
 
+  // In yen too, equal amounts are never in transit, a fee or a dispute.
   claim if is_one_currency(lines) and total_excess(lines, closing) == 0 {
     result.transit == 0 and result.fees == 0 and result.dispute == 0
   }

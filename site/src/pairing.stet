@@ -24,8 +24,8 @@ pub Choices is Json
 // The item that a line goes in, and why.
 pub data Placement { item_id: Text, basis: Basis }
 
-// All the lines that have one key. `side` is none if both ledgers have some. `first` is the line that
-// stands for them, by `precedence`.
+// All the lines that have one key. `side` is none if both ledgers have some. `first` is the line
+// that stands for them, by `precedence`.
 data Document { first: Line, side: Side?, seller_excess: Amount = 0, placement: Placement }
 
 // A fee goes with its invoice, but a credit note or a payment is a document of its own.
