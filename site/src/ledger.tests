@@ -198,3 +198,9 @@ test "a ledger's values are read as they were written" (cents: i32, rate_in_sen:
   // Cents times sen are ten-thousandths of a yen.
   expect (line.yen() * 10_000 - Int(cents) * sen).abs() <= 5000
 }
+
+test "a row above the headings isn't taken for a title" {
+  above = each("A;2026-03-10;JPY;700", "Brought forward;;JPY;700")
+  expect problems_in("March\n{above}\n{headings}B;2026-03-10;JPY;5")
+    == ["2: It’s above the headings. Move them to the top."]
+}
