@@ -204,3 +204,20 @@ test "a row above the headings isn't taken for a title" {
   expect problems_in("March\n{above}\n{headings}B;2026-03-10;JPY;5")
     == ["2: It’s above the headings. Move them to the top."]
 }
+
+type Position = Int where 0 <= it <= 6
+
+test "wherever its headings are, a ledger without problems has all its yen" (
+  amounts: List<i32>,
+  position: Position,
+  has_title: Bool,
+) {
+  var rows = amounts.map(yen => "R{yen};2026-03-10;JPY;{yen}")
+  rows.insert(min(position, rows.size), "Ref;Date;Ccy;Amount")
+  if has_title { rows.insert(0, "As of;31 Mar 2026") }
+
+  ledger = read(rows.join("\n"), :seller)
+  if position == 0 { expect ledger.problems.is_empty() }
+  expect ledger.lines.sum(line => line.yen()) == amounts.sum(yen => Int(yen))
+    or not ledger.problems.is_empty()
+}
