@@ -1,6 +1,7 @@
 // Reads a pasted ledger. Every row under the headings becomes either a line or a problem.
 import csv
 import unicode
+import ./cells { read_currency, read_date }
 import ./columns { Column }
 import ./line { Line, Side }
 import ./row { Problem, Row }
@@ -11,6 +12,7 @@ const max_volume = 1_000_000_000_000_000
 pub data Ledger {
   lines: List<Line> = [],
   problems: List<Problem> = [],
+  title_rows: Int = 0,
   ignored_headings: List<Text> = [],
 }
 
@@ -18,9 +20,12 @@ pub data Ledger {
 data Record { number: Int, cells: List<Text>, enclosed: Int }
 
 pub fn read(text: Str, side: Side) -> Ledger {
-  // Either the whole text is refused, or each row under the headings is one line or one problem.
+  // Either the whole text is refused, or each row under the headings is one line or one problem,
+  // and those above them are counted as the title.
   claim if split_records(text, csv.guess_separator(text)) returns records {
-    is_refused(result) or accounts_for(result, under_headings(records))
+    is_refused(result)
+      or (accounts_for(result, under_headings(records))
+        and result.title_rows == (records.find_where(is_headings) else 0))
   } else {
     is_refused(result)
   }
@@ -45,8 +50,15 @@ fn read_table(text: Str, side: Side) -> Ledger {
   headings = records[start]
   columns = read_headings(headings)
   refuse_if_joined(headings, columns, separator)
+  if records[..start].first_where(record => looks_like_a_line(record, columns)) is some(stray) {
+    fail Problem {
+      line_number: stray.number,
+      message: "It’s above the headings. Move them to the top.",
+    }
+  }
 
   var ledger = read_rows(records[start + 1..], columns, separator, side)
+  ledger.title_rows = start
   ledger.ignored_headings =
     headings.cells.filter(cell => not cell.is_empty() and Column.named(cell) is none)
   ledger
@@ -54,6 +66,19 @@ fn read_table(text: Str, side: Side) -> Ledger {
 
 fn is_headings(record: Record) -> Bool {
   record.cells.count(cell => Column.named(cell) is not none) >= 3
+}
+
+// A title may well have a date, a currency or a number, but hardly two, each in its own column.
+fn looks_like_a_line(record: Record, columns: [Column?]) -> Bool {
+  var fitting = 0
+  for at, cell in record.cells {
+    column = columns.get(at) else break
+    if column == :booked and read_date(cell) is not none { fitting += 1 }
+    if column == :currency and read_currency(cell) is not none { fitting += 1 }
+    if column == :amount and cell.bytes.any(byte => byte.is_digit()) { fitting += 1 }
+  }
+
+  fitting >= 2
 }
 
 fn read_rows(

@@ -83,6 +83,11 @@ view Report(ledger: Ledger) {
         "{ledger.lines.size.with_noun("line", "lines")} read, from {show.date(first)} to {show.date(last)}"
       </p>
     }
+    if ledger.title_rows > 0 {
+      <p class="status warning">
+        "Passed over as a title: {ledger.title_rows.with_noun("row", "rows")} above the headings"
+      </p>
+    }
     if not ledger.ignored_headings.is_empty() {
       <p class="status warning">"Columns not used: {ledger.ignored_headings.join(", ")}"</p>
     }

@@ -41,6 +41,11 @@ test "a bad row is named, and the figures warn that it's missing" {
   expect tab.is_visible("Seller’s ledger")
 }
 
+test "a title is passed over, and the page says so" {
+  tab = with_ledgers("Receivables\nMarch 2026\n{headings}{sale}", headings)
+  expect tab.texts(css(".report .warning")) == ["Passed over as a title: 2 rows above the headings"]
+}
+
 test "Undo brings back a ledger that was pasted over" {
   tab = with_ledgers("", "")
   tab.click("Reconcile")
