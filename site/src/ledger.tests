@@ -221,3 +221,10 @@ test "wherever its headings are, a ledger without problems has all its yen" (
   expect ledger.lines.sum(line => line.yen()) == amounts.sum(yen => Int(yen))
     or not ledger.problems.is_empty()
 }
+
+test "a payment that bounced isn't counted as a second payment" {
+  text = "{headings}P;2026-03-10;JPY;-1000;;;Payment\nP;2026-03-12;JPY;1000;;;Payment"
+  expect problems_in(text) == [
+    "3: Its sign isn’t that of the credit notes and payments above it. If it reverses one, make its Type Invoice.",
+  ]
+}
