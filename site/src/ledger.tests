@@ -1,5 +1,5 @@
 import ./helpers { april, march }
-import ./line { Amount, Money }
+import ./line { Amount, Kind, Money }
 
 const headings = "Reference;Date;Currency;Amount;Rate;Yen;Type;Fee;Shipped;Arrived;Terms\n"
 
@@ -227,4 +227,19 @@ test "a payment that bounced isn't counted as a second payment" {
   expect problems_in(text) == [
     "3: Its sign isn’t that of the credit notes and payments above it. If it reverses one, make its Type Invoice.",
   ]
+}
+
+test "a ledger that signs its credits comes to its own total, or has a problem" (
+  rows: List<(Kind, i16)>,
+) {
+  var text = "{headings}P;2026-03-10;JPY;-1;;;Payment\n"
+  for (kind, yen) in rows { text.add("R;2026-03-10;JPY;{yen};;;{kind.label}\n") }
+
+  ledger = read(text, :seller)
+  if rows.any(((kind, yen)) => kind is :credit_note | :payment and yen > 0) {
+    expect not ledger.problems.is_empty()
+  } else {
+    expect ledger.problems.is_empty()
+    expect ledger.lines.sum(line => line.yen()) == rows.sum(((_, yen)) => Int(yen)) - 1
+  }
 }
