@@ -29,7 +29,7 @@ pub table explanation(column: Column) -> Str {
   :reference  => "The document’s number. Case, spaces and punctuation don’t matter."
   :booked     => "The day that this company booked it, as 2026-03-31 or 31 Mar 2026."
   :currency   => "The document’s own currency, such as USD."
-  :amount     => "In that currency, with any fees. Credit notes and payments always reduce the debt."
+  :amount     => "In that currency, with any fees. Credit notes and payments reduce the debt, and all or none of them have a minus."
   :rate       => "Yen for one unit. A foreign line needs this or Yen."
   :yen        => "The value in the books. It’s used in place of Rate if there are both."
   :kind       => "Invoice, Credit note, Fee or Payment. If it’s blank, a negative amount is a credit note."

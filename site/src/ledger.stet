@@ -91,7 +91,7 @@ fn read_rows(
   claim every line in result.lines { line.side == side }
   claim result.lines.sum(line => (line.goods.yen + line.fees.yen).abs()) <= max_volume
 
-  var ledger = Ledger {}, volume: i128 = 0
+  var ledger = Ledger {}, volume: i128 = 0, credits_have_minus: Bool? = none
   for record in records {
     invariant ledger.lines.sum(line => (line.goods.yen + line.fees.yen).abs())
       <= volume
@@ -100,6 +100,7 @@ fn read_rows(
     _ = {
       row = read_row(record, columns, separator)
       line = row.line(side)
+      keep_to_one_sign(row, edit credits_have_minus)
       if volume + size_of(line) > max_volume { row.refuse("It’s too large to add up.") }
       volume += size_of(line)
       ledger.lines.push(line)
@@ -109,6 +110,18 @@ fn read_rows(
   }
 
   ledger
+}
+
+// Either sign reduces the debt, so a ledger that has both would count a reversal as a second
+// credit.
+fn keep_to_one_sign(row: Row, edit credits_have_minus: Bool?) {
+  has_minus = row.credit_has_minus() else return
+  if credits_have_minus is none { credits_have_minus = has_minus }
+  if credits_have_minus != has_minus {
+    row.refuse(
+      "Its sign isn’t that of the credit notes and payments above it. If it reverses one, make its Type Invoice."
+    )
+  }
 }
 
 fn size_of(line: Line) -> Int { max(line.yen().abs(), line.amount().abs().to_int(:up)) }

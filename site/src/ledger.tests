@@ -243,3 +243,8 @@ test "a ledger that signs its credits comes to its own total, or has a problem" 
     expect ledger.lines.sum(line => line.yen()) == rows.sum(((_, yen)) => Int(yen)) - 1
   }
 }
+
+test "a ledger that doesn't sign its credits can still have a negative line without a Type" {
+  text = "{headings}P;2026-03-10;JPY;5;;;Payment\nA;2026-03-10;JPY;-20\nC;2026-03-10;JPY;300;;;CN"
+  expect read(text, :seller).lines.map(line => line.yen()) == [-5, -20, -300]
+}

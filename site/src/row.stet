@@ -64,6 +64,13 @@ fn signed(amount: Amount, kind: Kind) -> Amount {
   if kind is :credit_note | :payment { -amount.abs() } else { amount }
 }
 
+// Whether it's written with a minus, if its Type is a credit note or a payment.
+pub fn Row.credit_has_minus(self) -> Bool? {
+  if cells.read_kind(try @cells.get(:kind)) is not some(:credit_note | :payment) { return none }
+  written = try @number_in(:amount)
+  if written == 0 { none } else { written < 0 }
+}
+
 fn Row.yen(self, amount: Amount, currency: Str, kind: Kind) -> Int {
   stated = @number_in(:yen).map(yen => signed(yen, kind))
   if currency == yen_code and stated is some(yen) and yen != amount {
