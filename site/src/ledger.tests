@@ -248,3 +248,8 @@ test "a ledger that doesn't sign its credits can still have a negative line with
   text = "{headings}P;2026-03-10;JPY;5;;;Payment\nA;2026-03-10;JPY;-20\nC;2026-03-10;JPY;300;;;CN"
   expect read(text, :seller).lines.map(line => line.yen()) == [-5, -20, -300]
 }
+
+test "a fee of ¥3,000 on an invoice in dollars isn't read as 3,000 dollars" {
+  expect problems_in("{headings}A;2026-03-10;USD;$10,000;150;;;¥3,000")
+    == ["2: Fee “¥3,000” isn’t a number of USD, such as 1,234.50."]
+}
