@@ -253,3 +253,17 @@ test "a fee of ¥3,000 on an invoice in dollars isn't read as 3,000 dollars" {
   expect problems_in("{headings}A;2026-03-10;USD;$10,000;150;;;¥3,000")
     == ["2: Fee “¥3,000” isn’t a number of USD, such as 1,234.50."]
 }
+
+test "a number is read only if its symbol is that of its currency" {
+  (currency, own_symbols) =
+    each(("USD", "$"), ("SGD", "$"), ("EUR", "€"), ("GBP", "£"), ("CNY", "¥"), ("JPY", "¥円"))
+  symbol = each("$", "€", "£", "¥", "円")
+  for written in ["{symbol}100", "100{symbol}"] {
+    is_own = own_symbols.contains(symbol)
+    start = "{headings}A;2026-03-10;{currency}"
+    expect problems_in("{start};{written};;100").is_empty() == is_own
+    expect problems_in("{start};100;;100;;{written}").is_empty() == is_own
+    expect problems_in("{start};100;;{written}").is_empty() == "¥円".contains(symbol)
+    expect not problems_in("{start};1{symbol}00;;100").is_empty()
+  }
+}
