@@ -20,11 +20,20 @@ pub fn squeezed(cell: Str) -> Text {
 }
 
 // Reads 1,234.50 and ¥1,234, and for a negative amount -5, (5), 5-, △5 or ▲5.
-pub fn read_amount(cell: Str) -> Amount? {
+pub fn read_amount(cell: Str, currency: Str) -> Amount? {
   var text = plain(cell)
-  for symbol in ["¥", "$", "€", "£", "円"] { text = text.replace(symbol, "") }
+  for symbol in symbols_of(currency).words() { text = text.replace(symbol, " ") }
   if without_minus(text.trim()) is some(digits) { return -(try Amount.read(try ungrouped(digits))) }
   Amount.read(try ungrouped(text))
+}
+
+// Any other symbol says that the number is in another currency.
+table symbols_of(currency: Str) -> Str {
+  "JPY"                   => "¥ 円"
+  "CNY" or "CNH" or "RMB" => "¥"
+  "EUR"                   => "€"
+  "GBP"                   => "£"
+  else                    => "$"
 }
 
 pub fn read_rate(cell: Str) -> Rate? {

@@ -3,18 +3,19 @@ import ./helpers { march }
 expect squeezed(" ＩＮＶ－００１ ") == "inv001" and squeezed("請求書 No.") == "請求書no"
 
 test "amounts are read with their commas, symbols and signs" {
-  expect read_amount("1,234,567.5") == 1_234_567.5
-  expect read_amount("￥１，２００") == 1200
-  expect read_amount(each("-5", "(5)", "5-", "△5", "▲5", "−5", "-$5", "($5.00)")) == -5
+  expect read_amount("1,234,567.5", "USD") == 1_234_567.5
+  expect read_amount("￥１，２００", "JPY") == 1200
+  expect read_amount(each("-5", "(5)", "5-", "△5", "▲5", "−5", "-$5", "($5.00)"), "USD") == -5
 }
 
 test "an amount that could be misread is refused" {
-  expect read_amount(each("", "12,50", "1.234,50", "0,500", "1e3", "--5", "(5", "1.2345")) is none
+  expect read_amount(each("", "12,50", "1.234,50", "0,500", "1e3", "--5", "(5", "1.2345"), "USD")
+    is none
 }
 
 test "any amount reads back as it's printed" (units: i32) {
   amount = Amount.units(units)
-  expect read_amount(amount.text().with_commas()) == amount
+  expect read_amount(amount.text().with_commas(), "KWD") == amount
 }
 
 test "a rate has to be above zero" {

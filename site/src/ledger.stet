@@ -100,7 +100,7 @@ fn read_rows(
     _ = {
       row = read_row(record, columns, separator)
       line = row.line(side)
-      keep_to_one_sign(row, edit credits_have_minus)
+      keep_to_one_sign(row, line.currency, edit credits_have_minus)
       if volume + size_of(line) > max_volume { row.refuse("It’s too large to add up.") }
       volume += size_of(line)
       ledger.lines.push(line)
@@ -114,8 +114,8 @@ fn read_rows(
 
 // Either sign reduces the debt, so a ledger that has both would count a reversal as a second
 // credit.
-fn keep_to_one_sign(row: Row, edit credits_have_minus: Bool?) {
-  has_minus = row.credit_has_minus() else return
+fn keep_to_one_sign(row: Row, currency: Str, edit credits_have_minus: Bool?) {
+  has_minus = row.credit_has_minus(currency) else return
   if credits_have_minus is none { credits_have_minus = has_minus }
   if credits_have_minus != has_minus {
     row.refuse(

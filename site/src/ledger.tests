@@ -51,7 +51,7 @@ test "a row that can't be read is reported, and the others are kept" {
   (row, message) = each(
     (";2026-03-10;JPY;1", "It has no reference."),
     ("A;3/4/2026;JPY;1", "Date “3/4/2026” isn’t a date such as 2026-03-31 or 31 Mar 2026."),
-    ("A;2026-03-10;USD;12,50;150", "Amount “12,50” isn’t a number such as 1,234.50."),
+    ("A;2026-03-10;USD;12,50;150", "Amount “12,50” isn’t a number of USD, such as 1,234.50."),
     ("A;2026-03-10;USD;1", "It needs a Rate or a Yen value."),
     ("A;2026-03-10;JPY;1.5", "It has a fraction of a yen."),
     ("A;2026-03-10;JPY;100;;101", "It’s in yen, but its Amount and its Yen differ."),

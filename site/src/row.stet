@@ -34,12 +34,12 @@ pub fn Row.line(self, side: Side) -> Line {
   booked = @date(:booked) else @refuse("It has no date.")
   currency =
     @read(:currency, "a three-letter code", cells.read_currency) else @refuse("It has no currency.")
-  written = @number_in(:amount) else @refuse("It has no amount.")
+  written = @money_in(:amount, currency) else @refuse("It has no amount.")
   kind = @read(:kind, "Invoice, Credit note, Fee or Payment", cells.read_kind)
     else if written < 0 { Kind.credit_note } else { Kind.invoice }
   amount = signed(written, kind)
   whole = Money { amount, yen: @yen(amount, currency, kind) }
-  fees = if kind == :fee { whole } else { @included_fee(whole) }
+  fees = if kind == :fee { whole } else { @included_fee(whole, currency) }
   (shipped, arrived) = if kind == :payment { (none, none) } else { @voyage() }
 
   Line {
@@ -65,14 +65,14 @@ fn signed(amount: Amount, kind: Kind) -> Amount {
 }
 
 // Whether it's written with a minus, if its Type is a credit note or a payment.
-pub fn Row.credit_has_minus(self) -> Bool? {
+pub fn Row.credit_has_minus(self, currency: Str) -> Bool? {
   if cells.read_kind(try @cells.get(:kind)) is not some(:credit_note | :payment) { return none }
-  written = try @number_in(:amount)
+  written = try @money_in(:amount, currency)
   if written == 0 { none } else { written < 0 }
 }
 
 fn Row.yen(self, amount: Amount, currency: Str, kind: Kind) -> Int {
-  stated = @number_in(:yen).map(yen => signed(yen, kind))
+  stated = @money_in(:yen, yen_code).map(yen => signed(yen, kind))
   if currency == yen_code and stated is some(yen) and yen != amount {
     @refuse("It’s in yen, but its Amount and its Yen differ.")
   }
@@ -93,8 +93,8 @@ fn Row.converted(self, amount: Amount) -> Amount {
 }
 
 // The fee is valued at the line's own rate.
-fn Row.included_fee(self, whole: Money) -> Money {
-  size = (@number_in(:fee) else 0).abs()
+fn Row.included_fee(self, whole: Money, currency: Str) -> Money {
+  size = (@money_in(:fee, currency) else 0).abs()
   if size == 0 { return Money {} }
   if size > whole.amount.abs() {
     @refuse("Its Fee is more than its Amount, which includes the fee.")
@@ -119,8 +119,8 @@ fn Row.date(self, column: Column) -> Date? {
   @read(column, "a date such as 2026-03-31 or 31 Mar 2026", cells.read_date)
 }
 
-fn Row.number_in(self, column: Column) -> Amount? {
-  @read(column, "a number such as 1,234.50", cells.read_amount)
+fn Row.money_in(self, column: Column, currency: Str) -> Amount? {
+  @read(column, "a number of {currency}, such as 1,234.50", cell => cells.read_amount(cell, currency))
 }
 
 // Returns none for a blank cell, and fails for one that can't be read.
