@@ -47,3 +47,7 @@ test "terms say when ownership passes" {
   expect read_ownership(each("DAP Singapore", "FOB destination", "arrival")) == :on_arrival
   expect read_ownership(each("Net 30", "")) is none
 }
+
+test "FOB destination passes on arrival, though more follows it" {
+  expect read_ownership("FOB Destination, freight prepaid") == :on_arrival
+}
