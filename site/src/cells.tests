@@ -51,3 +51,17 @@ test "terms say when ownership passes" {
 test "FOB destination passes on arrival, though more follows it" {
   expect read_ownership("FOB Destination, freight prepaid") == :on_arrival
 }
+
+test "what follows a term doesn't change when ownership passes" {
+  (term, point) = each(
+    ("FOB", Ownership.on_shipment),
+    ("FOB shipping point", Ownership.on_shipment),
+    ("FOB destination", Ownership.on_arrival),
+    ("FOB (Destination)", Ownership.on_arrival),
+    ("FOB Dest.", Ownership.on_arrival),
+    ("CIF destination port", Ownership.on_shipment),
+    ("DAP", Ownership.on_arrival),
+  )
+  rest = each("", " Singapore", " Destin, Florida", " - freight prepaid", " (Incoterms 2020)")
+  expect read_ownership("{term}{rest}") == point
+}
