@@ -118,7 +118,8 @@ pub fn read_kind(cell: Str) -> Kind? {
 // An Incoterm may be followed by its place, as in "FOB Kobe".
 pub fn read_ownership(cell: Str) -> Ownership? {
   text = plain(cell)
-  if squeezed(text) == "fobdestination" { return Ownership.on_arrival }
+  if squeezed(text).starts_with("fobdestination") { return Ownership.on_arrival }
+  if text.words().list() is ["fob", "dest" | "dest.", ..] { return Ownership.on_arrival }
   match try (text.strip_prefix("on ") else text).words().list().first() {
     "exw" | "fca" | "fas" | "fob" | "cfr" | "cif" | "cpt" | "cip" => Ownership.on_shipment
     "shipment" | "shipping" | "出荷" | "出荷基準" | "船積" | "船積基準" => Ownership.on_shipment
