@@ -186,3 +186,28 @@ test "a buyer's document follows the latest choice, until it has a partner by re
   expect grouping([a, b, q], choices: choices) == ["none_found: A", "hand: B, Q"]
   expect grouping([b, sold("Q", 70), q], choices: choices) == ["none_found: B", "reference: Q, Q"]
 }
+
+fn credit(
+  side: Side,
+  reference: Str,
+  dollars: Amount,
+  booked: Date,
+  applies_to: Str = "A",
+) -> Line {
+  Line { ..sold(reference, -dollars), side, kind: :credit_note, booked, applies_to }
+}
+
+test "a return that both sides record under their own numbers can be in transit" {
+  sent = Line { ..credit(:buyer, "DN", 10, march(26)), shipped: march(26) }
+  received = Line { ..credit(:seller, "CN", 10, april(6)), arrived: april(6) }
+  lines = [sold("A", 100), received, Line { ..bought("A", 100), arrived: march(10) }, sent]
+  expect grouping(lines) == ["reference: A, A", "amount: CN, DN"]
+  expect Books(lines, Choices {}).statement(march(31)).totals == Layers { transit: 1500 }
+}
+
+test "another credit note doesn't stop the one that accounts for the difference being netted" {
+  rebate = credit(:seller, "CN-1", 10, march(12))
+  other = credit(:seller, "CN-2", 5, each(march(11), april(6)))
+  expect grouping([sold("A", 100), rebate, other, bought("A", 90)])
+    == ["netted: A, CN-1, A", "none_found: CN-2"]
+}
