@@ -211,3 +211,32 @@ test "another credit note doesn't stop the one that accounts for the difference 
   expect grouping([sold("A", 100), rebate, other, bought("A", 90)])
     == ["netted: A, CN-1, A", "none_found: CN-2"]
 }
+
+// How the buyer records a credit note that it hasn't taken off the invoice.
+type Recorded = not_at_all | same_number | own_number | own_number_and_invoice
+type LaterNotes = List<Recorded> where it.size <= 3
+
+test "an invoice is netted with just the credit notes that the buyer took off it" (
+  taken_off: Few,
+  later: LaterNotes,
+) {
+  // No two sets of notes come to the same amount.
+  notes = List.filled_by(
+    taken_off + later.size,
+    at => credit(:seller, "CN{at}", Amount(2.pow(at)), march(11 + at)),
+  )
+  net = bought("A", 100 + notes[..taken_off].sum(note => note.amount()))
+  var expected: List<List<Line>> = [[sold("A", 100)] + notes[..taken_off] + [net]]
+  for at, recorded in later {
+    note = notes[taken_off + at]
+    expected.push(match recorded {
+      :not_at_all => [note]
+      :same_number => [note, Line { ..note, side: :buyer }]
+      :own_number => [note, Line { ..note, side: :buyer, reference: "DN{at}", applies_to: "" }]
+      :own_number_and_invoice => [note, Line { ..note, side: :buyer, reference: "DN{at}" }]
+    })
+  }
+
+  expect Books(expected.flat_map(lines => lines), Choices {}).items.map(item => item.lines)
+    == expected
+}
