@@ -240,3 +240,13 @@ test "an invoice is netted with just the credit notes that the buyer took off it
   expect Books(expected.flat_map(lines => lines), Choices {}).items.map(item => item.lines)
     == expected
 }
+
+test "an invoice that's set apart from one credit note isn't netted with the next" {
+  (first, second) = (credit(:seller, "C", 10, march(11)), credit(:seller, "D", 10, march(12)))
+  lines = [sold("A", 100), first, second, bought("A", 90)]
+  expect grouping(lines) == ["netted: A, C, A", "none_found: D"]
+
+  var choices = Choices {}
+  choices.separate(Books(lines, choices).items[0].lines)
+  expect grouping(lines, choices: choices) == ["reference: A, A", "none_found: C", "none_found: D"]
+}

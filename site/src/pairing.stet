@@ -71,9 +71,10 @@ pub fn propose(lines: [Line], choices: Choices) -> List<Placement> {
   keys = lines.map(document_key)
   var documents = collect(lines, keys)
   pair_by_hand(edit documents, choices)
+  pair_alike(edit documents, choices, :amount, credit_likeness)
   net_credit_notes(edit documents, choices)
-  pair_alike(edit documents, choices, :reference)
-  pair_alike(edit documents, choices, :amount)
+  pair_alike(edit documents, choices, :reference, reference_likeness)
+  pair_alike(edit documents, choices, :amount, amount_likeness)
   keys.map(key => documents[key].placement)
 }
 
@@ -130,18 +131,35 @@ fn net_credit_notes(edit documents: Map<Text, Document>, choices: Choices) {
 
   for invoice_key, keys in notes {
     invoice = documents.get(invoice_key) else continue
-    left_over = invoice.seller_excess + keys.sum(key => documents[key].seller_excess)
-    if invoice.side is not none or left_over != 0 { continue }
-    for key in keys { join(edit documents, invoice_key, key, :netted) }
+    if invoice.side is not none or choices.kept_apart.has(invoice_key) { continue }
+    for key in taken_off(invoice, keys, documents) { join(edit documents, invoice_key, key, :netted) }
   }
 }
 
+// The notes that account for an invoice's difference: all those up to some day, or else just one.
+fn taken_off(invoice: Document, keys: [Text], documents: Map<Text, Document>) -> List<Text> {
+  notes = keys.sorted_by(key => precedence(documents[key].first))
+  var left_over = invoice.seller_excess, count = 0
+  for at, key in notes {
+    left_over += documents[key].seller_excess
+    if left_over == 0 { count = at + 1 }
+  }
+
+  if count > 0 { return notes[..count] }
+  [notes.first_where(key => documents[key].seller_excess == -invoice.seller_excess) else return []]
+}
+
 // Pairs two loose documents that look alike, but only if no third one does.
-fn pair_alike(edit documents: Map<Text, Document>, choices: Choices, basis: Basis) {
+fn pair_alike(
+  edit documents: Map<Text, Document>,
+  choices: Choices,
+  basis: Basis,
+  likeness: fn(Document) -> Text?,
+) {
   var alike = Map<Text, List<Text>>()
   for key, document in documents {
     if document.is_loose() and not choices.kept_apart.has(key) {
-      alike.get_or_insert(document.likeness(basis), []).push(key)
+      alike.get_or_insert(likeness(document) else continue, []).push(key)
     }
   }
 
@@ -154,11 +172,20 @@ fn pair_alike(edit documents: Map<Text, Document>, choices: Choices, basis: Basi
   }
 }
 
-// By reference, this finds a document that the two sides have booked in different currencies.
-fn Document.likeness(self, basis: Basis) -> Text {
-  if basis == :reference { return key_of(@first.kind, @first.reference, "") }
-  amount = if @side == :seller { @seller_excess } else { -@seller_excess }
-  "{@first.kind.name}:{amount}:{@first.currency}"
+// This finds a credit note that both sides have, which mustn't be netted against its invoice.
+fn credit_likeness(document: Document) -> Text? {
+  if document.first.kind != :credit_note { return none }
+  "{try amount_likeness(document)}:{reference_key(target(document.first))}"
+}
+
+// This finds a document that the two sides have booked in different currencies.
+fn reference_likeness(document: Document) -> Text? {
+  key_of(document.first.kind, document.first.reference, "")
+}
+
+fn amount_likeness(document: Document) -> Text? {
+  amount = if document.side == :seller { document.seller_excess } else { -document.seller_excess }
+  "{document.first.kind.name}:{amount}:{document.first.currency}"
 }
 
 pub fn Choices.pair(edit self, sold: Line, bought: Line) {
