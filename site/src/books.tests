@@ -250,3 +250,19 @@ test "an invoice that's set apart from one credit note isn't netted with the nex
   choices.separate(Books(lines, choices).items[0].lines)
   expect grouping(lines, choices: choices) == ["reference: A, A", "none_found: C", "none_found: D"]
 }
+
+fn fee_of(side: Side, reference: Str, dollars: Amount, applies_to: Str) -> Line {
+  Line { ..sold(reference, 0), side, kind: :fee, applies_to, fees: sold(reference, dollars).goods }
+}
+
+test "a fee that both sides have is paired, though only one says which invoice it's for" {
+  lines = [
+    sold("A", 100), fee_of(:seller, "F", 4, "A"), bought("A", 100), fee_of(:buyer, "F", 4, ""),
+  ]
+  expect grouping(lines) == ["reference: A, A", "reference: F, F"]
+}
+
+test "a dash under Applies to isn't an invoice that gathers fees" {
+  lines = [fee_of(:seller, "F", 4, "-"), fee_of(:buyer, "G", 5, "—")]
+  expect grouping(lines) == ["none_found: F", "none_found: G"]
+}
