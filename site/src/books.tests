@@ -266,3 +266,24 @@ test "a dash under Applies to isn't an invoice that gathers fees" {
   lines = [fee_of(:seller, "F", 4, "-"), fee_of(:buyer, "G", 5, "—")]
   expect grouping(lines) == ["none_found: F", "none_found: G"]
 }
+
+table Mention | applies_to: Str {
+  blank       | ""
+  dash        | "-"
+  invoice     | "A"
+  other       | "B"
+  absent      | "Last month’s"
+}
+
+test "ledgers with the same fees agree, whichever invoice each says that they're for" (
+  mentions: List<(Mention, Mention)>,
+) {
+  var lines: List<Line> = [sold("A", 100), bought("A", 100), sold("B", 70), bought("P", 70)]
+  for at, (sellers, buyers) in mentions {
+    lines.push(fee_of(:seller, "F{at}", 4, sellers.applies_to))
+    lines.push(fee_of(:buyer, "F{at}", 4, buyers.applies_to))
+  }
+
+  statement = Books(lines, Choices {}).statement(march(31))
+  expect statement.entries.all(entry => entry.layers == Layers {})
+}
