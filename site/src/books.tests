@@ -1,5 +1,6 @@
 import ./helpers { april, invoice, march }
 import ./line { Amount, Kind, Money, Side }
+import ./summary { main_line }
 
 fn sold(reference: Str, dollars: Amount) -> Line {
   invoice(:seller, dollars, dollars.to_int(:down) * 150, reference: reference)
@@ -113,7 +114,7 @@ fn item_of(books: Books, line: Line) -> Item {
 }
 
 fn without_partner(books: Books, side: Side) -> List<Item> {
-  books.items.filter(item => item.basis == :none_found and item.lines[0].side == side)
+  books.items.filter(item => item.basis == :none_found and main_line(item.lines).side == side)
 }
 
 test "each decision by hand is followed, and loses no line" (
@@ -127,7 +128,7 @@ test "each decision by hand is followed, and loses no line" (
       :pair(first, second) => {
         sale = without_partner(books, :seller).get(first) else continue
         purchase = without_partner(books, :buyer).get(second) else continue
-        choices.pair(sale.lines[0], purchase.lines[0])
+        choices.pair(main_line(sale.lines), main_line(purchase.lines))
         paired = item_of(Books(lines, choices), sale.lines[0])
         expect paired.basis == :hand
         expect paired.lines == (sale.lines + purchase.lines).sorted_by(line => line.number)
@@ -286,4 +287,22 @@ test "ledgers with the same fees agree, whichever invoice each says that they're
 
   statement = Books(lines, Choices {}).statement(march(31))
   expect statement.entries.all(entry => entry.layers == Layers {})
+}
+
+test "fees that share a name stay with their invoices, where the ledgers don't disagree" {
+  lines = [
+    sold("A", 100), fee_of(:seller, "Freight", 4, "A"), sold("B", 70),
+    fee_of(:seller, "Freight", 3, "B"), bought("A", 100), fee_of(:buyer, "Freight", 4, "A"),
+    bought("B", 73),
+  ]
+  expect grouping(lines) == ["reference: A, Freight, A, Freight", "reference: B, Freight, B"]
+}
+
+test "an invoice finds its partner though the other side has a fee that names it" {
+  (ours, theirs) = (fee_of(:seller, "F", 4, "A"), fee_of(:buyer, "F", 4, "A"))
+  expect grouping([sold("A", 100), ours, bought("P", 100), theirs]) == ["amount: A, F, P, F"]
+}
+
+test "one side's fee is paired with the other's invoice of the same number" {
+  expect grouping([fee_of(:seller, "F", 4, ""), bought("F", 4)]) == ["reference: F, F"]
 }

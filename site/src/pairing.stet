@@ -24,8 +24,8 @@ pub Choices is Json
 // The item that a line goes in, and why.
 pub data Placement { item_id: Text, basis: Basis }
 
-// All the lines that have one key. `side` is none if both ledgers have some. `first` is the line
-// that stands for them, by `precedence`.
+// All the lines that have one key. `side` is none if both ledgers have the document. `first` is the
+// line that stands for them, by `precedence`.
 data Document { first: Line, side: Side?, seller_excess: Amount = 0, placement: Placement }
 
 // A fee goes with its invoice, but a credit note or a payment is a document of its own.
@@ -34,9 +34,30 @@ pub fn document_key(line: Line) -> Text {
   key_of(family(line.kind), reference, line.currency)
 }
 
-// The invoice that a fee or a credit note is about.
+// A fee that the two ledgers put with different invoices, or only one with any, stands by itself.
+fn document_keys(lines: [Line]) -> List<Text> {
+  claim result.size == lines.size
+
+  fees = lines.filter(line => line.kind == :fee)
+  listed = Set.of(fees.map(fee => (fee.side, own_key(fee), document_key(fee))))
+  var unmatched = Set<(Side, Text)>()
+  for (side, own, invoice) in listed {
+    if not listed.has((side.other(), own, invoice)) { unmatched.add((side, own)) }
+  }
+
+  lines.map(line => {
+    key = document_key(line)
+    if line.kind != :fee { return key }
+    (other, own) = (line.side.other(), own_key(line))
+    if unmatched.has((other, own)) and not listed.has((other, own, key)) { own } else { key }
+  })
+}
+
+fn own_key(fee: Line) -> Text { key_of(:invoice, fee.reference, fee.currency) }
+
+// The invoice that a fee or a credit note is about. A dash in that column names none.
 fn target(line: Line) -> Str {
-  if line.applies_to.is_empty() { line.reference } else { line.applies_to }
+  if reference_key(line.applies_to).is_empty() { line.reference } else { line.applies_to }
 }
 
 fn family(kind: Kind) -> Kind {
@@ -68,7 +89,7 @@ fn reference_key(reference: Str) -> Text {
 pub fn propose(lines: [Line], choices: Choices) -> List<Placement> {
   claim result.size == lines.size
 
-  keys = lines.map(document_key)
+  keys = document_keys(lines)
   var documents = collect(lines, keys)
   pair_by_hand(edit documents, choices)
   pair_alike(edit documents, choices, :amount, credit_likeness)
@@ -85,8 +106,16 @@ fn collect(lines: [Line], keys: [Text]) -> Map<Text, Document> {
     edit document =
       documents.get_or_insert(keys[at], Document { first: line, side: line.side, placement })
     document.seller_excess += if line.side == :seller { line.amount() } else { -line.amount() }
-    if precedence(line) < precedence(document.first) { document.first = line }
-    if document.side != line.side {
+    if precedence(line) < precedence(document.first) {
+      (document.first, document.side) = (line, line.side)
+    }
+  }
+
+  // A fee that only names an invoice isn't that invoice, which may be there under another number.
+  for at, line in lines {
+    edit document = documents[keys[at]]
+    only_names_it = line.kind == :fee and document.first.kind != :fee and own_key(line) != keys[at]
+    if line.side != document.first.side and not only_names_it {
       document.side = none
       document.placement.basis = :reference
     }

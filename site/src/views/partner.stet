@@ -29,9 +29,11 @@ view PartnerSearch(line: Line) {
   // The nearest in value come first, since a partner is usually about the same size.
   live offered = {
     var others = desk.books.items
-      .filter(item => item.basis == :none_found and item.lines[0].side != line.side)
+      .filter(item => item.basis == :none_found)
       .map(item => summary.main_line(item.lines))
-    others.retain(other => text_search.contains(describe(other), @typed))
+    others.retain(
+      other => other.side != line.side and text_search.contains(describe(other), @typed)
+    )
     others.sort_by(other => (other.yen() - line.yen()).abs())
     others.truncate(most_offered)
     others
