@@ -33,3 +33,14 @@ test "a netted credit note can be set apart, which leaves its invoice in dispute
   tab.click("Close")
   expect tab.is_visible("CN-0311") and tab.texts(css("#gap")) == ["¥7,923,500"]
 }
+
+test "two documents that only share a number, in different currencies, can be set apart" {
+  tab = open_tab("/")
+  tab.click("Ledgers")
+  tab.paste("Buyer’s ledger", "INV-2607\tInvoice\t2 Mar 2026\tEUR\t10\t1,600\n")
+  tab.click("Reconcile")
+  tab.click("INV-2607")
+  expect tab.texts(css(".heading strong")) == ["+¥383,400"]
+  tab.click("These don’t belong together")
+  expect tab.texts(css(".heading strong")) == ["+¥385,000"]
+}
