@@ -306,3 +306,16 @@ test "an invoice finds its partner though the other side has a fee that names it
 test "one side's fee is paired with the other's invoice of the same number" {
   expect grouping([fee_of(:seller, "F", 4, ""), bought("F", 4)]) == ["reference: F, F"]
 }
+
+// The page offers to set an item apart unless it has one of these two bases.
+test "an item that's paired by reference, or not at all, holds no guess to overrule" (
+  drawn: List<Drawn>,
+) {
+  lines = lines_of(drawn)
+  for item in Books(lines, Choices {}).items {
+    if item.basis is not (:reference | :none_found) { continue }
+    var choices = Choices {}
+    choices.separate(item.lines)
+    expect item.lines.all(line => item_of(Books(lines, choices), item.lines[0]).lines.has(line))
+  }
+}
