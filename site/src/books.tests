@@ -35,7 +35,7 @@ test "a credit note is netted only if that accounts for the invoice's difference
 
 test "one reference in two currencies is paired" {
   expect grouping([sold("A", 100), Line { ..bought("A", 90), currency: "EUR" }])
-    == ["reference: A, A"]
+    == ["currencies: A, A"]
 }
 
 test "an amount pairs two documents only if it's theirs alone, and their dates are near" {
@@ -134,8 +134,8 @@ test "each decision by hand is followed, and loses no line" (
         expect paired.lines == (sale.lines + purchase.lines).sorted_by(line => line.number)
       }
       :separate(at) => {
-        joined =
-          books.items.filter(item => item.basis is :amount | :netted | :hand).get(at) else continue
+        joined = books.items.filter(item => item.basis is not (:reference | :none_found)).get(at)
+          else continue
         choices.separate(joined.lines)
         apart = Books(lines, choices)
         expect joined.lines.all(line => item_of(apart, line).lines.size < joined.lines.size)
@@ -160,7 +160,7 @@ test "an invoice finds its partner though its fee is listed above it" {
   fee = Line { ..sold("F-1", 5), kind: :fee, applies_to: "A" }
   expect grouping([fee, sold("A", 100), bought("P", 105)]) == ["amount: F-1, A, P"]
   expect grouping([fee, sold("A", 100), Line { ..bought("A", 90), currency: "EUR" }])
-    == ["reference: F-1, A, A"]
+    == ["currencies: F-1, A, A"]
 }
 
 test "a document in parts is dated by its earliest" {

@@ -11,6 +11,7 @@ pub const max_days_apart = 45
 pub table Basis | label: Str {
   none_found    | "In one ledger only"
   reference     | "Paired by reference"
+  currencies    | "Paired across currencies"
   amount        | "Paired by amount"
   netted        | "Credit note netted"
   hand          | "Paired by hand"
@@ -94,7 +95,7 @@ pub fn propose(lines: [Line], choices: Choices) -> List<Placement> {
   pair_by_hand(edit documents, choices)
   pair_alike(edit documents, choices, :amount, credit_likeness)
   net_credit_notes(edit documents, choices)
-  pair_alike(edit documents, choices, :reference, reference_likeness)
+  pair_alike(edit documents, choices, :currencies, reference_likeness)
   pair_alike(edit documents, choices, :amount, amount_likeness)
   keys.map(key => documents[key].placement)
 }

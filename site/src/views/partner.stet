@@ -14,7 +14,7 @@ pub view Partner(item: Item) {
   match item.basis {
     :none_found => <PartnerSearch line={summary.main_line(item.lines)}/>
     :reference => {}
-    :amount | :netted | :hand => <button
+    :currencies | :amount | :netted | :hand => <button
       class="small separate"
       on.click={desk.separate(item.lines)}
     >
