@@ -1,5 +1,7 @@
+import ./books { Books }
 import ./helpers { april, invoice, march }
 import ./line { Money }
+import ./pairing { Choices }
 
 const shipment = Line { ..invoice(:seller, 10, 1500), shipped: march(25), arrived: april(5) }
 const receipt = Line { ..invoice(:buyer, 10, 1500), booked: april(8) }
@@ -60,4 +62,18 @@ test "a fee that only the seller has charged goes to the buyer, on a credit note
   }
 
   expect suggest([charged, invoice(:buyer, 10, 1500)], :fees, march(31), :on_shipment) == :buyer
+}
+
+fn at_month_end(lines: [Line]) -> Assignments {
+  suggestions(Books(lines, Choices {}).statement(march(31)), Map(), :on_shipment)
+}
+
+test "neither side is told to book a shipment that it may have under another number" {
+  sales = [shipment, Line { ..shipment, reference: "A-2" }]
+  purchases = sales.map(sale => Line { ..sale, side: :buyer, reference: "PO {sale.reference}" })
+  expect at_month_end(sales[..] + purchases).is_empty()
+
+  // If the buyer books them after the close, it does have to accrue both.
+  late = purchases.map(purchase => Line { ..purchase, booked: april(8) })
+  expect at_month_end(sales[..] + late).values() == [:buyer, :buyer]
 }
