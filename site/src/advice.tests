@@ -1,6 +1,6 @@
 import ./books { Books }
 import ./helpers { april, invoice, march }
-import ./line { Money }
+import ./line { Amount, Money }
 import ./pairing { Choices }
 
 const shipment = Line { ..invoice(:seller, 10, 1500), shipped: march(25), arrived: april(5) }
@@ -76,4 +76,29 @@ test "neither side is told to book a shipment that it may have under another num
   // If the buyer books them after the close, it does have to accrue both.
   late = purchases.map(purchase => Line { ..purchase, booked: april(8) })
   expect at_month_end(sales[..] + late).values() == [:buyer, :buyer]
+}
+
+type Dollars = Int where 1 <= it <= 3
+
+test "nothing is suggested for ledgers that have the same documents, however they're numbered" (
+  documents: List<(Dollars, Bool, Bool)>,
+) {
+  var lines = List<Line>()
+  for at, (dollars, is_fee, is_renumbered) in documents {
+    worth = invoice(:seller, Amount(dollars), dollars * 150).goods
+    sale = if is_fee {
+      Line { ..shipment, reference: "A{at}", kind: :fee, goods: Money {}, fees: worth }
+    } else {
+      Line { ..shipment, reference: "A{at}", goods: worth }
+    }
+
+    lines.push(sale)
+    lines.push(Line {
+      ..sale,
+      side: :buyer,
+      reference: if is_renumbered { "P{at}" } else { "A{at}" },
+    })
+  }
+
+  expect at_month_end(lines).is_empty()
 }
