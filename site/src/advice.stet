@@ -1,10 +1,11 @@
 // Suggests which side should make a correction.
 import time { Date }
-import ./books { Statement }
+import ./books { Item, Statement }
 import ./corrections { Assignments, differences_in }
 import ./finding
 import ./layers { Layer }
-import ./line { Line, Ownership, Side }
+import ./line { Amount, Line, Ownership, Side }
+import ./summary
 import ./tally { Tally }
 
 // The lines' own terms come before the companies' `usual` ones. It's none if they contradict.
@@ -25,7 +26,7 @@ pub fn has_changed_hands(lines: [Line], closing: Date, usual: Ownership) -> Bool
 }
 
 // A dispute gets no suggestion, since only the two companies can say who's right.
-pub fn suggest(lines: [Line], layer: Layer, closing: Date, usual: Ownership) -> Side? {
+fn suggest(lines: [Line], layer: Layer, closing: Date, usual: Ownership) -> Side? {
   claim if layer == :dispute { result is none }
 
   now = Tally.at(lines, closing)
@@ -51,13 +52,31 @@ fn side_out_of_step(lines: [Line], closing: Date, usual: Ownership) -> Side? {
   if try has_changed_hands(lines, closing, usual) { booked_by.other() } else { booked_by }
 }
 
+// What a document without a partner has in one side's books at the close.
+data Unpaired { side: Side, amount: Amount, currency: Text }
+
+fn Unpaired.of(item: Item, closing: Date) -> Unpaired? {
+  if item.basis != :none_found { return none }
+  line = summary.main_line(item.lines)
+  amount = Tally.at(item.lines, closing).of(line.side).amount()
+  Unpaired { side: line.side, amount, currency: line.currency }
+}
+
 // A suggested side for each difference that has one, and hasn't been assigned.
 pub fn suggestions(statement: Statement, assigned: Assignments, usual: Ownership) -> Assignments {
   claim every difference, _ in result { not assigned.has(difference) }
   claim every difference, _ in result { difference.layer != :dispute }
 
+  unpaired =
+    Set.of(statement.entries.filter_map(entry => Unpaired.of(entry.item, statement.closing)))
   var suggested: Assignments = Map()
   for entry in statement.entries {
+    // The other side may have it under another number, and would then book it twice.
+    if Unpaired.of(entry.item, statement.closing) is some(one)
+        and unpaired.has(Unpaired { ..one, side: one.side.other() }) {
+      continue
+    }
+
     for difference in differences_in(entry) {
       if assigned.has(difference) { continue }
       suggested[difference] =

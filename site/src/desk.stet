@@ -30,6 +30,7 @@ pub live is_signed = @sign_off is not none
 live seller_text = @work.seller.ledger
 live buyer_text = @work.buyer.ledger
 live choices = @work.choices
+live usual_ownership = @work.usual_ownership
 pub live month_end = @work.month_end
 pub live closing = @work.closing
 
@@ -40,7 +41,10 @@ pub live books = Books(@sold.lines + @bought.lines, @choices)
 pub live statement = @books.statement(@closing)
 pub live settlement = settle(@statement, @work.assignments)
 pub live report = Report(@saved.value, @statement, @problem_count)
-pub live suggestions = advice.suggestions(@statement, @work.assignments, @work.usual_ownership)
+pub live suggestions = advice.suggestions(@statement, @work.assignments, @usual_ownership)
+
+// These include the differences that have been assigned already.
+pub live suggested_sides = advice.suggestions(@statement, Map(), @usual_ownership)
 
 pub live is_example =
   @seller_text == sample.example().seller.ledger and @buyer_text == sample.example().buyer.ledger

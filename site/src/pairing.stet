@@ -162,7 +162,9 @@ fn net_credit_notes(edit documents: Map<Text, Document>, choices: Choices) {
   for invoice_key, keys in notes {
     invoice = documents.get(invoice_key) else continue
     if invoice.side is not none or choices.kept_apart.has(invoice_key) { continue }
-    for key in taken_off(invoice, keys, documents) { join(edit documents, invoice_key, key, :netted) }
+    for key in taken_off(invoice, keys, documents) {
+      join(edit documents, invoice_key, key, :netted)
+    }
   }
 }
 

@@ -120,7 +120,11 @@ fn Row.date(self, column: Column) -> Date? {
 }
 
 fn Row.money_in(self, column: Column, currency: Str) -> Amount? {
-  @read(column, "a number of {currency}, such as 1,234.50", cell => cells.read_amount(cell, currency))
+  @read(
+    column,
+    "a number of {currency}, such as 1,234.50",
+    cell => cells.read_amount(cell, currency),
+  )
 }
 
 // Returns none for a blank cell, and fails for one that can't be read.

@@ -1,6 +1,5 @@
 // Chooses which side corrects a difference.
 import icons { Icon }
-import ../advice
 import ../corrections { Difference }
 import ../desk
 import ../line { Line, Side }
@@ -8,7 +7,7 @@ import ../summary
 
 pub view Assigner(difference: Difference, lines: [Line]) {
   live assigned = desk.work.assignments.get(difference)
-  live suggested = advice.suggest(lines, difference.layer, desk.closing, desk.work.usual_ownership)
+  live suggested = desk.suggested_sides.get(difference)
   live subject = "{summary.main_line(lines).reference}, {difference.layer.label}"
 
   <div class="segmented assigner" role="group" aria-label="Who corrects {@subject}">

@@ -110,7 +110,9 @@ view Document(entry: Explained) {
     </button>
     <small>
       {summary.memo(entry.item.lines)}
-      if entry.item.basis is not (:reference | :none_found) { <em>" · {entry.item.basis.label}"</em> }
+      if entry.item.basis is not (:reference | :none_found) {
+        <em>" · {entry.item.basis.label}"</em>
+      }
     </small>
   </div>
 }
