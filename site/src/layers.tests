@@ -141,3 +141,19 @@ test "a payment isn't in transit, even if it's paired by hand with goods that ar
   returned = Line { ..receipt(-100, -15_000), shipped: march(25), arrived: april(5) }
   expect at_month_end([paid, returned]) == Layers { unresolved: -15_000 }
 }
+
+const part_returned = Line { ..credit_note(:seller, 15_000), booked: april(12) }
+
+test "an invoice isn't in transit on the strength of its return's arrival date" {
+  lines = [
+    Line { ..shipment, arrived: none },
+    Line { ..part_returned, arrived: april(12) },
+    receipt(900, 135_000),
+  ]
+  expect at_month_end(lines) == Layers { unresolved: 150_000 }
+}
+
+test "goods at sea are in transit, though some of them are sent back later" {
+  lines = [shipment, Line { ..part_returned, shipped: april(8) }, receipt(900, 135_000)]
+  expect at_month_end(lines) == Layers { transit: 150_000 }
+}
