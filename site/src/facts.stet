@@ -16,12 +16,21 @@ pub spec fn is_one_foreign_currency(lines: [Line]) -> Bool {
 }
 
 pub spec fn is_under_way(lines: [Line], closing: Date) -> Bool {
-  (any line in lines { line.shipped is some(day) and day <= closing })
-    and (any line in lines { line.arrived is some(day) and day > closing })
+  (any line in lines { not is_way_back(line, lines) and line.shipped is not none })
+    and (any line in lines { not is_way_back(line, lines) and line.arrived is not none })
     and every line in lines {
-      (if line.shipped is some(day) { day <= closing })
-        and (if line.arrived is some(day) { day > closing })
+      if not is_way_back(line, lines) {
+        (if line.shipped is some(day) { day <= closing })
+          and (if line.arrived is some(day) { day > closing })
+      }
     }
+}
+
+// Beside an invoice for goods, a credit note's dates are those of another voyage.
+spec fn is_way_back(line: Line, lines: [Line]) -> Bool {
+  line.kind == :credit_note and any other in lines {
+    other.kind == :invoice and other.goods.amount.units > 0
+  }
 }
 
 pub spec fn booked(lines: [Line], side: Side, closing: Date, measure: fn(Line) -> Int) -> Int {

@@ -1,3 +1,4 @@
+import time
 import ./helpers { april, invoice, march }
 import ./layers { explain }
 import ./line { Money }
@@ -54,4 +55,28 @@ test "two currencies and a payment are each given as the reason, on a voyage too
     == "The two sides have booked this in different currencies, so their amounts can’t be compared."
   expect told([Line { ..invoice(:buyer, -100, -15_000), kind: :payment }])
     == "Only the buyer has booked this. A payment is never in transit."
+}
+
+type Day = Int where 1 <= it <= 30
+
+fn either_month(day: (Bool, Day)?) -> time.Date? {
+  day.map(((is_april, number)) => if is_april { april(number) } else { march(number) })
+}
+
+test "a netted return's dates and terms change nothing that's said of its invoice" (
+  out: ((Bool, Day)?, (Bool, Day)?),
+  back: ((Bool, Day)?, (Bool, Day)?),
+  terms: Ownership?,
+) {
+  sent = Line { ..sale, shipped: either_month(out.0), arrived: either_month(out.1) }
+  net = Line { ..invoice(:buyer, 900, 135_000), booked: april(5) }
+  note = Line { ..invoice(:seller, -100, -15_000), kind: :credit_note, booked: april(12) }
+  returned = Line {
+    ..note,
+    shipped: either_month(back.0),
+    arrived: either_month(back.1),
+    ownership: terms,
+  }
+
+  expect told([sent, returned, net]) == told([sent, note, net])
 }
