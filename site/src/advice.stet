@@ -4,13 +4,13 @@ import ./books { Item, Statement }
 import ./corrections { Assignments, differences_in }
 import ./finding
 import ./layers { Layer }
-import ./line { Amount, Line, Ownership, Side }
+import ./line { Amount, Line, Ownership, Side, outward }
 import ./summary
 import ./tally { Tally }
 
 // The lines' own terms come before the companies' `usual` ones. It's none if they contradict.
 pub fn agreed_ownership(lines: [Line], usual: Ownership) -> Ownership? {
-  stated = lines.filter_map(line => line.ownership)
+  stated = outward(lines).filter_map(line => line.ownership)
   first = stated.first() else return usual
   if stated.all(other => other == first) { first } else { none }
 }
@@ -18,8 +18,8 @@ pub fn agreed_ownership(lines: [Line], usual: Ownership) -> Ownership? {
 // Whether the goods had changed hands at the close. It's none if the lines don't settle that.
 pub fn has_changed_hands(lines: [Line], closing: Date, usual: Ownership) -> Bool? {
   ownership = try agreed_ownership(lines, usual)
-  days =
-    lines.filter_map(line => if ownership == :on_shipment { line.shipped } else { line.arrived })
+  days = outward(lines)
+    .filter_map(line => if ownership == :on_shipment { line.shipped } else { line.arrived })
   if days.is_empty() { return none }
   if days.all(day => day <= closing) { return true }
   if days.all(day => day > closing) { false } else { none }

@@ -28,9 +28,8 @@ pub spec fn is_under_way(lines: [Line], closing: Date) -> Bool {
 
 // Beside an invoice for goods, a credit note's dates are those of another voyage.
 spec fn is_way_back(line: Line, lines: [Line]) -> Bool {
-  line.kind == :credit_note and any other in lines {
-    other.kind == :invoice and other.goods.amount.units > 0
-  }
+  line.kind == :credit_note
+    and any other in lines { other.kind == :invoice and other.goods.amount.units > 0 }
 }
 
 pub spec fn booked(lines: [Line], side: Side, closing: Date, measure: fn(Line) -> Int) -> Int {

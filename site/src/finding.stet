@@ -1,7 +1,7 @@
 // Decides what kind of disagreement an item is on the closing date.
 import time { Date }
 import ./facts { is_one_currency, is_sent_ahead, is_under_way, needs_a_person }
-import ./line { Line, Side }
+import ./line { Line, Side, outward }
 import ./tally { Tally }
 
 // Where a case holds a side, that's the one that has booked the goods.
@@ -60,8 +60,9 @@ pub fn has_payment(lines: [Line]) -> Bool { lines.any(line => line.kind == :paym
 fn straddles(lines: [Line], closing: Date) -> Bool {
   claim result == is_under_way(lines, closing)
 
-  lines.any(line => line.shipped is not none)
-    and lines.any(line => line.arrived is not none)
-    and not lines.any(line => line.shipped is some(day) and day > closing)
-    and not lines.any(line => line.arrived is some(day) and day <= closing)
+  dated = outward(lines)
+  dated.any(line => line.shipped is not none)
+    and dated.any(line => line.arrived is not none)
+    and not dated.any(line => line.shipped is some(day) and day > closing)
+    and not dated.any(line => line.arrived is some(day) and day <= closing)
 }

@@ -59,6 +59,13 @@ pub fn Line.is_in_books(self, side: Side, closing: Date) -> Bool {
   @side == side and @booked <= closing
 }
 
+// The lines whose dates and terms are those of an item's voyage. A credit note that's netted
+// against an invoice has those of the way back.
+pub fn outward(lines: [Line]) -> List<Line> {
+  has_invoice = lines.any(line => line.kind == :invoice and line.goods.amount > 0)
+  lines.filter(line => line.kind != :credit_note or not has_invoice)
+}
+
 // What one side says that the buyer owes the seller, in yen.
 pub fn balance(lines: [Line], side: Side, closing: Date) -> Int {
   claim result == booked_yen(lines, side, closing)

@@ -1,6 +1,6 @@
 // The few facts by which an item is known in a list.
 import time { Date }
-import ./line { Line, Side }
+import ./line { Line, Side, outward }
 import ./show
 import ./tally { Tally }
 
@@ -17,9 +17,10 @@ pub fn memo(lines: [Line]) -> Text {
 pub data Voyage { shipped: Date?, arrived: Date? }
 
 pub fn voyage(lines: [Line]) -> Voyage {
+  dated = outward(lines)
   Voyage {
-    shipped: lines.filter_map(line => line.shipped).max(),
-    arrived: lines.filter_map(line => line.arrived).min(),
+    shipped: dated.filter_map(line => line.shipped).max(),
+    arrived: dated.filter_map(line => line.arrived).min(),
   }
 }
 
