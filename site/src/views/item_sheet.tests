@@ -44,3 +44,34 @@ test "a note stays with its own document, even if the sheet is closed at once" {
   tab.click("INV-2604")
   expect tab.value("Note for the reconciliation") == "Price list is out of date"
 }
+
+test "a note is still there once its document has found a partner" {
+  tab = open_tab("/")
+  tab.click("Ledgers")
+  tab.paste("Buyer’s ledger", "P\tInvoice\t2 Mar 2026\tJPY\t500\n")
+  tab.click("Reconcile")
+  tab.click("P")
+  tab.type("Note for the reconciliation", "Asked Lim")
+  tab.click("Close")
+  tab.click("Ledgers")
+  tab.paste("Seller’s ledger", "A\tInvoice\t2026-03-01\tJPY\t500\n")
+  tab.click("Reconcile")
+  tab.click("A")
+  expect tab.value("Note for the reconciliation") == "Asked Lim"
+  tab.type("Note for the reconciliation", "Lim agrees")
+  expect tab.value("Note for the reconciliation") == "Lim agrees"
+}
+
+test "a note whose document is renamed is shown until it's discarded" {
+  tab = open_tab("/")
+  tab.click("INV-2607")
+  tab.type("Note for the reconciliation", "Asked Lim")
+  tab.click("Close")
+  tab.click("Ledgers")
+  tab.type("Seller’s ledger", "Ref,Date,Ccy,Amount\nINV-2670,2026-03-16,JPY,385000")
+  tab.click("Sign off")
+  expect tab.texts(css(".stray-note span"))
+    == ["The ledgers no longer have INV2607, so its note is left out of the export: “Asked Lim”"]
+  tab.click("Discard the note on INV2607")
+  expect tab.count(css(".stray-note")) == 0
+}
