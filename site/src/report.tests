@@ -1,0 +1,34 @@
+import ./books { Books }
+import ./helpers { invoice, march }
+import ./line { Amount }
+
+type Few = Int where 1 <= it <= 3
+
+data Drawn { side: Side, is_credit: Bool, name: Few, target: Few, size: Few, is_euro: Bool }
+
+fn line_of(one: Drawn) -> Line {
+  dollars = if one.is_credit { -one.size } else { one.size }
+  Line {
+    ..invoice(one.side, Amount(dollars), dollars * 150, reference: "R{one.name}"),
+    kind: if one.is_credit { :credit_note } else { :invoice },
+    applies_to: "R{one.target}",
+    currency: if one.is_euro { "EUR" } else { "USD" },
+  }
+}
+
+test "each note is in the report once, whatever rows are added later" (
+  first: List<Drawn>,
+  later: List<Drawn>,
+) {
+  var work = Work { month_end: march(31), closing: march(31) }
+  noted = Books(first.map(line_of), work.choices).items
+  for at, item in noted { work.notes[item.id] = "[{at}]" }
+
+  statement = Books((first + later).map(line_of), work.choices).statement(march(31))
+  written = explanations(statement, work).rows.map(row => match row[3] {
+    :words(note) => Text(note)
+    :yen(_) => panic("a note is words")
+  })
+
+  for at in 0..noted.size { expect written.count(note => note.contains("[{at}]")) == 1 }
+}
