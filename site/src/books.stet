@@ -5,8 +5,8 @@ import ./layers { Layers, explain }
 import ./line { Line, Side, balance, exact_gap }
 import ./pairing { Basis, Choices, Placement }
 
-// The lines of both ledgers that are about one piece of trade.
-pub data Item { id: Text, basis: Basis, lines: List<Line> }
+// The lines of both ledgers that are about one piece of trade, and the keys of their documents.
+pub data Item { id: Text, basis: Basis, lines: List<Line>, documents: Set<Text> = Set() }
 
 pub type Books { pub readonly lines: List<Line>, pub readonly items: List<Item> }
   // Pairing never loses a line, counts one twice or changes one.
@@ -72,7 +72,9 @@ fn gather(lines: [Line], placements: [Placement]) -> List<Item> {
     }
 
     (id, basis) = (placements[at].item_id, placements[at].basis)
-    items.get_or_insert(id, Item { id, basis, lines: [] }).lines.push(line)
+    edit item = items.get_or_insert(id, Item { id, basis, lines: [] })
+    item.lines.push(line)
+    item.documents.add(placements[at].document)
   }
 
   items.values()

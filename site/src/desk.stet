@@ -5,11 +5,11 @@ import time { Date }
 import unicode
 import extra/undo
 import ./advice
-import ./books { Books }
+import ./books { Books, Item }
 import ./corrections { Difference, settle }
 import ./ledger
 import ./line { Line, Ownership, Side }
-import ./pairing { document_key }
+import ./notes
 import ./report { Report }
 import ./sample
 import ./work { SignOff, Work, Workpaper }
@@ -41,6 +41,7 @@ pub live books = Books(@sold.lines + @bought.lines, @choices)
 pub live statement = @books.statement(@closing)
 pub live settlement = settle(@statement, @work.assignments)
 pub live report = Report(@saved.value, @statement, @problem_count)
+pub live stray_notes = notes.strays(@work.notes, @books.items)
 pub live suggestions = advice.suggestions(@statement, @work.assignments, @usual_ownership)
 
 // These include the differences that have been assigned already.
@@ -105,20 +106,15 @@ pub fn assign(difference: Difference, side: Side?) {
   })
 }
 
-pub fn set_note(item_id: Str, note: Str) {
-  revise(it => it.notes[item_id] = note, gesture: "note on {item_id}")
+pub fn set_note(item: Item, note: Str) {
+  revise(it => notes.rewrite(edit it.notes, item, note), gesture: "note on {item.id}")
 }
 
-// The pair takes the id of the seller's document, so a note on the buyer's moves there.
+pub fn discard_note(key: Str) { revise(it => _ = it.notes.swap_remove(key)) }
+
 pub fn pair(one: Line, other: Line) {
   (sale, purchase) = if one.side == :seller { (one, other) } else { (other, one) }
-  revise(it => {
-    it.choices.pair(sale, purchase)
-    if it.notes.swap_remove(document_key(purchase)) is some(moved) {
-      edit note = it.notes.get_or_insert(document_key(sale), "")
-      note = "{note}\n{moved}".trim()
-    }
-  })
+  revise(it => it.choices.pair(sale, purchase))
 }
 
 pub fn separate(lines: [Line]) { revise(it => it.choices.separate(lines)) }

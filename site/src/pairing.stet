@@ -22,15 +22,15 @@ pub table Basis | label: Str {
 pub data Choices { pairs: Map<Text, Text> = Map(), kept_apart: Set<Text> = Set() }
 pub Choices is Json
 
-// The item that a line goes in, and why.
-pub data Placement { item_id: Text, basis: Basis }
+// The key of a line's document, the item that it goes in, and why.
+pub data Placement { document: Text, item_id: Text, basis: Basis }
 
 // All the lines that have one key. `side` is none if both ledgers have the document. `first` is the
 // line that stands for them, by `precedence`.
 data Document { first: Line, side: Side?, seller_excess: Amount = 0, placement: Placement }
 
 // A fee goes with its invoice, but a credit note or a payment is a document of its own.
-pub fn document_key(line: Line) -> Text {
+fn document_key(line: Line) -> Text {
   reference = if line.kind == :fee { target(line) } else { line.reference }
   key_of(family(line.kind), reference, line.currency)
 }
@@ -69,6 +69,9 @@ fn key_of(kind: Kind, reference: Str, currency: Str) -> Text {
   "{kind.name}:{reference_key(reference)}:{currency}"
 }
 
+// What a key still has of its document's reference.
+pub fn reference_in(key: Str) -> Text { (key.split(':').list().get(1) else key).upper_ascii() }
+
 // Punctuation is dropped except between digits, where it tells 1-11 from 11-1.
 fn reference_key(reference: Str) -> Text {
   var key = "", is_after_digit = false, is_after_break = false
@@ -103,7 +106,7 @@ pub fn propose(lines: [Line], choices: Choices) -> List<Placement> {
 fn collect(lines: [Line], keys: [Text]) -> Map<Text, Document> {
   var documents = Map<Text, Document>()
   for at, line in lines {
-    placement = Placement { item_id: keys[at], basis: :none_found }
+    placement = Placement { document: keys[at], item_id: keys[at], basis: :none_found }
     edit document =
       documents.get_or_insert(keys[at], Document { first: line, side: line.side, placement })
     document.seller_excess += if line.side == :seller { line.amount() } else { -line.amount() }
@@ -134,7 +137,7 @@ fn Document.is_loose(self) -> Bool { @placement.basis == :none_found }
 
 fn join(edit documents: Map<Text, Document>, host: Str, guest: Str, basis: Basis) {
   documents[host].placement.basis = basis
-  documents[guest].placement = Placement { item_id: host, basis }
+  documents[guest].placement = Placement { document: guest, item_id: host, basis }
 }
 
 // A choice is ignored while the ledgers don't have both of its documents, each on its own.

@@ -5,6 +5,7 @@ import ./corrections { Difference, Settlement, settle }
 import ./journal
 import ./layers { Layer }
 import ./line { Line, Side, balance }
+import ./notes
 import ./show
 import ./story
 import ./summary
@@ -152,7 +153,7 @@ fn explanations(statement: Statement, work: Work) -> Section {
       :words(summary.main_line(lines).reference),
       :words(entry.item.basis.label),
       :words(story.tell(lines, entry.layers, statement.closing, work.usual_ownership)),
-      :words(work.notes.get(entry.item.id) else ""),
+      :words(notes.on_item(work.notes, entry.item)),
     ])
   }
 

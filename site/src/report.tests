@@ -1,6 +1,7 @@
 import ./books { Books }
 import ./helpers { invoice, march }
 import ./line { Amount }
+import ./pairing { Choices }
 
 type Few = Int where 1 <= it <= 3
 
@@ -31,4 +32,17 @@ test "each note is in the report once, whatever rows are added later" (
   })
 
   for at in 0..noted.size { expect written.count(note => note.contains("[{at}]")) == 1 }
+}
+
+test "a note that's on no item is a stray, whatever the ledgers become" (
+  first: List<Drawn>,
+  later: List<Drawn>,
+) {
+  var written = Map<Text, Text>()
+  noted = Books(first.map(line_of), Choices {}).items
+  for at, item in noted { notes.rewrite(edit written, item, "[{at}]") }
+
+  items = Books(later.map(line_of), Choices {}).items
+  shown = items.map(item => notes.on_item(written, item)) + notes.strays(written, items).values()
+  for at in 0..noted.size { expect shown.count(note => note.contains("[{at}]")) == 1 }
 }

@@ -5,6 +5,7 @@ import ../books { Explained, Item }
 import ../corrections { differences_in }
 import ../desk
 import ../line { Line, Side }
+import ../notes
 import ../show
 import ../story
 import ../summary
@@ -68,8 +69,8 @@ view ItemSheet(entry: Explained, on.close) {
         key={entry.item.id}
         rows="2"
         readonly={desk.is_signed}
-        value={desk.work.notes.get(entry.item.id) else ""}
-        on.input={desk.set_note(entry.item.id, value)}
+        value={notes.on_item(desk.work.notes, entry.item)}
+        on.input={desk.set_note(entry.item, value)}
       ></textarea>
     </label>
   </dialog.Sheet>

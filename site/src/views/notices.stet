@@ -1,5 +1,6 @@
 // What the accountant should know before she trusts the figures.
 import ../desk
+import ../pairing
 import ../screens
 import ../show
 import ../timeline
@@ -44,6 +45,26 @@ pub view Notices() {
         "{desk.problem_count.with_noun("problem", "problems")}."
       </span>
       <button class="small" on.click={screens.go_to(:ledgers)}>"Show me"</button>
+    </div>
+  }
+  if screens.current == :sign_off { <StrayNotes/> }
+}
+
+view StrayNotes() {
+  for key, note in desk.stray_notes {
+    reference = pairing.reference_in(key)
+    <div class="notice stray-note">
+      <span>
+        "The ledgers no longer have {reference}, so its note is left out of the export: “{note}”"
+      </span>
+      <button
+        class="small"
+        aria-label="Discard the note on {reference}"
+        disabled={desk.is_signed}
+        on.click={desk.discard_note(key)}
+      >
+        "Discard"
+      </button>
     </div>
   }
 }
