@@ -121,3 +121,13 @@ test "the largest ledgers are still right to the yen" {
   // The shortfall is worth a thousandth of a yen, and the accepted part is rounded down.
   expect tab.texts(css(".layer-chip")) == ["Goods in transit +¥999,999,999,999,999", "Disputes +¥1"]
 }
+
+test "Undo brings back what was typed, after a file of about its size has replaced it" {
+  tab = with_ledgers(headings + sale, "")
+  tab.add_file("old.tsv", "text/plain", (headings + sale.replace("-20", "-19")).bytes)
+  tab.drop_files(css(".ledger-buyer"), ["old.tsv"])
+  tab.type("Buyer’s ledger", headings + sale)
+  tab.drop_files(css(".ledger-buyer"), ["old.tsv"])
+  tab.click("Undo")
+  expect tab.value("Buyer’s ledger") == headings + sale
+}
