@@ -131,3 +131,30 @@ test "Undo brings back what was typed, after a file of about its size has replac
   tab.click("Undo")
   expect tab.value("Buyer’s ledger") == headings + sale
 }
+
+test "Undo goes back through every ledger that was opened, however little they differ" {
+  versions = ["A", "A1", "B1", "B12345", "C12345", "C", ""].map(name => headings + name + sale)
+  tab = open_tab("/")
+  tab.click("Ledgers")
+  for at, version in versions {
+    tab.add_file("{at}.tsv", "text/plain", version.bytes)
+    tab.drop_files(css(".ledger-seller"), ["{at}.tsv"])
+  }
+
+  for version in versions.reversed() {
+    expect tab.value("Seller’s ledger") == version
+    tab.click("Undo")
+  }
+}
+
+test "keys in a row are undone together, and each paste by itself" {
+  tab = with_ledgers("", "")
+  tab.type("Seller’s ledger", "Ref")
+  tab.paste("Seller’s ledger", "er")
+  tab.press_in("Seller’s ledger", "e")
+  tab.press_in("Seller’s ledger", "n")
+  for version in ["Referen", "Refer", "Ref", ""] {
+    expect tab.value("Seller’s ledger") == version
+    tab.click("Undo")
+  }
+}
