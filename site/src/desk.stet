@@ -123,9 +123,10 @@ pub fn set_name(side: Side, name: Str) {
   revise(it => it.company(side).name = name, gesture: "{side.name}’s name")
 }
 
-// A paste is a step of its own, so that Undo can bring back what it replaced.
-pub fn set_ledger(side: Side, text: Str) {
-  is_typing = (text.size - @work.company(side).ledger.size).abs() <= 4
+// A paste, a file or a key that replaces a selection is a step of its own, so that Undo can bring
+// back what it replaced.
+pub fn set_ledger(side: Side, text: Str, is_from_key: Bool = false) {
+  is_typing = is_from_key and (text.size - @work.company(side).ledger.size).abs() <= 4
   revise(
     it => it.company(side).ledger = text,
     gesture: if is_typing { "{side.name}’s ledger" } else { "" },

@@ -55,7 +55,10 @@ pub view LedgerPane(side: Side, ledger: Ledger) {
       marks={@marks}
       disabled={desk.is_signed}
       value={edit @text}
-      on.input={desk.set_ledger(side, @text)}
+      on.input={
+        is_pasted = event.input_type is "insertFromPaste" | "insertFromDrop"
+        desk.set_ledger(side, @text, is_from_key: not is_pasted)
+      }
     />
     <Report ledger={ledger}/>
   </DropZone>
