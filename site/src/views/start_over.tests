@@ -1,4 +1,4 @@
-import test_tabs { css, open_tab }
+import test_tabs { BrowserTab, css, open_tab }
 
 with test_tabs
 
@@ -42,4 +42,20 @@ test "signed work is only replaced if she agrees, even if it's the untouched exa
   tab.click("Cancel")
   tab.click("Sign off")
   expect tab.texts(css(".stage"))[0].ends_with(" by Sato")
+}
+
+fn empty_the_ledgers(tab: BrowserTab) {
+  tab.click("Ledgers")
+  tab.type("Seller’s ledger", "")
+  tab.type("Buyer’s ledger", "")
+}
+
+test "notes aren't erased without asking, just because the ledgers have been emptied" {
+  tab = open_tab("/")
+  tab.click("INV-2604")
+  tab.type("Note for the reconciliation", "Asked Lim")
+  tab.click("Close")
+  empty_the_ledgers(tab)
+  tab.click("Load the example")
+  expect tab.is_visible("Replace it")
 }
