@@ -59,3 +59,38 @@ test "notes aren't erased without asking, just because the ledgers have been emp
   tab.click("Load the example")
   expect tab.is_visible("Replace it")
 }
+
+type Entered = nothing | name | terms | note | assignment | pair | ledger_in_undo
+
+test "she's asked before anything that she entered is erased, and only then" {
+  set_time_limit(120s)
+  entered = each(Entered.all)
+  tab = open_tab("/")
+  tab.click("Use my own ledgers")
+  if entered is :note | :assignment | :pair | :ledger_in_undo {
+    tab.paste("Seller’s ledger", "Ref,Date,Ccy,Amount\nA,2020-01-05,JPY,1")
+    tab.paste("Buyer’s ledger", "Ref,Date,Ccy,Amount\nP,2020-01-05,JPY,2")
+    tab.click("Reconcile")
+    tab.click("A")
+    if entered == :note { tab.type("Note for the reconciliation", "Asked Lim") }
+    if entered == :assignment { tab.click("Buyer corrects A, Unresolved") }
+    if entered == :pair {
+      tab.type("Pair with a buyer’s document", "P")
+      tab.click("P · JPY 2 · 5 Jan")
+    }
+
+    tab.click("Close")
+    empty_the_ledgers(tab)
+  }
+
+  if entered == :name { tab.type("Seller’s name", "Kaiyo") }
+  if entered == :terms {
+    tab.type("Where a line has no terms, ownership passes", "on arrival")
+  }
+
+  // A reload leaves what's saved, and nothing to undo.
+  if entered != :ledger_in_undo { tab.reload() }
+  tab.click("Ledgers")
+  tab.click("Load the example")
+  expect tab.is_visible("Replace it") == (entered != :nothing)
+}
