@@ -50,9 +50,11 @@ pub live suggested_sides = advice.suggestions(@statement, Map(), @usual_ownershi
 pub live is_example =
   @seller_text == sample.example().seller.ledger and @buyer_text == sample.example().buyer.ledger
 
-// Sliding the example's date about isn't work that anyone would miss.
-pub live has_work_to_lose = not (@seller_text.is_blank() and @buyer_text.is_blank())
-  and (@is_signed or Work { ..@work, closing: @month_end } != sample.example())
+// Sliding the example's date about isn't work that anyone would miss. What Undo could bring back is.
+live is_untouched_example = Work { ..@work, closing: @month_end } == sample.example()
+live is_blank =
+  @work == Work { month_end: @month_end, closing: @closing } and not @can_undo and not @can_redo
+pub live has_work_to_lose = @is_signed or not (@is_untouched_example or @is_blank)
 
 pub live can_undo = @history.can_undo()
 pub live can_redo = @history.can_redo()
