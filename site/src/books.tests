@@ -319,3 +319,15 @@ test "an item that's paired by reference, or not at all, holds no guess to overr
     expect item.lines.all(line => item_of(Books(lines, choices), item.lines[0]).lines.has(line))
   }
 }
+
+test "a fee that stands by itself is set apart under its own number" {
+  lines = [
+    fee_of(:seller, "F", 5, "A"),
+    credit(:seller, "CN", 1, march(11), applies_to: "F"),
+    fee_of(:buyer, "F", 4, "B"),
+  ]
+  var choices = Choices {}
+  choices.separate(Books(lines, choices).items[0].lines)
+  expect grouping(lines) == ["netted: F, CN, F"]
+  expect choices.kept_apart == Set.of(["invoice:f:USD", "credit_note:cn:USD"].map(key => Text(key)))
+}
