@@ -55,7 +55,7 @@ test "the accountant can pair, re-pair and separate" {
   expect grouping([a, p], choices: choices) == ["none_found: A", "none_found: P"]
   choices.pair(a, p)
   expect grouping([a, p, q], choices: choices) == ["hand: A, P", "none_found: Q"]
-  choices.separate([a, p])
+  choices.separate(Books([a, p, q], choices).items[0].documents)
   expect grouping([a, p, q], choices: choices).size == 3
 }
 
@@ -136,7 +136,7 @@ test "each decision by hand is followed, and loses no line" (
       :separate(at) => {
         joined = books.items.filter(item => item.basis is not (:reference | :none_found)).get(at)
           else continue
-        choices.separate(joined.lines)
+        choices.separate(joined.documents)
         apart = Books(lines, choices)
         expect joined.lines.all(line => item_of(apart, line).lines.size < joined.lines.size)
       }
@@ -248,7 +248,7 @@ test "an invoice that's set apart from one credit note isn't netted with the nex
   expect grouping(lines) == ["netted: A, C, A", "none_found: D"]
 
   var choices = Choices {}
-  choices.separate(Books(lines, choices).items[0].lines)
+  choices.separate(Books(lines, choices).items[0].documents)
   expect grouping(lines, choices: choices) == ["reference: A, A", "none_found: C", "none_found: D"]
 }
 
@@ -315,7 +315,7 @@ test "an item that's paired by reference, or not at all, holds no guess to overr
   for item in Books(lines, Choices {}).items {
     if item.basis is not (:reference | :none_found) { continue }
     var choices = Choices {}
-    choices.separate(item.lines)
+    choices.separate(item.documents)
     expect item.lines.all(line => item_of(Books(lines, choices), item.lines[0]).lines.has(line))
   }
 }
@@ -327,7 +327,7 @@ test "a fee that stands by itself is set apart under its own number" {
     fee_of(:buyer, "F", 4, "B"),
   ]
   var choices = Choices {}
-  choices.separate(Books(lines, choices).items[0].lines)
+  choices.separate(Books(lines, choices).items[0].documents)
   expect grouping(lines) == ["netted: F, CN, F"]
   expect choices.kept_apart == Set.of(["invoice:f:USD", "credit_note:cn:USD"].map(key => Text(key)))
 }

@@ -50,10 +50,13 @@ pub live suggested_sides = advice.suggestions(@statement, Map(), @usual_ownershi
 pub live is_example =
   @seller_text == sample.example().seller.ledger and @buyer_text == sample.example().buyer.ledger
 
-// Sliding the example's date about isn't work that anyone would miss. What Undo could bring back is.
+// Sliding the example's date about isn't work that anyone would miss. What Undo could bring back
+// is.
 live is_untouched_example = Work { ..@work, closing: @month_end } == sample.example()
+
 live is_blank =
   @work == Work { month_end: @month_end, closing: @closing } and not @can_undo and not @can_redo
+
 pub live has_work_to_lose = @is_signed or not (@is_untouched_example or @is_blank)
 
 pub live can_undo = @history.can_undo()
@@ -119,7 +122,7 @@ pub fn pair(one: Line, other: Line) {
   revise(it => it.choices.pair(sale, purchase))
 }
 
-pub fn separate(lines: [Line]) { revise(it => it.choices.separate(lines)) }
+pub fn separate(item: Item) { revise(it => it.choices.separate(item.documents)) }
 
 pub fn set_name(side: Side, name: Str) {
   revise(it => it.company(side).name = name, gesture: "{side.name}’s name")

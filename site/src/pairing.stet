@@ -224,12 +224,12 @@ fn amount_likeness(document: Document) -> Text? {
 }
 
 pub fn Choices.pair(edit self, sold: Line, bought: Line) {
-  @separate([sold, bought])
+  @separate(Set.of([document_key(sold), document_key(bought)]))
   @pairs[document_key(sold)] = document_key(bought)
 }
 
-pub fn Choices.separate(edit self, lines: [Line]) {
-  for key in lines.map(document_key) {
+pub fn Choices.separate(edit self, documents: Set<Text>) {
+  for key in documents {
     @pairs.retain((sold, bought) => sold != key and bought != key)
     @kept_apart.add(key)
   }

@@ -16,7 +16,7 @@ pub view Partner(item: Item) {
     :reference => {}
     :currencies | :amount | :netted | :hand => <button
       class="small separate"
-      on.click={desk.separate(item.lines)}
+      on.click={desk.separate(item)}
     >
       <Icon name={icons.unlink}/>"These don’t belong together"
     </button>
