@@ -267,3 +267,16 @@ test "a number is read only if its symbol is that of its currency" {
     expect not problems_in("{start};1{symbol}00;;100").is_empty()
   }
 }
+
+test "12.000 isn't read as twelve" {
+  (currency, written) = each(("JPY", "12.000"), ("EUR", "12.000"), ("USD", "(12.500)"))
+  expect problems_in("{headings}A;2026-03-10;{currency};{written};150")
+    == ["2: Amount “{written}” isn’t a number of {currency}, such as 1,234.50."]
+}
+
+test "three decimal places are read where the point can't mark thousands" {
+  expect line_of("A;2026-03-10;KWD;12.500;490").yen() == 6125
+  expect line_of("A;2026-03-10;USD;1,200.000;150").yen() == 180_000
+  expect line_of("A;2026-03-10;USD;0.500;150").yen() == 75
+  expect line_of("A;2026-03-10;EUR;1,000;162.125").yen() == 162_125
+}
