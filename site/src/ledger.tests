@@ -280,3 +280,26 @@ test "three decimal places are read where the point can't mark thousands" {
   expect line_of("A;2026-03-10;USD;0.500;150").yen() == 75
   expect line_of("A;2026-03-10;EUR;1,000;162.125").yen() == 162_125
 }
+
+type Thousands = Int where 1 <= it <= 1001
+type Remainder = Int where 0 <= it <= 999
+
+test "thousands that are marked by points are refused in each column of money" (
+  thousands: Thousands,
+  remainder: Remainder,
+) {
+  whole = thousands * 1000 + remainder
+  for form in ["#", "-#", "(#)", "#-", "△#", "▲ #", "¥#", "# 円", "(¥#)", "−￥#"] {
+    for cells in ["JPY;#", "JPY;9,000,000;;;;#", "KWD;1;;#;Payment"] {
+      row = "{headings}A;2026-03-10;{cells.replace("#", form)}"
+      expect problems_in(row.replace("#", whole.with_commas())).is_empty()
+      expect problems_in(row.replace("#", whole.with_commas().replace(",", "."))).size == 1
+    }
+  }
+}
+
+test "a currency of a thousand parts keeps its third place, in an amount and in a fee" {
+  currency = each("BHD", "IQD", "JOD", "KWD", "LYD", "OMR", "TND")
+  line = line_of("A;2026-03-10;{currency};12.500;400;;;1.125")
+  expect line.amount() == 12.5 and line.fees.amount == 1.125
+}
