@@ -23,8 +23,20 @@ pub fn squeezed(cell: Str) -> Text {
 pub fn read_amount(cell: Str, currency: Str) -> Amount? {
   var text = plain(cell)
   for symbol in symbols_of(currency).words() { text = text.replace(symbol, " ") }
-  if without_minus(text.trim()) is some(digits) { return -(try Amount.read(try ungrouped(digits))) }
-  Amount.read(try ungrouped(text))
+  if without_minus(text.trim()) is some(digits) { return -(try read_unsigned(digits, currency)) }
+  read_unsigned(text, currency)
+}
+
+fn read_unsigned(number: Str, currency: Str) -> Amount? {
+  has_third_place = currency is "BHD" | "IQD" | "JOD" | "KWD" | "LYD" | "OMR" | "TND"
+  if point_may_mark_thousands(number) and not has_third_place { return none }
+  Amount.read(try ungrouped(number))
+}
+
+// Some write twelve thousand as 12.000.
+fn point_may_mark_thousands(number: Str) -> Bool {
+  (whole, some(fraction)) = number.trim().cut('.') else return false
+  1 <= whole.size <= 3 and not whole.starts_with("0") and fraction.size == 3
 }
 
 // Any other symbol says that the number is in another currency.

@@ -192,7 +192,8 @@ test "each column goes to its own field" {
 test "a ledger's values are read as they were written" (cents: i32, rate_in_sen: u16, day: u8) {
   (amount, sen) = (Amount.units(Int(cents) * 10), Int(rate_in_sen) + 1)
   booked = march(Int(day) % 31 + 1)
-  line = line_of("A;{booked};USD;{amount};{sen / 100}.{(sen % 100).zero_pad(2)}")
+  in_cents = amount.text().strip_suffix("0") else panic("its third place is empty")
+  line = line_of("A;{booked};USD;{in_cents};{sen / 100}.{(sen % 100).zero_pad(2)}")
   expect line.amount() == amount and line.booked == booked
 
   // Cents times sen are ten-thousandths of a yen.
