@@ -80,3 +80,20 @@ test "a netted return's dates and terms change nothing that's said of its invoic
 
   expect told([sent, returned, net]) == told([sent, note, net])
 }
+
+const at_sea = Line { ..sale, booked: march(25), shipped: march(25), arrived: april(6) }
+
+test "a later booking of more than is at sea is mentioned" {
+  lines = [at_sea, Line { ..invoice(:buyer, 1500, 225_000), booked: april(6) }]
+  expect explain(lines, march(31)) == Layers { transit: 150_000 }
+  expect told(lines).ends_with("the seller has USD 1,000.00 and the buyer USD 1,500.00.")
+}
+
+test "a later booking of less than had arrived is mentioned" {
+  lines = [
+    Line { ..at_sea, arrived: march(28) },
+    Line { ..invoice(:buyer, 700, 105_000), booked: april(6) },
+  ]
+  expect explain(lines, march(31)) == Layers { unresolved: 150_000 }
+  expect told(lines).ends_with("the seller has USD 1,000.00 and the buyer USD 700.00.")
+}
