@@ -1,7 +1,7 @@
 import time
 import ./helpers { april, invoice, march }
 import ./layers { explain }
-import ./line { Money }
+import ./line { Money, Side }
 
 const sale = invoice(:seller, 1000, 150_000)
 
@@ -96,4 +96,28 @@ test "a later booking of less than had arrived is mentioned" {
   ]
   expect explain(lines, march(31)) == Layers { unresolved: 150_000 }
   expect told(lines).ends_with("the seller has USD 1,000.00 and the buyer USD 700.00.")
+}
+
+type Hundreds = Int where -1 <= it <= 3
+
+test "what one side books after the close is mentioned just if it's another total" (
+  early: Side,
+  later: List<Hundreds>,
+  arrived: (Bool, Day)?,
+  is_euro: Bool,
+) {
+  first = Line { ..invoice(early, 200, 30_000), shipped: march(1), arrived: either_month(arrived) }
+  answers = later.map(hundreds => Line {
+    ..invoice(early.other(), Amount(hundreds * 100), hundreds * 15_000),
+    booked: april(6),
+    currency: if is_euro { "EUR" } else { "USD" },
+  })
+
+  story = told([first] + answers)
+  if later.is_empty() or later.sum() == 2 or is_euro {
+    expect not story.contains("USD")
+  } else {
+    expect story.contains("USD 200.00")
+    expect story.contains(show.amount(Amount(later.sum() * 100), "USD"))
+  }
 }
