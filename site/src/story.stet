@@ -1,7 +1,7 @@
 // Says in words why an item's gap is what it is.
 import time { Date }
 import ./advice
-import ./finding { diagnose, has_payment }
+import ./finding { diagnose, has_one_currency, has_payment }
 import ./layers { Layers, max_rate_spread_percent }
 import ./line { Amount, Line, Ownership }
 import ./show
@@ -11,7 +11,7 @@ import ./tally { Tally }
 pub fn tell(lines: [Line], layers: Layers, closing: Date, usual: Ownership) -> Text {
   now = Tally.at(lines, closing)
   currency = lines[0].currency
-  match diagnose(lines, closing) {
+  cause = match diagnose(lines, closing) {
     :not_yet_booked => "Neither side had booked this by {show.day(closing)}."
     :amounts_agree =>
       "Both sides have {show.amount(now.seller.amount(), currency)} in their books.{rates(layers)}"
@@ -24,12 +24,13 @@ pub fn tell(lines: [Line], layers: Layers, closing: Date, usual: Ownership) -> T
       "The two sides have booked this in different currencies, so their amounts can’t be compared."
     :in_transit(side) => "The goods were on their way on {show.day(closing)}, and only the {side.name} had booked them. "
       + ownership(lines, closing, usual)
-      + later_dispute(lines, layers)
     :booked_apart =>
       "Some or all of this was booked before the close by one side, and after it by the other."
         + why_not_in_transit(lines, closing)
     :unmatched(side) => "Only the {side.name} has booked this.{why_not_in_transit(lines, closing)}"
   }
+
+  cause + later_totals(lines, layers, closing)
 }
 
 fn rates(layers: Layers) -> Text {
@@ -64,9 +65,14 @@ fn ownership(lines: [Line], closing: Date, usual: Ownership) -> Text {
   "Ownership passes {point.label}, so {outcome}."
 }
 
-fn later_dispute(lines: [Line], layers: Layers) -> Text {
-  if layers.dispute == 0 and layers.fees == 0 { return "" }
+// While only one side has booked the goods, the figures at the close don't show how the two differ.
+fn later_totals(lines: [Line], layers: Layers, closing: Date) -> Text {
+  early = Tally.at(lines, closing).lone_side() else return ""
   (later, currency) = (Tally.in_the_end(lines), lines[0].currency)
+  if later.totals_agree() or not has_one_currency(lines) { return "" }
+
+  is_booked_later = lines.any(line => line.side != early and line.booked > closing)
+  if not is_booked_later and layers.fees == 0 { return "" }
   " Once everything is booked, the seller has {show.amount(later.seller.amount(), currency)} "
     + "and the buyer {show.amount(later.buyer.amount(), currency)}."
 }
