@@ -51,3 +51,23 @@ test "equal lots go with the buyer's lines by date, in any order of the rows" {
   expect layers_of(rows, closing: april(6)).sorted_by(layers => layers.total())
     == [Layers { exchange: 5000 }, Layers { exchange: 15_000 }]
 }
+
+type Fate = booked_in_time | booked_late | still_at_sea | booked_on_arrival
+type Fates = List<(Fate, Bool)> where it.size <= 6
+
+test "each lot is explained as it would be under a reference of its own" (fates: Fates) {
+  var lots: List<List<Line>> = [[landed, received(6000, march(20))]]
+  for at, (fate, is_in_two_lines) in fates {
+    (dollars, shipped) = (100 * (at + 1), march(11 + at))
+    arrived = if fate is :booked_in_time | :booked_late { march(28) } else { april(6) }
+    parts: List<Int> = if is_in_two_lines { [dollars - 30, 30] } else { [dollars] }
+    var lot = parts.map(part => sent(part, shipped, arrived: arrived))
+    if fate != :still_at_sea {
+      lot.push(received(dollars, if fate == :booked_in_time { march(28) } else { april(6) }))
+    }
+
+    lots.push(lot)
+  }
+
+  expect layers_of(lots.flat_map(lot => lot)) == lots.flat_map(lot => layers_of(lot))
+}
