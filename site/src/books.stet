@@ -6,7 +6,14 @@ import ./line { Line, Side, balance, exact_gap }
 import ./pairing { Basis, Choices, Placement }
 
 // The lines of both ledgers that are about one piece of trade, and the keys of their documents.
-pub data Item { id: Text, basis: Basis, lines: List<Line>, documents: Set<Text> = Set() }
+// `lot` is its shipment date, if it's one lot of an invoice.
+pub data Item {
+  id: Text,
+  basis: Basis,
+  lot: Date?,
+  lines: List<Line>,
+  documents: Set<Text> = Set(),
+}
 
 pub type Books { pub readonly lines: List<Line>, pub readonly items: List<Item> }
   // Pairing never loses a line, counts one twice or changes one.
@@ -71,8 +78,8 @@ fn gather(lines: [Line], placements: [Placement]) -> List<Item> {
       items.values().sum(item => exact_gap(item.lines, closing)) == exact_gap(lines[..at], closing)
     }
 
-    (id, basis) = (placements[at].item_id, placements[at].basis)
-    edit item = items.get_or_insert(id, Item { id, basis, lines: [] })
+    (id, basis, lot) = (placements[at].item_id, placements[at].basis, placements[at].lot)
+    edit item = items.get_or_insert(id, Item { id, basis, lot, lines: [] })
     item.lines.push(line)
     item.documents.add(placements[at].document)
   }

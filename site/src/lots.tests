@@ -1,8 +1,7 @@
-import time { Date }
 import ./books { Books }
 import ./helpers { april, invoice, march }
 import ./layers { Layers }
-import ./line { Amount, Line }
+import ./line { Money }
 import ./pairing { Choices }
 
 fn sent(dollars: Int, shipped: Date, arrived: Date? = none, rate: Int = 150) -> Line {
@@ -70,4 +69,120 @@ test "each lot is explained as it would be under a reference of its own" (fates:
   }
 
   expect layers_of(lots.flat_map(lot => lot)) == lots.flat_map(lot => layers_of(lot))
+}
+
+fn fee(side: Side, dollars: Int) -> Line {
+  line = invoice(side, Amount(dollars), dollars * 150)
+  Line { ..line, kind: :fee, goods: Money {}, fees: line.goods }
+}
+
+test "fee lines go with the first lot, and an included fee stays with its line" {
+  with_freight = Line { ..at_sea, fees: fee(:seller, 40).fees }
+  lines = [fee(:seller, 100), with_freight, landed, received(6000, march(20)), fee(:buyer, 10)]
+  expect layers_of(lines) == [Layers { exchange: 6000, fees: 13_500 }, Layers { transit: 606_000 }]
+}
+
+test "an invoice stays whole if a line has no shipment date, or a lot comes to nothing or less" {
+  odd = each(Line { ..at_sea, shipped: none }, sent(0, march(27)), sent(-1, march(27)))
+  expect layers_of([landed, at_sea, odd, received(6000, march(20))]).size == 1
+}
+
+test "an invoice stays whole if the buyer has too many lines, or no invoice line" {
+  first = received(6000, march(20))
+  expect layers_of([landed, at_sea, first, received(4000, april(6)), first]).size == 1
+  expect layers_of([landed, at_sea]).size == 1
+  expect layers_of([landed, at_sea, fee(:buyer, 10)]).size == 1
+}
+
+test "an invoice stays whole if a credit note is netted against it, and not if it's left apart" {
+  lines = [landed, at_sea, received(6000, march(20)), received(3900, april(6))]
+  (dollars, items) = each((100, 1), (70, 3))
+  note = Line { ..invoice(:seller, Amount(-dollars), -150 * dollars), kind: :credit_note }
+  expect layers_of(lines[..] + [note]).size == items
+}
+
+test "freight that the buyer adds to the last lot isn't a dispute" {
+  lines = [landed, at_sea, fee(:seller, 100), received(6000, march(20)), received(4100, april(6))]
+  expect layers_of(lines, closing: april(6)) == [Layers { exchange: 10_100 }]
+}
+
+test "a lot that's marked down after the close isn't a dispute, though a fee differs" {
+  dear = Line { ..sent(4500, march(26), arrived: april(6)), fees: fee(:seller, 40).fees }
+  markdown = Line { ..sent(-500, march(26)), booked: april(2) }
+  expect layers_of([landed, dear, markdown, received(6000, march(20)), received(4000, april(6))])
+    == [Layers { unresolved: 687_000 }]
+}
+
+type Few = Int where 0 <= it <= 2
+type Day = Int where 1 <= it <= 4
+
+// Every other day has no line's date, so that a close can fall between them.
+fn date_of(day: Day) -> Date { march(2 * day) }
+
+data Part { hundreds: Few, fee: Few, booked: Day, arrived: Day?, rate: Few }
+
+// The seller marks a lot down by a second line, and the buyer books what's left.
+data Shipment { shipped: Day, sold: Part, markdown: Day?, bought: Part }
+type Shipments = List<Shipment> where 2 <= it.size <= 3
+
+fn line_of(side: Side, part: Part, dollars: Int) -> Line {
+  Line {
+    ..invoice(side, Amount(dollars), dollars * (149 + part.rate)),
+    fees: fee(side, 100 * part.fee).fees,
+    booked: date_of(part.booked),
+    arrived: part.arrived.map(date_of),
+  }
+}
+
+// What the buyer's last line is made to bring into agreement.
+type Agreed = goods | totals
+
+fn agreed_invoice(shipments: [Shipment], agreed: Agreed) -> List<Line> {
+  var lines = List<Line>()
+  for one in shipments {
+    (dollars, shipped) = (100 * (1 + one.sold.hundreds), date_of(one.shipped))
+    extra = if one.markdown is none { 0 } else { 50 }
+    lines.push(Line { ..line_of(:seller, one.sold, dollars + extra), shipped })
+    if one.markdown is some(day) {
+      lines.push(Line { ..sent(-50, shipped), booked: date_of(day) })
+    }
+
+    lines.push(line_of(:buyer, one.bought, dollars))
+  }
+
+  if agreed == :totals {
+    excess = lines.sum(line => if line.side == :seller { line.amount() } else { -line.amount() })
+    lines[lines.size - 1].goods.amount += excess
+  }
+
+  lines
+}
+
+test "on no date do lots make a dispute of an invoice that agrees in the end" (
+  shipments: Shipments,
+  agreed: Agreed,
+) {
+  for day in 1..=9 {
+    items = layers_of(agreed_invoice(shipments, agreed), closing: march(day))
+    expect items.size == 1 or items.all(layers => layers.dispute == 0)
+  }
+}
+
+fn by_item(lines: [Line], closing: Date) -> Map<Text, Layers> {
+  entries = Books(lines, Choices {}).statement(closing).entries
+  Map.of(entries, entry => (entry.item.id, entry.layers))
+}
+
+test "the order of the rows changes no lot's layers" (shipments: Shipments, agreed: Agreed) {
+  lines = agreed_invoice(shipments, agreed)
+  for day in 1..=9 {
+    expect by_item(lines, march(day)) == by_item(lines.reversed(), march(day))
+  }
+}
+
+test "equal lines that the buyer booked on one day go with the lots by their arrivals" {
+  sales = [sent(5000, march(10)), sent(5000, march(26), rate: 151)]
+  purchases = [april(6), march(20)].map(day => received(5000, april(6), arrived: day))
+  expect layers_of(sales[..] + purchases)
+    == [Layers { unresolved: 750_000 }, Layers { transit: 755_000 }]
 }

@@ -4,6 +4,7 @@ import time { Date }
 import unicode
 import ./cells
 import ./line { Amount, Kind, Line, Side }
+import ./lots
 
 // Documents with different references are paired by their amount only this close together.
 pub const max_days_apart = 45
@@ -22,8 +23,9 @@ pub table Basis | label: Str {
 pub data Choices { pairs: Map<Text, Text> = Map(), kept_apart: Set<Text> = Set() }
 pub Choices is Json
 
-// The key of a line's document, the item that it goes in, and why.
-pub data Placement { document: Text, item_id: Text, basis: Basis }
+// The key of a line's document, the item that it goes in, and why. `lot` is that item's shipment
+// date, if it's one lot of an invoice.
+pub data Placement { document: Text, item_id: Text, basis: Basis, lot: Date? = none }
 
 // All the lines that have one key. `side` is none if both ledgers have the document. `first` is the
 // line that stands for them, by `precedence`.
@@ -69,6 +71,8 @@ fn key_of(kind: Kind, reference: Str, currency: Str) -> Text {
   "{kind.name}:{reference_key(reference)}:{currency}"
 }
 
+fn lot_key(invoice: Str, shipped: Date) -> Text { "{invoice}:{shipped}" }
+
 // What a key still has of its document's reference.
 pub fn reference_in(key: Str) -> Text { (key.split(':').list().get(1) else key).upper_ascii() }
 
@@ -100,7 +104,25 @@ pub fn propose(lines: [Line], choices: Choices) -> List<Placement> {
   net_credit_notes(edit documents, choices)
   pair_alike(edit documents, choices, :currencies, reference_likeness)
   pair_alike(edit documents, choices, :amount, amount_likeness)
-  keys.map(key => documents[key].placement)
+  var placements = keys.map(key => documents[key].placement)
+  split_into_lots(edit placements, lines)
+  placements
+}
+
+// An invoice that has a credit note netted against it has another basis, and so stays whole.
+fn split_into_lots(edit placements: [Placement], lines: [Line]) {
+  var paired = Map<Text, List<Int>>()
+  for at, placement in placements {
+    if placement.basis == :reference { paired.get_or_insert(placement.document, []).push(at) }
+  }
+
+  for key, positions in paired {
+    days = lots.split(positions.map(at => lines[at])) else continue
+    for at, day in days {
+      id = lot_key(key, day)
+      placements[positions[at]] = Placement { document: id, item_id: id, basis: :reference, lot: day }
+    }
+  }
 }
 
 fn collect(lines: [Line], keys: [Text]) -> Map<Text, Document> {

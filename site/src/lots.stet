@@ -1,0 +1,84 @@
+// Divides an invoice that was shipped in parts into its lots, one for each shipment date.
+import time { Date }
+import ./layers { explain }
+import ./line { Amount, Line, Side }
+import ./tally { Tally }
+
+data Lot { shipped: Date, goods: Amount }
+
+// Takes the lines of an invoice that both ledgers have, and returns the shipment date of each one's
+// lot. It's none if the invoice stays whole.
+pub fn split(lines: [Line]) -> List<Date>? {
+  var free = try sellers_lots(lines)
+  purchases = buyers_positions(lines)
+  if free.size < 2 or free.any(lot => lot.goods <= 0) or purchases.is_empty() { return none }
+
+  // Fees stay with the first lot, and the buyer's lines are moved from there.
+  var days = lines.map(line => shipment_of(line) else free[0].shipped)
+  var unplaced = List<Int>()
+  for at in purchases {
+    if free.find_where(lot => lot.goods == lines[at].goods.amount) is some(found) {
+      days[at] = free.remove(found).shipped
+    } else {
+      unplaced.push(at)
+    }
+  }
+
+  if unplaced is [at] and free is [last] {
+    days[at] = last.shipped
+  } else if not unplaced.is_empty() {
+    return none
+  }
+
+  if makes_false_dispute(lines, days) { none } else { days }
+}
+
+// The date of the lot that a line is part of, if it's one of the seller's invoice lines.
+pub fn shipment_of(line: Line) -> Date? {
+  if is_invoice_of(line, :seller) { line.shipped } else { none }
+}
+
+fn is_invoice_of(line: Line, side: Side) -> Bool { line.side == side and line.kind == :invoice }
+
+// The earliest comes first. It's none if a line has no shipment date.
+fn sellers_lots(lines: [Line]) -> List<Lot>? {
+  var goods = Map<Date, Amount>()
+  for line in lines {
+    if is_invoice_of(line, :seller) {
+      goods.get_or_insert(try line.shipped, 0) += line.goods.amount
+    }
+  }
+
+  goods.map((shipped, amount) => Lot { shipped, goods: amount }).sorted_by(lot => lot.shipped)
+}
+
+// Where the buyer's invoice lines are, in order of booking. Those of one day go by their voyages
+// and then by their values, so that no figure depends on the order of the rows.
+fn buyers_positions(lines: [Line]) -> List<Int> {
+  List
+    .filled_by(lines.size, at => at)
+    .filter(at => is_invoice_of(lines[at], :buyer))
+    .sorted_by(at => {
+      line = lines[at]
+      voyage = [line.shipped, line.arrived].map(day => (day is none, day else line.booked))
+      values = [line.goods.amount.units, line.goods.yen, line.fees.amount.units, line.fees.yen]
+      (line.booked, voyage, values, line.ownership?.name else "")
+    })
+}
+
+// A lot can differ though its invoice agrees, as when the buyer adds the freight to the last one.
+fn makes_false_dispute(lines: [Line], days: [Date]) -> Bool {
+  in_the_end = Tally.in_the_end(lines)
+  if not in_the_end.goods_agree() and not in_the_end.totals_agree() { return false }
+
+  var lots = Map<Date, List<Line>>()
+  for at, line in lines { lots.get_or_insert(days[at], []).push(line) }
+  lots.any((_, lot) => is_ever_disputed(lot))
+}
+
+// The layers change only on a day that one of the lines gives.
+fn is_ever_disputed(lines: [Line]) -> Bool {
+  if Tally.in_the_end(lines).totals_agree() { return false }
+  days = Set.of(lines.flat_map(line => [some(line.booked), line.shipped, line.arrived]))
+  days.any(day => day is some(closing) and explain(lines, closing).dispute != 0)
+}
