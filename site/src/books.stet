@@ -1,8 +1,9 @@
 // Both ledgers, gathered into items, and the statement that they give on any closing date.
 import time { Date }
-import ./facts { booked_yen }
+import ./facts { booked_yen, is_lot_under_way, is_of_lot }
 import ./layers { Layers, explain }
 import ./line { Line, Side, balance, exact_gap }
+import ./lots
 import ./pairing { Basis, Choices, Placement }
 
 // The lines of both ledgers that are about one piece of trade, and the keys of their documents.
@@ -95,6 +96,31 @@ spec fn has_distinct_ids(items: [Item]) -> Bool {
 
 pub data Explained { item: Item, layers: Layers }
 
+fn explained(item: Item, closing: Date) -> Explained {
+  claim result.layers.exact_total() == exact_gap(item.lines, closing)
+  claim result.layers == explain(result.item.lines, closing)
+
+  // The item is as it was, but for the dates of a lot's fees.
+  claim result.item == Item { ..item, lines: result.item.lines }
+  claim result.item.lines.size == item.lines.size
+  claim every at, line in item.lines {
+    result.item.lines[at] == if item.lot is some(day) and not is_of_lot(line, day) {
+      Line { ..line, shipped: none, arrived: none }
+    } else {
+      line
+    }
+  }
+
+  // A lot is in transit only if its own shipment and arrival straddle the close.
+  claim if item.lot is some(day) and result.layers.transit != 0 {
+    is_lot_under_way(item.lines, day, closing)
+  }
+
+  shipped = item.lot else return Explained { item, layers: explain(item.lines, closing) }
+  lines = item.lines.map(line => lots.with_own_dates(line, shipped))
+  Explained { item: Item { ..item, lines }, layers: explain(lines, closing) }
+}
+
 pub type Statement {
   pub readonly closing: Date,
   pub readonly seller_balance: Int,
@@ -114,10 +140,9 @@ pub fn Books.statement(self, closing: Date) -> Statement {
   claim result.closing == closing
   claim result.seller_balance == booked_yen(@lines, :seller, closing)
   claim result.buyer_balance == booked_yen(@lines, :buyer, closing)
-  claim result.entries
-    == @items.map(item => Explained { item, layers: explain(item.lines, closing) })
+  claim result.entries == @items.map(item => explained(item, closing))
 
-  entries = @items.map(item => Explained { item, layers: explain(item.lines, closing) })
+  entries = @items.map(item => explained(item, closing))
   prove entries.sum(entry => entry.layers.exact_total())
     == @items.sum(item => exact_gap(item.lines, closing))
   Statement {

@@ -32,6 +32,20 @@ spec fn is_way_back(line: Line, lines: [Line]) -> Bool {
     and any other in lines { other.kind == :invoice and other.goods.amount.units > 0 }
 }
 
+// Whether a line's dates are those of the lot that was shipped on `day`.
+pub spec fn is_of_lot(line: Line, day: Date) -> Bool { line.kind != :fee or line.shipped == day }
+
+pub spec fn is_lot_under_way(lines: [Line], day: Date, closing: Date) -> Bool {
+  (any line in lines { is_of_lot(line, day) and line.shipped is some(start) and start <= closing })
+    and (any line in lines { is_of_lot(line, day) and line.arrived is some(end) and end > closing })
+    and every line in lines {
+      if line.kind == :invoice {
+        (if line.shipped is some(start) { start <= closing })
+          and (if line.arrived is some(end) { end > closing })
+      }
+    }
+}
+
 pub spec fn booked(lines: [Line], side: Side, closing: Date, measure: fn(Line) -> Int) -> Int {
   lines.sum(line => if line.side == side and line.booked <= closing { measure(line) } else { 0 })
 }

@@ -72,7 +72,10 @@ fn makes_false_dispute(lines: [Line], days: [Date]) -> Bool {
   if not in_the_end.goods_agree() and not in_the_end.totals_agree() { return false }
 
   var lots = Map<Date, List<Line>>()
-  for at, line in lines { lots.get_or_insert(days[at], []).push(line) }
+  for at, line in lines {
+    lots.get_or_insert(days[at], []).push(with_own_dates(line, days[at]))
+  }
+
   lots.any((_, lot) => is_ever_disputed(lot))
 }
 
@@ -81,4 +84,10 @@ fn is_ever_disputed(lines: [Line]) -> Bool {
   if Tally.in_the_end(lines).totals_agree() { return false }
   days = Set.of(lines.flat_map(line => [some(line.booked), line.shipped, line.arrived]))
   days.any(day => day is some(closing) and explain(lines, closing).dispute != 0)
+}
+
+// The first lot has all the fee lines, whose dates may be those of another lot's voyage.
+pub fn with_own_dates(line: Line, shipped: Date) -> Line {
+  if line.kind != :fee or line.shipped == shipped { return line }
+  Line { ..line, shipped: none, arrived: none }
 }

@@ -186,3 +186,29 @@ test "equal lines that the buyer booked on one day go with the lots by their arr
   expect layers_of(sales[..] + purchases)
     == [Layers { unresolved: 750_000 }, Layers { transit: 755_000 }]
 }
+
+test "the freight on a later lot doesn't put the first one at sea" {
+  freight = Line { ..fee(:seller, 100), shipped: march(26), arrived: april(6) }
+  expect layers_of([sent(6000, march(10)), at_sea, freight, received(4000, april(6))])
+    == [Layers { unresolved: 915_000 }, Layers { transit: 600_000 }]
+}
+
+test "the freight on a later lot doesn't keep the first one in port" {
+  freight = Line { ..fee(:seller, 100), booked: april(2), shipped: april(2) }
+  expect layers_of([at_sea, sent(500, april(2)), freight, received(4000, april(6))])
+    == [Layers { transit: 600_000 }, Layers {}]
+}
+
+test "a lot's own freight can give its arrival" {
+  freight = Line { ..fee(:seller, 100), shipped: march(10), arrived: april(2) }
+  expect layers_of([sent(6000, march(10)), at_sea, freight, received(4000, april(6))])
+    == [Layers { transit: 915_000 }, Layers { transit: 600_000 }]
+}
+
+test "the freight on a later lot doesn't hide that the first would be a false dispute" {
+  dear = sent(6500, march(10), arrived: march(20))
+  markdown = Line { ..sent(-500, march(10)), booked: march(18) }
+  freight = Line { ..fee(:seller, 100), shipped: march(26) }
+  lines = [dear, markdown, at_sea, freight, received(6000, march(20)), received(4000, april(6))]
+  expect layers_of(lines, closing: march(15)) == [Layers { unresolved: 990_000 }]
+}
