@@ -104,11 +104,12 @@ fn explained(item: Item, closing: Date) -> Explained {
   claim result.item == Item { ..item, lines: result.item.lines }
   claim result.item.lines.size == item.lines.size
   claim every at, line in item.lines {
-    result.item.lines[at] == if item.lot is some(day) and not is_of_lot(line, day) {
-      Line { ..line, shipped: none, arrived: none }
-    } else {
-      line
-    }
+    result.item.lines[at]
+      == if item.lot is some(day) and not is_of_lot(line, day) {
+        Line { ..line, shipped: none, arrived: none }
+      } else {
+        line
+      }
   }
 
   // A lot is in transit only if its own shipment and arrival straddle the close.

@@ -36,8 +36,12 @@ spec fn is_way_back(line: Line, lines: [Line]) -> Bool {
 pub spec fn is_of_lot(line: Line, day: Date) -> Bool { line.kind != :fee or line.shipped == day }
 
 pub spec fn is_lot_under_way(lines: [Line], day: Date, closing: Date) -> Bool {
-  (any line in lines { is_of_lot(line, day) and line.shipped is some(start) and start <= closing })
-    and (any line in lines { is_of_lot(line, day) and line.arrived is some(end) and end > closing })
+  (any line in lines {
+    is_of_lot(line, day) and line.shipped is some(start) and start <= closing
+  })
+    and (any line in lines {
+      is_of_lot(line, day) and line.arrived is some(end) and end > closing
+    })
     and every line in lines {
       if line.kind == :invoice {
         (if line.shipped is some(start) { start <= closing })

@@ -120,7 +120,12 @@ fn split_into_lots(edit placements: [Placement], lines: [Line]) {
     days = lots.split(positions.map(at => lines[at])) else continue
     for at, day in days {
       id = lot_key(key, day)
-      placements[positions[at]] = Placement { document: id, item_id: id, basis: :reference, lot: day }
+      placements[positions[at]] = Placement {
+        document: id,
+        item_id: id,
+        basis: :reference,
+        lot: day,
+      }
     }
   }
 }

@@ -1,6 +1,6 @@
 // The reconciliation as a few plain tables, which the page and both exports all draw from.
 import time { Date }
-import ./books { Explained, Statement }
+import ./books { Explained, Item, Statement }
 import ./corrections { Difference, Settlement, settle }
 import ./journal
 import ./layers { Layer }
@@ -30,10 +30,7 @@ pub data Report {
 pub fn Report.new(paper: Workpaper, statement: Statement, problem_count: Int) -> Report {
   work = paper.work
   settlement = settle(statement, work.assignments)
-  names = Map.of(
-    statement.entries,
-    entry => (entry.item.id, summary.main_line(entry.item.lines).reference),
-  )
+  names = Map.of(statement.entries, entry => (entry.item.id, summary.name(entry.item)))
   Report {
     title: "Intercompany reconciliation at {show.date(statement.closing)}",
     parties: "{work.name_of(:seller)} (seller) and {work.name_of(:buyer)} (buyer)",
@@ -138,7 +135,7 @@ fn documents(statement: Statement) -> Section {
 
 fn document_row(entry: Explained, closing: Date) -> List<Cell> {
   lines = entry.item.lines
-  var row = Side.all.map(side => Cell.words(references(lines, side)))
+  var row = Side.all.map(side => Cell.words(references(entry.item, side)))
   for side in Side.all { row.push(:yen(balance(lines, side, closing))) }
   row.push(:yen(entry.layers.total()))
   for layer in Layer.all { row.push(:yen(entry.layers.of(layer))) }
@@ -150,7 +147,7 @@ fn explanations(statement: Statement, work: Work) -> Section {
   for entry in statement.entries {
     lines = entry.item.lines
     rows.push([
-      :words(summary.main_line(lines).reference),
+      :words(summary.name(entry.item)),
       :words(entry.item.basis.label),
       :words(story.tell(lines, entry.layers, statement.closing, work.usual_ownership)),
       :words(notes.on_item(work.notes, entry.item)),
@@ -160,6 +157,7 @@ fn explanations(statement: Statement, work: Work) -> Section {
   Section { title: "Explanations", headings: ["Document", "Pairing", "Explanation", "Note"], rows }
 }
 
-fn references(lines: [Line], side: Side) -> Text {
-  lines.filter(line => line.side == side).map(line => line.reference).join(", ")
+fn references(item: Item, side: Side) -> Text {
+  listed = item.lines.filter(line => line.side == side).map(line => line.reference)
+  if listed.is_empty() { "" } else { show.reference(listed.join(", "), item.lot) }
 }

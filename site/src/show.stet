@@ -31,6 +31,11 @@ pub fn day(date: Date) -> Text {
 
 pub fn date(value: Date) -> Text { "{day(value)} {value.year}" }
 
+// A lot is told from the others of its invoice by its shipment date.
+pub fn reference(text: Str, lot: Date?) -> Text {
+  if lot is some(shipped) { "{text} (shipped {date(shipped)})" } else { text }
+}
+
 expect yen(-1_234_567) == "−¥1,234,567" and signed_yen(5) == "+¥5" and signed_yen(0) == "¥0"
 expect amount(-1200, "USD") == "−USD 1,200.00" and amount(1200, "JPY") == "JPY 1,200"
 expect amount(1.125, "KWD") == "KWD 1.125"

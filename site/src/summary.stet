@@ -1,5 +1,6 @@
 // The few facts by which an item is known in a list.
 import time { Date }
+import ./books { Item }
 import ./line { Line, Side, outward }
 import ./show
 import ./tally { Tally }
@@ -8,6 +9,8 @@ import ./tally { Tally }
 pub fn main_line(lines: [Line]) -> Line {
   lines.min_by(line => (line.kind != :invoice, Int(line.side))) else panic("an item has a line")
 }
+
+pub fn name(item: Item) -> Text { show.reference(main_line(item.lines).reference, item.lot) }
 
 pub fn memo(lines: [Line]) -> Text {
   lines.first_where(line => not line.memo.is_empty())?.memo else main_line(lines).kind.label

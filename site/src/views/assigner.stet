@@ -1,14 +1,15 @@
 // Chooses which side corrects a difference.
 import icons { Icon }
+import ../books { Item }
 import ../corrections { Difference }
 import ../desk
-import ../line { Line, Side }
+import ../line { Side }
 import ../summary
 
-pub view Assigner(difference: Difference, lines: [Line]) {
+pub view Assigner(difference: Difference, item: Item) {
   live assigned = desk.work.assignments.get(difference)
   live suggested = desk.suggested_sides.get(difference)
-  live subject = "{summary.main_line(lines).reference}, {difference.layer.label}"
+  live subject = "{summary.name(item)}, {difference.layer.label}"
 
   <div class="segmented assigner" role="group" aria-label="Who corrects {@subject}">
     for side in Side.all {

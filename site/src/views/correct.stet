@@ -23,11 +23,10 @@ pub view Correct() {
     var found = List<DifferenceRow>()
     for at, entry in desk.statement.entries {
       for difference in differences_in(entry) {
-        lines = entry.item.lines
         found.push(DifferenceRow {
           at,
-          document: summary.main_line(lines).reference,
-          memo: summary.memo(lines),
+          document: summary.name(entry.item),
+          memo: summary.memo(entry.item.lines),
           layer: difference.layer,
           yen: difference.yen,
         })
@@ -101,16 +100,14 @@ view NextSteps() {
 view Cell(item: Item, difference: Difference, field: Str) {
   match field {
     "document" => <div class="two-lines">
-      <button class="plain reference" on.click={item_sheet.open(item)}>
-        {summary.main_line(item.lines).reference}
-      </button>
+      <button class="plain reference" on.click={item_sheet.open(item)}>{summary.name(item)}</button>
       <small>{summary.memo(item.lines)}</small>
     </div>
     "layer" => <span class="layer-chip layer-{difference.layer.name}">
       {difference.layer.label}
     </span>
     "yen" => <strong class="number">{show.signed_yen(difference.yen)}</strong>
-    "side" => <Assigner difference={difference} lines={item.lines}/>
+    "side" => <Assigner difference={difference} item={item}/>
     else => <JournalEntry difference={difference}/>
   }
 }

@@ -27,7 +27,7 @@ pub view OpenItem() {
 
 view ItemSheet(entry: Explained, on.close) {
   live lines = entry.item.lines
-  live reference = summary.main_line(@lines).reference
+  live reference = summary.name(entry.item)
   live voyage = summary.voyage(@lines)
 
   <dialog.Sheet side={:right} class="item-sheet" aria-label={@reference} on.close={on.close()}>
@@ -60,7 +60,7 @@ view ItemSheet(entry: Explained, on.close) {
         <span class="layer-chip layer-{difference.layer.name}">
           "{difference.layer.label} " <b>{show.signed_yen(difference.yen)}</b>
         </span>
-        <Assigner difference={difference} lines={@lines}/>
+        <Assigner difference={difference} item={entry.item}/>
       </div>
     }
     <label>

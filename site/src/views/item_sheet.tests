@@ -1,4 +1,4 @@
-import test_tabs { css, open_tab }
+import test_tabs { BrowserTab, css, open_tab }
 
 with test_tabs
 
@@ -74,4 +74,42 @@ test "a note whose document is renamed is shown until it's discarded" {
     == ["The ledgers no longer have INV2607, so its note is left out of the export: “Asked Lim”"]
   tab.click("Discard the note on INV2607")
   expect tab.count(css(".stray-note")) == 0
+}
+
+fn open_two_lots() -> BrowserTab {
+  tab = open_tab("/")
+  tab.click("Ledgers")
+  tab.type(
+    "Seller’s ledger",
+    "Ref,Date,Ccy,Amount,Rate,Shipped,Arrived\n"
+      + "A,2026-03-10,USD,6000,150,2026-03-10,2026-03-20\n"
+      + "A,2026-03-26,USD,4000,150,2026-03-26,2026-04-06",
+  )
+  tab.type("Buyer’s ledger", "Ref,Date,Ccy,Amount,Rate\nA,2026-03-20,USD,6000,149")
+  tab.click("Reconcile")
+  tab
+}
+
+test "each lot goes by its shipment date, on every screen and in the export" {
+  tab = open_two_lots()
+  expect tab.texts(css(".reference, .items .layer-chip")) == [
+    "A (shipped 26 Mar 2026)", "Goods in transit +¥600,000",
+    "A (shipped 10 Mar 2026)", "Exchange rates +¥6,000",
+  ]
+  tab.click("Correct")
+  tab.click("Buyer corrects A (shipped 26 Mar 2026), Goods in transit")
+  tab.click("A (shipped 10 Mar 2026)")
+  expect tab.texts(css(".heading h2, .heading strong")) == ["A (shipped 10 Mar 2026)", "+¥6,000"]
+  tab.click("Close")
+  tab.click("Sign off")
+  tab.click("Spreadsheet (CSV)")
+  for row in [
+    "Buyer,A (shipped 26 Mar 2026),Goods in transit,Goods in transit,Intercompany payable,600000",
+    "A (shipped 10 Mar 2026),Exchange rates,6000",
+    "A (shipped 10 Mar 2026),A (shipped 10 Mar 2026),900000,894000,6000,0,6000,0,0,0",
+    "A (shipped 26 Mar 2026),,600000,0,600000,600000,0,0,0,0",
+    "A (shipped 26 Mar 2026),Paired by reference,",
+  ] {
+    expect tab.downloads()[0].body.contains(row)
+  }
 }

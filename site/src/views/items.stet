@@ -32,7 +32,7 @@ fn row_for(at: Int, entry: Explained, closing: time.Date) -> ItemRow {
   ItemRow {
     id: entry.item.id,
     at,
-    document: summary.main_line(lines).reference,
+    document: summary.name(entry.item),
     words: lines.map(line => "{line.reference} {line.memo} {line.currency}").join(" "),
     date: summary.main_line(lines).booked,
     seller: balance(lines, :seller, closing),
@@ -106,7 +106,7 @@ view Cell(entry: Explained, field: Str) {
 view Document(entry: Explained) {
   <div class="two-lines">
     <button class="plain row-link reference" on.click={item_sheet.open(entry.item)}>
-      {summary.main_line(entry.item.lines).reference}
+      {summary.name(entry.item)}
     </button>
     <small>
       {summary.memo(entry.item.lines)}
