@@ -1,10 +1,18 @@
 // The accountant's notes. Each is kept under a document's key, so it follows that document into
 // whichever item it's paired in.
 import ./books { Item }
+import ./pairing
+
+// A note on a lot is still its invoice's if that comes to be whole again.
+fn keys_of(item: Item) -> Set<Text> {
+  var keys = copy item.documents
+  for line in item.lines { keys.add(pairing.lot_key_of(line) else continue) }
+  keys
+}
 
 pub fn on_item(notes: Map<Text, Text>, item: Item) -> Text {
   var found = List<Text>()
-  for key in item.documents {
+  for key in keys_of(item) {
     if notes.get(key) is some(note) and not note.is_empty() { found.push(note) }
   }
 
@@ -13,7 +21,8 @@ pub fn on_item(notes: Map<Text, Text>, item: Item) -> Text {
 
 // `note` takes the place of all that `on_item` gave.
 pub fn rewrite(edit notes: Map<Text, Text>, item: Item, note: Str) {
-  notes.retain((key, _) => not item.documents.has(key))
+  keys = keys_of(item)
+  notes.retain((key, _) => not keys.has(key))
   if not note.is_empty() { notes[item.id] = note }
 }
 
@@ -22,7 +31,7 @@ pub fn strays(notes: Map<Text, Text>, items: [Item]) -> Map<Text, Text> {
   var left = copy notes
   left.retain((_, note) => not note.is_blank())
   for item in items {
-    for key in item.documents { _ = left.swap_remove(key) }
+    for key in keys_of(item) { _ = left.swap_remove(key) }
   }
 
   left

@@ -5,6 +5,7 @@ import unicode
 import ./cells
 import ./line { Amount, Kind, Line, Side }
 import ./lots
+import ./show
 
 // Documents with different references are paired by their amount only this close together.
 pub const max_days_apart = 45
@@ -73,8 +74,17 @@ fn key_of(kind: Kind, reference: Str, currency: Str) -> Text {
 
 fn lot_key(invoice: Str, shipped: Date) -> Text { "{invoice}:{shipped}" }
 
+// The key that a line's lot has whenever its invoice is split.
+pub fn lot_key_of(line: Line) -> Text? {
+  shipped = try lots.shipment_of(line)
+  lot_key(document_key(line), shipped)
+}
+
 // What a key still has of its document's reference.
-pub fn reference_in(key: Str) -> Text { (key.split(':').list().get(1) else key).upper_ascii() }
+pub fn reference_in(key: Str) -> Text {
+  parts = key.split(':').list()
+  show.reference((parts.get(1) else key).upper_ascii(), Date.parse(parts.get(3) else ""))
+}
 
 // Punctuation is dropped except between digits, where it tells 1-11 from 11-1.
 fn reference_key(reference: Str) -> Text {
@@ -109,7 +119,8 @@ pub fn propose(lines: [Line], choices: Choices) -> List<Placement> {
   placements
 }
 
-// An invoice that has a credit note netted against it has another basis, and so stays whole.
+// An invoice that has a credit note netted against it has another basis, and so stays whole. The
+// first lot keeps the invoice's key, and with it any note on the whole invoice.
 fn split_into_lots(edit placements: [Placement], lines: [Line]) {
   var paired = Map<Text, List<Int>>()
   for at, placement in placements {
@@ -118,10 +129,11 @@ fn split_into_lots(edit placements: [Placement], lines: [Line]) {
 
   for key, positions in paired {
     days = lots.split(positions.map(at => lines[at])) else continue
+    first = days.min()
     for at, day in days {
       id = lot_key(key, day)
       placements[positions[at]] = Placement {
-        document: id,
+        document: if day == first { key } else { id },
         item_id: id,
         basis: :reference,
         lot: day,
