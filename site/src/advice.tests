@@ -102,3 +102,29 @@ test "nothing is suggested for ledgers that have the same documents, however the
 
   expect at_month_end(lines).is_empty()
 }
+
+fn afloat(side: Side, reference: Str, dollars: Amount) -> Line {
+  Line {
+    ..invoice(side, dollars, (dollars * 150).to_int(:half_up), reference: reference),
+    booked: if side == :seller { march(25) } else { march(26) },
+    shipped: march(25),
+    arrived: april(6),
+  }
+}
+
+const inv_1 = afloat(:seller, "INV-1", 10_000)
+
+test "neither side is told to book a shipment that it may have for a slightly different amount" {
+  order = afloat(:buyer, "PO-7", each(9900, 9500))
+  expect at_month_end([inv_1, order]).is_empty()
+  expect at_month_end([inv_1, Line { ..order, shipped: none, arrived: none }]).is_empty()
+}
+
+fn suggested_yen(lines: [Line]) -> List<(Side, Int)> {
+  at_month_end(lines).map((difference, side) => (side, difference.yen))
+}
+
+test "a document that's more than 5% from the seller's holds nothing back" {
+  expect suggested_yen([inv_1, afloat(:buyer, "PO-7", 9499.99)])
+    == [(:buyer, 1_500_000), (:seller, -1_424_999)]
+}
