@@ -128,3 +128,46 @@ test "a document that's more than 5% from the seller's holds nothing back" {
   expect suggested_yen([inv_1, afloat(:buyer, "PO-7", 9499.99)])
     == [(:buyer, 1_500_000), (:seller, -1_424_999)]
 }
+
+// Hundreds of dollars. 19 and 21 are just 5% from 20.
+type Hundreds = Int where 17 <= it <= 23
+
+data Loose { side: Side, hundreds: Hundreds, is_return: Bool, is_euro: Bool }
+
+fn Loose.dollars(self) -> Int {
+  @hundreds * if @is_return { -100 } else { 100 }
+}
+
+// Each is at sea under its own number, and none is paired.
+fn statement_of(documents: [Loose]) -> Statement {
+  var lines = List<Line>(), choices = Choices {}
+  for at, one in documents {
+    line = Line {
+      ..afloat(one.side, "R{at}", Amount(one.dollars())),
+      currency: if one.is_euro { "EUR" } else { "USD" },
+    }
+
+    choices.separate(Books([line], choices).items[0].documents)
+    lines.push(line)
+  }
+
+  Books(lines, choices).statement(march(31))
+}
+
+fn may_be_same(a: Loose, b: Loose) -> Bool {
+  sellers = if a.side == :seller { a } else { b }
+  a.side != b.side
+    and a.is_euro == b.is_euro
+    and (a.dollars() - b.dollars()).abs() <= 5 * sellers.hundreds
+}
+
+test "a shipment gets a suggestion just if the other side has nothing like it" (
+  documents: List<Loose>,
+) {
+  statement = statement_of(documents)
+  suggested = suggestions(statement, Map(), :on_shipment).map((difference, _) => difference.item_id)
+  for at, one in documents {
+    expect suggested.has(statement.entries[at].item.id)
+      == not documents.any(other => may_be_same(one, other))
+  }
+}
