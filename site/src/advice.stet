@@ -8,6 +8,9 @@ import ./line { Amount, Line, Ownership, Side, outward }
 import ./summary
 import ./tally { Tally }
 
+// Two amounts may be one shipment's if they differ by no more than this much of the seller's.
+const max_lookalike_percent = 5
+
 // The lines' own terms come before the companies' `usual` ones. It's none if they contradict.
 pub fn agreed_ownership(lines: [Line], usual: Ownership) -> Ownership? {
   stated = outward(lines).filter_map(line => line.ownership)
@@ -53,13 +56,63 @@ fn side_out_of_step(lines: [Line], closing: Date, usual: Ownership) -> Side? {
 }
 
 // What a document without a partner has in one side's books at the close.
-data Unpaired { side: Side, amount: Amount, currency: Text }
+pub data Unpaired {
+  item_id: Text,
+  name: Text,
+  is_lot: Bool,
+  side: Side,
+  amount: Amount,
+  currency: Text,
+}
 
+// A lot has no partner until the buyer has an invoice line for it.
 fn Unpaired.of(item: Item, closing: Date) -> Unpaired? {
-  if item.basis != :none_found { return none }
-  line = summary.main_line(item.lines)
-  amount = Tally.at(item.lines, closing).of(line.side).amount()
-  Unpaired { side: line.side, amount, currency: line.currency }
+  is_lone_lot = item.lot is not none and not item.lines.any(line => line.is_invoice_of(:buyer))
+  if item.basis != :none_found and not is_lone_lot { return none }
+
+  main = summary.main_line(item.lines)
+  if not item.lines.any(line => line.is_in_books(main.side, closing)) { return none }
+  Unpaired {
+    item_id: item.id,
+    name: summary.name(item),
+    is_lot: is_lone_lot,
+    side: main.side,
+    amount: Tally.at(item.lines, closing).of(main.side).amount(),
+    currency: main.currency,
+  }
+}
+
+// Two documents without partners, which may be one shipment under two numbers.
+pub data Lookalike { own: Unpaired, other: Unpaired }
+
+// The nearest for each item that has any, by the item's id.
+pub fn lookalikes(statement: Statement) -> Map<Text, Lookalike> {
+  unpaired = statement.entries
+    .filter_map(entry => Unpaired.of(entry.item, statement.closing))
+    .sorted_by(one => (one.amount, one.item_id[..]))
+  var by_amount = Map<(Side, Text), List<Unpaired>>()
+  for one in unpaired {
+    by_amount.get_or_insert((one.side, one.currency), []).push(one)
+  }
+
+  var found = Map<Text, Lookalike>()
+  for own in unpaired {
+    others = by_amount.get((own.side.other(), own.currency)) else continue
+    above = others.partition_point(other => other.amount < own.amount)
+    neighbors = others[max(above - 1, 0)..min(above + 1, others.size)]
+    nearest = neighbors
+      .filter(other => are_alike(own, other))
+      .min_by(other => (other.amount - own.amount).abs())
+    found[own.item_id] = Lookalike { own, other: nearest else continue }
+  }
+
+  found
+}
+
+fn are_alike(a: Unpaired, b: Unpaired) -> Bool {
+  sellers = if a.side == :seller { a.amount } else { b.amount }
+  apart = (a.amount - b.amount).abs()
+  i128(apart.units) * 100 <= i128(sellers.abs().units) * max_lookalike_percent
 }
 
 // A suggested side for each difference that has one, and hasn't been assigned.
@@ -67,15 +120,11 @@ pub fn suggestions(statement: Statement, assigned: Assignments, usual: Ownership
   claim every difference, _ in result { not assigned.has(difference) }
   claim every difference, _ in result { difference.layer != :dispute }
 
-  unpaired =
-    Set.of(statement.entries.filter_map(entry => Unpaired.of(entry.item, statement.closing)))
+  held_back = lookalikes(statement)
   var suggested: Assignments = Map()
   for entry in statement.entries {
     // The other side may have it under another number, and would then book it twice.
-    if Unpaired.of(entry.item, statement.closing) is some(one)
-        and unpaired.has(Unpaired { ..one, side: one.side.other() }) {
-      continue
-    }
+    if held_back.has(entry.item.id) { continue }
 
     for difference in differences_in(entry) {
       if assigned.has(difference) { continue }

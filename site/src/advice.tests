@@ -171,3 +171,42 @@ test "a shipment gets a suggestion just if the other side has nothing like it" (
       == not documents.any(other => may_be_same(one, other))
   }
 }
+
+test "the document that's named is the nearest of those that are like it" (documents: List<Loose>) {
+  statement = statement_of(documents)
+  found = lookalikes(statement)
+  for at, one in documents {
+    alike = documents.filter(other => may_be_same(one, other))
+    named = found.get(statement.entries[at].item.id).map(pair => pair.other.name).map(name => {
+      documents[name.replace("R", "").to_int() else panic("it's named by its position")]
+    })
+
+    if named is some(other) { expect alike.has(other) }
+    expect named.map(other => (other.hundreds - one.hundreds).abs())
+      == alike.map(other => (other.hundreds - one.hundreds).abs()).min()
+  }
+}
+
+test "a nearer document that isn't within 5% of its own amount doesn't hide one that is" {
+  sales = [afloat(:seller, "LOW", 9510), afloat(:seller, "HIGH", 10_520)]
+  expect suggested_yen(sales[..] + [afloat(:buyer, "PO-7", 10_000)]) == [(:buyer, 1_426_500)]
+}
+
+test "the largest amounts can be compared" {
+  huge = Line { ..inv_1, goods: Money { amount: 1_000_000_000_000_000, yen: 1 } }
+  order = Line { ..huge, side: :buyer, reference: "PO-7" }
+  near = Line { ..order, goods: Money { amount: 950_000_000_000_000, yen: 1 } }
+  far = Line { ..order, goods: Money { amount: -1_000_000_000_000_000, yen: -1 } }
+  expect at_month_end([huge, near]).is_empty() and at_month_end([huge, far]).size == 2
+}
+
+test "a lot that the buyer may have under another number isn't booked twice either" {
+  first = Line { ..invoice(:seller, 70, 10_500, reference: "INV-1"), shipped: march(2) }
+  lines: List<Line> = [first, Line { ..first, side: :buyer }, inv_1]
+  expect suggested_yen(lines) == [(:buyer, 1_500_000)]
+
+  order = afloat(:buyer, "PO-7", 9900)
+  expect at_month_end(lines + [order]).is_empty()
+  expect suggested_yen(lines + [order, Line { ..inv_1, side: :buyer, booked: april(6) }])
+    == [(:buyer, 1_500_000), (:seller, -1_485_000)]
+}

@@ -42,6 +42,7 @@ pub live statement = @books.statement(@closing)
 pub live settlement = settle(@statement, @work.assignments)
 pub live report = Report(@saved.value, @statement, @problem_count)
 pub live stray_notes = notes.strays(@work.notes, @books.items)
+pub live lookalikes = advice.lookalikes(@statement)
 pub live suggestions = advice.suggestions(@statement, @work.assignments, @usual_ownership)
 
 // These include the differences that have been assigned already.

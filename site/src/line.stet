@@ -54,6 +54,8 @@ pub fn Line.amount(self) -> Amount { @goods.amount + @fees.amount }
 
 pub fn Line.yen(self) -> Int { @goods.yen + @fees.yen }
 
+pub fn Line.is_invoice_of(self, side: Side) -> Bool { @side == side and @kind == :invoice }
+
 // The books close at the end of the closing date, so a line of that day is in them.
 pub fn Line.is_in_books(self, side: Side, closing: Date) -> Bool {
   @side == side and @booked <= closing

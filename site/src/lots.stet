@@ -1,7 +1,7 @@
 // Divides an invoice that was shipped in parts into its lots, one for each shipment date.
 import time { Date }
 import ./layers { explain }
-import ./line { Amount, Line, Side }
+import ./line { Amount, Line }
 import ./tally { Tally }
 
 data Lot { shipped: Date, goods: Amount }
@@ -35,16 +35,14 @@ pub fn split(lines: [Line]) -> List<Date>? {
 
 // The date of the lot that a line is part of, if it's one of the seller's invoice lines.
 pub fn shipment_of(line: Line) -> Date? {
-  if is_invoice_of(line, :seller) { line.shipped } else { none }
+  if line.is_invoice_of(:seller) { line.shipped } else { none }
 }
-
-fn is_invoice_of(line: Line, side: Side) -> Bool { line.side == side and line.kind == :invoice }
 
 // The earliest comes first. It's none if a line has no shipment date.
 fn sellers_lots(lines: [Line]) -> List<Lot>? {
   var goods = Map<Date, Amount>()
   for line in lines {
-    if is_invoice_of(line, :seller) {
+    if line.is_invoice_of(:seller) {
       goods.get_or_insert(try line.shipped, 0) += line.goods.amount
     }
   }
@@ -57,7 +55,7 @@ fn sellers_lots(lines: [Line]) -> List<Lot>? {
 fn buyers_positions(lines: [Line]) -> List<Int> {
   List
     .filled_by(lines.size, at => at)
-    .filter(at => is_invoice_of(lines[at], :buyer))
+    .filter(at => lines[at].is_invoice_of(:buyer))
     .sorted_by(at => {
       line = lines[at]
       voyage = [line.shipped, line.arrived].map(day => (day is none, day else line.booked))

@@ -1,7 +1,7 @@
 import ./books { Books }
 import ./helpers { april, invoice, march }
 import ./layers { Layers }
-import ./line { Money }
+import ./line { Money, Side }
 import ./notes
 import ./pairing { Choices }
 

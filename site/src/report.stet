@@ -1,5 +1,6 @@
 // The reconciliation as a few plain tables, which the page and both exports all draw from.
 import time { Date }
+import ./advice
 import ./books { Explained, Item, Statement }
 import ./corrections { Difference, Settlement, settle }
 import ./journal
@@ -143,13 +144,14 @@ fn document_row(entry: Explained, closing: Date) -> List<Cell> {
 }
 
 fn explanations(statement: Statement, work: Work) -> Section {
+  lookalikes = advice.lookalikes(statement)
   var rows = List<List<Cell>>()
   for entry in statement.entries {
-    lines = entry.item.lines
+    (lines, lookalike) = (entry.item.lines, lookalikes.get(entry.item.id))
     rows.push([
       :words(summary.name(entry.item)),
       :words(entry.item.basis.label),
-      :words(story.tell(lines, entry.layers, statement.closing, work.usual_ownership)),
+      :words(story.tell(lines, entry.layers, statement.closing, work.usual_ownership, lookalike)),
       :words(notes.on_item(work.notes, entry.item)),
     ])
   }

@@ -46,3 +46,20 @@ test "a note that's on no item is a stray, whatever the ledgers become" (
   shown = items.map(item => notes.on_item(written, item)) + notes.strays(written, items).values()
   for at in 0..noted.size { expect shown.count(note => note.contains("[{at}]")) == 1 }
 }
+
+test "a lot and the document that's like it name each other, and say how to pair them" {
+  first = Line { ..invoice(:seller, 70, 10_500), shipped: march(2) }
+  second = Line { ..invoice(:seller, 100, 15_000), shipped: march(9) }
+  lines = [
+    first,
+    second,
+    Line { ..first, side: :buyer },
+    invoice(:buyer, 99, 14_850, reference: "P"),
+  ]
+  work = Work { month_end: march(31), closing: march(31) }
+  rows = explanations(Books(lines, work.choices).statement(march(31)), work).rows
+  ending = "which has no partner either. So no correction is suggested. To pair them, give both the same reference."
+  expect rows[1][2] is :words(lots) and lots.ends_with("the buyer’s P, for USD 99.00, {ending}")
+  expect rows[2][2] is :words(orders)
+    and orders.ends_with("the seller’s A-1 (shipped 9 Mar 2026), for USD 100.00, {ending}")
+}

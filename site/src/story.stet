@@ -1,6 +1,6 @@
 // Says in words why an item's gap is what it is.
 import time { Date }
-import ./advice
+import ./advice { Lookalike }
 import ./finding { diagnose, has_one_currency, has_payment }
 import ./layers { Layers, max_rate_spread_percent }
 import ./line { Amount, Line, Ownership }
@@ -8,7 +8,13 @@ import ./show
 import ./summary
 import ./tally { Tally }
 
-pub fn tell(lines: [Line], layers: Layers, closing: Date, usual: Ownership) -> Text {
+pub fn tell(
+  lines: [Line],
+  layers: Layers,
+  closing: Date,
+  usual: Ownership,
+  lookalike: Lookalike?,
+) -> Text {
   now = Tally.at(lines, closing)
   currency = lines[0].currency
   cause = match diagnose(lines, closing) {
@@ -30,7 +36,14 @@ pub fn tell(lines: [Line], layers: Layers, closing: Date, usual: Ownership) -> T
     :unmatched(side) => "Only the {side.name} has booked this.{why_not_in_transit(lines, closing)}"
   }
 
-  cause + later_totals(lines, layers, closing)
+  cause + later_totals(lines, layers, closing) + (lookalike.map(possible_partner) else "")
+}
+
+fn possible_partner(lookalike: Lookalike) -> Text {
+  (own, other) = (lookalike.own, lookalike.other)
+  " It may be the {other.side.name}’s {other.name}, for {show.amount(other.amount, other.currency)}, "
+    + "which has no partner either. So no correction is suggested."
+    + if own.is_lot or other.is_lot { " To pair them, give both the same reference." } else { "" }
 }
 
 fn rates(layers: Layers) -> Text {

@@ -1,6 +1,7 @@
 // One item in full: its story, each side's lines, and what's to be done about it.
 import icons { Icon }
 import widgets/dialog
+import ../advice { Lookalike }
 import ../books { Explained, Item }
 import ../corrections { differences_in }
 import ../desk
@@ -28,6 +29,7 @@ pub view OpenItem() {
 view ItemSheet(entry: Explained, on.close) {
   live lines = entry.item.lines
   live reference = summary.name(entry.item)
+  live lookalike: Lookalike? = desk.lookalikes.get(entry.item.id)
   live voyage = summary.voyage(@lines)
 
   <dialog.Sheet side={:right} class="item-sheet" aria-label={@reference} on.close={on.close()}>
@@ -41,7 +43,9 @@ view ItemSheet(entry: Explained, on.close) {
         <Icon name={icons.x}/>
       </button>
     </div>
-    <p class="story">{story.tell(@lines, entry.layers, desk.closing, desk.work.usual_ownership)}</p>
+    <p class="story">
+      {story.tell(@lines, entry.layers, desk.closing, desk.work.usual_ownership, @lookalike)}
+    </p>
     if @voyage.shipped is not none and @voyage.arrived is not none {
       <figure>
         <VoyageLine voyage={@voyage} is_in_transit={entry.layers.transit != 0}/>

@@ -44,3 +44,25 @@ test "two documents that only share a number, in different currencies, can be se
   tab.click("These don’t belong together")
   expect tab.texts(css(".heading strong")) == ["+¥385,000"]
 }
+
+test "two documents that may be one shipment name each other, and are left to the accountant" {
+  headings = "Ref,Date,Ccy,Amount,Rate,Shipped,Arrived\n"
+  tab = open_tab("/")
+  tab.click("Ledgers")
+  tab.type("Seller’s ledger", "{headings}INV-1,2026-03-25,USD,10000,150,2026-03-25,2026-04-06")
+  tab.type("Buyer’s ledger", "{headings}PO-7,2026-03-26,USD,9900,150,2026-03-25,2026-04-06")
+  tab.click("Correct")
+  expect tab.is_visible("0 of 2 differences assigned") and tab.is_visible("Go to sign-off")
+  tab.click("Buyer corrects INV-1, Goods in transit")
+  expect tab.is_visible("1 of 2 differences assigned")
+
+  ending = "which has no partner either. So no correction is suggested."
+  tab.click("INV-1")
+  expect tab.texts(css(".story"))[0].ends_with("the buyer’s PO-7, for USD 9,900.00, {ending}")
+  tab.click("Close")
+  tab.click("PO-7")
+  expect tab.texts(css(".story"))[0].ends_with("the seller’s INV-1, for USD 10,000.00, {ending}")
+  tab.type("Pair with a seller’s document", "INV")
+  tab.click("INV-1 · USD 10,000.00 · 25 Mar")
+  expect tab.texts(css(".difference .layer-chip")) == ["Disputes +¥15,000"]
+}
