@@ -210,3 +210,13 @@ test "a lot that the buyer may have under another number isn't booked twice eith
   expect suggested_yen(lines + [order, Line { ..inv_1, side: :buyer, booked: april(6) }])
     == [(:buyer, 1_500_000), (:seller, -1_485_000)]
 }
+
+test "only a document in the same currency holds back a suggestion" {
+  in_euros = Line {
+    ..afloat(:buyer, "PO-7", 0),
+    currency: "EUR",
+    goods: Money { amount: 10_000, yen: 1_620_000 },
+  }
+
+  expect suggested_yen([inv_1, in_euros]) == [(:buyer, 1_500_000), (:seller, -1_620_000)]
+}

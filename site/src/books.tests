@@ -331,3 +331,17 @@ test "a fee that stands by itself is set apart under its own number" {
   expect grouping(lines) == ["netted: F, CN, F"]
   expect choices.kept_apart == Set.of(["invoice:f:USD", "credit_note:cn:USD"].map(key => Text(key)))
 }
+
+test "credit notes of one amount aren't paired ahead of netting if they're for different invoices" {
+  lines = [
+    sold("A", 1000),
+    sold("B", 3000),
+    credit(:seller, "CN-1", 200, march(12)),
+    bought("A", 800),
+    bought("B", 3000),
+    credit(:buyer, "DN-9", 200, march(12), applies_to: "B"),
+  ]
+  expect grouping(lines) == ["netted: A, CN-1, A", "reference: B, B", "none_found: DN-9"]
+  expect Books(lines, Choices {}).statement(march(31)).entries.map(entry => entry.layers)
+    == [Layers {}, Layers {}, Layers { unresolved: 30_000 }]
+}
