@@ -113,3 +113,32 @@ test "the printable document that's downloaded has the documents and the sign-of
   expect page.name == "reconciliation-2026-03-31-signed.html" and page.body.contains("by Sato Emi")
   expect page.body.contains("<td>INV-2605</td><td>PO-88213</td><td class='yen'>¥4,320,000</td>")
 }
+
+// This stands in for a later version of the page, which reads the same work otherwise.
+fn alter_saved(tab: BrowserTab, from: Str, to: Str) {
+  saved = tab.stored(:local, "workpaper") else panic("it's saved")
+  (before, some(after)) = saved.cut_text(from) else panic("it has that text")
+  tab.store(:local, "workpaper", "{before}{to}{after}")
+  tab.reload()
+}
+
+fn expect_exports(tab: BrowserTab, stage: Str) {
+  tab.click("Sign off")
+  for (button, extension) in [("Printable document", "html"), ("Spreadsheet (CSV)", "csv")] {
+    tab.click(button)
+    file = tab.downloads().last() else panic("it's downloaded")
+    expect file.name.ends_with("-{stage}.{extension}")
+    expect file.body.contains("Sato") == (stage == "signed")
+    expect file.body.contains("Draft") == (stage == "draft")
+  }
+}
+
+test "figures that have changed aren't exported under the old signature" {
+  tab = signed()
+  tab.reload()
+  expect tab.count(css(".notice.trouble")) == 0
+  expect_exports(tab, "signed")
+
+  alter_saved(tab, "6,480,000", "6,490,000")
+  expect_exports(tab, "draft")
+}
