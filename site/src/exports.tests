@@ -1,10 +1,10 @@
 import time
 import ./advice
-import ./books { Books }
-import ./corrections { Difference }
+import ./books { Books, Statement }
+import ./corrections { Difference, differences_in }
 import ./helpers { april, invoice, march }
 import ./ledger
-import ./line { Line }
+import ./line { Amount, Line, Side }
 import ./sample
 import ./work { Company, SignOff, Work, Workpaper }
 
@@ -253,4 +253,66 @@ test "an export says if rows were left out, whether or not it's signed" {
   paper.sign(SignOff { preparer: "Sato", reviewer: "", date: april(3) })
   expect printed_rows(Report(paper, statement, 2))[2]
     == "Signed off on 3 Apr 2026 by Sato, but incomplete: the ledgers have 2 problems"
+}
+
+type Few = Int where 0 <= it <= 1
+
+// How one version of the page reads an invoice in both ledgers, and who corrects its differences.
+data Reading { dollars: Few, yen: Few, is_euro: Bool, is_renumbered: Bool, corrector: Side? }
+
+fn read_as(readings: [Reading]) -> (Work, Statement) {
+  var lines = List<Line>()
+  for at, one in readings {
+    sale = Line {
+      ..invoice(:seller, Amount(100 + 10 * at + one.dollars), 15_000, reference: "A{at}"),
+      currency: if one.is_euro { "EUR" } else { "USD" },
+    }
+
+    var purchase = Line { ..sale, side: :buyer }
+    purchase.goods.yen -= 100 + one.yen
+    if one.is_renumbered { purchase.reference = "P{at}" }
+    lines.extend([sale, purchase])
+  }
+
+  var work = Work { month_end: march(31), closing: march(31) }
+  statement = Books(lines, work.choices).statement(march(31))
+  for at, entry in statement.entries {
+    for difference in differences_in(entry) {
+      work.assignments[difference] = readings[at].corrector else continue
+    }
+  }
+
+  (work, statement)
+}
+
+// A later version may read one thing otherwise, or swap two invoices' figures and keep the totals.
+fn misreadings(first: Reading, second: Reading, other: Reading) -> List<List<Reading>> {
+  [
+    [first, second],
+    [second, first],
+    [Reading { ..first, dollars: other.dollars }, second],
+    [Reading { ..first, yen: other.yen }, second],
+    [Reading { ..first, is_euro: other.is_euro }, second],
+    [Reading { ..first, is_renumbered: other.is_renumbered }, second],
+    [Reading { ..first, corrector: other.corrector }, second],
+  ]
+}
+
+test "an export has the signature just if its tables are those that were signed" (
+  first: Reading,
+  second: Reading,
+  other: Reading,
+) {
+  (work, statement) = read_as([first, second])
+  seen = Report(Workpaper(work), statement, 0)
+  signature = SignOff { preparer: "Sato", reviewer: "", date: april(3) }
+  for readings in misreadings(first, second, other) {
+    (later_work, later_statement) = read_as(readings)
+    var paper = Workpaper(later_work)
+    paper.sign(signature)
+    today = Report(paper, later_statement, 0)
+    is_same = printed_rows(today)[3..] == printed_rows(seen)[3..]
+    expect document(today).contains("Sato") == is_same
+    expect spreadsheet(today).contains("Sato") == is_same
+  }
 }
