@@ -10,7 +10,7 @@ import ./corrections { Difference, settle }
 import ./ledger
 import ./line { Line, Ownership, Side }
 import ./notes
-import ./report { Report }
+import ./report { Report, Standing }
 import ./sample
 import ./work { SignOff, Work, Workpaper }
 
@@ -41,6 +41,13 @@ pub live books = Books(@sold.lines + @bought.lines, @choices)
 pub live statement = @books.statement(@closing)
 pub live settlement = settle(@statement, @work.assignments)
 pub live report = Report(@saved.value, @statement, @problem_count)
+
+// Unsigned work doesn't need its report drawn up just for this.
+pub live standing: Standing = if @is_signed { @report.standing } else { :draft }
+
+// The sign-off, if it's for today's figures. The work stays locked even if it isn't.
+pub live valid_sign_off: SignOff? = if @standing is :signed(signature) { signature } else { none }
+
 pub live stray_notes = notes.strays(@work.notes, @books.items)
 pub live lookalikes = advice.lookalikes(@statement)
 pub live suggestions = advice.suggestions(@statement, @work.assignments, @usual_ownership)
@@ -160,6 +167,7 @@ pub fn sign(preparer: Str, reviewer: Str) {
     preparer: unicode.trim(preparer),
     reviewer: unicode.trim(reviewer),
     date: today(),
+    figures: @report.figures,
   }
 
   @saved.change(it => it.sign(signature))

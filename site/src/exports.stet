@@ -23,7 +23,7 @@ pub fn spreadsheet(report: Report) -> Text {
 // :words.
 fn section_rows(section: Section) -> Text {
   first_row = section.rows.first() else []
-  var sheet = csv.Writer.for_people(',', columns: first_row.map(cell => if cell is :words(_) {
+  var sheet = csv.Writer.for_people(',', columns: first_row.map(cell => if cell is not :yen(_) {
     csv.ColumnFormat.words
   } else {
     csv.ColumnFormat.general
@@ -38,7 +38,7 @@ fn section_rows(section: Section) -> Text {
 
 fn plain_text(cell: Cell) -> Text {
   match cell {
-    :words(text) => text
+    :words(text) | :prose(text) => text
     :yen(value) => "{value}"
   }
 }
@@ -77,7 +77,7 @@ fn row_html(row: [Cell]) -> Html { "<tr>{row.map(cell_html)}</tr>" }
 
 fn cell_html(cell: Cell) -> Html {
   match cell {
-    :words(text) => "<td>{text}</td>"
+    :words(text) | :prose(text) => "<td>{text}</td>"
     :yen(value) => "<td class='yen'>{show.yen(value)}</td>"
   }
 }

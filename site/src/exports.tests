@@ -2,11 +2,17 @@ import time
 import ./advice
 import ./books { Books, Statement }
 import ./corrections { Difference, differences_in }
+import ./fingerprint { digest_of }
 import ./helpers { april, invoice, march }
 import ./ledger
 import ./line { Amount, Line, Side }
 import ./sample
 import ./work { Company, SignOff, Work, Workpaper }
+
+fn signature_on(work: Work, statement: Statement, reviewer: Str = "") -> SignOff {
+  figures = Report(Workpaper(work), statement, 0).figures
+  SignOff { preparer: "Sato", reviewer, date: april(3), figures }
+}
 
 // The buyer is to correct A-1's ¥2,000 of exchange difference, and 007's ¥900 is left open.
 fn signed_report() -> Report {
@@ -25,9 +31,10 @@ fn signed_report() -> Report {
   work.assignments[Difference { item_id: books.items[0].id, layer: :exchange, yen: 2000 }] = :buyer
   work.notes[books.items[1].id] = "=Ask <Lim>"
 
+  statement = books.statement(march(31))
   var paper = Workpaper(work)
-  paper.sign(SignOff { preparer: "Sato", reviewer: "Mori", date: april(3) })
-  Report(paper, books.statement(march(31)), 0)
+  paper.sign(signature_on(work, statement, reviewer: "Mori"))
+  Report(paper, statement, 0)
 }
 
 test "the spreadsheet has every figure as a plain number, and no formula" {
@@ -250,7 +257,7 @@ test "an export says if rows were left out, whether or not it's signed" {
   expect rows.count(row => row == "There are none.") == 4
 
   // A later version of the page may find a problem in a ledger that has been signed.
-  paper.sign(SignOff { preparer: "Sato", reviewer: "", date: april(3) })
+  paper.sign(signature_on(paper.work, statement))
   expect printed_rows(Report(paper, statement, 2))[2]
     == "Signed off on 3 Apr 2026 by Sato, but incomplete: the ledgers have 2 problems"
 }
@@ -305,7 +312,7 @@ test "an export has the signature just if its tables are those that were signed"
 ) {
   (work, statement) = read_as([first, second])
   seen = Report(Workpaper(work), statement, 0)
-  signature = SignOff { preparer: "Sato", reviewer: "", date: april(3) }
+  signature = signature_on(work, statement)
   for readings in misreadings(first, second, other) {
     (later_work, later_statement) = read_as(readings)
     var paper = Workpaper(later_work)
@@ -315,4 +322,24 @@ test "an export has the signature just if its tables are those that were signed"
     expect document(today).contains("Sato") == is_same
     expect spreadsheet(today).contains("Sato") == is_same
   }
+}
+
+test "other words, headings or an order of rows aren't other figures, but another date is" {
+  report = signed_report()
+  reworded = report.details.map(section => Section {
+    title: "Table",
+    headings: [],
+    rows: section.rows.reversed().map(row => row.map(cell => {
+      if cell is :prose(text) { Cell.prose("In short, {text}") } else { cell }
+    })),
+  })
+
+  expect digest_of(march(31), report.totals, reworded) == report.figures.digest
+  expect digest_of(march(30), report.totals, reworded) != report.figures.digest
+}
+
+// If this fails, work that people have already signed would turn into drafts.
+test "the same figures have the digest that earlier versions gave them" {
+  expect signed_report().figures.digest
+    == "af3adb10cdcd4cd7b40b4f97d26bcd04a56b390256a5fe23c0c94ff4cb9e55a2"
 }

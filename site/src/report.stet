@@ -3,6 +3,7 @@ import time { Date }
 import ./advice
 import ./books { Explained, Item, Statement }
 import ./corrections { Difference, Settlement, settle }
+import ./fingerprint { Fingerprint, digest_of }
 import ./journal
 import ./layers { Layer }
 import ./line { Line, Side, balance }
@@ -12,7 +13,8 @@ import ./story
 import ./summary
 import ./work { SignOff, Work, Workpaper }
 
-pub type Cell = words(Text) | yen(Int)
+// Prose is the page's own sentences, whose figures are signed but whose wording isn't.
+pub type Cell = words(Text) | prose(Text) | yen(Int)
 
 pub data Section { title: Text, headings: List<Text>, rows: List<List<Cell>> }
 
@@ -20,36 +22,85 @@ pub data Figure { label: Text, yen: Int, is_total: Bool = false }
 
 pub data Figures { title: Text, figures: List<Figure> }
 
-pub data Report {
-  title: Text,
-  parties: Text,
-  status: Text,
-  totals: List<Figures>,
-  details: List<Section>,
-}
+// Work that has been signed is a draft again if its figures have changed from those that the case
+// holds, or if there are none to check them against.
+pub type Standing = draft | signed(SignOff) | changed(Fingerprint) | unchecked
 
-pub fn Report.new(paper: Workpaper, statement: Statement, problem_count: Int) -> Report {
-  work = paper.work
-  settlement = settle(statement, work.assignments)
-  names = Map.of(statement.entries, entry => (entry.item.id, summary.name(entry.item)))
-  Report {
-    title: "Intercompany reconciliation at {show.date(statement.closing)}",
-    parties: "{work.name_of(:seller)} (seller) and {work.name_of(:buyer)} (buyer)",
-    status: status(paper.sign_off, problem_count),
-    totals: [the_gap(statement), its_layers(statement), after_corrections(statement, settlement)],
-    details: [
-      postings(settlement, names),
-      carried_forward(settlement.open, names),
-      documents(statement),
-      explanations(statement, work),
-    ],
+// Why a sign-off doesn't count.
+pub fn Standing.doubt(self) -> Text? {
+  match self {
+    :changed(_) => "The figures have changed since this was signed."
+    :unchecked => "This was signed before figures were kept, so its figures can’t be checked."
+    :draft | :signed(_) => none
   }
 }
 
-fn status(sign_off: SignOff?, problem_count: Int) -> Text {
+pub data Report {
+  title: Text,
+  parties: Text,
+  standing: Standing,
+  status: Text,
+  totals: List<Figures>,
+  details: List<Section>,
+  figures: Fingerprint,
+}
+
+pub fn Report.new(paper: Workpaper, statement: Statement, problem_count: Int) -> Report {
+  // A report has the signature just if its own figures are those that were signed.
+  claim every signature: SignOff {
+    (result.standing == :signed(signature))
+      == (paper.sign_off == signature and signature.figures == result.figures)
+  }
+
+  claim result.figures.gap == statement.seller_balance - statement.buyer_balance
+  claim result.figures.layers == statement.totals
+  claim result.figures.digest == digest_of(statement.closing, result.totals, result.details)
+  claim if result.standing is not :signed(_) { result.status.starts_with("Draft") }
+
+  work = paper.work
+  settlement = settle(statement, work.assignments)
+  names = Map.of(statement.entries, entry => (entry.item.id, summary.name(entry.item)))
+  totals: List<Figures> = [
+    the_gap(statement),
+    its_layers(statement),
+    after_corrections(statement, settlement),
+  ]
+  details: List<Section> = [
+    postings(settlement, names),
+    carried_forward(settlement.open, names),
+    documents(statement),
+    explanations(statement, work),
+  ]
+  figures = Fingerprint {
+    gap: statement.gap(),
+    layers: statement.totals,
+    digest: digest_of(statement.closing, totals, details),
+  }
+
+  standing = standing_of(paper.sign_off, figures)
+  Report {
+    title: "Intercompany reconciliation at {show.date(statement.closing)}",
+    parties: "{work.name_of(:seller)} (seller) and {work.name_of(:buyer)} (buyer)",
+    standing,
+    status: status(standing, problem_count),
+    totals,
+    details,
+    figures,
+  }
+}
+
+fn standing_of(sign_off: SignOff?, today: Fingerprint) -> Standing {
+  signature = sign_off else return :draft
+  signed = signature.figures else return :unchecked
+  if signed == today { :signed(signature) } else { :changed(signed) }
+}
+
+fn status(standing: Standing, problem_count: Int) -> Text {
   incomplete = "incomplete: the ledgers have {problem_count.with_noun("problem", "problems")}"
-  signed = sign_off
-    else return if problem_count == 0 { "Draft, not signed off" } else { "Draft, and {incomplete}" }
+  :signed(signed) = standing else {
+    draft = if problem_count == 0 { "Draft, not signed off" } else { "Draft, and {incomplete}" }
+    return if standing.doubt() is some(doubt) { "{draft}. {doubt}" } else { draft }
+  }
 
   review = if signed.reviewer.is_empty() { "" } else { ", and reviewed by {signed.reviewer}" }
   warning = if problem_count == 0 { "" } else { ", but {incomplete}" }
@@ -151,7 +202,7 @@ fn explanations(statement: Statement, work: Work) -> Section {
     rows.push([
       :words(summary.name(entry.item)),
       :words(entry.item.basis.label),
-      :words(story.tell(lines, entry.layers, statement.closing, work.usual_ownership, lookalike)),
+      :prose(story.tell(lines, entry.layers, statement.closing, work.usual_ownership, lookalike)),
       :words(notes.on_item(work.notes, entry.item)),
     ])
   }

@@ -28,7 +28,7 @@ test "each note is in the report once, whatever rows are added later" (
   statement = Books((first + later).map(line_of), work.choices).statement(march(31))
   written = explanations(statement, work).rows.map(row => match row[3] {
     :words(note) => Text(note)
-    :yen(_) => panic("a note is words")
+    else => panic("a note is words")
   })
 
   for at in 0..noted.size { expect written.count(note => note.contains("[{at}]")) == 1 }
@@ -59,7 +59,7 @@ test "a lot and the document that's like it name each other, and say how to pair
   work = Work { month_end: march(31), closing: march(31) }
   rows = explanations(Books(lines, work.choices).statement(march(31)), work).rows
   ending = "which has no partner either. So no correction is suggested. To pair them, give both the same reference."
-  expect rows[1][2] is :words(lots) and lots.ends_with("the buyer’s P, for USD 99.00, {ending}")
-  expect rows[2][2] is :words(orders)
+  expect rows[1][2] is :prose(lots) and lots.ends_with("the buyer’s P, for USD 99.00, {ending}")
+  expect rows[2][2] is :prose(orders)
     and orders.ends_with("the seller’s A-1 (shipped 9 Mar 2026), for USD 100.00, {ending}")
 }

@@ -3,6 +3,7 @@ import json { Json }
 import time { Date }
 import unicode
 import ./corrections { Assignments }
+import ./fingerprint { Fingerprint }
 import ./line { Ownership, Side }
 import ./pairing { Choices }
 
@@ -29,7 +30,8 @@ pub fn Work.name_of(self, side: Side) -> Text {
   if name.is_empty() { "The {side.name}" } else { name }
 }
 
-pub data SignOff { preparer: Text, reviewer: Text, date: Date }
+// `figures` is none if it was signed before they were kept.
+pub data SignOff { preparer: Text, reviewer: Text, date: Date, figures: Fingerprint? = none }
 
 // Other files can't write these fields, so signed work can't be changed until it's reopened.
 pub type Workpaper { pub readonly work: Work, pub readonly sign_off: SignOff? = none }

@@ -94,17 +94,16 @@ pub action ask_to_reopen() {
 }
 
 view Exports() {
+  live is_final = desk.valid_sign_off is not none
+
   <section class="panel">
     <h2>
-      if desk.is_signed { "Export" } else { "Export a draft" }
+      if @is_final { "Export" } else { "Export a draft" }
     </h2>
     <p class="muted">
       "Each has the journal entries, and every document’s layers, explanation and note."
     </p>
-    <button
-      class.primary={desk.is_signed}
-      on.click={download(exports.document(desk.report), "html")}
-    >
+    <button class.primary={@is_final} on.click={download(exports.document(desk.report), "html")}>
       <Icon name={icons.file_text}/>"Printable document"
     </button>
     <button on.click={download(exports.spreadsheet(desk.report), "csv")}>
@@ -114,6 +113,6 @@ view Exports() {
 }
 
 fn download(text: Str, extension: Str) {
-  stage = if desk.is_signed { "signed" } else { "draft" }
+  stage = if desk.valid_sign_off is none { "draft" } else { "signed" }
   Files.download(File([text], "reconciliation-{desk.closing}-{stage}.{extension}"))
 }

@@ -14,13 +14,13 @@ pub view StatementPaper() {
       <div class="seals">
         <SealBox
           title="Prepared"
-          name={desk.sign_off?.preparer else ""}
-          date={desk.sign_off?.date}
+          name={desk.valid_sign_off?.preparer else ""}
+          date={desk.valid_sign_off?.date}
         />
         <SealBox
           title="Reviewed"
-          name={desk.sign_off?.reviewer else ""}
-          date={desk.sign_off?.date}
+          name={desk.valid_sign_off?.reviewer else ""}
+          date={desk.valid_sign_off?.date}
         />
       </div>
     </div>
