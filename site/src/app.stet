@@ -49,6 +49,7 @@ view Page() {
         <Notices/>
         match screens.current {
           :ledgers => <Ledgers/>
+          :sign_off if desk.is_signed => <SignOffScreen/>
           _ if desk.books.lines.is_empty() => <NothingYet/>
           :reconcile => <Reconcile/>
           :correct => <Correct/>

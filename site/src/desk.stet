@@ -23,8 +23,7 @@ var last_gesture = ""
 
 pub live work = @saved.value.work
 pub live is_unreadable = @saved.is_unreadable
-pub live sign_off = @saved.value.sign_off
-pub live is_signed = @sign_off is not none
+pub live is_signed = @saved.value.sign_off is not none
 
 // Each input has a live value of its own, so that moving the date doesn't read the ledgers again.
 live seller_text = @work.seller.ledger

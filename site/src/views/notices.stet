@@ -13,7 +13,14 @@ pub view Notices() {
       "The work that was saved in this browser couldn’t be read."
     </p>
   }
-  if desk.sign_off is some(signed) and screens.current != :sign_off {
+  if desk.standing.doubt() is some(doubt) {
+    <div class="notice trouble" role="alert">
+      <span>"{doubt} Its exports are unsigned drafts until it’s reopened and signed again."</span>
+      if screens.current != :sign_off {
+        <button class="small" on.click={sign_off.ask_to_reopen()}>"Reopen"</button>
+      }
+    </div>
+  } else if desk.valid_sign_off is some(signed) and screens.current != :sign_off {
     <div class="notice">
       <span>"{signed.preparer} signed this off on {show.date(signed.date)}, so it’s locked."</span>
       <button class="small" on.click={sign_off.ask_to_reopen()}>"Reopen"</button>

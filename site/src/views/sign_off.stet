@@ -8,11 +8,17 @@ import ../desk
 import ../exports
 import ../line { Side }
 import ../show
+import ./signed_totals { SignedTotals }
 import ./statement_paper { StatementPaper }
 
 pub view SignOffScreen() {
   <div class="signing">
-    <StatementPaper/>
+    <div class="stack">
+      if desk.standing is :changed(signed) {
+        <SignedTotals signed={signed} today={desk.report.figures}/>
+      }
+      <StatementPaper/>
+    </div>
     <div class="stack">
       <section class="panel">
         if desk.is_signed { <Signed/> } else { <SignOffForm/> }
@@ -73,7 +79,9 @@ view SignOffForm() {
 }
 
 view Signed() {
-  <h2>"Signed and locked"</h2>
+  <h2>
+    if desk.valid_sign_off is none { "To be signed again" } else { "Signed and locked" }
+  </h2>
   <p class="muted">
     "The ledgers, the date and the corrections can’t be changed unless it’s reopened."
   </p>

@@ -142,3 +142,91 @@ test "figures that have changed aren't exported under the old signature" {
   alter_saved(tab, "6,480,000", "6,490,000")
   expect_exports(tab, "draft")
 }
+
+const until_signed = "Its exports are unsigned drafts until it’s reopened and signed again."
+
+fn expect_on_every_screen(tab: BrowserTab, warning: Str) {
+  for screen in ["Ledgers", "Reconcile", "Correct", "Sign off"] {
+    tab.click(screen)
+    expect tab.texts(css(".notice.trouble span")) == ["{warning} {until_signed}"]
+  }
+}
+
+fn signed_totals(tab: BrowserTab) -> List<Text> {
+  tab.texts(css(".signed-totals tbody :is(th, td)")).chunks(3).map(row => row.join(" "))
+}
+
+fn expect_to_be_signed_again(tab: BrowserTab) {
+  expect tab.count(css(".seal")) == 0
+  tab.click("Reopen")
+  tab.click("Withdraw the sign-off")
+  tab.type("Prepared by", "Sato Emi")
+  tab.click(css(".signing [type=checkbox]"))
+  tab.click("Sign and lock")
+  expect tab.count(css(".seal")) == 1 and tab.count(css(".notice.trouble, .signed-totals")) == 0
+  expect_exports(tab, "signed")
+}
+
+test "every screen says that signed figures have changed, until they're signed again" {
+  set_time_limit(120s)
+  tab = signed()
+  alter_saved(tab, "6,480,000", "6,490,000")
+  expect_on_every_screen(tab, "The figures have changed since this was signed.")
+  expect signed_totals(tab) == [
+    "Goods in transit ¥4,935,600 ¥4,935,600",
+    "Exchange rates ¥299,400 ¥299,400",
+    "Fees ¥262,100 ¥262,100",
+    "Disputes ¥781,400 ¥791,400",
+    "Unresolved ¥1,645,000 ¥1,645,000",
+    "Gap ¥7,923,500 ¥7,933,500",
+  ]
+  expect tab.texts(css(".signed-totals :is(p, strong)")) == ["¥791,400", "¥7,933,500"]
+  expect_to_be_signed_again(tab)
+}
+
+test "a change of pairing is noticed though the totals are the same" {
+  tab = signed()
+  alter_saved(tab, "PO-88213", "inv 2605")
+  expect_exports(tab, "draft")
+  expect tab.texts(css(".signed-totals :is(p, strong)"))
+    == ["These totals are the same, but another figure, a pairing or a journal entry isn’t."]
+}
+
+// Signed work with one row, as an earlier version of the page saved it.
+fn open_saved(row: Str, more_of_sign_off: Str) -> BrowserTab {
+  tab = open_tab("/")
+  tab.store(
+    :local,
+    "workpaper",
+    `{"work":{"seller":{"name":"","ledger":"Ref;Date;Ccy;Amount\n`
+      + row
+      + `"},"buyer":{"name":"","ledger":"Ref;Date;Ccy;Amount"},"month_end":"2026-03-31",`
+      + `"closing":"2026-03-31","usual_ownership":"on_shipment",`
+      + `"choices":{"pairs":{},"kept_apart":[]},"assignments":[],"notes":{}},`
+      + `"sign_off":{"preparer":"Sato","reviewer":"","date":"2026-04-03"`
+      + more_of_sign_off
+      + `}}`,
+  )
+  tab.reload()
+  tab
+}
+
+test "work that was signed without its figures opens locked, and says that they can't be checked" {
+  set_time_limit(120s)
+  tab = open_saved("A;2026-03-10;JPY;500", "")
+  expect tab.texts(css("#gap")) == ["¥500"] and tab.is_disabled("A day later")
+  expect_on_every_screen(
+    tab,
+    "This was signed before figures were kept, so its figures can’t be checked.",
+  )
+  expect signed_totals(tab).is_empty()
+  expect_exports(tab, "draft")
+  expect_to_be_signed_again(tab)
+}
+
+test "the signed totals are shown even if no row can be read any more" {
+  figures = `,"figures":{"gap":12,"layers":{"unresolved":12},"digest":"00"}`
+  tab = open_saved("A;2026-03-10;JPY;12.000", figures)
+  expect_exports(tab, "draft")
+  expect signed_totals(tab)[4..] == ["Unresolved ¥12 ¥0", "Gap ¥12 ¥0"]
+}
