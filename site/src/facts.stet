@@ -146,6 +146,31 @@ pub spec fn accepted_worth(yen: Int, claimed: Int, accepted: Int) -> Int {
   if accepted.abs() >= claimed.abs() { yen } else { yen * accepted.abs() / claimed.abs() }
 }
 
+// Whether any yen are in dispute, because goods at sea are booked short or booked amounts differ.
+pub spec fn is_disputed(lines: [Line], closing: Date) -> Bool {
+  if eventual_total_excess(lines) == 0 { return false }
+  if is_sent_ahead(lines, :seller, closing) { return is_booked_short(lines, :seller, closing) }
+  if is_sent_ahead(lines, :buyer, closing) { return is_booked_short(lines, :buyer, closing) }
+  fees = if fees_excess(lines, closing) == 0 { fees_excess_in_yen(lines, closing) } else { 0 }
+  is_one_currency(lines)
+    and booked_goods(lines, :seller, closing) != 0
+    and booked_goods(lines, :buyer, closing) != 0
+    and goods_excess(lines, closing) != 0
+    and total_excess(lines, closing) != 0
+    and eventual_goods_excess(lines) != 0
+    and goods_excess_in_yen(lines, closing) + fees != 0
+}
+
+spec fn is_booked_short(lines: [Line], early: Side, closing: Date) -> Bool {
+  accepted = accepted_worth(
+    booked_goods_yen(lines, early, closing),
+    booked_goods(lines, early, closing),
+    eventual_goods(lines, opposite(early)),
+  )
+  has_answered(lines, opposite(early), closing)
+    and goods_excess_in_yen(lines, closing) != if early == :seller { accepted } else { -accepted }
+}
+
 // Whether an item is in two currencies, or is missing or late on one side without being under way.
 pub spec fn needs_a_person(lines: [Line], closing: Date) -> Bool {
   if not is_one_currency(lines) {

@@ -3,8 +3,9 @@ import time { Date }
 import ./facts {
   absent_side_has_nothing, accepted_worth, are_near, booked, booked_goods, booked_goods_yen,
   booked_yen, eventual_fees_excess, eventual_goods, eventual_goods_excess, eventual_total_excess,
-  fees_excess, fees_excess_in_yen, goods_excess, goods_excess_in_yen, has_answered, is_one_currency,
-  is_one_foreign_currency, is_sent_ahead, is_under_way, needs_a_person, opposite, total_excess,
+  fees_excess, fees_excess_in_yen, goods_excess, goods_excess_in_yen, has_answered, is_disputed,
+  is_one_currency, is_one_foreign_currency, is_sent_ahead, is_under_way, needs_a_person, opposite,
+  total_excess,
 }
 import ./finding { diagnose }
 import ./line { Line, Money, Side, exact_gap, gap, yen_code }
@@ -102,6 +103,7 @@ pub fn explain(lines: [Line], closing: Date) -> Layers {
 
   // Nobody is accused of a dispute over amounts that agree once everything has been booked.
   claim if result.dispute != 0 { is_one_currency(lines) and eventual_total_excess(lines) != 0 }
+  claim (result.dispute != 0) == is_disputed(lines, closing)
 
   // Goods that both sides have booked, for amounts that differ and go on differing, are a dispute.
   // So is the rest of their gap, but for fees that differ too.

@@ -1,6 +1,7 @@
 // Divides an invoice that was shipped in parts into its lots, one for each shipment date.
 import time { Date }
-import ./layers { explain }
+import ./disputes { is_ever_disputed, is_never_disputed }
+import ./facts { eventual_goods_excess, eventual_total_excess }
 import ./line { Amount, Line }
 import ./tally { Tally }
 
@@ -9,6 +10,13 @@ data Lot { shipped: Date, goods: Amount }
 // Takes the lines of an invoice that both ledgers have, and returns the shipment date of each one's
 // lot. It's none if the invoice stays whole.
 pub fn split(lines: [Line]) -> List<Date>? {
+  // If an invoice's goods or totals agree in the end, no lot of it is a dispute on any closing
+  // date.
+  claim if result is some(lots)
+      and (eventual_goods_excess(lines) == 0 or eventual_total_excess(lines) == 0) {
+    every day in lots { is_never_disputed(lines_of_lot(lines, lots, day)) }
+  }
+
   var free = try sellers_lots(lines)
   purchases = buyers_positions(lines)
   if free.size < 2 or free.any(lot => lot.goods <= 0) or purchases.is_empty() { return none }
@@ -69,19 +77,16 @@ fn makes_false_dispute(lines: [Line], days: [Date]) -> Bool {
   in_the_end = Tally.in_the_end(lines)
   if not in_the_end.goods_agree() and not in_the_end.totals_agree() { return false }
 
-  var lots = Map<Date, List<Line>>()
-  for at, line in lines {
-    lots.get_or_insert(days[at], []).push(with_own_dates(line, days[at]))
-  }
-
-  lots.any((_, lot) => is_ever_disputed(lot))
+  Set.of(days).any(day => is_ever_disputed(lines_of_lot(lines, days, day)))
 }
 
-// The layers change only on a day that one of the lines gives.
-fn is_ever_disputed(lines: [Line]) -> Bool {
-  if Tally.in_the_end(lines).totals_agree() { return false }
-  days = Set.of(lines.flat_map(line => [some(line.booked), line.shipped, line.arrived]))
-  days.any(day => day is some(closing) and explain(lines, closing).dispute != 0)
+fn lines_of_lot(lines: [Line], days: [Date], shipped: Date) -> List<Line> {
+  var lot = List<Line>()
+  for at, line in lines {
+    if days[at] == shipped { lot.push(with_own_dates(line, shipped)) }
+  }
+
+  lot
 }
 
 // The first lot has all the fee lines, whose dates may be those of another lot's voyage.
