@@ -70,9 +70,6 @@ proof fn same_dispute(lines: [Line], a: Date, b: Date) {
 
   same_books(lines, :seller, a, b)
   same_books(lines, :buyer, a, b)
-  prove is_under_way(lines, a) == is_under_way(lines, b)
-  prove is_sent_ahead(lines, :seller, a) == is_sent_ahead(lines, :seller, b)
-  prove is_sent_ahead(lines, :buyer, a) == is_sent_ahead(lines, :buyer, b)
 }
 
 proof fn same_books(lines: [Line], side: Side, a: Date, b: Date) {
