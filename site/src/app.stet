@@ -7,6 +7,7 @@ import widgets/tooltips
 import ./desk
 import ./screens { Screen }
 import ./views/correct { Correct }
+import ./views/files { FileButtons }
 import ./views/item_sheet { OpenItem }
 import ./views/ledgers { Ledgers }
 import ./views/notices { NothingYet, Notices }
@@ -42,7 +43,7 @@ view Page() {
       >
         view label(screen) { {screen.label} }
       </tabs.Tabs>
-      <UndoButtons/>
+      <div class="row tools"><FileButtons/><UndoButtons/></div>
     </header>
     <main>
       <tabs.Panel id="steps" class="screen">
@@ -65,24 +66,22 @@ view Page() {
 }
 
 view UndoButtons() {
-  <div class="row tools">
-    <button
-      class="ghost icon"
-      aria-label="Undo"
-      data-tip="Undo"
-      disabled={not desk.can_undo}
-      on.click={desk.step_back()}
-    >
-      <Icon name={icons.undo_2}/>
-    </button>
-    <button
-      class="ghost icon"
-      aria-label="Redo"
-      data-tip="Redo"
-      disabled={not desk.can_redo}
-      on.click={desk.step_forward()}
-    >
-      <Icon name={icons.redo_2}/>
-    </button>
-  </div>
+  <button
+    class="ghost icon"
+    aria-label="Undo"
+    data-tip="Undo"
+    disabled={not desk.can_undo}
+    on.click={desk.step_back()}
+  >
+    <Icon name={icons.undo_2}/>
+  </button>
+  <button
+    class="ghost icon"
+    aria-label="Redo"
+    data-tip="Redo"
+    disabled={not desk.can_redo}
+    on.click={desk.step_forward()}
+  >
+    <Icon name={icons.redo_2}/>
+  </button>
 }

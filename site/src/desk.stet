@@ -21,6 +21,7 @@ live saved =
 var history = undo.History<Work>.new(max_steps: 100)
 var last_gesture = ""
 
+pub live paper = @saved.value
 pub live work = @saved.value.work
 pub live is_unreadable = @saved.is_unreadable
 pub live is_signed = @saved.value.sign_off is not none
@@ -39,7 +40,7 @@ pub live problem_count = @sold.problems.size + @bought.problems.size
 pub live books = Books(@sold.lines + @bought.lines, @choices)
 pub live statement = @books.statement(@closing)
 pub live settlement = settle(@statement, @work.assignments)
-pub live report = Report(@saved.value, @statement, @problem_count)
+pub live report = Report(@paper, @statement, @problem_count)
 
 // Unsigned work doesn't need its report drawn up just for this.
 pub live standing: Standing = if @is_signed { @report.standing } else { :draft }
@@ -147,8 +148,8 @@ pub fn set_ledger(side: Side, text: Str, is_from_key: Bool = false) {
 
 pub fn set_usual_ownership(point: Ownership) { revise(it => it.usual_ownership = point) }
 
-pub fn replace_all(fresh: Work) {
-  @saved.set(Workpaper(fresh))
+pub fn replace_all(fresh: Workpaper) {
+  @saved.set(fresh)
   forget_history()
 }
 

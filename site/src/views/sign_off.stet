@@ -1,5 +1,4 @@
 // The last screen: the reconciliation as it will be filed, the signing, and the exports.
-import browser
 import icons { Icon }
 import unicode
 import widgets/dialog
@@ -8,6 +7,7 @@ import ../desk
 import ../exports
 import ../line { Side }
 import ../show
+import ./files { download }
 import ./signed_totals { SignedTotals }
 import ./statement_paper { StatementPaper }
 
@@ -118,9 +118,4 @@ view Exports() {
       <Icon name={icons.sheet}/>"Spreadsheet (CSV)"
     </button>
   </section>
-}
-
-fn download(text: Str, extension: Str) {
-  stage = if desk.valid_sign_off is none { "draft" } else { "signed" }
-  Files.download(File([text], "reconciliation-{desk.closing}-{stage}.{extension}"))
 }

@@ -3,17 +3,17 @@ import widgets/dialog
 import ../desk
 import ../sample
 import ../screens { Screen }
-import ../work { Work }
+import ../work { Work, Workpaper }
 
 pub fn start_blank() {
   today = desk.today()
   month_end = today.with_day(1).plus_days(-1) else today
-  start_over(Work { month_end, closing: month_end }, :ledgers)
+  start_over(Workpaper(Work { month_end, closing: month_end }), :ledgers)
 }
 
-pub fn load_example() { start_over(sample.example(), :reconcile) }
+pub fn load_example() { start_over(Workpaper(sample.example()), :reconcile) }
 
-action start_over(fresh: Work, screen: Screen) {
+pub action start_over(fresh: Workpaper, screen: Screen) {
   skip if running
 
   if desk.has_work_to_lose {
