@@ -1,10 +1,13 @@
 // Both ledgers, gathered into items, and the statement that they give on any closing date.
 import time { Date }
+import ./corrections { moved }
 import ./facts { booked_yen, is_lot_under_way, is_of_lot }
-import ./layers { Layers, explain }
+import ./layers { Layers, explain, is_within }
 import ./line { Line, Side, balance, exact_gap }
 import ./lots
+import ./opening { Opening, Posted }
 import ./pairing { Basis, Choices, Placement }
+import ./standing { Placed }
 
 // The lines of both ledgers that are about one piece of trade, and the keys of their documents.
 // `lot` is its shipment date, if it's one lot of an invoice.
@@ -16,7 +19,14 @@ pub data Item {
   documents: Set<Text> = Set(),
 }
 
-pub type Books { pub readonly lines: List<Line>, pub readonly items: List<Item> }
+// `lines` includes those that came forward, and `agreed` is the total of the earlier ones that
+// didn't.
+pub type Books {
+  pub readonly lines: List<Line>,
+  pub readonly items: List<Item>,
+  pub readonly agreed: Int = 0,
+  pub readonly standing: List<Placed> = [],
+}
   // Pairing never loses a line, counts one twice or changes one.
   claim every line: Line {
     @items.sum(item => item.lines.count_of(line)) == @lines.count_of(line)
@@ -37,10 +47,18 @@ pub type Books { pub readonly lines: List<Line>, pub readonly items: List<Item> 
   claim has_distinct_ids(@items)
   claim every item in @items { not item.lines.is_empty() }
 
-pub fn Books.new(lines: [Line], choices: Choices) -> Books {
-  claim result.lines == lines
+pub fn Books.new(lines: [Line], choices: Choices, opening: Opening? = none) -> Books {
+  claim if opening is none {
+    result.lines == lines and result.agreed == 0 and result.standing.is_empty()
+  }
 
-  Books { lines, items: gather(lines, pairing.propose(lines, choices)) }
+  brought = opening
+    else return Books { lines, items: gather(lines, pairing.propose(lines, choices)) }
+
+  // The seller's come first, as in a first month, since a pair is known by its first document.
+  all = (brought.lines() + lines).sorted_by(line => Int(line.side))
+  items = gather(all, pairing.propose(all, choices))
+  Books { lines: all, items, agreed: brought.agreed, standing: standing.place(brought, items) }
 }
 
 fn gather(lines: [Line], placements: [Placement]) -> List<Item> {
@@ -94,11 +112,38 @@ spec fn has_distinct_ids(items: [Item]) -> Bool {
   }
 }
 
-pub data Explained { item: Item, layers: Layers }
+// `excess` is the part of an earlier correction that its own layer didn't have.
+pub data Applied { posted: Posted, excess: Int }
+
+// `layers` are what's left of the lines' own, `uncorrected`, after the `earlier` corrections.
+pub data Explained { item: Item, uncorrected: Layers, layers: Layers, earlier: List<Applied> = [] }
+
+// What the item has in one side's balance.
+pub fn Explained.balance(self, side: Side, closing: Date) -> Int {
+  claim result == share_of_balance(self, side, closing)
+
+  balance(@item.lines, side, closing) + @corrected(side)
+}
+
+pub fn Explained.corrected(self, side: Side) -> Int {
+  @earlier.sum(applied => applied.posted.correction.change_to(side))
+}
+
+pub spec fn share_of_balance(entry: Explained, side: Side, closing: Date) -> Int {
+  booked_yen(entry.item.lines, side, closing)
+    + entry.earlier.sum(applied => moved(applied.posted.correction, side))
+}
+
+fn Explained.take_off(edit self, posted: Posted) {
+  difference = posted.correction.difference
+  excess = @layers.take_off(difference.layer, difference.yen)
+  @earlier.push(Applied { posted, excess })
+}
 
 fn explained(item: Item, closing: Date) -> Explained {
   claim result.layers.exact_total() == exact_gap(item.lines, closing)
   claim result.layers == explain(result.item.lines, closing)
+  claim result.uncorrected == result.layers and result.earlier.is_empty()
 
   // The item is as it was, but for the dates of a lot's fees.
   claim result.item == Item { ..item, lines: result.item.lines }
@@ -117,15 +162,22 @@ fn explained(item: Item, closing: Date) -> Explained {
     is_lot_under_way(item.lines, day, closing)
   }
 
-  shipped = item.lot else return Explained { item, layers: explain(item.lines, closing) }
+  shipped = item.lot else return as_booked(item, closing)
   lines = item.lines.map(line => lots.with_own_dates(line, shipped))
-  Explained { item: Item { ..item, lines }, layers: explain(lines, closing) }
+  as_booked(Item { ..item, lines }, closing)
 }
 
+fn as_booked(take item: Item, closing: Date) -> Explained {
+  layers = explain(item.lines, closing)
+  Explained { item, uncorrected: layers, layers }
+}
+
+// `agreed_earlier` is in both balances, and in no entry.
 pub type Statement {
   pub readonly closing: Date,
   pub readonly seller_balance: Int,
   pub readonly buyer_balance: Int,
+  pub readonly agreed_earlier: Int,
   pub readonly entries: List<Explained>,
   pub readonly totals: Layers,
 }
@@ -134,25 +186,49 @@ pub type Statement {
   claim @entries.sum(entry => entry.layers.exact_total()) == @seller_balance - @buyer_balance
   claim is_sum_of(@totals, @entries)
 
+  // An earlier correction never creates or enlarges a transit, exchange, fee or dispute layer.
+  claim every entry in @entries { is_within(entry.layers, entry.uncorrected) }
+
 pub fn Statement.gap(self) -> Int { @seller_balance - @buyer_balance }
 
 // The balances are added up from the ledgers themselves, and not from the items.
 pub fn Books.statement(self, closing: Date) -> Statement {
   claim result.closing == closing
-  claim result.seller_balance == booked_yen(@lines, :seller, closing)
-  claim result.buyer_balance == booked_yen(@lines, :buyer, closing)
-  claim result.entries == @items.map(item => explained(item, closing))
+  claim result.seller_balance == @exact_balance(:seller, closing)
+  claim result.buyer_balance == @exact_balance(:buyer, closing)
+  claim if @standing.is_empty() {
+    result.entries == @items.map(item => explained(item, closing))
+  }
 
-  entries = @items.map(item => explained(item, closing))
+  var entries = @items.map(item => explained(item, closing))
   prove entries.sum(entry => entry.layers.exact_total())
     == @items.sum(item => exact_gap(item.lines, closing))
+  for placed in @standing {
+    entries[placed.home(@items, closing)].take_off(placed.posted)
+  }
+
   Statement {
     closing,
-    seller_balance: balance(@lines, :seller, closing),
-    buyer_balance: balance(@lines, :buyer, closing),
+    seller_balance: @balance(:seller, closing),
+    buyer_balance: @balance(:buyer, closing),
+    agreed_earlier: @agreed,
     entries,
     totals: sum_of(entries),
   }
+}
+
+fn Books.balance(self, side: Side, closing: Date) -> Int {
+  claim result == @exact_balance(side, closing)
+
+  @agreed
+    + balance(@lines, side, closing)
+    + @standing.sum(placed => placed.posted.correction.change_to(side))
+}
+
+pub spec fn Books.exact_balance(self, side: Side, closing: Date) -> Int {
+  @agreed
+    + booked_yen(@lines, side, closing)
+    + @standing.sum(placed => moved(placed.posted.correction, side))
 }
 
 fn sum_of(entries: [Explained]) -> Layers {

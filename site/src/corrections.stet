@@ -37,6 +37,18 @@ pub fn Correction.change(self) -> Int {
   if @side == :seller { -@difference.yen } else { @difference.yen }
 }
 
+pub fn Correction.change_to(self, side: Side) -> Int {
+  claim result == moved(self, side)
+
+  if @side == side { @change() } else { 0 }
+}
+
+// The same for claims, whose numbers have no limit.
+pub spec fn moved(made: Correction, side: Side) -> Int {
+  if made.side != side { return 0 }
+  if side == :seller { -made.difference.yen } else { made.difference.yen }
+}
+
 // The two balances after their corrections, and the differences that nobody has been assigned.
 pub data Settlement {
   seller_balance: Int,

@@ -1,9 +1,9 @@
 // Writes a correction as a journal entry, for the side that has to post it.
 import time { Date }
-import ./books { Explained, Item }
+import ./books { Explained }
 import ./corrections { Correction, is_in }
 import ./facts { goods_excess, total_excess }
-import ./layers { Layer, explain }
+import ./layers { Layer, explain, is_within }
 import ./line { Side }
 
 pub data Posting { debit: Text, credit: Text, yen: Int }
@@ -42,13 +42,15 @@ pub fn posting(correction: Correction) -> Posting {
 
 // The brief's rule on rates, followed from an item's lines to the entry that gets posted.
 pub proof fn rates_are_not_blamed_in_the_journal(
-  item: Item,
+  explained: Explained,
   closing: Date,
   correction: Correction,
 ) {
-  require goods_excess(item.lines, closing) != 0 and total_excess(item.lines, closing) != 0
-  claim if explain(item.lines, closing) returns layers
-      and is_in(correction.difference, Explained { item, layers })
+  spec lines = explained.item.lines
+  require goods_excess(lines, closing) != 0 and total_excess(lines, closing) != 0
+  claim if explain(lines, closing) returns layers
+      and is_within(explained.layers, layers)
+      and is_in(correction.difference, explained)
       and posting(correction) returns entry {
     not touches(entry, "Exchange gain or loss")
   }

@@ -49,6 +49,54 @@ pub fn Layers.of(self, layer: Layer) -> Int {
   }
 }
 
+// Takes an earlier correction off its own layer, as far as zero, and the excess off Unresolved.
+// Returns that excess.
+pub fn Layers.take_off(edit self, layer: Layer, yen: Int) -> Int {
+  claim @exact_total() == (old self).exact_total() - yen
+  claim is_within(self, old self)
+
+  // There's an excess just if the layer didn't have the whole correction, and only that goes
+  // elsewhere.
+  spec before = old @of(layer)
+  claim result
+    == if is_between_zero_and(yen, before) {
+      0
+    } else if is_between_zero_and(before, yen) {
+      yen - before
+    } else {
+      yen
+    }
+  claim every other: Layer {
+    @of(other)
+      == (old self).of(other)
+        - (if other == layer { yen - result } else { 0 })
+        - if other == :unresolved { result } else { 0 }
+  }
+
+  held = @of(layer)
+  taken = yen.clamp(min(held, 0), max(held, 0))
+  match layer {
+    :transit => @transit -= taken
+    :exchange => @exchange -= taken
+    :fees => @fees -= taken
+    :dispute => @dispute -= taken
+    :unresolved => @unresolved -= taken
+  }
+
+  @unresolved -= yen - taken
+  yen - taken
+}
+
+// Whether no layer but Unresolved has been created, enlarged or turned round.
+pub spec fn is_within(layers: Layers, bound: Layers) -> Bool {
+  is_between_zero_and(layers.transit, bound.transit)
+    and is_between_zero_and(layers.exchange, bound.exchange)
+    and is_between_zero_and(layers.fees, bound.fees)
+    and is_between_zero_and(layers.dispute, bound.dispute)
+}
+
+spec fn is_between_zero_and(yen: Int, bound: Int) -> Bool { 0 <= yen <= bound or bound <= yen <= 0 }
+
 pub fn explain(lines: [Line], closing: Date) -> Layers {
   // The explanations and the unresolved remainder equal the gap.
   claim result.exact_total() == exact_gap(lines, closing)

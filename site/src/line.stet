@@ -29,6 +29,9 @@ pub table Ownership | label: Str {
   on_arrival        | "on arrival"
 }
 
+// A late entry was pasted this month, but is dated on or before the signed close.
+pub type Origin = this_month | late | earlier
+
 // An amount, and what one ledger says that it's worth.
 pub data Money { amount: Amount = 0, yen: Int = 0 }
 
@@ -48,6 +51,7 @@ pub data Line {
   arrived: Date? = none,
   ownership: Ownership? = none,
   memo: Text = "",
+  origin: Origin = :this_month,
 }
 
 pub fn Line.amount(self) -> Amount { @goods.amount + @fees.amount }

@@ -4,7 +4,7 @@ import ./books { Item }
 import ./pairing
 
 // A note on a lot is still its invoice's if that comes to be whole again.
-fn keys_of(item: Item) -> Set<Text> {
+pub fn keys_of(item: Item) -> Set<Text> {
   var keys = copy item.documents
   for line in item.lines { keys.add(pairing.lot_key_of(line) else continue) }
   keys
