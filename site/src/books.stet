@@ -57,7 +57,7 @@ pub fn Books.new(lines: [Line], choices: Choices, opening: Opening? = none) -> B
 
   // The seller's come first, as in a first month, since a pair is known by its first document.
   all = (brought.lines() + lines).sorted_by(line => Int(line.side))
-  items = gather(all, pairing.propose(all, choices))
+  items = gather(all, pairing.propose(all, choices, signed: brought.pairs))
   Books { lines: all, items, agreed: brought.agreed, standing: standing.place(brought, items) }
 }
 
@@ -134,6 +134,11 @@ pub spec fn share_of_balance(entry: Explained, side: Side, closing: Date) -> Int
     + entry.earlier.sum(applied => moved(applied.posted.correction, side))
 }
 
+spec fn is_balanced(entry: Explained, closing: Date) -> Bool {
+  entry.layers.exact_total()
+    == share_of_balance(entry, :seller, closing) - share_of_balance(entry, :buyer, closing)
+}
+
 fn Explained.take_off(edit self, posted: Posted) {
   difference = posted.correction.difference
   excess = @layers.take_off(difference.layer, difference.yen)
@@ -185,6 +190,14 @@ pub type Statement {
   claim @totals.exact_total() == @seller_balance - @buyer_balance
   claim @entries.sum(entry => entry.layers.exact_total()) == @seller_balance - @buyer_balance
   claim is_sum_of(@totals, @entries)
+
+  // Each balance is made up of its entries' shares, and an entry's layers are the gap between
+  // those.
+  claim @seller_balance
+    == @agreed_earlier + @entries.sum(entry => share_of_balance(entry, :seller, @closing))
+  claim @buyer_balance
+    == @agreed_earlier + @entries.sum(entry => share_of_balance(entry, :buyer, @closing))
+  claim every entry in @entries { is_balanced(entry, @closing) }
 
   // An earlier correction never creates or enlarges a transit, exchange, fee or dispute layer.
   claim every entry in @entries { is_within(entry.layers, entry.uncorrected) }

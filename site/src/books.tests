@@ -1,5 +1,7 @@
 import ./helpers { april, invoice, march }
 import ./line { Amount, Kind, Money, Side }
+import ./opening { Carried }
+import ./pairing { SignedPair }
 import ./summary { main_line }
 
 fn sold(reference: Str, dollars: Amount) -> Line {
@@ -10,8 +12,8 @@ fn bought(reference: Str, dollars: Amount) -> Line {
   Line { ..sold(reference, dollars), side: :buyer }
 }
 
-fn grouping(lines: [Line], choices: Choices = Choices {}) -> List<Text> {
-  Books(lines, choices).items
+fn grouping(lines: [Line], choices: Choices = Choices {}, opening: Opening? = none) -> List<Text> {
+  Books(lines, choices, opening: opening).items
     .map(item => "{item.basis.name}: {item.lines.map(line => line.reference).join(", ")}")
 }
 
@@ -344,4 +346,47 @@ test "credit notes of one amount aren't paired ahead of netting if they're for d
   expect grouping(lines) == ["netted: A, CN-1, A", "reference: B, B", "none_found: DN-9"]
   expect Books(lines, Choices {}).statement(march(31)).entries.map(entry => entry.layers)
     == [Layers {}, Layers {}, Layers { unresolved: 30_000 }]
+}
+
+fn signed_as(lines: [Line], basis: Basis) -> Opening {
+  [host, guest] = Books(lines, Choices {}).items.flat_map(item => item.documents.map(key => key))
+    else panic("there are two documents")
+  Opening {
+    closing: march(31),
+    items: [Carried { lines }],
+    pairs: [SignedPair { host, guest, basis }],
+  }
+}
+
+test "a signed pair is no third candidate, and can be set apart or paired otherwise" {
+  (a, p, q) = (sold("A", 100), bought("P", 100), bought("Q", 100))
+  opening = signed_as([a, p], :amount)
+  var choices = Choices {}
+  expect grouping([sold("B", 100), q], opening: opening) == ["amount: A, P", "amount: B, Q"]
+  choices.separate(Books([], choices, opening: opening).items[0].documents)
+  expect grouping([], choices: choices, opening: opening) == ["none_found: A", "none_found: P"]
+  choices.pair(a, q)
+  expect grouping([q], choices: choices, opening: opening) == ["hand: A, Q", "none_found: P"]
+}
+
+test "a signed pair holds when one of its documents gains a line on the other side" {
+  (a, p, basis) = (sold("A", 100), bought("P", 100), each(Basis.amount, Basis.hand))
+  var choices = Choices {}
+  if basis == :hand { choices.pair(a, p) }
+  note = Line { ..bought("CN", -130), kind: :credit_note, applies_to: "P" }
+  (opening, pasted) = (signed_as([a, p], basis), [sold("P", -30), bought("A", 5), note])
+  expect grouping(pasted, choices: choices, opening: opening)
+    == ["{basis.name}: A, P, P, A", "none_found: CN"]
+
+  choices.separate(Books(pasted, choices, opening: opening).items[0].documents)
+  expect grouping(pasted[..2], choices: choices, opening: opening)
+    == ["reference: A, A", "reference: P, P"]
+}
+
+test "a new credit note is netted against what a signed one has left of its invoice" {
+  note = Line { ..sold("CN-1", -10), kind: :credit_note, applies_to: "A" }
+  opening = signed_as([sold("A", 100), note, bought("A", 90)], :netted)
+  second = Line { ..note, reference: "CN-2" }
+  expect grouping([second], opening: opening) == ["netted: A, CN-1, A", "none_found: CN-2"]
+  expect grouping([second, bought("A", -10)], opening: opening) == ["netted: A, CN-1, CN-2, A, A"]
 }

@@ -2,6 +2,7 @@
 import time { Date }
 import ./corrections { Correction }
 import ./line { Line }
+import ./pairing { SignedPair }
 
 // A correction that stands, and the close at which it was signed. Its item's id is the key of the
 // document that it follows.
@@ -12,7 +13,12 @@ pub data Carried { lines: List<Line>, posted: List<Posted> = [] }
   where @posted.is_empty() or not @lines.is_empty()
 
 // `agreed` is the total of the items whose lines no longer come forward.
-pub data Opening { closing: Date, agreed: Int = 0, items: List<Carried> = [] }
+pub data Opening {
+  closing: Date,
+  agreed: Int = 0,
+  items: List<Carried> = [],
+  pairs: List<SignedPair> = [],
+}
 
 pub fn Carried.brought(self, line: Line) -> Line { Line { ..line, origin: :earlier } }
 

@@ -24,6 +24,9 @@ pub table Basis | label: Str {
 pub data Choices { pairs: Map<Text, Text> = Map(), kept_apart: Set<Text> = Set() }
 pub Choices is Json
 
+// Two documents that were one item when last month was signed. That item had the host's key.
+pub data SignedPair { host: Text, guest: Text, basis: Basis }
+
 // The key of a line's document, the item that it goes in, and why. `lot` is that item's shipment
 // date, if it's one lot of an invoice.
 pub data Placement { document: Text, item_id: Text, basis: Basis, lot: Date? = none }
@@ -74,6 +77,8 @@ fn key_of(kind: Kind, reference: Str, currency: Str) -> Text {
 
 fn lot_key(invoice: Str, shipped: Date) -> Text { "{invoice}:{shipped}" }
 
+pub fn invoice_of_lot(key: Str) -> Str { key.cut_last(':').0 }
+
 // The key that a line's lot has whenever its invoice is split.
 pub fn lot_key_of(line: Line) -> Text? {
   shipped = try lots.shipment_of(line)
@@ -104,11 +109,12 @@ fn reference_key(reference: Str) -> Text {
 }
 
 // Returns a placement for each line, in order.
-pub fn propose(lines: [Line], choices: Choices) -> List<Placement> {
+pub fn propose(lines: [Line], choices: Choices, signed: [SignedPair] = []) -> List<Placement> {
   claim result.size == lines.size
 
   keys = document_keys(lines)
   var documents = collect(lines, keys)
+  keep_signed(edit documents, choices, signed)
   pair_by_hand(edit documents, choices)
   pair_alike(edit documents, choices, :amount, credit_likeness)
   net_credit_notes(edit documents, choices)
@@ -179,6 +185,24 @@ fn join(edit documents: Map<Text, Document>, host: Str, guest: Str, basis: Basis
   documents[guest].placement = Placement { document: guest, item_id: host, basis }
 }
 
+// These come first, so that no new line can break one, or be a third candidate beside it.
+fn keep_signed(edit documents: Map<Text, Document>, choices: Choices, signed: [SignedPair]) {
+  for pair in signed {
+    if not documents.has(pair.host) or choices.overrules(pair) { continue }
+    guest = documents.get(pair.guest) else continue
+
+    // A new credit note is netted against what the signed ones have left of its invoice.
+    documents[pair.host].seller_excess += guest.seller_excess
+    join(edit documents, pair.host, pair.guest, pair.basis)
+  }
+}
+
+// The documents of a pair that was made by hand are kept apart from all others.
+fn Choices.overrules(self, pair: SignedPair) -> Bool {
+  if pair.basis == :hand { return @pairs.get(pair.host) != pair.guest }
+  @kept_apart.has(pair.host) or @kept_apart.has(pair.guest)
+}
+
 // A choice is ignored while the ledgers don't have both of its documents, each on its own.
 fn pair_by_hand(edit documents: Map<Text, Document>, choices: Choices) {
   for sold, bought in choices.pairs {
@@ -204,6 +228,9 @@ fn net_credit_notes(edit documents: Map<Text, Document>, choices: Choices) {
   for invoice_key, keys in notes {
     invoice = documents.get(invoice_key) else continue
     if invoice.side is not none or choices.kept_apart.has(invoice_key) { continue }
+
+    // One that's in a signed pair stays as it is, though both ledgers now have it.
+    if invoice.placement.basis is not (:reference | :netted) { continue }
     for key in taken_off(invoice, keys, documents) {
       join(edit documents, invoice_key, key, :netted)
     }

@@ -1,0 +1,72 @@
+// The items that came forward and need no more attention, which are shown as one row.
+import ./books { Explained, Statement, share_of_balance }
+import ./layers { Layers }
+import ./line { Side }
+import ./pairing
+
+pub const agreed_label = "Agreed balance brought forward"
+
+// `unsettled_invoices` have a lot that differs, or that has a new line.
+pub type Agreed {
+  pub readonly yen: Int,
+  pub readonly is_shown: Bool,
+  unsettled_invoices: Set<Text>,
+}
+
+pub fn Agreed.new(statement: Statement) -> Agreed {
+  // It's the same on both sides.
+  claim every side: Side {
+    result.yen
+      == statement.agreed_earlier + statement.entries.sum(entry => if result.has(entry) {
+        share_of_balance(entry, side, statement.closing)
+      } else {
+        0
+      })
+  }
+
+  // It hides no difference, even ones that cancel, and no new line.
+  claim every entry in statement.entries {
+    if result.has(entry) {
+      entry.layers == Layers {} and every line in entry.item.lines { line.origin is :earlier }
+    }
+  }
+
+  // It has all that's settled, but for lots.
+  claim every entry in statement.entries {
+    if entry.item.lot is none
+        and entry.layers == Layers {}
+        and every line in entry.item.lines { line.origin is :earlier } {
+      result.has(entry)
+    }
+  }
+
+  var unsettled_invoices = Set<Text>()
+  for entry in statement.entries {
+    if entry.item.lot is not none and not is_settled(entry) {
+      unsettled_invoices.add(pairing.invoice_of_lot(entry.item.id))
+    }
+  }
+
+  yen = statement.agreed_earlier
+    + statement.entries.sum(entry => if joins(entry, unsettled_invoices) {
+      entry.balance(:seller, statement.closing)
+    } else {
+      0
+    })
+
+  is_shown = yen != 0 or statement.entries.any(entry => joins(entry, unsettled_invoices))
+  Agreed { yen, is_shown, unsettled_invoices }
+}
+
+pub fn Agreed.has(self, entry: Explained) -> Bool { joins(entry, @unsettled_invoices) }
+
+// An invoice's lots join only together, since they're found from all of its lines.
+fn joins(entry: Explained, unsettled_invoices: Set<Text>) -> Bool {
+  is_settled(entry)
+    and (entry.item.lot is none
+      or not unsettled_invoices.has(pairing.invoice_of_lot(entry.item.id)))
+}
+
+fn is_settled(entry: Explained) -> Bool {
+  entry.item.lines.all(line => line.origin is :earlier) and entry.layers == Layers {}
+}
