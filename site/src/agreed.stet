@@ -27,7 +27,7 @@ pub fn Agreed.new(statement: Statement) -> Agreed {
   // It hides no difference, even ones that cancel, and no new line.
   claim every entry in statement.entries {
     if result.has(entry) {
-      entry.layers == Layers {} and every line in entry.item.lines { line.origin is :earlier }
+      entry.layers == Layers {} and every line in entry.item.lines { line.origin is :earlier(_) }
     }
   }
 
@@ -35,7 +35,7 @@ pub fn Agreed.new(statement: Statement) -> Agreed {
   claim every entry in statement.entries {
     if entry.item.lot is none
         and entry.layers == Layers {}
-        and every line in entry.item.lines { line.origin is :earlier } {
+        and every line in entry.item.lines { line.origin is :earlier(_) } {
       result.has(entry)
     }
   }
@@ -68,5 +68,5 @@ fn joins(entry: Explained, unsettled_invoices: Set<Text>) -> Bool {
 }
 
 fn is_settled(entry: Explained) -> Bool {
-  entry.item.lines.all(line => line.origin is :earlier) and entry.layers == Layers {}
+  entry.item.lines.all(line => line.origin is :earlier(_)) and entry.layers == Layers {}
 }

@@ -1,7 +1,6 @@
-import time
 import ./books { Books }
 import ./corrections { Correction, Difference }
-import ./helpers { april, invoice, march }
+import ./helpers { april, invoice, march, may }
 import ./line { Line }
 import ./opening { Carried, Opening, Posted }
 import ./pairing { Choices }
@@ -20,7 +19,7 @@ const both: List<Line> = [sale, Line { ..sale, side: :buyer }]
 test "a new line keeps its item out, even one that's worth nothing or is after the close" {
   expect folded(Carried { lines: both }, []) == (15_007, 0)
   expect folded(Carried { lines: both }, [invoice(:seller, 0, 0)]) == (7, 1)
-  in_may = Line { ..sale, booked: time.Date { year: 2026, month: 5, day: 1 } }
+  in_may = Line { ..sale, booked: may(1) }
   expect folded(Carried { lines: both }, [in_may]) == (7, 1)
 }
 

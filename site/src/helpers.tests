@@ -1,6 +1,13 @@
-// Short ways to write dates and ledger lines in tests.
+// Short ways to write dates, ledger lines and months in tests.
 import time { Date }
+import ./advice
+import ./books { Books, Statement }
+import ./corrections { settle }
 import ./line { Amount, Line, Money, Side }
+import ./next_month
+import ./report { Report }
+import ./sample
+import ./work { SignOff, Work, Workpaper }
 
 pub fn march(day: Int) -> Date { Date.of(2026, 3, day) else panic("March has that day") }
 
@@ -16,4 +23,56 @@ pub fn invoice(side: Side, dollars: Amount, yen: Int, reference: Str = "A-1") ->
     currency: "USD",
     goods: Money { amount: dollars, yen },
   }
+}
+
+pub fn may(day: Int) -> Date { Date.of(2026, 5, day) else panic("May has that day") }
+
+pub fn statement_of(work: Work) -> Statement {
+  lines = work.read_ledger(:seller).lines + work.read_ledger(:buyer).lines
+  Books(lines, work.choices, opening: work.opening).statement(work.closing)
+}
+
+pub fn with_suggestions(take work: Work) -> Work {
+  Work { ..work, assignments: advice.suggestions(statement_of(work), Map(), work.usual_ownership) }
+}
+
+pub fn signed(work: Work) -> Workpaper {
+  var paper = Workpaper(work)
+  figures = Report(paper, statement_of(work), 0).figures
+  paper.sign(SignOff { preparer: "Sato", reviewer: "", date: work.closing, figures })
+  paper
+}
+
+pub fn month_after(work: Work) -> Work { next_month.after(signed(work)) else panic("it's signed") }
+
+pub fn pasted(take work: Work, seller: Str, buyer: Str) -> Work {
+  work.seller.ledger = seller
+  work.buyer.ledger = buyer
+  work
+}
+
+// The headings of one of the example's ledgers, and its last rows, which were booked in April.
+pub fn april_rows(side: Side) -> Text {
+  rows = sample.example().company(side).ledger.lines()
+  ([rows[0]] + rows[rows.size - (if side == :seller { 3 } else { 4 })..]).join("\n") + "\n"
+}
+
+// The example's April, after a March in which the suggestions were accepted.
+pub fn example_april() -> Work {
+  pasted(month_after(with_suggestions(sample.example())), april_rows(:seller), april_rows(:buyer))
+}
+
+pub const short_headings = "Ref;Date;Ccy;Amount;Rate;Type;Applies to;Shipped;Arrived\n"
+
+pub fn with_rows(work: Work, seller: Str, buyer: Str) -> Work {
+  pasted(work, short_headings + seller, short_headings + buyer)
+}
+
+pub fn march_with(seller: Str, buyer: Str) -> Work {
+  with_rows(Work { month_end: march(31), closing: march(31) }, seller, buyer)
+}
+
+pub fn all_assigned_to(take work: Work, side: Side) -> Work {
+  for difference in settle(statement_of(work), Map()).open { work.assignments[difference] = side }
+  work
 }

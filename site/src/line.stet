@@ -1,4 +1,5 @@
 // One line of a ledger, and the balances that lines add up to.
+import json { Json }
 import time { Date }
 import ./facts { booked_yen }
 
@@ -29,8 +30,9 @@ pub table Ownership | label: Str {
   on_arrival        | "on arrival"
 }
 
-// A late entry was pasted this month, but is dated on or before the signed close.
-pub type Origin = this_month | late | earlier
+// A late entry was pasted this month, but is dated on or before the signed close. An earlier line
+// holds the close since which its item has differed, if it has.
+pub type Origin = this_month | late | earlier(differs_since: Date?)
 
 // An amount, and what one ledger says that it's worth.
 pub data Money { amount: Amount = 0, yen: Int = 0 }
@@ -53,6 +55,9 @@ pub data Line {
   memo: Text = "",
   origin: Origin = :this_month,
 }
+
+// A browser has only a few megabytes for the lines that come forward.
+pub Line is Json { omits_defaults = true }
 
 pub fn Line.amount(self) -> Amount { @goods.amount + @fees.amount }
 

@@ -1,16 +1,32 @@
 // What a signed month hands on to the next.
 import time { Date }
-import ./corrections { Correction }
-import ./line { Line }
+import ./corrections { Correction, Difference, moved }
+import ./facts { booked_yen }
+import ./line { Line, Side, balance }
 import ./pairing { SignedPair }
 
 // A correction that stands, and the close at which it was signed. Its item's id is the key of the
 // document that it follows.
 pub data Posted { correction: Correction, closing: Date }
 
-// One item's lines that were booked by the signed close, as that month had them.
-pub data Carried { lines: List<Line>, posted: List<Posted> = [] }
+// A timing correction, and the name that its item had.
+pub data Reversal { name: Text, reversed: Correction }
+
+// The entry that undoes it.
+pub fn Reversal.entry(self) -> Correction {
+  claim every side: Side { moved(result, side) == -moved(@reversed, side) }
+
+  Correction { ..@reversed, difference: Difference { ..@reversed.difference, yen: -@reversed.difference.yen } }
+}
+
+// One item's lines that were booked by the signed close, as that month had them. `differs_since` is
+// none unless it had a difference that no standing correction settled.
+pub data Carried { lines: List<Line>, posted: List<Posted> = [], differs_since: Date? = none }
   where @posted.is_empty() or not @lines.is_empty()
+
+pub fn Carried.brought(self, line: Line) -> Line {
+  Line { ..line, origin: :earlier(@differs_since) }
+}
 
 // `agreed` is the total of the items whose lines no longer come forward.
 pub data Opening {
@@ -18,10 +34,39 @@ pub data Opening {
   agreed: Int = 0,
   items: List<Carried> = [],
   pairs: List<SignedPair> = [],
+  reversals: List<Reversal> = [],
 }
-
-pub fn Carried.brought(self, line: Line) -> Line { Line { ..line, origin: :earlier } }
 
 pub fn Opening.lines(self) -> List<Line> {
   @items.flat_map(item => item.lines.map(line => item.brought(line)))
+}
+
+// The signed corrected balance.
+pub fn Opening.balance(self, side: Side) -> Int {
+  claim result == @exact_balance(side)
+
+  @agreed
+    + @items.sum(item => balance(item.lines, side, @closing))
+    + @items.sum(item => item.posted.sum(posted => posted.correction.change_to(side)))
+    - @reversed(side)
+}
+
+// What the reversals add to it.
+pub fn Opening.reversed(self, side: Side) -> Int {
+  claim result == -reversed_moves(@reversals, side)
+
+  @reversals.sum(reversal => reversal.entry().change_to(side))
+}
+
+// The same for claims, whose numbers have no limit.
+pub spec fn Opening.exact_balance(self, side: Side) -> Int {
+  @agreed + @items.sum(item => carried_yen(item, side, @closing)) + reversed_moves(@reversals, side)
+}
+
+pub spec fn carried_yen(item: Carried, side: Side, closing: Date) -> Int {
+  booked_yen(item.lines, side, closing) + item.posted.sum(posted => moved(posted.correction, side))
+}
+
+pub spec fn reversed_moves(reversals: [Reversal], side: Side) -> Int {
+  reversals.sum(reversal => moved(reversal.reversed, side))
 }

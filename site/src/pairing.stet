@@ -300,3 +300,8 @@ pub fn Choices.separate(edit self, documents: Set<Text>) {
     @kept_apart.add(key)
   }
 }
+
+pub fn Choices.forget(edit self, documents: Set<Text>) {
+  @pairs.retain((sold, bought) => not documents.has(sold) and not documents.has(bought))
+  for key in documents { _ = @kept_apart.swap_remove(key) }
+}

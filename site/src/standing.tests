@@ -1,6 +1,6 @@
 import ./books { Books, Statement }
 import ./corrections { Correction, Difference }
-import ./helpers { april, invoice, march }
+import ./helpers { april, invoice, march, may }
 import ./layers { Layer, Layers }
 import ./line { Side }
 import ./opening { Carried }
@@ -43,7 +43,7 @@ test "corrections of opposite signs come off one by one, and aren't netted first
 }
 
 test "a correction on a whole invoice goes with its first lot, once that's in the books" {
-  (booked, lot) = each((april(30), "2026-03-02"), (Date { ..april(1), month: 5 }, "2026-03-10"))
+  (booked, lot) = each((april(30), "2026-03-02"), (may(1), "2026-03-10"))
   earlier_lot = Line { ..invoice(:seller, 70, 10_500), booked, shipped: march(2) }
   carried = Carried { lines: [sale, purchase], posted: [posted(:exchange, 1000)] }
   expect corrected_items(in_april(carried, [earlier_lot])) == ["invoice:a1:USD:{lot}"]

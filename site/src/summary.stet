@@ -1,6 +1,7 @@
 // The few facts by which an item is known in a list.
 import time { Date }
-import ./books { Item }
+import ./books { Explained, Item }
+import ./layers { Layers }
 import ./line { Line, Side, outward }
 import ./show
 import ./tally { Tally }
@@ -14,6 +15,12 @@ pub fn name(item: Item) -> Text { show.reference(main_line(item.lines).reference
 
 pub fn memo(lines: [Line]) -> Text {
   lines.first_where(line => not line.memo.is_empty())?.memo else main_line(lines).kind.label
+}
+
+// The close at which it first differed, if that was in an earlier month and it still does.
+pub fn differs_since(entry: Explained) -> Date? {
+  if entry.layers == Layers {} { return none }
+  entry.item.lines.filter_map(line => if line.origin is :earlier(since) { since } else { none }).min()
 }
 
 // The dates that all the lines agree that the goods were away between.

@@ -4,12 +4,15 @@ import time { Date }
 import unicode
 import ./corrections { Assignments }
 import ./fingerprint { Fingerprint }
+import ./ledger { Ledger }
 import ./line { Ownership, Side }
+import ./opening { Opening }
 import ./pairing { Choices }
 
 pub data Company { name: Text = "", ledger: Text = "" }
 
 // `closing` is the date that the figures are for. It can be slid either side of `month_end`.
+// `opening` is none in a first month.
 pub data Work {
   seller: Company = Company {},
   buyer: Company = Company {},
@@ -19,7 +22,14 @@ pub data Work {
   choices: Choices = Choices {},
   assignments: Assignments = Map(),
   notes: Map<Text, Text> = Map(),
+  opening: Opening? = none,
+} where may_close_on(@month_end, @opening) and may_close_on(@closing, @opening)
+
+pub fn may_close_on(date: Date, opening: Opening?) -> Bool {
+  if opening is some(signed) { date > signed.closing } else { true }
 }
+
+pub fn Work.read_ledger(self, side: Side) -> Ledger { ledger.read(@company(side).ledger, side) }
 
 pub fn Work.company(self, side: Side) -> edit Company {
   if side == :seller { @seller } else { @buyer }

@@ -1,0 +1,166 @@
+import ./advice
+import ./helpers {
+  all_assigned_to, april, example_april, march, march_with, may, month_after, signed, statement_of,
+  with_rows, with_suggestions,
+}
+import ./layers { Layer, Layers }
+import ./sample
+import ./work { SignOff }
+
+// Each item that's listed beside the agreed balance, with its gap, and since when it has differed.
+fn listed(work: Work) -> List<Text> {
+  statement = statement_of(work)
+  agreed = Agreed(statement)
+  statement.entries.filter(entry => not agreed.has(entry)).map(entry => {
+    since = summary.differs_since(entry).map(day => " since {day}") else ""
+    "{summary.name(entry.item)} {entry.layers.total()}{since}"
+  })
+}
+
+fn agreed_yen(work: Work) -> Int { Agreed(statement_of(work)).yen }
+
+fn opening_of(work: Work) -> Opening { work.opening else panic("it isn't a first month") }
+
+test "the example's April opens at March's corrected balances, and repeats no correction" {
+  work = example_april()
+  (opening, statement) = (opening_of(work), statement_of(work))
+  expect (work.month_end, work.closing) == (april(30), april(30))
+  expect Side.all.map(side => (opening.balance(side), opening.reversed(side)))
+    == [(47_865_500, 2_198_200), (46_699_100, -3_997_400)]
+  expect (statement.seller_balance, statement.buyer_balance) == (51_968_180, 49_879_480)
+  expect opening.reversals.map(reversal => reversal.name).sorted()
+    == ["CN-0312", "INV-2608", "INV-2609", "INV-2610", "INV-2611", "INV-2612"]
+  expect statement.totals == Layers { exchange: 31_840, dispute: 791_660, unresolved: 1_265_200 }
+  expect agreed_yen(work) == 35_116_300
+  expect advice.suggestions(statement, Map(), :on_shipment).keys().map(it => (it.layer, it.yen))
+    == [(:exchange, 29_600), (:exchange, 4800), (:exchange, -2560)]
+}
+
+test "May has only the total of April's agreed balance, and says since when each item differs" {
+  work = month_after(with_suggestions(example_april()))
+  statement = statement_of(work)
+  expect work.closing == may(31) and opening_of(work).reversals.is_empty()
+  expect (statement.seller_balance, statement.buyer_balance) == (51_968_180, 49_911_320)
+  expect (opening_of(work).agreed, agreed_yen(work)) == (35_116_300, 41_077_980)
+  expect not opening_of(work).lines().any(line => line.reference == "INV-2601")
+  expect listed(work) == [
+    "INV-2604 690800 since 2026-03-31",
+    "INV-2607 385000 since 2026-03-31",
+    "INV-2610 100860 since 2026-03-31",
+    "INV-2611 880200 since 2026-03-31",
+  ]
+}
+
+const credit_note = "CN-1;2026-04-10;USD;100;150;Credit note;A"
+
+fn disputed_march() -> Work {
+  var work = march_with("A;2026-03-10;USD;1000;150", "A;2026-03-10;USD;900;150")
+  work.notes["invoice:a:USD"] = "Asked Lim"
+  work
+}
+
+test "a dispute that was corrected, and is then credited too, is an excess" {
+  work = month_after(all_assigned_to(disputed_march(), :seller))
+  expect listed(work).is_empty() and agreed_yen(work) == 135_000
+
+  credited = with_rows(work, credit_note, "")
+  [entry] = statement_of(credited).entries else panic("the credit note is netted")
+  expect listed(credited) == ["A -15000"] and entry.layers == Layers { unresolved: -15_000 }
+  expect notes.on_item(work.notes, entry.item) == "Asked Lim"
+
+  // Both sides have it, so correcting the excess isn't reversed.
+  later = month_after(all_assigned_to(credited, :seller))
+  expect listed(later).is_empty() and agreed_yen(later) == 135_000
+}
+
+test "a dispute that was carried forward is still there, until it's credited" {
+  work = month_after(disputed_march())
+  expect listed(work) == ["A 15000 since 2026-03-31"]
+  expect statement_of(work).totals == Layers { dispute: 15_000 }
+  expect listed(with_rows(work, credit_note, "")) == ["A 0"]
+}
+
+test "an exchange correction doesn't come back as exchange once the amounts differ" {
+  first = with_suggestions(march_with("A;2026-03-10;USD;1000;150", "A;2026-03-10;USD;1000;149"))
+  statement = statement_of(with_rows(month_after(first), "", "A;2026-04-08;USD;100;149"))
+  expect statement.gap() == -14_900
+  expect statement.totals == Layers { dispute: -13_900, unresolved: -1000 }
+}
+
+test "a lot is listed with its invoice's other lot, and a monthly amount is paired again" {
+  first = march_with(
+    """
+      A;2026-03-10;USD;6000;150;;;2026-03-10;2026-03-20
+      A;2026-03-26;USD;4000;150;;;2026-03-26;2026-04-06
+      M-3;2026-03-20;JPY;200000
+      """,
+    "A;2026-03-20;USD;6000;149\nPO-3;2026-03-23;JPY;200000",
+  )
+  work = with_rows(
+    month_after(with_suggestions(first)),
+    "M-4;2026-04-20;JPY;200000",
+    "A;2026-04-06;USD;4000;148\nPO-4;2026-04-23;JPY;200000",
+  )
+  expect statement_of(work).totals == Layers { exchange: 8000 } and agreed_yen(work) == 200_000
+  expect listed(work)
+    == ["A (shipped 10 Mar 2026) 0", "A (shipped 26 Mar 2026) 8000 since 2026-03-31", "M-4 0"]
+}
+
+test "an unresolved correction is reversed just if a side lacked the item, or booked it later" {
+  (buyer, is_reversed) = each(
+    ("", true),
+    ("F;2026-03-12;USD;5;150;Fee;A", true),
+    ("A;2026-03-12;USD;1000;150\nA;2026-03-13;USD;-1000;150;Invoice", true),
+    ("A;2026-03-12;USD;600;150\nA;2026-04-02;USD;400;150", true),
+    ("A;2026-03-12;USD;1000;15", false),
+    ("A;2026-03-12;EUR;900;160", false),
+  )
+  first = all_assigned_to(march_with("A;2026-03-10;USD;1000;150", buyer), each(Side.all))
+  expect first.assignments.keys().map(it => it.layer) == [Layer.unresolved]
+  expect opening_of(month_after(first)).reversals.size == if is_reversed { 1 } else { 0 }
+}
+
+test "a signed pairing waits for a line that was after the close" {
+  first = march_with("M-3;2026-03-20;JPY;500", "PO-3;2026-04-02;JPY;500")
+  work = with_rows(month_after(first), "M-4;2026-04-01;JPY;500", "PO-3;2026-04-02;JPY;500")
+  expect listed(work) == ["M-3 0", "M-4 500"]
+}
+
+test "notes and choices are kept, until their items have gone into the agreed balance" {
+  var first =
+    march_with("A;2026-03-10;JPY;5\nB;2026-03-10;JPY;7", "P;2026-03-10;JPY;5\nQ;2026-03-10;JPY;7")
+  first.choices.separate(
+    Set.of(
+      ["invoice:a:JPY", "invoice:p:JPY", "invoice:b:JPY", "invoice:q:JPY"].map(key => Text(key))
+    )
+  )
+  first.choices.pairs["invoice:b:JPY"] = "invoice:q:JPY"
+  for name in ["a", "b", "gone"] { first.notes["invoice:{name}:JPY"] = name }
+  second = month_after(first)
+  expect second.notes == first.notes and second.choices == first.choices
+
+  third = month_after(second)
+  expect third.notes.values() == ["a", "gone"] and third.choices.pairs.is_empty()
+  expect third.choices.kept_apart.size == 2
+  expect listed(third) == ["A 5 since 2026-03-31", "P -5 since 2026-03-31"]
+}
+
+test "the next month ends a month later, wherever the closing date was slid" {
+  (month_end, slid, next) = each(
+    ("2026-01-31", 14, "2026-02-28"),
+    ("2028-02-29", -14, "2028-03-31"),
+    ("2026-12-20", 0, "2027-01-20"),
+  )
+  day = Date.parse(month_end) else panic("it's a date")
+  work = month_after(Work { month_end: day, closing: day.plus_days(slid) else day })
+  expect "{work.month_end}" == next and work.closing == work.month_end
+}
+
+test "there's no next month unless the signature matches the figures" {
+  work = sample.example()
+  signature = signed(work).sign_off else panic("it's signed")
+  var changed = Workpaper(with_suggestions(work)), unchecked = Workpaper(work)
+  changed.sign(signature)
+  unchecked.sign(SignOff { ..signature, figures: none })
+  expect [Workpaper(work), changed, unchecked].all(paper => after(paper) is none)
+}
