@@ -123,6 +123,7 @@ pub fn read_kind(cell: Str) -> Kind? {
     "creditnote" | "creditmemo" | "cn" | "return" | "返品" | "値引" | "赤伝" => Kind.credit_note
     "fee" | "charge" | "bankcharge" | "freight" | "手数料" | "運賃" => Kind.fee
     "payment" | "receipt" | "入金" | "支払" => Kind.payment
+    "correction" | "修正" => Kind.correction
     else => none
   }
 }

@@ -32,7 +32,7 @@ pub table explanation(column: Column) -> Str {
   :amount     => "In that currency, with any fees. Credit notes and payments reduce the debt, and all or none of them have a minus."
   :rate       => "Yen for one unit. A foreign line needs this or Yen."
   :yen        => "The value in the books. It’s used in place of Rate if there are both."
-  :kind       => "Invoice, Credit note, Fee or Payment. If it’s blank, a negative amount is a credit note."
+  :kind       => "Invoice, Credit note, Fee or Payment. If it’s blank, a negative amount is a credit note. A Correction is one of last month’s, or its reversal, and is passed over."
   :fee        => "How much of the amount is freight, handling or bank charges."
   :shipped    => "The day that the goods left."
   :arrived    => "The day that they arrived, or are due to."

@@ -10,6 +10,8 @@ import ./corrections { Difference, settle }
 import ./ledger
 import ./line { Line, Ownership, Side }
 import ./notes
+import ./opening { Opening }
+import ./overlap
 import ./report { Report, Standing }
 import ./sample
 import ./work { SignOff, Work, Workpaper }
@@ -31,13 +33,14 @@ live seller_text = @work.seller.ledger
 live buyer_text = @work.buyer.ledger
 live choices = @work.choices
 live usual_ownership = @work.usual_ownership
+pub live opening: Opening? = @work.opening
 pub live month_end = @work.month_end
 pub live closing = @work.closing
 
-pub live sold = ledger.read(@seller_text, :seller)
-pub live bought = ledger.read(@buyer_text, :buyer)
+pub live sold = overlap.sift(ledger.read(@seller_text, :seller), :seller, @opening)
+pub live bought = overlap.sift(ledger.read(@buyer_text, :buyer), :buyer, @opening)
 pub live problem_count = @sold.problems.size + @bought.problems.size
-pub live books = Books(@sold.lines + @bought.lines, @choices)
+pub live books = Books(@sold.lines + @bought.lines, @choices, opening: @opening)
 pub live statement = @books.statement(@closing)
 pub live settlement = settle(@statement, @work.assignments)
 pub live report = Report(@paper, @statement, @problem_count)

@@ -9,8 +9,10 @@ import ./row { Problem, Row }
 // A ledger's amounts and yen may each come to this much, which keeps every later sum in range.
 const max_volume = 1_000_000_000_000_000
 
+// `passed_over` is for overlap.stet, which moves lines there.
 pub data Ledger {
   lines: List<Line> = [],
+  passed_over: List<Line> = [],
   problems: List<Problem> = [],
   title_rows: Int = 0,
   ignored_headings: List<Text> = [],

@@ -17,11 +17,13 @@ pub fn Side.other(self) -> Side {
   if self == :seller { :buyer } else { :seller }
 }
 
+// A correction is the posting of one of last month's, and never counts as a line.
 pub table Kind | label: Str {
   invoice      | "Invoice"
   credit_note  | "Credit note"
   fee          | "Fee"
   payment      | "Payment"
+  correction   | "Correction"
 }
 
 // The agreed point at which the goods become the receiver's.

@@ -39,7 +39,13 @@ pub fn after(paper: Workpaper) -> Work? {
     usual_ownership: work.usual_ownership,
     choices: work.choices,
     notes: work.notes,
-    opening: carry(books, work.closing, work.assignments),
+    opening: Opening {
+      ..carry(books, work.closing, work.assignments),
+      earlier_closing: work.opening?.closing,
+      correction_rows: (sold.passed_over + bought.passed_over).filter(
+        line => line.kind == :correction
+      ),
+    },
   }
 
   ended = keys_in_agreed_balance(statement)

@@ -28,17 +28,35 @@ pub fn Carried.brought(self, line: Line) -> Line {
   Line { ..line, origin: :earlier(@differs_since) }
 }
 
-// `agreed` is the total of the items whose lines no longer come forward.
+// `agreed` is the total of the items whose lines no longer come forward, and `correction_rows` are
+// those that the signed month passed over.
 pub data Opening {
   closing: Date,
+  earlier_closing: Date? = none,
   agreed: Int = 0,
   items: List<Carried> = [],
   pairs: List<SignedPair> = [],
   reversals: List<Reversal> = [],
+  correction_rows: List<Line> = [],
 }
 
 pub fn Opening.lines(self) -> List<Line> {
   @items.flat_map(item => item.lines.map(line => item.brought(line)))
+}
+
+// The rows of one side that the signed month counted, or passed over as corrections. An item with a
+// new line is never in the agreed balance, so they're all here.
+pub fn Opening.known_rows(self, side: Side) -> List<Line> {
+  (@items.flat_map(item => item.lines) + @correction_rows)
+    .filter(line => line.side == side and line.origin is not :earlier(_))
+}
+
+// What each of the signed month's corrections, and each reversal, added to one side's balance.
+pub fn Opening.moves(self, side: Side) -> List<Int> {
+  standing = @items.flat_map(item => item.posted).filter(posted => posted.closing == @closing)
+  made = standing.map(posted => posted.correction)
+    + @reversals.flat_map(reversal => [reversal.reversed, reversal.entry()])
+  made.filter(one => one.side == side).map(one => one.change())
 }
 
 // The signed corrected balance.

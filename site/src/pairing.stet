@@ -92,7 +92,7 @@ pub fn reference_in(key: Str) -> Text {
 }
 
 // Punctuation is dropped except between digits, where it tells 1-11 from 11-1.
-fn reference_key(reference: Str) -> Text {
+pub fn reference_key(reference: Str) -> Text {
   var key = "", is_after_digit = false, is_after_break = false
   for char in cells.plain(reference).chars {
     is_kept = char.is_digit() or unicode.is_letter(char)

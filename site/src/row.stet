@@ -35,7 +35,7 @@ pub fn Row.line(self, side: Side) -> Line {
   currency =
     @read(:currency, "a three-letter code", cells.read_currency) else @refuse("It has no currency.")
   written = @money_in(:amount, currency) else @refuse("It has no amount.")
-  kind = @read(:kind, "Invoice, Credit note, Fee or Payment", cells.read_kind)
+  kind = @read(:kind, "Invoice, Credit note, Fee, Payment or Correction", cells.read_kind)
     else if written < 0 { Kind.credit_note } else { Kind.invoice }
   amount = signed(written, kind)
   whole = Money { amount, yen: @yen(amount, currency, kind) }

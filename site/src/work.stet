@@ -7,6 +7,7 @@ import ./fingerprint { Fingerprint }
 import ./ledger { Ledger }
 import ./line { Ownership, Side }
 import ./opening { Opening }
+import ./overlap
 import ./pairing { Choices }
 
 pub data Company { name: Text = "", ledger: Text = "" }
@@ -29,7 +30,9 @@ pub fn may_close_on(date: Date, opening: Opening?) -> Bool {
   if opening is some(signed) { date > signed.closing } else { true }
 }
 
-pub fn Work.read_ledger(self, side: Side) -> Ledger { ledger.read(@company(side).ledger, side) }
+pub fn Work.read_ledger(self, side: Side) -> Ledger {
+  overlap.sift(ledger.read(@company(side).ledger, side), side, @opening)
+}
 
 pub fn Work.company(self, side: Side) -> edit Company {
   if side == :seller { @seller } else { @buyer }
