@@ -3,7 +3,10 @@ import ./advice
 import ./books { Books, Statement }
 import ./corrections { Difference, differences_in }
 import ./fingerprint { digest_of }
-import ./helpers { april, invoice, march }
+import ./helpers {
+  all_assigned_to, april, example_april, invoice, march, march_with, month_after, signed,
+  statement_of, with_rows,
+}
 import ./ledger
 import ./line { Amount, Line, Side }
 import ./sample
@@ -342,4 +345,98 @@ test "other words, headings or an order of rows aren't other figures, but anothe
 test "the same figures have the digest that earlier versions gave them" {
   expect signed_report().figures.digest
     == "af3adb10cdcd4cd7b40b4f97d26bcd04a56b390256a5fe23c0c94ff4cb9e55a2"
+}
+
+fn report_on(work: Work) -> Report { Report(Workpaper(work), statement_of(work), 0) }
+
+fn joined(rows: [List<Text>]) -> List<Text> { rows.map(row => row.join("|")) }
+
+// The yen of one side's roll-forward. In the spreadsheet, its title has a heading beside it.
+fn rolled(rows: [List<Text>], side: Side) -> List<Int> {
+  start = rows.find_where(row => row[0].starts_with("{side.label}’s roll-forward"))
+    else panic("it has that table")
+  rows[start + 1..start + 6].map(row => yen_in(row[1]))
+}
+
+test "both exports of the example's April have its roll-forward, reversals and agreed balance" {
+  for rows in both_exports(report_on(helpers.with_suggestions(example_april()))) {
+    expect rolled(rows, :seller) == [47_865_500, 2_198_200, 0, 1_904_480, 51_968_180]
+    expect rolled(rows, :buyer) == [46_699_100, -3_997_400, 0, 7_177_780, 49_879_480]
+    expect joined(table_of(rows, "Reversals to post")) == [
+      "1 Apr 2026|Seller|INV-2610|Goods in transit|Intercompany receivable|Intercompany sales|1721400",
+      "1 Apr 2026|Seller|CN-0312|Goods in transit|Intercompany receivable|Intercompany sales|476800",
+      "1 Apr 2026|Buyer|INV-2608|Unresolved|Intercompany payable|Suspense|1260000",
+      "1 Apr 2026|Buyer|INV-2609|Goods in transit|Intercompany payable|Goods in transit|2797200",
+      "1 Apr 2026|Buyer|INV-2611|Goods in transit|Intercompany payable|Goods in transit|880200",
+      "1 Apr 2026|Buyer|INV-2612|Goods in transit|Goods in transit|Intercompany payable|940000",
+    ]
+    expect table_of(rows, "Corrections to post").map(row => row[1])
+      == ["INV-2609", "INV-2613", "CN-0312"]
+    expect joined(table_of(rows, "Documents")) == [
+      "Agreed balance brought forward||35116300|35116300|0|0|0|0|0|0",
+      "INV-2604|inv 2604|7813000|7122200|690800|0|0|0|690800|0",
+      "INV-2607||385000|0|385000|0|0|0|0|385000",
+      "INV-2608|inv 2608|1260000|1260000|0|0|0|0|0|0",
+      "INV-2609|inv 2609|2797200|2767600|29600|0|29600|0|0|0",
+      "INV-2610|inv 2610|1812000|1711140|100860|0|0|0|100860|0",
+      "INV-2611||880200|0|880200|0|0|0|0|880200",
+      "INV-2613|inv 2613|1443840|1439040|4800|0|4800|0|0|0",
+      "CN-0312|CN-0312|-479360|-476800|-2560|0|-2560|0|0|0",
+      "INV-2612|inv 2612|940000|940000|0|0|0|0|0|0",
+    ]
+    expect table_of(rows, "Explanations")
+        .filter(row => row[2].ends_with(" Differing since 31 Mar 2026."))
+        .map(row => row[0])
+      == ["INV-2604", "INV-2607", "INV-2609", "INV-2610", "INV-2611", "CN-0312"]
+  }
+}
+
+test "both exports mark late entries, which leave the opening balances as they were" {
+  var work = example_april()
+  work.seller.ledger = sample.example().seller.ledger
+    + "INV-2699\t\t2026-03-30\tJPY\t70000\nINV-2607\t\t2026-03-16\tJPY\t385000"
+  for rows in both_exports(report_on(work)) {
+    expect rolled(rows, :seller) == [47_865_500, 2_198_200, 455_000, 1_904_480, 52_423_180]
+    expect rolled(rows, :buyer)[..3] == [46_699_100, -3_997_400, 0]
+    expect joined(table_of(rows, "Late entries"))
+      == ["16 Mar 2026|Seller|INV-2607|385000", "30 Mar 2026|Seller|INV-2699|70000"]
+    expect table_of(rows, "Documents").map(row => row[0]).filter(name => name.contains("late"))
+      == ["INV-2607, INV-2607 (late entry)", "INV-2699 (late entry)"]
+  }
+}
+
+test "an item's row has its earlier correction, which the explanation gives with any excess" {
+  first =
+    all_assigned_to(march_with("A;2026-03-10;USD;1000;150", "A;2026-03-10;USD;900;150"), :seller)
+  corrected = "At 31 Mar 2026 the seller corrected +¥15,000 under Disputes."
+  (row, figures, ending) = each(
+    ("A;2026-04-10;USD;10;150", "136500|135000|1500|0|0|0|1500|0", " exchange rates. {corrected}"),
+    (
+      "CN-1;2026-04-10;USD;100;150;Credit note;A",
+      "120000|135000|-15000|0|0|0|0|-15000",
+      " in their books. {corrected} Of that, +¥15,000 is an excess over what that layer has, and comes off Unresolved.",
+    ),
+  )
+  for rows in both_exports(report_on(with_rows(month_after(first), row, ""))) {
+    expect table_of(rows, "Documents").map(cells => cells[2..].join("|")) == [figures]
+    expect table_of(rows, "Explanations")[0][2].ends_with(ending)
+  }
+}
+
+test "the signature covers the roll-forward, and the reversals to post" {
+  work = example_april()
+  var opening = copy work.opening else panic("it has one")
+  match each("nothing", "yen", "name", "account", "date") {
+    "yen" => opening.reversals[0].reversed.difference.yen += 1
+    "name" => opening.reversals[0].name = "INV-1"
+    "account" => opening.reversals[0].reversed.difference.layer = :transit
+    "date" => opening.closing = april(1)
+    else => {}
+  }
+
+  var paper = Workpaper(Work { ..work, opening })
+  paper.sign(signed(work).sign_off else panic("it's signed"))
+  report = Report(paper, statement_of(paper.work), 0)
+  expect report.figures.gap == 2_088_700
+  expect (report.standing is :signed(_)) == (opening == work.opening)
 }

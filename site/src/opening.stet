@@ -69,6 +69,10 @@ pub fn Opening.balance(self, side: Side) -> Int {
     - @reversed(side)
 }
 
+pub fn Opening.reversal_date(self) -> Date {
+  @closing.plus_days(1) else panic("the month's own close is later")
+}
+
 // What the reversals add to it.
 pub fn Opening.reversed(self, side: Side) -> Int {
   claim result == -reversed_moves(@reversals, side)

@@ -1,13 +1,15 @@
 // The reconciliation as a few plain tables, which the page and both exports all draw from.
 import time { Date }
 import ./advice
+import ./agreed { Agreed, agreed_label }
 import ./books { Explained, Item, Statement }
-import ./corrections { Difference, Settlement, settle }
+import ./corrections { Correction, Difference, Settlement, settle }
 import ./fingerprint { Fingerprint, digest_of }
 import ./journal
 import ./layers { Layer }
-import ./line { Line, Side, balance }
+import ./line { Line, Side }
 import ./notes
+import ./opening { Opening }
 import ./show
 import ./story
 import ./summary
@@ -60,17 +62,25 @@ pub fn Report.new(paper: Workpaper, statement: Statement, problem_count: Int) ->
   work = paper.work
   settlement = settle(statement, work.assignments)
   names = Map.of(statement.entries, entry => (entry.item.id, summary.name(entry.item)))
-  totals: List<Figures> = [
+  var totals: List<Figures> = [
     the_gap(statement),
     its_layers(statement),
     after_corrections(statement, settlement),
   ]
-  details: List<Section> = [
+  var details: List<Section> = [
     postings(settlement, names),
     carried_forward(settlement.open, names),
     documents(statement),
     explanations(statement, work),
   ]
+
+  // A first month has none of these, or its digest would change.
+  if work.opening is some(opening) {
+    totals = Side.all.map(side => roll_forward(opening, statement, side)) + totals
+    details.insert(1, reversals(opening))
+    details.insert(3, late_entries(statement))
+  }
+
   figures = Fingerprint {
     gap: statement.gap(),
     layers: statement.totals,
@@ -105,6 +115,25 @@ fn status(standing: Standing, problem_count: Int) -> Text {
   review = if signed.reviewer.is_empty() { "" } else { ", and reviewed by {signed.reviewer}" }
   warning = if problem_count == 0 { "" } else { ", but {incomplete}" }
   "Signed off on {show.date(signed.date)} by {signed.preparer}{review}{warning}"
+}
+
+fn roll_forward(opening: Opening, statement: Statement, side: Side) -> Figures {
+  counted = statement.entries
+    .flat_map(entry => entry.item.lines)
+    .filter(line => line.is_in_books(side, statement.closing))
+  late = counted.sum(line => if line.origin == :late { line.yen() } else { 0 })
+  this_month = counted.sum(line => if line.origin == :this_month { line.yen() } else { 0 })
+  resulting = if side == :seller { statement.seller_balance } else { statement.buyer_balance }
+  Figures {
+    title: "{side.label}’s roll-forward from {show.date(opening.closing)}",
+    figures: [
+      Figure { label: "Opening balance", yen: opening.balance(side) },
+      Figure { label: "Reversals", yen: opening.reversed(side) },
+      Figure { label: "Late entries", yen: late },
+      Figure { label: "This month’s lines", yen: this_month },
+      Figure { label: "Resulting balance", yen: resulting, is_total: true },
+    ],
+  }
 }
 
 fn the_gap(statement: Statement) -> Figures {
@@ -145,24 +174,55 @@ fn after_corrections(statement: Statement, settlement: Settlement) -> Figures {
 }
 
 fn postings(settlement: Settlement, names: Map<Text, Text>) -> Section {
-  var rows = List<List<Cell>>()
-  for made in settlement.corrections.sorted_by(made => Int(made.side)) {
-    posting = journal.posting(made)
-    rows.push([
-      :words(made.side.label),
-      :words(names[made.difference.item_id]),
-      :words(made.difference.layer.label),
-      :words(posting.debit),
-      :words(posting.credit),
-      :yen(posting.yen),
-    ])
-  }
-
+  rows = settlement.corrections
+    .sorted_by(made => Int(made.side))
+    .map(made => journal_row(made, names[made.difference.item_id]))
   Section {
     title: "Corrections to post",
     headings: ["Side", "Document", "Layer", "Debit", "Credit", "Yen"],
     rows,
   }
+}
+
+fn reversals(opening: Opening) -> Section {
+  date = Cell.words(show.date(opening.reversal_date()))
+  rows = opening.reversals
+    .sorted_by(reversal => Int(reversal.reversed.side))
+    .map(reversal => [date] + journal_row(reversal.entry(), reversal.name))
+  Section {
+    title: "Reversals to post",
+    headings: ["Date", "Side", "Document", "Layer", "Debit", "Credit", "Yen"],
+    rows,
+  }
+}
+
+fn journal_row(made: Correction, name: Str) -> List<Cell> {
+  posting = journal.posting(made)
+  [
+    :words(made.side.label),
+    :words(name),
+    :words(made.difference.layer.label),
+    :words(posting.debit),
+    :words(posting.credit),
+    :yen(posting.yen),
+  ]
+}
+
+fn late_entries(statement: Statement) -> Section {
+  var rows = List<List<Cell>>()
+  for entry in statement.entries {
+    for line in entry.item.lines {
+      if line.origin != :late { continue }
+      rows.push([
+        :words(show.date(line.booked)),
+        :words(line.side.label),
+        :words(line.reference),
+        :yen(line.yen()),
+      ])
+    }
+  }
+
+  Section { title: "Late entries", headings: ["Date", "Side", "Document", "Yen"], rows }
 }
 
 fn carried_forward(open: [Difference], names: Map<Text, Text>) -> Section {
@@ -181,14 +241,29 @@ fn carried_forward(open: [Difference], names: Map<Text, Text>) -> Section {
 fn documents(statement: Statement) -> Section {
   var headings: List<Text> = ["Seller’s documents", "Buyer’s documents", "Seller", "Buyer", "Gap"]
   for layer in Layer.all { headings.push(layer.label) }
-  rows = statement.entries.map(entry => document_row(entry, statement.closing))
+  agreed = Agreed(statement)
+  var rows = List<List<Cell>>()
+  if agreed.is_shown {
+    both: List<Cell> = [
+      :words(agreed_label),
+      :words(""),
+      :yen(agreed.yen),
+      :yen(agreed.yen),
+      :yen(0),
+    ]
+    rows.push(both + Layer.all.map(_ => Cell.yen(0)))
+  }
+
+  for entry in statement.entries {
+    if not agreed.has(entry) { rows.push(document_row(entry, statement.closing)) }
+  }
+
   Section { title: "Documents", headings, rows }
 }
 
 fn document_row(entry: Explained, closing: Date) -> List<Cell> {
-  lines = entry.item.lines
   var row = Side.all.map(side => Cell.words(references(entry.item, side)))
-  for side in Side.all { row.push(:yen(balance(lines, side, closing))) }
+  for side in Side.all { row.push(:yen(entry.balance(side, closing))) }
   row.push(:yen(entry.layers.total()))
   for layer in Layer.all { row.push(:yen(entry.layers.of(layer))) }
   row
@@ -196,13 +271,19 @@ fn document_row(entry: Explained, closing: Date) -> List<Cell> {
 
 fn explanations(statement: Statement, work: Work) -> Section {
   lookalikes = advice.lookalikes(statement)
+  agreed = Agreed(statement)
   var rows = List<List<Cell>>()
+  if agreed.is_shown {
+    rows.push([:words(agreed_label), :words(""), :prose(story.of_agreed_balance), :words("")])
+  }
+
   for entry in statement.entries {
-    (lines, lookalike) = (entry.item.lines, lookalikes.get(entry.item.id))
+    if agreed.has(entry) { continue }
+    lookalike = lookalikes.get(entry.item.id)
     rows.push([
       :words(summary.name(entry.item)),
       :words(entry.item.basis.label),
-      :prose(story.tell(lines, entry.layers, statement.closing, work.usual_ownership, lookalike)),
+      :prose(story.tell_all(entry, statement.closing, work.usual_ownership, lookalike)),
       :words(notes.on_item(work.notes, entry.item)),
     ])
   }
@@ -211,6 +292,11 @@ fn explanations(statement: Statement, work: Work) -> Section {
 }
 
 fn references(item: Item, side: Side) -> Text {
-  listed = item.lines.filter(line => line.side == side).map(line => line.reference)
+  listed = item.lines.filter(line => line.side == side).map(line => if line.origin == :late {
+    "{line.reference} (late entry)"
+  } else {
+    line.reference
+  })
+
   if listed.is_empty() { "" } else { show.reference(listed.join(", "), item.lot) }
 }

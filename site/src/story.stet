@@ -1,12 +1,31 @@
 // Says in words why an item's gap is what it is.
 import time { Date }
 import ./advice { Lookalike }
+import ./books { Applied, Explained }
 import ./finding { diagnose, has_one_currency, has_payment }
 import ./layers { Layers, max_rate_spread_percent }
 import ./line { Amount, Line, Ownership }
 import ./show
 import ./summary
 import ./tally { Tally }
+
+pub const of_agreed_balance =
+  "These are the items from earlier months that have no difference left, and no new line."
+
+// What its lines say, and then what earlier months have done about it.
+pub fn tell_all(entry: Explained, closing: Date, usual: Ownership, lookalike: Lookalike?) -> Text {
+  tell(entry.item.lines, entry.uncorrected, closing, usual, lookalike)
+    + entry.earlier.map(earlier_correction).join("")
+    + (summary.differs_since(entry).map(day => " Differing since {show.date(day)}.") else "")
+}
+
+fn earlier_correction(applied: Applied) -> Text {
+  (made, closing) = (applied.posted.correction, applied.posted.closing)
+  told = " At {show.date(closing)} the {made.side.name} corrected {show.signed_yen(made.difference.yen)} "
+    + "under {made.difference.layer.label}."
+  if applied.excess == 0 { return told }
+  "{told} Of that, {show.signed_yen(applied.excess)} is an excess over what that layer has, and comes off Unresolved."
+}
 
 pub fn tell(
   lines: [Line],
