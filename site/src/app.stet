@@ -51,7 +51,7 @@ view Page() {
         match screens.current {
           :ledgers => <Ledgers/>
           :sign_off if desk.is_signed => <SignOffScreen/>
-          _ if desk.books.lines.is_empty() => <NothingYet/>
+          _ if not desk.has_figures => <NothingYet/>
           :reconcile => <Reconcile/>
           :correct => <Correct/>
           :sign_off => <SignOffScreen/>

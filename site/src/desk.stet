@@ -14,7 +14,8 @@ import ./opening { Opening }
 import ./overlap
 import ./report { Report, Standing }
 import ./sample
-import ./work { SignOff, Work, Workpaper }
+import ./timeline
+import ./work { SignOff, Work, Workpaper, may_close_on }
 
 // Another tab's work would be lost to an Undo here, so it clears the history.
 live saved =
@@ -41,6 +42,7 @@ pub live sold = overlap.sift(ledger.read(@seller_text, :seller), :seller, @openi
 pub live bought = overlap.sift(ledger.read(@buyer_text, :buyer), :buyer, @opening)
 pub live problem_count = @sold.problems.size + @bought.problems.size
 pub live books = Books(@sold.lines + @bought.lines, @choices, opening: @opening)
+pub live has_figures = not @books.lines.is_empty() or @opening is not none
 pub live statement = @books.statement(@closing)
 pub live settlement = settle(@statement, @work.assignments)
 pub live report = Report(@paper, @statement, @problem_count)
@@ -59,7 +61,7 @@ pub live suggestions = advice.suggestions(@statement, @work.assignments, @usual_
 pub live suggested_sides = advice.suggestions(@statement, Map(), @usual_ownership)
 
 pub live is_example =
-  @seller_text == sample.example().seller.ledger and @buyer_text == sample.example().buyer.ledger
+  @opening is none and @seller_text == sample.example().seller.ledger and @buyer_text == sample.example().buyer.ledger
 
 // Sliding the example's date about isn't work that anyone would miss. What Undo could bring back
 // is.
@@ -103,12 +105,20 @@ fn forget_history() {
   @last_gesture = ""
 }
 
+// How many days after month end the closing date has to be, at the least.
+pub live earliest_offset = if @opening is some(signed) {
+  max(time.days_between(@month_end, signed.closing) + 1, -timeline.reach)
+} else {
+  -timeline.reach
+}
+
 pub fn set_month_end(date: Date) {
+  if not may_close_on(date, @opening) { return }
   revise(it => (it.month_end, it.closing) = (date, date), gesture: "month end")
 }
 
 pub fn slide_closing(days_after_month_end: Int) {
-  date = @month_end.plus_days(days_after_month_end) else return
+  date = @month_end.plus_days(max(days_after_month_end, @earliest_offset)) else return
   revise(it => it.closing = date, gesture: "slide")
 }
 

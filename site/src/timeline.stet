@@ -20,11 +20,14 @@ pub data Day { date: Date, blocks: List<Block> }
 
 pub data Chart { days: List<Day>, zero_line: F64 }
 
-pub fn Chart.new(books: Books, month_end: Date) -> Chart {
+// The days before `earliest_offset` are left empty, since they belong to a signed month.
+pub fn Chart.new(books: Books, month_end: Date, earliest_offset: Int = -reach) -> Chart {
   var totals = List<(Date, Layers)>()
   for offset in -reach..=reach {
     date = month_end.plus_days(offset) else continue
-    totals.push((date, books.statement(date).totals))
+    totals.push(
+      (date, if offset < earliest_offset { Layers {} } else { books.statement(date).totals })
+    )
   }
 
   above = totals.map(((_, layers)) => Layer.all.sum(layer => max(layers.of(layer), 0))).max() else 0
@@ -56,10 +59,12 @@ fn stack(layers: Layers, zero_line: F64, scale: F64) -> List<Block> {
   blocks
 }
 
-// The end of the month that has the most lines, if none at all is booked in `month_end`'s month.
+// The end of the month that has the most new lines, if none at all is booked in `month_end`'s
+// month.
 pub fn likelier_month_end(lines: [Line], month_end: Date) -> Date? {
   var counts = Map<Date, Int>()
   for line in lines {
+    if line.origin != :this_month { continue }
     counts.get_or_insert(line.booked.year_month().last_day(), 0) += 1
   }
 

@@ -22,7 +22,7 @@ pub view ClosingDate() {
         <button
           class="icon small"
           aria-label="A day earlier"
-          disabled={desk.is_signed or @offset <= -reach}
+          disabled={desk.is_signed or @offset <= desk.earliest_offset}
           on.click={desk.slide_closing(@offset - 1)}
         >
           <Icon name={icons.chevron_left}/>
@@ -58,7 +58,7 @@ pub view ClosingDate() {
 }
 
 view Columns() {
-  live chart = Chart(desk.books, desk.month_end)
+  live chart = Chart(desk.books, desk.month_end, earliest_offset: desk.earliest_offset)
 
   <svg viewBox="0 0 {day_count} 100" preserveAspectRatio="none" aria-hidden="true">
     for at, day in @chart.days key at {

@@ -2,7 +2,7 @@ import test_tabs { BrowserTab, css, open_tab }
 
 with test_tabs
 
-fn saved_file(tab: BrowserTab) -> Text {
+pub fn saved_file(tab: BrowserTab) -> Text {
   tab.click("Save the work to a file")
   file = tab.downloads().last() else panic("it's downloaded")
   file.body.utf8_lossy()

@@ -79,11 +79,22 @@ action open_file(side: Side, file: File) {
 
 view Report(ledger: Ledger) {
   live dates = ledger.lines.map(line => line.booked)
+  live late_count = ledger.lines.count(line => line.origin == :late)
 
   <div class="report" role="status">
     if @dates.min() is some(first) and @dates.max() is some(last) {
       <p class="status success">
         "{ledger.lines.size.with_noun("line", "lines")} read, from {show.date(first)} to {show.date(last)}"
+      </p>
+    }
+    if desk.opening is not none {
+      <p class="status passed-over">
+        "Passed over as counted already: {ledger.passed_over.size.with_noun("row", "rows")}"
+      </p>
+    }
+    if @late_count > 0 {
+      <p class="status warning">
+        "{@late_count.with_noun("late entry", "late entries")}, dated on or before the signed close"
       </p>
     }
     if ledger.title_rows > 0 {

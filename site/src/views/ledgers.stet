@@ -4,6 +4,8 @@ import ../columns { Column, explanation }
 import ../desk
 import ../line { Ownership }
 import ../screens
+import ../show
+import ../work { may_close_on }
 import ./ledger_pane { LedgerPane }
 import ./start_over { load_example, start_blank }
 
@@ -17,6 +19,8 @@ pub view Ledgers() {
 }
 
 view Agreement() {
+  var is_refused = false
+
   <section class="panel agreement">
     <label>
       "Month end"
@@ -25,7 +29,10 @@ view Agreement() {
         required
         disabled={desk.is_signed}
         value={desk.month_end}
-        on.change={desk.set_month_end(value)}
+        on.change={
+          @is_refused = not may_close_on(value, desk.opening)
+          desk.set_month_end(value)
+        }
       />
     </label>
     <label>
@@ -42,12 +49,24 @@ view Agreement() {
     <button class="ghost" on.click={start_blank()}>"Start afresh"</button>
     <button
       class="primary"
-      disabled={desk.books.lines.is_empty()}
+      disabled={not desk.has_figures}
       on.click={screens.go_to(:reconcile)}
     >
       "Compare the ledgers"<Icon name={icons.arrow_right}/>
     </button>
   </section>
+  if desk.opening is some(signed) {
+    if @is_refused {
+      <p class="notice trouble" role="alert">
+        "The month end has to be after the signed close of {show.date(signed.closing)}, so it’s still "
+        "{show.date(desk.month_end)}."
+      </p>
+    }
+    <p class="notice">
+      "This month opens at the balances that were signed for {show.date(signed.closing)}. Paste the rows "
+      "that were booked after that. Any that last month counted are passed over."
+    </p>
+  }
 }
 
 view ColumnGuide() {

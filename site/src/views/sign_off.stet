@@ -8,6 +8,7 @@ import ../exports
 import ../line { Side }
 import ../show
 import ./files { download }
+import ./start_next { NextMonth }
 import ./signed_totals { SignedTotals }
 import ./statement_paper { StatementPaper }
 
@@ -24,6 +25,7 @@ pub view SignOffScreen() {
         if desk.is_signed { <Signed/> } else { <SignOffForm/> }
       </section>
       <Exports/>
+      if desk.valid_sign_off is not none { <NextMonth/> }
     </div>
   </div>
 }

@@ -1,0 +1,148 @@
+import json
+import test_tabs { BrowserTab, css, open_tab }
+import ../helpers { april_rows, example_april, month_after, signed, with_suggestions }
+import ../sample
+
+with test_tabs
+
+fn open_on(paper: Workpaper) -> BrowserTab {
+  tab = open_tab("/")
+  tab.store(:local, "workpaper", json.encode(paper))
+  tab.reload()
+  tab
+}
+
+fn sign_with_suggestions(tab: BrowserTab, count: Int) {
+  tab.click("Correct")
+  tab.click("Accept {count} suggestions")
+  tab.click("Go to sign-off")
+  expect not tab.is_visible("Start next month")
+  tab.type("Prepared by", "Sato")
+  tab.click(css(".signing [type=checkbox]"))
+  tab.click("Sign and lock")
+}
+
+fn start_next(tab: BrowserTab) {
+  tab.click("Start next month")
+  tab.click("Download and start")
+}
+
+fn roll_forward(tab: BrowserTab) -> List<Text> {
+  tab.click("Sign off")
+  tab.texts(css(".paper :is(dt, dd)")).chunks(2).map(row => row.join(" "))[..10]
+}
+
+const april_rolled: List<Text> = [
+  "Opening balance ¥47,865,500", "Reversals ¥2,198,200", "Late entries ¥0",
+  "This month’s lines ¥1,904,480", "Resulting balance ¥51,968,180",
+  "Opening balance ¥46,699,100", "Reversals −¥3,997,400", "Late entries ¥0",
+  "This month’s lines ¥7,177,780", "Resulting balance ¥49,879,480",
+]
+
+test "the example goes from March through April to May" {
+  set_time_limit(120s)
+  tab = open_tab("/")
+  sign_with_suggestions(tab, 11)
+  start_next(tab)
+  expect tab.value("Month end") == "2026-04-30" and tab.value("Seller’s ledger") == ""
+  expect tab.value("Buyer’s name") == "Asanagi Asia, Singapore" and tab.is_disabled("Undo")
+  expect not tab.is_visible("Close on 31 Mar 2026")
+  tab.type("Seller’s ledger", april_rows(:seller))
+  tab.type("Buyer’s ledger", april_rows(:buyer))
+  expect roll_forward(tab) == april_rolled
+
+  sign_with_suggestions(tab, 3)
+  start_next(tab)
+  tab.click("Compare the ledgers")
+  expect tab.texts(css(".face-off .gap h2")) == ["Gap on 31 May 2026"]
+  expect tab.texts(css(".face-off strong")) == ["¥51,968,180", "¥2,056,860", "¥49,911,320"]
+  expect tab.downloads().map(file => file.name)
+    == ["reconciliation-2026-03-31-signed.json", "reconciliation-2026-04-30-signed.json"]
+}
+
+test "the file that it downloads is the signed month, in a fresh browser" {
+  tab = open_on(signed(with_suggestions(sample.example())))
+  tab.click("Sign off")
+  start_next(tab)
+
+  fresh = open_tab("/", browser: "home")
+  files.open_file(fresh, tab.downloads()[0].body)
+  expect fresh.texts(css("#gap")) == ["¥7,923,500"] and fresh.is_disabled("Closing date")
+  fresh.click("Sign off")
+  fresh.click("Spreadsheet (CSV)")
+  expect fresh.downloads()[0].name == "reconciliation-2026-03-31-signed.csv"
+  expect fresh.is_visible("Start next month")
+}
+
+test "an unsigned April's file has all its figures, and doesn't offer the next month" {
+  fresh = open_tab("/", browser: "home")
+  files.open_file(fresh, files.saved_file(open_on(Workpaper(example_april()))))
+  expect fresh.texts(css("#gap")) == ["¥2,088,700"] and roll_forward(fresh) == april_rolled
+  expect not fresh.is_visible("Start next month")
+}
+
+test "signed work whose figures have changed doesn't offer it" {
+  var paper = Workpaper(with_suggestions(sample.example()))
+  paper.sign(signed(sample.example()).sign_off else panic("it's signed"))
+  tab = open_on(paper)
+  tab.click("Sign off")
+  expect tab.is_visible("To be signed again") and not tab.is_visible("Start next month")
+}
+
+test "nothing is started if she cancels, or if another tab reopens the work while she's asked" {
+  tab = open_on(signed(sample.example()))
+  tab.click("Sign off")
+  tab.click("Start next month")
+  tab.click("Cancel")
+  tab.click("Start next month")
+  other = open_tab("/")
+  other.click("Reopen")
+  other.click("Withdraw the sign-off")
+  tab.click("Download and start")
+  expect tab.has_text(css(".toast"), "No month can be started") and tab.downloads().is_empty()
+  expect other.texts(css(".face-off .gap h2")) == ["Gap on 31 Mar 2026"]
+}
+
+test "the month end and the closing date stay after the signed close" {
+  set_time_limit(120s)
+  tab = open_on(Workpaper(month_after(with_suggestions(example_april()))))
+  tab.click("Ledgers")
+  tab.type("Month end", "2026-04-30")
+  tab.type("Seller’s ledger", "Ref,Date,Ccy,Amount\nX,2026-03-31,JPY,5")
+  expect tab.texts(css(".notice.trouble, .report .danger")) == [
+    "The month end has to be after the signed close of 30 Apr 2026, so it’s still 31 May 2026.",
+    "Line 2: It’s dated on or before 31 Mar 2026, the close before last, so it can’t be a late entry.",
+  ]
+  expect tab.value("Month end") == "2026-05-31"
+
+  tab.type("Month end", "2026-05-03")
+  tab.click("Compare the ledgers")
+  tab.type("Closing date", "-14")
+  expect tab.texts(css(".face-off .gap h2")) == ["Gap on 1 May 2026"]
+  expect tab.value("Closing date") == "-2" and tab.is_disabled("A day earlier")
+  expect tab.count(css(".slider g:has(rect)")) == 17
+}
+
+test "each ledger says how many rows it passed over, and how many are late" {
+  var work = example_april()
+  work.seller.ledger = sample.example().seller.ledger + "INV-2699\t\t2026-03-30\tJPY\t70000"
+  work.buyer.ledger = sample.example().buyer.ledger
+  tab = open_on(Workpaper(work))
+  tab.click("Ledgers")
+  expect tab.texts(css(".report p")) == [
+    "4 lines read, from 30 Mar 2026 to 9 Apr 2026",
+    "Passed over as counted already: 12 rows",
+    "1 late entry, dated on or before the signed close",
+    "4 lines read, from 2 Apr 2026 to 14 Apr 2026",
+    "Passed over as counted already: 9 rows",
+  ]
+}
+
+test "a month that has only an agreed balance is shown, and isn't replaced without asking" {
+  row = "A;2026-03-10;JPY;500"
+  tab = open_on(Workpaper(month_after(month_after(helpers.march_with(row, row)))))
+  expect tab.texts(css(".face-off strong")) == ["¥500", "¥0", "¥500"]
+  tab.click("Ledgers")
+  tab.click("Start afresh")
+  expect tab.is_visible("Replace it")
+}
