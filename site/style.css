@@ -80,6 +80,8 @@ html { background: var(--paper) }
 .two-lines { display: grid; white-space: normal; line-height: 1.3 }
 .two-lines small { color: var(--muted-foreground); font-size: .8rem; font-weight: 400 }
 .reference { font-weight: 700; text-align: start }
+.posting { min-width: 12.5rem; font-size: .85rem }
+.posting span + span { padding-inline-start: 1em }
 
 .notice {
   --tone: var(--primary);

@@ -5,6 +5,7 @@ import time { Date }
 import unicode
 import extra/undo
 import ./advice
+import ./agreed { Agreed }
 import ./books { Books, Item }
 import ./corrections { Difference, settle }
 import ./ledger
@@ -44,6 +45,7 @@ pub live problem_count = @sold.problems.size + @bought.problems.size
 pub live books = Books(@sold.lines + @bought.lines, @choices, opening: @opening)
 pub live has_figures = not @books.lines.is_empty() or @opening is not none
 pub live statement = @books.statement(@closing)
+pub live agreed = Agreed(@statement)
 pub live settlement = settle(@statement, @work.assignments)
 pub live report = Report(@paper, @statement, @problem_count)
 

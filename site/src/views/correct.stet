@@ -13,6 +13,7 @@ import ../summary
 import ./assigner { Assigner }
 import ./face_off { FaceOffAfterCorrections }
 import ./item_sheet
+import ./reversals { Reversals }
 
 // What the table sorts and searches. `at` is the item's place in the statement.
 data DifferenceRow { at: Int, document: Text, memo: Text, layer: Layer, yen: Int }
@@ -75,6 +76,7 @@ pub view Correct() {
     </data_table.Table>
     <data_table.Footer table={@table}/>
   </section>
+  if desk.opening is some(opening) { <Reversals opening={opening}/> }
 }
 
 view NextSteps() {

@@ -1,4 +1,7 @@
 import test_tabs { BrowserTab, css, open_tab, wait }
+import ../helpers { example_april }
+import ../work { Workpaper }
+import ./start_next { open_on }
 
 with test_tabs
 
@@ -85,4 +88,23 @@ test "a dispute that the buyer corrects is posted to its purchases" {
   tab = open_corrections()
   tab.click("Buyer corrects INV-2604, Disputes")
   expect tab.texts(css(".posting span")) == ["Dr Intercompany purchases", "Cr Intercompany payable"]
+}
+
+test "last month's timing corrections are listed to be reversed, apart from the new ones" {
+  expect open_corrections().count(css(".reversals")) == 0
+
+  tab = open_on(Workpaper(example_april()))
+  tab.click("Correct")
+  tab.click("Accept 3 suggestions")
+  expect tab.is_visible("3 of 7 differences assigned")
+  expect tab.texts(css(".reversals h2")) == ["6 reversals to post on 1 Apr 2026"]
+  expect tab.texts(css(".reversals tbody :is(strong, span)")).chunks(6).map(row => row.join("|"))
+    == [
+      "INV-2610|Goods in transit|+¥1,721,400|Seller|Dr Intercompany receivable|Cr Intercompany sales",
+      "CN-0312|Goods in transit|+¥476,800|Seller|Dr Intercompany receivable|Cr Intercompany sales",
+      "INV-2608|Unresolved|−¥1,260,000|Buyer|Dr Intercompany payable|Cr Suspense",
+      "INV-2609|Goods in transit|−¥2,797,200|Buyer|Dr Intercompany payable|Cr Goods in transit",
+      "INV-2611|Goods in transit|−¥880,200|Buyer|Dr Intercompany payable|Cr Goods in transit",
+      "INV-2612|Goods in transit|+¥940,000|Buyer|Dr Goods in transit|Cr Intercompany payable",
+    ]
 }

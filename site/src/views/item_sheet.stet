@@ -44,7 +44,7 @@ view ItemSheet(entry: Explained, on.close) {
       </button>
     </div>
     <p class="story">
-      {story.tell(@lines, entry.layers, desk.closing, desk.work.usual_ownership, @lookalike)}
+      {story.tell_all(entry, desk.closing, desk.work.usual_ownership, @lookalike)}
     </p>
     if @voyage.shipped is not none and @voyage.arrived is not none {
       <figure>
@@ -67,6 +67,11 @@ view ItemSheet(entry: Explained, on.close) {
         <Assigner difference={difference} item={entry.item}/>
       </div>
     }
+    if desk.agreed.has(entry) {
+      <p class="muted">
+        "It’s part of the agreed balance brought forward, so its note isn’t exported."
+      </p>
+    }
     <label>
       "Note for the reconciliation"
       <textarea
@@ -83,7 +88,7 @@ view ItemSheet(entry: Explained, on.close) {
 view Lines(side: Side, lines: List<Line>) {
   <div class="lines {side.name}">
     <h3>{desk.work.name_of(side)}</h3>
-    for line in lines key line.number {
+    for at, line in lines key at {
       <div class="line" class.late={line.booked > desk.closing}>
         <b>"{line.kind.label} {line.reference}"</b>
         <span>"{show.amount(line.amount(), line.currency)} = {show.yen(line.yen())}"</span>
@@ -92,7 +97,11 @@ view Lines(side: Side, lines: List<Line>) {
           <small>"Includes fees of {show.amount(line.fees.amount, line.currency)}"</small>
         }
         <small>
-          "Line {line.number}, booked {show.day(line.booked)}"
+          match line.origin {
+            :this_month => "Line {line.number}, booked {show.day(line.booked)}"
+            :late => "Line {line.number}, a late entry, booked {show.date(line.booked)}"
+            :earlier(_) => "Brought forward, booked {show.date(line.booked)}"
+          }
           if line.booked > desk.closing { ", after the close" }
         </small>
       </div>

@@ -7,3 +7,5 @@
   .chips { width: 21.5rem }
 }
 .layer-chip i { font-style: normal }
+.two-lines .mark { color: var(--vermilion) }
+.earlier { margin: 0; font-size: .9rem }

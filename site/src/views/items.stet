@@ -2,21 +2,23 @@
 import fields { Fields }
 import time
 import extra/data_table { column }
+import ../agreed { agreed_label }
 import ../books { Explained }
 import ../corrections { differences_in }
 import ../desk
 import ../finding { diagnose }
 import ../layers { Layer }
-import ../line { Side, balance }
+import ../line { Side }
 import ../show
 import ../summary
 import ./item_sheet
 import ./voyage { VoyageLine }
 
-// What the table sorts and searches. `at` is the item's place in the statement.
+// What the table sorts and searches. `at` is the item's place in the statement, and is none for the
+// agreed balance.
 data ItemRow {
   id: Text,
-  at: Int,
+  at: Int?,
   document: Text,
   words: Text,
   date: time.Date,
@@ -35,16 +37,40 @@ fn row_for(at: Int, entry: Explained, closing: time.Date) -> ItemRow {
     document: summary.name(entry.item),
     words: lines.map(line => "{line.reference} {line.memo} {line.currency}").join(" "),
     date: summary.main_line(lines).booked,
-    seller: balance(lines, :seller, closing),
-    buyer: balance(lines, :buyer, closing),
+    seller: entry.balance(:seller, closing),
+    buyer: entry.balance(:buyer, closing),
     gap: entry.layers.total(),
   }
 }
 
+fn agreed_row(yen: Int, date: time.Date) -> ItemRow {
+  ItemRow {
+    id: "agreed",
+    at: none,
+    document: agreed_label,
+    words: "",
+    date,
+    seller: yen,
+    buyer: yen,
+    gap: 0,
+  }
+}
+
 pub view Items(edit only: Layer?) {
+  var has_opened_agreed = false
+  live is_inside_agreed = @has_opened_agreed and @only is none and desk.agreed.is_shown
+
   live rows = {
     var found = List<ItemRow>()
+    if desk.opening is some(signed)
+        and desk.agreed.is_shown
+        and @only is none
+        and not @is_inside_agreed {
+      found.push(agreed_row(desk.agreed.yen, signed.closing))
+    }
+
     for at, entry in desk.statement.entries {
+      if desk.agreed.has(entry) != @is_inside_agreed { continue }
       if @only is some(layer) and entry.layers.of(layer) == 0 { continue }
       found.push(row_for(at, entry, desk.closing))
     }
@@ -71,21 +97,56 @@ pub view Items(edit only: Layer?) {
         if @only is some(layer) {
           <button class="small" on.click={@only = none}>"{layer.label} only · Show all"</button>
         }
+        if @is_inside_agreed {
+          <button class="small" on.click={@has_opened_agreed = false}>
+            "Agreed balance only · Show all"
+          </button>
+        }
         <data_table.Search table={@table} label="Search documents"/>
       </div>
     </header>
+    if @is_inside_agreed and desk.statement.agreed_earlier != 0 {
+      <p class="muted earlier">
+        "It also has {show.yen(desk.statement.agreed_earlier)} from last month’s agreed balance, of which only the total came forward."
+      </p>
+    }
     <data_table.Table
       table={@table}
       label="Documents"
-      empty="There’s nothing in this layer on this date."
+      empty={
+        if @only is none {
+          "There are no documents to list."
+        } else {
+          "There’s nothing in this layer on this date."
+        }
+      }
     >
       view cell(row, field) {
-        entry = desk.statement.entries.get(row.at) else return
-        <Cell entry={entry} field={field}/>
+        if row.at is some(at) {
+          entry = desk.statement.entries.get(at) else return
+          <Cell entry={entry} field={field}/>
+        } else {
+          <AgreedCell row={row} field={field} on.open={@has_opened_agreed = true}/>
+        }
       }
     </data_table.Table>
     <data_table.Footer table={@table}/>
   </section>
+}
+
+view AgreedCell(row: ItemRow, field: Str, on.open) {
+  match field {
+    "document" => <div class="two-lines">
+      <button class="plain row-link reference" on.click={on.open()}>{row.document}</button>
+      <small>"No difference left, and no new line"</small>
+    </div>
+    "date" => <span class="muted">{show.day(row.date)}</span>
+    "seller" => <div class="two-lines seller"><span>{show.yen(row.seller)}</span></div>
+    "voyage" => {}
+    "buyer" => <div class="two-lines buyer"><span>{show.yen(row.buyer)}</span></div>
+    "gap" => <strong class="gap">{show.signed_yen(row.gap)}</strong>
+    else => <div class="chips"><span class="muted">"Agreed"</span></div>
+  }
 }
 
 view Cell(entry: Explained, field: Str) {
@@ -114,17 +175,29 @@ view Document(entry: Explained) {
         <em>" · {entry.item.basis.label}"</em>
       }
     </small>
+    if entry.item.lines.any(line => line.origin == :late) {
+      <small class="mark">"Late entry"</small>
+    }
+    if summary.differs_since(entry) is some(day) {
+      <small class="mark">"Differing since {show.date(day)}"</small>
+    }
   </div>
 }
 
 view Booking(entry: Explained, side: Side) {
   live booking = summary.booking(entry.item.lines, side, desk.closing)
+  live corrected = entry.corrected(side)
 
   <div class="two-lines {side.name}">
     <span>
-      if @booking.yen is some(yen) { {show.yen(yen)} } else { "—" }
+      if @booking.yen is none and @corrected == 0 {
+        "—"
+      } else {
+        {show.yen((@booking.yen else 0) + @corrected)}
+      }
     </span>
     <small>{@booking.detail}</small>
+    if @corrected != 0 { <small>"{show.signed_yen(@corrected)} corrected"</small> }
   </div>
 }
 
@@ -142,6 +215,7 @@ view Chips(entry: Explained) {
       <span class="muted">
         match diagnose(entry.item.lines, desk.closing) {
           :not_yet_booked => "After the close"
+          _ if not entry.earlier.is_empty() => "Agreed, once corrected"
           :amounts_agree => "Agreed"
           else => "The yen agree, but the amounts don’t"
         }

@@ -1,4 +1,9 @@
 import test_tabs { css, open_tab, wait }
+import ../helpers {
+  all_assigned_to, example_april, march_with, month_after, with_rows, with_suggestions,
+}
+import ../work { Workpaper }
+import ./start_next { open_on }
 
 with test_tabs
 
@@ -56,4 +61,70 @@ test "a line that's booked on the closing date is in the books, and the voyage's
   tab.type("Closing date", "2")
   expect tab.texts(css(".items .buyer > *")) == ["¥2,767,600", "USD 18,500.00"]
   expect (tab.attribute(css(".voyage .closing"), "style") else "").contains("left: 56.9%")
+}
+
+fn gaps(tab: test_tabs.BrowserTab) -> List<Text> {
+  tab.texts(css(".reference, .items .gap")).chunks(2).map(row => row.join(" "))
+}
+
+test "the agreed balance is one row, which opens to list what's in it" {
+  tab = open_on(Workpaper(example_april()))
+  expect gaps(tab) == [
+    "INV-2612 ¥0", "CN-0312 −¥2,560", "INV-2613 +¥4,800", "Agreed balance brought forward ¥0",
+    "INV-2611 +¥880,200", "INV-2610 +¥100,860", "INV-2609 +¥29,600", "INV-2608 ¥0",
+    "INV-2607 +¥385,000", "INV-2604 +¥690,800",
+  ]
+  expect tab.count(css(".items :is(.seller, .buyer) > span", text: "¥35,116,300")) == 2
+
+  tab.click("Agreed balance brought forward")
+  expect tab.texts(css(".reference"))
+    == ["BK-0331", "INV-2606", "INV-2605", "INV-2603", "INV-2602", "INV-2601"]
+  amounts = ["−¥18,500", "¥4,200,000", "¥4,320,000", "¥7,551,600", "¥6,480,000", "¥12,583,200"]
+  for side in [css(".items .seller > span"), css(".items .buyer > span")] {
+    expect tab.texts(side).join(" ") == amounts.join(" ")
+  }
+
+  tab.click(css(".step.layer-dispute"))
+  expect tab.texts(css(".reference")) == ["INV-2610", "INV-2604"]
+}
+
+test "a pairing in the agreed balance can be overruled, and its correction follows its document" {
+  tab = open_on(Workpaper(example_april()))
+  tab.click("Agreed balance brought forward")
+  tab.click("INV-2605")
+  expect tab.has_text(css(".item-sheet"), "so its note isn’t exported")
+  tab.click("These don’t belong together")
+  tab.click("Close")
+  tab.click("Agreed balance only · Show all")
+  expect gaps(tab).has("INV-2605 +¥4,262,400") and gaps(tab).has("PO-88213 −¥4,262,400")
+  expect tab.texts(css("#gap")) == ["¥2,088,700"]
+}
+
+test "May's items say since when they differ, and a late entry is marked" {
+  may = with_rows(month_after(with_suggestions(example_april())), "X;2026-04-30;JPY;5", "")
+  tab = open_on(Workpaper(may))
+  since = "Differing since 31 Mar 2026"
+  expect tab.texts(css(".reference, .mark")) == [
+    "Agreed balance brought forward", "X", "Late entry", "INV-2611", since, "INV-2610", since,
+    "INV-2607", since, "INV-2604", since,
+  ]
+  tab.click("X")
+  expect tab.is_visible("Line 2, a late entry, booked 30 Apr 2026")
+  tab.click("Close")
+  tab.click("Agreed balance brought forward")
+  expect tab.has_text(css(".earlier"), "It also has ¥35,116,300 from last month’s")
+}
+
+test "an item that's listed again has its note, its correction, and both months' lines" {
+  var first = march_with("A;2026-03-10;USD;1000;150", "A;2026-03-10;USD;900;150")
+  first.notes["invoice:a:USD"] = "Asked Lim"
+  credit = "CN-1;2026-04-10;USD;100;150;Credit note;A"
+  tab = open_on(Workpaper(with_rows(month_after(all_assigned_to(first, :seller)), credit, "")))
+  expect tab.texts(css(".items .seller > *")) == ["¥120,000", "USD 900.00", "−¥15,000 corrected"]
+  expect tab.texts(css(".layer-chip")) == ["Unresolved −¥15,000"]
+  tab.click("A")
+  expect tab.value("Note for the reconciliation") == "Asked Lim"
+  expect tab.has_text(css(".story"), "under Disputes. Of that, +¥15,000 is an excess")
+  expect tab.texts(css(".lines.seller small:last-child"))
+    == ["Brought forward, booked 10 Mar 2026", "Line 2, booked 10 Apr"]
 }

@@ -5,7 +5,7 @@ import ../sample
 
 with test_tabs
 
-fn open_on(paper: Workpaper) -> BrowserTab {
+pub fn open_on(paper: Workpaper) -> BrowserTab {
   tab = open_tab("/")
   tab.store(:local, "workpaper", json.encode(paper))
   tab.reload()
