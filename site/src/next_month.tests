@@ -4,7 +4,10 @@ import ./helpers {
   with_rows, with_suggestions,
 }
 import ./layers { Layer, Layers }
+import ./line { Kind, Line }
+import ./report { Cell }
 import ./sample
+import ./work_file
 import ./work { SignOff }
 
 // Each item that's listed beside the agreed balance, with its gap, and since when it has differed.
@@ -163,4 +166,168 @@ test "there's no next month unless the signature matches the figures" {
   changed.sign(signature)
   unchecked.sign(SignOff { ..signature, figures: none })
   expect [Workpaper(work), changed, unchecked].all(paper => after(paper) is none)
+}
+
+type Few = Int where 0 <= it <= 2
+
+// A row of one month's extract. Its `time` is last month, this month or just after the close.
+data Drawn {
+  side: Side,
+  is_in_both: Bool,
+  kind: Kind,
+  name: Few,
+  target: Few,
+  size: Few,
+  rate: Few,
+  time: Few,
+  voyage: Few,
+}
+
+type Short<T> = List<T> where it.size <= 8
+
+// `correctors` are taken in turn for the month's differences.
+data Month { rows: Short<Drawn>, correctors: Short<Side?>, separated: Few? }
+
+data Pasted { side: Side, booked: Date, yen: Int, text: Text }
+
+fn days_from(closing: Date, days: Int) -> Date { closing.plus_days(days) else panic("it's 2026") }
+
+// No two months book a row on the same day, so none is taken for another's.
+fn row_of(one: Drawn, side: Side, closing: Date) -> Pasted {
+  booked = days_from(closing, [-35, -9, 3][one.time])
+  kind = if one.kind == :correction { Kind.invoice } else { one.kind }
+  dollars = (one.size + 1) * if kind is :credit_note | :payment { -10 } else { 10 }
+  rate = if side == one.side { [150, 149, 15][one.rate] } else { 150 }
+  voyage = [
+    ";",
+    "{days_from(closing, -20)};{days_from(closing, -10)}",
+    "{days_from(closing, -5)};{days_from(closing, 5)}",
+  ][one.voyage]
+  text = "R{one.name};{booked};USD;{dollars};{rate};{kind.label};R{one.target};{voyage}\n"
+  Pasted { side, booked, yen: dollars * rate, text }
+}
+
+fn with_pasted(work: Work, rows: [Pasted]) -> Work {
+  texts = Side.all.map(side => rows.filter(row => row.side == side).map(row => row.text).join(""))
+  with_rows(work, texts[0], texts[1])
+}
+
+fn decided(take work: Work, month: Month) -> Work {
+  if month.separated is some(at) and statement_of(work).entries.get(at) is some(entry) {
+    work.choices.separate(entry.item.documents)
+  }
+
+  for at, difference in settle(statement_of(work), Map()).open {
+    turn = month.correctors.get(at % max(month.correctors.size, 1)) else break
+    work.assignments[difference] = turn else continue
+  }
+
+  work
+}
+
+fn report_on(work: Work) -> Report { Report(Workpaper(work), statement_of(work), 0) }
+
+fn rows_in(report: Report, title: Str) -> List<List<Cell>> {
+  report.details.first_where(section => section.title == title)?.rows else []
+}
+
+fn yen_in(cell: Cell) -> Int {
+  if cell is :yen(yen) { yen } else { panic("it's a figure") }
+}
+
+// What posting one of the report's tables adds to a side's own account.
+fn posted_by(report: Report, title: Str, side: Side) -> Int {
+  account =
+    Cell.words(if side == :seller { "Intercompany receivable" } else { "Intercompany payable" })
+  debited = rows_in(report, title).sum(row => {
+    [.., debit, credit, yen] = row else panic("it's an entry")
+    if debit == account { yen_in(yen) } else if credit == account { -yen_in(yen) } else { 0 }
+  })
+
+  if side == :seller { debited } else { -debited }
+}
+
+// The model is each company's own account, which has its rows and the entries that it's told to
+// post.
+test "however months are chained, the report has each company's own account, to the yen" (
+  months: Short<Month>,
+) {
+  set_time_limit(120s)
+  var work = march_with("", ""), accounts = [0, 0], last_month = List<Pasted>()
+  for month in months {
+    signed_close = work.opening?.closing
+    var rows = last_month.filter(row => signed_close is some(day) and row.booked > day)
+    overlap = last_month.filter(row => signed_close is some(day) and row.booked <= day)
+    for one in month.rows {
+      for side in Side.all {
+        if side == one.side or one.is_in_both { rows.push(row_of(one, side, work.closing)) }
+      }
+    }
+
+    work = decided(with_pasted(work, rows), month)
+    report = report_on(work)
+    overlapping = with_pasted(work, overlap + rows)
+    expect Side.all.all(side => overlapping.read_ledger(side).problems.is_empty())
+    expect report_on(overlapping).figures == report.figures
+
+    for at, side in Side.all {
+      counted = rows.filter(row => row.side == side and row.booked <= work.closing)
+      late = counted.sum(row => if signed_close is some(day) and row.booked <= day {
+        row.yen
+      } else {
+        0
+      })
+
+      (reversed, booked) =
+        (posted_by(report, "Reversals to post", side), counted.sum(row => row.yen))
+      balance = accounts[at] + reversed + booked
+      if signed_close is not none {
+        expect report.totals[at].figures.map(figure => figure.yen)
+          == [accounts[at], reversed, late, booked - late, balance]
+      }
+
+      expect rows_in(report, "Documents").sum(row => yen_in(row[2 + at])) == balance
+      accounts[at] = balance + posted_by(report, "Corrections to post", side)
+    }
+
+    paper = work_file.read(work_file.write(signed(work))) else panic("it's a file of the work")
+    work = after(paper) else panic("it's still signed")
+    last_month = rows
+  }
+}
+
+fn item_with(statement: Statement, line: Line) -> Int? {
+  statement.entries.find_where(
+    entry => entry.item.lines.any(other => (other.side, other.number) == (line.side, line.number))
+  )
+}
+
+test "a month that was wholly corrected leaves no difference, but for timing" (
+  month: Month,
+  side: Side,
+) {
+  var rows = List<Pasted>()
+  for one in month.rows {
+    for who in Side.all {
+      if one.time < 2 and (who == one.side or one.is_in_both) {
+        rows.push(row_of(one, who, march(31)))
+      }
+    }
+  }
+
+  first = all_assigned_to(decided(with_pasted(march_with("", ""), rows), month), side)
+  second = month_after(first)
+  (before, now) = (statement_of(first), statement_of(second))
+  for entry in before.entries {
+    // Its lines are still one item, which differs only by what was reversed.
+    places = Set.of(entry.item.lines.map(line => item_with(now, line)))
+    expect places.size == 1
+    later = now.entries[item_with(now, entry.item.lines[0]) else panic("it came forward")]
+    expect later.item.lines.size == entry.item.lines.size and later.item.basis == entry.item.basis
+    reversed = opening_of(second).reversals
+      .map(reversal => reversal.reversed.difference)
+      .filter(difference => difference.item_id == entry.item.id)
+    expect later.layers.total() == reversed.sum(difference => difference.yen)
+    if reversed.is_empty() { expect later.layers == Layers {} }
+  }
 }
