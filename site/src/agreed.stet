@@ -24,24 +24,25 @@ pub fn Agreed.new(statement: Statement) -> Agreed {
       })
   }
 
-  // It hides no difference, even ones that cancel, and no new line.
-  claim every entry in statement.entries {
-    if result.has(entry) {
-      entry.layers == Layers {} and every line in entry.item.lines { line.origin is :earlier(_) }
-    }
-  }
-
-  // It has all that's settled, but for lots.
-  claim every entry in statement.entries {
-    if entry.item.lot is none
-        and entry.layers == Layers {}
-        and every line in entry.item.lines { line.origin is :earlier(_) } {
-      result.has(entry)
+  // An invoice's lots join it only together.
+  claim every one in statement.entries {
+    every other in statement.entries {
+      if one.item.lot is not none
+          and other.item.lot is not none
+          and pairing.invoice_of_lot(one.item.id) == pairing.invoice_of_lot(other.item.id) {
+        result.has(one) == result.has(other)
+      }
     }
   }
 
   var unsettled_invoices = Set<Text>()
-  for entry in statement.entries {
+  for at, entry in statement.entries {
+    invariant every done in statement.entries[..at] {
+      if done.item.lot is not none and not is_settled(done) {
+        unsettled_invoices.has(pairing.invoice_of_lot(done.item.id))
+      }
+    }
+
     if entry.item.lot is not none and not is_settled(entry) {
       unsettled_invoices.add(pairing.invoice_of_lot(entry.item.id))
     }
@@ -58,7 +59,15 @@ pub fn Agreed.new(statement: Statement) -> Agreed {
   Agreed { yen, is_shown, unsettled_invoices }
 }
 
-pub fn Agreed.has(self, entry: Explained) -> Bool { joins(entry, @unsettled_invoices) }
+pub fn Agreed.has(self, entry: Explained) -> Bool {
+  // It hides no difference, even ones that cancel, and no new line. But for lots, it has all else.
+  spec needs_nothing = entry.layers == Layers {}
+    and every line in entry.item.lines { line.origin is :earlier(_) }
+  claim if result { needs_nothing }
+  claim if needs_nothing and entry.item.lot is none { result }
+
+  joins(entry, @unsettled_invoices)
+}
 
 // An invoice's lots join only together, since they're found from all of its lines.
 fn joins(entry: Explained, unsettled_invoices: Set<Text>) -> Bool {

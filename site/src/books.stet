@@ -2,10 +2,10 @@
 import time { Date }
 import ./corrections { moved }
 import ./facts { booked_yen, is_lot_under_way, is_of_lot }
-import ./layers { Layers, explain, is_within }
+import ./layers { Layers, explain, gap_is_difference_of_sides, is_within }
 import ./line { Line, Side, balance, exact_gap }
 import ./lots
-import ./opening { Opening, Posted }
+import ./opening { Opening, Posted, carried_yen, reversed_moves }
 import ./pairing { Basis, Choices, Placement }
 import ./standing { Placed }
 
@@ -52,11 +52,40 @@ pub fn Books.new(lines: [Line], choices: Choices, opening: Opening? = none) -> B
     result.lines == lines and result.agreed == 0 and result.standing.is_empty()
   }
 
+  // Each balance is the signed corrected one, plus the reversals and the new lines.
+  claim if opening is some(signed) and signed.is_all_booked_by(signed.closing) {
+    every side: Side {
+      every closing: Date {
+        if closing > signed.closing {
+          result.exact_balance(side, closing)
+            == signed.exact_balance(side)
+              - reversed_moves(signed.reversals, side)
+              + booked_yen(lines, side, closing)
+        }
+      }
+    }
+  }
+
   brought = opening
     else return Books { lines, items: gather(lines, pairing.propose(lines, choices)) }
 
   // The seller's come first, as in a first month, since a pair is known by its first document.
-  all = (brought.lines() + lines).sorted_by(line => Int(line.side))
+  earlier = brought.lines()
+  spec before = earlier
+  all = (earlier + lines).sorted_by(line => Int(line.side))
+  prove every side: Side {
+    every closing: Date {
+      booked_yen(all, side, closing)
+        == booked_yen(before, side, closing) + booked_yen(lines, side, closing)
+    }
+  }
+
+  prove every side: Side {
+    brought.items.sum(item => carried_yen(item, side, brought.closing))
+      == brought.items.sum(item => booked_yen(item.lines, side, brought.closing))
+        + brought.items.sum(item => item.posted.sum(posted => moved(posted.correction, side)))
+  }
+
   items = gather(all, pairing.propose(all, choices, signed: brought.pairs))
   Books { lines: all, items, agreed: brought.agreed, standing: standing.place(brought, items) }
 }
@@ -140,6 +169,16 @@ spec fn is_balanced(entry: Explained, closing: Date) -> Bool {
 }
 
 fn Explained.take_off(edit self, posted: Posted) {
+  claim @item == old @item and @uncorrected == old @uncorrected and not @earlier.is_empty()
+  claim is_within(@layers, old @layers)
+  claim @layers.exact_total() == (old @layers).exact_total() - posted.correction.difference.yen
+  claim every side: Side {
+    every closing: Date {
+      share_of_balance(self, side, closing)
+        == share_of_balance(old self, side, closing) + moved(posted.correction, side)
+    }
+  }
+
   difference = posted.correction.difference
   excess = @layers.take_off(difference.layer, difference.yen)
   @earlier.push(Applied { posted, excess })
@@ -149,6 +188,11 @@ fn explained(item: Item, closing: Date) -> Explained {
   claim result.layers.exact_total() == exact_gap(item.lines, closing)
   claim result.layers == explain(result.item.lines, closing)
   claim result.uncorrected == result.layers and result.earlier.is_empty()
+  claim every side: Side {
+    share_of_balance(result, side, closing) == booked_yen(item.lines, side, closing)
+  }
+
+  claim is_balanced(result, closing)
 
   // The item is as it was, but for the dates of a lot's fees.
   claim result.item == Item { ..item, lines: result.item.lines }
@@ -167,6 +211,7 @@ fn explained(item: Item, closing: Date) -> Explained {
     is_lot_under_way(item.lines, day, closing)
   }
 
+  proof gap_is_difference_of_sides(item.lines, closing)
   shipped = item.lot else return as_booked(item, closing)
   lines = item.lines.map(line => lots.with_own_dates(line, shipped))
   as_booked(Item { ..item, lines }, closing)
@@ -209,17 +254,28 @@ pub fn Books.statement(self, closing: Date) -> Statement {
   claim result.closing == closing
   claim result.seller_balance == @exact_balance(:seller, closing)
   claim result.buyer_balance == @exact_balance(:buyer, closing)
-  claim if @standing.is_empty() {
-    result.entries == @items.map(item => explained(item, closing))
+  claim result.entries.size == @items.size
+  claim every at, item in @items {
+    every side: Side {
+      booked_yen(result.entries[at].item.lines, side, closing)
+        == booked_yen(item.lines, side, closing)
+    }
   }
 
-  var entries = @items.map(item => explained(item, closing))
-  prove entries.sum(entry => entry.layers.exact_total())
+  claim every at, item in @items {
+    is_corrected_from(result.entries[at], explained(item, closing))
+  }
+
+  booked = @items.map(item => explained(item, closing))
+  prove booked.sum(entry => entry.layers.exact_total())
     == @items.sum(item => exact_gap(item.lines, closing))
-  for placed in @standing {
-    entries[placed.home(@items, closing)].take_off(placed.posted)
+  prove every side: Side {
+    booked.sum(entry => share_of_balance(entry, side, closing))
+      == @items.sum(item => booked_yen(item.lines, side, closing))
   }
 
+  proof gap_is_difference_of_sides(@lines, closing)
+  entries = @with_corrections(booked, closing)
   Statement {
     closing,
     seller_balance: @balance(:seller, closing),
@@ -228,6 +284,48 @@ pub fn Books.statement(self, closing: Date) -> Statement {
     entries,
     totals: sum_of(entries),
   }
+}
+
+fn Books.with_corrections(self, take entries: List<Explained>, closing: Date) -> List<Explained> {
+  proved require every entry in entries {
+    is_balanced(entry, closing) and entry.layers == entry.uncorrected
+  }
+
+  claim result.size == (old entries).size
+  claim every at, entry in result {
+    is_corrected_from(entry, (old entries)[at]) and is_balanced(entry, closing)
+  }
+
+  claim every side: Side {
+    result.sum(entry => share_of_balance(entry, side, closing))
+      == (old entries).sum(entry => share_of_balance(entry, side, closing))
+        + @standing.sum(placed => moved(placed.posted.correction, side))
+  }
+
+  for done, placed in @standing {
+    invariant entries.size == (old entries).size
+    invariant every at, entry in entries {
+      is_corrected_from(entry, (old entries)[at]) and is_balanced(entry, closing)
+    }
+
+    invariant every side: Side {
+      entries.sum(entry => share_of_balance(entry, side, closing))
+        == (old entries).sum(entry => share_of_balance(entry, side, closing))
+          + @standing[..done].sum(placed_one => moved(placed_one.posted.correction, side))
+    }
+
+    entries[placed.home(@items, closing)].take_off(placed.posted)
+  }
+
+  entries
+}
+
+// An entry is as its lines explain it, but for what earlier corrections have taken off.
+spec fn is_corrected_from(entry: Explained, booked: Explained) -> Bool {
+  entry.item == booked.item
+    and entry.uncorrected == booked.layers
+    and is_within(entry.layers, booked.layers)
+    and if entry.earlier.is_empty() { entry.layers == booked.layers }
 }
 
 fn Books.balance(self, side: Side, closing: Date) -> Int {

@@ -62,8 +62,9 @@ pub live suggestions = advice.suggestions(@statement, @work.assignments, @usual_
 // These include the differences that have been assigned already.
 pub live suggested_sides = advice.suggestions(@statement, Map(), @usual_ownership)
 
-pub live is_example =
-  @opening is none and @seller_text == sample.example().seller.ledger and @buyer_text == sample.example().buyer.ledger
+pub live is_example = @opening is none
+  and @seller_text == sample.example().seller.ledger
+  and @buyer_text == sample.example().buyer.ledger
 
 // Sliding the example's date about isn't work that anyone would miss. What Undo could bring back
 // is.

@@ -1,7 +1,7 @@
 // Short ways to write dates, ledger lines and months in tests.
 import time { Date }
 import ./advice
-import ./books { Books, Statement }
+import ./books { Statement }
 import ./corrections { settle }
 import ./line { Amount, Line, Money, Side }
 import ./next_month
@@ -27,10 +27,7 @@ pub fn invoice(side: Side, dollars: Amount, yen: Int, reference: Str = "A-1") ->
 
 pub fn may(day: Int) -> Date { Date.of(2026, 5, day) else panic("May has that day") }
 
-pub fn statement_of(work: Work) -> Statement {
-  lines = work.read_ledger(:seller).lines + work.read_ledger(:buyer).lines
-  Books(lines, work.choices, opening: work.opening).statement(work.closing)
-}
+pub fn statement_of(work: Work) -> Statement { work.books().statement(work.closing) }
 
 pub fn with_suggestions(take work: Work) -> Work {
   Work { ..work, assignments: advice.suggestions(statement_of(work), Map(), work.usual_ownership) }

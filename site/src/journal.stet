@@ -47,7 +47,9 @@ pub proof fn rates_are_not_blamed_in_the_journal(
   correction: Correction,
 ) {
   spec lines = explained.item.lines
+
   require goods_excess(lines, closing) != 0 and total_excess(lines, closing) != 0
+
   claim if explain(lines, closing) returns layers
       and is_within(explained.layers, layers)
       and is_in(correction.difference, explained)

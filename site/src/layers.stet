@@ -66,6 +66,7 @@ pub fn Layers.take_off(edit self, layer: Layer, yen: Int) -> Int {
     } else {
       yen
     }
+
   claim every other: Layer {
     @of(other)
       == (old self).of(other)
@@ -309,7 +310,7 @@ proof fn shortfall_is_left(yen: Int, claimed: Int, accepted: Int) {
     >= yen.abs() * (claimed.abs() - accepted.abs())
 }
 
-proof fn gap_is_difference_of_sides(lines: [Line], closing: Date) {
+pub proof fn gap_is_difference_of_sides(lines: [Line], closing: Date) {
   claim exact_gap(lines, closing)
     == booked_yen(lines, :seller, closing) - booked_yen(lines, :buyer, closing)
 

@@ -60,6 +60,7 @@ pub data Line {
 
 // A browser has only a few megabytes for the lines that come forward.
 pub Line is Json { omits_defaults = true }
+pub Money is Json { omits_defaults = true }
 
 pub fn Line.amount(self) -> Amount { @goods.amount + @fees.amount }
 

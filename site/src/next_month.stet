@@ -1,12 +1,13 @@
 // Opens the month that follows a signed one.
 import time { Date }
 import ./agreed { Agreed }
-import ./books { Books, Explained, Item, Statement }
-import ./corrections { Assignments, Correction, settle }
+import ./books { Books, Explained, Item, Statement, share_of_balance }
+import ./corrections { Assignments, Correction, Difference, moved, settle }
+import ./facts { booked_yen }
 import ./finding { diagnose }
 import ./line { Side }
 import ./notes
-import ./opening { Carried, Opening, Posted, Reversal }
+import ./opening { Carried, Opening, Posted, Reversal, carried_yen, reversed_moves }
 import ./pairing { SignedPair }
 import ./report { Report }
 import ./summary
@@ -23,11 +24,23 @@ pub fn after(paper: Workpaper) -> Work? {
       and next.opening?.closing == paper.work.closing
   }
 
+  // Each side opens at its corrected balance, in a report that has the signature.
+  claim if result is some(next)
+      and paper.work.books() returns books
+      and books.statement(paper.work.closing) returns statement
+      and settle(statement, paper.work.assignments) returns settlement
+      and Report(paper, statement, 0) returns report {
+    report.standing is :signed(_)
+      and next.opening is some(opening)
+      and opening.exact_balance(:seller) == settlement.seller_balance
+      and opening.exact_balance(:buyer) == settlement.buyer_balance
+      and opening.is_all_booked_by(opening.closing)
+  }
+
   work = paper.work
-  (sold, bought) = (work.read_ledger(:seller), work.read_ledger(:buyer))
-  books = Books(sold.lines + bought.lines, work.choices, opening: work.opening)
+  books = work.books()
   statement = books.statement(work.closing)
-  report = Report(paper, statement, sold.problems.size + bought.problems.size)
+  report = Report(paper, statement, 0)
   month_end = try month_end_after(work.month_end)
   if report.standing is not :signed(_) or month_end <= work.closing { return none }
 
@@ -42,9 +55,9 @@ pub fn after(paper: Workpaper) -> Work? {
     opening: Opening {
       ..carry(books, work.closing, work.assignments),
       earlier_closing: work.opening?.closing,
-      correction_rows: (sold.passed_over + bought.passed_over).filter(
-        line => line.kind == :correction
-      ),
+      correction_rows: Side.all
+        .flat_map(side => work.read_ledger(side).passed_over)
+        .filter(line => line.kind == :correction),
     },
   }
 
@@ -73,40 +86,188 @@ fn keys_in_agreed_balance(statement: Statement) -> Set<Text> {
 }
 
 fn carry(books: Books, closing: Date, assignments: Assignments) -> Opening {
+  // Each side opens at its signed corrected balance.
+  claim if books.statement(closing) returns statement
+      and settle(statement, assignments) returns settlement {
+    result.exact_balance(:seller) == settlement.seller_balance
+      and result.exact_balance(:buyer) == settlement.buyer_balance
+  }
+
+  claim result.closing == closing and result.is_all_booked_by(closing)
+
+  // A correction for exchange, a fee or a dispute is never reversed.
+  claim every reversal in result.reversals {
+    reversal.reversed.difference.layer is :transit | :unresolved
+  }
+
   statement = books.statement(closing)
   (agreed, settlement) = (Agreed(statement), settle(statement, assignments))
-  var items = List<Carried>(), pairs = List<SignedPair>(), places = Map<Text, Int>()
+  var items = bring_forward(books, statement, agreed)
+  proof parts_make_whole(statement, agreed, :seller)
+  proof parts_make_whole(statement, agreed, :buyer)
+  prove settlement.seller_balance
+    == statement.seller_balance + settlement.corrections.sum(made => moved(made, :seller))
+  prove settlement.buyer_balance
+    == statement.buyer_balance + settlement.corrections.sum(made => moved(made, :buyer))
+  prove agreed.yen + yen_of(items, :seller, closing) == statement.seller_balance
+  prove agreed.yen + yen_of(items, :buyer, closing) == statement.buyer_balance
+  reversals = post(edit items, settlement.corrections, statement)
+  date_differences(
+    edit items,
+    settlement.open + reversals.map(one => one.reversed.difference),
+    statement,
+  )
+  pairs =
+    statement.entries.filter(entry => not agreed.has(entry)).flat_map(entry => pairs_in(entry.item))
+  Opening { closing, agreed: agreed.yen, items: without_empty(items), pairs, reversals }
+}
+
+// Has an item for each entry, which is empty if only the agreed balance's total has it.
+fn bring_forward(books: Books, statement: Statement, agreed: Agreed) -> List<Carried> {
+  spec closing = statement.closing
+  proved require books.items.size == statement.entries.size
+  proved require every at, item in books.items {
+    every side: Side {
+      booked_yen(item.lines, side, closing)
+        == booked_yen(statement.entries[at].item.lines, side, closing)
+    }
+  }
+
+  claim are_booked_by(result, closing)
+  claim every side: Side {
+    yen_of(result, side, closing) == statement.entries.sum(entry => if agreed.has(entry) {
+      0
+    } else {
+      share_of_balance(entry, side, closing)
+    })
+  }
+
+  var items = List<Carried>()
   for at, entry in statement.entries {
-    places[entry.item.id] = at
-    if agreed.has(entry) {
-      items.push(Carried { lines: [] })
-      continue
+    invariant are_booked_by(items, closing)
+    invariant every side: Side {
+      yen_of(items, side, closing) == statement.entries[..at].sum(done => if agreed.has(done) {
+        0
+      } else {
+        share_of_balance(done, side, closing)
+      })
     }
 
     // The entry's own lines would lack the dates of a lot's fees.
-    lines = books.items[at].lines.filter(line => line.booked <= closing)
-    items.push(Carried { lines, posted: entry.earlier.map(applied => applied.posted) })
-    pairs.append(pairs_in(entry.item))
+    items.push(
+      if agreed.has(entry) {
+        Carried { lines: [] }
+      } else {
+        carried(books.items[at], entry, statement.closing)
+      }
+    )
   }
 
-  var reversals = List<Reversal>(), unsettled = settlement.open.map(open => places[open.item_id])
-  for made in settlement.corrections {
+  items
+}
+
+fn carried(item: Item, entry: Explained, closing: Date) -> Carried {
+  claim every line in result.lines { line.booked <= closing }
+  claim every side: Side {
+    carried_yen(result, side, closing)
+      == booked_yen(item.lines, side, closing)
+        + entry.earlier.sum(applied => moved(applied.posted.correction, side))
+  }
+
+  Carried {
+    lines: item.lines.filter(line => line.booked <= closing),
+    posted: entry.earlier.map(applied => applied.posted),
+  }
+}
+
+fn places_in(statement: Statement) -> Map<Text, Int> {
+  var places = Map<Text, Int>()
+  for at, entry in statement.entries { places[entry.item.id] = at }
+  places
+}
+
+// Puts each correction that stands on its item, and returns the others' reversals.
+fn post(
+  edit items: List<Carried>,
+  corrections: [Correction],
+  statement: Statement,
+) -> List<Reversal> {
+  spec closing = statement.closing
+  claim if are_booked_by(old items, closing) { are_booked_by(items, closing) }
+  claim every reversal in result { reversal.reversed.difference.layer is :transit | :unresolved }
+  claim every side: Side {
+    yen_of(items, side, closing) + reversed_moves(result, side)
+      == yen_of(old items, side, closing) + corrections.sum(made => moved(made, side))
+  }
+
+  places = places_in(statement)
+  var reversals = List<Reversal>()
+  for done, made in corrections {
+    invariant every side: Side {
+      yen_of(items, side, closing) + reversed_moves(reversals, side)
+        == yen_of(old items, side, closing) + corrections[..done].sum(one => moved(one, side))
+    }
+
     at = places[made.difference.item_id]
     item = statement.entries[at].item
-    if is_timing(made, item, closing) {
+    if is_timing(made, item, statement.closing) {
       reversals.push(Reversal { name: summary.name(item), reversed: made })
-      unsettled.push(at)
     } else {
-      items[at].posted.push(Posted { correction: made, closing })
+      items[at].posted.push(Posted { correction: made, closing: statement.closing })
     }
   }
 
-  for at in unsettled {
-    items[at].differs_since = summary.differs_since(statement.entries[at]) else closing
+  reversals
+}
+
+fn date_differences(edit items: List<Carried>, left: [Difference], statement: Statement) {
+  spec closing = statement.closing
+  claim if are_booked_by(old items, closing) { are_booked_by(items, closing) }
+  claim every side: Side {
+    yen_of(items, side, closing) == yen_of(old items, side, closing)
   }
 
-  items.retain(item => not item.lines.is_empty())
-  Opening { closing, agreed: agreed.yen, items, pairs, reversals }
+  places = places_in(statement)
+  for difference in left {
+    at = places[difference.item_id]
+    items[at].differs_since = summary.differs_since(statement.entries[at]) else statement.closing
+  }
+}
+
+fn without_empty(items: [Carried]) -> List<Carried> {
+  claim every item in result { items.has(item) }
+  claim every side: Side {
+    every closing: Date {
+      yen_of(result, side, closing) == yen_of(items, side, closing)
+    }
+  }
+
+  items.filter(item => not item.lines.is_empty())
+}
+
+proof fn parts_make_whole(statement: Statement, agreed: Agreed, side: Side) {
+  spec (entries, closing) = (statement.entries, statement.closing)
+  claim entries.sum(entry => share_of_balance(entry, side, closing))
+    == entries.sum(entry => if agreed.has(entry) {
+      share_of_balance(entry, side, closing)
+    } else {
+      0
+    })
+      + entries.sum(entry => if agreed.has(entry) {
+        0
+      } else {
+        share_of_balance(entry, side, closing)
+      })
+}
+
+spec fn yen_of(items: [Carried], side: Side, closing: Date) -> Int {
+  items.sum(item => carried_yen(item, side, closing))
+}
+
+spec fn are_booked_by(items: [Carried], closing: Date) -> Bool {
+  every item in items {
+    every line in item.lines { line.booked <= closing }
+  }
 }
 
 fn pairs_in(item: Item) -> List<SignedPair> {

@@ -16,7 +16,10 @@ pub data Reversal { name: Text, reversed: Correction }
 pub fn Reversal.entry(self) -> Correction {
   claim every side: Side { moved(result, side) == -moved(@reversed, side) }
 
-  Correction { ..@reversed, difference: Difference { ..@reversed.difference, yen: -@reversed.difference.yen } }
+  Correction {
+    ..@reversed,
+    difference: Difference { ..@reversed.difference, yen: -@reversed.difference.yen },
+  }
 }
 
 // One item's lines that were booked by the signed close, as that month had them. `differs_since` is
@@ -26,6 +29,20 @@ pub data Carried { lines: List<Line>, posted: List<Posted> = [], differs_since: 
 
 pub fn Carried.brought(self, line: Line) -> Line {
   Line { ..line, origin: :earlier(@differs_since) }
+}
+
+fn Carried.brought_lines(self) -> List<Line> {
+  claim every side: Side {
+    every signed: Date {
+      every closing: Date {
+        if closing > signed and every line in @lines { line.booked <= signed } {
+          booked_yen(result, side, closing) == booked_yen(@lines, side, signed)
+        }
+      }
+    }
+  }
+
+  @lines.map(line => @brought(line))
 }
 
 // `agreed` is the total of the items whose lines no longer come forward, and `correction_rows` are
@@ -41,14 +58,38 @@ pub data Opening {
 }
 
 pub fn Opening.lines(self) -> List<Line> {
-  @items.flat_map(item => item.lines.map(line => item.brought(line)))
+  claim every side: Side {
+    every closing: Date {
+      if @is_all_booked_by(@closing) and closing > @closing {
+        booked_yen(result, side, closing)
+          == @items.sum(item => booked_yen(item.lines, side, @closing))
+      }
+    }
+  }
+
+  var lines = List<Line>()
+  for at, item in @items {
+    invariant every side: Side {
+      every closing: Date {
+        if @is_all_booked_by(@closing) and closing > @closing {
+          booked_yen(lines, side, closing)
+            == @items[..at].sum(done => booked_yen(done.lines, side, @closing))
+        }
+      }
+    }
+
+    lines.append(item.brought_lines())
+  }
+
+  lines
 }
 
 // The rows of one side that the signed month counted, or passed over as corrections. An item with a
 // new line is never in the agreed balance, so they're all here.
 pub fn Opening.known_rows(self, side: Side) -> List<Line> {
-  (@items.flat_map(item => item.lines) + @correction_rows)
-    .filter(line => line.side == side and line.origin is not :earlier(_))
+  (@items.flat_map(item => item.lines) + @correction_rows).filter(
+    line => line.side == side and line.origin is not :earlier(_)
+  )
 }
 
 // What each of the signed month's corrections, and each reversal, added to one side's balance.
@@ -91,4 +132,10 @@ pub spec fn carried_yen(item: Carried, side: Side, closing: Date) -> Int {
 
 pub spec fn reversed_moves(reversals: [Reversal], side: Side) -> Int {
   reversals.sum(reversal => moved(reversal.reversed, side))
+}
+
+pub spec fn Opening.is_all_booked_by(self, closing: Date) -> Bool {
+  every item in @items {
+    every line in item.lines { line.booked <= closing }
+  }
 }

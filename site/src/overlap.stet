@@ -24,7 +24,14 @@ pub fn sift(take ledger: Ledger, side: Side, opening: Opening?) -> Ledger {
     moves = counts_of(signed.moves(side))
   }
 
-  for line in replace(edit ledger.lines, []) {
+  rest = replace(edit ledger.lines, [])
+  spec before = ledger
+  for at, line in rest {
+    invariant every number: Int {
+      mentions(ledger, number)
+        == mentions(before, number) + rest[..at].count(done => done.number == number)
+    }
+
     if line.kind == :correction and use_up(edit moves, line.yen()) {
       ledger.passed_over.push(line)
     } else if objection(line, opening) is some(message) {

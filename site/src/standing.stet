@@ -1,7 +1,8 @@
 // Finds the item that each of the earlier months' corrections now belongs to.
 import time { Date }
 import ./books { Item }
-import ./line { Line }
+import ./corrections { moved }
+import ./line { Line, Side }
 import ./notes
 import ./opening { Opening, Posted }
 import ./summary
@@ -11,6 +12,11 @@ import ./summary
 pub data Placed { posted: Posted, by_document: Int?, by_line: Int }
 
 pub fn place(opening: Opening, items: [Item]) -> List<Placed> {
+  claim every side: Side {
+    result.sum(placed => moved(placed.posted.correction, side))
+      == opening.items.sum(item => item.posted.sum(posted => moved(posted.correction, side)))
+  }
+
   var with_key = Map<Text, Int>(), with_line = Map<Line, Int>()
   for at, item in items {
     for key in notes.keys_of(item) { with_key[key] = at }

@@ -20,7 +20,9 @@ pub fn memo(lines: [Line]) -> Text {
 // The close at which it first differed, if that was in an earlier month and it still does.
 pub fn differs_since(entry: Explained) -> Date? {
   if entry.layers == Layers {} { return none }
-  entry.item.lines.filter_map(line => if line.origin is :earlier(since) { since } else { none }).min()
+  entry.item.lines
+    .filter_map(line => if line.origin is :earlier(since) { since } else { none })
+    .min()
 }
 
 // The dates that all the lines agree that the goods were away between.

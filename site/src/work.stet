@@ -2,6 +2,7 @@
 import json { Json }
 import time { Date }
 import unicode
+import ./books { Books }
 import ./corrections { Assignments }
 import ./fingerprint { Fingerprint }
 import ./ledger { Ledger }
@@ -32,6 +33,10 @@ pub fn may_close_on(date: Date, opening: Opening?) -> Bool {
 
 pub fn Work.read_ledger(self, side: Side) -> Ledger {
   overlap.sift(ledger.read(@company(side).ledger, side), side, @opening)
+}
+
+pub fn Work.books(self) -> Books {
+  Books(@read_ledger(:seller).lines + @read_ledger(:buyer).lines, @choices, opening: @opening)
 }
 
 pub fn Work.company(self, side: Side) -> edit Company {

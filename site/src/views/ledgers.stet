@@ -47,11 +47,7 @@ view Agreement() {
     </label>
     <button class="ghost example" on.click={load_example()}>"Load the example"</button>
     <button class="ghost" on.click={start_blank()}>"Start afresh"</button>
-    <button
-      class="primary"
-      disabled={not desk.has_figures}
-      on.click={screens.go_to(:reconcile)}
-    >
+    <button class="primary" disabled={not desk.has_figures} on.click={screens.go_to(:reconcile)}>
       "Compare the ledgers"<Icon name={icons.arrow_right}/>
     </button>
   </section>

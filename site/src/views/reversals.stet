@@ -7,7 +7,16 @@ import ../opening { Opening }
 import ../show
 
 // `yen` is what it adds to its side's balance.
-data ReversalRow { at: Int, document: Text, layer: Layer, yen: Int, side: Text, debit: Text, credit: Text }
+data ReversalRow {
+  at: Int,
+  document: Text,
+  layer: Layer,
+  yen: Int,
+  side: Text,
+  debit: Text,
+  credit: Text,
+}
+
 ReversalRow is Fields
 
 pub view Reversals(opening: Opening) {
@@ -44,8 +53,14 @@ pub view Reversals(opening: Opening) {
     <h2>
       "{@rows.size.with_noun("reversal", "reversals")} to post on {show.date(opening.reversal_date())}"
     </h2>
-    <p class="muted">"These undo last month’s timing corrections, and are in the balances already."</p>
-    <data_table.Table table={@table} label="Reversals" empty="Last month had no timing corrections.">
+    <p class="muted">
+      "These undo last month’s timing corrections, and are in the balances already."
+    </p>
+    <data_table.Table
+      table={@table}
+      label="Reversals"
+      empty="Last month had no timing corrections."
+    >
       view cell(row, field) {
         match field {
           "document" => <strong>{row.document}</strong>
