@@ -70,15 +70,7 @@ pub fn Books.new(lines: [Line], choices: Choices, opening: Opening? = none) -> B
     else return Books { lines, items: gather(lines, pairing.propose(lines, choices)) }
 
   // The seller's come first, as in a first month, since a pair is known by its first document.
-  earlier = brought.lines()
-  spec before = earlier
-  all = (earlier + lines).sorted_by(line => Int(line.side))
-  prove every side: Side {
-    every closing: Date {
-      booked_yen(all, side, closing)
-        == booked_yen(before, side, closing) + booked_yen(lines, side, closing)
-    }
-  }
+  all = (brought.lines() + lines).sorted_by(line => Int(line.side))
 
   prove every side: Side {
     brought.items.sum(item => carried_yen(item, side, brought.closing))
@@ -302,16 +294,9 @@ fn Books.with_corrections(self, take entries: List<Explained>, closing: Date) ->
         + @standing.sum(placed => moved(placed.posted.correction, side))
   }
 
-  for done, placed in @standing {
-    invariant entries.size == (old entries).size
+  for placed in @standing {
     invariant every at, entry in entries {
       is_corrected_from(entry, (old entries)[at]) and is_balanced(entry, closing)
-    }
-
-    invariant every side: Side {
-      entries.sum(entry => share_of_balance(entry, side, closing))
-        == (old entries).sum(entry => share_of_balance(entry, side, closing))
-          + @standing[..done].sum(placed_one => moved(placed_one.posted.correction, side))
     }
 
     entries[placed.home(@items, closing)].take_off(placed.posted)

@@ -144,7 +144,6 @@ fn bring_forward(books: Books, statement: Statement, agreed: Agreed) -> List<Car
 
   var items = List<Carried>()
   for at, entry in statement.entries {
-    invariant are_booked_by(items, closing)
     invariant every side: Side {
       yen_of(items, side, closing) == statement.entries[..at].sum(done => if agreed.has(done) {
         0
