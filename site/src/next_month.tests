@@ -331,3 +331,15 @@ test "a month that was wholly corrected leaves no difference, but for timing" (
     if reversed.is_empty() { expect later.layers == Layers {} }
   }
 }
+
+test "the largest ledgers that can be read are carried to the yen" {
+  most = 1_000_000_000_000_000
+  first = march_with("A;2026-03-10;JPY;{most}", "A;2026-03-10;JPY;-{most};;Invoice")
+  second = with_rows(
+    month_after(all_assigned_to(first, :buyer)),
+    "A;2026-04-10;JPY;{most}",
+    "A;2026-04-10;JPY;-{most};;Invoice",
+  )
+  statement = statement_of(month_after(second))
+  expect (statement.seller_balance, statement.buyer_balance) == (2 * most, 0)
+}

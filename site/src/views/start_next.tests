@@ -146,3 +146,17 @@ test "a month that has only an agreed balance is shown, and isn't replaced witho
   tab.click("Start afresh")
   expect tab.is_visible("Replace it")
 }
+
+test "a later month fits a phone and a laptop, and survives being used at random" {
+  set_time_limit(120s)
+  tab = open_on(Workpaper(example_april()))
+  for width in [390, 1024] {
+    tab.resize(width, 800)
+    for screen in ["Ledgers", "Reconcile", "Correct", "Sign off"] {
+      tab.click(screen)
+      expect not tab.overflows_horizontally(css("html"))
+    }
+  }
+
+  tab.run_random_steps(60)
+}
