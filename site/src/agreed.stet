@@ -1,4 +1,5 @@
 // The items that came forward and need no more attention, which are shown as one row.
+import time { Date }
 import ./books { Explained, Statement, share_of_balance }
 import ./layers { Layers }
 import ./line { Side }
@@ -17,11 +18,8 @@ pub fn Agreed.new(statement: Statement) -> Agreed {
   // It's the same on both sides.
   claim every side: Side {
     result.yen
-      == statement.agreed_earlier + statement.entries.sum(entry => if result.has(entry) {
-        share_of_balance(entry, side, statement.closing)
-      } else {
-        0
-      })
+      == statement.agreed_earlier
+        + statement.entries.sum(entry => result.share_inside(entry, side, statement.closing))
   }
 
   // An invoice's lots join it only together.
@@ -78,4 +76,12 @@ fn joins(entry: Explained, unsettled_invoices: Set<Text>) -> Bool {
 
 fn is_settled(entry: Explained) -> Bool {
   entry.item.lines.all(line => line.origin is :earlier(_)) and entry.layers == Layers {}
+}
+
+pub spec fn Agreed.share_inside(self, entry: Explained, side: Side, closing: Date) -> Int {
+  if @has(entry) { share_of_balance(entry, side, closing) } else { 0 }
+}
+
+pub spec fn Agreed.share_outside(self, entry: Explained, side: Side, closing: Date) -> Int {
+  if @has(entry) { 0 } else { share_of_balance(entry, side, closing) }
 }

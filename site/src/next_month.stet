@@ -103,6 +103,8 @@ fn carry(books: Books, closing: Date, assignments: Assignments) -> Opening {
   statement = books.statement(closing)
   (agreed, settlement) = (Agreed(statement), settle(statement, assignments))
   var items = bring_forward(books, statement, agreed)
+
+  // The agreed balance and the items make up each balance, before this month's corrections.
   proof parts_make_whole(statement, agreed, :seller)
   proof parts_make_whole(statement, agreed, :buyer)
   prove settlement.seller_balance
@@ -111,6 +113,7 @@ fn carry(books: Books, closing: Date, assignments: Assignments) -> Opening {
     == statement.buyer_balance + settlement.corrections.sum(made => moved(made, :buyer))
   prove agreed.yen + yen_of(items, :seller, closing) == statement.seller_balance
   prove agreed.yen + yen_of(items, :buyer, closing) == statement.buyer_balance
+
   reversals = post(edit items, settlement.corrections, statement)
   date_differences(
     edit items,
@@ -135,21 +138,15 @@ fn bring_forward(books: Books, statement: Statement, agreed: Agreed) -> List<Car
 
   claim are_booked_by(result, closing)
   claim every side: Side {
-    yen_of(result, side, closing) == statement.entries.sum(entry => if agreed.has(entry) {
-      0
-    } else {
-      share_of_balance(entry, side, closing)
-    })
+    yen_of(result, side, closing)
+      == statement.entries.sum(entry => agreed.share_outside(entry, side, closing))
   }
 
   var items = List<Carried>()
   for at, entry in statement.entries {
     invariant every side: Side {
-      yen_of(items, side, closing) == statement.entries[..at].sum(done => if agreed.has(done) {
-        0
-      } else {
-        share_of_balance(done, side, closing)
-      })
+      yen_of(items, side, closing)
+        == statement.entries[..at].sum(done => agreed.share_outside(done, side, closing))
     }
 
     // The entry's own lines would lack the dates of a lot's fees.
@@ -247,16 +244,8 @@ fn without_empty(items: [Carried]) -> List<Carried> {
 proof fn parts_make_whole(statement: Statement, agreed: Agreed, side: Side) {
   spec (entries, closing) = (statement.entries, statement.closing)
   claim entries.sum(entry => share_of_balance(entry, side, closing))
-    == entries.sum(entry => if agreed.has(entry) {
-      share_of_balance(entry, side, closing)
-    } else {
-      0
-    })
-      + entries.sum(entry => if agreed.has(entry) {
-        0
-      } else {
-        share_of_balance(entry, side, closing)
-      })
+    == entries.sum(entry => agreed.share_inside(entry, side, closing))
+      + entries.sum(entry => agreed.share_outside(entry, side, closing))
 }
 
 spec fn yen_of(items: [Carried], side: Side, closing: Date) -> Int {
