@@ -2,7 +2,7 @@
 import time { Date }
 import ./corrections { moved }
 import ./facts { booked_yen, is_lot_under_way, is_of_lot }
-import ./layers { Layers, explain, gap_is_difference_of_sides, is_within }
+import ./layers { Layer, Layers, explain, gap_is_difference_of_sides, is_within }
 import ./line { Line, Side, balance, exact_gap }
 import ./lots
 import ./opening { Opening, Posted, carried_yen, reversed_moves }
@@ -163,6 +163,20 @@ spec fn is_balanced(entry: Explained, closing: Date) -> Bool {
 fn Explained.take_off(edit self, posted: Posted) {
   claim @item == old @item and @uncorrected == old @uncorrected and not @earlier.is_empty()
   claim is_within(@layers, old @layers)
+
+  // Only its own layer and Unresolved change, and its own as far as zero.
+  spec corrected = posted.correction.difference
+  claim every layer: Layer {
+    if layer != :unresolved {
+      (before, now) = ((old @layers).of(layer), @layers.of(layer))
+      if layer != corrected.layer or (before > 0) != (corrected.yen > 0) {
+        now == before
+      } else {
+        now.abs() == max(before.abs() - corrected.yen.abs(), 0)
+      }
+    }
+  }
+
   claim @layers.exact_total() == (old @layers).exact_total() - posted.correction.difference.yen
   claim every side: Side {
     every closing: Date {
