@@ -124,6 +124,7 @@ pub fn read_kind(cell: Str) -> Kind? {
     "fee" | "charge" | "bankcharge" | "freight" | "手数料" | "運賃" => Kind.fee
     "payment" | "receipt" | "入金" | "支払" => Kind.payment
     "correction" | "修正" => Kind.correction
+    "revaluation" | "評価替" | "評価替え" => Kind.revaluation
     else => none
   }
 }

@@ -31,12 +31,12 @@ pub table explanation(column: Column) -> Str {
   :currency   => "The document’s own currency, such as USD."
   :amount     => "In that currency, with any fees. Credit notes and payments reduce the debt, and all or none of them have a minus."
   :rate       => "Yen for one unit. A foreign line needs this or Yen."
-  :yen        => "The value in the books. It’s used in place of Rate if there are both."
-  :kind       => "Invoice, Credit note, Fee or Payment. If it’s blank, a negative amount is a credit note. A Correction is one of last month’s, or its reversal, and is passed over."
+  :yen        => "The value in the books. It’s used in place of Rate if there are both. A revaluation’s is added to the balance, sign included."
+  :kind       => "Invoice, Credit note, Fee, Payment or Revaluation. If it’s blank, a negative amount is a credit note. A Revaluation (評価替) needs Yen and a foreign Currency, with a blank or zero Amount and Fee. A Correction is one of last month’s, or its reversal, and is passed over."
   :fee        => "How much of the amount is freight, handling or bank charges."
   :shipped    => "The day that the goods left."
   :arrived    => "The day that they arrived, or are due to."
   :terms      => "When ownership passes: an Incoterm such as FOB or DAP, or Shipment or Arrival."
-  :applies_to => "The invoice that a credit note or a fee belongs to."
+  :applies_to => "The invoice that a credit note, a fee or a revaluation belongs to. A revaluation nets with that invoice’s rate difference, and without one it’s all exchange."
   :memo       => "Any description."
 }

@@ -59,7 +59,7 @@ pub fn example_april() -> Work {
   pasted(month_after(with_suggestions(sample.example())), april_rows(:seller), april_rows(:buyer))
 }
 
-pub const short_headings = "Ref;Date;Ccy;Amount;Rate;Type;Applies to;Shipped;Arrived\n"
+pub const short_headings = "Ref;Date;Ccy;Amount;Rate;Type;Applies to;Shipped;Arrived;Yen\n"
 
 pub fn with_rows(work: Work, seller: Str, buyer: Str) -> Work {
   pasted(work, short_headings + seller, short_headings + buyer)

@@ -234,7 +234,10 @@ test "a ledger that signs its credits comes to its own total, or has a problem" 
   rows: List<(Kind, i16)>,
 ) {
   var text = "{headings}P;2026-03-10;JPY;-1;;;Payment\n"
-  for (kind, yen) in rows { text.add("R;2026-03-10;JPY;{yen};;;{kind.label}\n") }
+  for (kind, yen) in rows {
+    money = if kind == :revaluation { "USD;;;{yen}" } else { "JPY;{yen};;" }
+    text.add("R;2026-03-10;{money};{kind.label}\n")
+  }
 
   ledger = read(text, :seller)
   if rows.any(((kind, yen)) => kind is :credit_note | :payment and yen > 0) {
@@ -303,4 +306,30 @@ test "a currency of a thousand parts keeps its third place, in an amount and in 
   currency = each("BHD", "IQD", "JOD", "KWD", "LYD", "OMR", "TND")
   line = line_of("A;2026-03-10;{currency};12.500;400;;;1.125")
   expect line.amount() == 12.5 and line.fees.amount == 1.125
+}
+
+test "a revaluation is its Yen, sign included, and its rate, voyage and terms aren't read" {
+  (kind, nothing) = (each("Revaluation", "評価替", "評価替え"), each("", "0.00"))
+  (rate, voyage) = each(("152", "2026-03-25;2026-04-05;FOB"), ("n/a", "soon;3/4/2026;Net 30"))
+  expect line_of("A-1;2026-03-10;USD;{nothing};{rate};▲500;{kind};{nothing};{voyage}")
+    == Line { ..helpers.invoice(:seller, 0, -500), number: 2, kind: :revaluation }
+}
+
+test "a revaluation needs whole yen and a foreign currency, and no amount or fee" {
+  (cells, message) = each(
+    ("USD;10;;2000;Revaluation", "It’s a Revaluation, so its Amount has to be blank or zero."),
+    ("USD;;;2000;Revaluation;5", "It’s a Revaluation, so its Fee has to be blank or zero."),
+    ("JPY;;;2000;Revaluation", "It’s a Revaluation, so it needs a foreign Currency."),
+    ("USD;;152;;Revaluation", "It’s a Revaluation, so it needs a Yen value."),
+    ("USD;;;20.5;Revaluation", "It has a fraction of a yen."),
+    ("USD;;;-9000000000000000;Revaluation", "It’s too large to add up."),
+    ("USD;;;2000;Invoice", "It has no amount."),
+    ("USD;;;2000", "It has no amount."),
+  )
+  expect problems_in("{headings}FX-03;2026-03-31;{cells}") == ["2: {message}"]
+}
+
+test "a ledger may have revaluations of both signs" {
+  text = "{headings}F;2026-03-31;USD;;;2,000;Revaluation\nG;2026-03-31;USD;;;-500;Revaluation"
+  expect read(text, :seller).lines.map(line => line.yen()) == [2000, -500]
 }

@@ -17,13 +17,15 @@ pub fn Side.other(self) -> Side {
   if self == :seller { :buyer } else { :seller }
 }
 
-// A correction is the posting of one of last month's, and never counts as a line.
+// A correction is the posting of one of last month's, and never counts as a line. A revaluation
+// changes what an invoice's goods are worth, so it has yen and no amount.
 pub table Kind | label: Str {
   invoice      | "Invoice"
   credit_note  | "Credit note"
   fee          | "Fee"
   payment      | "Payment"
   correction   | "Correction"
+  revaluation  | "Revaluation"
 }
 
 // The agreed point at which the goods become the receiver's.

@@ -203,7 +203,8 @@ fn row_of(one: Drawn, side: Side, closing: Date) -> Pasted {
     "{days_from(closing, -20)};{days_from(closing, -10)}",
     "{days_from(closing, -5)};{days_from(closing, 5)}",
   ][one.voyage]
-  text = "R{one.name};{booked};USD;{dollars};{rate};{kind.label};R{one.target};{voyage}\n"
+  (amount, stated) = if kind == :revaluation { ("", "{dollars * rate}") } else { ("{dollars}", "") }
+  text = "R{one.name};{booked};USD;{amount};{rate};{kind.label};R{one.target};{voyage};{stated}\n"
   Pasted { side, booked, yen: dollars * rate, text }
 }
 

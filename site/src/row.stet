@@ -4,6 +4,8 @@ import ./cells
 import ./columns { Column }
 import ./line { Amount, Kind, Line, Money, Side, yen_code }
 
+const kinds = "Invoice, Credit note, Fee, Payment, Revaluation or Correction"
+
 // A blank cell is left out.
 pub data Row { number: Int, cells: Map<Column, Text> }
 
@@ -28,15 +30,41 @@ pub fn Row.line(self, side: Side) -> Line {
       == (result.goods.yen + result.fees.yen) * 1000
   }
 
+  // A revaluation has only yen, in a foreign currency.
+  claim if succeeds and result.kind == :revaluation {
+    result.currency != "JPY"
+      and result.goods.amount.units == 0
+      and result.fees == Money {}
+      and result.shipped is none
+      and result.arrived is none
+      and result.ownership is none
+  }
+
   reference = @cells.get(:reference) else ""
   if cells.squeezed(reference).is_empty() { @refuse("It has no reference.") }
 
   booked = @date(:booked) else @refuse("It has no date.")
   currency =
     @read(:currency, "a three-letter code", cells.read_currency) else @refuse("It has no currency.")
+  stated_kind = @read(:kind, kinds, cells.read_kind)
+  (applies_to, memo) = (@cells.get(:applies_to) else "", @cells.get(:memo) else "")
+  if stated_kind == :revaluation {
+    goods = Money { yen: @revalued_yen(currency) }
+    return Line {
+      side,
+      number: @number,
+      reference,
+      kind: :revaluation,
+      applies_to,
+      booked,
+      currency,
+      goods,
+      memo,
+    }
+  }
+
   written = @money_in(:amount, currency) else @refuse("It has no amount.")
-  kind = @read(:kind, "Invoice, Credit note, Fee, Payment or Correction", cells.read_kind)
-    else if written < 0 { Kind.credit_note } else { Kind.invoice }
+  kind = stated_kind else if written < 0 { Kind.credit_note } else { Kind.invoice }
   amount = signed(written, kind)
   whole = Money { amount, yen: @yen(amount, currency, kind) }
   fees = if kind == :fee { whole } else { @included_fee(whole, currency) }
@@ -47,7 +75,7 @@ pub fn Row.line(self, side: Side) -> Line {
     number: @number,
     reference,
     kind,
-    applies_to: @cells.get(:applies_to) else "",
+    applies_to,
     booked,
     currency,
     goods: Money { amount: whole.amount - fees.amount, yen: whole.yen - fees.yen },
@@ -55,8 +83,22 @@ pub fn Row.line(self, side: Side) -> Line {
     shipped,
     arrived,
     ownership: @read(:terms, "an Incoterm, Shipment or Arrival", cells.read_ownership),
-    memo: @cells.get(:memo) else "",
+    memo,
   }
+}
+
+fn Row.revalued_yen(self, currency: Str) -> Int {
+  if currency == yen_code {
+    @refuse("It’s a Revaluation, so it needs a foreign Currency.")
+  }
+
+  for column in [Column.amount, Column.fee] {
+    if (@money_in(column, currency) else 0) != 0 {
+      @refuse("It’s a Revaluation, so its {column.label} has to be blank or zero.")
+    }
+  }
+
+  @whole_yen(@money_in(:yen, yen_code) else @refuse("It’s a Revaluation, so it needs a Yen value."))
 }
 
 // Some systems print credit notes and payments with a minus, and some don't.
@@ -78,11 +120,16 @@ fn Row.yen(self, amount: Amount, currency: Str, kind: Kind) -> Int {
   }
 
   yen = if currency == yen_code { amount } else { stated else @converted(amount) }
-  if yen.units % 1000 != 0 { @refuse("It has a fraction of a yen.") }
+  whole = @whole_yen(yen)
   if (amount > 0 and yen < 0) or (amount < 0 and yen > 0) {
     @refuse("Its Amount and its Yen have opposite signs.")
   }
 
+  whole
+}
+
+fn Row.whole_yen(self, yen: Amount) -> Int {
+  if yen.units % 1000 != 0 { @refuse("It has a fraction of a yen.") }
   yen.to_int(:down)
 }
 
