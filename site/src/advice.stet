@@ -71,7 +71,9 @@ fn Unpaired.of(item: Item, closing: Date) -> Unpaired? {
   if item.basis != :none_found and not is_lone_lot { return none }
 
   main = summary.main_line(item.lines)
-  if not item.lines.any(line => line.is_in_books(main.side, closing)) { return none }
+  is_booked =
+    item.lines.any(line => line.kind != :revaluation and line.is_in_books(main.side, closing))
+  if not is_booked { return none }
   Unpaired {
     item_id: item.id,
     name: summary.name(item),

@@ -1,5 +1,5 @@
 import ./books { Books }
-import ./helpers { april, invoice, march }
+import ./helpers { april, invoice, march, revaluation }
 import ./line { Amount, Money }
 import ./pairing { Choices }
 
@@ -219,4 +219,15 @@ test "only a document in the same currency holds back a suggestion" {
   }
 
   expect suggested_yen([inv_1, in_euros]) == [(:buyer, 1_500_000), (:seller, -1_620_000)]
+}
+
+test "a revaluation is no possible partner, by itself or on an invoice that isn't booked yet" {
+  voided = invoice(:buyer, 0, 0, reference: "PO-7")
+  lines = [
+    voided,
+    revaluation(:seller, 2000, applies_to: each("", "INV-1")),
+    revaluation(:buyer, 2000, reference: "RV-9"),
+    Line { ..inv_1, booked: april(2) },
+  ]
+  expect lookalikes(Books(lines, Choices {}).statement(march(31))).is_empty()
 }

@@ -1,4 +1,4 @@
-import ./helpers { april, invoice, march }
+import ./helpers { april, invoice, march, revaluation }
 import ./line { Amount, Kind, Money, Side }
 import ./opening { Carried }
 import ./pairing { SignedPair }
@@ -136,7 +136,9 @@ test "each decision by hand is followed, and loses no line" (
         expect paired.lines == (sale.lines + purchase.lines).sorted_by(line => line.number)
       }
       :separate(at) => {
-        joined = books.items.filter(item => item.basis is not (:reference | :none_found)).get(at)
+        joined = books.items
+            .filter(item => item.basis is not (:reference | :none_found | :no_invoice))
+            .get(at)
           else continue
         choices.separate(joined.documents)
         apart = Books(lines, choices)
@@ -309,13 +311,13 @@ test "one side's fee is paired with the other's invoice of the same number" {
   expect grouping([fee_of(:seller, "F", 4, ""), bought("F", 4)]) == ["reference: F, F"]
 }
 
-// The page offers to set an item apart unless it has one of these two bases.
+// The page offers to set an item apart unless it has one of these bases.
 test "an item that's paired by reference, or not at all, holds no guess to overrule" (
   drawn: List<Drawn>,
 ) {
   lines = lines_of(drawn)
   for item in Books(lines, Choices {}).items {
-    if item.basis is not (:reference | :none_found) { continue }
+    if item.basis is not (:reference | :none_found | :no_invoice) { continue }
     var choices = Choices {}
     choices.separate(item.documents)
     expect item.lines.all(line => item_of(Books(lines, choices), item.lines[0]).lines.has(line))
@@ -389,4 +391,50 @@ test "a new credit note is netted against what a signed one has left of its invo
   second = Line { ..note, reference: "CN-2" }
   expect grouping([second], opening: opening) == ["netted: A, CN-1, A", "none_found: CN-2"]
   expect grouping([second, bought("A", -10)], opening: opening) == ["netted: A, CN-1, CN-2, A, A"]
+}
+
+test "a revaluation joins the invoice that it applies to, or else that its reference names" {
+  (reference, applies_to) = each(("FX", "a"), ("B", "A"), ("A", ""), ("A", "-"))
+  revalued = revaluation(each(Side.all), 5, applies_to: applies_to, reference: reference)
+  expect grouping([revalued, sold("A", 100), sold("B", 70)])
+    == ["none_found: {reference}, A", "none_found: B"]
+}
+
+test "revaluations of anything but an invoice in their currency go by their own reference" {
+  other = each(
+    Line { ..sold("A", 100), currency: "EUR" },
+    Line { ..sold("A", -100), kind: each(Kind.credit_note, Kind.payment) },
+    fee_of(:seller, "A", 4, ""),
+    fee_of(:seller, "F", 4, "A"),
+    sold("FX-03", 0),
+  )
+  lines = [
+    other,
+    revaluation(:seller, 5, applies_to: "A"),
+    revaluation(:buyer, 7, applies_to: "B", reference: "fx 03"),
+    Line { ..revaluation(:buyer, 5), currency: "GBP" },
+  ]
+  expect grouping(lines)
+    == ["none_found: {other.reference}", "no_invoice: FX-03, fx 03", "no_invoice: FX-03"]
+}
+
+test "a revaluation never changes which other lines are paired, or their items' ids" (
+  drawn: List<Drawn>,
+  kept_apart: Few?,
+) {
+  lines = lines_of(drawn)
+  var choices = Choices {}
+  if kept_apart is some(at) and Books(lines, choices).items.get(at) is some(item) {
+    choices.separate(item.documents)
+  }
+
+  expect others_by_item(lines, choices)
+    == others_by_item(lines.filter(line => line.kind != :revaluation), choices)
+}
+
+fn others_by_item(lines: [Line], choices: Choices) -> Map<Text, (Basis, List<Line>)> {
+  Map.of(
+    Books(lines, choices).items.filter(item => item.basis != :no_invoice),
+    item => (item.id, (item.basis, item.lines.filter(line => line.kind != :revaluation))),
+  )
 }

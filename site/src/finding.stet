@@ -55,6 +55,8 @@ pub fn has_one_currency(lines: [Line]) -> Bool {
 // A payment has no dates of its own, but can be paired by hand with a document that has.
 pub fn has_payment(lines: [Line]) -> Bool { lines.any(line => line.kind == :payment) }
 
+pub fn has_only_revaluations(lines: [Line]) -> Bool { lines.all(line => line.kind == :revaluation) }
+
 // Whether the goods had left, and hadn't arrived, when the books closed. Both dates have to be
 // known, and if the ledgers give different ones, this has to hold for all of them.
 fn straddles(lines: [Line], closing: Date) -> Bool {

@@ -25,6 +25,21 @@ pub fn invoice(side: Side, dollars: Amount, yen: Int, reference: Str = "A-1") ->
   }
 }
 
+// A revaluation in dollars, booked on 31 March.
+pub fn revaluation(
+  side: Side,
+  yen: Int,
+  applies_to: Str = "A-1",
+  reference: Str = "FX-03",
+) -> Line {
+  Line {
+    ..invoice(side, 0, yen, reference: reference),
+    kind: :revaluation,
+    applies_to,
+    booked: march(31),
+  }
+}
+
 pub fn may(day: Int) -> Date { Date.of(2026, 5, day) else panic("May has that day") }
 
 pub fn statement_of(work: Work) -> Statement { work.books().statement(work.closing) }

@@ -7,7 +7,7 @@ import ./facts {
   is_one_currency, is_one_foreign_currency, is_sent_ahead, is_under_way, needs_a_person, opposite,
   total_excess,
 }
-import ./finding { diagnose }
+import ./finding { diagnose, has_only_revaluations }
 import ./line { Line, Money, Side, exact_gap, gap, yen_code }
 import ./tally { Tally }
 
@@ -116,12 +116,13 @@ pub fn explain(lines: [Line], closing: Date) -> Layers {
   }
 
   // The rules above would allow explaining nothing. But equal amounts are all exchange if their
-  // rates are believable, and all unresolved if they aren't.
+  // rates are believable, and all unresolved if they aren't. Revaluations without an invoice are
+  // all exchange, whatever their size.
   spec sold = booked_yen(lines, :seller, closing)
   spec bought = booked_yen(lines, :buyer, closing)
   claim if is_one_foreign_currency(lines) and total_excess(lines, closing) == 0 {
     result
-      == if are_near(sold, bought) {
+      == if are_near(sold, bought) or every line in lines { line.kind == :revaluation } {
         Layers { exchange: sold - bought }
       } else {
         Layers { unresolved: sold - bought }
@@ -196,6 +197,9 @@ pub fn explain(lines: [Line], closing: Date) -> Layers {
   proof absent_side_has_nothing(lines, :buyer, closing)
   now = Tally.at(lines, closing)
   var layers = match diagnose(lines, closing) {
+    :amounts_agree if has_only_revaluations(lines) and is_foreign(lines) => Layers {
+      exchange: gap(lines, closing),
+    }
     :amounts_agree => Layers { exchange: rate_effect(lines, now.seller.yen(), now.buyer.yen()) }
     :fees_differ => Layers {
       exchange: rate_effect(lines, now.seller.goods.yen, now.buyer.goods.yen),
@@ -215,8 +219,10 @@ fn rate_effect(lines: [Line], seller_yen: Int, buyer_yen: Int) -> Int {
   difference = seller_yen - buyer_yen
   smaller = min(seller_yen.abs(), buyer_yen.abs())
   is_plausible = i128(difference.abs()) * 100 <= i128(smaller) * max_rate_spread_percent
-  if is_plausible and lines.all(line => line.currency != yen_code) { difference } else { 0 }
+  if is_plausible and is_foreign(lines) { difference } else { 0 }
 }
+
+fn is_foreign(lines: [Line]) -> Bool { lines.all(line => line.currency != yen_code) }
 
 // Until the amounts are agreed, whatever the rates contribute stays part of the dispute.
 fn dispute_layers(now: Tally) -> Layers {

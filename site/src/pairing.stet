@@ -17,6 +17,7 @@ pub table Basis | label: Str {
   amount        | "Paired by amount"
   netted        | "Credit note netted"
   hand          | "Paired by hand"
+  no_invoice    | "No invoice to join"
 }
 
 // What the accountant has decided, by the documents' keys. `pairs` is from the seller's to the
@@ -62,10 +63,13 @@ fn document_keys(lines: [Line]) -> List<Text> {
 
 fn own_key(fee: Line) -> Text { key_of(:invoice, fee.reference, fee.currency) }
 
-// The invoice that a fee or a credit note is about. A dash in that column names none.
+// The invoice that a fee, a credit note or a revaluation is about. A dash in that column names
+// none.
 fn target(line: Line) -> Str {
   if reference_key(line.applies_to).is_empty() { line.reference } else { line.applies_to }
 }
+
+fn target_key(line: Line) -> Text { key_of(:invoice, target(line), line.currency) }
 
 fn family(kind: Kind) -> Kind {
   if kind == :fee { :invoice } else { kind }
@@ -110,6 +114,46 @@ pub fn reference_key(reference: Str) -> Text {
 
 // Returns a placement for each line, in order.
 pub fn propose(lines: [Line], choices: Choices, signed: [SignedPair] = []) -> List<Placement> {
+  claim result.size == lines.size
+
+  others = lines.filter(line => line.kind != :revaluation)
+  paired = pair_up(others, choices, signed)
+  revalued = place_revaluations(lines.filter(line => line.kind == :revaluation), others, paired)
+  var placements = List<Placement>(), next = 0
+  for at, line in lines {
+    if line.kind == :revaluation {
+      placements.push(revalued[at - next])
+    } else {
+      placements.push(paired[next])
+      next += 1
+    }
+  }
+
+  placements
+}
+
+// Each goes with its invoice, or else with those that have its reference and currency.
+fn place_revaluations(
+  revaluations: [Line],
+  others: [Line],
+  paired: [Placement],
+) -> List<Placement> {
+  if revaluations.is_empty() { return [] }
+
+  // Of an invoice's lots, only the first is under the invoice's key.
+  var invoices = Map<Text, Placement>()
+  for at, line in others {
+    if line.kind == :invoice { invoices[paired[at].document] = paired[at] }
+  }
+
+  revaluations.map(line => {
+    own = document_key(line)
+    invoices.get(target_key(line))
+      else Placement { document: own, item_id: own, basis: :no_invoice }
+  })
+}
+
+fn pair_up(lines: [Line], choices: Choices, signed: [SignedPair]) -> List<Placement> {
   claim result.size == lines.size
 
   keys = document_keys(lines)
@@ -221,7 +265,7 @@ fn net_credit_notes(edit documents: Map<Text, Document>, choices: Choices) {
   var notes = Map<Text, List<Text>>()
   for key, note in documents {
     if note.is_loose() and note.first.kind == :credit_note and not choices.kept_apart.has(key) {
-      notes.get_or_insert(key_of(:invoice, target(note.first), note.first.currency), []).push(key)
+      notes.get_or_insert(target_key(note.first), []).push(key)
     }
   }
 

@@ -13,7 +13,7 @@ const most_offered = 30
 pub view Partner(item: Item) {
   match item.basis {
     :none_found => <PartnerSearch line={summary.main_line(item.lines)}/>
-    :reference => {}
+    :reference | :no_invoice => {}
     :currencies | :amount | :netted | :hand => <button
       class="small separate"
       on.click={desk.separate(item)}

@@ -1,0 +1,102 @@
+// Revaluations, followed from the pasted rows to the figures.
+import ./advice
+import ./corrections { settle }
+import ./helpers { march, march_with, statement_of, with_suggestions }
+import ./journal { Posting }
+import ./layers { Layers }
+import ./pairing { Basis }
+import ./summary
+import ./work { Work }
+
+const sale = "A;2026-03-02;USD;1000;150\n"
+const purchase = "A;2026-03-09;USD;1000;152\n"
+
+fn revalued(reference: Str, yen: Int, applies_to: Str, date: Str = "2026-03-31") -> Text {
+  "{reference};{date};USD;;;Revaluation;{applies_to};;;{yen}\n"
+}
+
+fn items_of(work: Work) -> List<(Text, Layers)> {
+  statement_of(work).entries.map(entry => (summary.name(entry.item), entry.layers))
+}
+
+fn balances(work: Work) -> (Int, Int) {
+  statement = statement_of(work)
+  (statement.seller_balance, statement.buyer_balance)
+}
+
+fn postings(work: Work) -> List<Posting> {
+  settle(statement_of(work), work.assignments).corrections.map(journal.posting)
+}
+
+fn agreed_march() -> Work { march_with(sale + revalued("FX-03", 2000, "A"), purchase) }
+
+test "a revaluation closes its invoice's rate difference, from its date" {
+  work = agreed_march()
+  expect items_of(work) == [("A", Layers {})] and balances(work) == (152_000, 152_000)
+  expect with_suggestions(work).assignments.is_empty()
+  expect items_of(Work { ..work, closing: march(30) }) == [("A", Layers { exchange: -2000 })]
+}
+
+const revalued_down = "A;2026-03-09;USD;1000;149\nA;2026-03-31;USD;0;;評価替;;;;▲500"
+
+test "both sides' revaluations net with the rate difference, which the buyer corrects" {
+  work = march_with(sale + revalued("FX-03", 2000, "A"), revalued_down)
+  expect items_of(work) == [("A", Layers { exchange: 3500 })]
+  expect balances(work) == (152_000, 148_500)
+  expect postings(with_suggestions(work))
+    == [Posting { debit: "Exchange gain or loss", credit: "Intercompany payable", yen: 3500 }]
+}
+
+test "the limit of 20% applies to the revalued yen" {
+  (yen, layers) = each(
+    (28_200, Layers { exchange: 29_700 }),
+    (28_201, Layers { unresolved: 29_701 }),
+    (200_000, Layers { unresolved: 201_500 }),
+  )
+  expect items_of(march_with(sale + revalued("FX-03", yen, "A"), revalued_down)) == [("A", layers)]
+}
+
+test "a revaluation without an invoice is all exchange, and its suggestion opens no gap" {
+  alone = each(revalued("FX-03", 2000, ""), revalued("FX-03", 2000, "A").replace("USD", "EUR"))
+  work = with_suggestions(march_with(sale + alone, purchase))
+  expect items_of(work) == [("A", Layers { exchange: -2000 }), ("FX-03", Layers { exchange: 2000 })]
+  settlement = settle(statement_of(work), work.assignments)
+  expect settlement.corrections.size == 2
+  expect (settlement.seller_balance, settlement.buyer_balance) == (152_000, 152_000)
+}
+
+test "revaluations under two references aren't paired, though their yen are equal" {
+  work = march_with(sale + revalued("FX-03", 2000, ""), purchase + revalued("RV-9", 2000, ""))
+  expect items_of(work) == [
+    ("A", Layers { exchange: -2000 }),
+    ("FX-03", Layers { exchange: 2000 }),
+    ("RV-9", Layers { exchange: -2000 }),
+  ]
+  expect with_suggestions(work).assignments.size == 3
+}
+
+test "revaluations under one reference are one item, and all exchange whatever their size" {
+  work = march_with(revalued("FX", 9_000_000, "X"), revalued("FX", -1, "Y"))
+  expect items_of(work) == [("FX", Layers { exchange: 9_000_001 })]
+}
+
+test "invoices that are paired by amount have the revaluations of either" {
+  work = march_with(
+    "INV-1;2026-03-02;USD;1000;150\n" + revalued("FX-03", 2000, "INV-1"),
+    "PO-7;2026-03-09;USD;1000;149\n" + revalued("RV-9", 3000, each("PO-7", "INV-1")),
+  )
+  expect items_of(work) == [("INV-1", Layers {})] and balances(work) == (152_000, 152_000)
+  expect work.books().items[0].basis == Basis.amount
+}
+
+test "a revaluation joins the first of its invoice's lots" {
+  lots = ["A;2026-03-02;USD;6000;150;;;2026-03-02\n", "A;2026-03-10;USD;4000;150;;;2026-03-10\n"]
+  work = march_with(
+    each(lots.join(""), lots.reversed().join("")) + revalued("FX-03", 20_000, "A"),
+    "A;2026-03-12;USD;6000;149\nA;2026-03-20;USD;4000;149",
+  )
+  expect items_of(work).sorted_by(item => -item.1.exchange) == [
+    ("A (shipped 2 Mar 2026)", Layers { exchange: 26_000 }),
+    ("A (shipped 10 Mar 2026)", Layers { exchange: 4000 }),
+  ]
+}
