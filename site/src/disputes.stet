@@ -2,7 +2,7 @@
 import time { Date }
 import ./facts {
   booked_goods, booked_goods_yen, fees_excess, fees_excess_in_yen, has_answered, is_disputed,
-  is_sent_ahead, is_under_way,
+  is_sent_ahead, is_under_way, revalued_yen,
 }
 import ./layers { explain }
 import ./line { Line, Side }
@@ -76,6 +76,7 @@ proof fn same_books(lines: [Line], side: Side, a: Date, b: Date) {
   require every line in lines { (line.booked <= a) == (line.booked <= b) }
   claim booked_goods(lines, side, a) == booked_goods(lines, side, b)
   claim booked_goods_yen(lines, side, a) == booked_goods_yen(lines, side, b)
+  claim revalued_yen(lines, side, a) == revalued_yen(lines, side, b)
   claim fees_excess(lines, a) == fees_excess(lines, b)
   claim fees_excess_in_yen(lines, a) == fees_excess_in_yen(lines, b)
   claim has_answered(lines, side, a) == has_answered(lines, side, b)

@@ -106,6 +106,16 @@ pub spec fn booked_goods_yen(lines: [Line], side: Side, closing: Date) -> Int {
   booked(lines, side, closing, line => line.goods.yen)
 }
 
+pub spec fn revalued_yen(lines: [Line], side: Side, closing: Date) -> Int {
+  booked(lines, side, closing, line => if line.kind == :revaluation { line.goods.yen } else { 0 })
+}
+
+// The gap on the goods while only `early` has booked them, so that the other has none to revalue.
+pub spec fn goods_gap_at_sea(lines: [Line], early: Side, closing: Date) -> Int {
+  idle = revalued_yen(lines, opposite(early), closing)
+  goods_excess_in_yen(lines, closing) + if early == :seller { idle } else { -idle }
+}
+
 pub spec fn fees_excess(lines: [Line], closing: Date) -> Int {
   excess(lines, closing, line => line.fees.amount.units)
 }
@@ -136,7 +146,7 @@ pub spec fn opposite(side: Side) -> Side {
 // Whether a side has said how much of the goods it accepts, which may be none.
 pub spec fn has_answered(lines: [Line], side: Side, closing: Date) -> Bool {
   eventual_goods(lines, side) != 0 or any line in lines {
-    line.side == side and line.kind != :fee and line.booked > closing
+    line.side == side and line.kind != :fee and line.kind != :revaluation and line.booked > closing
   }
 }
 
@@ -168,7 +178,8 @@ spec fn is_booked_short(lines: [Line], early: Side, closing: Date) -> Bool {
     eventual_goods(lines, opposite(early)),
   )
   has_answered(lines, opposite(early), closing)
-    and goods_excess_in_yen(lines, closing) != if early == :seller { accepted } else { -accepted }
+    and goods_gap_at_sea(lines, early, closing)
+      != if early == :seller { accepted } else { -accepted }
 }
 
 // Whether an item is in two currencies, or is missing or late on one side without being under way.
@@ -192,6 +203,7 @@ pub proof fn absent_side_has_nothing(lines: [Line], side: Side, closing: Date) {
       and booked(lines, side, closing, line => line.fees.amount.units) == 0
       and booked_goods_yen(lines, side, closing) == 0
       and booked(lines, side, closing, line => line.fees.yen) == 0
+      and revalued_yen(lines, side, closing) == 0
       and eventual_goods(lines, side) == 0
   }
 }

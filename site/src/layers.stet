@@ -3,12 +3,12 @@ import time { Date }
 import ./facts {
   absent_side_has_nothing, accepted_worth, are_near, booked, booked_goods, booked_goods_yen,
   booked_yen, eventual_fees_excess, eventual_goods, eventual_goods_excess, eventual_total_excess,
-  fees_excess, fees_excess_in_yen, goods_excess, goods_excess_in_yen, has_answered, is_disputed,
-  is_one_currency, is_one_foreign_currency, is_sent_ahead, is_under_way, needs_a_person, opposite,
-  total_excess,
+  fees_excess, fees_excess_in_yen, goods_excess, goods_excess_in_yen, goods_gap_at_sea,
+  has_answered, is_disputed, is_one_currency, is_one_foreign_currency, is_sent_ahead, is_under_way,
+  needs_a_person, opposite, revalued_yen, total_excess,
 }
 import ./finding { diagnose, has_only_revaluations }
-import ./line { Line, Money, Side, exact_gap, gap, yen_code }
+import ./line { Line, Money, Side, exact_gap, gap, revalued, yen_code }
 import ./tally { Tally }
 
 // Two valuations of one amount that are further apart than this are likelier to be a slip of the
@@ -236,21 +236,27 @@ fn transit_layers(lines: [Line], closing: Date, early_side: Side) -> Layers {
 
   (now, in_the_end) = (Tally.at(lines, closing), Tally.in_the_end(lines))
   late = in_the_end.of(early_side.other())
-  if in_the_end.totals_agree() { return Layers { transit: now.goods_gap() + now.fees_gap() } }
+  sign = if early_side == :seller { 1 } else { -1 }
+
+  // The late side has no goods to revalue yet, so any revaluation of its own is left unresolved.
+  goods_gap = now.goods_gap() + sign * revalued(lines, early_side.other(), closing)
+  if in_the_end.totals_agree() { return Layers { transit: goods_gap + now.fees_gap() } }
 
   // With nothing to compare yet, the early side's document is taken as it stands. But a document
   // that's booked after the close, and leaves no goods, says that none were accepted.
   early = now.of(early_side)
-  sign = if early_side == :seller { 1 } else { -1 }
-  is_answered =
-    lines.any(line => line.side != early_side and line.kind != :fee and line.booked > closing)
+  is_answered = lines.any(
+    line => line.side != early_side
+      and line.kind is not (:fee | :revaluation)
+      and line.booked > closing
+  )
   if not late.has_goods() and not is_answered {
     return Layers { transit: sign * early.yen(), fees: now.fees_gap() - sign * early.fees.yen }
   }
 
   accepted = sign * accepted_yen(early.goods, late.goods)
   fees = if in_the_end.fees_agree() { 0 } else { now.fees_gap() }
-  Layers { transit: accepted + now.fees_gap() - fees, fees, dispute: now.goods_gap() - accepted }
+  Layers { transit: accepted + now.fees_gap() - fees, fees, dispute: goods_gap - accepted }
 }
 
 // The part of `claimed` that `accepted` covers, at the claimant's own rate.
@@ -266,7 +272,8 @@ fn accepted_yen(claimed: Money, accepted: Money) -> Int {
 spec fn splits_voyage(layers: Layers, lines: [Line], early: Side, closing: Date) -> Bool {
   late = opposite(early)
   sign = if early == :seller { 1 } else { -1 }
-  (goods_gap, fees_gap) = (goods_excess_in_yen(lines, closing), fees_excess_in_yen(lines, closing))
+  (goods_gap, fees_gap) =
+    (goods_gap_at_sea(lines, early, closing), fees_excess_in_yen(lines, closing))
   if layers.exchange != 0 { return false }
   if eventual_total_excess(lines) == 0 {
     return layers.transit == goods_gap + fees_gap and layers.fees == 0 and layers.dispute == 0
@@ -296,7 +303,8 @@ pub proof fn voyage_hides_no_dispute(lines: [Line], early: Side, closing: Date) 
   spec accepted = eventual_goods(lines, late).abs()
   spec worth = booked_goods_yen(lines, early, closing).abs()
 
-  require is_sent_ahead(lines, early, closing) and booked_goods_yen(lines, late, closing) == 0
+  require is_sent_ahead(lines, early, closing)
+  require booked_goods_yen(lines, late, closing) == revalued_yen(lines, late, closing)
   require 0 < accepted < claimed and eventual_total_excess(lines) != 0
 
   claim if explain(lines, closing) returns layers {

@@ -1,7 +1,7 @@
 // One line of a ledger, and the balances that lines add up to.
 import json { Json }
 import time { Date }
-import ./facts { booked_yen }
+import ./facts { booked_yen, revalued_yen }
 
 // An amount in a document's own currency. Dinars need the third place.
 pub type Amount = Decimal(3)
@@ -87,6 +87,17 @@ pub fn balance(lines: [Line], side: Side, closing: Date) -> Int {
   claim result == booked_yen(lines, side, closing)
 
   lines.sum(line => if line.is_in_books(side, closing) { line.yen() } else { 0 })
+}
+
+// How much of that its revaluations account for.
+pub fn revalued(lines: [Line], side: Side, closing: Date) -> Int {
+  claim result == revalued_yen(lines, side, closing)
+
+  lines.sum(line => if line.kind == :revaluation and line.is_in_books(side, closing) {
+    line.goods.yen
+  } else {
+    0
+  })
 }
 
 // How much more the seller says that it's owed than the buyer says that it owes.

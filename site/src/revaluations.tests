@@ -100,3 +100,38 @@ test "a revaluation joins the first of its invoice's lots" {
     ("A (shipped 10 Mar 2026)", Layers { exchange: 4000 }),
   ]
 }
+
+test "a revaluation doesn't put amounts that differ down to rates" {
+  (buyer, layers) = each(
+    ("A;2026-03-09;USD;900;150", Layers { dispute: 17_000 }),
+    ("A;2026-03-09;EUR;1000;160", Layers { unresolved: -8000 }),
+    ("", Layers { unresolved: 152_000 }),
+    (purchase + "F;2026-03-09;USD;10;150;Fee;A", Layers { fees: -1500 }),
+  )
+  expect items_of(march_with(sale + revalued("FX-03", 2000, "A"), buyer)) == [("A", layers)]
+}
+
+const shipment = "A;2026-03-25;USD;1000;150;;;2026-03-25;2026-04-06\n"
+
+test "goods at sea are in transit at their revalued yen, as far as they're accepted" {
+  (buyer, layers) = each(
+    ("", Layers { transit: 152_000 }),
+    ("A;2026-04-06;USD;1000;149", Layers { transit: 152_000 }),
+    ("A;2026-04-06;USD;900;149", Layers { transit: 136_800, dispute: 15_200 }),
+  )
+  expect items_of(march_with(shipment + revalued("FX-03", 2000, "A"), buyer)) == [("A", layers)]
+}
+
+test "a revaluation after the close doesn't refuse goods that are at sea" {
+  work = march_with(shipment, revalued("RV-9", 3000, "A", date: "2026-04-01"))
+  expect items_of(work) == [("A", Layers { transit: 150_000 })]
+}
+
+test "a revaluation by the side that hasn't booked the goods at sea is unresolved" {
+  later = each("", "A;2026-04-06;USD;1000;149\n", "A;2026-04-06;USD;1200;149\n")
+  (early, late) = (shipment, later + revalued("RV-9", 3000, "A"))
+  expect items_of(march_with(early, late))
+    == [("A", Layers { transit: 150_000, unresolved: -3000 })]
+  expect items_of(march_with(late, early))
+    == [("A", Layers { transit: -150_000, unresolved: 3000 })]
+}
