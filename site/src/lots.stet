@@ -21,7 +21,7 @@ pub fn split(lines: [Line]) -> List<Date>? {
   purchases = buyers_positions(lines)
   if free.size < 2 or free.any(lot => lot.goods <= 0) or purchases.is_empty() { return none }
 
-  // Fees stay with the first lot, and the buyer's lines are moved from there.
+  // Fees and revaluations stay with the first lot, and the buyer's lines are moved from there.
   var days = lines.map(line => shipment_of(line) else free[0].shipped)
   var unplaced = List<Int>()
   for at in purchases {

@@ -1,5 +1,5 @@
 import ./books { Books }
-import ./helpers { april, invoice, march }
+import ./helpers { april, invoice, march, revaluation }
 import ./layers { Layers }
 import ./line { Money, Side }
 import ./notes
@@ -167,6 +167,39 @@ test "on no date do lots make a dispute of an invoice that agrees in the end" (
     items = layers_of(agreed_invoice(shipments, agreed), closing: march(day))
     expect items.size == 1 or items.all(layers => layers.dispute == 0)
   }
+}
+
+test "revaluations neither change an invoice's lots nor make a dispute of them" (
+  shipments: Shipments,
+  agreed: Agreed,
+  revalued: List<(Side, Day, i16)>,
+) {
+  plain = agreed_invoice(shipments, agreed)
+  lines = revalued.map(((side, day, yen)) => Line {
+    ..revaluation(side, yen),
+    booked: date_of(day),
+  }) + plain
+
+  expect lots_in(lines) == lots_in(plain)
+  for day in 1..=9 {
+    items = layers_of(lines, closing: march(day))
+    expect lots_in(lines).size == 1 or items.all(layers => layers.dispute == 0)
+  }
+}
+
+fn lots_in(lines: [Line]) -> Set<List<Line>> {
+  items =
+    Books(lines, Choices {}).items.map(item => item.lines.filter(line => line.kind != :revaluation))
+  Set.of(items.filter(lot => not lot.is_empty()))
+}
+
+test "a revaluation stands alone if it would make a dispute of a lot whose yen happen to agree" {
+  with_freight = Line { ..sent(500, march(12)), fees: fee(:seller, 10).fees }
+  same_yen = Line { ..received(1010, march(20)), goods: Money { amount: 1010, yen: 150_000 } }
+  lines = [sent(1000, march(2)), with_freight, same_yen, received(500, march(22), rate: 150)]
+  expect layers_of(lines) == [Layers {}, Layers { fees: 1500 }]
+  expect layers_of(lines[..] + [revaluation(:seller, 2000)])
+    == [Layers {}, Layers { fees: 1500 }, Layers { exchange: 2000 }]
 }
 
 fn by_item(lines: [Line], closing: Date) -> Map<Text, Layers> {

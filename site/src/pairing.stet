@@ -146,11 +146,28 @@ fn place_revaluations(
     if line.kind == :invoice { invoices[paired[at].document] = paired[at] }
   }
 
+  for key in spoiled_by(revaluations, others, paired) { _ = invoices.swap_remove(key) }
   revaluations.map(line => {
     own = document_key(line)
     invoices.get(target_key(line))
       else Placement { document: own, item_id: own, basis: :no_invoice }
   })
+}
+
+// The invoices whose lots wouldn't pass the check for false disputes with their revaluations.
+fn spoiled_by(revaluations: [Line], others: [Line], paired: [Placement]) -> List<Text> {
+  var in_lots = Map<Text, List<Line>>()
+  for at, line in others {
+    if paired[at].lot is not none {
+      in_lots.get_or_insert(invoice_of_lot(paired[at].item_id), []).push(line)
+    }
+  }
+
+  for line in revaluations {
+    if edit in_lots.get(target_key(line)) is some(lines) { lines.push(line) }
+  }
+
+  in_lots.keys().filter(key => lots.split(in_lots[key]) is none)
 }
 
 fn pair_up(lines: [Line], choices: Choices, signed: [SignedPair]) -> List<Placement> {
