@@ -2,9 +2,9 @@
 import time { Date }
 import ./advice { Lookalike }
 import ./books { Applied, Explained }
-import ./finding { diagnose, has_one_currency, has_payment }
+import ./finding { diagnose, has_one_currency, has_only_revaluations, has_payment }
 import ./layers { Layers, max_rate_spread_percent }
-import ./line { Amount, Line, Ownership }
+import ./line { Amount, Line, Ownership, Side, revalued }
 import ./show
 import ./summary
 import ./tally { Tally }
@@ -38,6 +38,8 @@ pub fn tell(
   currency = lines[0].currency
   cause = match diagnose(lines, closing) {
     :not_yet_booked => "Neither side had booked this by {show.day(closing)}."
+    :amounts_agree if has_only_revaluations(lines) =>
+      "This has no invoice in {currency} to join, so it’s all put down to exchange rates."
     :amounts_agree =>
       "Both sides have {show.amount(now.seller.amount(), currency)} in their books.{rates(layers)}"
     :fees_differ => "{fees(now, currency)}{rates(layers)}"
@@ -55,7 +57,18 @@ pub fn tell(
     :unmatched(side) => "Only the {side.name} has booked this.{why_not_in_transit(lines, closing)}"
   }
 
-  cause + later_totals(lines, layers, closing) + (lookalike.map(possible_partner) else "")
+  cause
+    + Side.all.map(side => revaluations(lines, side, closing)).join("")
+    + later_totals(lines, layers, closing)
+    + (lookalike.map(possible_partner) else "")
+}
+
+fn revaluations(lines: [Line], side: Side, closing: Date) -> Text {
+  if not lines.any(line => line.kind == :revaluation and line.is_in_books(side, closing)) {
+    return ""
+  }
+
+  " The {side.name}’s figure includes a revaluation of {show.signed_yen(revalued(lines, side, closing))}."
 }
 
 fn possible_partner(lookalike: Lookalike) -> Text {
@@ -103,7 +116,8 @@ fn later_totals(lines: [Line], layers: Layers, closing: Date) -> Text {
   (later, currency) = (Tally.in_the_end(lines), lines[0].currency)
   if later.totals_agree() or not has_one_currency(lines) { return "" }
 
-  is_booked_later = lines.any(line => line.side != early and line.booked > closing)
+  is_booked_later =
+    lines.any(line => line.side != early and line.kind != :revaluation and line.booked > closing)
   if not is_booked_later and layers.fees == 0 { return "" }
   " Once everything is booked, the seller has {show.amount(later.seller.amount(), currency)} "
     + "and the buyer {show.amount(later.buyer.amount(), currency)}."

@@ -1,5 +1,5 @@
 import time
-import ./helpers { april, invoice, march }
+import ./helpers { april, invoice, march, revaluation }
 import ./layers { explain }
 import ./line { Money, Side }
 
@@ -120,4 +120,24 @@ test "what one side books after the close is mentioned just if it's another tota
     expect story.contains("USD 200.00")
     expect story.contains(show.amount(Amount(later.sum() * 100), "USD"))
   }
+}
+
+test "each side's revaluations up to the close are added up and given" {
+  lines = [
+    sale,
+    revaluation(:seller, 2500),
+    revaluation(:seller, -500),
+    Line { ..revaluation(:seller, 70), booked: april(1) },
+    invoice(:buyer, 1000, 149_000),
+    revaluation(:buyer, -500),
+  ]
+  expect told(lines)
+    == "Both sides have USD 1,000.00 in their books. Their exchange rates differ, which accounts for ¥3,500. "
+      + "The seller’s figure includes a revaluation of +¥2,000. The buyer’s figure includes a revaluation of −¥500."
+}
+
+test "a revaluation after the close changes nothing that's said" {
+  later = Line { ..revaluation(each(Side.all), 2000), booked: april(1) }
+  first = each(sale, at_sea)
+  expect told([first, later]) == told([first])
 }

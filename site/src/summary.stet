@@ -56,5 +56,9 @@ pub fn booking(lines: [Line], side: Side, closing: Date) -> Booking {
   }
 
   entry = Tally.at(lines, closing).of(side)
-  Booking { yen: entry.yen(), detail: show.amount(entry.amount(), first.currency) }
+  document = lines
+      .filter(line => line.kind != :revaluation and line.is_in_books(side, closing))
+      .min_by(line => line.booked)
+    else return Booking { yen: entry.yen(), detail: "Revaluation only" }
+  Booking { yen: entry.yen(), detail: show.amount(entry.amount(), document.currency) }
 }

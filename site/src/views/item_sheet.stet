@@ -91,7 +91,11 @@ view Lines(side: Side, lines: List<Line>) {
     for at, line in lines key at {
       <div class="line" class.late={line.booked > desk.closing}>
         <b>"{line.kind.label} {line.reference}"</b>
-        <span>"{show.amount(line.amount(), line.currency)} = {show.yen(line.yen())}"</span>
+        if line.kind == :revaluation {
+          <span>"{show.signed_yen(line.yen())} on {line.currency}"</span>
+        } else {
+          <span>"{show.amount(line.amount(), line.currency)} = {show.yen(line.yen())}"</span>
+        }
         if show.rate(line) is some(rate) { <small>"At ¥{rate} to the {line.currency}"</small> }
         if line.fees.amount != 0 and line.kind != :fee {
           <small>"Includes fees of {show.amount(line.fees.amount, line.currency)}"</small>

@@ -158,3 +158,57 @@ test "keys in a row are undone together, and each paste by itself" {
     tab.click("Undo")
   }
 }
+
+const with_yen = "Ref;Date;Ccy;Amount;Rate;Yen;Type;Applies to;Fee\n"
+
+const revalued_sale =
+  "{with_yen}A;2026-03-02;USD;1000;150\nFX-03;2026-03-31;USD;;;2,000;Revaluation;A\n"
+
+test "a revaluation is shown on its invoice, or by itself with no partner to choose" {
+  tab = with_ledgers(
+    revalued_sale,
+    "{with_yen}A;2026-03-09;USD;1000;152\nRV-9;2026-03-31;USD;0;;▲500;評価替",
+  )
+  expect tab.texts(css(".guide dd")).count(text => text.contains("evaluation")) == 3
+  tab.click("Compare the ledgers")
+  expect tab.texts(css(".face-off strong")) == ["¥152,000", "¥500", "¥151,500"]
+  expect tab.texts(css("td .seller > *")) == ["—", "Not in its ledger", "¥152,000", "USD 1,000.00"]
+  expect tab.texts(css("td .buyer > *"))
+    == ["−¥500", "Revaluation only", "¥152,000", "USD 1,000.00"]
+  expect tab.texts(css(".chips")) == ["Exchange rates +¥500", "Agreed"]
+
+  tab.click("A")
+  expect tab.texts(css(".story")) == [
+    "Both sides have USD 1,000.00 in their books. The seller’s figure includes a revaluation of +¥2,000.",
+  ]
+  expect tab.texts(css(".seller .line b, .seller .line span"))
+    == ["Invoice A", "USD 1,000.00 = ¥150,000", "Revaluation FX-03", "+¥2,000 on USD"]
+
+  tab.click("Close")
+  tab.click("RV-9")
+  expect tab.texts(css(".heading p, .story")) == [
+    "Revaluation · No invoice to join",
+    "This has no invoice in USD to join, so it’s all put down to exchange rates. "
+      + "The buyer’s figure includes a revaluation of −¥500.",
+  ]
+  expect not tab.is_visible("Pair with a seller’s document")
+  expect not tab.is_visible("These don’t belong together")
+}
+
+test "revaluations that are refused are named, and stop the sign-off" {
+  rows = """
+    F;2026-03-31;USD;10;;2000;Revaluation
+    F;2026-03-31;USD;;;2000;Revaluation;;5
+    F;2026-03-31;JPY;;;2000;Revaluation
+    F;2026-03-31;USD;;152;;Revaluation
+    """
+  tab = with_ledgers(with_yen + rows, with_yen + "A;2026-03-09;USD;1000;152")
+  expect tab.texts(css(".report .danger")) == [
+    "Line 2: It’s a Revaluation, so its Amount has to be blank or zero.",
+    "Line 3: It’s a Revaluation, so its Fee has to be blank or zero.",
+    "Line 4: It’s a Revaluation, so it needs a foreign Currency.",
+    "Line 5: It’s a Revaluation, so it needs a Yen value.",
+  ]
+  tab.click("Sign off")
+  expect tab.is_disabled("Sign and lock") and tab.is_visible("Mend the ledgers’ problems first.")
+}
