@@ -147,11 +147,21 @@ fn place_revaluations(
   }
 
   for key in spoiled_by(revaluations, others, paired) { _ = invoices.swap_remove(key) }
-  revaluations.map(line => {
-    own = document_key(line)
-    invoices.get(target_key(line))
-      else Placement { document: own, item_id: own, basis: :no_invoice }
-  })
+  keys = revaluations.map(document_key)
+  var placements = List<Placement>(), items = Map<Text, Set<Text>>()
+  for at, key in keys {
+    placement = invoices.get(target_key(revaluations[at]))
+      else Placement { document: key, item_id: key, basis: :no_invoice }
+    items.get_or_insert(key, Set()).add(placement.item_id)
+    placements.push(placement)
+  }
+
+  // Notes follow a key, which only one item may have. But one reference may revalue many invoices.
+  for at, key in keys {
+    if items[key].size == 1 { placements[at].document = key }
+  }
+
+  placements
 }
 
 // The invoices whose lots wouldn't pass the check for false disputes with their revaluations.

@@ -1,12 +1,19 @@
 // Revaluations, followed from the pasted rows to the figures.
 import ./advice
+import ./agreed { Agreed }
 import ./corrections { settle }
-import ./helpers { march, march_with, statement_of, with_suggestions }
+import ./helpers {
+  march, march_with, month_after, signed, statement_of, with_rows, with_suggestions,
+}
 import ./journal { Posting }
 import ./layers { Layers }
+import ./next_month
+import ./notes
 import ./pairing { Basis }
+import ./report { Report }
 import ./summary
-import ./work { Work }
+import ./work { Work, Workpaper }
+import ./work_file
 
 const sale = "A;2026-03-02;USD;1000;150\n"
 const purchase = "A;2026-03-09;USD;1000;152\n"
@@ -134,4 +141,57 @@ test "a revaluation by the side that hasn't booked the goods at sea is unresolve
     == [("A", Layers { transit: 150_000, unresolved: -3000 })]
   expect items_of(march_with(late, early))
     == [("A", Layers { transit: -150_000, unresolved: 3000 })]
+}
+
+test "last month's revaluation is passed over, and this month's joins the invoice that came forward" {
+  paper =
+    work_file.read(work_file.write(signed(agreed_march()))) else panic("it's a file of the work")
+  work = with_rows(
+    next_month.after(paper) else panic("it's signed"),
+    revalued("FX-03", 2000, "A") + revalued("FX-04", -2000, "A", date: "2026-04-01"),
+    "",
+  )
+  expect work.read_ledger(:seller).passed_over.map(line => line.reference) == ["FX-03"]
+  expect Report(Workpaper(work), statement_of(work), 0).totals[0].figures.map(figure => figure.yen)
+    == [152_000, 0, 0, -2000, 150_000]
+  expect items_of(work) == [("A", Layers { exchange: -2000 })]
+}
+
+test "a revaluation of an invoice whose total alone came forward is an item of its own" {
+  quiet = with_rows(month_after(agreed_march()), "", "")
+  work = with_rows(month_after(quiet), revalued("FX-05", 1000, "A", date: "2026-05-31"), "")
+  expect items_of(work) == [("FX-05", Layers { exchange: 1000 })]
+  expect Agreed(statement_of(work)).yen == 152_000
+}
+
+fn notes_in(work: Work) -> List<Text> {
+  items = work.books().items
+  items.map(item => notes.on_item(work.notes, item)) + notes.strays(work.notes, items).values()
+}
+
+const late_sale = "A;2026-04-02;USD;1000;150\n"
+
+test "a correction and a note follow a revaluation when its invoice comes" {
+  var first = with_suggestions(march_with(revalued("FX-03", 2000, "A"), ""))
+  notes.rewrite(edit first.notes, first.books().items[0], "Asked Lim")
+  work = with_rows(month_after(first), late_sale, late_sale)
+  expect items_of(work) == [("A", Layers {})] and balances(work) == (152_000, 152_000)
+  expect notes_in(work) == ["Asked Lim"]
+}
+
+test "one reference may revalue many invoices, and its own item's correction and note are on no other" {
+  rows = "B;2026-03-02;USD;70;150\n" + revalued("FX", 140, "B") + revalued("FX", 2000, "A")
+  var first = with_suggestions(march_with(rows, "B;2026-03-09;USD;70;152"))
+  notes.rewrite(edit first.notes, first.books().items[1], "Asked Lim")
+  expect notes_in(first) == ["", "Asked Lim"]
+
+  work = with_rows(month_after(first), late_sale, late_sale)
+  expect items_of(work) == [("B", Layers {}), ("A", Layers {})]
+  expect notes_in(work) == ["", "", "Asked Lim"]
+}
+
+test "a signed pair doesn't take in a later revaluation that has the reference of one of its own" {
+  first = march_with(sale + revalued("FX", 2000, "A"), "P;2026-03-09;USD;1000;152")
+  work = with_rows(month_after(first), revalued("FX", 70, "", date: "2026-04-30"), "")
+  expect items_of(work) == [("A", Layers {}), ("FX", Layers { exchange: 70 })]
 }
