@@ -7,6 +7,7 @@ import ./helpers {
 }
 import ./journal { Posting }
 import ./layers { Layers }
+import ./line { Side }
 import ./next_month
 import ./notes
 import ./pairing { Basis }
@@ -194,4 +195,43 @@ test "a signed pair doesn't take in a later revaluation that has the reference o
   first = march_with(sale + revalued("FX", 2000, "A"), "P;2026-03-09;USD;1000;152")
   work = with_rows(month_after(first), revalued("FX", 70, "", date: "2026-04-30"), "")
   expect items_of(work) == [("A", Layers {}), ("FX", Layers { exchange: 70 })]
+}
+
+type Few = Int where 0 <= it <= 3
+
+// R0 and R1 are invoices. These are too small and too few to take either past the limit of 20%.
+data Drawn { side: Side, name: Few, target: Few?, yen: i8, is_euro: Bool, is_late: Bool }
+type Drawings = List<Drawn> where it.size <= 12
+
+fn Drawn.row(self) -> Text {
+  applies_to = @target.map(at => "R{at}") else ""
+  row = revalued(
+    "R{@name}",
+    @yen,
+    applies_to,
+    date: if @is_late { "2026-04-01" } else { "2026-03-31" },
+  )
+  if @is_euro { row.replace("USD", "EUR") } else { row }
+}
+
+test "beside invoices that agree, revaluations are all exchange, and the suggestions leave no gap" (
+  drawn: Drawings,
+) {
+  rows = Side.all.map(side => drawn.filter(one => one.side == side).map(one => one.row()).join(""))
+  [sold, bought] = Side.all.map(side => drawn.sum(one => if one.side == side and not one.is_late {
+    Int(one.yen)
+  } else {
+    0
+  })) else panic("there are two sides")
+
+  work = with_suggestions(
+    march_with(
+      rows[0] + "R0;2026-03-02;USD;1000;150\nR1;2026-03-02;USD;500;150",
+      rows[1] + "R0;2026-03-09;USD;1000;152\nP;2026-03-09;USD;500;150",
+    )
+  )
+  statement = statement_of(work)
+  expect balances(work) == (225_000 + sold, 227_000 + bought)
+  expect statement.totals == Layers { exchange: sold - bought - 2000 }
+  expect settle(statement, work.assignments).buyer_balance == 225_000 + sold
 }
