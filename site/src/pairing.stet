@@ -116,11 +116,23 @@ pub fn reference_key(reference: Str) -> Text {
 pub fn propose(lines: [Line], choices: Choices, signed: [SignedPair] = []) -> List<Placement> {
   claim result.size == lines.size
 
+  // Every other line is placed as it would be if there were no revaluations.
+  claim if pair_up(lines.filter(line => line.kind != :revaluation), choices, signed) returns alone {
+    every at, line in lines {
+      if line.kind != :revaluation { result[at] == alone[others_before(lines, at)] }
+    }
+  }
+
   others = lines.filter(line => line.kind != :revaluation)
   paired = pair_up(others, choices, signed)
   revalued = place_revaluations(lines.filter(line => line.kind == :revaluation), others, paired)
   var placements = List<Placement>(), next = 0
   for at, line in lines {
+    invariant placements.size == at and next == others_before(lines, at)
+    invariant every done in 0..at {
+      if lines[done].kind != :revaluation { placements[done] == paired[others_before(lines, done)] }
+    }
+
     if line.kind == :revaluation {
       placements.push(revalued[at - next])
     } else {
@@ -130,6 +142,10 @@ pub fn propose(lines: [Line], choices: Choices, signed: [SignedPair] = []) -> Li
   }
 
   placements
+}
+
+spec fn others_before(lines: [Line], at: Int) -> Int {
+  lines[..at].count(line => line.kind != :revaluation)
 }
 
 // Each goes with its invoice, or else with those that have its reference and currency.
