@@ -68,7 +68,7 @@ fn revaluations(lines: [Line], side: Side, closing: Date) -> Text {
     return ""
   }
 
-  " The {side.name}’s figure includes a revaluation of {show.signed_yen(revalued(lines, side, closing))}."
+  " The {side.name}’s figure includes a revaluation of {show.yen(revalued(lines, side, closing))}."
 }
 
 fn possible_partner(lookalike: Lookalike) -> Text {

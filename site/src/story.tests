@@ -133,7 +133,7 @@ test "each side's revaluations up to the close are added up and given" {
   ]
   expect told(lines)
     == "Both sides have USD 1,000.00 in their books. Their exchange rates differ, which accounts for ¥3,500. "
-      + "The seller’s figure includes a revaluation of +¥2,000. The buyer’s figure includes a revaluation of −¥500."
+      + "The seller’s figure includes a revaluation of ¥2,000. The buyer’s figure includes a revaluation of −¥500."
 }
 
 test "a revaluation after the close changes nothing that's said" {

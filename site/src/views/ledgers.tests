@@ -179,7 +179,7 @@ test "a revaluation is shown on its invoice, or by itself with no partner to cho
 
   tab.click("A")
   expect tab.texts(css(".story")) == [
-    "Both sides have USD 1,000.00 in their books. The seller’s figure includes a revaluation of +¥2,000.",
+    "Both sides have USD 1,000.00 in their books. The seller’s figure includes a revaluation of ¥2,000.",
   ]
   expect tab.texts(css(".seller .line b, .seller .line span"))
     == ["Invoice A", "USD 1,000.00 = ¥150,000", "Revaluation FX-03", "+¥2,000 on USD"]
