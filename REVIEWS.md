@@ -50,3 +50,81 @@ These follow a ticket or README.md, but could hurt a user. I saw each of them, a
 10. **A revaluation can change next month's pairing,** since it keeps its invoice's lines for a month longer. If A is revalued in April, a credit note in May can be netted against it, and otherwise it can't. I saw no harm from that, but the ticket says "never".
 
 Two limits that the owner has accepted are still as README.md gives them. A shipment under two numbers whose amounts are 6% apart is booked twice by the suggestions, and a part at sea is a dispute if its invoice stays whole.
+
+## 9 January 2027, a second review, at 1683456
+
+I looked where the review above didn't: reading, fees and credit notes in a first month, pairing by hand, and the exports on paper. All of it was in Chromium, on the built page. I tried about 50 ledgers and files by hand, among them other encodings, a file cut short, one pasted twice and the page's own export. I also tried typing dates and Japanese notes, Undo, a refused download, and 5,000 rows a side as one invoice, as credit notes and with no partners. Thirty generated months, with 13,000 items in all, were each exported in two orders of rows. Their balances were right, the layers equalled the gap, and no item broke the rules on rates, transit or disputes, though I checked only the sums of lots. Nothing panicked, and no step took over two seconds.
+
+Rows go under the headings above, unless a case gives its own.
+
+### Bugs
+
+None of these gives a warning.
+
+**1. A payment that bounces in the next month is counted as a second payment.** Both ledgers have these rows, and write payments with a minus. Go on from March, and paste April's row alone, as the Ledgers screen asks.
+
+    March   A;2026-03-05;USD;1000;150
+    March   P-1;2026-03-27;USD;-1000;150;Payment
+    April   P-1R;2026-04-02;USD;1000;150;Payment
+
+- Right: ¥150,000 is owed again, or else the row is refused. README.md says that a ledger may not write its payments both ways, "since the odd one may be a reversal". It is refused if March's rows are pasted with it, and pasting those is meant to change no figure.
+- Seen: both balances are −¥150,000, which is ¥300,000 too low. The row is "Agreed", and April can be signed. It takes an April paste with no other credit note or payment that has a minus.
+
+**2. A fee that both sides have booked is booked again by both.** The seller's fee names its invoice, and the buyer has it under a number of its own.
+
+    seller   A;2026-03-05;USD;1000;150
+    seller   F-1;2026-03-05;USD;25;150;Fee;A
+    buyer    A;2026-03-09;USD;1000;150
+    buyer    FR-9;2026-03-09;USD;25;150;Fee
+
+- Right: ¥153,750 on each side, and no suggestion. That's the answer if F-1's Applies to is blank. The page itself says that a fee goes only "to the side that hasn’t booked it".
+- Seen: each side is told to book ¥3,750, and accepting takes both to ¥157,500. No gap shows the mistake, and it's in April's agreed balance. Neither explanation names the other fee, and FR-9 has nothing to be paired with by hand. The same happens if the seller's A is for 1,025, with 25 in the Fee column.
+
+**3. The buyer is told to book an invoice that the seller has cancelled.** The seller credits A in full and issues A2 for the same shipment. The buyer has only A2.
+
+    seller   A;2026-03-25;USD;1000;150;;;2026-03-25;2026-04-06
+    seller   CN-1;2026-03-26;USD;1000;150;Credit note;A
+    seller   A2;2026-03-26;USD;1100;150;;;2026-03-25;2026-04-06
+    buyer    A2;2026-03-27;USD;1100;150
+
+- Right: ¥165,000 on each side, and no suggestion, since nothing is owed on A. README.md nets a credit note only against an invoice that both sides have, but no owner would want one shipment booked twice.
+- Seen: A is ¥150,000 in transit, and its goods "belong in both sets of books". Its explanation doesn't mention CN-1, which is unresolved with no suggestion. Accepting takes the buyer to ¥315,000, and opens a gap of −¥150,000.
+
+**4. One invoice of many rows cuts every document's figures off the printed reconciliation.** The seller has the first row 15 times, as in an extract with a row for each product. Sign, export the printable document, and print it to a PDF at its own size, A4 landscape.
+
+    seller   INV-2026-0301;2026-03-05;USD;100;150
+    seller   INV-2026-0302;2026-03-05;USD;1000;150
+    buyer    INV-2026-0301;2026-03-09;USD;1500;149
+    buyer    INV-2026-0302;2026-03-05;USD;900;150
+
+- Right: "every document’s layers" are on the paper, as the sign-off screen says.
+- Seen: the Documents table has only the seller's references, and all nine other columns are off the page, for both invoices. With 10 rows, and the buyer's amount at 1,000, Fees, Disputes and Unresolved are missing, and what's left looks like a whole table.
+
+**5. A column whose heading says ¥ is read as dollars.** The headings are `Ref;Date;Ccy;Amount;Rate;Fee (¥)`.
+
+    seller   A;2026-03-05;USD;10020;150;3000
+    buyer    A;2026-03-05;USD;10000;150
+
+- Right: a fee of ¥3,000, or else a refusal or a warning. README.md refuses "a fee of ¥3,000 on a line in dollars", and the heading `Fee (JPY)` gets "Columns not used".
+- Seen: ¥450,000 of fees, which the buyer is told to book, and a dispute of −¥447,000. Likewise, 150000 under `Amount (¥)`, on a USD line at 150, is read as ¥22,500,000.
+
+**6. "FOB Dest, freight prepaid" is read as plain FOB.** The headings are `Ref;Date;Ccy;Amount;Rate;Shipped;Arrived;Terms`, and the buyer has no rows.
+
+    seller   A;2026-03-25;USD;1000;150;2026-03-25;2026-04-06;FOB Dest, freight prepaid
+
+- Right: ownership passes on arrival, so the seller takes back its sale. That's the answer for `FOB Dest`, and for `FOB Destination, freight prepaid`.
+- Seen: "Ownership passes on shipment", and the buyer is told to book ¥150,000 of goods that it doesn't own. The same goes for `FOB (Dest)`, `FOB Dest/Prepaid`, `FOB 仕向地` and `FOB 着荷基準`.
+
+### For the owner to decide
+
+These follow a ticket or README.md, or an owner could have wanted them, but they could hurt a user. I saw each of them, and the likeliest come first.
+
+1. **The seller's expected arrival overrules the buyer's real one.** The seller gives 28 March, and the buyer books the goods as arrived on 3 April. They're unresolved "since the goods arrived on 28 Mar", and the entry debits Suspense. The explanation doesn't say that the two dates differ.
+2. **Equal lots are paired against the buyer's own shipment date.** Two lots of 5,000 left on 10 and 26 March, and only the second is at sea. The buyer's one line says that it was shipped on 26 March, but goes with the first. So the lot that the buyer has missed is "Agreed", and it's told to book the one that it has.
+3. **An invoice that the buyer hasn't booked at all is never split into lots.** A lot of 6,000 is at sea, and the seller's extract has a second that leaves on 2 April. The first is unresolved, "since the goods didn’t leave until 2 Apr".
+4. **A credit note isn't netted against an invoice that's paired by hand.** INV-1 for 1,000 and its credit note for 100, against the buyer's PO-7 for 900, is a dispute of ¥15,000 beside −¥15,000 unresolved.
+5. **A fee is suggested though the buyer's total may include it.** The seller has 1,025 with a Fee of 25, and the buyer has 1,030 with none. Accepting widens the gap from −¥750 to −¥4,500.
+6. **Start next month erases the signed month even if its file wasn't saved.** With downloads refused by the browser, April opened as usual, and March's signed work was gone.
+7. **A netted credit note that's set apart can't be netted again.** In the example, set INV-2606 apart and reload, which ends Undo. It's then a dispute of ¥300,000, and no control puts CN-0311 back.
+8. **Some other ways of writing a ledger are misread without a word.** A payables ledger with invoices of −1,000 and payments of 1,000 has both taken off the debt. A Type of Receipt is a payment, even if the buyer means goods. A Rate of `162,125` is ¥162,125 to the euro, and at sea that's suggested in full.
+9. **Payments that share a reference, such as TT, are one document.** So one that's sent on 31 March, and isn't yet in the seller's ledger, is called a dispute.
