@@ -57,6 +57,15 @@ pub fn signed(work: Work) -> Workpaper {
 
 pub fn month_after(work: Work) -> Work { next_month.after(signed(work)) else panic("it's signed") }
 
+// Accepts the suggestions, signs, and starts next month.
+pub fn go_on(work: Work) -> Work { month_after(with_suggestions(work)) }
+
+// The seller's and the buyer's, after the corrections that are assigned.
+pub fn balances(work: Work) -> (Int, Int) {
+  settlement = settle(statement_of(work), work.assignments)
+  (settlement.seller_balance, settlement.buyer_balance)
+}
+
 pub fn pasted(take work: Work, seller: Str, buyer: Str) -> Work {
   work.seller.ledger = seller
   work.buyer.ledger = buyer

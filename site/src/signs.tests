@@ -1,0 +1,64 @@
+// Each side's way of writing credit notes and payments, from one month to the next.
+import ./helpers { balances, go_on, march_with, signed, with_rows }
+import ./line { Side }
+import ./work { Work }
+import ./work_file
+
+const sale = "A;2026-03-05;USD;1000;150\n"
+
+fn payment(reference: Str, day: Str, dollars: Int) -> Text {
+  "{reference};2026-{day};USD;{dollars};150;Payment\n"
+}
+
+// April, after a March in which each side wrote the payment of A as given.
+fn after_paying(seller: Int, buyer: Int) -> Work {
+  go_on(march_with(sale + payment("P-1", "03-27", seller), sale + payment("P-1", "03-27", buyer)))
+}
+
+fn in_both(work: Work, rows: Str) -> Work { with_rows(work, rows, rows) }
+
+fn refused(work: Work) -> List<Text> {
+  Side.all.flat_map(
+    side => work.read_ledger(side).problems.map(problem => "{side.name} {problem.line_number}")
+  )
+}
+
+fn through_a_file(work: Work) -> Work {
+  paper = work_file.read(work_file.write(signed(work))) else panic("it's a file of the work")
+  paper.work
+}
+
+test "a payment that bounces in the next month is refused, until it's entered as an invoice" {
+  (april, bounce) = (after_paying(-1000, -1000), payment("P-1R", "04-02", 1000))
+  expect balances(in_both(april, bounce)) == (0, 0)
+  expect refused(in_both(april, bounce)) == ["seller 2", "buyer 2"]
+  expect balances(in_both(april, bounce.replace("Payment", "Invoice"))) == (150_000, 150_000)
+  expect refused(in_both(april, bounce + payment("P-2", "04-20", -400))) == ["seller 2", "buyer 2"]
+}
+
+test "it's still refused after a month with no rows, and after the work has been in a file" {
+  may = through_a_file(go_on(in_both(after_paying(-1000, -1000), "")))
+  expect refused(in_both(may, payment("P-1R", "05-02", 1000))) == ["seller 2", "buyer 2"]
+}
+
+test "each side keeps to its own way, and is told which that is" {
+  (minus, plain) = (payment("P-2", "04-20", -400), payment("P-2", "04-20", 400))
+  april = after_paying(-1000, 1000)
+  expect balances(with_rows(april, minus, plain)) == (-60_000, -60_000)
+
+  swapped = with_rows(april, plain, minus)
+  expect Side.all.flat_map(side => swapped.read_ledger(side).problems.map(it => it.message)) == [
+    "Earlier months wrote credit notes and payments with a minus. If it reverses one, make its Type Invoice.",
+    "Earlier months wrote credit notes and payments without a minus. If it reverses one, make its Type Invoice.",
+  ]
+}
+
+test "a side that has had no credit note or payment may use either way" {
+  dollars = each(-400, 400)
+  april = with_rows(
+    go_on(march_with(sale, sale)),
+    payment("P-2", "04-20", dollars),
+    payment("P-2", "04-20", -dollars),
+  )
+  expect refused(april).is_empty() and balances(april) == (90_000, 90_000)
+}
