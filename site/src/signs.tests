@@ -1,5 +1,6 @@
 // Each side's way of writing credit notes and payments, from one month to the next.
-import ./helpers { balances, go_on, march_with, signed, with_rows }
+import ./helpers { balances, go_on, march_with, short_headings, signed, with_rows }
+import ./ledger
 import ./line { Side }
 import ./work { Work }
 import ./work_file
@@ -61,4 +62,50 @@ test "a side that has had no credit note or payment may use either way" {
     payment("P-2", "04-20", -dollars),
   )
   expect refused(april).is_empty() and balances(april) == (90_000, 90_000)
+}
+
+table Type | cell: Str {
+  blank    | ""
+  invoice  | "Invoice"
+  credit   | "Credit note"
+  payment  | "Payment"
+}
+
+type Sign = Int where -1 <= it <= 1
+
+data Drawn { side: Side, written_as: Type, sign: Sign, is_after_close: Bool }
+
+type Short<T> = List<T> where it.size <= 5
+
+fn row_of(one: Drawn, work: Work) -> Text {
+  booked = work.closing.plus_days(if one.is_after_close { 3 } else { -9 }) else panic("it's 2026")
+  "R;{booked};JPY;{one.sign * 100};;{one.written_as.cell}\n"
+}
+
+// The model has no months. It reads all that a side has ever pasted as one ledger.
+test "a row is refused just if it would be beside the rows of all the earlier months" (
+  months: Short<Short<Drawn>>,
+) {
+  var work = march_with("", ""), earlier = Map<Side, Text>()
+  for month in months {
+    for side in Side.all {
+      rows = month.filter(one => one.side == side).map(one => row_of(one, work))
+      work.company(side).ledger = short_headings + rows.join("")
+      above = earlier.get(side) else ""
+      numbers = work.read_ledger(side).problems.map(problem => problem.line_number)
+      expect numbers == ledger.read(short_headings + above + rows.join(""), side).problems
+        .map(problem => problem.line_number - above.lines().size)
+
+      // A refused row stops the sign-off, so it has to be taken out.
+      var kept = ""
+      for at, row in rows {
+        if not numbers.has(at + 2) { kept.add(row) }
+      }
+
+      work.company(side).ledger = short_headings + kept
+      earlier[side] = above + kept
+    }
+
+    work = through_a_file(go_on(work))
+  }
 }
