@@ -29,7 +29,7 @@ pub table explanation(column: Column) -> Str {
   :reference  => "The document’s number. Case, spaces and punctuation don’t matter."
   :booked     => "The day that this company booked it, as 2026-03-31 or 31 Mar 2026."
   :currency   => "The document’s own currency, such as USD."
-  :amount     => "In that currency, with any fees. Credit notes and payments reduce the debt, and all or none of them have a minus."
+  :amount     => "In that currency, with any fees. Credit notes and payments reduce the debt, and all or none of them have a minus, in every month."
   :rate       => "Yen for one unit. A foreign line needs this or Yen."
   :yen        => "The value in the books. It’s used in place of Rate if there are both. A revaluation’s is added to the balance, sign included."
   :kind       => "Invoice, Credit note, Fee, Payment or Revaluation. If it’s blank, a negative amount is a credit note. A Revaluation (評価替) needs Yen and a foreign Currency, with a blank or zero Amount and Fee. A Correction is one of last month’s, or its reversal, and is passed over."

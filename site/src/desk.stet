@@ -8,15 +8,13 @@ import ./advice
 import ./agreed { Agreed }
 import ./books { Books, Item }
 import ./corrections { Difference, settle }
-import ./ledger
 import ./line { Line, Ownership, Side }
 import ./notes
 import ./opening { Opening }
-import ./overlap
 import ./report { Report, Standing }
 import ./sample
 import ./timeline
-import ./work { SignOff, Work, Workpaper, may_close_on }
+import ./work { SignOff, Work, Workpaper, may_close_on, read_in_month }
 
 // Another tab's work would be lost to an Undo here, so it clears the history.
 live saved =
@@ -39,8 +37,8 @@ pub live opening: Opening? = @work.opening
 pub live month_end = @work.month_end
 pub live closing = @work.closing
 
-pub live sold = overlap.sift(ledger.read(@seller_text, :seller), :seller, @opening)
-pub live bought = overlap.sift(ledger.read(@buyer_text, :buyer), :buyer, @opening)
+pub live sold = read_in_month(@seller_text, :seller, @opening)
+pub live bought = read_in_month(@buyer_text, :buyer, @opening)
 pub live problem_count = @sold.problems.size + @bought.problems.size
 pub live books = Books(@sold.lines + @bought.lines, @choices, opening: @opening)
 pub live has_figures = not @books.lines.is_empty() or @opening is not none

@@ -9,19 +9,22 @@ import ./row { Problem, Row }
 // A ledger's amounts and yen may each come to this much, which keeps every later sum in range.
 const max_volume = 1_000_000_000_000_000
 
-// `passed_over` is for overlap.stet, which moves lines there.
+// `passed_over` is for overlap.stet, which moves lines there. `credits_have_minus` is how its rows
+// write credit notes and payments, if it has any.
 pub data Ledger {
   lines: List<Line> = [],
   passed_over: List<Line> = [],
   problems: List<Problem> = [],
   title_rows: Int = 0,
   ignored_headings: List<Text> = [],
+  credits_have_minus: Bool? = none,
 }
 
 // `enclosed` is the most separators in any one cell that runs over a line's end.
 data Record { number: Int, cells: List<Text>, enclosed: Int }
 
-pub fn read(text: Str, side: Side) -> Ledger {
+// `had_minus` is how earlier months wrote credit notes and payments, if they had any.
+pub fn read(text: Str, side: Side, had_minus: Bool? = none) -> Ledger {
   // Either the whole text is refused, or each row under the headings is one line or one problem,
   // and those above them are counted as the title.
   claim if split_records(text, csv.guess_separator(text)) returns records {
@@ -35,10 +38,10 @@ pub fn read(text: Str, side: Side) -> Ledger {
   claim every line in result.lines { line.side == side }
   claim result.lines.sum(line => (line.goods.yen + line.fees.yen).abs()) <= 1_000_000_000_000_000
 
-  read_table(text, side) catch problem { Ledger { problems: [problem] } }
+  read_table(text, side, had_minus) catch problem { Ledger { problems: [problem] } }
 }
 
-fn read_table(text: Str, side: Side) -> Ledger {
+fn read_table(text: Str, side: Side, had_minus: Bool?) -> Ledger {
   separator = csv.guess_separator(text)
   records = split_records(text, separator)
   if records.is_empty() { return Ledger {} }
@@ -59,7 +62,7 @@ fn read_table(text: Str, side: Side) -> Ledger {
     }
   }
 
-  var ledger = read_rows(records[start + 1..], columns, separator, side)
+  var ledger = read_rows(records[start + 1..], columns, separator, side, had_minus)
   ledger.title_rows = start
   ledger.ignored_headings =
     headings.cells.filter(cell => not cell.is_empty() and Column.named(cell) is none)
@@ -88,12 +91,13 @@ fn read_rows(
   columns: [Column?],
   separator: csv.Separator,
   side: Side,
+  had_minus: Bool?,
 ) -> Ledger {
   claim accounts_for(result, records)
   claim every line in result.lines { line.side == side }
   claim result.lines.sum(line => (line.goods.yen + line.fees.yen).abs()) <= max_volume
 
-  var ledger = Ledger {}, volume: i128 = 0, credits_have_minus: Bool? = none
+  var ledger = Ledger {}, volume: i128 = 0
   for record in records {
     invariant ledger.lines.sum(line => (line.goods.yen + line.fees.yen).abs())
       <= volume
@@ -102,7 +106,7 @@ fn read_rows(
     _ = {
       row = read_row(record, columns, separator)
       line = row.line(side)
-      keep_to_one_sign(row, line.currency, edit credits_have_minus)
+      keep_to_one_sign(row, line.currency, had_minus, edit ledger.credits_have_minus)
       if volume + size_of(line) > max_volume { row.refuse("It’s too large to add up.") }
       volume += size_of(line)
       ledger.lines.push(line)
@@ -116,8 +120,15 @@ fn read_rows(
 
 // Either sign reduces the debt, so a ledger that has both would count a reversal as a second
 // credit.
-fn keep_to_one_sign(row: Row, currency: Str, edit credits_have_minus: Bool?) {
+fn keep_to_one_sign(row: Row, currency: Str, had_minus: Bool?, edit credits_have_minus: Bool?) {
   has_minus = row.credit_has_minus(currency) else return
+  if had_minus == not has_minus {
+    way = if has_minus { "without" } else { "with" }
+    row.refuse(
+      "Earlier months wrote credit notes and payments {way} a minus. If it reverses one, make its Type Invoice."
+    )
+  }
+
   if credits_have_minus is none { credits_have_minus = has_minus }
   if credits_have_minus != has_minus {
     row.refuse(

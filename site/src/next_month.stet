@@ -5,13 +5,13 @@ import ./books { Books, Explained, Item, Statement, share_of_balance }
 import ./corrections { Assignments, Correction, Difference, moved, settle }
 import ./facts { booked_yen }
 import ./finding { diagnose }
-import ./line { Side }
+import ./line { Line, Side }
 import ./notes
 import ./opening { Carried, Opening, Posted, Reversal, carried_yen, reversed_moves }
 import ./pairing { SignedPair }
 import ./report { Report }
 import ./summary
-import ./work { Company, Work, Workpaper }
+import ./work { Company, Work, Workpaper, had_minus }
 
 // It's none unless the signature matches the figures.
 pub fn after(paper: Workpaper) -> Work? {
@@ -44,6 +44,14 @@ pub fn after(paper: Workpaper) -> Work? {
   month_end = try month_end_after(work.month_end)
   if report.standing is not :signed(_) or month_end <= work.closing { return none }
 
+  var correction_rows = List<Line>(), credits_have_minus = Map<Side, Bool>()
+  for side in Side.all {
+    ledger = work.read_ledger(side)
+    correction_rows.append(ledger.passed_over.filter(line => line.kind == :correction))
+    credits_have_minus[side] =
+      ledger.credits_have_minus else had_minus(side, work.opening) else continue
+  }
+
   var next = Work {
     seller: Company { name: work.seller.name },
     buyer: Company { name: work.buyer.name },
@@ -55,9 +63,8 @@ pub fn after(paper: Workpaper) -> Work? {
     opening: Opening {
       ..carry(books, work.closing, work.assignments),
       earlier_closing: work.opening?.closing,
-      correction_rows: Side.all
-        .flat_map(side => work.read_ledger(side).passed_over)
-        .filter(line => line.kind == :correction),
+      correction_rows,
+      credits_have_minus,
     },
   }
 

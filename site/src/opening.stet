@@ -46,7 +46,8 @@ fn Carried.brought_lines(self) -> List<Line> {
 }
 
 // `agreed` is the total of the items whose lines no longer come forward, and `correction_rows` are
-// those that the signed month passed over.
+// those that the signed month passed over. `credits_have_minus` is how each side has written its
+// credit notes and payments, if it has had any.
 pub data Opening {
   closing: Date,
   earlier_closing: Date? = none,
@@ -55,6 +56,7 @@ pub data Opening {
   pairs: List<SignedPair> = [],
   reversals: List<Reversal> = [],
   correction_rows: List<Line> = [],
+  credits_have_minus: Map<Side, Bool> = Map(),
 }
 
 pub fn Opening.lines(self) -> List<Line> {

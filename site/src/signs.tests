@@ -64,6 +64,17 @@ test "a side that has had no credit note or payment may use either way" {
   expect refused(april).is_empty() and balances(april) == (90_000, 90_000)
 }
 
+test "a month that was started before signs were kept may use either way, and then keeps to it" {
+  var file = work_file.write(signed(after_paying(-1000, -1000)))
+  kept = `,"credits_have_minus":[["seller",true],["buyer",true]]`
+  expect file.contains(kept)
+
+  paper = work_file.read(file.replace(kept, "")) else panic("it's a file of the work")
+  april = in_both(paper.work, payment("P-2", "04-20", 400))
+  expect refused(april).is_empty() and balances(april) == (-60_000, -60_000)
+  expect refused(in_both(go_on(april), payment("P-3", "05-20", -400))) == ["seller 2", "buyer 2"]
+}
+
 table Type | cell: Str {
   blank    | ""
   invoice  | "Invoice"

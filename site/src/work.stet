@@ -31,8 +31,17 @@ pub fn may_close_on(date: Date, opening: Opening?) -> Bool {
   if opening is some(signed) { date > signed.closing } else { true }
 }
 
+// How a side wrote its credit notes and payments before this month.
+pub fn had_minus(side: Side, opening: Opening?) -> Bool? {
+  (try opening).credits_have_minus.get(side)
+}
+
+pub fn read_in_month(text: Str, side: Side, opening: Opening?) -> Ledger {
+  overlap.sift(ledger.read(text, side, had_minus: had_minus(side, opening)), side, opening)
+}
+
 pub fn Work.read_ledger(self, side: Side) -> Ledger {
-  overlap.sift(ledger.read(@company(side).ledger, side), side, @opening)
+  read_in_month(@company(side).ledger, side, @opening)
 }
 
 pub fn Work.books(self) -> Books {

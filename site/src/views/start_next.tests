@@ -1,6 +1,6 @@
 import json
 import test_tabs { BrowserTab, css, open_tab }
-import ../helpers { april_rows, example_april, month_after, signed, with_suggestions }
+import ../helpers { april_rows, example_april, go_on, march_with, month_after, signed, with_rows, with_suggestions }
 import ../sample
 
 with test_tabs
@@ -138,9 +138,22 @@ test "each ledger says how many rows it passed over, and how many are late" {
   ]
 }
 
+test "a payment that bounces in the next month is refused, and stops the sign-off" {
+  paid = "A;2026-03-05;USD;1000;150\nP-1;2026-03-27;USD;-1000;150;Payment"
+  bounce = "P-1R;2026-04-02;USD;1000;150;Payment"
+  tab = open_on(Workpaper(with_rows(go_on(march_with(paid, paid)), bounce, bounce)))
+  expect tab.texts(css(".face-off strong")) == ["¥0", "¥0", "¥0"]
+  tab.click("Show me")
+  problem = "Line 2: Earlier months wrote credit notes and payments with a minus. If it reverses one, make its Type Invoice."
+  expect tab.texts(css(".report .danger")) == [problem, problem]
+  tab.click("Sign off")
+  tab.type("Prepared by", "Sato")
+  expect tab.is_disabled("Sign and lock")
+}
+
 test "a month that has only an agreed balance is shown, and isn't replaced without asking" {
   row = "A;2026-03-10;JPY;500"
-  tab = open_on(Workpaper(month_after(month_after(helpers.march_with(row, row)))))
+  tab = open_on(Workpaper(month_after(month_after(march_with(row, row)))))
   expect tab.texts(css(".face-off strong")) == ["¥500", "¥0", "¥500"]
   tab.click("Ledgers")
   tab.click("Start afresh")
