@@ -1,0 +1,68 @@
+// A fee that one side has on an invoice, and the other under a number of its own.
+import ./helpers { balances, go_on, march_with, statement_of, with_rows, with_suggestions }
+import ./layers { Layer, Layers }
+import ./line { Side }
+import ./report { Report }
+import ./work { Work, Workpaper }
+
+const sale = "A;2026-03-05;USD;1000;150\n"
+const charge = "F-1;2026-03-09;USD;25;150;Fee;A\n"
+const freight = "FR-9;2026-03-09;USD;25;150;Fee\n"
+
+// In this the last column is Fee.
+fn with_fee_column(take work: Work) -> Work {
+  for side in Side.all {
+    work.company(side).ledger = work.company(side).ledger.replace(";Yen\n", ";Fee\n")
+  }
+
+  work
+}
+
+fn suggested(work: Work) -> List<(Side, Layer, Int)> {
+  with_suggestions(work).assignments.map((it, side) => (side, it.layer, it.yen))
+}
+
+// Each item's explanation in the report, by its name.
+fn explanations(work: Work) -> Map<Text, Text> {
+  report = Report(Workpaper(work), statement_of(work), 0)
+  table = report.details.last() else panic("it has explanations")
+  Map.of(table.rows, row => match (row[0], row[2]) {
+    (:words(name), :prose(told)) => (Text(name), Text(told))
+    else => panic("it's a name and an explanation")
+  })
+}
+
+test "a fee that both sides have booked is suggested to neither, in March or in April" {
+  (on_invoice, alone) = (each(sale + charge, "A;2026-03-05;USD;1025;150;;;;;25"), sale + freight)
+  (side, sign) = each((Side.seller, 1), (Side.buyer, -1))
+  march = with_fee_column(
+    if side == :seller { march_with(on_invoice, alone) } else { march_with(alone, on_invoice) }
+  )
+  for work in [march, go_on(march)] {
+    expect balances(with_suggestions(work)) == (153_750, 153_750) and suggested(work).is_empty()
+    expect statement_of(work).entries.map(entry => entry.layers)
+      == [Layers { fees: sign * 3750 }, Layers { fees: sign * -3750 }]
+    expect explanations(work)["A"].contains(
+      " The difference in fees may be the {side.other().name}’s FR-9, for USD 25.00, which has no partner. So neither fee is suggested."
+    )
+    expect explanations(work)["FR-9"].contains(
+      " It may be on A, where the {side.name}’s fees are greater by USD 25.00. So neither fee is suggested."
+    )
+  }
+}
+
+test "the invoice's exchange difference is still suggested" {
+  work = march_with(sale + charge, sale.replace("150", "149") + freight)
+  expect suggested(work) == [(:buyer, :exchange, 1000)]
+}
+
+test "the fees have to be within 5% of the seller's figure" {
+  expect suggested(march_with(sale + charge, sale + freight.replace(";25;", ";26.25;"))).is_empty()
+  expect suggested(march_with(sale + charge, sale + freight.replace(";25;", ";26.26;")))
+    == [(:buyer, :fees, 3750), (:seller, :fees, -3939)]
+}
+
+test "there's no difference if both fees name the invoice" {
+  work = march_with(sale + charge, sale + freight.replace("Fee", "Fee;A"))
+  expect statement_of(work).entries.map(entry => entry.layers) == [Layers {}]
+}
