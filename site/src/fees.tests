@@ -66,3 +66,55 @@ test "there's no difference if both fees name the invoice" {
   work = march_with(sale + charge, sale + freight.replace("Fee", "Fee;A"))
   expect statement_of(work).entries.map(entry => entry.layers) == [Layers {}]
 }
+
+type Booked = not_at_all | on_invoice | in_fee_column | own_number
+type Goods = in_both | in_two_lots | at_sea | booked_after_close | missing
+
+// `first` is the side that has the goods, if only one has.
+data Trade { first: Side, goods: Goods, its_fee: Booked, others_fee: Booked }
+
+type Trades = List<Trade> where it.size <= 4
+
+// The goods are for USD 1,000.
+fn rows_of(trade: Trade, name: Str, fee: Int, side: Side) -> Text {
+  is_first = side == trade.first
+  booked = if is_first { trade.its_fee } else { trade.others_fee }
+  included = if booked == :in_fee_column { fee } else { 0 }
+  half = "{name};2026-03-05;USD;{500 + included / 2};150;;;2026-03-0"
+  whole = "USD;{1000 + included};150;;;2026-03-02;2026-{if trade.goods == :missing { "03" } else { "04" }}-06;{included}\n"
+  goods = match trade.goods {
+    :in_two_lots => "{half}1;;{included / 2}\n{half}2;;{included / 2}\n"
+    :at_sea | :missing if not is_first => ""
+    :booked_after_close if not is_first => "{name};2026-04-06;{whole}"
+    else => "{name};2026-03-05;{whole}"
+  }
+
+  goods + match booked {
+    :on_invoice => "{side.name} {name};2026-03-09;USD;{fee};150;Fee;{name}\n"
+    :own_number => "{side.name} {name};2026-03-09;USD;{fee};150;Fee\n"
+    :not_at_all | :in_fee_column => ""
+  }
+}
+
+test "however each side has booked a fee, the suggestions don't have it booked twice" (
+  trades: Trades,
+) {
+  var work = march_with("", ""), owed = 0
+  for at, trade in trades {
+    // No two trades' fees are alike. Two lots' fees are only compared with the first lot's.
+    fee = 10 * 2.pow(at)
+    ways = [trade.its_fee, trade.others_fee]
+    if trade.goods == :in_two_lots and ways.has(:in_fee_column) and ways.has(:on_invoice) {
+      continue
+    }
+
+    for side in Side.all {
+      work.company(side).ledger.add(rows_of(trade, "A{at}", fee, side))
+    }
+
+    owed += 150 * (1000 + if ways.all(way => way == :not_at_all) { 0 } else { fee })
+  }
+
+  (seller, buyer) = balances(with_suggestions(with_fee_column(work)))
+  expect seller <= owed and buyer <= owed
+}
