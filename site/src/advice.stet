@@ -1,10 +1,11 @@
 // Suggests which side should make a correction.
 import time { Date }
-import ./books { Item, Statement }
+import ./books { Explained, Item, Statement }
 import ./corrections { Assignments, differences_in }
 import ./finding
 import ./layers { Layer }
 import ./line { Amount, Line, Ownership, Side, outward }
+import ./pairing
 import ./summary
 import ./tally { Tally }
 
@@ -55,7 +56,8 @@ fn side_out_of_step(lines: [Line], closing: Date, usual: Ownership) -> Side? {
   if try has_changed_hands(lines, closing, usual) { booked_by.other() } else { booked_by }
 }
 
-// What a document without a partner has in one side's books at the close.
+// What one side's books have at the close, and the other's don't: a document without a partner, or
+// more fees on an invoice.
 pub data Unpaired {
   item_id: Text,
   name: Text,
@@ -89,16 +91,19 @@ pub data Lookalike { own: Unpaired, other: Unpaired }
 
 // The nearest for each item that has any, by the item's id.
 pub fn lookalikes(statement: Statement) -> Map<Text, Lookalike> {
-  unpaired = statement.entries
-    .filter_map(entry => Unpaired.of(entry.item, statement.closing))
-    .sorted_by(one => (one.amount, one.item_id[..]))
+  unpaired = statement.entries.filter_map(entry => Unpaired.of(entry.item, statement.closing))
+  nearest_alike(unpaired, unpaired)
+}
+
+// For each of `owns`, the nearest of the other side's `candidates` that's like it.
+fn nearest_alike(owns: [Unpaired], candidates: [Unpaired]) -> Map<Text, Lookalike> {
   var by_amount = Map<(Side, Text), List<Unpaired>>()
-  for one in unpaired {
+  for one in candidates.sorted_by(one => (one.amount, one.item_id[..])) {
     by_amount.get_or_insert((one.side, one.currency), []).push(one)
   }
 
   var found = Map<Text, Lookalike>()
-  for own in unpaired {
+  for own in owns {
     others = by_amount.get((own.side.other(), own.currency)) else continue
     above = others.partition_point(other => other.amount < own.amount)
     neighbors = others[max(above - 1, 0)..min(above + 1, others.size)]
@@ -117,12 +122,90 @@ fn are_alike(a: Unpaired, b: Unpaired) -> Bool {
   i128(apart.units) * 100 <= i128(sellers.abs().units) * max_lookalike_percent
 }
 
+// A fee without a partner, and an invoice on which the other side's fees are greater by about as
+// much, may have one fee between them. This gives each its nearest, by the item's id.
+pub fn fee_lookalikes(statement: Statement) -> Map<Text, Lookalike> {
+  var alone = List<Unpaired>(), on_invoices = List<Unpaired>(), lots = List<Unpaired>()
+  for entry in statement.entries {
+    extra = extra_fees(entry, statement.closing) else continue
+    if is_lone_fee(entry.item) {
+      alone.push(extra)
+    } else if entry.item.lines.any(pairing.is_on_invoice) {
+      on_invoices.push(extra)
+      if extra.is_lot {
+        lots.push(Unpaired { ..extra, name: summary.main_line(entry.item.lines).reference })
+      }
+    }
+  }
+
+  on_invoices.append(with_totals(lots))
+  var found = nearest_alike(on_invoices, alone)
+  for id, lookalike in nearest_alike(alone, on_invoices) { found[id] = lookalike }
+  found
+}
+
+pub fn is_lone_fee(item: Item) -> Bool {
+  item.basis == :none_found and item.lines.all(line => line.goods.amount == 0)
+}
+
+// How much greater one side's fees are at the close, less what earlier corrections have settled.
+fn extra_fees(entry: Explained, closing: Date) -> Unpaired? {
+  lines = entry.item.lines
+  if lines.all(line => line.fees.amount == 0) { return none }
+
+  // If the totals agree, the other side has the fee in its goods.
+  charged = lines.filter(line => line.fees.amount != 0 and line.booked <= closing)
+  if not finding.has_one_currency(charged) or finding.diagnose(lines, closing) == :amounts_agree {
+    return none
+  }
+
+  now = Tally.at(lines, closing)
+  yen_left = now.fees_gap() - (entry.uncorrected.fees - entry.layers.fees)
+  if now.fees_agree() or now.fees_gap() == 0 or yen_left == 0 { return none }
+
+  side = if now.seller.fees.amount.abs() < now.buyer.fees.amount.abs() {
+    Side.buyer
+  } else {
+    Side.seller
+  }
+
+  extra = now.of(side).fees.amount - now.of(side.other()).fees.amount
+  Unpaired {
+    item_id: entry.item.id,
+    name: summary.name(entry.item),
+    is_lot: entry.item.lot is not none,
+    side,
+    amount: Amount.units(try Int.of(i128(extra.units) * yen_left / now.fees_gap())),
+    currency: charged[0].currency,
+  }
+}
+
+// One fee may cover all of an invoice's lots, so this gives each lot the total of them all.
+fn with_totals(lots: [Unpaired]) -> List<Unpaired> {
+  var totals = Map<(Text, Side), Amount>()
+  for lot in lots {
+    totals.get_or_insert((pairing.invoice_of_lot(lot.item_id), lot.side), 0) += lot.amount
+  }
+
+  lots.map(lot => Unpaired {
+    ..lot,
+    amount: totals[(Text(pairing.invoice_of_lot(lot.item_id)), lot.side)],
+  })
+}
+
+// Whether a layer has any of the item's difference in fees. Goods that are at sea, or booked late,
+// can have their fees with them.
+fn has_fees(entry: Explained, layer: Layer, closing: Date) -> Bool {
+  is_apart = entry.uncorrected.fees == Tally.at(entry.item.lines, closing).fees_gap()
+  layer == :fees or (layer != :exchange and not is_apart)
+}
+
 // A suggested side for each difference that has one, and hasn't been assigned.
 pub fn suggestions(statement: Statement, assigned: Assignments, usual: Ownership) -> Assignments {
   claim every difference, _ in result { not assigned.has(difference) }
   claim every difference, _ in result { difference.layer != :dispute }
 
-  held_back = lookalikes(statement)
+  (held_back, fees_held_back) = (lookalikes(statement), fee_lookalikes(statement))
   var suggested: Assignments = Map()
   for entry in statement.entries {
     // The other side may have it under another number, and would then book it twice.
@@ -130,6 +213,11 @@ pub fn suggestions(statement: Statement, assigned: Assignments, usual: Ownership
 
     for difference in differences_in(entry) {
       if assigned.has(difference) { continue }
+      if fees_held_back.has(entry.item.id)
+          and has_fees(entry, difference.layer, statement.closing) {
+        continue
+      }
+
       suggested[difference] =
         suggest(entry.item.lines, difference.layer, statement.closing, usual) else continue
     }

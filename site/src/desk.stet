@@ -55,6 +55,7 @@ pub live valid_sign_off: SignOff? = if @standing is :signed(signature) { signatu
 
 pub live stray_notes = notes.strays(@work.notes, @books.items)
 pub live lookalikes = advice.lookalikes(@statement)
+pub live fee_lookalikes = advice.fee_lookalikes(@statement)
 pub live suggestions = advice.suggestions(@statement, @work.assignments, @usual_ownership)
 
 // These include the differences that have been assigned already.

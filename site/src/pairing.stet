@@ -71,6 +71,11 @@ fn target(line: Line) -> Str {
 
 fn target_key(line: Line) -> Text { key_of(:invoice, target(line), line.currency) }
 
+// Whether a line is an invoice, or a fee that names one.
+pub fn is_on_invoice(line: Line) -> Bool {
+  line.kind == :invoice or (line.kind == :fee and not reference_key(line.applies_to).is_empty())
+}
+
 fn family(kind: Kind) -> Kind {
   if kind == :fee { :invoice } else { kind }
 }

@@ -270,7 +270,7 @@ fn document_row(entry: Explained, closing: Date) -> List<Cell> {
 }
 
 fn explanations(statement: Statement, work: Work) -> Section {
-  lookalikes = advice.lookalikes(statement)
+  (lookalikes, fee_lookalikes) = (advice.lookalikes(statement), advice.fee_lookalikes(statement))
   agreed = Agreed(statement)
   var rows = List<List<Cell>>()
   if agreed.is_shown {
@@ -279,11 +279,11 @@ fn explanations(statement: Statement, work: Work) -> Section {
 
   for entry in statement.entries {
     if agreed.has(entry) { continue }
-    lookalike = lookalikes.get(entry.item.id)
+    (lookalike, fee) = (lookalikes.get(entry.item.id), fee_lookalikes.get(entry.item.id))
     rows.push([
       :words(summary.name(entry.item)),
       :words(entry.item.basis.label),
-      :prose(story.tell_all(entry, statement.closing, work.usual_ownership, lookalike)),
+      :prose(story.tell_all(entry, statement.closing, work.usual_ownership, lookalike, fee)),
       :words(notes.on_item(work.notes, entry.item)),
     ])
   }

@@ -1,7 +1,7 @@
 // Says in words why an item's gap is what it is.
 import time { Date }
-import ./advice { Lookalike }
-import ./books { Applied, Explained }
+import ./advice { Lookalike, Unpaired }
+import ./books { Applied, Explained, Item }
 import ./finding { diagnose, has_one_currency, has_only_revaluations, has_payment }
 import ./layers { Layers, max_rate_spread_percent }
 import ./line { Amount, Line, Ownership, Side, revalued }
@@ -13,8 +13,9 @@ pub const of_agreed_balance =
   "These are the items from earlier months that have no difference left, and no new line."
 
 // What its lines say, and then what earlier months have done about it.
-pub fn tell_all(entry: Explained, closing: Date, usual: Ownership, lookalike: Lookalike?) -> Text {
+pub fn tell_all(entry: Explained, closing: Date, usual: Ownership, lookalike: Lookalike?, fee_lookalike: Lookalike?) -> Text {
   tell(entry.item.lines, entry.uncorrected, closing, usual, lookalike)
+    + (fee_lookalike.map(alike => possible_fee(entry.item, alike.other)) else "")
     + entry.earlier.map(earlier_correction).join("")
     + (summary.differs_since(entry).map(day => " Differing since {show.date(day)}.") else "")
 }
@@ -76,6 +77,17 @@ fn possible_partner(lookalike: Lookalike) -> Text {
   " It may be the {other.side.name}’s {other.name}, for {show.amount(other.amount, other.currency)}, "
     + "which has no partner either. So no correction is suggested."
     + if own.is_lot or other.is_lot { " To pair them, give both the same reference." } else { "" }
+}
+
+fn possible_fee(item: Item, other: Unpaired) -> Text {
+  amount = show.amount(other.amount, other.currency)
+  possibility = if advice.is_lone_fee(item) {
+    "It may be on {other.name}, where the {other.side.name}’s fees are greater by {amount}"
+  } else {
+    "The difference in fees may be the {other.side.name}’s {other.name}, for {amount}, which has no partner"
+  }
+
+  " {possibility}. So neither fee is suggested."
 }
 
 fn rates(layers: Layers) -> Text {

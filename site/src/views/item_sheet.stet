@@ -30,6 +30,7 @@ view ItemSheet(entry: Explained, on.close) {
   live lines = entry.item.lines
   live reference = summary.name(entry.item)
   live lookalike: Lookalike? = desk.lookalikes.get(entry.item.id)
+  live fee_lookalike: Lookalike? = desk.fee_lookalikes.get(entry.item.id)
   live voyage = summary.voyage(@lines)
 
   <dialog.Sheet side={:right} class="item-sheet" aria-label={@reference} on.close={on.close()}>
@@ -44,7 +45,7 @@ view ItemSheet(entry: Explained, on.close) {
       </button>
     </div>
     <p class="story">
-      {story.tell_all(entry, desk.closing, desk.work.usual_ownership, @lookalike)}
+      {story.tell_all(entry, desk.closing, desk.work.usual_ownership, @lookalike, @fee_lookalike)}
     </p>
     if @voyage.shipped is not none and @voyage.arrived is not none {
       <figure>

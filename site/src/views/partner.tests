@@ -66,3 +66,23 @@ test "two documents that may be one shipment name each other, and are left to th
   tab.click("INV-1 · USD 10,000.00 · 25 Mar")
   expect tab.texts(css(".difference .layer-chip")) == ["Disputes +¥15,000"]
 }
+
+test "two fees that may be one name each other, and either can be assigned by hand" {
+  sale = "Ref,Date,Ccy,Amount,Rate,Type,Applies to\nA,2026-03-05,USD,1000,150,,\n"
+  tab = open_tab("/")
+  tab.click("Ledgers")
+  tab.type("Seller’s ledger", "{sale}F-1,2026-03-09,USD,25,150,Fee,A")
+  tab.type("Buyer’s ledger", "{sale}FR-9,2026-03-09,USD,25,150,Fee,")
+  tab.click("Correct")
+  expect tab.is_visible("0 of 2 differences assigned") and tab.is_visible("Go to sign-off")
+  tab.click("Seller corrects A, Fees")
+  tab.click("Seller corrects FR-9, Fees")
+  expect tab.texts(css(".face-off strong")) == ["¥153,750", "¥0", "¥153,750"]
+
+  tab.click("A")
+  expect tab.texts(css(".story"))[0].contains("may be the buyer’s FR-9, for USD 25.00")
+  tab.click("Close")
+  tab.click("FR-9")
+  expect tab.texts(css(".story"))[0]
+    .contains("may be on A, where the seller’s fees are greater by USD 25.00")
+}
