@@ -1,10 +1,11 @@
 // A fee that one side has on an invoice, and the other under a number of its own.
 import ./advice
-import ./helpers { balances, go_on, march_with, statement_of, with_rows, with_suggestions }
-import ./layers { Layer, Layers }
+import ./helpers {
+  balances, explanations, go_on, march_with, statement_of, suggested, with_rows, with_suggestions,
+}
+import ./layers { Layers }
 import ./line { Side }
-import ./report { Report }
-import ./work { Work, Workpaper }
+import ./work { Work }
 
 const sale = "A;2026-03-05;USD;1000;150\n"
 const charge = "F-1;2026-03-09;USD;25;150;Fee;A\n"
@@ -17,20 +18,6 @@ fn with_fee_column(take work: Work) -> Work {
   }
 
   work
-}
-
-fn suggested(work: Work) -> List<(Side, Layer, Int)> {
-  with_suggestions(work).assignments.map((it, side) => (side, it.layer, it.yen))
-}
-
-// Each item's explanation in the report, by its name.
-fn explanations(work: Work) -> Map<Text, Text> {
-  report = Report(Workpaper(work), statement_of(work), 0)
-  table = report.details.last() else panic("it has explanations")
-  Map.of(table.rows, row => match (row[0], row[2]) {
-    (:words(name), :prose(told)) => (Text(name), Text(told))
-    else => panic("it's a name and an explanation")
-  })
 }
 
 test "a fee that both sides have booked is suggested to neither, in March or in April" {

@@ -3,6 +3,7 @@ import time { Date }
 import ./advice
 import ./books { Statement }
 import ./corrections { settle }
+import ./layers { Layer }
 import ./line { Amount, Line, Money, Side }
 import ./next_month
 import ./report { Report }
@@ -64,6 +65,20 @@ pub fn go_on(work: Work) -> Work { month_after(with_suggestions(work)) }
 pub fn balances(work: Work) -> (Int, Int) {
   settlement = settle(statement_of(work), work.assignments)
   (settlement.seller_balance, settlement.buyer_balance)
+}
+
+pub fn suggested(work: Work) -> List<(Side, Layer, Int)> {
+  with_suggestions(work).assignments.map((it, side) => (side, it.layer, it.yen))
+}
+
+// Each item's explanation in the report, by its name.
+pub fn explanations(work: Work) -> Map<Text, Text> {
+  report = Report(Workpaper(work), statement_of(work), 0)
+  table = report.details.last() else panic("it has explanations")
+  Map.of(table.rows, row => match (row[0], row[2]) {
+    (:words(name), :prose(told)) => (Text(name), Text(told))
+    else => panic("it's a name and an explanation")
+  })
 }
 
 pub fn pasted(take work: Work, seller: Str, buyer: Str) -> Work {
