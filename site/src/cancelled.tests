@@ -2,7 +2,8 @@
 import ./helpers {
   balances, explanations, go_on, march_with, statement_of, suggested, with_rows, with_suggestions,
 }
-import ./layers { Layers }
+import ./layers { Layers, explain }
+import ./line { Ownership, Side }
 import ./work { Work }
 
 const at_sea = "A;2026-03-25;USD;1000;150;;;2026-03-25;2026-04-06\n"
@@ -46,4 +47,110 @@ test "an invoice that's cancelled next month is in transit until then, and then 
   for work in [april, go_on(april)] {
     expect balances(work) == (0, 0) and layers_in(work) == [Layers {}]
   }
+}
+
+table When | day: Str {
+  early    | "03-10"
+  at_close | "03-31"
+  later    | "04-02"
+}
+
+table Voyage | dates: Str {
+  undated    | ";"
+  under_way  | "2026-03-25;2026-04-06"
+  over       | "2026-03-02;2026-03-09"
+}
+
+type Few = Int where 1 <= it <= 3
+
+data Row { booked: When, voyage: Voyage, hundreds: Few, is_dearer: Bool }
+
+fn Row.text(self, reference: Str, kind: Str, dollars: Int) -> Text {
+  rate = if @is_dearer { 152 } else { 150 }
+  "{reference};2026-{@booked.day};USD;{dollars};{rate};{kind};A;{@voyage.dates}\n"
+}
+
+type Notes = List<Row> where 1 <= it.size <= 3
+
+// The invoice is for whatever its notes come to, less its own side's fee.
+data Cancelled {
+  side: Side,
+  invoice: Row,
+  notes: Notes,
+  fee: Row?,
+  others_fee: Row?,
+  revalued_by: Side?,
+  usual: Ownership,
+}
+
+fn Cancelled.work(self) -> Work {
+  var work = Work { ..march_with("", ""), usual_ownership: @usual }
+  edit own = work.company(@side).ledger
+  own.add(
+    @invoice.text("A", "Invoice", @notes.sum(note => note.hundreds * 100) - (@fee?.hundreds else 0))
+  )
+  for at, note in @notes {
+    own.add(note.text("CN{at}", "Credit note", note.hundreds * 100))
+  }
+
+  if @fee is some(fee) { own.add(fee.text("F", "Fee", fee.hundreds)) }
+  if @others_fee is some(fee) {
+    work.company(@side.other()).ledger.add(fee.text("G", "Fee", fee.hundreds))
+  }
+
+  if @revalued_by is some(side) {
+    work.company(side).ledger.add("FX;2026-03-31;USD;;;Revaluation;A;;;200\n")
+  }
+
+  work
+}
+
+test "an invoice is cancelled once all of it is booked, and until then is its lines so far" (
+  drawn: Cancelled,
+) {
+  work = drawn.work()
+  statement = statement_of(work)
+  is_all_booked =
+    ([drawn.invoice] + drawn.notes).all(row => row.booked != :later) and drawn.fee?.booked != :later
+  if is_all_booked {
+    expect suggested(work).is_empty()
+    expect statement.totals == Layers { unresolved: statement.gap() }
+  } else {
+    expect statement.totals
+      == explain(work.books().lines.filter(line => line.booked <= work.closing), work.closing)
+
+    // The other side will never book it, so it isn't late in doing so.
+    expect suggested(work).all(((_, layer, _)) => layer != :unresolved)
+  }
+
+  expect statement.entries.size == 1
+  expect explanations(work)["A"].contains("cancelled") == is_all_booked
+}
+
+test "the other side's documents are treated as they are with a cancelled invoice set apart" (
+  drawn: Cancelled,
+  others: List<(Row, Bool)>,
+) {
+  // Each is 1% short of a round amount, and so may be like the invoice or a note, but isn't paired.
+  var work = drawn.work()
+  for at, (row, is_return) in others {
+    text = row.text("P{at}", if is_return { "Credit note" } else { "Invoice" }, row.hundreds * 99)
+    work.company(drawn.side.other()).ledger.add(text.replace(";A;", ";;"))
+  }
+
+  if work.books().items.any(item => item.basis == :amount) { return }
+  var apart = copy work
+  apart.choices.separate(
+    Set.of(drawn.work().books().items.flat_map(item => item.documents.map(key => key)))
+  )
+  expect apart.books().items.size == 1 + drawn.notes.size + others.size
+  expect about_others(work) == about_others(apart)
+}
+
+fn about_others(work: Work) -> List<Text> {
+  told = explanations(work).filter((name, _) => name.starts_with("P")).map((_, text) => Text(text))
+  told
+    + with_suggestions(work).assignments
+      .filter((difference, _) => difference.item_id.contains(":p"))
+      .map((difference, side) => "{difference.item_id} {side.name}")
 }
