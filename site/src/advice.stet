@@ -91,8 +91,28 @@ pub data Lookalike { own: Unpaired, other: Unpaired }
 
 // The nearest for each item that has any, by the item's id.
 pub fn lookalikes(statement: Statement) -> Map<Text, Lookalike> {
-  unpaired = statement.entries.filter_map(entry => Unpaired.of(entry.item, statement.closing))
-  nearest_alike(unpaired, unpaired)
+  unpaired = statement.entries.flat_map(entry => unpaired_in(entry.item, statement.closing))
+  var found = nearest_alike(unpaired, unpaired)
+  for entry in statement.entries {
+    if entry.item.basis != :credited or found.has(entry.item.id) { continue }
+    note = entry.item.documents.map(key => key).filter(key => found.has(key)).min() else continue
+    found[entry.item.id] = found[note]
+  }
+
+  found
+}
+
+// An invoice that's credited in full still has no partner in the other ledger, nor have its notes.
+fn unpaired_in(item: Item, closing: Date) -> List<Unpaired> {
+  if item.basis != :credited { return [Unpaired.of(item, closing) else return []] }
+
+  var parts = Map<Text, Item>()
+  for line in item.lines {
+    id = if line.kind == :credit_note { pairing.document_key(line) } else { item.id }
+    parts.get_or_insert(id, Item { id, basis: :none_found, lot: none, lines: [] }).lines.push(line)
+  }
+
+  parts.values().filter_map(part => Unpaired.of(part, closing))
 }
 
 // For each of `owns`, the nearest of the other side's `candidates` that's like it.
@@ -210,6 +230,7 @@ pub fn suggestions(statement: Statement, assigned: Assignments, usual: Ownership
   for entry in statement.entries {
     // The other side may have it under another number, and would then book it twice.
     if held_back.has(entry.item.id) { continue }
+    if entry.item.is_cancelled(statement.closing) { continue }
 
     for difference in differences_in(entry) {
       if assigned.has(difference) { continue }
@@ -218,8 +239,9 @@ pub fn suggestions(statement: Statement, assigned: Assignments, usual: Ownership
         continue
       }
 
+      lines = entry.item.lines_to_explain(statement.closing)
       suggested[difference] =
-        suggest(entry.item.lines, difference.layer, statement.closing, usual) else continue
+        suggest(lines, difference.layer, statement.closing, usual) else continue
     }
   }
 

@@ -3,7 +3,7 @@ import time { Date }
 import ./corrections { moved }
 import ./facts { booked_yen, is_lot_under_way, is_of_lot }
 import ./layers { Layer, Layers, explain, gap_is_difference_of_sides, is_within }
-import ./line { Line, Side, balance, exact_gap }
+import ./line { Line, Side, balance, exact_gap, gap }
 import ./lots
 import ./opening { Opening, Posted, carried_yen, reversed_moves }
 import ./pairing { Basis, Choices, Placement }
@@ -17,6 +17,22 @@ pub data Item {
   lot: Date?,
   lines: List<Line>,
   documents: Set<Text> = Set(),
+}
+
+// Whether it's an invoice that's credited in full, and its side has booked all of that.
+pub fn Item.is_cancelled(self, closing: Date) -> Bool {
+  if @basis != :credited { return false }
+  invoice = @lines.first_where(line => line.kind == :invoice) else return false
+  @lines.all(
+    line => line.booked <= closing or line.side != invoice.side or line.kind == :revaluation
+  )
+}
+
+// Later lines usually show how a difference ends. But a later credit note isn't the other side's
+// answer, so an invoice that's credited in full goes by what's booked so far, once anything is.
+pub fn Item.lines_to_explain(self, closing: Date) -> List<Line> {
+  if @basis != :credited or @lines.all(line => line.booked > closing) { return @lines }
+  @lines.filter(line => line.booked <= closing)
 }
 
 // `lines` includes those that came forward, and `agreed` is the total of the earlier ones that
@@ -192,7 +208,16 @@ fn Explained.take_off(edit self, posted: Posted) {
 
 fn explained(item: Item, closing: Date) -> Explained {
   claim result.layers.exact_total() == exact_gap(item.lines, closing)
-  claim result.layers == explain(result.item.lines, closing)
+
+  // Whatever is left of a cancelled invoice is unresolved, and until then it's its lines so far.
+  claim if item.basis != :credited or item.lot is not none {
+    result.layers == explain(result.item.lines, closing)
+  } else if item.is_cancelled(closing) {
+    result.layers == Layers { unresolved: result.layers.unresolved }
+  } else {
+    result.layers == explain(item.lines_to_explain(closing), closing)
+  }
+
   claim result.uncorrected == result.layers and result.earlier.is_empty()
   claim every side: Side {
     share_of_balance(result, side, closing) == booked_yen(item.lines, side, closing)
@@ -218,6 +243,7 @@ fn explained(item: Item, closing: Date) -> Explained {
   }
 
   proof gap_is_difference_of_sides(item.lines, closing)
+  if item.basis == :credited and item.lot is none { return as_credited(item, closing) }
   shipped = item.lot else return as_booked(item, closing)
   lines = item.lines.map(line => lots.with_own_dates(line, shipped))
   as_booked(Item { ..item, lines }, closing)
@@ -225,6 +251,16 @@ fn explained(item: Item, closing: Date) -> Explained {
 
 fn as_booked(take item: Item, closing: Date) -> Explained {
   layers = explain(item.lines, closing)
+  Explained { item, uncorrected: layers, layers }
+}
+
+fn as_credited(take item: Item, closing: Date) -> Explained {
+  layers = if item.is_cancelled(closing) {
+    Layers { unresolved: gap(item.lines, closing) }
+  } else {
+    explain(item.lines_to_explain(closing), closing)
+  }
+
   Explained { item, uncorrected: layers, layers }
 }
 

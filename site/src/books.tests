@@ -142,7 +142,12 @@ test "each decision by hand is followed, and loses no line" (
           else continue
         choices.separate(joined.documents)
         apart = Books(lines, choices)
-        expect joined.lines.all(line => item_of(apart, line).lines.size < joined.lines.size)
+        for line in joined.lines {
+          // An invoice that has lost its partner may be joined by the notes that cancel it.
+          item = item_of(apart, line)
+          kept = item.lines.filter(other => item.basis != :credited or joined.lines.has(other))
+          expect kept.size < joined.lines.size
+        }
       }
     }
 

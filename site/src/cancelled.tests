@@ -49,6 +49,40 @@ test "an invoice that's cancelled next month is in transit until then, and then 
   }
 }
 
+test "only that side's notes for that invoice and currency cancel it, and only all together" {
+  note = credit("CN-1", 1000)
+  (seller, buyer) = each(
+    (note.replace("USD", "EUR"), ""),
+    (note.replace(";A\n", ";B\n"), ""),
+    (note + credit("CN-2", 5), ""),
+    (note + "F-1;2026-03-25;USD;25;150;Fee;A", ""),
+    (credit("CN-1", 600) + credit("CN-1", 400).replace(";A\n", ";B\n"), ""),
+    ("", note),
+    (note, note),
+    (note, credit("DN-7", 1000)),
+    (note, "PO-7;2026-03-26;USD;1000;150"),
+  )
+  expect march_with(at_sea + seller, buyer).books().items.all(item => item.basis != :credited)
+}
+
+test "it's cancelled though it was set apart from the buyer's invoice of the same amount" {
+  var work = march_with(at_sea + credit("CN-1", 1000), "PO-7;2026-03-26;USD;1000;150")
+  work.choices.separate(work.books().items[0].documents)
+  expect layers_in(work) == [Layers {}, Layers { unresolved: -150_000 }]
+}
+
+test "the buyer's late booking of a cancelled invoice is paired with it" {
+  april = go_on(march_with(at_sea + credit("CN-1", 1000), ""))
+  work = with_rows(april, "", "{each("A", "PO-7")};2026-04-06;USD;1000;150")
+  expect layers_in(work) == [Layers {}, Layers { unresolved: -150_000 }]
+}
+
+test "a note that's like the buyer's holds back what's left of its invoice" {
+  rows = at_sea + credit("CN-1", 600) + credit("CN-2", 400, day: "04-03")
+  expect suggested(march_with(rows, "")) == [(:buyer, :transit, 60_000)]
+  expect suggested(march_with(rows, credit("DN-7", 590))).is_empty()
+}
+
 table When | day: Str {
   early    | "03-10"
   at_close | "03-31"

@@ -265,9 +265,10 @@ spec fn are_booked_by(items: [Carried], closing: Date) -> Bool {
   }
 }
 
+// An invoice that's credited in full is found afresh, since the other side may yet book it.
 fn pairs_in(item: Item) -> List<SignedPair> {
   var pairs = List<SignedPair>()
-  if item.basis is :none_found | :reference { return pairs }
+  if item.basis is :none_found | :reference | :credited { return pairs }
   for guest in item.documents {
     if guest != item.id {
       pairs.push(SignedPair { host: item.id, guest, basis: item.basis })

@@ -18,6 +18,7 @@ pub table Basis | label: Str {
   netted        | "Credit note netted"
   hand          | "Paired by hand"
   no_invoice    | "No invoice to join"
+  credited      | "Credited in full"
 }
 
 // What the accountant has decided, by the documents' keys. `pairs` is from the seller's to the
@@ -37,7 +38,7 @@ pub data Placement { document: Text, item_id: Text, basis: Basis, lot: Date? = n
 data Document { first: Line, side: Side?, seller_excess: Amount = 0, placement: Placement }
 
 // A fee goes with its invoice, but a credit note or a payment is a document of its own.
-fn document_key(line: Line) -> Text {
+pub fn document_key(line: Line) -> Text {
   reference = if line.kind == :fee { target(line) } else { line.reference }
   key_of(family(line.kind), reference, line.currency)
 }
@@ -212,6 +213,7 @@ fn pair_up(lines: [Line], choices: Choices, signed: [SignedPair]) -> List<Placem
   net_credit_notes(edit documents, choices)
   pair_alike(edit documents, choices, :currencies, reference_likeness)
   pair_alike(edit documents, choices, :amount, amount_likeness)
+  join_credited(edit documents, choices, lines, keys)
   var placements = keys.map(key => documents[key].placement)
   split_into_lots(edit placements, lines)
   placements
@@ -340,6 +342,37 @@ fn taken_off(invoice: Document, keys: [Text], documents: Map<Text, Document>) ->
 
   if count > 0 { return notes[..count] }
   [notes.first_where(key => documents[key].seller_excess == -invoice.seller_excess) else return []]
+}
+
+// One side may cancel an invoice that the other never booked. This comes after all the pairing, so
+// that it changes no other document's.
+fn join_credited(edit documents: Map<Text, Document>, choices: Choices, lines: [Line], keys: [Text]) {
+  var totals = Map<Text, Amount>(), for_several = Set<Text>()
+  for at, line in lines {
+    document = documents[keys[at]]
+    if not document.is_loose() or line.side != document.side { continue }
+    totals.get_or_insert(keys[at], 0) += line.amount()
+    if line.kind == :credit_note and target_key(line) != target_key(document.first) {
+      for_several.add(keys[at])
+    }
+  }
+
+  var notes = Map<Text, List<Text>>()
+  for key, _ in totals {
+    note = documents[key].first
+    if note.kind == :credit_note and not for_several.has(key) and is_loose_on(documents, target_key(note), note.side) {
+      notes.get_or_insert(target_key(note), []).push(key)
+    }
+  }
+
+  for invoice, credits in notes {
+    if documents[invoice].first.kind != :invoice { continue }
+    if totals[invoice] + credits.sum(key => totals[key]) != 0 { continue }
+
+    // Either of them alone may have been set apart from some other document.
+    if choices.kept_apart.has(invoice) and credits.any(key => choices.kept_apart.has(key)) { continue }
+    for key in credits { join(edit documents, invoice, key, :credited) }
+  }
 }
 
 // Pairs two loose documents that look alike, but only if no third one does.

@@ -14,10 +14,23 @@ pub const of_agreed_balance =
 
 // What its lines say, and then what earlier months have done about it.
 pub fn tell_all(entry: Explained, closing: Date, usual: Ownership, lookalike: Lookalike?, fee_lookalike: Lookalike?) -> Text {
-  tell(entry.item.lines, entry.uncorrected, closing, usual, lookalike)
+  lines = entry.item.lines_to_explain(closing)
+  told = if entry.item.is_cancelled(closing) {
+    cancellation(lines, entry.uncorrected, closing) + (lookalike.map(possible_partner) else "")
+  } else {
+    tell(lines, entry.uncorrected, closing, usual, lookalike)
+  }
+
+  told
     + (fee_lookalike.map(alike => possible_fee(entry.item, alike.other)) else "")
     + entry.earlier.map(earlier_correction).join("")
     + (summary.differs_since(entry).map(day => " Differing since {show.date(day)}.") else "")
+}
+
+fn cancellation(lines: [Line], layers: Layers, closing: Date) -> Text {
+  left = if layers.unresolved == 0 { "" } else { " That leaves {show.yen(layers.unresolved)}, which is unresolved." }
+  "The {summary.main_line(lines).side.name} has cancelled this invoice by crediting it in full.{left}"
+    + Side.all.map(side => revaluations(lines, side, closing)).join("")
 }
 
 fn earlier_correction(applied: Applied) -> Text {

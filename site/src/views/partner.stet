@@ -14,7 +14,7 @@ pub view Partner(item: Item) {
   match item.basis {
     :none_found => <PartnerSearch line={summary.main_line(item.lines)}/>
     :reference | :no_invoice => {}
-    :currencies | :amount | :netted | :hand => <button
+    :currencies | :amount | :netted | :hand | :credited => <button
       class="small separate"
       on.click={desk.separate(item)}
     >

@@ -86,3 +86,21 @@ test "two fees that may be one name each other, and either can be assigned by ha
   expect tab.texts(css(".story"))[0]
     .contains("may be on A, where the seller’s fees are greater by USD 25.00")
 }
+
+test "a cancelled invoice says so, and can be set apart from its credit note" {
+  headings = "Ref;Date;Ccy;Amount;Rate;Type;Applies to;Shipped;Arrived\n"
+  rows = "A;2026-03-25;USD;1000;150;;;2026-03-25;2026-04-06\nCN-1;2026-03-26;USD;1000;152;Credit note;A"
+  tab = open_tab("/")
+  tab.click("Ledgers")
+  tab.type("Seller’s ledger", headings + rows)
+  tab.type("Buyer’s ledger", headings)
+  tab.click("Reconcile")
+  tab.click("A")
+  expect tab.texts(css(".heading p, .story, .difference .layer-chip")) == [
+    "Invoice · Credited in full",
+    "The seller has cancelled this invoice by crediting it in full. That leaves −¥2,000, which is unresolved.",
+    "Unresolved −¥2,000",
+  ]
+  tab.click("These don’t belong together")
+  expect tab.texts(css(".difference .layer-chip")) == ["Goods in transit +¥150,000"]
+}
