@@ -6,7 +6,7 @@ import unicode
 import extra/undo
 import ./advice
 import ./agreed { Agreed }
-import ./books { Books, Item }
+import ./books { Item }
 import ./corrections { Difference, settle }
 import ./line { Line, Ownership, Side }
 import ./notes
@@ -14,7 +14,7 @@ import ./opening { Opening }
 import ./report { Report, Standing }
 import ./sample
 import ./timeline
-import ./work { SignOff, Work, Workpaper, may_close_on, read_in_month }
+import ./work { SignOff, Work, Workpaper, books_of, may_close_on, read_in_month }
 
 // Another tab's work would be lost to an Undo here, so it clears the history.
 live saved =
@@ -40,7 +40,7 @@ pub live closing = @work.closing
 pub live sold = read_in_month(@seller_text, :seller, @opening)
 pub live bought = read_in_month(@buyer_text, :buyer, @opening)
 pub live problem_count = @sold.problems.size + @bought.problems.size
-pub live books = Books(@sold.lines + @bought.lines, @choices, opening: @opening)
+pub live books = books_of(@sold, @bought, @choices, @opening)
 pub live has_figures = not @books.lines.is_empty() or @opening is not none
 pub live statement = @books.statement(@closing)
 pub live agreed = Agreed(@statement)

@@ -5,15 +5,17 @@ import ./cells { read_currency, read_date }
 import ./columns { Column }
 import ./line { Line, Side }
 import ./row { Problem, Row }
+import ./summary { Voyage }
 
 // A ledger's amounts and yen may each come to this much, which keeps every later sum in range.
 const max_volume = 1_000_000_000_000_000
 
-// `passed_over` is for overlap.stet, which moves lines there. `credits_have_minus` is how its rows
-// write credit notes and payments, if it has any.
+// overlap.stet moves lines to `passed_over`, and keeps in `new_dates` what they change of last
+// month's rows. `credits_have_minus` is how it writes credit notes and payments, if it has any.
 pub data Ledger {
   lines: List<Line> = [],
   passed_over: List<Line> = [],
+  new_dates: Map<Line, Voyage> = Map(),
   problems: List<Problem> = [],
   title_rows: Int = 0,
   ignored_headings: List<Text> = [],

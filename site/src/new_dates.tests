@@ -2,7 +2,7 @@
 import time { Date }
 import ./helpers { balances, explanations, go_on, march_with, statement_of, suggested, with_rows }
 import ./layers { Layers }
-import ./line { Side }
+import ./line { Line, Side }
 import ./work { Work }
 
 fn sale(arrived: Str, shipped: Str = "2026-03-25") -> Text {
@@ -38,6 +38,46 @@ test "a row is refused if the goods would then arrive before they're shipped" {
   april = pasted_again(sale("2026-05-05"), row)
   expect april.read_ledger(:seller).problems.map(problem => problem.line_number) == [2]
   expect statement_of(april).totals == Layers { transit: 150_000 }
+}
+
+fn dates_in(work: Work) -> List<Text> {
+  work.books().lines.map(
+    line => "{line.applies_to};{line.shipped.map(day => "{day}") else ""};{line.arrived.map(day => "{day}") else ""}"
+  )
+}
+
+test "nothing else of the row is taken, and the dates go back if it's taken out" {
+  var april = pasted_again(sale("2026-05-05"), "a;2026-03-25;USD;1000;150;;B;;2026-04-20;DAP")
+  april.seller.ledger = april.seller.ledger.replace(";Yen\n", ";Terms\n")
+  [before] = with_rows(april, "", "").books().lines else panic("it has March's line")
+  expect before.arrived == helpers.may(5)
+  expect april.books().lines == [Line { ..before, arrived: helpers.april(20) }]
+}
+
+test "rows that are alike are matched by shipment date first, in any order" {
+  (first, second) = (sale("2026-05-05", shipped: "2026-03-02"), sale("2026-05-05"))
+  (moved, arrived) = (sale("2026-05-05", shipped: "2026-03-28"), sale("2026-04-20"))
+  march = each(first + second, second + first)
+  expect dates_in(pasted_again(march, arrived)).sorted()
+    == [";2026-03-02;2026-05-05", ";2026-03-25;2026-04-20"]
+  expect dates_in(pasted_again(march, each(moved + arrived, arrived + moved))).sorted()
+    == [";2026-03-25;2026-04-20", ";2026-03-28;2026-05-05"]
+}
+
+test "rows that are alike keep their own voyages, if anything tells them apart" {
+  fee = "F;2026-03-25;USD;5;150;Fee"
+  march = "{fee};A;2026-03-02;2026-04-02\n{fee};B;2026-03-09;2026-04-09"
+  expect dates_in(pasted_again(march, "{fee};B;2026-03-01;2026-04-01"))
+    == ["A;2026-03-02;2026-04-02", "B;2026-03-01;2026-04-01"]
+  expect pasted_again(march, "{fee};;;2026-04-09").read_ledger(:seller).new_dates.is_empty()
+}
+
+test "a lot's correction follows it to a new shipment date, even one that another lot had" {
+  lots = "A;2026-03-20;USD;600;150;;;2026-03-10\nA;2026-03-20;USD;400;150;;;2026-03-17"
+  march = march_with(lots, "A;2026-03-25;USD;600;149\nA;2026-03-25;USD;400;148")
+  april = with_rows(go_on(march), lots.replace("03-17", "03-24").replace("03-10", "03-17"), "")
+  expect statement_of(april).entries.map(entry => (entry.item.lot, entry.layers))
+    == [(some(helpers.march(17)), Layers {}), (some(helpers.march(24)), Layers {})]
 }
 
 type Day = Int where 0 <= it <= 4

@@ -4,6 +4,7 @@ import ./corrections { Correction, Difference, moved }
 import ./facts { booked_yen }
 import ./line { Line, Side, balance }
 import ./pairing { SignedPair }
+import ./summary { Voyage }
 
 // A correction that stands, and the close at which it was signed. Its item's id is the key of the
 // document that it follows.
@@ -45,6 +46,34 @@ fn Carried.brought_lines(self) -> List<Line> {
   @lines.map(line => @brought(line))
 }
 
+// A lot is known by its shipment date, so its corrections have to follow it to the new one.
+fn Carried.with_dates(self, dates: Map<Line, Voyage>) -> Carried {
+  claim result.lines == @lines.map(line => redated(line, dates))
+  claim every side: Side {
+    every closing: Date { carried_yen(result, side, closing) == carried_yen(self, side, closing) }
+  }
+
+  lines = @lines.map(line => redated(line, dates))
+  posted = @posted.map(one => {
+    main = summary.main_line(@lines)
+    var followed = one
+    if pairing.lot_key_of(main) == one.correction.difference.item_id and pairing.lot_key_of(redated(main, dates)) is some(key) {
+      followed.correction.difference.item_id = key
+    }
+
+    followed
+  })
+
+  Carried { ..self, lines, posted }
+}
+
+fn redated(line: Line, dates: Map<Line, Voyage>) -> Line {
+  claim result == Line { ..line, shipped: result.shipped, arrived: result.arrived }
+
+  voyage = dates.get(line) else return line
+  Line { ..line, shipped: voyage.shipped, arrived: voyage.arrived }
+}
+
 // `agreed` is the total of the items whose lines no longer come forward, and `correction_rows` are
 // those that the signed month passed over. `credits_have_minus` is how each side has written its
 // credit notes and payments, if it has had any.
@@ -84,6 +113,16 @@ pub fn Opening.lines(self) -> List<Line> {
   }
 
   lines
+}
+
+// The same, with the dates that this month's ledgers have given some of its lines.
+pub fn Opening.with_dates(self, dates: Map<Line, Voyage>) -> Opening {
+  // New dates move neither balance.
+  claim result == Opening { ..self, items: result.items }
+  claim every side: Side { result.exact_balance(side) == @exact_balance(side) }
+  claim if @is_all_booked_by(@closing) { result.is_all_booked_by(@closing) }
+
+  Opening { ..self, items: @items.map(item => item.with_dates(dates)) }
 }
 
 // The rows of one side that the signed month counted, or passed over as corrections. An item with a

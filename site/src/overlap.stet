@@ -6,6 +6,7 @@ import ./opening { Opening }
 import ./pairing
 import ./row { Problem }
 import ./show
+import ./summary { Voyage }
 
 pub fn sift(take ledger: Ledger, side: Side, opening: Opening?) -> Ledger {
   // Each line is still one line, or is passed over, or is a problem.
@@ -17,10 +18,7 @@ pub fn sift(take ledger: Ledger, side: Side, opening: Opening?) -> Ledger {
 
   var moves = Map<Int, Int>()
   if opening is some(signed) {
-    // A row that's the same in every cell goes first, since one that's only like it may be new.
-    var known = signed.known_rows(side)
-    pass_over(edit ledger, edit known, line => Line { ..line, number: 0, origin: :this_month })
-    pass_over(edit ledger, edit known, likeness)
+    pass_over(edit ledger, signed.known_rows(side))
     moves = counts_of(signed.moves(side))
   }
 
@@ -66,25 +64,104 @@ fn likeness(line: Line) -> Likeness {
   }
 }
 
-// Passes over each line that has the key of a known row, and takes that row out of `known`.
-fn pass_over<K: Key + Owned + Copy>(
-  edit ledger: Ledger,
-  edit known: List<Line>,
-  key: fn(Line) -> K,
-) {
+// Passes over each line that repeats a known row, and keeps any new dates that it gives that row.
+fn pass_over(edit ledger: Ledger, known: [Line]) {
   claim every number: Int { mentions(ledger, number) == mentions(old ledger, number) }
 
-  var rows = Map<K, List<Line>>()
-  for row in known { rows.get_or_insert(key(row), []).push(row) }
-  for line in replace(edit ledger.lines, []) {
-    if edit rows.get(key(line)) is some(same) and same.pop() is not none {
-      ledger.passed_over.push(line)
-    } else {
+  lines = replace(edit ledger.lines, [])
+  repeated = repeated_rows(lines, known)
+  for at, line in lines {
+    row = repeated.get(at) else {
       ledger.lines.push(line)
+      continue
+    }
+
+    latest = Voyage {
+      shipped: line.shipped else row.shipped,
+      arrived: line.arrived else row.arrived,
+    }
+
+    if line.kind == :correction or (latest.shipped, latest.arrived) == (row.shipped, row.arrived) {
+      ledger.passed_over.push(line)
+    } else if latest.shipped is some(start) and latest.arrived is some(end) and end < start {
+      message = "With last month’s dates, it arrives on {show.date(end)}, before it’s shipped on {show.date(start)}."
+      ledger.problems.push(Problem { line_number: line.number, message })
+    } else {
+      ledger.new_dates[row] = latest
+      ledger.passed_over.push(line)
+    }
+  }
+}
+
+// What else two rows that are alike may have in common. The closest are matched first, since a row
+// that's only like a known one may be new, or may have another's voyage.
+table Closeness    | shipped: Bool | arrived: Bool | other_cells: Bool {
+  identical        | true          | true          | true
+  but_for_arrival  | true          | false         | true
+  same_voyage      | true          | true          | false
+  same_shipment    | true          | false         | false
+  but_for_shipment | false         | true          | true
+  but_for_voyage   | false         | false         | true
+  same_arrival     | false         | true          | false
+  only_alike       | false         | false         | false
+}
+
+fn Closeness.key(self, line: Line) -> (Date?, Date?, Line?) {
+  (
+    if @shipped { line.shipped } else { none },
+    if @arrived { line.arrived } else { none },
+    if @other_cells {
+      Line { ..line, number: 0, origin: :this_month, shipped: none, arrived: none }
+    } else {
+      none
+    },
+  )
+}
+
+// The known rows that have one likeness, and the positions of the pasted lines that have it.
+data Alike { rows: List<Line> = [], pasted: List<Int> = [] }
+
+// The known row that each line repeats, one for one, by the line's position.
+fn repeated_rows(lines: [Line], known: [Line]) -> Map<Int, Line> {
+  var groups = Map<Likeness, Alike>()
+  for row in known { groups.get_or_insert(likeness(row), Alike {}).rows.push(row) }
+  for at, line in lines {
+    if edit groups.get(likeness(line)) is some(alike) { alike.pasted.push(at) }
+  }
+
+  var repeated = Map<Int, Line>()
+  for _, edit alike in groups {
+    alike.pasted.sort_by(at => voyage_order(lines[at]))
+    for closeness in Closeness.all {
+      if alike.pasted.is_empty() or alike.rows.is_empty() { break }
+
+      // Those that are equally close go in the order of their voyages.
+      var free = Map<(Date?, Date?, Line?), List<Line>>()
+      for row in alike.rows.sorted_by(voyage_order).reversed() {
+        free.get_or_insert(closeness.key(row), []).push(row)
+      }
+
+      for at in alike.pasted {
+        if edit free.get(closeness.key(lines[at])) is some(same) and same.pop() is some(row) {
+          repeated[at] = row
+        }
+      }
+
+      alike.pasted.retain(at => not repeated.has(at))
+      alike.rows = free.values().flat_map(left => left)
     }
   }
 
-  known = rows.values().flat_map(left => left)
+  repeated
+}
+
+fn voyage_order(line: Line) -> (Bool, Date, Bool, Date) {
+  (
+    line.shipped is not none,
+    line.shipped else line.booked,
+    line.arrived is not none,
+    line.arrived else line.booked,
+  )
 }
 
 fn counts_of(moves: [Int]) -> Map<Int, Int> {

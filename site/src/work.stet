@@ -44,8 +44,16 @@ pub fn Work.read_ledger(self, side: Side) -> Ledger {
   read_in_month(@company(side).ledger, side, @opening)
 }
 
+pub fn books_of(sold: Ledger, bought: Ledger, choices: Choices, opening: Opening?) -> Books {
+  var dates = copy sold.new_dates
+  for row, voyage in bought.new_dates { dates[row] = voyage }
+  lines = sold.lines + bought.lines
+  if dates.is_empty() { return Books(lines, choices, opening: opening) }
+  Books(lines, choices, opening: opening.map(signed => signed.with_dates(dates)))
+}
+
 pub fn Work.books(self) -> Books {
-  Books(@read_ledger(:seller).lines + @read_ledger(:buyer).lines, @choices, opening: @opening)
+  books_of(@read_ledger(:seller), @read_ledger(:buyer), @choices, @opening)
 }
 
 pub fn Work.company(self, side: Side) -> edit Company {

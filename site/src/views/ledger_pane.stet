@@ -92,6 +92,11 @@ view Report(ledger: Ledger) {
         "Passed over as counted already: {ledger.passed_over.size.with_noun("row", "rows")}"
       </p>
     }
+    if not ledger.new_dates.is_empty() {
+      <p class="status warning">
+        "Brought new shipment or arrival dates: {ledger.new_dates.size.with_noun("row", "rows")}"
+      </p>
+    }
     if @late_count > 0 {
       <p class="status warning">
         "{@late_count.with_noun("late entry", "late entries")}, dated on or before the signed close"

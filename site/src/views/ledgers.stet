@@ -60,7 +60,7 @@ view Agreement() {
     }
     <p class="notice">
       "This month opens at the balances that were signed for {show.date(signed.closing)}. Paste the rows "
-      "that were booked after that. Any that last month counted are passed over."
+      "that were booked after that. Any that last month counted are passed over, but for new shipment and arrival dates."
     </p>
   }
 }

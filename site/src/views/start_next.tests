@@ -138,6 +138,18 @@ test "each ledger says how many rows it passed over, and how many are late" {
   ]
 }
 
+test "a ledger says how many rows brought new dates, and the figures follow them" {
+  sale = "A;2026-03-25;USD;1000;150;;;2026-03-25;"
+  april = go_on(march_with("{sale}2026-05-05", ""))
+  tab = open_on(Workpaper(with_rows(april, "{sale}2026-04-20", "")))
+  expect tab.texts(css(".chips .layer-chip")) == ["Unresolved +¥150,000"]
+  tab.click("Ledgers")
+  expect tab.texts(css(".ledger-seller .report p")) == [
+    "Passed over as counted already: 1 row",
+    "Brought new shipment or arrival dates: 1 row",
+  ]
+}
+
 test "a payment that bounces in the next month is refused, and stops the sign-off" {
   paid = "A;2026-03-05;USD;1000;150\nP-1;2026-03-27;USD;-1000;150;Payment"
   bounce = "P-1R;2026-04-02;USD;1000;150;Payment"
