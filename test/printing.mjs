@@ -85,6 +85,16 @@ function inspect(width) {
     if (range.getBoundingClientRect().right > edge + 0.5) faults.push(`cut off: ${box.textContent}`);
   }
 
+  const texts = document.createTreeWalker(document.body, NodeFilter.SHOW_TEXT);
+  while (texts.nextNode()) {
+    for (const figure of texts.currentNode.data.matchAll(/[+−]?(¥|\b(USD|JPY) )[\d,.]*\d/g)) {
+      range.setStart(texts.currentNode, figure.index);
+      range.setEnd(texts.currentNode, figure.index + figure[0].length);
+      const lines = new Set([...range.getClientRects()].map((piece) => Math.round(piece.top)));
+      if (lines.size > 1) faults.push(`split: ${figure[0]}`);
+    }
+  }
+
   const table = [...document.querySelectorAll("h2")].find((title) => title.textContent === "Documents");
   const rows = [...table.nextElementSibling.rows].slice(1);
   return {
@@ -115,7 +125,45 @@ async function print(title, work) {
 
 const company = (rows, name = "") => ({ name, ledger: headings + rows });
 
-async function checkAll() {
+// A later month, so that it has every table. Each layer has a figure of about this many digits, and
+// the reference is also in the names, a note and an explanation.
+function everyTable(reference, count, digits) {
+  const size = 10 ** (digits - 1), dollars = size / 100;
+  const difference = { item_id: "", layer: "transit", yen: -size };
+  const rows = (name, amount, rest = "100") => `${name};2026-03-05;USD;${amount};${rest}\n`;
+  return {
+    seller: company(
+      rows(`${reference}1`, 1).repeat(count) + rows("B", dollars) + rows("C", dollars) +
+        rows(`${reference}2`, (dollars * 99) / 100) + `${reference}3;2026-02-20;JPY;5\n`,
+      reference,
+    ),
+    buyer: company(
+      rows(`${reference}1`, 1).repeat(count) + rows("B", (dollars * 11) / 10) + rows("C", dollars, "110") +
+        rows(`${reference}4`, dollars) + rows("D", dollars / 2, "100;;;2026-03-05;2026-04-05") +
+        rows("F", dollars / 4, "100;Fee") + `X;2026-03-31;USD;${-dollars / 5};100\n`,
+      reference,
+    ),
+    notes: { "invoice:b:USD": `${reference} `.repeat(3) + `Ask for −¥${size.toLocaleString("en")}. `.repeat(9) },
+    opening: {
+      closing: "2026-02-28",
+      agreed: -size,
+      reversals: [{ name: reference, reversed: { difference, side: "buyer" } }],
+    },
+  };
+}
+
+async function checkEveryKind() {
+  for (const reference of ["INV-", "W".repeat(120), "請求書".repeat(40), "9".repeat(1000), "a b ".repeat(30)]) {
+    for (const count of [1, 200]) {
+      for (const digits of [5, 8, 11, 15]) {
+        const title = `${count} rows of ${reference.slice(0, 6)}, with ${digits} digits`;
+        assert.equal((await print(title, everyTable(reference, count, digits))).length, 10);
+      }
+    }
+  }
+}
+
+async function checkManyRows() {
   const long = "A1".repeat(60);
   for (const [reference, count] of [["INV-2026-0301", 15], ["INV-2026-0301", 200], [long, 15]]) {
     const documents = await print(`${count} rows of ${reference.slice(0, 13)}`, {
@@ -143,7 +191,8 @@ try {
   await send("Emulation.setDeviceMetricsOverride", {
     width: paperWidth, height: 688, deviceScaleFactor: 1, mobile: false,
   });
-  await checkAll();
+  await checkManyRows();
+  await checkEveryKind();
 } finally {
   sessionId = undefined;
   await Promise.all([once(chromium, "exit"), send("Browser.close")]);
