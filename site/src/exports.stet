@@ -70,14 +70,63 @@ fn section_html(section: Section) -> Html {
   }
 
   rows = section.rows.map(row => row_html(row))
-  "<h2>{section.title}</h2><table><thead><tr>{headings}</tr></thead><tbody>{rows}</tbody></table>"
+  """
+    <h2>{section.title}</h2><table class='details' style='--ems: {least_width(section)}'>
+    <thead><tr>{headings}</tr></thead><tbody>{rows}</tbody></table>
+    """
 }
 
-fn row_html(row: [Cell]) -> Html { "<tr>{row.map(cell_html)}</tr>" }
-
-fn cell_html(cell: Cell) -> Html {
-  match cell {
-    :words(text) | :prose(text) => "<td>{text}</td>"
-    :yen(value) => "<td class='yen'>{show.yen(value)}</td>"
+// In ems. Words can wrap and figures can't, so a table of long figures is set smaller to fit.
+fn least_width(section: Section) -> Int {
+  var characters = List.filled(section.headings.size, 10)
+  for row in section.rows {
+    for at, cell in row {
+      characters[at] =
+        max(characters[at], if cell is :yen(value) { show.yen(value).char_count() } else { 14 })
+    }
   }
+
+  // A digit is under two thirds of an em, and each cell has an em of padding.
+  (characters.sum() * 2).ceil_div(3) + characters.size
+}
+
+// Beside a row's figures, its words are only names.
+fn row_html(row: [Cell]) -> Html {
+  has_figures = row.any(cell => cell is :yen(_))
+  cells: List<Html> = row.map(cell => match cell {
+    :words(text) | :prose(text) if has_figures => "<td>{text}</td>"
+    :words(text) | :prose(text) => "<td>{with_whole_figures(text)}</td>"
+    :yen(value) => "<td class='yen'>{show.yen(value)}</td>"
+  })
+
+  "<tr>{cells}</tr>"
+}
+
+// A line could otherwise break after a figure's sign or its currency.
+fn with_whole_figures(text: Str) -> List<Html> {
+  var pieces = List<Text>()
+  for word in text.split(' ') {
+    if edit pieces.last() is some(last) and is_figure("{last} {word}") {
+      last.add(" {word}")
+    } else {
+      pieces.push(word)
+    }
+  }
+
+  var parts = List<Html>()
+  for at, piece in pieces {
+    if at > 0 { parts.push(" ") }
+    parts.push(if is_figure(piece) { "<span class='figure'>{piece}</span>" } else { "{piece}" })
+  }
+
+  parts
+}
+
+// One that's longer than any sum can be is a reference, and has to wrap.
+fn is_figure(text: Str) -> Bool {
+  unsigned = text.strip_prefix("−") else text.strip_prefix("+") else text
+  (code, amount) = unsigned.cut(' ')
+  is_code = code.size == 3 and code.bytes.all(byte => byte is 'A'..='Z')
+  digits = (if is_code { amount } else { unsigned.strip_prefix("¥") }) else return false
+  1 <= digits.size <= 30 and digits.bytes.all(byte => byte is '0'..='9' | ',' | '.')
 }

@@ -97,7 +97,8 @@ fn printed_rows(report: Report) -> List<Text> {
     text.add(match tag {
       "/td" | "/th" => "|"
       "/tr" | "/p" | "/h1" | "/h2" => "\n"
-      else => words.trim().replace("&lt;", "<").replace("&gt;", ">").replace("&amp;", "&")
+      else =>
+        words.replace("\n", "").replace("&lt;", "<").replace("&gt;", ">").replace("&amp;", "&")
     })
   }
 

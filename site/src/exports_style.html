@@ -12,5 +12,9 @@
   th, td { padding: .35em .5em; text-align: left; vertical-align: top }
   th { background: #f5f1e8; vertical-align: bottom }
   .yen { text-align: right; font-variant-numeric: tabular-nums }
-  td:first-child, td.yen { white-space: nowrap }
+  td.yen, .figure { white-space: nowrap }
+  p, .details td { overflow-wrap: anywhere }
+  .details { font-size: min(12px, 269mm / var(--ems)) }
+  .details td:not(.yen) { min-width: 9em }
+  @media print { body { padding: 0 } }
 </style>
