@@ -50,14 +50,17 @@ fn Carried.brought_lines(self) -> List<Line> {
 fn Carried.with_dates(self, dates: Map<Line, Voyage>) -> Carried {
   claim result.lines == @lines.map(line => redated(line, dates))
   claim every side: Side {
-    every closing: Date { carried_yen(result, side, closing) == carried_yen(self, side, closing) }
+    every closing: Date {
+      carried_yen(result, side, closing) == carried_yen(self, side, closing)
+    }
   }
 
   lines = @lines.map(line => redated(line, dates))
   posted = @posted.map(one => {
     main = summary.main_line(@lines)
     var followed = one
-    if pairing.lot_key_of(main) == one.correction.difference.item_id and pairing.lot_key_of(redated(main, dates)) is some(key) {
+    if pairing.lot_key_of(main) == one.correction.difference.item_id
+        and pairing.lot_key_of(redated(main, dates)) is some(key) {
       followed.correction.difference.item_id = key
     }
 

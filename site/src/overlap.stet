@@ -71,6 +71,11 @@ fn pass_over(edit ledger: Ledger, known: [Line]) {
   lines = replace(edit ledger.lines, [])
   repeated = repeated_rows(lines, known)
   for at, line in lines {
+    invariant every number: Int {
+      mentions(ledger, number) + lines[at..].count(rest => rest.number == number)
+        == mentions(old ledger, number)
+    }
+
     row = repeated.get(at) else {
       ledger.lines.push(line)
       continue

@@ -346,7 +346,12 @@ fn taken_off(invoice: Document, keys: [Text], documents: Map<Text, Document>) ->
 
 // One side may cancel an invoice that the other never booked. This comes after all the pairing, so
 // that it changes no other document's.
-fn join_credited(edit documents: Map<Text, Document>, choices: Choices, lines: [Line], keys: [Text]) {
+fn join_credited(
+  edit documents: Map<Text, Document>,
+  choices: Choices,
+  lines: [Line],
+  keys: [Text],
+) {
   var totals = Map<Text, Amount>(), for_several = Set<Text>()
   for at, line in lines {
     document = documents[keys[at]]
@@ -360,7 +365,9 @@ fn join_credited(edit documents: Map<Text, Document>, choices: Choices, lines: [
   var notes = Map<Text, List<Text>>()
   for key, _ in totals {
     note = documents[key].first
-    if note.kind == :credit_note and not for_several.has(key) and is_loose_on(documents, target_key(note), note.side) {
+    if note.kind == :credit_note
+        and not for_several.has(key)
+        and is_loose_on(documents, target_key(note), note.side) {
       notes.get_or_insert(target_key(note), []).push(key)
     }
   }
@@ -370,7 +377,10 @@ fn join_credited(edit documents: Map<Text, Document>, choices: Choices, lines: [
     if totals[invoice] + credits.sum(key => totals[key]) != 0 { continue }
 
     // Either of them alone may have been set apart from some other document.
-    if choices.kept_apart.has(invoice) and credits.any(key => choices.kept_apart.has(key)) { continue }
+    if choices.kept_apart.has(invoice) and credits.any(key => choices.kept_apart.has(key)) {
+      continue
+    }
+
     for key in credits { join(edit documents, invoice, key, :credited) }
   }
 }

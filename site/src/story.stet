@@ -13,7 +13,13 @@ pub const of_agreed_balance =
   "These are the items from earlier months that have no difference left, and no new line."
 
 // What its lines say, and then what earlier months have done about it.
-pub fn tell_all(entry: Explained, closing: Date, usual: Ownership, lookalike: Lookalike?, fee_lookalike: Lookalike?) -> Text {
+pub fn tell_all(
+  entry: Explained,
+  closing: Date,
+  usual: Ownership,
+  lookalike: Lookalike?,
+  fee_lookalike: Lookalike?,
+) -> Text {
   lines = entry.item.lines_to_explain(closing)
   told = if entry.item.is_cancelled(closing) {
     cancellation(lines, entry.uncorrected, closing) + (lookalike.map(possible_partner) else "")
@@ -28,7 +34,12 @@ pub fn tell_all(entry: Explained, closing: Date, usual: Ownership, lookalike: Lo
 }
 
 fn cancellation(lines: [Line], layers: Layers, closing: Date) -> Text {
-  left = if layers.unresolved == 0 { "" } else { " That leaves {show.yen(layers.unresolved)}, which is unresolved." }
+  left = if layers.unresolved == 0 {
+    ""
+  } else {
+    " That leaves {show.yen(layers.unresolved)}, which is unresolved."
+  }
+
   "The {summary.main_line(lines).side.name} has cancelled this invoice by crediting it in full.{left}"
     + Side.all.map(side => revaluations(lines, side, closing)).join("")
 }

@@ -89,7 +89,8 @@ test "two fees that may be one name each other, and either can be assigned by ha
 
 test "a cancelled invoice says so, and can be set apart from its credit note" {
   headings = "Ref;Date;Ccy;Amount;Rate;Type;Applies to;Shipped;Arrived\n"
-  rows = "A;2026-03-25;USD;1000;150;;;2026-03-25;2026-04-06\nCN-1;2026-03-26;USD;1000;152;Credit note;A"
+  rows =
+    "A;2026-03-25;USD;1000;150;;;2026-03-25;2026-04-06\nCN-1;2026-03-26;USD;1000;152;Credit note;A"
   tab = open_tab("/")
   tab.click("Ledgers")
   tab.type("Seller’s ledger", headings + rows)

@@ -1,6 +1,8 @@
 import json
 import test_tabs { BrowserTab, css, open_tab }
-import ../helpers { april_rows, example_april, go_on, march_with, month_after, signed, with_rows, with_suggestions }
+import ../helpers {
+  april_rows, example_april, go_on, march_with, month_after, signed, with_rows, with_suggestions,
+}
 import ../sample
 
 with test_tabs
@@ -144,10 +146,8 @@ test "a ledger says how many rows brought new dates, and the figures follow them
   tab = open_on(Workpaper(with_rows(april, "{sale}2026-04-20", "")))
   expect tab.texts(css(".chips .layer-chip")) == ["Unresolved +¥150,000"]
   tab.click("Ledgers")
-  expect tab.texts(css(".ledger-seller .report p")) == [
-    "Passed over as counted already: 1 row",
-    "Brought new shipment or arrival dates: 1 row",
-  ]
+  expect tab.texts(css(".ledger-seller .report p"))
+    == ["Passed over as counted already: 1 row", "Brought new shipment or arrival dates: 1 row"]
 }
 
 test "a payment that bounces in the next month is refused, and stops the sign-off" {
