@@ -26,7 +26,7 @@ test "an invoice and the credit notes that cancel it are one item, with nothing 
 test "any yen that are left are unresolved" {
   work = march_with(at_sea + credit("CN-1", 1000, rate: 152) + reissued, reissued)
   expect layers_in(work) == [Layers { unresolved: -2000 }, Layers {}] and suggested(work).is_empty()
-  expect explanations(work)["A"].ends_with(" in full. That leaves −¥2,000, which is unresolved.")
+  expect explanations(work)["A"].ends_with(" in full. The ¥2,000 that’s left is unresolved.")
 }
 
 test "a credit note for less than the invoice doesn't cancel it" {

@@ -37,7 +37,7 @@ fn cancellation(lines: [Line], layers: Layers, closing: Date) -> Text {
   left = if layers.unresolved == 0 {
     ""
   } else {
-    " That leaves {show.yen(layers.unresolved)}, which is unresolved."
+    " The {show.yen(layers.unresolved.abs())} that’s left is unresolved."
   }
 
   "The {summary.main_line(lines).side.name} has cancelled this invoice by crediting it in full.{left}"

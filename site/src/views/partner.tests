@@ -99,7 +99,7 @@ test "a cancelled invoice says so, and can be set apart from its credit note" {
   tab.click("A")
   expect tab.texts(css(".heading p, .story, .difference .layer-chip")) == [
     "Invoice · Credited in full",
-    "The seller has cancelled this invoice by crediting it in full. That leaves −¥2,000, which is unresolved.",
+    "The seller has cancelled this invoice by crediting it in full. The ¥2,000 that’s left is unresolved.",
     "Unresolved −¥2,000",
   ]
   tab.click("These don’t belong together")
