@@ -225,6 +225,13 @@ pub fn suggestions(statement: Statement, assigned: Assignments, usual: Ownership
   claim every difference, _ in result { not assigned.has(difference) }
   claim every difference, _ in result { difference.layer != :dispute }
 
+  // Nobody is told to correct a cancelled invoice.
+  claim every difference, _ in result {
+    any entry in statement.entries {
+      entry.item.id == difference.item_id and not entry.item.is_cancelled(statement.closing)
+    }
+  }
+
   (held_back, fees_held_back) = (lookalikes(statement), fee_lookalikes(statement))
   var suggested: Assignments = Map()
   for entry in statement.entries {

@@ -31,6 +31,15 @@ pub fn Item.is_cancelled(self, closing: Date) -> Bool {
 // Later lines usually show how a difference ends. But a later credit note isn't the other side's
 // answer, so an invoice that's credited in full goes by what's booked so far, once anything is.
 pub fn Item.lines_to_explain(self, closing: Date) -> List<Line> {
+  claim every line in @lines {
+    if line.booked <= closing { result.has(line) }
+  }
+
+  claim every line in result { @lines.has(line) }
+  claim if @basis == :credited and any line in @lines { line.booked <= closing } {
+    every line in result { line.booked <= closing }
+  }
+
   if @basis != :credited or @lines.all(line => line.booked > closing) { return @lines }
   @lines.filter(line => line.booked <= closing)
 }
