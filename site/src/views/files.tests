@@ -61,3 +61,17 @@ test "any other file is refused with a sentence, and the work stays as it was" {
   expect tab.has_text(css(".toast"), "That isn’t a whole file of work that this page saved")
   expect tab.stored(:local, "workpaper") == before and not tab.is_disabled("Undo")
 }
+
+// The page signed and saved these on 9 January 2027. Don't write them again: if one no longer opens
+// as signed, then nor does the work that people have signed.
+const signed_files = embed "../signed_files/"
+
+test "the files that an earlier version signed open as signed, and offer the next month" {
+  expect signed_files.size == 4
+  (_, bytes) = signed_files[each(0..4)]
+  tab = open_tab("/")
+  open_file(tab, bytes)
+  tab.click("Sign off")
+  expect tab.texts(css(".stage")) == ["Signed off on 9 Jan 2027 by Sato"]
+  expect tab.is_visible("Start next month")
+}
