@@ -4,30 +4,14 @@ import ./books { Explained, Item, Statement }
 import ./corrections { Assignments, differences_in }
 import ./finding
 import ./layers { Layer }
-import ./line { Amount, Line, Ownership, Side, outward }
+import ./line { Amount, Line, Ownership, Side }
+import ./ownership { has_changed_hands }
 import ./pairing
 import ./summary
 import ./tally { Tally }
 
 // Two amounts may be one shipment's if they differ by no more than this much of the seller's.
 const max_lookalike_percent = 5
-
-// The lines' own terms come before the companies' `usual` ones. It's none if they contradict.
-pub fn agreed_ownership(lines: [Line], usual: Ownership) -> Ownership? {
-  stated = outward(lines).filter_map(line => line.ownership)
-  first = stated.first() else return usual
-  if stated.all(other => other == first) { first } else { none }
-}
-
-// Whether the goods had changed hands at the close. It's none if the lines don't settle that.
-pub fn has_changed_hands(lines: [Line], closing: Date, usual: Ownership) -> Bool? {
-  ownership = try agreed_ownership(lines, usual)
-  days = outward(lines)
-    .filter_map(line => if ownership == :on_shipment { line.shipped } else { line.arrived })
-  if days.is_empty() { return none }
-  if days.all(day => day <= closing) { return true }
-  if days.all(day => day > closing) { false } else { none }
-}
 
 // A dispute gets no suggestion, since only the two companies can say who's right.
 fn suggest(lines: [Line], layer: Layer, closing: Date, usual: Ownership) -> Side? {

@@ -48,13 +48,6 @@ test "nothing is suggested for the same number in two currencies" {
   expect suggest([shipment, in_euros], :unresolved, april(5), :on_arrival) is none
 }
 
-test "goods change hands on the day itself" {
-  expect has_changed_hands([shipment], march(24), :on_shipment) == false
-  expect has_changed_hands([shipment], march(25), :on_shipment) == true
-  expect has_changed_hands([shipment], april(4), :on_arrival) == false
-  expect has_changed_hands([shipment], april(5), :on_arrival) == true
-}
-
 test "a fee that only the seller has charged goes to the buyer, on a credit note too" {
   charged = Line {
     ..shipment,

@@ -5,6 +5,7 @@ import ./books { Applied, Explained, Item }
 import ./finding { diagnose, has_one_currency, has_only_revaluations, has_payment }
 import ./layers { Layers, max_rate_spread_percent }
 import ./line { Amount, Line, Ownership, Side, revalued }
+import ./ownership { agreed_ownership, has_changed_hands }
 import ./show
 import ./summary
 import ./tally { Tally }
@@ -75,7 +76,7 @@ pub fn tell(
     :currencies_differ =>
       "The two sides have booked this in different currencies, so their amounts can’t be compared."
     :in_transit(side) => "The goods were on their way on {show.day(closing)}, and only the {side.name} had booked them. "
-      + ownership(lines, closing, usual)
+      + whose_goods(lines, closing, usual)
     :booked_apart =>
       "Some or all of this was booked before the close by one side, and after it by the other."
         + why_not_in_transit(lines, closing)
@@ -134,10 +135,10 @@ fn some_fees(amount: Amount, currency: Str) -> Text {
   if amount == 0 { "no fees" } else { "fees of {show.amount(amount, currency)}" }
 }
 
-fn ownership(lines: [Line], closing: Date, usual: Ownership) -> Text {
-  point = advice.agreed_ownership(lines, usual)
-    else return "The ledgers disagree about when ownership passes."
-  outcome = if advice.has_changed_hands(lines, closing, usual) == true {
+fn whose_goods(lines: [Line], closing: Date, usual: Ownership) -> Text {
+  point =
+    agreed_ownership(lines, usual) else return "The ledgers disagree about when ownership passes."
+  outcome = if has_changed_hands(lines, closing, usual) == true {
     "they had changed hands, and belong in both sets of books"
   } else {
     "they hadn’t changed hands, and were booked too early"
