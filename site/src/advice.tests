@@ -167,11 +167,12 @@ test "a shipment gets a suggestion just if the other side has nothing like it" (
 
 test "the document that's named is the nearest of those that are like it" (documents: List<Loose>) {
   statement = statement_of(documents)
-  found = lookalikes(statement)
+  found = lookalikes.find(statement)
   for at, one in documents {
     alike = documents.filter(other => may_be_same(one, other))
-    named = found.get(statement.entries[at].item.id).map(pair => pair.other.name).map(name => {
-      documents[name.replace("R", "").to_int() else panic("it's named by its position")]
+    named = found.get(statement.entries[at].item.id).map(all => {
+      [only] = all else panic("it has no fees")
+      documents[only.other.name.replace("R", "").to_int() else panic("it's named by its position")]
     })
 
     if named is some(other) { expect alike.has(other) }
@@ -222,5 +223,5 @@ test "a revaluation is no possible partner, by itself or on an invoice that isn'
     revaluation(:buyer, 2000, reference: "RV-9"),
     Line { ..inv_1, booked: april(2) },
   ]
-  expect lookalikes(Books(lines, Choices {}).statement(march(31))).is_empty()
+  expect lookalikes.find(Books(lines, Choices {}).statement(march(31))).is_empty()
 }

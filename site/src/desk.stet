@@ -9,6 +9,7 @@ import ./agreed { Agreed }
 import ./books { Item }
 import ./corrections { Difference, settle }
 import ./line { Line, Ownership, Side }
+import ./lookalikes
 import ./notes
 import ./opening { Opening }
 import ./report { Report, Standing }
@@ -54,8 +55,7 @@ pub live standing: Standing = if @is_signed { @report.standing } else { :draft }
 pub live valid_sign_off: SignOff? = if @standing is :signed(signature) { signature } else { none }
 
 pub live stray_notes = notes.strays(@work.notes, @books.items)
-pub live lookalikes = advice.lookalikes(@statement)
-pub live fee_lookalikes = advice.fee_lookalikes(@statement)
+pub live alike = lookalikes.find(@statement)
 pub live suggestions = advice.suggestions(@statement, @work.assignments, @usual_ownership)
 
 // These include the differences that have been assigned already.

@@ -1,10 +1,10 @@
 // A fee that one side has on an invoice, and the other under a number of its own.
-import ./advice
 import ./helpers {
   balances, explanations, go_on, march_with, statement_of, suggested, with_rows, with_suggestions,
 }
 import ./layers { Layers }
 import ./line { Side }
+import ./lookalikes
 import ./work { Work }
 
 const sale = "A;2026-03-05;USD;1000;150\n"
@@ -80,6 +80,15 @@ test "one fee may cover all of an invoice's lots, or just one" {
   expect explanations(work)["FR-9"].contains("may be on A (shipped 2 Mar 2026), where")
 }
 
+// These are in signed figures, though no rule of the brief decides them.
+test "a lot and its invoice's total that are as near as each other are named as they always were" {
+  lots = "a-1;2026-03-05;USD;625;150;;;2026-03-01;;25\nA1;2026-03-05;USD;400;150;;;2026-03-02\n"
+  bought = "A1;2026-03-05;USD;600;150\nA1;2026-03-06;USD;400;150\n"
+  (dollars, name) = each((24, "a-1 (shipped 1 Mar 2026)"), (26, "a-1"))
+  work = with_fee_column(march_with(lots, bought + freight.replace(";25;", ";{dollars};")))
+  expect explanations(work)["FR-9"].contains("may be on {name}, where")
+}
+
 test "a fee on a payment isn't on an invoice" {
   paid = "P;2026-03-05;USD;-1000;150;Payment\n"
   work =
@@ -131,7 +140,7 @@ test "a fee is held back just if the other side has one like it, and the nearest
     }
   }
 
-  found = advice.fee_lookalikes(statement_of(work))
+  found = lookalikes.find(statement_of(work))
   assigned = with_suggestions(work).assignments.keys().map(difference => difference.item_id)
   for at, one in extras {
     id = "invoice:r{at}:{if one.is_euro { "EUR" } else { "USD" }}"
@@ -139,7 +148,8 @@ test "a fee is held back just if the other side has one like it, and the nearest
     expect assigned.has(id) == not alike.any(other => one.is_alone or other.is_alone)
 
     opposite = alike.filter(other => other.is_alone != one.is_alone)
-    named = found.get(id).map(pair => {
+    for_fees = (found.get(id) else []).filter(pair => pair.own != :document)
+    named = for_fees.first().map(pair => {
       extras[pair.other.name.replace("R", "").to_int() else panic("it's named by its position")]
     })
 

@@ -1,6 +1,5 @@
 // The reconciliation as a few plain tables, which the page and both exports all draw from.
 import time { Date }
-import ./advice
 import ./agreed { Agreed, agreed_label }
 import ./books { Explained, Item, Statement }
 import ./corrections { Correction, Difference, Settlement, settle }
@@ -8,6 +7,7 @@ import ./fingerprint { Fingerprint, digest_of }
 import ./journal
 import ./layers { Layer }
 import ./line { Line, Side }
+import ./lookalikes
 import ./notes
 import ./opening { Opening }
 import ./show
@@ -270,8 +270,7 @@ fn document_row(entry: Explained, closing: Date) -> List<Cell> {
 }
 
 fn explanations(statement: Statement, work: Work) -> Section {
-  (lookalikes, fee_lookalikes) = (advice.lookalikes(statement), advice.fee_lookalikes(statement))
-  agreed = Agreed(statement)
+  (agreed, alike) = (Agreed(statement), lookalikes.find(statement))
   var rows = List<List<Cell>>()
   if agreed.is_shown {
     rows.push([:words(agreed_label), :words(""), :prose(story.of_agreed_balance), :words("")])
@@ -279,11 +278,10 @@ fn explanations(statement: Statement, work: Work) -> Section {
 
   for entry in statement.entries {
     if agreed.has(entry) { continue }
-    (lookalike, fee) = (lookalikes.get(entry.item.id), fee_lookalikes.get(entry.item.id))
     rows.push([
       :words(summary.name(entry.item)),
       :words(entry.item.basis.label),
-      :prose(story.tell_all(entry, statement.closing, work.usual_ownership, lookalike, fee)),
+      :prose(story.tell_all(entry, statement.closing, work.usual_ownership, alike)),
       :words(notes.on_item(work.notes, entry.item)),
     ])
   }

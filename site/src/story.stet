@@ -1,10 +1,10 @@
 // Says in words why an item's gap is what it is.
 import time { Date }
-import ./advice { Lookalike, Unpaired }
-import ./books { Applied, Explained, Item }
+import ./books { Applied, Explained }
 import ./finding { diagnose, has_one_currency, has_only_revaluations, has_payment }
 import ./layers { Layers, max_rate_spread_percent }
 import ./line { Amount, Line, Ownership, Side, revalued }
+import ./lookalikes { Lookalike, Lookalikes }
 import ./ownership { agreed_ownership, has_changed_hands }
 import ./show
 import ./summary
@@ -13,23 +13,17 @@ import ./tally { Tally }
 pub const of_agreed_balance =
   "These are the items from earlier months that have no difference left, and no new line."
 
-// What its lines say, and then what earlier months have done about it.
-pub fn tell_all(
-  entry: Explained,
-  closing: Date,
-  usual: Ownership,
-  lookalike: Lookalike?,
-  fee_lookalike: Lookalike?,
-) -> Text {
+// What its lines say, what it may be the same as, and what earlier months have done about it.
+pub fn tell_all(entry: Explained, closing: Date, usual: Ownership, alike: Lookalikes) -> Text {
   lines = entry.item.lines_to_explain(closing)
   told = if entry.item.is_cancelled(closing) {
-    cancellation(lines, entry.uncorrected, closing) + (lookalike.map(possible_partner) else "")
+    cancellation(lines, entry.uncorrected, closing)
   } else {
-    tell(lines, entry.uncorrected, closing, usual, lookalike)
+    tell(lines, entry.uncorrected, closing, usual)
   }
 
   told
-    + (fee_lookalike.map(alike => possible_fee(entry.item, alike.other)) else "")
+    + (alike.get(entry.item.id).map(found => found.map(possible_double).join("")) else "")
     + entry.earlier.map(earlier_correction).join("")
     + (summary.differs_since(entry).map(day => " Differing since {show.date(day)}.") else "")
 }
@@ -53,13 +47,7 @@ fn earlier_correction(applied: Applied) -> Text {
   "{told} Of that, {show.signed_yen(applied.excess)} is an excess over what that layer has, and comes off Unresolved."
 }
 
-pub fn tell(
-  lines: [Line],
-  layers: Layers,
-  closing: Date,
-  usual: Ownership,
-  lookalike: Lookalike?,
-) -> Text {
+fn tell(lines: [Line], layers: Layers, closing: Date, usual: Ownership) -> Text {
   now = Tally.at(lines, closing)
   currency = lines[0].currency
   cause = match diagnose(lines, closing) {
@@ -86,7 +74,6 @@ pub fn tell(
   cause
     + Side.all.map(side => revaluations(lines, side, closing)).join("")
     + later_totals(lines, layers, closing)
-    + (lookalike.map(possible_partner) else "")
 }
 
 fn revaluations(lines: [Line], side: Side, closing: Date) -> Text {
@@ -97,22 +84,20 @@ fn revaluations(lines: [Line], side: Side, closing: Date) -> Text {
   " The {side.name}’s figure includes a revaluation of {show.yen(revalued(lines, side, closing))}."
 }
 
-fn possible_partner(lookalike: Lookalike) -> Text {
+fn possible_double(lookalike: Lookalike) -> Text {
   (own, other) = (lookalike.own, lookalike.other)
-  " It may be the {other.side.name}’s {other.name}, for {show.amount(other.amount, other.currency)}, "
-    + "which has no partner either. So no correction is suggested."
-    + if own.is_lot or other.is_lot { " To pair them, give both the same reference." } else { "" }
-}
-
-fn possible_fee(item: Item, other: Unpaired) -> Text {
-  amount = show.amount(other.amount, other.currency)
-  possibility = if advice.is_lone_fee(item) {
-    "It may be on {other.name}, where the {other.side.name}’s fees are greater by {amount}"
-  } else {
-    "The difference in fees may be the {other.side.name}’s {other.name}, for {amount}, which has no partner"
+  (side, amount) = (other.side.name, show.amount(other.amount, other.currency))
+  match own {
+    :document
+      | :lot => " It may be the {side}’s {other.name}, for {amount}, which has no partner either. So no correction is suggested."
+        + if own == :lot or other.form == :lot {
+          " To pair them, give both the same reference."
+        } else {
+          ""
+        }
+    :lone_fee => " It may be on {other.name}, where the {side}’s fees are greater by {amount}. So neither fee is suggested."
+    :extra_fees | :fees_of_lots => " The difference in fees may be the {side}’s {other.name}, for {amount}, which has no partner. So neither fee is suggested."
   }
-
-  " {possibility}. So neither fee is suggested."
 }
 
 fn rates(layers: Layers) -> Text {

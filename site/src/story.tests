@@ -6,7 +6,7 @@ import ./line { Money, Side }
 const sale = invoice(:seller, 1000, 150_000)
 
 fn told(lines: [Line]) -> Text {
-  tell(lines, explain(lines, march(31)), march(31), :on_shipment, none)
+  tell(lines, explain(lines, march(31)), march(31), :on_shipment)
 }
 
 test "an item that isn't in transit says why not" {

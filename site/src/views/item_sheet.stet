@@ -1,7 +1,6 @@
 // One item in full: its story, each side's lines, and what's to be done about it.
 import icons { Icon }
 import widgets/dialog
-import ../advice { Lookalike }
 import ../books { Explained, Item }
 import ../corrections { differences_in }
 import ../desk
@@ -29,8 +28,6 @@ pub view OpenItem() {
 view ItemSheet(entry: Explained, on.close) {
   live lines = entry.item.lines
   live reference = summary.name(entry.item)
-  live lookalike: Lookalike? = desk.lookalikes.get(entry.item.id)
-  live fee_lookalike: Lookalike? = desk.fee_lookalikes.get(entry.item.id)
   live voyage = summary.voyage(@lines)
 
   <dialog.Sheet side={:right} class="item-sheet" aria-label={@reference} on.close={on.close()}>
@@ -45,7 +42,7 @@ view ItemSheet(entry: Explained, on.close) {
       </button>
     </div>
     <p class="story">
-      {story.tell_all(entry, desk.closing, desk.work.usual_ownership, @lookalike, @fee_lookalike)}
+      {story.tell_all(entry, desk.closing, desk.work.usual_ownership, desk.alike)}
     </p>
     if @voyage.shipped is not none and @voyage.arrived is not none {
       <figure>
