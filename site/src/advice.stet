@@ -2,6 +2,7 @@
 import time { Date }
 import ./books { Explained, Statement }
 import ./corrections { Assignments, differences_in }
+import ./facts { is_cancelled }
 import ./finding
 import ./layers { Layer }
 import ./line { Line, Ownership, Side }
@@ -59,14 +60,14 @@ pub fn suggestions(statement: Statement, assigned: Assignments, usual: Ownership
   // Nobody is told to correct a cancelled invoice.
   claim every difference, _ in result {
     any entry in statement.entries {
-      entry.item.id == difference.item_id and not entry.item.is_cancelled(statement.closing)
+      entry.item.id == difference.item_id and not is_cancelled(entry.item, statement.closing)
     }
   }
 
   alike = lookalikes.find(statement)
   var suggested: Assignments = Map()
   for entry in statement.entries {
-    if entry.item.is_cancelled(statement.closing) { continue }
+    if entry.diagnosis.finding is :cancelled(_) { continue }
 
     for difference in differences_in(entry) {
       if assigned.has(difference) { continue }
@@ -75,9 +76,8 @@ pub fn suggestions(statement: Statement, assigned: Assignments, usual: Ownership
         continue
       }
 
-      lines = entry.item.lines_to_explain(statement.closing)
       suggested[difference] =
-        suggest(lines, difference.layer, statement.closing, usual) else continue
+        suggest(entry.diagnosis.lines, difference.layer, statement.closing, usual) else continue
     }
   }
 

@@ -1,48 +1,14 @@
 // Both ledgers, gathered into items, and the statement that they give on any closing date.
 import time { Date }
 import ./corrections { moved }
-import ./facts { booked_yen, is_lot_under_way, is_of_lot }
-import ./layers { Layer, Layers, explain, gap_is_difference_of_sides, is_within }
-import ./line { Line, Side, balance, exact_gap, gap }
-import ./lots
+import ./facts { booked_yen, is_cancelled, is_lot_under_way, is_of_lot }
+import ./finding { Diagnosis }
+import ./item { Item }
+import ./layers { Layer, Layers, explain, gap_is_difference_of_sides, is_within, split_gap }
+import ./line { Line, Side, balance, exact_gap }
 import ./opening { Opening, Posted, carried_yen, reversed_moves }
-import ./pairing { Basis, Choices, Placement }
+import ./pairing { Choices, Placement }
 import ./standing { Placed }
-
-// The lines of both ledgers that are about one piece of trade, and the keys of their documents.
-// `lot` is its shipment date, if it's one lot of an invoice.
-pub data Item {
-  id: Text,
-  basis: Basis,
-  lot: Date?,
-  lines: List<Line>,
-  documents: Set<Text> = Set(),
-}
-
-// Whether it's an invoice that's credited in full, and its side has booked all of that.
-pub fn Item.is_cancelled(self, closing: Date) -> Bool {
-  if @basis != :credited { return false }
-  invoice = @lines.first_where(line => line.kind == :invoice) else return false
-  @lines.all(
-    line => line.booked <= closing or line.side != invoice.side or line.kind == :revaluation
-  )
-}
-
-// Later lines usually show how a difference ends. But a later credit note isn't the other side's
-// answer, so an invoice that's credited in full goes by what's booked so far, once anything is.
-pub fn Item.lines_to_explain(self, closing: Date) -> List<Line> {
-  claim every line in @lines {
-    if line.booked <= closing { result.has(line) }
-  }
-
-  claim every line in result { @lines.has(line) }
-  claim if @basis == :credited and any line in @lines { line.booked <= closing } {
-    every line in result { line.booked <= closing }
-  }
-
-  if @basis != :credited or @lines.all(line => line.booked > closing) { return @lines }
-  @lines.filter(line => line.booked <= closing)
-}
 
 // `lines` includes those that came forward, and `agreed` is the total of the earlier ones that
 // didn't.
@@ -162,7 +128,13 @@ spec fn has_distinct_ids(items: [Item]) -> Bool {
 pub data Applied { posted: Posted, excess: Int }
 
 // `layers` are what's left of the lines' own, `uncorrected`, after the `earlier` corrections.
-pub data Explained { item: Item, uncorrected: Layers, layers: Layers, earlier: List<Applied> = [] }
+pub data Explained {
+  item: Item,
+  diagnosis: Diagnosis,
+  uncorrected: Layers,
+  layers: Layers,
+  earlier: List<Applied> = [],
+}
 
 // What the item has in one side's balance.
 pub fn Explained.balance(self, side: Side, closing: Date) -> Int {
@@ -186,7 +158,8 @@ spec fn is_balanced(entry: Explained, closing: Date) -> Bool {
 }
 
 fn Explained.take_off(edit self, posted: Posted) {
-  claim @item == old @item and @uncorrected == old @uncorrected and not @earlier.is_empty()
+  claim @item == old @item and @diagnosis == old @diagnosis
+  claim @uncorrected == old @uncorrected and not @earlier.is_empty()
   claim is_within(@layers, old @layers)
 
   // Only its own layer and Unresolved change, and its own as far as zero.
@@ -218,13 +191,14 @@ fn Explained.take_off(edit self, posted: Posted) {
 fn explained(item: Item, closing: Date) -> Explained {
   claim result.layers.exact_total() == exact_gap(item.lines, closing)
 
-  // Whatever is left of a cancelled invoice is unresolved, and until then it's its lines so far.
-  claim if item.basis != :credited or item.lot is not none {
-    result.layers == explain(result.item.lines, closing)
-  } else if item.is_cancelled(closing) {
+  // Whatever is left of a cancelled invoice is unresolved. Any other item is as its diagnosis's
+  // lines explain it, and those are all of its own unless it's credited in full.
+  claim result.diagnosis == Diagnosis(result.item, closing)
+  claim if item.basis != :credited { result.layers == explain(result.item.lines, closing) }
+  claim if is_cancelled(item, closing) {
     result.layers == Layers { unresolved: result.layers.unresolved }
   } else {
-    result.layers == explain(item.lines_to_explain(closing), closing)
+    result.layers == explain(result.diagnosis.lines, closing)
   }
 
   claim result.uncorrected == result.layers and result.earlier.is_empty()
@@ -252,25 +226,10 @@ fn explained(item: Item, closing: Date) -> Explained {
   }
 
   proof gap_is_difference_of_sides(item.lines, closing)
-  if item.basis == :credited and item.lot is none { return as_credited(item, closing) }
-  shipped = item.lot else return as_booked(item, closing)
-  lines = item.lines.map(line => lots.with_own_dates(line, shipped))
-  as_booked(Item { ..item, lines }, closing)
-}
-
-fn as_booked(take item: Item, closing: Date) -> Explained {
-  layers = explain(item.lines, closing)
-  Explained { item, uncorrected: layers, layers }
-}
-
-fn as_credited(take item: Item, closing: Date) -> Explained {
-  layers = if item.is_cancelled(closing) {
-    Layers { unresolved: gap(item.lines, closing) }
-  } else {
-    explain(item.lines_to_explain(closing), closing)
-  }
-
-  Explained { item, uncorrected: layers, layers }
+  own = item.with_own_dates()
+  diagnosis = Diagnosis(own, closing)
+  layers = split_gap(diagnosis.finding, diagnosis.lines, closing)
+  Explained { item: own, diagnosis, uncorrected: layers, layers }
 }
 
 // `agreed_earlier` is in both balances, and in no entry.
@@ -297,6 +256,11 @@ pub type Statement {
 
   // An earlier correction never creates or enlarges a transit, exchange, fee or dispute layer.
   claim every entry in @entries { is_within(entry.layers, entry.uncorrected) }
+
+  // An item is found to be cancelled just if it is.
+  claim every entry in @entries {
+    (entry.diagnosis.finding is :cancelled(_)) == is_cancelled(entry.item, @closing)
+  }
 
 pub fn Statement.gap(self) -> Int { @seller_balance - @buyer_balance }
 
@@ -367,6 +331,7 @@ fn Books.with_corrections(self, take entries: List<Explained>, closing: Date) ->
 // An entry is as its lines explain it, but for what earlier corrections have taken off.
 spec fn is_corrected_from(entry: Explained, booked: Explained) -> Bool {
   entry.item == booked.item
+    and entry.diagnosis == booked.diagnosis
     and entry.uncorrected == booked.layers
     and is_within(entry.layers, booked.layers)
     and if entry.earlier.is_empty() { entry.layers == booked.layers }

@@ -1,7 +1,7 @@
 import ./helpers { april, invoice, march, revaluation }
 import ./line { Amount, Kind, Money, Side }
 import ./opening { Carried }
-import ./pairing { SignedPair }
+import ./pairing { Basis, SignedPair }
 import ./summary { main_line }
 
 fn sold(reference: Str, dollars: Amount) -> Line {

@@ -6,8 +6,8 @@ import unicode
 import extra/undo
 import ./advice
 import ./agreed { Agreed }
-import ./books { Item }
 import ./corrections { Difference, settle }
+import ./item { Item }
 import ./line { Line, Ownership, Side }
 import ./lookalikes
 import ./notes

@@ -1,6 +1,7 @@
 // What the claims say about an item's lines. They're stated with these definitions, and not with
 // the code's own tests, tallies and constants, so that one slip can't change both.
 import time { Date }
+import ./item { Item }
 import ./line { Line, Side }
 
 pub spec fn is_one_currency(lines: [Line]) -> Bool {
@@ -195,6 +196,15 @@ pub spec fn needs_a_person(lines: [Line], closing: Date) -> Bool {
   }
 
   eventual_goods_excess(lines) == 0 or eventual_total_excess(lines) == 0
+}
+
+// Whether an invoice is credited in full, and its side has booked it and all its notes and fees.
+pub spec fn is_cancelled(item: Item, closing: Date) -> Bool {
+  item.basis == :credited
+    and item.lines.first_where(line => line.kind == :invoice) is some(invoice)
+    and every line in item.lines {
+      if line.side == invoice.side and line.kind != :revaluation { line.booked <= closing }
+    }
 }
 
 pub proof fn absent_side_has_nothing(lines: [Line], side: Side, closing: Date) {

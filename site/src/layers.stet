@@ -7,7 +7,7 @@ import ./facts {
   has_answered, is_disputed, is_one_currency, is_one_foreign_currency, is_sent_ahead, is_under_way,
   needs_a_person, opposite, revalued_yen, total_excess,
 }
-import ./finding { diagnose, has_only_revaluations }
+import ./finding { Finding, diagnose, has_only_revaluations }
 import ./line { Line, Money, Side, exact_gap, gap, revalued, yen_code }
 import ./tally { Tally }
 
@@ -195,8 +195,13 @@ pub fn explain(lines: [Line], closing: Date) -> Layers {
   proof gap_is_difference_of_sides(lines, closing)
   proof absent_side_has_nothing(lines, :seller, closing)
   proof absent_side_has_nothing(lines, :buyer, closing)
+  split_gap(diagnose(lines, closing), lines, closing)
+}
+
+// What the finding doesn't account for is unresolved.
+pub fn split_gap(finding: Finding, lines: [Line], closing: Date) -> Layers {
   now = Tally.at(lines, closing)
-  var layers = match diagnose(lines, closing) {
+  var layers = match finding {
     :amounts_agree if has_only_revaluations(lines) and is_foreign(lines) => Layers {
       exchange: gap(lines, closing),
     }
@@ -207,7 +212,11 @@ pub fn explain(lines: [Line], closing: Date) -> Layers {
     }
     :amounts_differ => dispute_layers(now)
     :in_transit(side) => transit_layers(lines, closing, side)
-    :not_yet_booked | :currencies_differ | :booked_apart | :unmatched(_) => Layers {}
+    :not_yet_booked
+      | :currencies_differ
+      | :booked_apart
+      | :unmatched(_)
+      | :cancelled(_) => Layers {}
   }
 
   layers.unresolved = gap(lines, closing) - layers.total()

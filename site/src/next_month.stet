@@ -1,10 +1,11 @@
 // Opens the month that follows a signed one.
 import time { Date }
 import ./agreed { Agreed }
-import ./books { Books, Explained, Item, Statement, share_of_balance }
+import ./books { Books, Explained, Statement, share_of_balance }
 import ./corrections { Assignments, Correction, Difference, moved, settle }
 import ./facts { booked_yen }
 import ./finding { diagnose }
+import ./item { Item }
 import ./line { Line, Side }
 import ./notes
 import ./opening { Carried, Opening, Posted, Reversal, carried_yen, reversed_moves }

@@ -1,6 +1,6 @@
 // The accountant's notes. Each is kept under a document's key, so it follows that document into
 // whichever item it's paired in.
-import ./books { Item }
+import ./item { Item }
 import ./pairing
 
 // A note on a lot is still its invoice's if that comes to be whole again.

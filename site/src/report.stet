@@ -1,9 +1,10 @@
 // The reconciliation as a few plain tables, which the page and both exports all draw from.
 import time { Date }
 import ./agreed { Agreed, agreed_label }
-import ./books { Explained, Item, Statement }
+import ./books { Explained, Statement }
 import ./corrections { Correction, Difference, Settlement, settle }
 import ./fingerprint { Fingerprint, digest_of }
+import ./item { Item }
 import ./journal
 import ./layers { Layer }
 import ./line { Line, Side }

@@ -1,7 +1,7 @@
 // Finds the item that each of the earlier months' corrections now belongs to.
 import time { Date }
-import ./books { Item }
 import ./corrections { moved }
+import ./item { Item }
 import ./line { Line, Side }
 import ./notes
 import ./opening { Opening, Posted }

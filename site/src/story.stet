@@ -1,7 +1,7 @@
 // Says in words why an item's gap is what it is.
 import time { Date }
 import ./books { Applied, Explained }
-import ./finding { diagnose, has_one_currency, has_only_revaluations, has_payment }
+import ./finding { Diagnosis, has_one_currency, has_only_revaluations, has_payment }
 import ./layers { Layers, max_rate_spread_percent }
 import ./line { Amount, Line, Ownership, Side, revalued }
 import ./lookalikes { Lookalike, Lookalikes }
@@ -15,28 +15,10 @@ pub const of_agreed_balance =
 
 // What its lines say, what it may be the same as, and what earlier months have done about it.
 pub fn tell_all(entry: Explained, closing: Date, usual: Ownership, alike: Lookalikes) -> Text {
-  lines = entry.item.lines_to_explain(closing)
-  told = if entry.item.is_cancelled(closing) {
-    cancellation(lines, entry.uncorrected, closing)
-  } else {
-    tell(lines, entry.uncorrected, closing, usual)
-  }
-
-  told
-    + (alike.get(entry.item.id).map(found => found.map(possible_double).join("")) else "")
+  tell(entry.diagnosis, entry.uncorrected, closing, usual)
+    + (alike.get(entry.item.id) else []).map(possible_double).join("")
     + entry.earlier.map(earlier_correction).join("")
     + (summary.differs_since(entry).map(day => " Differing since {show.date(day)}.") else "")
-}
-
-fn cancellation(lines: [Line], layers: Layers, closing: Date) -> Text {
-  left = if layers.unresolved == 0 {
-    ""
-  } else {
-    " The {show.yen(layers.unresolved.abs())} that’s left is unresolved."
-  }
-
-  "The {summary.main_line(lines).side.name} has cancelled this invoice by crediting it in full.{left}"
-    + Side.all.map(side => revaluations(lines, side, closing)).join("")
 }
 
 fn earlier_correction(applied: Applied) -> Text {
@@ -47,10 +29,11 @@ fn earlier_correction(applied: Applied) -> Text {
   "{told} Of that, {show.signed_yen(applied.excess)} is an excess over what that layer has, and comes off Unresolved."
 }
 
-fn tell(lines: [Line], layers: Layers, closing: Date, usual: Ownership) -> Text {
+fn tell(diagnosis: Diagnosis, layers: Layers, closing: Date, usual: Ownership) -> Text {
+  lines = diagnosis.lines
   now = Tally.at(lines, closing)
   currency = lines[0].currency
-  cause = match diagnose(lines, closing) {
+  cause = match diagnosis.finding {
     :not_yet_booked => "Neither side had booked this by {show.day(closing)}."
     :amounts_agree if has_only_revaluations(lines) =>
       "This has no invoice in {currency} to join, so it’s all put down to exchange rates."
@@ -69,6 +52,8 @@ fn tell(lines: [Line], layers: Layers, closing: Date, usual: Ownership) -> Text 
       "Some or all of this was booked before the close by one side, and after it by the other."
         + why_not_in_transit(lines, closing)
     :unmatched(side) => "Only the {side.name} has booked this.{why_not_in_transit(lines, closing)}"
+    :cancelled(side) =>
+      "The {side.name} has cancelled this invoice by crediting it in full.{left_over(layers)}"
   }
 
   cause
@@ -108,6 +93,11 @@ fn rates(layers: Layers) -> Text {
   } else {
     ""
   }
+}
+
+fn left_over(layers: Layers) -> Text {
+  if layers.unresolved == 0 { return "" }
+  " The {show.yen(layers.unresolved.abs())} that’s left is unresolved."
 }
 
 fn fees(now: Tally, currency: Str) -> Text {

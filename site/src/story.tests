@@ -6,7 +6,8 @@ import ./line { Money, Side }
 const sale = invoice(:seller, 1000, 150_000)
 
 fn told(lines: [Line]) -> Text {
-  tell(lines, explain(lines, march(31)), march(31), :on_shipment)
+  diagnosis = Diagnosis { finding: finding.diagnose(lines, march(31)), lines }
+  tell(diagnosis, explain(lines, march(31)), march(31), :on_shipment)
 }
 
 test "an item that isn't in transit says why not" {

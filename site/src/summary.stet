@@ -1,6 +1,7 @@
 // The few facts by which an item is known in a list.
 import time { Date }
-import ./books { Explained, Item }
+import ./books { Explained }
+import ./item { Item }
 import ./layers { Layers }
 import ./line { Line, Side, outward }
 import ./show

@@ -1,8 +1,9 @@
 // Finds what one side's books have at the close, and the other's seem to lack. lookalikes.stet then
 // asks whether the other side has it under another number.
 import time { Date }
-import ./books { Explained, Item, Statement }
+import ./books { Explained, Statement }
 import ./finding
+import ./item { Item }
 import ./line { Amount, Line, Side }
 import ./pairing
 import ./show
@@ -115,7 +116,7 @@ fn extra_fees(entry: Explained, closing: Date) -> Surplus? {
   if not finding.has_one_currency(charged) { return none }
 
   // If the totals agree, the other side has the fee in its goods.
-  if finding.diagnose(item.lines, closing) == :amounts_agree { return none }
+  if finding.amounts_agree(item.lines, closing) { return none }
 
   now = Tally.at(item.lines, closing)
   yen_left = now.fees_gap() - (entry.uncorrected.fees - entry.layers.fees)

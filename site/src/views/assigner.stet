@@ -1,8 +1,8 @@
 // Chooses which side corrects a difference.
 import icons { Icon }
-import ../books { Item }
 import ../corrections { Difference }
 import ../desk
+import ../item { Item }
 import ../line { Side }
 import ../summary
 

@@ -2,9 +2,9 @@
 import fields { Fields }
 import icons { Icon }
 import extra/data_table { column }
-import ../books { Item }
 import ../corrections { Correction, Difference, differences_in }
 import ../desk
+import ../item { Item }
 import ../journal
 import ../layers { Layer }
 import ../screens

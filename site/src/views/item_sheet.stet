@@ -1,9 +1,10 @@
 // One item in full: its story, each side's lines, and what's to be done about it.
 import icons { Icon }
 import widgets/dialog
-import ../books { Explained, Item }
+import ../books { Explained }
 import ../corrections { differences_in }
 import ../desk
+import ../item { Item }
 import ../line { Line, Side }
 import ../notes
 import ../show

@@ -6,7 +6,7 @@ import ../agreed { agreed_label }
 import ../books { Explained }
 import ../corrections { differences_in }
 import ../desk
-import ../finding { diagnose }
+import ../finding { amounts_agree }
 import ../layers { Layer }
 import ../line { Side }
 import ../show
@@ -213,10 +213,10 @@ view Chips(entry: Explained) {
     }
     if @differences.is_empty() {
       <span class="muted">
-        match diagnose(entry.item.lines, desk.closing) {
+        match entry.diagnosis.finding {
           :not_yet_booked => "After the close"
           _ if not entry.earlier.is_empty() => "Agreed, once corrected"
-          :amounts_agree => "Agreed"
+          _ if amounts_agree(entry.item.lines, desk.closing) => "Agreed"
           else => "The yen agree, but the amounts don’t"
         }
       </span>

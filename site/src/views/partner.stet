@@ -2,8 +2,8 @@
 import icons { Icon }
 import text_search
 import widgets/combobox { Combobox }
-import ../books { Item }
 import ../desk
+import ../item { Item }
 import ../line { Line }
 import ../show
 import ../summary
