@@ -1,18 +1,14 @@
 // The items that came forward and need no more attention, which are shown as one row.
 import time { Date }
 import ./books { Explained, Statement, share_of_balance }
+import ./keys { Key }
 import ./layers { Layers }
 import ./line { Side }
-import ./pairing
 
 pub const agreed_label = "Agreed balance brought forward"
 
 // `unsettled_invoices` have a lot that differs, or that has a new line.
-pub type Agreed {
-  pub readonly yen: Int,
-  pub readonly is_shown: Bool,
-  unsettled_invoices: Set<Text>,
-}
+pub type Agreed { pub readonly yen: Int, pub readonly is_shown: Bool, unsettled_invoices: Set<Key> }
 
 pub fn Agreed.new(statement: Statement) -> Agreed {
   // It's the same on both sides.
@@ -25,25 +21,19 @@ pub fn Agreed.new(statement: Statement) -> Agreed {
   // An invoice's lots join it only together.
   claim every one in statement.entries {
     every other in statement.entries {
-      if one.item.lot is not none
-          and other.item.lot is not none
-          and pairing.invoice_of_lot(one.item.id) == pairing.invoice_of_lot(other.item.id) {
+      if one.item.lot is some(a) and other.item.lot is some(b) and a.invoice == b.invoice {
         result.has(one) == result.has(other)
       }
     }
   }
 
-  var unsettled_invoices = Set<Text>()
+  var unsettled_invoices = Set<Key>()
   for at, entry in statement.entries {
     invariant every done in statement.entries[..at] {
-      if done.item.lot is not none and not is_settled(done) {
-        unsettled_invoices.has(pairing.invoice_of_lot(done.item.id))
-      }
+      if done.item.lot is some(lot) and not is_settled(done) { unsettled_invoices.has(lot.invoice) }
     }
 
-    if entry.item.lot is not none and not is_settled(entry) {
-      unsettled_invoices.add(pairing.invoice_of_lot(entry.item.id))
-    }
+    if entry.item.lot is some(lot) and not is_settled(entry) { unsettled_invoices.add(lot.invoice) }
   }
 
   yen = statement.agreed_earlier
@@ -68,10 +58,8 @@ pub fn Agreed.has(self, entry: Explained) -> Bool {
 }
 
 // An invoice's lots join only together, since they're found from all of its lines.
-fn joins(entry: Explained, unsettled_invoices: Set<Text>) -> Bool {
-  is_settled(entry)
-    and (entry.item.lot is none
-      or not unsettled_invoices.has(pairing.invoice_of_lot(entry.item.id)))
+fn joins(entry: Explained, unsettled_invoices: Set<Key>) -> Bool {
+  is_settled(entry) and not (entry.item.lot is some(lot) and unsettled_invoices.has(lot.invoice))
 }
 
 fn is_settled(entry: Explained) -> Bool {

@@ -4,6 +4,7 @@ import ./corrections { moved }
 import ./facts { booked_yen, is_cancelled, is_lot_under_way, is_of_lot }
 import ./finding { Diagnosis }
 import ./item { Item }
+import ./keys { Key }
 import ./layers { Layer, Layers, explain, gap_is_difference_of_sides, is_within, split_gap }
 import ./line { Line, Side, balance, exact_gap }
 import ./opening { Opening, Posted, carried_yen, reversed_moves }
@@ -91,7 +92,7 @@ fn gather(lines: [Line], placements: [Placement]) -> List<Item> {
     result.sum(item => exact_gap(item.lines, closing)) == exact_gap(lines, closing)
   }
 
-  var items = Map<Text, Item>()
+  var items = Map<Key, Item>()
   for at, line in lines {
     invariant every id, item in items { item.id == id and not item.lines.is_empty() }
     invariant every counted: Line {
@@ -213,7 +214,7 @@ fn explained(item: Item, closing: Date) -> Explained {
   claim result.item.lines.size == item.lines.size
   claim every at, line in item.lines {
     result.item.lines[at]
-      == if item.lot is some(day) and not is_of_lot(line, day) {
+      == if item.lot is some(lot) and not is_of_lot(line, lot.shipped) {
         Line { ..line, shipped: none, arrived: none }
       } else {
         line
@@ -221,8 +222,8 @@ fn explained(item: Item, closing: Date) -> Explained {
   }
 
   // A lot is in transit only if its own shipment and arrival straddle the close.
-  claim if item.lot is some(day) and result.layers.transit != 0 {
-    is_lot_under_way(item.lines, day, closing)
+  claim if item.lot is some(lot) and result.layers.transit != 0 {
+    is_lot_under_way(item.lines, lot.shipped, closing)
   }
 
   proof gap_is_difference_of_sides(item.lines, closing)

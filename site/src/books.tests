@@ -338,7 +338,7 @@ test "a fee that stands by itself is set apart under its own number" {
   var choices = Choices {}
   choices.separate(Books(lines, choices).items[0].documents)
   expect grouping(lines) == ["netted: F, CN, F"]
-  expect choices.kept_apart == Set.of(["invoice:f:USD", "credit_note:cn:USD"].map(key => Text(key)))
+  expect choices.kept_apart == Set.of(["invoice:f:USD", "credit_note:cn:USD"].map(key => Key(key)))
 }
 
 test "credit notes of one amount aren't paired ahead of netting if they're for different invoices" {
@@ -437,7 +437,7 @@ test "a revaluation never changes which other lines are paired, or their items' 
     == others_by_item(lines.filter(line => line.kind != :revaluation), choices)
 }
 
-fn others_by_item(lines: [Line], choices: Choices) -> Map<Text, (Basis, List<Line>)> {
+fn others_by_item(lines: [Line], choices: Choices) -> Map<Key, (Basis, List<Line>)> {
   Map.of(
     Books(lines, choices).items.filter(item => item.basis != :no_invoice),
     item => (item.id, (item.basis, item.lines.filter(line => line.kind != :revaluation))),

@@ -185,6 +185,6 @@ fn about_others(work: Work) -> List<Text> {
   told = explanations(work).filter((name, _) => name.starts_with("P")).map((_, text) => Text(text))
   told
     + with_suggestions(work).assignments
-      .filter((difference, _) => difference.item_id.contains(":p"))
+      .filter((difference, _) => Str(difference.item_id).contains(":p"))
       .map((difference, side) => "{difference.item_id} {side.name}")
 }

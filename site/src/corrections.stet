@@ -1,12 +1,13 @@
 // Applies the corrections that the accountant has assigned to each side.
 import json { Json }
 import ./books { Explained, Statement }
+import ./keys { Key }
 import ./layers { Layer }
 import ./line { Side }
 
 // One layer of one item. An assignment is to all three fields, so it's set aside if the amount
 // changes, and never corrects a figure that nobody has looked at.
-pub data Difference { item_id: Text, layer: Layer, yen: Int }
+pub data Difference { item_id: Key, layer: Layer, yen: Int }
 pub Difference is Json
 
 pub type Assignments = Map<Difference, Side>

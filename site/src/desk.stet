@@ -8,6 +8,7 @@ import ./advice
 import ./agreed { Agreed }
 import ./corrections { Difference, settle }
 import ./item { Item }
+import ./keys { Key }
 import ./line { Line, Ownership, Side }
 import ./lookalikes
 import ./notes
@@ -138,7 +139,7 @@ pub fn set_note(item: Item, note: Str) {
   revise(it => notes.rewrite(edit it.notes, item, note), gesture: "note on {item.id}")
 }
 
-pub fn discard_note(key: Str) { revise(it => _ = it.notes.swap_remove(key)) }
+pub fn discard_note(key: Key) { revise(it => _ = it.notes.swap_remove(key)) }
 
 pub fn pair(one: Line, other: Line) {
   (sale, purchase) = if one.side == :seller { (one, other) } else { (other, one) }

@@ -2,6 +2,7 @@
 import ./helpers {
   balances, explanations, go_on, march_with, statement_of, suggested, with_rows, with_suggestions,
 }
+import ./keys { Key }
 import ./layers { Layers }
 import ./line { Side }
 import ./lookalikes
@@ -133,7 +134,7 @@ test "a fee is held back just if the other side has one like it, and the nearest
   for at, one in extras {
     currency = if one.is_euro { "EUR" } else { "USD" }
     work.company(one.side).ledger.add("R{at};2026-03-09;{currency};{one.amount()};150;Fee\n")
-    work.choices.kept_apart.add("invoice:r{at}:{currency}")
+    work.choices.kept_apart.add(Key("invoice:r{at}:{currency}"))
     if one.is_alone { continue }
     for side in Side.all {
       work.company(side).ledger.add("R{at};2026-03-05;{currency};1000;150\n")
@@ -143,7 +144,7 @@ test "a fee is held back just if the other side has one like it, and the nearest
   found = lookalikes.find(statement_of(work))
   assigned = with_suggestions(work).assignments.keys().map(difference => difference.item_id)
   for at, one in extras {
-    id = "invoice:r{at}:{if one.is_euro { "EUR" } else { "USD" }}"
+    id = Key("invoice:r{at}:{if one.is_euro { "EUR" } else { "USD" }}")
     alike = extras.filter(other => may_be_same(one, other))
     expect assigned.has(id) == not alike.any(other => one.is_alone or other.is_alone)
 

@@ -1,6 +1,7 @@
 // Finds what both sides may have booked under different numbers, which a suggestion would have them
 // book twice.
 import ./books { Statement }
+import ./keys { Key }
 import ./line { Amount, Side }
 import ./surplus { Form, Surplus }
 
@@ -8,13 +9,13 @@ import ./surplus { Form, Surplus }
 const max_percent_apart = 5
 
 // A surplus, as it's known in one of its places.
-pub data Candidate { form: Form, side: Side, amount: Amount, currency: Text, key: Text, name: Text }
+pub data Candidate { form: Form, side: Side, amount: Amount, currency: Text, key: Key, name: Text }
 
 // An item has a surplus of the form `own`, and `other` is the other side's that's nearest to it.
 pub data Lookalike { own: Form, other: Candidate }
 
 // By the item's id. An item has at most two: one as a document, and then one for its fees.
-pub type Lookalikes = Map<Text, List<Lookalike>>
+pub type Lookalikes = Map<Key, List<Lookalike>>
 
 pub fn find(statement: Statement) -> Lookalikes {
   (documents, fees) = (surplus.of_documents(statement), surplus.of_fees(statement))
@@ -31,9 +32,9 @@ pub fn find(statement: Statement) -> Lookalikes {
 }
 
 // An item that has several of `owns` goes by the first that's like any of `others`.
-fn nearest_by_item(owns: [Surplus], others: [Surplus]) -> Map<Text, Lookalike> {
+fn nearest_by_item(owns: [Surplus], others: [Surplus]) -> Map<Key, Lookalike> {
   candidates = by_side_and_currency(others)
-  var found = Map<Text, Lookalike>()
+  var found = Map<Key, Lookalike>()
   for own in owns {
     opposite = candidates.get((own.side.other(), own.currency)) else continue
     other = nearest(own, opposite) else continue
@@ -57,9 +58,7 @@ fn by_side_and_currency(surpluses: [Surplus]) -> Map<(Side, Text), List<Candidat
     }
   }
 
-  for _, edit list in lists {
-    list.sort_by(one => (one.amount, one.key[..], Int(one.form)))
-  }
+  for _, edit list in lists { list.sort_by(one => (one.amount, one.key, Int(one.form))) }
 
   lists
 }

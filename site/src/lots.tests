@@ -1,5 +1,6 @@
 import ./books { Books }
 import ./helpers { april, invoice, march, revaluation }
+import ./keys { Key }
 import ./layers { Layers }
 import ./line { Money, Side }
 import ./notes
@@ -202,7 +203,7 @@ test "a revaluation stands alone if it would make a dispute of a lot whose yen h
     == [Layers {}, Layers { fees: 1500 }, Layers { exchange: 2000 }]
 }
 
-fn by_item(lines: [Line], closing: Date) -> Map<Text, Layers> {
+fn by_item(lines: [Line], closing: Date) -> Map<Key, Layers> {
   entries = Books(lines, Choices {}).statement(closing).entries
   Map.of(entries, entry => (entry.item.id, entry.layers))
 }
@@ -247,16 +248,16 @@ test "the freight on a later lot doesn't hide that the first would be a false di
   expect layers_of(lines, closing: march(15)) == [Layers { unresolved: 990_000 }]
 }
 
-fn notes_on(written: Map<Text, Text>, lines: [Line]) -> List<Text> {
+fn notes_on(written: Map<Key, Text>, lines: [Line]) -> List<Text> {
   items = Books(lines, Choices {}).items
   items.map(item => notes.on_item(written, item))
-    + notes.strays(written, items).map((key, note) => "{pairing.reference_in(key)}: {note}")
+    + notes.strays(written, items).map((key, note) => "{key.name()}: {note}")
 }
 
 test "a note on a whole invoice goes with its first lot, until it's rewritten" {
   (whole, in_lots) =
     ([landed, received(6000, march(20))], [at_sea, landed, received(6000, march(20))])
-  var written = Map<Text, Text>()
+  var written = Map<Key, Text>()
   notes.rewrite(edit written, Books(whole, Choices {}).items[0], "Asked Lim")
   expect notes_on(written, in_lots) == ["", "Asked Lim"]
   notes.rewrite(edit written, Books(in_lots, Choices {}).items[1], "Lim agrees")
@@ -266,7 +267,7 @@ test "a note on a whole invoice goes with its first lot, until it's rewritten" {
 
 test "a note stays with its lot as the others come and go, or is shown as having lost it" {
   lines: List<Line> = [landed, at_sea, received(6000, march(20))]
-  var written = Map<Text, Text>()
+  var written = Map<Key, Text>()
   for at, item in Books(lines, Choices {}).items { notes.rewrite(edit written, item, "[{at}]") }
   expect notes_on(written, lines + [sent(70, march(2))]) == ["[0]", "[1]", ""]
   expect notes_on(written, lines + [sent(0, march(2))]) == ["[0]\n[1]"]

@@ -76,7 +76,7 @@ test "a lot's correction follows it to a new shipment date, even one that anothe
   lots = "A;2026-03-20;USD;600;150;;;2026-03-10\nA;2026-03-20;USD;400;150;;;2026-03-17"
   march = march_with(lots, "A;2026-03-25;USD;600;149\nA;2026-03-25;USD;400;148")
   april = with_rows(go_on(march), lots.replace("03-17", "03-24").replace("03-10", "03-17"), "")
-  expect statement_of(april).entries.map(entry => (entry.item.lot, entry.layers))
+  expect statement_of(april).entries.map(entry => (entry.item.lot?.shipped, entry.layers))
     == [(some(helpers.march(17)), Layers {}), (some(helpers.march(24)), Layers {})]
 }
 

@@ -6,6 +6,7 @@ import ./corrections { Assignments, Correction, Difference, moved, settle }
 import ./facts { booked_yen }
 import ./finding { diagnose }
 import ./item { Item }
+import ./keys { Key }
 import ./line { Line, Side }
 import ./notes
 import ./opening { Carried, Opening, Posted, Reversal, carried_yen, reversed_moves }
@@ -81,16 +82,16 @@ fn month_end_after(month_end: Date) -> Date? {
   if month_end == month_end.year_month().last_day() { later.year_month().last_day() } else { later }
 }
 
-fn keys_in_agreed_balance(statement: Statement) -> Set<Text> {
+fn keys_in_agreed_balance(statement: Statement) -> Set<Key> {
   agreed = Agreed(statement)
-  var keys = Set<Text>()
+  var ended = Set<Key>()
   for entry in statement.entries {
     if agreed.has(entry) {
-      for key in notes.keys_of(entry.item) { keys.add(key) }
+      for key in notes.keys_of(entry.item) { ended.add(key) }
     }
   }
 
-  keys
+  ended
 }
 
 fn carry(books: Books, closing: Date, assignments: Assignments) -> Opening {
@@ -184,8 +185,8 @@ fn carried(item: Item, entry: Explained, closing: Date) -> Carried {
   }
 }
 
-fn places_in(statement: Statement) -> Map<Text, Int> {
-  var places = Map<Text, Int>()
+fn places_in(statement: Statement) -> Map<Key, Int> {
+  var places = Map<Key, Int>()
   for at, entry in statement.entries { places[entry.item.id] = at }
   places
 }

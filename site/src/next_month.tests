@@ -134,11 +134,11 @@ test "notes and choices are kept, until their items have gone into the agreed ba
     march_with("A;2026-03-10;JPY;5\nB;2026-03-10;JPY;7", "P;2026-03-10;JPY;5\nQ;2026-03-10;JPY;7")
   first.choices.separate(
     Set.of(
-      ["invoice:a:JPY", "invoice:p:JPY", "invoice:b:JPY", "invoice:q:JPY"].map(key => Text(key))
+      ["invoice:a:JPY", "invoice:p:JPY", "invoice:b:JPY", "invoice:q:JPY"].map(key => Key(key))
     )
   )
   first.choices.pairs["invoice:b:JPY"] = "invoice:q:JPY"
-  for name in ["a", "b", "gone"] { first.notes["invoice:{name}:JPY"] = name }
+  for name in ["a", "b", "gone"] { first.notes[Key("invoice:{name}:JPY")] = name }
   second = month_after(first)
   expect second.notes == first.notes and second.choices == first.choices
 

@@ -2,6 +2,7 @@
 import time { Date }
 import ./corrections { Correction, Difference, moved }
 import ./facts { booked_yen }
+import ./keys
 import ./line { Line, Side, balance }
 import ./pairing { SignedPair }
 import ./summary { Voyage }
@@ -59,8 +60,8 @@ fn Carried.with_dates(self, dates: Map<Line, Voyage>) -> Carried {
   posted = @posted.map(one => {
     main = summary.main_line(@lines)
     var followed = one
-    if pairing.lot_key_of(main) == one.correction.difference.item_id
-        and pairing.lot_key_of(redated(main, dates)) is some(key) {
+    if keys.of_lot(main) == one.correction.difference.item_id
+        and keys.of_lot(redated(main, dates)) is some(key) {
       followed.correction.difference.item_id = key
     }
 

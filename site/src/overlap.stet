@@ -1,9 +1,9 @@
 // Extracts overlap, so this sifts out the rows of a ledger that have been counted already.
 import time { Date }
+import ./keys
 import ./ledger { Ledger }
 import ./line { Amount, Kind, Line, Side }
 import ./opening { Opening }
-import ./pairing
 import ./row { Problem }
 import ./show
 import ./summary { Voyage }
@@ -55,7 +55,7 @@ data Likeness {
 
 fn likeness(line: Line) -> Likeness {
   Likeness {
-    reference: pairing.reference_key(line.reference),
+    reference: keys.bare_reference(line.reference),
     kind: line.kind,
     booked: line.booked,
     currency: line.currency,

@@ -1,11 +1,9 @@
 // Proposes which lines belong together. Whatever it proposes, books.stet keeps the totals right.
 import json { Json }
 import time { Date }
-import unicode
-import ./cells
+import ./keys { Key, Lot }
 import ./line { Amount, Kind, Line, Side }
 import ./lots
-import ./show
 
 // Documents with different references are paired by their amount only this close together.
 pub const max_days_apart = 45
@@ -23,99 +21,38 @@ pub table Basis | label: Str {
 
 // What the accountant has decided, by the documents' keys. `pairs` is from the seller's to the
 // buyer's.
-pub data Choices { pairs: Map<Text, Text> = Map(), kept_apart: Set<Text> = Set() }
+pub data Choices { pairs: Map<Key, Key> = Map(), kept_apart: Set<Key> = Set() }
 pub Choices is Json
 
 // Two documents that were one item when last month was signed. That item had the host's key.
-pub data SignedPair { host: Text, guest: Text, basis: Basis }
+pub data SignedPair { host: Key, guest: Key, basis: Basis }
 
-// The key of a line's document, the item that it goes in, and why. `lot` is that item's shipment
-// date, if it's one lot of an invoice.
-pub data Placement { document: Text, item_id: Text, basis: Basis, lot: Date? = none }
+// The key of a line's document, the item that it goes in, and why. Only an invoice that's paired by
+// reference is ever split into lots.
+pub data Placement { document: Key, item_id: Key, basis: Basis, lot: Lot? = none }
+  where @lot is none or @basis == :reference
 
 // All the lines that have one key. `side` is none if both ledgers have the document. `first` is the
 // line that stands for them, by `precedence`.
 data Document { first: Line, side: Side?, seller_excess: Amount = 0, placement: Placement }
 
-// A fee goes with its invoice, but a credit note or a payment is a document of its own.
-pub fn document_key(line: Line) -> Text {
-  reference = if line.kind == :fee { target(line) } else { line.reference }
-  key_of(family(line.kind), reference, line.currency)
-}
-
 // A fee that the two ledgers put with different invoices, or only one with any, stands by itself.
-fn document_keys(lines: [Line]) -> List<Text> {
+fn document_keys(lines: [Line]) -> List<Key> {
   claim result.size == lines.size
 
   fees = lines.filter(line => line.kind == :fee)
-  listed = Set.of(fees.map(fee => (fee.side, own_key(fee), document_key(fee))))
-  var unmatched = Set<(Side, Text)>()
+  listed = Set.of(fees.map(fee => (fee.side, keys.of_lone_fee(fee), keys.of_document(fee))))
+  var unmatched = Set<(Side, Key)>()
   for (side, own, invoice) in listed {
     if not listed.has((side.other(), own, invoice)) { unmatched.add((side, own)) }
   }
 
   lines.map(line => {
-    key = document_key(line)
+    key = keys.of_document(line)
     if line.kind != :fee { return key }
-    (other, own) = (line.side.other(), own_key(line))
+    (other, own) = (line.side.other(), keys.of_lone_fee(line))
     if unmatched.has((other, own)) and not listed.has((other, own, key)) { own } else { key }
   })
-}
-
-fn own_key(fee: Line) -> Text { key_of(:invoice, fee.reference, fee.currency) }
-
-// The invoice that a fee, a credit note or a revaluation is about. A dash in that column names
-// none.
-fn target(line: Line) -> Str {
-  if reference_key(line.applies_to).is_empty() { line.reference } else { line.applies_to }
-}
-
-fn target_key(line: Line) -> Text { key_of(:invoice, target(line), line.currency) }
-
-// Whether a line is an invoice, or a fee that names one.
-pub fn is_on_invoice(line: Line) -> Bool {
-  line.kind == :invoice or (line.kind == :fee and not reference_key(line.applies_to).is_empty())
-}
-
-fn family(kind: Kind) -> Kind {
-  if kind == :fee { :invoice } else { kind }
-}
-
-fn key_of(kind: Kind, reference: Str, currency: Str) -> Text {
-  "{kind.name}:{reference_key(reference)}:{currency}"
-}
-
-fn lot_key(invoice: Str, shipped: Date) -> Text { "{invoice}:{shipped}" }
-
-pub fn invoice_of_lot(key: Str) -> Str { key.cut_last(':').0 }
-
-// The key that a line's lot has whenever its invoice is split.
-pub fn lot_key_of(line: Line) -> Text? {
-  shipped = try lots.shipment_of(line)
-  lot_key(document_key(line), shipped)
-}
-
-// What a key still has of its document's reference.
-pub fn reference_in(key: Str) -> Text {
-  parts = key.split(':').list()
-  show.reference((parts.get(1) else key).upper_ascii(), Date.parse(parts.get(3) else ""))
-}
-
-// Punctuation is dropped except between digits, where it tells 1-11 from 11-1.
-pub fn reference_key(reference: Str) -> Text {
-  var key = "", is_after_digit = false, is_after_break = false
-  for char in cells.plain(reference).chars {
-    is_kept = char.is_digit() or unicode.is_letter(char)
-    if char.is_digit() and is_after_digit and is_after_break { key.push('-') }
-    if is_kept {
-      key.push_char(char)
-      is_after_digit = char.is_digit()
-    }
-
-    is_after_break = not is_kept
-  }
-
-  key
 }
 
 // Returns a placement for each line, in order.
@@ -163,23 +100,23 @@ fn place_revaluations(
   if revaluations.is_empty() { return [] }
 
   // Of an invoice's lots, only the first is under the invoice's key.
-  var invoices = Map<Text, Placement>()
+  var invoices = Map<Key, Placement>()
   for at, line in others {
     if line.kind == :invoice { invoices[paired[at].document] = paired[at] }
   }
 
   for key in spoiled_by(revaluations, others, paired) { _ = invoices.swap_remove(key) }
-  keys = revaluations.map(document_key)
-  var placements = List<Placement>(), items = Map<Text, Set<Text>>()
-  for at, key in keys {
-    placement = invoices.get(target_key(revaluations[at]))
+  line_keys = revaluations.map(keys.of_document)
+  var placements = List<Placement>(), items = Map<Key, Set<Key>>()
+  for at, key in line_keys {
+    placement = invoices.get(keys.of_target(revaluations[at]))
       else Placement { document: key, item_id: key, basis: :no_invoice }
     items.get_or_insert(key, Set()).add(placement.item_id)
     placements.push(placement)
   }
 
   // Notes follow a key, which only one item may have. But one reference may revalue many invoices.
-  for at, key in keys {
+  for at, key in line_keys {
     if items[key].size == 1 { placements[at].document = key }
   }
 
@@ -187,16 +124,14 @@ fn place_revaluations(
 }
 
 // The invoices whose lots wouldn't pass the check for false disputes with their revaluations.
-fn spoiled_by(revaluations: [Line], others: [Line], paired: [Placement]) -> List<Text> {
-  var in_lots = Map<Text, List<Line>>()
+fn spoiled_by(revaluations: [Line], others: [Line], paired: [Placement]) -> List<Key> {
+  var in_lots = Map<Key, List<Line>>()
   for at, line in others {
-    if paired[at].lot is not none {
-      in_lots.get_or_insert(invoice_of_lot(paired[at].item_id), []).push(line)
-    }
+    if paired[at].lot is some(lot) { in_lots.get_or_insert(lot.invoice, []).push(line) }
   }
 
   for line in revaluations {
-    if edit in_lots.get(target_key(line)) is some(lines) { lines.push(line) }
+    if edit in_lots.get(keys.of_target(line)) is some(lines) { lines.push(line) }
   }
 
   in_lots.keys().filter(key => lots.split(in_lots[key]) is none)
@@ -205,16 +140,16 @@ fn spoiled_by(revaluations: [Line], others: [Line], paired: [Placement]) -> List
 fn pair_up(lines: [Line], choices: Choices, signed: [SignedPair]) -> List<Placement> {
   claim result.size == lines.size
 
-  keys = document_keys(lines)
-  var documents = collect(lines, keys)
+  line_keys = document_keys(lines)
+  var documents = collect(lines, line_keys)
   keep_signed(edit documents, choices, signed)
   pair_by_hand(edit documents, choices)
   pair_alike(edit documents, choices, :amount, credit_likeness)
   net_credit_notes(edit documents, choices)
   pair_alike(edit documents, choices, :currencies, reference_likeness)
   pair_alike(edit documents, choices, :amount, amount_likeness)
-  join_credited(edit documents, choices, lines, keys)
-  var placements = keys.map(key => documents[key].placement)
+  join_credited(edit documents, choices, lines, line_keys)
+  var placements = line_keys.map(key => documents[key].placement)
   split_into_lots(edit placements, lines)
   placements
 }
@@ -222,7 +157,7 @@ fn pair_up(lines: [Line], choices: Choices, signed: [SignedPair]) -> List<Placem
 // An invoice that has a credit note netted against it has another basis, and so stays whole. The
 // first lot keeps the invoice's key, and with it any note on the whole invoice.
 fn split_into_lots(edit placements: [Placement], lines: [Line]) {
-  var paired = Map<Text, List<Int>>()
+  var paired = Map<Key, List<Int>>()
   for at, placement in placements {
     if placement.basis == :reference { paired.get_or_insert(placement.document, []).push(at) }
   }
@@ -231,23 +166,24 @@ fn split_into_lots(edit placements: [Placement], lines: [Line]) {
     days = lots.split(positions.map(at => lines[at])) else continue
     first = days.min()
     for at, day in days {
-      id = lot_key(key, day)
+      lot = Lot { invoice: key, shipped: day }
+      id = lot.key()
       placements[positions[at]] = Placement {
         document: if day == first { key } else { id },
         item_id: id,
         basis: :reference,
-        lot: day,
+        lot,
       }
     }
   }
 }
 
-fn collect(lines: [Line], keys: [Text]) -> Map<Text, Document> {
-  var documents = Map<Text, Document>()
+fn collect(lines: [Line], line_keys: [Key]) -> Map<Key, Document> {
+  var documents = Map<Key, Document>()
   for at, line in lines {
-    placement = Placement { document: keys[at], item_id: keys[at], basis: :none_found }
+    placement = Placement { document: line_keys[at], item_id: line_keys[at], basis: :none_found }
     edit document =
-      documents.get_or_insert(keys[at], Document { first: line, side: line.side, placement })
+      documents.get_or_insert(line_keys[at], Document { first: line, side: line.side, placement })
     document.seller_excess += if line.side == :seller { line.amount() } else { -line.amount() }
     if precedence(line) < precedence(document.first) {
       (document.first, document.side) = (line, line.side)
@@ -256,8 +192,9 @@ fn collect(lines: [Line], keys: [Text]) -> Map<Text, Document> {
 
   // A fee that only names an invoice isn't that invoice, which may be there under another number.
   for at, line in lines {
-    edit document = documents[keys[at]]
-    only_names_it = line.kind == :fee and document.first.kind != :fee and own_key(line) != keys[at]
+    edit document = documents[line_keys[at]]
+    only_names_it =
+      line.kind == :fee and document.first.kind != :fee and keys.of_lone_fee(line) != line_keys[at]
     if line.side != document.first.side and not only_names_it {
       document.side = none
       document.placement.basis = :reference
@@ -274,13 +211,13 @@ fn precedence(line: Line) -> (Bool, Date, Str, Str) {
 
 fn Document.is_loose(self) -> Bool { @placement.basis == :none_found }
 
-fn join(edit documents: Map<Text, Document>, host: Str, guest: Str, basis: Basis) {
+fn join(edit documents: Map<Key, Document>, host: Key, guest: Key, basis: Basis) {
   documents[host].placement.basis = basis
   documents[guest].placement = Placement { document: guest, item_id: host, basis }
 }
 
 // These come first, so that no new line can break one, or be a third candidate beside it.
-fn keep_signed(edit documents: Map<Text, Document>, choices: Choices, signed: [SignedPair]) {
+fn keep_signed(edit documents: Map<Key, Document>, choices: Choices, signed: [SignedPair]) {
   for pair in signed {
     if not documents.has(pair.host) or choices.overrules(pair) { continue }
     guest = documents.get(pair.guest) else continue
@@ -298,7 +235,7 @@ fn Choices.overrules(self, pair: SignedPair) -> Bool {
 }
 
 // A choice is ignored while the ledgers don't have both of its documents, each on its own.
-fn pair_by_hand(edit documents: Map<Text, Document>, choices: Choices) {
+fn pair_by_hand(edit documents: Map<Key, Document>, choices: Choices) {
   for sold, bought in choices.pairs {
     if is_loose_on(documents, sold, :seller) and is_loose_on(documents, bought, :buyer) {
       join(edit documents, sold, bought, :hand)
@@ -306,34 +243,34 @@ fn pair_by_hand(edit documents: Map<Text, Document>, choices: Choices) {
   }
 }
 
-fn is_loose_on(documents: Map<Text, Document>, key: Str, side: Side) -> Bool {
+fn is_loose_on(documents: Map<Key, Document>, key: Key, side: Side) -> Bool {
   documents.get(key) is some(document) and document.is_loose() and document.side == side
 }
 
 // One side may book an invoice and its credit notes, while the other books what's left of it.
-fn net_credit_notes(edit documents: Map<Text, Document>, choices: Choices) {
-  var notes = Map<Text, List<Text>>()
+fn net_credit_notes(edit documents: Map<Key, Document>, choices: Choices) {
+  var notes = Map<Key, List<Key>>()
   for key, note in documents {
     if note.is_loose() and note.first.kind == :credit_note and not choices.kept_apart.has(key) {
-      notes.get_or_insert(target_key(note.first), []).push(key)
+      notes.get_or_insert(keys.of_target(note.first), []).push(key)
     }
   }
 
-  for invoice_key, keys in notes {
+  for invoice_key, line_keys in notes {
     invoice = documents.get(invoice_key) else continue
     if invoice.side is not none or choices.kept_apart.has(invoice_key) { continue }
 
     // One that's in a signed pair stays as it is, though both ledgers now have it.
     if invoice.placement.basis is not (:reference | :netted) { continue }
-    for key in taken_off(invoice, keys, documents) {
+    for key in taken_off(invoice, line_keys, documents) {
       join(edit documents, invoice_key, key, :netted)
     }
   }
 }
 
 // The notes that account for an invoice's difference: all those up to some day, or else just one.
-fn taken_off(invoice: Document, keys: [Text], documents: Map<Text, Document>) -> List<Text> {
-  notes = keys.sorted_by(key => precedence(documents[key].first))
+fn taken_off(invoice: Document, line_keys: [Key], documents: Map<Key, Document>) -> List<Key> {
+  notes = line_keys.sorted_by(key => precedence(documents[key].first))
   var left_over = invoice.seller_excess, count = 0
   for at, key in notes {
     left_over += documents[key].seller_excess
@@ -347,28 +284,28 @@ fn taken_off(invoice: Document, keys: [Text], documents: Map<Text, Document>) ->
 // One side may cancel an invoice that the other never booked. This comes after all the pairing, so
 // that it changes no other document's.
 fn join_credited(
-  edit documents: Map<Text, Document>,
+  edit documents: Map<Key, Document>,
   choices: Choices,
   lines: [Line],
-  keys: [Text],
+  line_keys: [Key],
 ) {
-  var totals = Map<Text, Amount>(), for_several = Set<Text>()
+  var totals = Map<Key, Amount>(), for_several = Set<Key>()
   for at, line in lines {
-    document = documents[keys[at]]
+    document = documents[line_keys[at]]
     if not document.is_loose() or line.side != document.side { continue }
-    totals.get_or_insert(keys[at], 0) += line.amount()
-    if line.kind == :credit_note and target_key(line) != target_key(document.first) {
-      for_several.add(keys[at])
+    totals.get_or_insert(line_keys[at], 0) += line.amount()
+    if line.kind == :credit_note and keys.of_target(line) != keys.of_target(document.first) {
+      for_several.add(line_keys[at])
     }
   }
 
-  var notes = Map<Text, List<Text>>()
+  var notes = Map<Key, List<Key>>()
   for key, _ in totals {
     note = documents[key].first
     if note.kind == :credit_note
         and not for_several.has(key)
-        and is_loose_on(documents, target_key(note), note.side) {
-      notes.get_or_insert(target_key(note), []).push(key)
+        and is_loose_on(documents, keys.of_target(note), note.side) {
+      notes.get_or_insert(keys.of_target(note), []).push(key)
     }
   }
 
@@ -387,20 +324,20 @@ fn join_credited(
 
 // Pairs two loose documents that look alike, but only if no third one does.
 fn pair_alike(
-  edit documents: Map<Text, Document>,
+  edit documents: Map<Key, Document>,
   choices: Choices,
   basis: Basis,
   likeness: fn(Document) -> Text?,
 ) {
-  var alike = Map<Text, List<Text>>()
+  var alike = Map<Text, List<Key>>()
   for key, document in documents {
     if document.is_loose() and not choices.kept_apart.has(key) {
       alike.get_or_insert(likeness(document) else continue, []).push(key)
     }
   }
 
-  for _, keys in alike {
-    [first, second] = keys else continue
+  for _, line_keys in alike {
+    [first, second] = line_keys else continue
     (a, b) = (documents[first], documents[second])
     days_apart = time.days_between(a.first.booked, b.first.booked).abs()
     if a.side == b.side or (basis == :amount and days_apart > max_days_apart) { continue }
@@ -411,12 +348,12 @@ fn pair_alike(
 // This finds a credit note that both sides have, which mustn't be netted against its invoice.
 fn credit_likeness(document: Document) -> Text? {
   if document.first.kind != :credit_note { return none }
-  "{try amount_likeness(document)}:{reference_key(target(document.first))}"
+  "{try amount_likeness(document)}:{keys.bare_reference(keys.target(document.first))}"
 }
 
 // This finds a document that the two sides have booked in different currencies.
 fn reference_likeness(document: Document) -> Text? {
-  key_of(document.first.kind, document.first.reference, "")
+  "{document.first.kind.name}:{keys.bare_reference(document.first.reference)}"
 }
 
 fn amount_likeness(document: Document) -> Text? {
@@ -425,18 +362,18 @@ fn amount_likeness(document: Document) -> Text? {
 }
 
 pub fn Choices.pair(edit self, sold: Line, bought: Line) {
-  @separate(Set.of([document_key(sold), document_key(bought)]))
-  @pairs[document_key(sold)] = document_key(bought)
+  @separate(Set.of([keys.of_document(sold), keys.of_document(bought)]))
+  @pairs[keys.of_document(sold)] = keys.of_document(bought)
 }
 
-pub fn Choices.separate(edit self, documents: Set<Text>) {
+pub fn Choices.separate(edit self, documents: Set<Key>) {
   for key in documents {
     @pairs.retain((sold, bought) => sold != key and bought != key)
     @kept_apart.add(key)
   }
 }
 
-pub fn Choices.forget(edit self, documents: Set<Text>) {
+pub fn Choices.forget(edit self, documents: Set<Key>) {
   @pairs.retain((sold, bought) => not documents.has(sold) and not documents.has(bought))
   for key in documents { _ = @kept_apart.swap_remove(key) }
 }

@@ -6,6 +6,7 @@ import ./corrections { Correction, Difference, Settlement, settle }
 import ./fingerprint { Fingerprint, digest_of }
 import ./item { Item }
 import ./journal
+import ./keys { Key }
 import ./layers { Layer }
 import ./line { Line, Side }
 import ./lookalikes
@@ -174,7 +175,7 @@ fn after_corrections(statement: Statement, settlement: Settlement) -> Figures {
   }
 }
 
-fn postings(settlement: Settlement, names: Map<Text, Text>) -> Section {
+fn postings(settlement: Settlement, names: Map<Key, Text>) -> Section {
   rows = settlement.corrections
     .sorted_by(made => Int(made.side))
     .map(made => journal_row(made, names[made.difference.item_id]))
@@ -226,7 +227,7 @@ fn late_entries(statement: Statement) -> Section {
   Section { title: "Late entries", headings: ["Date", "Side", "Document", "Yen"], rows }
 }
 
-fn carried_forward(open: [Difference], names: Map<Text, Text>) -> Section {
+fn carried_forward(open: [Difference], names: Map<Key, Text>) -> Section {
   var rows = List<List<Cell>>()
   for difference in open {
     rows.push([
@@ -297,5 +298,5 @@ fn references(item: Item, side: Side) -> Text {
     line.reference
   })
 
-  if listed.is_empty() { "" } else { show.reference(listed.join(", "), item.lot) }
+  if listed.is_empty() { "" } else { show.reference(listed.join(", "), item.lot?.shipped) }
 }

@@ -38,7 +38,7 @@ test "a note that's on no item is a stray, whatever the ledgers become" (
   first: List<Drawn>,
   later: List<Drawn>,
 ) {
-  var written = Map<Text, Text>()
+  var written = Map<Key, Text>()
   noted = Books(first.map(line_of), Choices {}).items
   for at, item in noted { notes.rewrite(edit written, item, "[{at}]") }
 

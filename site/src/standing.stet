@@ -2,6 +2,7 @@
 import time { Date }
 import ./corrections { moved }
 import ./item { Item }
+import ./keys { Key }
 import ./line { Line, Side }
 import ./notes
 import ./opening { Opening, Posted }
@@ -17,7 +18,7 @@ pub fn place(opening: Opening, items: [Item]) -> List<Placed> {
       == opening.items.sum(item => item.posted.sum(posted => moved(posted.correction, side)))
   }
 
-  var with_key = Map<Text, Int>(), with_line = Map<Line, Int>()
+  var with_key = Map<Key, Int>(), with_line = Map<Line, Int>()
   for at, item in items {
     for key in notes.keys_of(item) { with_key[key] = at }
     for line in item.lines { with_line[line] = at }

@@ -6,7 +6,7 @@ import ./line { Side }
 import ./opening { Carried }
 import ./pairing { Choices }
 
-fn posted(layer: Layer, yen: Int, key: Str = "invoice:a1:USD", side: Side = :buyer) -> Posted {
+fn posted(layer: Layer, yen: Int, key: Key = "invoice:a1:USD", side: Side = :buyer) -> Posted {
   difference = Difference { item_id: key, layer, yen }
   Posted { correction: Correction { difference, side }, closing: march(31) }
 }
@@ -16,7 +16,7 @@ fn in_april(carried: Carried, pasted: [Line]) -> Statement {
   Books(pasted, Choices {}, opening: opening).statement(april(30))
 }
 
-fn corrected_items(statement: Statement) -> List<Text> {
+fn corrected_items(statement: Statement) -> List<Key> {
   statement.entries.filter(entry => not entry.earlier.is_empty()).map(entry => entry.item.id)
 }
 
@@ -46,7 +46,7 @@ test "a correction on a whole invoice goes with its first lot, once that's in th
   (booked, lot) = each((april(30), "2026-03-02"), (may(1), "2026-03-10"))
   earlier_lot = Line { ..invoice(:seller, 70, 10_500), booked, shipped: march(2) }
   carried = Carried { lines: [sale, purchase], posted: [posted(:exchange, 1000)] }
-  expect corrected_items(in_april(carried, [earlier_lot])) == ["invoice:a1:USD:{lot}"]
+  expect corrected_items(in_april(carried, [earlier_lot])) == [Key("invoice:a1:USD:{lot}")]
 }
 
 test "a lot's correction is on its invoice if that's whole again" {

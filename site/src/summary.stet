@@ -12,7 +12,9 @@ pub fn main_line(lines: [Line]) -> Line {
   lines.min_by(line => (line.kind != :invoice, Int(line.side))) else panic("an item has a line")
 }
 
-pub fn name(item: Item) -> Text { show.reference(main_line(item.lines).reference, item.lot) }
+pub fn name(item: Item) -> Text {
+  show.reference(main_line(item.lines).reference, item.lot?.shipped)
+}
 
 pub fn memo(lines: [Line]) -> Text {
   lines.first_where(line => not line.memo.is_empty())?.memo else main_line(lines).kind.label

@@ -4,8 +4,8 @@ import time { Date }
 import ./books { Explained, Statement }
 import ./finding
 import ./item { Item }
+import ./keys { Key }
 import ./line { Amount, Line, Side }
-import ./pairing
 import ./show
 import ./summary
 import ./tally { Tally }
@@ -18,7 +18,7 @@ pub type Form =
   | fees_of_lots  // The same for all of an invoice's lots together, since one fee may cover them.
 
 // A document or a lot, the item that it's in, and what an explanation calls it.
-pub data Place { key: Text, item_id: Text, name: Text }
+pub data Place { key: Key, item_id: Key, name: Text }
 
 // It's in just one place, unless it's the fees of several lots.
 pub data Surplus { form: Form, side: Side, amount: Amount, currency: Text, places: List<Place> }
@@ -46,18 +46,18 @@ fn is_lone_lot(item: Item) -> Bool {
 
 // An invoice that's credited in full is one item with its notes, but none of them has a partner in
 // the other ledger. This gives each one's key and lines, the invoice's first.
-fn invoice_and_notes(item: Item) -> List<(Text, List<Line>)> {
-  var documents = Map<Text, List<Line>>()
+fn invoice_and_notes(item: Item) -> List<(Key, List<Line>)> {
+  var documents = Map<Key, List<Line>>()
   for line in item.lines {
-    key = if line.kind == :credit_note { pairing.document_key(line) } else { item.id }
+    key = if line.kind == :credit_note { keys.of_document(line) } else { item.id }
     documents.get_or_insert(key, []).push(line)
   }
 
-  documents.map((key, lines) => (key, lines)).sorted_by(((key, _)) => (key != item.id, key[..]))
+  documents.map((key, lines) => (key, lines)).sorted_by(((key, _)) => (key != item.id, key))
 }
 
 // It's none until the document is in its side's books. A revaluation doesn't put it there.
-fn of_document(item: Item, key: Str, lines: [Line], closing: Date) -> Surplus? {
+fn of_document(item: Item, key: Key, lines: [Line], closing: Date) -> Surplus? {
   main = summary.main_line(lines)
   if not lines.any(line => line.kind != :revaluation and line.is_in_books(main.side, closing)) {
     return none
@@ -68,7 +68,9 @@ fn of_document(item: Item, key: Str, lines: [Line], closing: Date) -> Surplus? {
     side: main.side,
     amount: Tally.at(lines, closing).of(main.side).amount(),
     currency: main.currency,
-    places: [Place { key, item_id: item.id, name: show.reference(main.reference, item.lot) }],
+    places: [
+      Place { key, item_id: item.id, name: show.reference(main.reference, item.lot?.shipped) },
+    ],
   }
 }
 
@@ -76,13 +78,13 @@ fn of_document(item: Item, key: Str, lines: [Line], closing: Date) -> Surplus? {
 pub data Fees { alone: List<Surplus>, on_invoices: List<Surplus> }
 
 pub fn of_fees(statement: Statement) -> Fees {
-  var fees = Fees { alone: [], on_invoices: [] }, totals = Map<(Text, Side), Surplus>()
+  var fees = Fees { alone: [], on_invoices: [] }, totals = Map<(Key, Side), Surplus>()
   for entry in statement.entries {
     (item, extra) = (entry.item, extra_fees(entry, statement.closing) else continue)
     if item.basis == :none_found and item.lines.all(line => line.goods.amount == 0) {
       fees.alone.push(Surplus { ..extra, form: :lone_fee })
-    } else if item.lines.any(pairing.is_on_invoice) {
-      if item.lot is not none { add_lot(edit totals, item, extra) }
+    } else if item.lines.any(is_on_invoice) {
+      if item.lot is some(lot) { add_lot(edit totals, lot.invoice, item, extra) }
       fees.on_invoices.push(extra)
     }
   }
@@ -90,9 +92,13 @@ pub fn of_fees(statement: Statement) -> Fees {
   Fees { alone: fees.alone, on_invoices: totals.values() + fees.on_invoices }
 }
 
+fn is_on_invoice(line: Line) -> Bool {
+  line.kind == :invoice or (line.kind == :fee and keys.names_an_invoice(line))
+}
+
 // A total goes by the invoice's own reference, without a shipment date.
-fn add_lot(edit totals: Map<(Text, Side), Surplus>, item: Item, extra: Surplus) {
-  edit total = totals.get_or_insert((pairing.invoice_of_lot(item.id), extra.side), Surplus {
+fn add_lot(edit totals: Map<(Key, Side), Surplus>, invoice: Key, item: Item, extra: Surplus) {
+  edit total = totals.get_or_insert((invoice, extra.side), Surplus {
     ..extra,
     form: :fees_of_lots,
     amount: 0,

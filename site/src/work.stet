@@ -5,6 +5,7 @@ import unicode
 import ./books { Books }
 import ./corrections { Assignments }
 import ./fingerprint { Fingerprint }
+import ./keys { Key }
 import ./ledger { Ledger }
 import ./line { Ownership, Side }
 import ./opening { Opening }
@@ -23,7 +24,7 @@ pub data Work {
   usual_ownership: Ownership = :on_shipment,
   choices: Choices = Choices {},
   assignments: Assignments = Map(),
-  notes: Map<Text, Text> = Map(),
+  notes: Map<Key, Text> = Map(),
   opening: Opening? = none,
 } where may_close_on(@month_end, @opening) and may_close_on(@closing, @opening)
 

@@ -32,7 +32,7 @@ ItemRow is Fields
 fn row_for(at: Int, entry: Explained, closing: time.Date) -> ItemRow {
   lines = entry.item.lines
   ItemRow {
-    id: entry.item.id,
+    id: Text(entry.item.id),
     at,
     document: summary.name(entry.item),
     words: lines.map(line => "{line.reference} {line.memo} {line.currency}").join(" "),

@@ -1,6 +1,5 @@
 // What the accountant should know before she trusts the figures.
 import ../desk
-import ../pairing
 import ../screens
 import ../show
 import ../timeline
@@ -59,7 +58,7 @@ pub view Notices() {
 
 view StrayNotes() {
   for key, note in desk.stray_notes {
-    reference = pairing.reference_in(key)
+    reference = key.name()
     <div class="notice stray-note">
       <span>
         "The ledgers no longer have {reference}, so its note is left out of the export: “{note}”"
