@@ -1,7 +1,7 @@
 import ./books { Books }
+import ./choices { Choices }
 import ./helpers { april, invoice, march, revaluation }
 import ./line { Amount, Money }
-import ./pairing { Choices }
 
 const shipment = Line { ..invoice(:seller, 10, 1500), shipped: march(25), arrived: april(5) }
 const receipt = Line { ..invoice(:buyer, 10, 1500), booked: april(8) }

@@ -1,9 +1,9 @@
 import ./books { Books }
+import ./choices { Choices }
 import ./corrections { Correction, Difference }
 import ./helpers { april, invoice, march, may }
 import ./line { Line }
 import ./opening { Carried, Opening, Posted }
-import ./pairing { Choices }
 
 // The agreed balance, and how many items are listed beside it.
 fn folded(carried: Carried, pasted: [Line]) -> (Int, Int) {

@@ -1,5 +1,6 @@
 // Both ledgers, gathered into items, and the statement that they give on any closing date.
 import time { Date }
+import ./choices { Choices }
 import ./corrections { moved }
 import ./facts { booked_yen, is_cancelled, is_lot_under_way, is_of_lot }
 import ./finding { Diagnosis }
@@ -8,7 +9,7 @@ import ./keys { Key }
 import ./layers { Layer, Layers, explain, gap_is_difference_of_sides, is_within, split_gap }
 import ./line { Line, Side, balance, exact_gap }
 import ./opening { Opening, Posted, carried_yen, reversed_moves }
-import ./pairing { Choices, Placement }
+import ./pairing { Placement }
 import ./standing { Placed }
 
 // `lines` includes those that came forward, and `agreed` is the total of the earlier ones that

@@ -1,7 +1,7 @@
 import ./books { Books }
+import ./choices { Choices }
 import ./helpers { april, invoice, march }
 import ./line { Line }
-import ./pairing { Choices }
 
 // A has ¥2,000 of exchange difference, and B is ¥15,000 short until the buyer books more in April.
 fn books() -> Books {

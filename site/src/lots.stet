@@ -2,10 +2,37 @@
 import time { Date }
 import ./disputes { is_ever_disputed, is_never_disputed }
 import ./facts { eventual_goods_excess, eventual_total_excess }
+import ./keys { Key, Lot }
 import ./line { Amount, Line }
+import ./pairing { Placement }
 import ./tally { Tally }
 
-data Lot { shipped: Date, goods: Amount }
+// An invoice that has a credit note netted against it has another basis, and so stays whole. The
+// first lot keeps the invoice's key, and with it any note on the whole invoice.
+pub fn place(edit placements: [Placement], lines: [Line]) {
+  var paired = Map<Key, List<Int>>()
+  for at, placement in placements {
+    if placement.basis == :reference { paired.get_or_insert(placement.document, []).push(at) }
+  }
+
+  for key, positions in paired {
+    days = split(positions.map(at => lines[at])) else continue
+    first = days.min()
+    for at, day in days {
+      lot = Lot { invoice: key, shipped: day }
+      id = lot.key()
+      placements[positions[at]] = Placement {
+        document: if day == first { key } else { id },
+        item_id: id,
+        basis: :reference,
+        lot,
+      }
+    }
+  }
+}
+
+// The seller's goods of one shipment date.
+data SoldLot { shipped: Date, goods: Amount }
 
 // Takes the lines of an invoice that both ledgers have, and returns the shipment date of each one's
 // lot. It's none if the invoice stays whole.
@@ -47,7 +74,7 @@ pub fn shipment_of(line: Line) -> Date? {
 }
 
 // The earliest comes first. It's none if a line has no shipment date.
-fn sellers_lots(lines: [Line]) -> List<Lot>? {
+fn sellers_lots(lines: [Line]) -> List<SoldLot>? {
   var goods = Map<Date, Amount>()
   for line in lines {
     if line.is_invoice_of(:seller) {
@@ -55,7 +82,7 @@ fn sellers_lots(lines: [Line]) -> List<Lot>? {
     }
   }
 
-  goods.map((shipped, amount) => Lot { shipped, goods: amount }).sorted_by(lot => lot.shipped)
+  goods.map((shipped, amount) => SoldLot { shipped, goods: amount }).sorted_by(lot => lot.shipped)
 }
 
 // Where the buyer's invoice lines are, in order of booking. Those of one day go by their voyages

@@ -1,10 +1,10 @@
 import ./books { Books }
+import ./choices { Choices }
 import ./helpers { april, invoice, march, revaluation }
 import ./keys { Key }
 import ./layers { Layers }
 import ./line { Money, Side }
 import ./notes
-import ./pairing { Choices }
 
 fn sent(dollars: Int, shipped: Date, arrived: Date? = none, rate: Int = 150) -> Line {
   Line { ..invoice(:seller, Amount(dollars), dollars * rate), booked: shipped, shipped, arrived }

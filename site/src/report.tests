@@ -1,7 +1,7 @@
 import ./books { Books }
+import ./choices { Choices }
 import ./helpers { invoice, march }
 import ./line { Amount }
-import ./pairing { Choices }
 
 type Few = Int where 1 <= it <= 3
 

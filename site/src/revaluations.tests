@@ -1,5 +1,4 @@
 // Revaluations, followed from the pasted rows to the figures.
-import ./advice
 import ./agreed { Agreed }
 import ./corrections { settle }
 import ./helpers {

@@ -1,10 +1,10 @@
 import ./books { Books, Statement }
+import ./choices { Choices }
 import ./corrections { Correction, Difference }
 import ./helpers { april, invoice, march, may }
 import ./layers { Layer, Layers }
 import ./line { Side }
 import ./opening { Carried }
-import ./pairing { Choices }
 
 fn posted(layer: Layer, yen: Int, key: Key = "invoice:a1:USD", side: Side = :buyer) -> Posted {
   difference = Difference { item_id: key, layer, yen }

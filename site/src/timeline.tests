@@ -1,5 +1,5 @@
+import ./choices { Choices }
 import ./helpers { april, invoice, march }
-import ./pairing { Choices }
 
 test "each day stacks its layers on either side of zero, to one scale" {
   shipment = Line {

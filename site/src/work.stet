@@ -3,6 +3,7 @@ import json { Json }
 import time { Date }
 import unicode
 import ./books { Books }
+import ./choices { Choices }
 import ./corrections { Assignments }
 import ./fingerprint { Fingerprint }
 import ./keys { Key }
@@ -10,7 +11,6 @@ import ./ledger { Ledger }
 import ./line { Ownership, Side }
 import ./opening { Opening }
 import ./overlap
-import ./pairing { Choices }
 
 pub data Company { name: Text = "", ledger: Text = "" }
 
