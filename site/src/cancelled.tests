@@ -1,4 +1,5 @@
 // An invoice that only one side has, and has cancelled by credit notes.
+import ./extract { books_of }
 import ./helpers {
   balances, explanations, go_on, march_with, statement_of, suggested, with_rows, with_suggestions,
 }
@@ -62,12 +63,12 @@ test "only that side's notes for that invoice and currency cancel it, and only a
     (note, credit("DN-7", 1000)),
     (note, "PO-7;2026-03-26;USD;1000;150"),
   )
-  expect march_with(at_sea + seller, buyer).books().items.all(item => item.basis != :credited)
+  expect books_of(march_with(at_sea + seller, buyer)).items.all(item => item.basis != :credited)
 }
 
 test "it's cancelled though it was set apart from the buyer's invoice of the same amount" {
   var work = march_with(at_sea + credit("CN-1", 1000), "PO-7;2026-03-26;USD;1000;150")
-  work.choices.separate(work.books().items[0].documents)
+  work.choices.separate(books_of(work).items[0].documents)
   expect layers_in(work) == [Layers {}, Layers { unresolved: -150_000 }]
 }
 
@@ -151,7 +152,7 @@ test "an invoice is cancelled once all of it is booked, and until then is its li
     expect statement.totals == Layers { unresolved: statement.gap() }
   } else {
     expect statement.totals
-      == explain(work.books().lines.filter(line => line.booked <= work.closing), work.closing)
+      == explain(books_of(work).lines.filter(line => line.booked <= work.closing), work.closing)
 
     // The other side will never book it, so it isn't late in doing so.
     expect suggested(work).all(((_, layer, _)) => layer != :unresolved)
@@ -172,12 +173,12 @@ test "the other side's documents are treated as they are with a cancelled invoic
     work.company(drawn.side.other()).ledger.add(text.replace(";A;", ";;"))
   }
 
-  if work.books().items.any(item => item.basis == :amount) { return }
+  if books_of(work).items.any(item => item.basis == :amount) { return }
   var apart = copy work
   apart.choices.separate(
-    Set.of(drawn.work().books().items.flat_map(item => item.documents.map(key => key)))
+    Set.of(books_of(drawn.work()).items.flat_map(item => item.documents.map(key => key)))
   )
-  expect apart.books().items.size == 1 + drawn.notes.size + others.size
+  expect books_of(apart).items.size == 1 + drawn.notes.size + others.size
   expect about_others(work) == about_others(apart)
 }
 

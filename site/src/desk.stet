@@ -7,6 +7,7 @@ import extra/undo
 import ./advice
 import ./agreed { Agreed }
 import ./corrections { Difference, settle }
+import ./extract
 import ./item { Item }
 import ./keys { Key }
 import ./line { Line, Ownership, Side }
@@ -16,7 +17,7 @@ import ./opening { Opening }
 import ./report { Report, Standing }
 import ./sample
 import ./timeline
-import ./work { SignOff, Work, Workpaper, books_of, may_close_on, read_in_month }
+import ./work { SignOff, Work, Workpaper, may_close_on }
 
 // Another tab's work would be lost to an Undo here, so it clears the history.
 live saved =
@@ -39,10 +40,10 @@ pub live opening: Opening? = @work.opening
 pub live month_end = @work.month_end
 pub live closing = @work.closing
 
-pub live sold = read_in_month(@seller_text, :seller, @opening)
-pub live bought = read_in_month(@buyer_text, :buyer, @opening)
-pub live problem_count = @sold.problems.size + @bought.problems.size
-pub live books = books_of(@sold, @bought, @choices, @opening)
+pub live sold = extract.read(@seller_text, :seller, @opening)
+pub live bought = extract.read(@buyer_text, :buyer, @opening)
+pub live problem_count = @sold.ledger.problems.size + @bought.ledger.problems.size
+pub live books = extract.books_from(@sold, @bought, @choices, @opening)
 pub live has_figures = not @books.lines.is_empty() or @opening is not none
 pub live statement = @books.statement(@closing)
 pub live agreed = Agreed(@statement)

@@ -3,6 +3,7 @@ import time { Date }
 import ./advice
 import ./books { Statement }
 import ./corrections { settle }
+import ./extract { books_of }
 import ./layers { Layer }
 import ./line { Amount, Line, Money, Side }
 import ./next_month
@@ -43,7 +44,7 @@ pub fn revaluation(
 
 pub fn may(day: Int) -> Date { Date.of(2026, 5, day) else panic("May has that day") }
 
-pub fn statement_of(work: Work) -> Statement { work.books().statement(work.closing) }
+pub fn statement_of(work: Work) -> Statement { books_of(work).statement(work.closing) }
 
 pub fn with_suggestions(take work: Work) -> Work {
   Work { ..work, assignments: advice.suggestions(statement_of(work), Map(), work.usual_ownership) }

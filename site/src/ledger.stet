@@ -4,29 +4,25 @@ import unicode
 import ./cells { read_currency, read_date }
 import ./columns { Column }
 import ./line { Line, Side }
-import ./row { Problem, Row }
-import ./summary { Voyage }
+import ./row { CreditSign, Problem, Row }
 
 // A ledger's amounts and yen may each come to this much, which keeps every later sum in range.
 const max_volume = 1_000_000_000_000_000
 
-// overlap.stet moves lines to `passed_over`, and keeps in `new_dates` what they change of last
-// month's rows. `credits_have_minus` is how it writes credit notes and payments, if it has any.
+// `credit_sign` is none if it has no credit note or payment.
 pub data Ledger {
   lines: List<Line> = [],
-  passed_over: List<Line> = [],
-  new_dates: Map<Line, Voyage> = Map(),
   problems: List<Problem> = [],
   title_rows: Int = 0,
   ignored_headings: List<Text> = [],
-  credits_have_minus: Bool? = none,
+  credit_sign: CreditSign? = none,
 }
 
 // `enclosed` is the most separators in any one cell that runs over a line's end.
 data Record { number: Int, cells: List<Text>, enclosed: Int }
 
-// `had_minus` is how earlier months wrote credit notes and payments, if they had any.
-pub fn read(text: Str, side: Side, had_minus: Bool? = none) -> Ledger {
+// `earlier_sign` is how earlier months wrote credit notes and payments, if they had any.
+pub fn read(text: Str, side: Side, earlier_sign: CreditSign? = none) -> Ledger {
   // Either the whole text is refused, or each row under the headings is one line or one problem,
   // and those above them are counted as the title.
   claim if split_records(text, csv.guess_separator(text)) returns records {
@@ -40,10 +36,10 @@ pub fn read(text: Str, side: Side, had_minus: Bool? = none) -> Ledger {
   claim every line in result.lines { line.side == side }
   claim result.lines.sum(line => (line.goods.yen + line.fees.yen).abs()) <= 1_000_000_000_000_000
 
-  read_table(text, side, had_minus) catch problem { Ledger { problems: [problem] } }
+  read_table(text, side, earlier_sign) catch problem { Ledger { problems: [problem] } }
 }
 
-fn read_table(text: Str, side: Side, had_minus: Bool?) -> Ledger {
+fn read_table(text: Str, side: Side, earlier_sign: CreditSign?) -> Ledger {
   separator = csv.guess_separator(text)
   records = split_records(text, separator)
   if records.is_empty() { return Ledger {} }
@@ -64,7 +60,7 @@ fn read_table(text: Str, side: Side, had_minus: Bool?) -> Ledger {
     }
   }
 
-  var ledger = read_rows(records[start + 1..], columns, separator, side, had_minus)
+  var ledger = read_rows(records[start + 1..], columns, separator, side, earlier_sign)
   ledger.title_rows = start
   ledger.ignored_headings =
     headings.cells.filter(cell => not cell.is_empty() and Column.named(cell) is none)
@@ -93,7 +89,7 @@ fn read_rows(
   columns: [Column?],
   separator: csv.Separator,
   side: Side,
-  had_minus: Bool?,
+  earlier_sign: CreditSign?,
 ) -> Ledger {
   claim accounts_for(result, records)
   claim every line in result.lines { line.side == side }
@@ -108,7 +104,7 @@ fn read_rows(
     _ = {
       row = read_row(record, columns, separator)
       line = row.line(side)
-      keep_to_one_sign(row, line.currency, had_minus, edit ledger.credits_have_minus)
+      keep_to_one_sign(row, line.currency, earlier_sign, edit ledger.credit_sign)
       if volume + size_of(line) > max_volume { row.refuse("It’s too large to add up.") }
       volume += size_of(line)
       ledger.lines.push(line)
@@ -122,17 +118,21 @@ fn read_rows(
 
 // Either sign reduces the debt, so a ledger that has both would count a reversal as a second
 // credit.
-fn keep_to_one_sign(row: Row, currency: Str, had_minus: Bool?, edit credits_have_minus: Bool?) {
-  has_minus = row.credit_has_minus(currency) else return
-  if had_minus == not has_minus {
-    way = if has_minus { "without" } else { "with" }
+fn keep_to_one_sign(
+  row: Row,
+  currency: Str,
+  earlier_sign: CreditSign?,
+  edit credit_sign: CreditSign?,
+) {
+  sign = row.credit_sign(currency) else return
+  if earlier_sign is some(earlier) and earlier != sign {
     row.refuse(
-      "Earlier months wrote credit notes and payments {way} a minus. If it reverses one, make its Type Invoice."
+      "Earlier months wrote credit notes and payments {earlier.label}. If it reverses one, make its Type Invoice."
     )
   }
 
-  if credits_have_minus is none { credits_have_minus = has_minus }
-  if credits_have_minus != has_minus {
+  if credit_sign is none { credit_sign = sign }
+  if credit_sign != sign {
     row.refuse(
       "Its sign isn’t that of the credit notes and payments above it. If it reverses one, make its Type Invoice."
     )

@@ -1,5 +1,6 @@
 // The shipment and arrival dates that a row brings, though it's passed over as counted already.
 import time { Date }
+import ./extract { books_of, extract_of }
 import ./helpers { balances, explanations, go_on, march_with, statement_of, suggested, with_rows }
 import ./layers { Layers }
 import ./line { Line, Side }
@@ -36,12 +37,12 @@ test "a ship that's delayed is in transit, in that month and the next" {
 test "a row is refused if the goods would then arrive before they're shipped" {
   row = each(sale("", shipped: "2026-05-06"), sale("2026-03-24", shipped: ""))
   april = pasted_again(sale("2026-05-05"), row)
-  expect april.read_ledger(:seller).problems.map(problem => problem.line_number) == [2]
+  expect extract_of(april, :seller).ledger.problems.map(problem => problem.line_number) == [2]
   expect statement_of(april).totals == Layers { transit: 150_000 }
 }
 
 fn dates_in(work: Work) -> List<Text> {
-  work.books().lines.map(
+  books_of(work).lines.map(
     line => "{line.applies_to};{line.shipped.map(day => "{day}") else ""};{line.arrived.map(day => "{day}") else ""}"
   )
 }
@@ -49,9 +50,9 @@ fn dates_in(work: Work) -> List<Text> {
 test "nothing else of the row is taken, and the dates go back if it's taken out" {
   var april = pasted_again(sale("2026-05-05"), "a;2026-03-25;USD;1000;150;;B;;2026-04-20;DAP")
   april.seller.ledger = april.seller.ledger.replace(";Yen\n", ";Terms\n")
-  [before] = with_rows(april, "", "").books().lines else panic("it has March's line")
+  [before] = books_of(with_rows(april, "", "")).lines else panic("it has March's line")
   expect before.arrived == helpers.may(5)
-  expect april.books().lines == [Line { ..before, arrived: helpers.april(20) }]
+  expect books_of(april).lines == [Line { ..before, arrived: helpers.april(20) }]
 }
 
 test "rows that are alike are matched by shipment date first, in any order" {
@@ -69,7 +70,7 @@ test "rows that are alike keep their own voyages, if anything tells them apart" 
   march = "{fee};A;2026-03-02;2026-04-02\n{fee};B;2026-03-09;2026-04-09"
   expect dates_in(pasted_again(march, "{fee};B;2026-03-01;2026-04-01"))
     == ["A;2026-03-02;2026-04-02", "B;2026-03-01;2026-04-01"]
-  expect pasted_again(march, "{fee};;;2026-04-09").read_ledger(:seller).new_dates.is_empty()
+  expect extract_of(pasted_again(march, "{fee};;;2026-04-09"), :seller).new_dates.is_empty()
 }
 
 test "a lot's correction follows it to a new shipment date, even one that another lot had" {
@@ -127,7 +128,7 @@ test "a shipment is in transit just if the latest dates that it was given stradd
   }
 
   april = Work { ..go_on(march), seller: pasted.seller, buyer: pasted.buyer }
-  expect Side.all.sum(side => april.read_ledger(side).problems.size) == refused
+  expect Side.all.sum(side => extract_of(april, side).ledger.problems.size) == refused
   for work in [april, go_on(april), go_on(go_on(april))] {
     expect balances(work) == balances(march)
     for entry in statement_of(work).entries {

@@ -3,6 +3,7 @@ import time { Date }
 import ./agreed { Agreed }
 import ./books { Books, Explained, Statement, share_of_balance }
 import ./corrections { Assignments, Correction, Difference, moved, settle }
+import ./extract { books_of, extract_of }
 import ./facts { booked_yen }
 import ./finding { diagnose }
 import ./item { Item }
@@ -13,7 +14,7 @@ import ./opening { Carried, Opening, Posted, Reversal, carried_yen, reversed_mov
 import ./pairing { SignedPair }
 import ./report { Report }
 import ./summary
-import ./work { Company, Work, Workpaper, had_minus }
+import ./work { Company, Work, Workpaper }
 
 // It's none unless the signature matches the figures.
 pub fn after(paper: Workpaper) -> Work? {
@@ -28,7 +29,7 @@ pub fn after(paper: Workpaper) -> Work? {
 
   // Each side opens at its corrected balance, in a report that has the signature.
   claim if result is some(next)
-      and paper.work.books() returns books
+      and books_of(paper.work) returns books
       and books.statement(paper.work.closing) returns statement
       and settle(statement, paper.work.assignments) returns settlement
       and Report(paper, statement, 0) returns report {
@@ -40,7 +41,7 @@ pub fn after(paper: Workpaper) -> Work? {
   }
 
   work = paper.work
-  books = work.books()
+  books = books_of(work)
   statement = books.statement(work.closing)
   report = Report(paper, statement, 0)
   month_end = try month_end_after(work.month_end)
@@ -48,10 +49,10 @@ pub fn after(paper: Workpaper) -> Work? {
 
   var correction_rows = List<Line>(), credits_have_minus = Map<Side, Bool>()
   for side in Side.all {
-    ledger = work.read_ledger(side)
-    correction_rows.append(ledger.passed_over.filter(line => line.kind == :correction))
-    credits_have_minus[side] =
-      ledger.credits_have_minus else had_minus(side, work.opening) else continue
+    pasted = extract_of(work, side)
+    correction_rows.append(pasted.passed_over.filter(line => line.kind == :correction))
+    sign = pasted.ledger.credit_sign else work.opening?.credit_sign(side) else continue
+    credits_have_minus[side] = sign == :minus
   }
 
   var next = Work {

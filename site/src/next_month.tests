@@ -268,7 +268,7 @@ test "however months are chained, the report has each company's own account, to 
     work = decided(with_pasted(work, rows), month)
     report = report_on(work)
     overlapping = with_pasted(work, overlap + rows)
-    expect Side.all.all(side => overlapping.read_ledger(side).problems.is_empty())
+    expect Side.all.all(side => extract_of(overlapping, side).ledger.problems.is_empty())
     expect report_on(overlapping).figures == report.figures
 
     for at, side in Side.all {

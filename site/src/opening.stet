@@ -5,7 +5,8 @@ import ./facts { booked_yen }
 import ./keys
 import ./line { Line, Side, balance }
 import ./pairing { SignedPair }
-import ./summary { Voyage }
+import ./row { CreditSign }
+import ./summary
 
 // A correction that stands, and the close at which it was signed. Its item's id is the key of the
 // document that it follows.
@@ -47,8 +48,11 @@ fn Carried.brought_lines(self) -> List<Line> {
   @lines.map(line => @brought(line))
 }
 
+// The dates that one of last month's rows has once it's been pasted again.
+pub data NewDates { shipped: Date?, arrived: Date? }
+
 // A lot is known by its shipment date, so its corrections have to follow it to the new one.
-fn Carried.with_dates(self, dates: Map<Line, Voyage>) -> Carried {
+fn Carried.with_dates(self, dates: Map<Line, NewDates>) -> Carried {
   claim result.lines == @lines.map(line => redated(line, dates))
   claim every side: Side {
     every closing: Date {
@@ -71,16 +75,16 @@ fn Carried.with_dates(self, dates: Map<Line, Voyage>) -> Carried {
   Carried { ..self, lines, posted }
 }
 
-fn redated(line: Line, dates: Map<Line, Voyage>) -> Line {
+fn redated(line: Line, dates: Map<Line, NewDates>) -> Line {
   claim result == Line { ..line, shipped: result.shipped, arrived: result.arrived }
 
-  voyage = dates.get(line) else return line
-  Line { ..line, shipped: voyage.shipped, arrived: voyage.arrived }
+  latest = dates.get(line) else return line
+  Line { ..line, shipped: latest.shipped, arrived: latest.arrived }
 }
 
 // `agreed` is the total of the items whose lines no longer come forward, and `correction_rows` are
-// those that the signed month passed over. `credits_have_minus` is how each side has written its
-// credit notes and payments, if it has had any.
+// those that the signed month passed over. `credits_have_minus` is each side's CreditSign, in the
+// form that saved work has it.
 pub data Opening {
   closing: Date,
   earlier_closing: Date? = none,
@@ -90,6 +94,11 @@ pub data Opening {
   reversals: List<Reversal> = [],
   correction_rows: List<Line> = [],
   credits_have_minus: Map<Side, Bool> = Map(),
+}
+
+// How a side has written its credit notes and payments so far, if it has had any.
+pub fn Opening.credit_sign(self, side: Side) -> CreditSign? {
+  if try @credits_have_minus.get(side) { CreditSign.minus } else { CreditSign.plain }
 }
 
 pub fn Opening.lines(self) -> List<Line> {
@@ -120,7 +129,7 @@ pub fn Opening.lines(self) -> List<Line> {
 }
 
 // The same, with the dates that this month's ledgers have given some of its lines.
-pub fn Opening.with_dates(self, dates: Map<Line, Voyage>) -> Opening {
+pub fn Opening.with_dates(self, dates: Map<Line, NewDates>) -> Opening {
   // New dates move neither balance.
   claim result == Opening { ..self, items: result.items }
   claim every side: Side { result.exact_balance(side) == @exact_balance(side) }

@@ -1,47 +1,49 @@
 // Extracts overlap, so this sifts out the rows of a ledger that have been counted already.
 import time { Date }
+import ./extract { Extract }
 import ./keys
 import ./ledger { Ledger }
 import ./line { Amount, Kind, Line, Side }
-import ./opening { Opening }
+import ./opening { NewDates, Opening }
 import ./row { Problem }
 import ./show
-import ./summary { Voyage }
 
-pub fn sift(take ledger: Ledger, side: Side, opening: Opening?) -> Ledger {
+pub fn sift(take ledger: Ledger, side: Side, opening: Opening?) -> Extract {
   // Each line is still one line, or is passed over, or is a problem.
-  claim every number: Int { mentions(result, number) == mentions(old ledger, number) }
+  claim every number: Int {
+    mentions(result, number) == rows_numbered(old ledger, number)
+  }
 
   // A Correction never counts. Nor does a row of a month that's been signed, except as last month's
   // late entry.
-  claim every line in result.lines { may_count(line, opening) }
+  claim every line in result.ledger.lines { may_count(line, opening) }
 
-  var moves = Map<Int, Int>()
+  var sifted = Extract { ledger }, moves = Map<Int, Int>()
   if opening is some(signed) {
-    pass_over(edit ledger, signed.known_rows(side))
+    pass_over(edit sifted, signed.known_rows(side))
     moves = counts_of(signed.moves(side))
   }
 
-  rest = replace(edit ledger.lines, [])
-  spec before = ledger
+  rest = replace(edit sifted.ledger.lines, [])
+  spec before = sifted
   for at, line in rest {
     invariant every number: Int {
-      mentions(ledger, number)
+      mentions(sifted, number)
         == mentions(before, number) + rest[..at].count(done => done.number == number)
     }
 
     if line.kind == :correction and use_up(edit moves, line.yen()) {
-      ledger.passed_over.push(line)
+      sifted.passed_over.push(line)
     } else if objection(line, opening) is some(message) {
-      ledger.problems.push(Problem { line_number: line.number, message })
+      sifted.ledger.problems.push(Problem { line_number: line.number, message })
     } else {
       is_late = opening is some(signed) and line.booked <= signed.closing
-      ledger.lines.push(Line { ..line, origin: if is_late { :late } else { :this_month } })
+      sifted.ledger.lines.push(Line { ..line, origin: if is_late { :late } else { :this_month } })
     }
   }
 
-  ledger.problems.sort_by(problem => problem.line_number)
-  ledger
+  sifted.ledger.problems.sort_by(problem => problem.line_number)
+  sifted
 }
 
 data Likeness {
@@ -65,35 +67,35 @@ fn likeness(line: Line) -> Likeness {
 }
 
 // Passes over each line that repeats a known row, and keeps any new dates that it gives that row.
-fn pass_over(edit ledger: Ledger, known: [Line]) {
-  claim every number: Int { mentions(ledger, number) == mentions(old ledger, number) }
+fn pass_over(edit sifted: Extract, known: [Line]) {
+  claim every number: Int { mentions(sifted, number) == mentions(old sifted, number) }
 
-  lines = replace(edit ledger.lines, [])
+  lines = replace(edit sifted.ledger.lines, [])
   repeated = repeated_rows(lines, known)
   for at, line in lines {
     invariant every number: Int {
-      mentions(ledger, number) + lines[at..].count(rest => rest.number == number)
-        == mentions(old ledger, number)
+      mentions(sifted, number) + lines[at..].count(rest => rest.number == number)
+        == mentions(old sifted, number)
     }
 
     row = repeated.get(at) else {
-      ledger.lines.push(line)
+      sifted.ledger.lines.push(line)
       continue
     }
 
-    latest = Voyage {
+    latest = NewDates {
       shipped: line.shipped else row.shipped,
       arrived: line.arrived else row.arrived,
     }
 
     if line.kind == :correction or (latest.shipped, latest.arrived) == (row.shipped, row.arrived) {
-      ledger.passed_over.push(line)
+      sifted.passed_over.push(line)
     } else if latest.shipped is some(start) and latest.arrived is some(end) and end < start {
       message = "With last month’s dates, it arrives on {show.date(end)}, before it’s shipped on {show.date(start)}."
-      ledger.problems.push(Problem { line_number: line.number, message })
+      sifted.ledger.problems.push(Problem { line_number: line.number, message })
     } else {
-      ledger.new_dates[row] = latest
-      ledger.passed_over.push(line)
+      sifted.new_dates[row] = latest
+      sifted.passed_over.push(line)
     }
   }
 }
@@ -196,10 +198,13 @@ fn objection(line: Line, opening: Opening?) -> Text? {
   "It’s dated on or before {show.date(earlier)}, the close before last, so it can’t be a late entry."
 }
 
-spec fn mentions(ledger: Ledger, number: Int) -> Int {
+spec fn rows_numbered(ledger: Ledger, number: Int) -> Int {
   ledger.lines.count(line => line.number == number)
-    + ledger.passed_over.count(line => line.number == number)
     + ledger.problems.count(problem => problem.line_number == number)
+}
+
+spec fn mentions(sifted: Extract, number: Int) -> Int {
+  rows_numbered(sifted.ledger, number) + sifted.passed_over.count(line => line.number == number)
 }
 
 spec fn may_count(line: Line, opening: Opening?) -> Bool {

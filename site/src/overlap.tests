@@ -1,3 +1,4 @@
+import ./extract { extract_of }
 import ./helpers {
   all_assigned_to, example_april, march, march_with, month_after, pasted, statement_of, with_rows,
   with_suggestions,
@@ -12,8 +13,8 @@ fn figures(work: Work) -> Text {
 
 // How many rows count, are passed over and are refused.
 fn sifted(work: Work, side: Side) -> (Int, Int, Int) {
-  ledger = work.read_ledger(side)
-  (ledger.lines.size, ledger.passed_over.size, ledger.problems.size)
+  read = extract_of(work, side)
+  (read.ledger.lines.size, read.passed_over.size, read.ledger.problems.size)
 }
 
 fn adding(take work: Work, side: Side, rows: Str) -> Work {
@@ -36,7 +37,7 @@ test "March's rows are passed over in April, and change no figure" {
 
 test "a row that March didn't count is a late entry, and so is a second copy of one that it did" {
   work = adding(with_whole_ledgers(), :seller, late_rows)
-  late = work.read_ledger(:seller).lines.filter(line => line.origin == :late)
+  late = extract_of(work, :seller).ledger.lines.filter(line => line.origin == :late)
   expect late.map(line => (line.number, line.yen())) == [(17, 70_000), (18, 385_000)]
   expect statement_of(work).gap() == 2_543_700
 }
@@ -53,7 +54,7 @@ test "a row has to be the same in six things, and in no others" {
   )
   work = with_rows(month_after(march_with("A-1;2026-03-10;USD;100;150", "")), row, row)
   expect sifted(work, :seller) == if is_same { (0, 1, 0) } else { (1, 0, 0) }
-  expect Side.all.all(side => work.read_ledger(side).lines.all(line => line.origin == :late))
+  expect Side.all.all(side => extract_of(work, side).ledger.lines.all(line => line.origin == :late))
   expect sifted(work, :buyer) == (1, 0, 0)
 }
 
@@ -61,7 +62,7 @@ test "of two lots that look the same, the one that wasn't counted is the late en
   (counted, missed) = ("A;2026-03-10;JPY;5;;;;2026-03-02\n", "A;2026-03-10;JPY;5;;;;2026-03-09\n")
   work =
     with_rows(month_after(march_with(counted, "")), each(counted + missed, missed + counted), "")
-  expect work.read_ledger(:seller).lines.map(line => line.shipped) == [march(9)]
+  expect extract_of(work, :seller).ledger.lines.map(line => line.shipped) == [march(9)]
 }
 
 test "in May, March's rows are refused, but for those that April counted as late entries" {
@@ -111,6 +112,7 @@ test "a correction that has stood since the month before last is no longer expec
 }
 
 test "a first month refuses a Correction, in its place among the other problems" {
-  ledger = march_with("J;2026-03-31;JPY;10;;Correction\nA;2026-03-31", "").read_ledger(:seller)
+  ledger =
+    extract_of(march_with("J;2026-03-31;JPY;10;;Correction\nA;2026-03-31", ""), :seller).ledger
   expect ledger.lines.is_empty() and ledger.problems.map(problem => problem.line_number) == [2, 3]
 }

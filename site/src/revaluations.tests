@@ -1,6 +1,7 @@
 // Revaluations, followed from the pasted rows to the figures.
 import ./agreed { Agreed }
 import ./corrections { settle }
+import ./extract { books_of, extract_of }
 import ./helpers {
   march, march_with, month_after, signed, statement_of, with_rows, with_suggestions,
 }
@@ -93,7 +94,7 @@ test "invoices that are paired by amount have the revaluations of either" {
     "PO-7;2026-03-09;USD;1000;149\n" + revalued("RV-9", 3000, each("PO-7", "INV-1")),
   )
   expect items_of(work) == [("INV-1", Layers {})] and balances(work) == (152_000, 152_000)
-  expect work.books().items[0].basis == Basis.amount
+  expect books_of(work).items[0].basis == Basis.amount
 }
 
 test "a revaluation joins the first of its invoice's lots" {
@@ -151,7 +152,7 @@ test "last month's revaluation is passed over, and this month's joins the invoic
     revalued("FX-03", 2000, "A") + revalued("FX-04", -2000, "A", date: "2026-04-01"),
     "",
   )
-  expect work.read_ledger(:seller).passed_over.map(line => line.reference) == ["FX-03"]
+  expect extract_of(work, :seller).passed_over.map(line => line.reference) == ["FX-03"]
   expect Report(Workpaper(work), statement_of(work), 0).totals[0].figures.map(figure => figure.yen)
     == [152_000, 0, 0, -2000, 150_000]
   expect items_of(work) == [("A", Layers { exchange: -2000 })]
@@ -165,7 +166,7 @@ test "a revaluation of an invoice whose total alone came forward is an item of i
 }
 
 fn notes_in(work: Work) -> List<Text> {
-  items = work.books().items
+  items = books_of(work).items
   items.map(item => notes.on_item(work.notes, item)) + notes.strays(work.notes, items).values()
 }
 
@@ -173,7 +174,7 @@ const late_sale = "A;2026-04-02;USD;1000;150\n"
 
 test "a correction and a note follow a revaluation when its invoice comes" {
   var first = with_suggestions(march_with(revalued("FX-03", 2000, "A"), ""))
-  notes.rewrite(edit first.notes, first.books().items[0], "Asked Lim")
+  notes.rewrite(edit first.notes, books_of(first).items[0], "Asked Lim")
   work = with_rows(month_after(first), late_sale, late_sale)
   expect items_of(work) == [("A", Layers {})] and balances(work) == (152_000, 152_000)
   expect notes_in(work) == ["Asked Lim"]
@@ -182,7 +183,7 @@ test "a correction and a note follow a revaluation when its invoice comes" {
 test "one reference may revalue many invoices, and its own item's correction and note are on no other" {
   rows = "B;2026-03-02;USD;70;150\n" + revalued("FX", 140, "B") + revalued("FX", 2000, "A")
   var first = with_suggestions(march_with(rows, "B;2026-03-09;USD;70;152"))
-  notes.rewrite(edit first.notes, first.books().items[1], "Asked Lim")
+  notes.rewrite(edit first.notes, books_of(first).items[1], "Asked Lim")
   expect notes_in(first) == ["", "Asked Lim"]
 
   work = with_rows(month_after(first), late_sale, late_sale)

@@ -11,6 +11,12 @@ pub data Row { number: Int, cells: Map<Column, Text> }
 
 pub data Problem { line_number: Int, message: Text }
 
+// How a ledger writes its credit notes and payments. Either way, they reduce the debt.
+pub table CreditSign | label: Str {
+  minus              | "with a minus"
+  plain              | "without a minus"
+}
+
 pub fn Row.line(self, side: Side) -> Line {
   claim if succeeds { result.side == side and result.number == @number }
   claim if fails problem { problem.line_number == @number }
@@ -106,11 +112,12 @@ fn signed(amount: Amount, kind: Kind) -> Amount {
   if kind is :credit_note | :payment { -amount.abs() } else { amount }
 }
 
-// Whether it's written with a minus, if its Type is a credit note or a payment.
-pub fn Row.credit_has_minus(self, currency: Str) -> Bool? {
+// It's none unless the row's Type is a credit note or a payment, and its amount isn't zero.
+pub fn Row.credit_sign(self, currency: Str) -> CreditSign? {
   if cells.read_kind(try @cells.get(:kind)) is not some(:credit_note | :payment) { return none }
   written = try @money_in(:amount, currency)
-  if written == 0 { none } else { written < 0 }
+  if written == 0 { return none }
+  if written < 0 { CreditSign.minus } else { CreditSign.plain }
 }
 
 fn Row.yen(self, amount: Amount, currency: Str, kind: Kind) -> Int {

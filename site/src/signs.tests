@@ -1,4 +1,5 @@
 // Each side's way of writing credit notes and payments, from one month to the next.
+import ./extract { extract_of }
 import ./helpers { balances, go_on, march_with, short_headings, signed, with_rows }
 import ./ledger
 import ./line { Side }
@@ -20,7 +21,8 @@ fn in_both(work: Work, rows: Str) -> Work { with_rows(work, rows, rows) }
 
 fn refused(work: Work) -> List<Text> {
   Side.all.flat_map(
-    side => work.read_ledger(side).problems.map(problem => "{side.name} {problem.line_number}")
+    side => extract_of(work, side).ledger.problems
+      .map(problem => "{side.name} {problem.line_number}")
   )
 }
 
@@ -48,10 +50,11 @@ test "each side keeps to its own way, and is told which that is" {
   expect balances(with_rows(april, minus, plain)) == (-60_000, -60_000)
 
   swapped = with_rows(april, plain, minus)
-  expect Side.all.flat_map(side => swapped.read_ledger(side).problems.map(it => it.message)) == [
-    "Earlier months wrote credit notes and payments with a minus. If it reverses one, make its Type Invoice.",
-    "Earlier months wrote credit notes and payments without a minus. If it reverses one, make its Type Invoice.",
-  ]
+  expect Side.all.flat_map(side => extract_of(swapped, side).ledger.problems.map(it => it.message))
+    == [
+      "Earlier months wrote credit notes and payments with a minus. If it reverses one, make its Type Invoice.",
+      "Earlier months wrote credit notes and payments without a minus. If it reverses one, make its Type Invoice.",
+    ]
 }
 
 test "a side that has had no credit note or payment may use either way" {
@@ -103,7 +106,7 @@ test "a row is refused just if it would be beside the rows of all the earlier mo
       rows = month.filter(one => one.side == side).map(one => row_of(one, work))
       work.company(side).ledger = short_headings + rows.join("")
       above = earlier.get(side) else ""
-      numbers = work.read_ledger(side).problems.map(problem => problem.line_number)
+      numbers = extract_of(work, side).ledger.problems.map(problem => problem.line_number)
       expect numbers == ledger.read(short_headings + above + rows.join(""), side).problems
         .map(problem => problem.line_number - above.lines().size)
 

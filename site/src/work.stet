@@ -2,15 +2,12 @@
 import json { Json }
 import time { Date }
 import unicode
-import ./books { Books }
 import ./choices { Choices }
 import ./corrections { Assignments }
 import ./fingerprint { Fingerprint }
 import ./keys { Key }
-import ./ledger { Ledger }
 import ./line { Ownership, Side }
 import ./opening { Opening }
-import ./overlap
 
 pub data Company { name: Text = "", ledger: Text = "" }
 
@@ -30,31 +27,6 @@ pub data Work {
 
 pub fn may_close_on(date: Date, opening: Opening?) -> Bool {
   if opening is some(signed) { date > signed.closing } else { true }
-}
-
-// How a side wrote its credit notes and payments before this month.
-pub fn had_minus(side: Side, opening: Opening?) -> Bool? {
-  (try opening).credits_have_minus.get(side)
-}
-
-pub fn read_in_month(text: Str, side: Side, opening: Opening?) -> Ledger {
-  overlap.sift(ledger.read(text, side, had_minus: had_minus(side, opening)), side, opening)
-}
-
-pub fn Work.read_ledger(self, side: Side) -> Ledger {
-  read_in_month(@company(side).ledger, side, @opening)
-}
-
-pub fn books_of(sold: Ledger, bought: Ledger, choices: Choices, opening: Opening?) -> Books {
-  var dates = copy sold.new_dates
-  for row, voyage in bought.new_dates { dates[row] = voyage }
-  lines = sold.lines + bought.lines
-  if dates.is_empty() { return Books(lines, choices, opening: opening) }
-  Books(lines, choices, opening: opening.map(signed => signed.with_dates(dates)))
-}
-
-pub fn Work.books(self) -> Books {
-  books_of(@read_ledger(:seller), @read_ledger(:buyer), @choices, @opening)
 }
 
 pub fn Work.company(self, side: Side) -> edit Company {

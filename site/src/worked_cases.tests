@@ -1,4 +1,5 @@
 // Whole months that were worked out by hand, each of which crosses several rules.
+import ./extract { books_of, extract_of }
 import ./helpers {
   all_assigned_to, april, balances, explanations, go_on, march, march_with, statement_of, suggested,
   with_rows, with_suggestions,
@@ -108,15 +109,15 @@ test "of last month's rows that are alike, one without a shipment date gets new 
   expect statement_of(with_rows(next, "", "")).totals == Layers { unresolved: 300_000 }
 
   work = with_rows(next, "{sale}2026-03-22;2026-05-07", "")
-  expect work.read_ledger(:seller).passed_over.size == 1
-  expect work.books().lines.map(line => line.shipped) == [march(22), march(20)]
+  expect extract_of(work, :seller).passed_over.size == 1
+  expect books_of(work).lines.map(line => line.shipped) == [march(22), march(20)]
   expect statement_of(work).totals == Layers { transit: 300_000 }
 }
 
 test "a row can't bring new dates two months after it was counted" {
   sale = "A;2026-03-25;USD;1000;150;;;2026-03-25;"
   work = with_rows(go_on(go_on(march_with("{sale}2026-06-10", ""))), "{sale}2026-05-20", "")
-  expect work.read_ledger(:seller).problems.map(problem => problem.message)
+  expect extract_of(work, :seller).ledger.problems.map(problem => problem.message)
     == ["It’s dated on or before 31 Mar 2026, the close before last, so it can’t be a late entry."]
   expect work.closing == helpers.may(31)
     and statement_of(work).totals == Layers { transit: 150_000 }

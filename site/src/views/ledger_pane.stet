@@ -4,13 +4,13 @@ import uploads { DropZone, FileButton }
 import extra/code_view { CodeField, Mark }
 import widgets/toasts
 import ../desk
-import ../ledger { Ledger }
+import ../extract { Extract }
 import ../line { Side }
 import ../show
 
 const most_problems_listed = 8
 
-pub view LedgerPane(side: Side, ledger: Ledger) {
+pub view LedgerPane(side: Side, extract: Extract) {
   live saved_text = desk.work.company(side).ledger
 
   // The field needs a var of its own, which has to follow an Undo or a file that's opened.
@@ -21,8 +21,11 @@ pub view LedgerPane(side: Side, ledger: Ledger) {
     @text = @saved_text
   }
 
-  live marks =
-    ledger.problems.map(problem => Mark { line: Size(problem.line_number), start: 0, end: 10_000 })
+  live marks = extract.ledger.problems.map(problem => Mark {
+    line: Size(problem.line_number),
+    start: 0,
+    end: 10_000,
+  })
 
   <DropZone class="panel ledger-{side.name}" on.files={for file in value { open_file(side, file) }}>
     <header>
@@ -60,7 +63,7 @@ pub view LedgerPane(side: Side, ledger: Ledger) {
         desk.set_ledger(side, @text, is_from_key: not is_pasted)
       }
     />
-    <Report ledger={ledger}/>
+    <Report extract={extract}/>
   </DropZone>
 }
 
@@ -77,24 +80,24 @@ action open_file(side: Side, file: File) {
   }
 }
 
-view Report(ledger: Ledger) {
-  live dates = ledger.lines.map(line => line.booked)
-  live late_count = ledger.lines.count(line => line.origin == :late)
+view Report(extract: Extract) {
+  live dates = extract.ledger.lines.map(line => line.booked)
+  live late_count = extract.ledger.lines.count(line => line.origin == :late)
 
   <div class="report" role="status">
     if @dates.min() is some(first) and @dates.max() is some(last) {
       <p class="status success">
-        "{ledger.lines.size.with_noun("line", "lines")} read, from {show.date(first)} to {show.date(last)}"
+        "{extract.ledger.lines.size.with_noun("line", "lines")} read, from {show.date(first)} to {show.date(last)}"
       </p>
     }
     if desk.opening is not none {
       <p class="status passed-over">
-        "Passed over as counted already: {ledger.passed_over.size.with_noun("row", "rows")}"
+        "Passed over as counted already: {extract.passed_over.size.with_noun("row", "rows")}"
       </p>
     }
-    if not ledger.new_dates.is_empty() {
+    if not extract.new_dates.is_empty() {
       <p class="status warning">
-        "Brought new shipment or arrival dates: {ledger.new_dates.size.with_noun("row", "rows")}"
+        "Brought new shipment or arrival dates: {extract.new_dates.size.with_noun("row", "rows")}"
       </p>
     }
     if @late_count > 0 {
@@ -102,20 +105,20 @@ view Report(ledger: Ledger) {
         "{@late_count.with_noun("late entry", "late entries")}, dated on or before the signed close"
       </p>
     }
-    if ledger.title_rows > 0 {
+    if extract.ledger.title_rows > 0 {
       <p class="status warning">
-        "Passed over as a title: {ledger.title_rows.with_noun("row", "rows")} above the headings"
+        "Passed over as a title: {extract.ledger.title_rows.with_noun("row", "rows")} above the headings"
       </p>
     }
-    if not ledger.ignored_headings.is_empty() {
-      <p class="status warning">"Columns not used: {ledger.ignored_headings.join(", ")}"</p>
+    if not extract.ledger.ignored_headings.is_empty() {
+      <p class="status warning">"Columns not used: {extract.ledger.ignored_headings.join(", ")}"</p>
     }
-    for at, problem in ledger.problems key at {
+    for at, problem in extract.ledger.problems key at {
       if at >= most_problems_listed { continue }
       <p class="status danger">"Line {problem.line_number}: {problem.message}"</p>
     }
-    if ledger.problems.size > most_problems_listed {
-      <p class="status danger">"And {ledger.problems.size - most_problems_listed} more"</p>
+    if extract.ledger.problems.size > most_problems_listed {
+      <p class="status danger">"And {extract.ledger.problems.size - most_problems_listed} more"</p>
     }
   </div>
 }

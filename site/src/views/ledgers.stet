@@ -12,8 +12,8 @@ import ./start_over { load_example, start_blank }
 pub view Ledgers() {
   <Agreement/>
   <div class="pair">
-    <LedgerPane side={:seller} ledger={desk.sold}/>
-    <LedgerPane side={:buyer} ledger={desk.bought}/>
+    <LedgerPane side={:seller} extract={desk.sold}/>
+    <LedgerPane side={:buyer} extract={desk.bought}/>
   </div>
   <ColumnGuide/>
 }
