@@ -93,10 +93,15 @@ fn buyers_positions(lines: [Line]) -> List<Int> {
     .filter(at => lines[at].is_invoice_of(:buyer))
     .sorted_by(at => {
       line = lines[at]
-      voyage = [line.shipped, line.arrived].map(day => (day is none, day else line.booked))
       values = [line.goods.amount.units, line.goods.yen, line.fees.amount.units, line.fees.yen]
-      (line.booked, voyage, values, line.ownership?.name else "")
+      (line.booked, undated_last(line), values, line.ownership?.name else "")
     })
+}
+
+// By shipment and then by arrival. A missing date comes last, so the lines that are known to have
+// left or arrived take the earlier lots. In repeats.stet it comes first.
+fn undated_last(line: Line) -> List<(Bool, Date)> {
+  [line.shipped, line.arrived].map(day => (day is none, day else line.booked))
 }
 
 // A lot can differ though its invoice agrees, as when the buyer adds the freight to the last one.

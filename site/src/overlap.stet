@@ -1,10 +1,9 @@
 // Extracts overlap, so this sifts out the rows of a ledger that have been counted already.
-import time { Date }
 import ./extract { Extract }
-import ./keys
 import ./ledger { Ledger }
-import ./line { Amount, Kind, Line, Side }
+import ./line { Line, Side }
 import ./opening { NewDates, Opening }
+import ./repeats
 import ./row { Problem }
 import ./show
 
@@ -46,32 +45,12 @@ pub fn sift(take ledger: Ledger, side: Side, opening: Opening?) -> Extract {
   sifted
 }
 
-data Likeness {
-  reference: Text,
-  kind: Kind,
-  booked: Date,
-  currency: Text,
-  amount: Amount,
-  yen: Int,
-}
-
-fn likeness(line: Line) -> Likeness {
-  Likeness {
-    reference: keys.bare_reference(line.reference),
-    kind: line.kind,
-    booked: line.booked,
-    currency: line.currency,
-    amount: line.amount(),
-    yen: line.yen(),
-  }
-}
-
 // Passes over each line that repeats a known row, and keeps any new dates that it gives that row.
 fn pass_over(edit sifted: Extract, known: [Line]) {
   claim every number: Int { mentions(sifted, number) == mentions(old sifted, number) }
 
   lines = replace(edit sifted.ledger.lines, [])
-  repeated = repeated_rows(lines, known)
+  repeated = repeats.find(lines, known)
   for at, line in lines {
     invariant every number: Int {
       mentions(sifted, number) + lines[at..].count(rest => rest.number == number)
@@ -98,77 +77,6 @@ fn pass_over(edit sifted: Extract, known: [Line]) {
       sifted.passed_over.push(line)
     }
   }
-}
-
-// What else two rows that are alike may have in common. The closest are matched first, since a row
-// that's only like a known one may be new, or may have another's voyage.
-table Closeness    | shipped: Bool | arrived: Bool | other_cells: Bool {
-  identical        | true          | true          | true
-  but_for_arrival  | true          | false         | true
-  same_voyage      | true          | true          | false
-  same_shipment    | true          | false         | false
-  but_for_shipment | false         | true          | true
-  but_for_voyage   | false         | false         | true
-  same_arrival     | false         | true          | false
-  only_alike       | false         | false         | false
-}
-
-fn Closeness.key(self, line: Line) -> (Date?, Date?, Line?) {
-  (
-    if @shipped { line.shipped } else { none },
-    if @arrived { line.arrived } else { none },
-    if @other_cells {
-      Line { ..line, number: 0, origin: :this_month, shipped: none, arrived: none }
-    } else {
-      none
-    },
-  )
-}
-
-// The known rows that have one likeness, and the positions of the pasted lines that have it.
-data Alike { rows: List<Line> = [], pasted: List<Int> = [] }
-
-// The known row that each line repeats, one for one, by the line's position.
-fn repeated_rows(lines: [Line], known: [Line]) -> Map<Int, Line> {
-  var groups = Map<Likeness, Alike>()
-  for row in known { groups.get_or_insert(likeness(row), Alike {}).rows.push(row) }
-  for at, line in lines {
-    if edit groups.get(likeness(line)) is some(alike) { alike.pasted.push(at) }
-  }
-
-  var repeated = Map<Int, Line>()
-  for _, edit alike in groups {
-    alike.pasted.sort_by(at => voyage_order(lines[at]))
-    for closeness in Closeness.all {
-      if alike.pasted.is_empty() or alike.rows.is_empty() { break }
-
-      // Those that are equally close go in the order of their voyages.
-      var free = Map<(Date?, Date?, Line?), List<Line>>()
-      for row in alike.rows.sorted_by(voyage_order).reversed() {
-        free.get_or_insert(closeness.key(row), []).push(row)
-      }
-
-      for at in alike.pasted {
-        if edit free.get(closeness.key(lines[at])) is some(same) and same.pop() is some(row) {
-          repeated[at] = row
-        }
-      }
-
-      alike.pasted.retain(at => not repeated.has(at))
-      alike.rows = free.values().flat_map(left => left)
-    }
-  }
-
-  repeated
-}
-
-fn voyage_order(line: Line) -> (Bool, Date, Bool, Date) {
-  (
-    line.shipped is not none,
-    line.shipped else line.booked,
-    line.arrived is not none,
-    line.arrived else line.booked,
-  )
 }
 
 fn counts_of(moves: [Int]) -> Map<Int, Int> {
