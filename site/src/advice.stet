@@ -38,17 +38,17 @@ fn side_out_of_step(lines: [Line], closing: Date, usual: Ownership) -> Side? {
 }
 
 // The other side may have it under another number, and would then book it twice.
-fn is_held_back(entry: Explained, layer: Layer, by: Lookalike, closing: Date) -> Bool {
+fn is_held_back(explained: Explained, layer: Layer, by: Lookalike, closing: Date) -> Bool {
   match by.own {
     :document | :lot => true
-    :lone_fee | :extra_fees | :fees_of_lots => has_fees(entry, layer, closing)
+    :lone_fee | :extra_fees | :fees_of_lots => has_fees(explained, layer, closing)
   }
 }
 
 // Whether a layer has any of the item's difference in fees. Goods that are at sea, or booked late,
 // can have their fees with them.
-fn has_fees(entry: Explained, layer: Layer, closing: Date) -> Bool {
-  is_apart = entry.uncorrected.fees == Tally.at(entry.item.lines, closing).fees_gap()
+fn has_fees(explained: Explained, layer: Layer, closing: Date) -> Bool {
+  is_apart = explained.uncorrected.fees == Tally.at(explained.item.lines, closing).fees_gap()
   layer == :fees or (layer != :exchange and not is_apart)
 }
 
@@ -59,25 +59,26 @@ pub fn suggestions(statement: Statement, assigned: Assignments, usual: Ownership
 
   // Nobody is told to correct a cancelled invoice.
   claim every difference, _ in result {
-    any entry in statement.entries {
-      entry.item.id == difference.item_id and not is_cancelled(entry.item, statement.closing)
+    any explained in statement.explained_items {
+      explained.item.id == difference.item_id
+        and not is_cancelled(explained.item, statement.closing)
     }
   }
 
   alike = lookalikes.find(statement)
   var suggested: Assignments = Map()
-  for entry in statement.entries {
-    if entry.diagnosis.finding is :cancelled(_) { continue }
+  for explained in statement.explained_items {
+    if explained.diagnosis.finding is :cancelled(_) { continue }
 
-    for difference in differences_in(entry) {
+    for difference in differences_in(explained) {
       if assigned.has(difference) { continue }
-      if alike.get(entry.item.id) is some(found)
-          and found.any(one => is_held_back(entry, difference.layer, one, statement.closing)) {
+      if alike.get(explained.item.id) is some(found)
+          and found.any(one => is_held_back(explained, difference.layer, one, statement.closing)) {
         continue
       }
 
       suggested[difference] =
-        suggest(entry.diagnosis.lines, difference.layer, statement.closing, usual) else continue
+        suggest(explained.diagnosis.lines, difference.layer, statement.closing, usual) else continue
     }
   }
 

@@ -160,7 +160,7 @@ test "a shipment gets a suggestion just if the other side has nothing like it" (
   statement = statement_of(documents)
   suggested = suggestions(statement, Map(), :on_shipment).map((difference, _) => difference.item_id)
   for at, one in documents {
-    expect suggested.has(statement.entries[at].item.id)
+    expect suggested.has(statement.explained_items[at].item.id)
       == not documents.any(other => may_be_same(one, other))
   }
 }
@@ -170,7 +170,7 @@ test "the document that's named is the nearest of those that are like it" (docum
   found = lookalikes.find(statement)
   for at, one in documents {
     alike = documents.filter(other => may_be_same(one, other))
-    named = found.get(statement.entries[at].item.id).map(all => {
+    named = found.get(statement.explained_items[at].item.id).map(all => {
       [only] = all else panic("it has no fees")
       documents[only.other.name.replace("R", "").to_int() else panic("it's named by its position")]
     })

@@ -10,7 +10,7 @@ fn folded(carried: Carried, pasted: [Line]) -> (Int, Int) {
   opening = Opening { closing: march(31), agreed: 7, items: [carried] }
   statement = Books(pasted, Choices {}, opening: opening).statement(april(30))
   agreed = Agreed(statement)
-  (agreed.yen, statement.entries.count(entry => not agreed.has(entry)))
+  (agreed.yen, statement.explained_items.count(explained => not agreed.has(explained)))
 }
 
 const sale = Line { ..invoice(:seller, 100, 15_000), shipped: march(2) }

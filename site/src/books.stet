@@ -129,7 +129,8 @@ spec fn has_distinct_ids(items: [Item]) -> Bool {
 // `excess` is the part of an earlier correction that its own layer didn't have.
 pub data Applied { posted: Posted, excess: Int }
 
-// `layers` are what's left of the lines' own, `uncorrected`, after the `earlier` corrections.
+// An item on one closing date. `layers` are what's left of the lines' own, `uncorrected`, after the
+// `earlier` corrections.
 pub data Explained {
   item: Item,
   diagnosis: Diagnosis,
@@ -149,14 +150,14 @@ pub fn Explained.corrected(self, side: Side) -> Int {
   @earlier.sum(applied => applied.posted.correction.change_to(side))
 }
 
-pub spec fn share_of_balance(entry: Explained, side: Side, closing: Date) -> Int {
-  booked_yen(entry.item.lines, side, closing)
-    + entry.earlier.sum(applied => moved(applied.posted.correction, side))
+pub spec fn share_of_balance(explained: Explained, side: Side, closing: Date) -> Int {
+  booked_yen(explained.item.lines, side, closing)
+    + explained.earlier.sum(applied => moved(applied.posted.correction, side))
 }
 
-spec fn is_balanced(entry: Explained, closing: Date) -> Bool {
-  entry.layers.exact_total()
-    == share_of_balance(entry, :seller, closing) - share_of_balance(entry, :buyer, closing)
+spec fn is_balanced(explained: Explained, closing: Date) -> Bool {
+  explained.layers.exact_total()
+    == share_of_balance(explained, :seller, closing) - share_of_balance(explained, :buyer, closing)
 }
 
 fn Explained.take_off(edit self, posted: Posted) {
@@ -190,7 +191,7 @@ fn Explained.take_off(edit self, posted: Posted) {
   @earlier.push(Applied { posted, excess })
 }
 
-fn explained(item: Item, closing: Date) -> Explained {
+fn explain_item(item: Item, closing: Date) -> Explained {
   claim result.layers.exact_total() == exact_gap(item.lines, closing)
 
   // Whatever is left of a cancelled invoice is unresolved. Any other item is as its diagnosis's
@@ -234,34 +235,36 @@ fn explained(item: Item, closing: Date) -> Explained {
   Explained { item: own, diagnosis, uncorrected: layers, layers }
 }
 
-// `agreed_earlier` is in both balances, and in no entry.
+// `agreed_earlier` is in both balances, and in no item.
 pub type Statement {
   pub readonly closing: Date,
   pub readonly seller_balance: Int,
   pub readonly buyer_balance: Int,
   pub readonly agreed_earlier: Int,
-  pub readonly entries: List<Explained>,
+  pub readonly explained_items: List<Explained>,
   pub readonly totals: Layers,
 }
   // The explanations and the unresolved remainder equal the total gap, to the yen.
   claim @totals.exact_total() == @seller_balance - @buyer_balance
-  claim @entries.sum(entry => entry.layers.exact_total()) == @seller_balance - @buyer_balance
-  claim is_sum_of(@totals, @entries)
+  claim @explained_items.sum(explained => explained.layers.exact_total())
+    == @seller_balance - @buyer_balance
+  claim is_sum_of(@totals, @explained_items)
 
-  // Each balance is made up of its entries' shares, and an entry's layers are the gap between
-  // those.
+  // Each balance is made up of its items' shares, and an item's layers are the gap between those.
   claim @seller_balance
-    == @agreed_earlier + @entries.sum(entry => share_of_balance(entry, :seller, @closing))
+    == @agreed_earlier
+      + @explained_items.sum(explained => share_of_balance(explained, :seller, @closing))
   claim @buyer_balance
-    == @agreed_earlier + @entries.sum(entry => share_of_balance(entry, :buyer, @closing))
-  claim every entry in @entries { is_balanced(entry, @closing) }
+    == @agreed_earlier
+      + @explained_items.sum(explained => share_of_balance(explained, :buyer, @closing))
+  claim every explained in @explained_items { is_balanced(explained, @closing) }
 
   // An earlier correction never creates or enlarges a transit, exchange, fee or dispute layer.
-  claim every entry in @entries { is_within(entry.layers, entry.uncorrected) }
+  claim every explained in @explained_items { is_within(explained.layers, explained.uncorrected) }
 
   // An item is found to be cancelled just if it is.
-  claim every entry in @entries {
-    (entry.diagnosis.finding is :cancelled(_)) == is_cancelled(entry.item, @closing)
+  claim every explained in @explained_items {
+    (explained.diagnosis.finding is :cancelled(_)) == is_cancelled(explained.item, @closing)
   }
 
 pub fn Statement.gap(self) -> Int { @seller_balance - @buyer_balance }
@@ -271,72 +274,76 @@ pub fn Books.statement(self, closing: Date) -> Statement {
   claim result.closing == closing
   claim result.seller_balance == @exact_balance(:seller, closing)
   claim result.buyer_balance == @exact_balance(:buyer, closing)
-  claim result.entries.size == @items.size
+  claim result.explained_items.size == @items.size
   claim every at, item in @items {
     every side: Side {
-      booked_yen(result.entries[at].item.lines, side, closing)
+      booked_yen(result.explained_items[at].item.lines, side, closing)
         == booked_yen(item.lines, side, closing)
     }
   }
 
   claim every at, item in @items {
-    is_corrected_from(result.entries[at], explained(item, closing))
+    is_corrected_from(result.explained_items[at], explain_item(item, closing))
   }
 
-  booked = @items.map(item => explained(item, closing))
-  prove booked.sum(entry => entry.layers.exact_total())
+  booked = @items.map(item => explain_item(item, closing))
+  prove booked.sum(explained => explained.layers.exact_total())
     == @items.sum(item => exact_gap(item.lines, closing))
   prove every side: Side {
-    booked.sum(entry => share_of_balance(entry, side, closing))
+    booked.sum(explained => share_of_balance(explained, side, closing))
       == @items.sum(item => booked_yen(item.lines, side, closing))
   }
 
   proof gap_is_difference_of_sides(@lines, closing)
-  entries = @with_corrections(booked, closing)
+  explained_items = @with_corrections(booked, closing)
   Statement {
     closing,
     seller_balance: @balance(:seller, closing),
     buyer_balance: @balance(:buyer, closing),
     agreed_earlier: @agreed,
-    entries,
-    totals: sum_of(entries),
+    explained_items,
+    totals: sum_of(explained_items),
   }
 }
 
-fn Books.with_corrections(self, take entries: List<Explained>, closing: Date) -> List<Explained> {
-  proved require every entry in entries {
-    is_balanced(entry, closing) and entry.layers == entry.uncorrected
+fn Books.with_corrections(
+  self,
+  take explained_items: List<Explained>,
+  closing: Date,
+) -> List<Explained> {
+  proved require every explained in explained_items {
+    is_balanced(explained, closing) and explained.layers == explained.uncorrected
   }
 
-  claim result.size == (old entries).size
-  claim every at, entry in result {
-    is_corrected_from(entry, (old entries)[at]) and is_balanced(entry, closing)
+  claim result.size == (old explained_items).size
+  claim every at, explained in result {
+    is_corrected_from(explained, (old explained_items)[at]) and is_balanced(explained, closing)
   }
 
   claim every side: Side {
-    result.sum(entry => share_of_balance(entry, side, closing))
-      == (old entries).sum(entry => share_of_balance(entry, side, closing))
+    result.sum(explained => share_of_balance(explained, side, closing))
+      == (old explained_items).sum(explained => share_of_balance(explained, side, closing))
         + @standing.sum(placed => moved(placed.posted.correction, side))
   }
 
   for placed in @standing {
-    invariant every at, entry in entries {
-      is_corrected_from(entry, (old entries)[at]) and is_balanced(entry, closing)
+    invariant every at, explained in explained_items {
+      is_corrected_from(explained, (old explained_items)[at]) and is_balanced(explained, closing)
     }
 
-    entries[placed.home(@items, closing)].take_off(placed.posted)
+    explained_items[placed.home(@items, closing)].take_off(placed.posted)
   }
 
-  entries
+  explained_items
 }
 
-// An entry is as its lines explain it, but for what earlier corrections have taken off.
-spec fn is_corrected_from(entry: Explained, booked: Explained) -> Bool {
-  entry.item == booked.item
-    and entry.diagnosis == booked.diagnosis
-    and entry.uncorrected == booked.layers
-    and is_within(entry.layers, booked.layers)
-    and if entry.earlier.is_empty() { entry.layers == booked.layers }
+// An item is as its lines explain it, but for what earlier corrections have taken off.
+spec fn is_corrected_from(explained: Explained, booked: Explained) -> Bool {
+  explained.item == booked.item
+    and explained.diagnosis == booked.diagnosis
+    and explained.uncorrected == booked.layers
+    and is_within(explained.layers, booked.layers)
+    and if explained.earlier.is_empty() { explained.layers == booked.layers }
 }
 
 fn Books.balance(self, side: Side, closing: Date) -> Int {
@@ -353,26 +360,26 @@ pub spec fn Books.exact_balance(self, side: Side, closing: Date) -> Int {
     + @standing.sum(placed => moved(placed.posted.correction, side))
 }
 
-fn sum_of(entries: [Explained]) -> Layers {
-  claim is_sum_of(result, entries)
-  claim result.exact_total() == entries.sum(entry => entry.layers.exact_total())
+fn sum_of(explained_items: [Explained]) -> Layers {
+  claim is_sum_of(result, explained_items)
+  claim result.exact_total() == explained_items.sum(explained => explained.layers.exact_total())
 
   var sum = Layers {}
-  for entry in entries {
-    sum.transit += entry.layers.transit
-    sum.exchange += entry.layers.exchange
-    sum.fees += entry.layers.fees
-    sum.dispute += entry.layers.dispute
-    sum.unresolved += entry.layers.unresolved
+  for explained in explained_items {
+    sum.transit += explained.layers.transit
+    sum.exchange += explained.layers.exchange
+    sum.fees += explained.layers.fees
+    sum.dispute += explained.layers.dispute
+    sum.unresolved += explained.layers.unresolved
   }
 
   sum
 }
 
-spec fn is_sum_of(sum: Layers, entries: [Explained]) -> Bool {
-  sum.transit == entries.sum(entry => entry.layers.transit)
-    and sum.exchange == entries.sum(entry => entry.layers.exchange)
-    and sum.fees == entries.sum(entry => entry.layers.fees)
-    and sum.dispute == entries.sum(entry => entry.layers.dispute)
-    and sum.unresolved == entries.sum(entry => entry.layers.unresolved)
+spec fn is_sum_of(sum: Layers, explained_items: [Explained]) -> Bool {
+  sum.transit == explained_items.sum(explained => explained.layers.transit)
+    and sum.exchange == explained_items.sum(explained => explained.layers.exchange)
+    and sum.fees == explained_items.sum(explained => explained.layers.fees)
+    and sum.dispute == explained_items.sum(explained => explained.layers.dispute)
+    and sum.unresolved == explained_items.sum(explained => explained.layers.unresolved)
 }

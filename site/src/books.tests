@@ -295,7 +295,7 @@ test "ledgers with the same fees agree, whichever invoice each says that they're
   }
 
   statement = Books(lines, Choices {}).statement(march(31))
-  expect statement.entries.all(entry => entry.layers == Layers {})
+  expect statement.explained_items.all(explained => explained.layers == Layers {})
 }
 
 test "fees that share a name stay with their invoices, where the ledgers don't disagree" {
@@ -351,7 +351,9 @@ test "credit notes of one amount aren't paired ahead of netting if they're for d
     credit(:buyer, "DN-9", 200, march(12), applies_to: "B"),
   ]
   expect grouping(lines) == ["netted: A, CN-1, A", "reference: B, B", "none_found: DN-9"]
-  expect Books(lines, Choices {}).statement(march(31)).entries.map(entry => entry.layers)
+  expect Books(lines, Choices {})
+      .statement(march(31)).explained_items
+      .map(explained => explained.layers)
     == [Layers {}, Layers {}, Layers { unresolved: 30_000 }]
 }
 

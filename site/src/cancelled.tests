@@ -14,7 +14,9 @@ fn credit(reference: Str, dollars: Int, day: Str = "03-26", rate: Int = 150) -> 
   "{reference};2026-{day};USD;{dollars};{rate};Credit note;A\n"
 }
 
-fn layers_in(work: Work) -> List<Layers> { statement_of(work).entries.map(entry => entry.layers) }
+fn layers_in(work: Work) -> List<Layers> {
+  statement_of(work).explained_items.map(explained => explained.layers)
+}
 
 test "an invoice and the credit notes that cancel it are one item, with nothing to correct" {
   notes = each(credit("CN-1", 1000), credit("CN-1", 600) + credit("CN-2", 400))
@@ -158,7 +160,7 @@ test "an invoice is cancelled once all of it is booked, and until then is its li
     expect suggested(work).all(((_, layer, _)) => layer != :unresolved)
   }
 
-  expect statement.entries.size == 1
+  expect statement.explained_items.size == 1
   expect explanations(work)["A"].contains("cancelled") == is_all_booked
 }
 

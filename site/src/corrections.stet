@@ -12,19 +12,19 @@ pub Difference is Json
 
 pub type Assignments = Map<Difference, Side>
 
-pub fn differences_in(entry: Explained) -> List<Difference> {
-  claim result.sum(difference => difference.yen) == entry.layers.exact_total()
+pub fn differences_in(explained: Explained) -> List<Difference> {
+  claim result.sum(difference => difference.yen) == explained.layers.exact_total()
 
   // Each layer that has an amount is one difference, of just that amount, under this item's id.
   claim every difference: Difference {
-    result.count_of(difference) == if is_in(difference, entry) { 1 } else { 0 }
+    result.count_of(difference) == if is_in(difference, explained) { 1 } else { 0 }
   }
 
   var differences = List<Difference>()
   for layer in Layer.all {
-    yen = entry.layers.of(layer)
+    yen = explained.layers.of(layer)
     if yen != 0 {
-      differences.push(Difference { item_id: entry.item.id, layer, yen })
+      differences.push(Difference { item_id: explained.item.id, layer, yen })
     }
   }
 
@@ -74,7 +74,7 @@ pub fn settle(statement: Statement, assignments: Assignments) -> Settlement {
   claim every difference: Difference {
     result.corrections.count(made => made.difference == difference)
         + result.open.count_of(difference)
-      == statement.entries.count(entry => is_in(difference, entry))
+      == statement.explained_items.count(explained => is_in(difference, explained))
   }
 
   var settlement = Settlement {
@@ -111,23 +111,24 @@ fn all_differences(statement: Statement) -> List<Difference> {
   claim result.sum(difference => difference.yen)
     == statement.seller_balance - statement.buyer_balance
   claim every difference: Difference {
-    result.count_of(difference) == statement.entries.count(entry => is_in(difference, entry))
+    result.count_of(difference)
+      == statement.explained_items.count(explained => is_in(difference, explained))
   }
 
   var differences = List<Difference>()
-  for at, entry in statement.entries {
+  for at, explained in statement.explained_items {
     invariant differences.sum(difference => difference.yen)
-      == statement.entries[..at].sum(done => done.layers.exact_total())
+      == statement.explained_items[..at].sum(done => done.layers.exact_total())
 
-    differences.append(differences_in(entry))
+    differences.append(differences_in(explained))
   }
 
   differences
 }
 
-pub spec fn is_in(difference: Difference, entry: Explained) -> Bool {
-  layers = entry.layers
-  difference.item_id == entry.item.id
+pub spec fn is_in(difference: Difference, explained: Explained) -> Bool {
+  layers = explained.layers
+  difference.item_id == explained.item.id
     and difference.yen != 0
     and difference.yen == match difference.layer {
       :transit => layers.transit

@@ -287,8 +287,8 @@ fn read_as(readings: [Reading]) -> (Work, Statement) {
 
   var work = Work { month_end: march(31), closing: march(31) }
   statement = Books(lines, work.choices).statement(march(31))
-  for at, entry in statement.entries {
-    for difference in differences_in(entry) {
+  for at, explained in statement.explained_items {
+    for difference in differences_in(explained) {
       work.assignments[difference] = readings[at].corrector else continue
     }
   }

@@ -29,7 +29,7 @@ test "a fee that both sides have booked is suggested to neither, in March or in 
   )
   for work in [march, go_on(march)] {
     expect balances(with_suggestions(work)) == (153_750, 153_750) and suggested(work).is_empty()
-    expect statement_of(work).entries.map(entry => entry.layers)
+    expect statement_of(work).explained_items.map(explained => explained.layers)
       == [Layers { fees: sign * 3750 }, Layers { fees: sign * -3750 }]
     expect explanations(work)["A"].contains(
       " The difference in fees may be the {side.other().name}’s FR-9, for USD 25.00, which has no partner. So neither fee is suggested."
@@ -53,7 +53,7 @@ test "the fees have to be within 5% of the seller's figure" {
 
 test "there's no difference if both fees name the invoice" {
   work = march_with(sale + charge, sale + freight.replace("Fee", "Fee;A"))
-  expect statement_of(work).entries.map(entry => entry.layers) == [Layers {}]
+  expect statement_of(work).explained_items.map(explained => explained.layers) == [Layers {}]
 }
 
 test "an invoice at sea is held back only while its fee is in transit with it" {

@@ -53,17 +53,17 @@ pub proof fn rates_are_not_blamed_in_the_journal(
   claim if explain(lines, closing) returns layers
       and is_within(explained.layers, layers)
       and is_in(correction.difference, explained)
-      and posting(correction) returns entry {
-    not touches(entry, "Exchange gain or loss")
+      and posting(correction) returns made {
+    not touches(made, "Exchange gain or loss")
   }
 }
 
-spec fn touches(entry: Posting, account: Str) -> Bool {
-  entry.debit == account or entry.credit == account
+spec fn touches(made: Posting, account: Str) -> Bool {
+  made.debit == account or made.credit == account
 }
 
 // What an entry debits to an account, less what it credits.
-spec fn debited(entry: Posting, account: Str) -> Int {
-  (if entry.debit == account { entry.yen } else { 0 })
-    - if entry.credit == account { entry.yen } else { 0 }
+spec fn debited(made: Posting, account: Str) -> Int {
+  (if made.debit == account { made.yen } else { 0 })
+    - if made.credit == account { made.yen } else { 0 }
 }

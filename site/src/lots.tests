@@ -15,7 +15,7 @@ fn received(dollars: Int, booked: Date, arrived: Date? = none, rate: Int = 149) 
 }
 
 fn layers_of(lines: [Line], closing: Date = march(31)) -> List<Layers> {
-  Books(lines, Choices {}).statement(closing).entries.map(entry => entry.layers)
+  Books(lines, Choices {}).statement(closing).explained_items.map(explained => explained.layers)
 }
 
 const landed = sent(6000, march(10), arrived: march(20))
@@ -204,8 +204,8 @@ test "a revaluation stands alone if it would make a dispute of a lot whose yen h
 }
 
 fn by_item(lines: [Line], closing: Date) -> Map<Key, Layers> {
-  entries = Books(lines, Choices {}).statement(closing).entries
-  Map.of(entries, entry => (entry.item.id, entry.layers))
+  explained_items = Books(lines, Choices {}).statement(closing).explained_items
+  Map.of(explained_items, explained => (explained.item.id, explained.layers))
 }
 
 test "the order of the rows changes no lot's layers" (shipments: Shipments, agreed: Agreed) {

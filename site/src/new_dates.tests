@@ -77,7 +77,8 @@ test "a lot's correction follows it to a new shipment date, even one that anothe
   lots = "A;2026-03-20;USD;600;150;;;2026-03-10\nA;2026-03-20;USD;400;150;;;2026-03-17"
   march = march_with(lots, "A;2026-03-25;USD;600;149\nA;2026-03-25;USD;400;148")
   april = with_rows(go_on(march), lots.replace("03-17", "03-24").replace("03-10", "03-17"), "")
-  expect statement_of(april).entries.map(entry => (entry.item.lot?.shipped, entry.layers))
+  expect statement_of(april).explained_items
+      .map(explained => (explained.item.lot?.shipped, explained.layers))
     == [(some(helpers.march(17)), Layers {}), (some(helpers.march(24)), Layers {})]
 }
 
@@ -131,9 +132,9 @@ test "a shipment is in transit just if the latest dates that it was given stradd
   expect Side.all.sum(side => extract_of(april, side).ledger.problems.size) == refused
   for work in [april, go_on(april), go_on(go_on(april))] {
     expect balances(work) == balances(march)
-    for entry in statement_of(work).entries {
-      voyage = latest[entry.item.lines[0].reference]
-      expect (entry.layers.transit != 0) == voyage.straddles(work.closing)
+    for explained in statement_of(work).explained_items {
+      voyage = latest[explained.item.lines[0].reference]
+      expect (explained.layers.transit != 0) == voyage.straddles(work.closing)
     }
   }
 }

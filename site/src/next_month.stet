@@ -86,9 +86,9 @@ fn month_end_after(month_end: Date) -> Date? {
 fn keys_in_agreed_balance(statement: Statement) -> Set<Key> {
   agreed = Agreed(statement)
   var ended = Set<Key>()
-  for entry in statement.entries {
-    if agreed.has(entry) {
-      for key in notes.keys_of(entry.item) { ended.add(key) }
+  for explained in statement.explained_items {
+    if agreed.has(explained) {
+      for key in notes.keys_of(explained.item) { ended.add(key) }
     }
   }
 
@@ -130,41 +130,43 @@ fn carry(books: Books, closing: Date, assignments: Assignments) -> Opening {
     settlement.open + reversals.map(one => one.reversed.difference),
     statement,
   )
-  pairs =
-    statement.entries.filter(entry => not agreed.has(entry)).flat_map(entry => pairs_in(entry.item))
+  pairs = statement.explained_items
+    .filter(explained => not agreed.has(explained))
+    .flat_map(explained => pairs_in(explained.item))
   Opening { closing, agreed: agreed.yen, items: without_empty(items), pairs, reversals }
 }
 
-// Has an item for each entry, which is empty if only the agreed balance's total has it.
+// Has one for each of the statement's items, which is empty if only the agreed balance's total has
+// it.
 fn bring_forward(books: Books, statement: Statement, agreed: Agreed) -> List<Carried> {
   spec closing = statement.closing
-  proved require books.items.size == statement.entries.size
+  proved require books.items.size == statement.explained_items.size
   proved require every at, item in books.items {
     every side: Side {
       booked_yen(item.lines, side, closing)
-        == booked_yen(statement.entries[at].item.lines, side, closing)
+        == booked_yen(statement.explained_items[at].item.lines, side, closing)
     }
   }
 
   claim are_booked_by(result, closing)
   claim every side: Side {
     yen_of(result, side, closing)
-      == statement.entries.sum(entry => agreed.share_outside(entry, side, closing))
+      == statement.explained_items.sum(explained => agreed.share_outside(explained, side, closing))
   }
 
   var items = List<Carried>()
-  for at, entry in statement.entries {
+  for at, explained in statement.explained_items {
     invariant every side: Side {
       yen_of(items, side, closing)
-        == statement.entries[..at].sum(done => agreed.share_outside(done, side, closing))
+        == statement.explained_items[..at].sum(done => agreed.share_outside(done, side, closing))
     }
 
-    // The entry's own lines would lack the dates of a lot's fees.
+    // The explained item's lines would lack the dates of a lot's fees.
     items.push(
-      if agreed.has(entry) {
+      if agreed.has(explained) {
         Carried { lines: [] }
       } else {
-        carried(books.items[at], entry, statement.closing)
+        carried(books.items[at], explained, statement.closing)
       }
     )
   }
@@ -172,23 +174,23 @@ fn bring_forward(books: Books, statement: Statement, agreed: Agreed) -> List<Car
   items
 }
 
-fn carried(item: Item, entry: Explained, closing: Date) -> Carried {
+fn carried(item: Item, explained: Explained, closing: Date) -> Carried {
   claim every line in result.lines { line.booked <= closing }
   claim every side: Side {
     carried_yen(result, side, closing)
       == booked_yen(item.lines, side, closing)
-        + entry.earlier.sum(applied => moved(applied.posted.correction, side))
+        + explained.earlier.sum(applied => moved(applied.posted.correction, side))
   }
 
   Carried {
     lines: item.lines.filter(line => line.booked <= closing),
-    posted: entry.earlier.map(applied => applied.posted),
+    posted: explained.earlier.map(applied => applied.posted),
   }
 }
 
 fn places_in(statement: Statement) -> Map<Key, Int> {
   var places = Map<Key, Int>()
-  for at, entry in statement.entries { places[entry.item.id] = at }
+  for at, explained in statement.explained_items { places[explained.item.id] = at }
   places
 }
 
@@ -215,7 +217,7 @@ fn post(
     }
 
     at = places[made.difference.item_id]
-    item = statement.entries[at].item
+    item = statement.explained_items[at].item
     if is_timing(made, item, statement.closing) {
       reversals.push(Reversal { name: summary.name(item), reversed: made })
     } else {
@@ -236,7 +238,8 @@ fn date_differences(edit items: List<Carried>, left: [Difference], statement: St
   places = places_in(statement)
   for difference in left {
     at = places[difference.item_id]
-    items[at].differs_since = summary.differs_since(statement.entries[at]) else statement.closing
+    items[at].differs_since =
+      summary.differs_since(statement.explained_items[at]) else statement.closing
   }
 }
 
@@ -252,10 +255,10 @@ fn without_empty(items: [Carried]) -> List<Carried> {
 }
 
 proof fn parts_make_whole(statement: Statement, agreed: Agreed, side: Side) {
-  spec (entries, closing) = (statement.entries, statement.closing)
-  claim entries.sum(entry => share_of_balance(entry, side, closing))
-    == entries.sum(entry => agreed.share_inside(entry, side, closing))
-      + entries.sum(entry => agreed.share_outside(entry, side, closing))
+  spec (explained_items, closing) = (statement.explained_items, statement.closing)
+  claim explained_items.sum(explained => share_of_balance(explained, side, closing))
+    == explained_items.sum(explained => agreed.share_inside(explained, side, closing))
+      + explained_items.sum(explained => agreed.share_outside(explained, side, closing))
 }
 
 spec fn yen_of(items: [Carried], side: Side, closing: Date) -> Int {

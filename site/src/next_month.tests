@@ -14,9 +14,9 @@ import ./work { SignOff }
 fn listed(work: Work) -> List<Text> {
   statement = statement_of(work)
   agreed = Agreed(statement)
-  statement.entries.filter(entry => not agreed.has(entry)).map(entry => {
-    since = summary.differs_since(entry).map(day => " since {day}") else ""
-    "{summary.name(entry.item)} {entry.layers.total()}{since}"
+  statement.explained_items.filter(explained => not agreed.has(explained)).map(explained => {
+    since = summary.differs_since(explained).map(day => " since {day}") else ""
+    "{summary.name(explained.item)} {explained.layers.total()}{since}"
   })
 }
 
@@ -67,9 +67,9 @@ test "a dispute that was corrected, and is then credited too, is an excess" {
   expect listed(work).is_empty() and agreed_yen(work) == 135_000
 
   credited = with_rows(work, credit_note, "")
-  [entry] = statement_of(credited).entries else panic("the credit note is netted")
-  expect listed(credited) == ["A -15000"] and entry.layers == Layers { unresolved: -15_000 }
-  expect notes.on_item(work.notes, entry.item) == "Asked Lim"
+  [explained] = statement_of(credited).explained_items else panic("the credit note is netted")
+  expect listed(credited) == ["A -15000"] and explained.layers == Layers { unresolved: -15_000 }
+  expect notes.on_item(work.notes, explained.item) == "Asked Lim"
 
   // Both sides have it, so correcting the excess isn't reversed.
   later = month_after(all_assigned_to(credited, :seller))
@@ -214,8 +214,8 @@ fn with_pasted(work: Work, rows: [Pasted]) -> Work {
 }
 
 fn decided(take work: Work, month: Month) -> Work {
-  if month.separated is some(at) and statement_of(work).entries.get(at) is some(entry) {
-    work.choices.separate(entry.item.documents)
+  if month.separated is some(at) and statement_of(work).explained_items.get(at) is some(explained) {
+    work.choices.separate(explained.item.documents)
   }
 
   for at, difference in settle(statement_of(work), Map()).open {
@@ -298,8 +298,10 @@ test "however months are chained, the report has each company's own account, to 
 }
 
 fn item_with(statement: Statement, line: Line) -> Int? {
-  statement.entries.find_where(
-    entry => entry.item.lines.any(other => (other.side, other.number) == (line.side, line.number))
+  statement.explained_items.find_where(
+    explained => explained.item.lines.any(
+      other => (other.side, other.number) == (line.side, line.number)
+    )
   )
 }
 
@@ -319,15 +321,17 @@ test "a month that was wholly corrected leaves no difference, but for timing" (
   first = all_assigned_to(decided(with_pasted(march_with("", ""), rows), month), side)
   second = month_after(first)
   (before, now) = (statement_of(first), statement_of(second))
-  for entry in before.entries {
+  for explained in before.explained_items {
     // Its lines are still one item, which differs only by what was reversed.
-    places = Set.of(entry.item.lines.map(line => item_with(now, line)))
+    places = Set.of(explained.item.lines.map(line => item_with(now, line)))
     expect places.size == 1
-    later = now.entries[item_with(now, entry.item.lines[0]) else panic("it came forward")]
-    expect later.item.lines.size == entry.item.lines.size and later.item.basis == entry.item.basis
+    later =
+      now.explained_items[item_with(now, explained.item.lines[0]) else panic("it came forward")]
+    expect later.item.lines.size == explained.item.lines.size
+      and later.item.basis == explained.item.basis
     reversed = opening_of(second).reversals
       .map(reversal => reversal.reversed.difference)
-      .filter(difference => difference.item_id == entry.item.id)
+      .filter(difference => difference.item_id == explained.item.id)
     expect later.layers.total() == reversed.sum(difference => difference.yen)
     if reversed.is_empty() { expect later.layers == Layers {} }
   }

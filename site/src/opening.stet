@@ -15,8 +15,8 @@ pub data Posted { correction: Correction, closing: Date }
 // A timing correction, and the name that its item had.
 pub data Reversal { name: Text, reversed: Correction }
 
-// The entry that undoes it.
-pub fn Reversal.entry(self) -> Correction {
+// The correction that undoes it.
+pub fn Reversal.opposite(self) -> Correction {
   claim every side: Side { moved(result, side) == -moved(@reversed, side) }
 
   Correction {
@@ -150,7 +150,7 @@ pub fn Opening.known_rows(self, side: Side) -> List<Line> {
 pub fn Opening.moves(self, side: Side) -> List<Int> {
   standing = @items.flat_map(item => item.posted).filter(posted => posted.closing == @closing)
   made = standing.map(posted => posted.correction)
-    + @reversals.flat_map(reversal => [reversal.reversed, reversal.entry()])
+    + @reversals.flat_map(reversal => [reversal.reversed, reversal.opposite()])
   made.filter(one => one.side == side).map(one => one.change())
 }
 
@@ -172,7 +172,7 @@ pub fn Opening.reversal_date(self) -> Date {
 pub fn Opening.reversed(self, side: Side) -> Int {
   claim result == -reversed_moves(@reversals, side)
 
-  @reversals.sum(reversal => reversal.entry().change_to(side))
+  @reversals.sum(reversal => reversal.opposite().change_to(side))
 }
 
 // The same for claims, whose numbers have no limit.

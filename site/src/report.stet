@@ -63,7 +63,10 @@ pub fn Report.new(paper: Workpaper, statement: Statement, problem_count: Int) ->
 
   work = paper.work
   settlement = settle(statement, work.assignments)
-  names = Map.of(statement.entries, entry => (entry.item.id, summary.name(entry.item)))
+  names = Map.of(
+    statement.explained_items,
+    explained => (explained.item.id, summary.name(explained.item)),
+  )
   var totals: List<Figures> = [
     the_gap(statement),
     its_layers(statement),
@@ -120,8 +123,8 @@ fn status(standing: Standing, problem_count: Int) -> Text {
 }
 
 fn roll_forward(opening: Opening, statement: Statement, side: Side) -> Figures {
-  counted = statement.entries
-    .flat_map(entry => entry.item.lines)
+  counted = statement.explained_items
+    .flat_map(explained => explained.item.lines)
     .filter(line => line.is_in_books(side, statement.closing))
   late = counted.sum(line => if line.origin == :late { line.yen() } else { 0 })
   this_month = counted.sum(line => if line.origin == :this_month { line.yen() } else { 0 })
@@ -190,7 +193,7 @@ fn reversals(opening: Opening) -> Section {
   date = Cell.words(show.date(opening.reversal_date()))
   rows = opening.reversals
     .sorted_by(reversal => Int(reversal.reversed.side))
-    .map(reversal => [date] + journal_row(reversal.entry(), reversal.name))
+    .map(reversal => [date] + journal_row(reversal.opposite(), reversal.name))
   Section {
     title: "Reversals to post",
     headings: ["Date", "Side", "Document", "Layer", "Debit", "Credit", "Yen"],
@@ -212,8 +215,8 @@ fn journal_row(made: Correction, name: Str) -> List<Cell> {
 
 fn late_entries(statement: Statement) -> Section {
   var rows = List<List<Cell>>()
-  for entry in statement.entries {
-    for line in entry.item.lines {
+  for explained in statement.explained_items {
+    for line in explained.item.lines {
       if line.origin != :late { continue }
       rows.push([
         :words(show.date(line.booked)),
@@ -256,18 +259,18 @@ fn documents(statement: Statement) -> Section {
     rows.push(both + Layer.all.map(_ => Cell.yen(0)))
   }
 
-  for entry in statement.entries {
-    if not agreed.has(entry) { rows.push(document_row(entry, statement.closing)) }
+  for explained in statement.explained_items {
+    if not agreed.has(explained) { rows.push(document_row(explained, statement.closing)) }
   }
 
   Section { title: "Documents", headings, rows }
 }
 
-fn document_row(entry: Explained, closing: Date) -> List<Cell> {
-  var row = Side.all.map(side => Cell.words(references(entry.item, side)))
-  for side in Side.all { row.push(:yen(entry.balance(side, closing))) }
-  row.push(:yen(entry.layers.total()))
-  for layer in Layer.all { row.push(:yen(entry.layers.of(layer))) }
+fn document_row(explained: Explained, closing: Date) -> List<Cell> {
+  var row = Side.all.map(side => Cell.words(references(explained.item, side)))
+  for side in Side.all { row.push(:yen(explained.balance(side, closing))) }
+  row.push(:yen(explained.layers.total()))
+  for layer in Layer.all { row.push(:yen(explained.layers.of(layer))) }
   row
 }
 
@@ -278,13 +281,13 @@ fn explanations(statement: Statement, work: Work) -> Section {
     rows.push([:words(agreed_label), :words(""), :prose(story.of_agreed_balance), :words("")])
   }
 
-  for entry in statement.entries {
-    if agreed.has(entry) { continue }
+  for explained in statement.explained_items {
+    if agreed.has(explained) { continue }
     rows.push([
-      :words(summary.name(entry.item)),
-      :words(entry.item.basis.label),
-      :prose(story.tell_all(entry, statement.closing, work.usual_ownership, alike)),
-      :words(notes.on_item(work.notes, entry.item)),
+      :words(summary.name(explained.item)),
+      :words(explained.item.basis.label),
+      :prose(story.tell_all(explained, statement.closing, work.usual_ownership, alike)),
+      :words(notes.on_item(work.notes, explained.item)),
     ])
   }
 

@@ -24,7 +24,8 @@ fn revalued(reference: Str, yen: Int, applies_to: Str, date: Str = "2026-03-31")
 }
 
 fn items_of(work: Work) -> List<(Text, Layers)> {
-  statement_of(work).entries.map(entry => (summary.name(entry.item), entry.layers))
+  statement_of(work).explained_items
+    .map(explained => (summary.name(explained.item), explained.layers))
 }
 
 fn balances(work: Work) -> (Int, Int) {

@@ -17,7 +17,9 @@ fn in_april(carried: Carried, pasted: [Line]) -> Statement {
 }
 
 fn corrected_items(statement: Statement) -> List<Key> {
-  statement.entries.filter(entry => not entry.earlier.is_empty()).map(entry => entry.item.id)
+  statement.explained_items
+    .filter(explained => not explained.earlier.is_empty())
+    .map(explained => explained.item.id)
 }
 
 const sale = Line { ..invoice(:seller, 1000, 150_000), shipped: march(10) }
@@ -33,7 +35,7 @@ test "a correction comes off its own layer as far as zero, and the excess off Un
     (Layer.unresolved, 50, Layers { exchange: 1000, unresolved: -50 }, 50),
   )
   statement = in_april(Carried { lines: [sale, purchase], posted: [posted(layer, yen)] }, [])
-  expect statement.totals == left and statement.entries[0].earlier[0].excess == excess
+  expect statement.totals == left and statement.explained_items[0].earlier[0].excess == excess
   expect (statement.seller_balance, statement.buyer_balance) == (150_007, 149_007 + yen)
 }
 

@@ -14,11 +14,11 @@ pub const of_agreed_balance =
   "These are the items from earlier months that have no difference left, and no new line."
 
 // What its lines say, what it may be the same as, and what earlier months have done about it.
-pub fn tell_all(entry: Explained, closing: Date, usual: Ownership, alike: Lookalikes) -> Text {
-  tell(entry.diagnosis, entry.uncorrected, closing, usual)
-    + (alike.get(entry.item.id) else []).map(possible_double).join("")
-    + entry.earlier.map(earlier_correction).join("")
-    + (summary.differs_since(entry).map(day => " Differing since {show.date(day)}.") else "")
+pub fn tell_all(explained: Explained, closing: Date, usual: Ownership, alike: Lookalikes) -> Text {
+  tell(explained.diagnosis, explained.uncorrected, closing, usual)
+    + (alike.get(explained.item.id) else []).map(possible_double).join("")
+    + explained.earlier.map(earlier_correction).join("")
+    + (summary.differs_since(explained).map(day => " Differing since {show.date(day)}.") else "")
 }
 
 fn earlier_correction(applied: Applied) -> Text {

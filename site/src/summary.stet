@@ -21,9 +21,9 @@ pub fn memo(lines: [Line]) -> Text {
 }
 
 // The close at which it first differed, if that was in an earlier month and it still does.
-pub fn differs_since(entry: Explained) -> Date? {
-  if entry.layers == Layers {} { return none }
-  entry.item.lines
+pub fn differs_since(explained: Explained) -> Date? {
+  if explained.layers == Layers {} { return none }
+  explained.item.lines
     .filter_map(line => if line.origin is :earlier(since) { since } else { none })
     .min()
 }
@@ -58,10 +58,10 @@ pub fn booking(lines: [Line], side: Side, closing: Date) -> Booking {
     return Booking { yen: none, detail: "Booked {show.day(first.booked)}" }
   }
 
-  entry = Tally.at(lines, closing).of(side)
+  subtotal = Tally.at(lines, closing).of(side)
   document = lines
       .filter(line => line.kind != :revaluation and line.is_in_books(side, closing))
       .min_by(line => line.booked)
-    else return Booking { yen: entry.yen(), detail: "Revaluation only" }
-  Booking { yen: entry.yen(), detail: show.amount(entry.amount(), document.currency) }
+    else return Booking { yen: subtotal.yen(), detail: "Revaluation only" }
+  Booking { yen: subtotal.yen(), detail: show.amount(subtotal.amount(), document.currency) }
 }

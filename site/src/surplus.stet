@@ -26,8 +26,8 @@ pub data Surplus { form: Form, side: Side, amount: Amount, currency: Text, place
 // The documents and the lots that have no partner.
 pub fn of_documents(statement: Statement) -> List<Surplus> {
   var found = List<Surplus>()
-  for entry in statement.entries {
-    item = entry.item
+  for explained in statement.explained_items {
+    item = explained.item
     if item.basis == :credited {
       for (key, lines) in invoice_and_notes(item) {
         found.push(of_document(item, key, lines, statement.closing) else continue)
@@ -79,8 +79,8 @@ pub data Fees { alone: List<Surplus>, on_invoices: List<Surplus> }
 
 pub fn of_fees(statement: Statement) -> Fees {
   var fees = Fees { alone: [], on_invoices: [] }, totals = Map<(Key, Side), Surplus>()
-  for entry in statement.entries {
-    (item, extra) = (entry.item, extra_fees(entry, statement.closing) else continue)
+  for explained in statement.explained_items {
+    (item, extra) = (explained.item, extra_fees(explained, statement.closing) else continue)
     if item.basis == :none_found and item.lines.all(line => line.goods.amount == 0) {
       fees.alone.push(Surplus { ..extra, form: :lone_fee })
     } else if item.lines.any(is_on_invoice) {
@@ -114,8 +114,8 @@ fn add_lot(edit totals: Map<(Key, Side), Surplus>, invoice: Key, item: Item, ext
 }
 
 // How much greater one side's fees are at the close, less what earlier corrections have settled.
-fn extra_fees(entry: Explained, closing: Date) -> Surplus? {
-  item = entry.item
+fn extra_fees(explained: Explained, closing: Date) -> Surplus? {
+  item = explained.item
   if item.lines.all(line => line.fees.amount == 0) { return none }
 
   charged = item.lines.filter(line => line.fees.amount != 0 and line.booked <= closing)
@@ -125,7 +125,7 @@ fn extra_fees(entry: Explained, closing: Date) -> Surplus? {
   if finding.amounts_agree(item.lines, closing) { return none }
 
   now = Tally.at(item.lines, closing)
-  yen_left = now.fees_gap() - (entry.uncorrected.fees - entry.layers.fees)
+  yen_left = now.fees_gap() - (explained.uncorrected.fees - explained.layers.fees)
   if now.fees_agree() or now.fees_gap() == 0 or yen_left == 0 { return none }
 
   is_buyers = now.seller.fees.amount.abs() < now.buyer.fees.amount.abs()

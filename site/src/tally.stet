@@ -3,20 +3,21 @@ import time { Date }
 import ./facts { eventual_fees_excess, eventual_goods }
 import ./line { Amount, Line, Money, Side }
 
-pub data Entry { goods: Money, fees: Money }
+// All that one side has booked.
+pub data Subtotal { goods: Money, fees: Money }
 
-pub fn Entry.amount(self) -> Amount { @goods.amount + @fees.amount }
+pub fn Subtotal.amount(self) -> Amount { @goods.amount + @fees.amount }
 
-pub fn Entry.yen(self) -> Int { @goods.yen + @fees.yen }
+pub fn Subtotal.yen(self) -> Int { @goods.yen + @fees.yen }
 
-pub fn Entry.has_goods(self) -> Bool { @goods.amount != 0 }
+pub fn Subtotal.has_goods(self) -> Bool { @goods.amount != 0 }
 
-pub data Tally { seller: Entry, buyer: Entry }
+pub data Tally { seller: Subtotal, buyer: Subtotal }
 
 const end_of_time = Date { year: 9999, month: 12, day: 31 }
 
 pub fn Tally.at(lines: [Line], closing: Date) -> Tally {
-  Tally { seller: entry(lines, :seller, closing), buyer: entry(lines, :buyer, closing) }
+  Tally { seller: subtotal(lines, :seller, closing), buyer: subtotal(lines, :buyer, closing) }
 }
 
 // Counts every line, even those that were booked after the closing date.
@@ -29,8 +30,8 @@ pub fn Tally.in_the_end(lines: [Line]) -> Tally {
   Tally.at(lines, end_of_time)
 }
 
-fn entry(lines: [Line], side: Side, closing: Date) -> Entry {
-  Entry {
+fn subtotal(lines: [Line], side: Side, closing: Date) -> Subtotal {
+  Subtotal {
     goods: total(lines, side, closing, line => line.goods),
     fees: total(lines, side, closing, line => line.fees),
   }
@@ -43,7 +44,7 @@ fn total(lines: [Line], side: Side, closing: Date, part: fn(Line) -> Money) -> M
   }
 }
 
-pub fn Tally.of(self, side: Side) -> Entry {
+pub fn Tally.of(self, side: Side) -> Subtotal {
   if side == :seller { @seller } else { @buyer }
 }
 

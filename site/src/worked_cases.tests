@@ -9,7 +9,8 @@ import ./summary
 import ./work { Work }
 
 fn items_of(work: Work) -> List<(Text, Layers)> {
-  statement_of(work).entries.map(entry => (summary.name(entry.item), entry.layers))
+  statement_of(work).explained_items
+    .map(explained => (summary.name(explained.item), explained.layers))
 }
 
 // README.md shows these two ledgers, and their figures.

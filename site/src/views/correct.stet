@@ -22,12 +22,12 @@ DifferenceRow is Fields
 pub view Correct() {
   live rows = {
     var found = List<DifferenceRow>()
-    for at, entry in desk.statement.entries {
-      for difference in differences_in(entry) {
+    for at, explained in desk.statement.explained_items {
+      for difference in differences_in(explained) {
         found.push(DifferenceRow {
           at,
-          document: summary.name(entry.item),
-          memo: summary.memo(entry.item.lines),
+          document: summary.name(explained.item),
+          memo: summary.memo(explained.item.lines),
           layer: difference.layer,
           yen: difference.yen,
         })
@@ -69,9 +69,9 @@ pub view Correct() {
       empty="The two ledgers agree on this date."
     >
       view cell(row, field) {
-        entry = desk.statement.entries.get(row.at) else return
-        difference = Difference { item_id: entry.item.id, layer: row.layer, yen: row.yen }
-        <Cell item={entry.item} difference={difference} field={field}/>
+        explained = desk.statement.explained_items.get(row.at) else return
+        difference = Difference { item_id: explained.item.id, layer: row.layer, yen: row.yen }
+        <Cell item={explained.item} difference={difference} field={field}/>
       }
     </data_table.Table>
     <data_table.Footer table={@table}/>

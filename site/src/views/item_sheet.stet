@@ -21,33 +21,35 @@ pub fn open(item: Item) { @opened = summary.main_line(item.lines) }
 
 pub view OpenItem() {
   line = @opened else return
-  entry = desk.statement.entries.first_where(entry => entry.item.lines.has(line)) else return
+  explained = desk.statement.explained_items.first_where(
+    explained => explained.item.lines.has(line)
+  ) else return
 
-  <ItemSheet entry={entry} on.close={@opened = none}/>
+  <ItemSheet explained={explained} on.close={@opened = none}/>
 }
 
-view ItemSheet(entry: Explained, on.close) {
-  live lines = entry.item.lines
-  live reference = summary.name(entry.item)
+view ItemSheet(explained: Explained, on.close) {
+  live lines = explained.item.lines
+  live reference = summary.name(explained.item)
   live voyage = summary.voyage(@lines)
 
   <dialog.Sheet side={:right} class="item-sheet" aria-label={@reference} on.close={on.close()}>
     <div class="heading">
       <div>
         <h2>{@reference}</h2>
-        <p class="muted">"{summary.memo(@lines)} · {entry.item.basis.label}"</p>
+        <p class="muted">"{summary.memo(@lines)} · {explained.item.basis.label}"</p>
       </div>
-      <strong>{show.signed_yen(entry.layers.total())}</strong>
+      <strong>{show.signed_yen(explained.layers.total())}</strong>
       <button class="ghost icon" aria-label="Close" on.click={on.close()}>
         <Icon name={icons.x}/>
       </button>
     </div>
     <p class="story">
-      {story.tell_all(entry, desk.closing, desk.work.usual_ownership, desk.alike)}
+      {story.tell_all(explained, desk.closing, desk.work.usual_ownership, desk.alike)}
     </p>
     if @voyage.shipped is not none and @voyage.arrived is not none {
       <figure>
-        <VoyageLine voyage={@voyage} is_in_transit={entry.layers.transit != 0}/>
+        <VoyageLine voyage={@voyage} is_in_transit={explained.layers.transit != 0}/>
         <figcaption>{@voyage.text()}</figcaption>
       </figure>
     }
@@ -56,17 +58,17 @@ view ItemSheet(entry: Explained, on.close) {
         <Lines side={side} lines={@lines.filter(line => line.side == side)}/>
       }
     </div>
-    if not desk.is_signed { <Partner key={entry.item.id} item={entry.item}/> }
-    if not differences_in(entry).is_empty() { <h3>"Who corrects it"</h3> }
-    for difference in differences_in(entry) key difference.layer {
+    if not desk.is_signed { <Partner key={explained.item.id} item={explained.item}/> }
+    if not differences_in(explained).is_empty() { <h3>"Who corrects it"</h3> }
+    for difference in differences_in(explained) key difference.layer {
       <div class="difference">
         <span class="layer-chip layer-{difference.layer.name}">
           "{difference.layer.label} " <b>{show.signed_yen(difference.yen)}</b>
         </span>
-        <Assigner difference={difference} item={entry.item}/>
+        <Assigner difference={difference} item={explained.item}/>
       </div>
     }
-    if desk.agreed.has(entry) {
+    if desk.agreed.has(explained) {
       <p class="muted">
         "It’s part of the agreed balance brought forward, so its note isn’t exported."
       </p>
@@ -74,11 +76,11 @@ view ItemSheet(entry: Explained, on.close) {
     <label>
       "Note for the reconciliation"
       <textarea
-        key={entry.item.id}
+        key={explained.item.id}
         rows="2"
         readonly={desk.is_signed}
-        value={notes.on_item(desk.work.notes, entry.item)}
-        on.input={desk.set_note(entry.item, value)}
+        value={notes.on_item(desk.work.notes, explained.item)}
+        on.input={desk.set_note(explained.item, value)}
       ></textarea>
     </label>
   </dialog.Sheet>

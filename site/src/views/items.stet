@@ -29,17 +29,17 @@ data ItemRow {
 
 ItemRow is Fields
 
-fn row_for(at: Int, entry: Explained, closing: time.Date) -> ItemRow {
-  lines = entry.item.lines
+fn row_for(at: Int, explained: Explained, closing: time.Date) -> ItemRow {
+  lines = explained.item.lines
   ItemRow {
-    id: Text(entry.item.id),
+    id: Text(explained.item.id),
     at,
-    document: summary.name(entry.item),
+    document: summary.name(explained.item),
     words: lines.map(line => "{line.reference} {line.memo} {line.currency}").join(" "),
     date: summary.main_line(lines).booked,
-    seller: entry.balance(:seller, closing),
-    buyer: entry.balance(:buyer, closing),
-    gap: entry.layers.total(),
+    seller: explained.balance(:seller, closing),
+    buyer: explained.balance(:buyer, closing),
+    gap: explained.layers.total(),
   }
 }
 
@@ -69,10 +69,10 @@ pub view Items(edit only: Layer?) {
       found.push(agreed_row(desk.agreed.yen, signed.closing))
     }
 
-    for at, entry in desk.statement.entries {
-      if desk.agreed.has(entry) != @is_inside_agreed { continue }
-      if @only is some(layer) and entry.layers.of(layer) == 0 { continue }
-      found.push(row_for(at, entry, desk.closing))
+    for at, explained in desk.statement.explained_items {
+      if desk.agreed.has(explained) != @is_inside_agreed { continue }
+      if @only is some(layer) and explained.layers.of(layer) == 0 { continue }
+      found.push(row_for(at, explained, desk.closing))
     }
 
     found
@@ -123,8 +123,8 @@ pub view Items(edit only: Layer?) {
     >
       view cell(row, field) {
         if row.at is some(at) {
-          entry = desk.statement.entries.get(at) else return
-          <Cell entry={entry} field={field}/>
+          explained = desk.statement.explained_items.get(at) else return
+          <Cell explained={explained} field={field}/>
         } else {
           <AgreedCell row={row} field={field} on.open={@has_opened_agreed = true}/>
         }
@@ -149,44 +149,44 @@ view AgreedCell(row: ItemRow, field: Str, on.open) {
   }
 }
 
-view Cell(entry: Explained, field: Str) {
+view Cell(explained: Explained, field: Str) {
   match field {
-    "document" => <Document entry={entry}/>
-    "date" => <span class="muted">{show.day(summary.main_line(entry.item.lines).booked)}</span>
-    "seller" => <Booking entry={entry} side={:seller}/>
+    "document" => <Document explained={explained}/>
+    "date" => <span class="muted">{show.day(summary.main_line(explained.item.lines).booked)}</span>
+    "seller" => <Booking explained={explained} side={:seller}/>
     "voyage" => <VoyageLine
-      voyage={summary.voyage(entry.item.lines)}
-      is_in_transit={entry.layers.transit != 0}
+      voyage={summary.voyage(explained.item.lines)}
+      is_in_transit={explained.layers.transit != 0}
     />
-    "buyer" => <Booking entry={entry} side={:buyer}/>
-    "gap" => <strong class="gap">{show.signed_yen(entry.layers.total())}</strong>
-    else => <Chips entry={entry}/>
+    "buyer" => <Booking explained={explained} side={:buyer}/>
+    "gap" => <strong class="gap">{show.signed_yen(explained.layers.total())}</strong>
+    else => <Chips explained={explained}/>
   }
 }
 
-view Document(entry: Explained) {
+view Document(explained: Explained) {
   <div class="two-lines">
-    <button class="plain row-link reference" on.click={item_sheet.open(entry.item)}>
-      {summary.name(entry.item)}
+    <button class="plain row-link reference" on.click={item_sheet.open(explained.item)}>
+      {summary.name(explained.item)}
     </button>
     <small>
-      {summary.memo(entry.item.lines)}
-      if entry.item.basis is not (:reference | :none_found) {
-        <em>" · {entry.item.basis.label}"</em>
+      {summary.memo(explained.item.lines)}
+      if explained.item.basis is not (:reference | :none_found) {
+        <em>" · {explained.item.basis.label}"</em>
       }
     </small>
-    if entry.item.lines.any(line => line.origin == :late) {
+    if explained.item.lines.any(line => line.origin == :late) {
       <small class="mark">"Late entry"</small>
     }
-    if summary.differs_since(entry) is some(day) {
+    if summary.differs_since(explained) is some(day) {
       <small class="mark">"Differing since {show.date(day)}"</small>
     }
   </div>
 }
 
-view Booking(entry: Explained, side: Side) {
-  live booking = summary.booking(entry.item.lines, side, desk.closing)
-  live corrected = entry.corrected(side)
+view Booking(explained: Explained, side: Side) {
+  live booking = summary.booking(explained.item.lines, side, desk.closing)
+  live corrected = explained.corrected(side)
 
   <div class="two-lines {side.name}">
     <span>
@@ -201,8 +201,8 @@ view Booking(entry: Explained, side: Side) {
   </div>
 }
 
-view Chips(entry: Explained) {
-  live differences = differences_in(entry)
+view Chips(explained: Explained) {
+  live differences = differences_in(explained)
 
   <div class="chips">
     for difference in @differences key difference.layer {
@@ -213,10 +213,10 @@ view Chips(entry: Explained) {
     }
     if @differences.is_empty() {
       <span class="muted">
-        match entry.diagnosis.finding {
+        match explained.diagnosis.finding {
           :not_yet_booked => "After the close"
-          _ if not entry.earlier.is_empty() => "Agreed, once corrected"
-          _ if amounts_agree(entry.item.lines, desk.closing) => "Agreed"
+          _ if not explained.earlier.is_empty() => "Agreed, once corrected"
+          _ if amounts_agree(explained.item.lines, desk.closing) => "Agreed"
           else => "The yen agree, but the amounts don’t"
         }
       </span>

@@ -23,14 +23,14 @@ pub view Reversals(opening: Opening) {
   live rows = {
     var found = List<ReversalRow>()
     for at, reversal in opening.reversals.sorted_by(reversal => Int(reversal.reversed.side)) {
-      entry = reversal.entry()
-      posting = journal.posting(entry)
+      undoing = reversal.opposite()
+      posting = journal.posting(undoing)
       found.push(ReversalRow {
         at,
         document: reversal.name,
-        layer: entry.difference.layer,
-        yen: entry.change(),
-        side: entry.side.label,
+        layer: undoing.difference.layer,
+        yen: undoing.change(),
+        side: undoing.side.label,
         debit: posting.debit,
         credit: posting.credit,
       })
