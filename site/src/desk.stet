@@ -14,7 +14,7 @@ import ./line { Line, Ownership, Side }
 import ./lookalikes
 import ./notes
 import ./opening { Opening }
-import ./report { Report, Standing }
+import ./report { Report, SignatureState }
 import ./sample
 import ./timeline
 import ./work { SignOff, Work, Workpaper, may_close_on }
@@ -51,10 +51,14 @@ pub live settlement = settle(@statement, @work.assignments)
 pub live report = Report(@paper, @statement, @problem_count)
 
 // Unsigned work doesn't need its report drawn up just for this.
-pub live standing: Standing = if @is_signed { @report.standing } else { :draft }
+pub live signature_state: SignatureState = if @is_signed { @report.signature_state } else { :draft }
 
 // The sign-off, if it's for today's figures. The work stays locked even if it isn't.
-pub live valid_sign_off: SignOff? = if @standing is :signed(signature) { signature } else { none }
+pub live valid_sign_off: SignOff? = if @signature_state is :signed(signature) {
+  signature
+} else {
+  none
+}
 
 pub live stray_notes = notes.strays(@work.notes, @books.items)
 pub live alike = lookalikes.find(@statement)

@@ -6,6 +6,12 @@ import ./show
 
 const style: Html = embed "exports_style.html"
 
+// A heading wraps between its words, and the longest of those over figures is "Unresolved".
+const heading_characters = 10
+
+// The style gives a cell of words at least 9 em, which is this many digits, rounded up.
+const words_characters = 14
+
 // The mark at the start tells Excel that the text is UTF-8.
 pub fn spreadsheet(report: Report) -> Text {
   var sheet = csv.Writer.for_people(',')
@@ -78,11 +84,13 @@ fn section_html(section: Section) -> Html {
 
 // In ems. Words can wrap and figures can't, so a table of long figures is set smaller to fit.
 fn least_width(section: Section) -> Int {
-  var characters = List.filled(section.headings.size, 10)
+  var characters = List.filled(section.headings.size, heading_characters)
   for row in section.rows {
     for at, cell in row {
-      characters[at] =
-        max(characters[at], if cell is :yen(value) { show.yen(value).char_count() } else { 14 })
+      characters[at] = max(
+        characters[at],
+        if cell is :yen(value) { show.yen(value).char_count() } else { words_characters },
+      )
     }
   }
 

@@ -439,5 +439,5 @@ test "the signature covers the roll-forward, and the reversals to post" {
   paper.sign(signed(work).sign_off else panic("it's signed"))
   report = Report(paper, statement_of(paper.work), 0)
   expect report.figures.gap == 2_088_700
-  expect (report.standing is :signed(_)) == (opening == work.opening)
+  expect (report.signature_state is :signed(_)) == (opening == work.opening)
 }

@@ -33,7 +33,7 @@ pub fn after(paper: Workpaper) -> Work? {
       and books.statement(paper.work.closing) returns statement
       and settle(statement, paper.work.assignments) returns settlement
       and Report(paper, statement, 0) returns report {
-    report.standing is :signed(_)
+    report.signature_state is :signed(_)
       and next.opening is some(opening)
       and opening.exact_balance(:seller) == settlement.seller_balance
       and opening.exact_balance(:buyer) == settlement.buyer_balance
@@ -45,7 +45,7 @@ pub fn after(paper: Workpaper) -> Work? {
   statement = books.statement(work.closing)
   report = Report(paper, statement, 0)
   month_end = try month_end_after(work.month_end)
-  if report.standing is not :signed(_) or month_end <= work.closing { return none }
+  if report.signature_state is not :signed(_) or month_end <= work.closing { return none }
 
   var correction_rows = List<Line>(), credits_have_minus = Map<Side, Bool>()
   for side in Side.all {

@@ -28,10 +28,10 @@ pub data Figures { title: Text, figures: List<Figure> }
 
 // Work that has been signed is a draft again if its figures have changed from those that the case
 // holds, or if there are none to check them against.
-pub type Standing = draft | signed(SignOff) | changed(Fingerprint) | unchecked
+pub type SignatureState = draft | signed(SignOff) | changed(Fingerprint) | unchecked
 
 // Why a sign-off doesn't count.
-pub fn Standing.doubt(self) -> Text? {
+pub fn SignatureState.doubt(self) -> Text? {
   match self {
     :changed(_) => "The figures have changed since this was signed."
     :unchecked => "This was signed before figures were kept, so its figures can’t be checked."
@@ -42,7 +42,7 @@ pub fn Standing.doubt(self) -> Text? {
 pub data Report {
   title: Text,
   parties: Text,
-  standing: Standing,
+  signature_state: SignatureState,
   status: Text,
   totals: List<Figures>,
   details: List<Section>,
@@ -52,69 +52,71 @@ pub data Report {
 pub fn Report.new(paper: Workpaper, statement: Statement, problem_count: Int) -> Report {
   // A report has the signature just if its own figures are those that were signed.
   claim every signature: SignOff {
-    (result.standing == :signed(signature))
+    (result.signature_state == :signed(signature))
       == (paper.sign_off == signature and signature.figures == result.figures)
   }
 
   claim result.figures.gap == statement.seller_balance - statement.buyer_balance
   claim result.figures.layers == statement.totals
   claim result.figures.digest == digest_of(statement.closing, result.totals, result.details)
-  claim if result.standing is not :signed(_) { result.status.starts_with("Draft") }
+  claim if result.signature_state is not :signed(_) { result.status.starts_with("Draft") }
 
   work = paper.work
   settlement = settle(statement, work.assignments)
-  names = Map.of(
-    statement.explained_items,
-    explained => (explained.item.id, summary.name(explained.item)),
-  )
-  var totals: List<Figures> = [
-    the_gap(statement),
-    its_layers(statement),
-    after_corrections(statement, settlement),
-  ]
-  var details: List<Section> = [
-    postings(settlement, names),
-    carried_forward(settlement.open, names),
-    documents(statement),
-    explanations(statement, work),
-  ]
-
-  // A first month has none of these, or its digest would change.
-  if work.opening is some(opening) {
-    totals = Side.all.map(side => roll_forward(opening, statement, side)) + totals
-    details.insert(1, reversals(opening))
-    details.insert(3, late_entries(statement))
-  }
-
+  totals = all_totals(work, statement, settlement)
+  details = all_details(work, statement, settlement)
   figures = Fingerprint {
     gap: statement.gap(),
     layers: statement.totals,
     digest: digest_of(statement.closing, totals, details),
   }
 
-  standing = standing_of(paper.sign_off, figures)
+  signature_state = state_of(paper.sign_off, figures)
   Report {
     title: "Intercompany reconciliation at {show.date(statement.closing)}",
     parties: "{work.name_of(:seller)} (seller) and {work.name_of(:buyer)} (buyer)",
-    standing,
-    status: status(standing, problem_count),
+    signature_state,
+    status: status(signature_state, problem_count),
     totals,
     details,
     figures,
   }
 }
 
-fn standing_of(sign_off: SignOff?, today: Fingerprint) -> Standing {
+// The digest goes by the order of the totals and of the tables, so a change to either list turns
+// signed work into drafts. That's why a first month has no roll-forward, and not one of zeros.
+fn all_totals(work: Work, statement: Statement, settlement: Settlement) -> List<Figures> {
+  totals: List<Figures> = [
+    the_gap(statement),
+    its_layers(statement),
+    after_corrections(statement, settlement),
+  ]
+  opening = work.opening else return totals
+  Side.all.map(side => roll_forward(opening, statement, side)) + totals
+}
+
+fn all_details(work: Work, statement: Statement, settlement: Settlement) -> List<Section> {
+  names = Map.of(
+    statement.explained_items,
+    explained => (explained.item.id, summary.name(explained.item)),
+  )
+  (to_post, open) = (postings(settlement, names), carried_forward(settlement.open, names))
+  (listed, told) = (documents(statement), explanations(statement, work))
+  opening = work.opening else return [to_post, open, listed, told]
+  [to_post, reversals(opening), open, late_entries(statement), listed, told]
+}
+
+fn state_of(sign_off: SignOff?, today: Fingerprint) -> SignatureState {
   signature = sign_off else return :draft
   signed = signature.figures else return :unchecked
   if signed == today { :signed(signature) } else { :changed(signed) }
 }
 
-fn status(standing: Standing, problem_count: Int) -> Text {
+fn status(state: SignatureState, problem_count: Int) -> Text {
   incomplete = "incomplete: the ledgers have {problem_count.with_noun("problem", "problems")}"
-  :signed(signed) = standing else {
+  :signed(signed) = state else {
     draft = if problem_count == 0 { "Draft, not signed off" } else { "Draft, and {incomplete}" }
-    return if standing.doubt() is some(doubt) { "{draft}. {doubt}" } else { draft }
+    return if state.doubt() is some(doubt) { "{draft}. {doubt}" } else { draft }
   }
 
   review = if signed.reviewer.is_empty() { "" } else { ", and reviewed by {signed.reviewer}" }

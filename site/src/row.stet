@@ -71,7 +71,7 @@ pub fn Row.line(self, side: Side) -> Line {
 
   written = @money_in(:amount, currency) else @refuse("It has no amount.")
   kind = stated_kind else if written < 0 { Kind.credit_note } else { Kind.invoice }
-  amount = signed(written, kind)
+  amount = added_to_debt(written, kind)
   whole = Money { amount, yen: @yen(amount, currency, kind) }
   fees = if kind == :fee { whole } else { @included_fee(whole, currency) }
   (shipped, arrived) = if kind == :payment { (none, none) } else { @voyage() }
@@ -108,7 +108,7 @@ fn Row.revalued_yen(self, currency: Str) -> Int {
 }
 
 // Some systems print credit notes and payments with a minus, and some don't.
-fn signed(amount: Amount, kind: Kind) -> Amount {
+fn added_to_debt(amount: Amount, kind: Kind) -> Amount {
   if kind is :credit_note | :payment { -amount.abs() } else { amount }
 }
 
@@ -121,7 +121,7 @@ pub fn Row.credit_sign(self, currency: Str) -> CreditSign? {
 }
 
 fn Row.yen(self, amount: Amount, currency: Str, kind: Kind) -> Int {
-  stated = @money_in(:yen, yen_code).map(yen => signed(yen, kind))
+  stated = @money_in(:yen, yen_code).map(yen => added_to_debt(yen, kind))
   if currency == yen_code and stated is some(yen) and yen != amount {
     @refuse("It’s in yen, but its Amount and its Yen differ.")
   }

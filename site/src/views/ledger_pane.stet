@@ -63,7 +63,7 @@ pub view LedgerPane(side: Side, extract: Extract) {
         desk.set_ledger(side, @text, is_from_key: not is_pasted)
       }
     />
-    <Report extract={extract}/>
+    <WhatWasRead extract={extract}/>
   </DropZone>
 }
 
@@ -80,11 +80,11 @@ action open_file(side: Side, file: File) {
   }
 }
 
-view Report(extract: Extract) {
+view WhatWasRead(extract: Extract) {
   live dates = extract.ledger.lines.map(line => line.booked)
   live late_count = extract.ledger.lines.count(line => line.origin == :late)
 
-  <div class="report" role="status">
+  <div class="what-was-read" role="status">
     if @dates.min() is some(first) and @dates.max() is some(last) {
       <p class="status success">
         "{extract.ledger.lines.size.with_noun("line", "lines")} read, from {show.date(first)} to {show.date(last)}"

@@ -43,7 +43,8 @@ test "a bad row is named, and the figures warn that it's missing" {
 
 test "a title is passed over, and the page says so" {
   tab = with_ledgers("Receivables\nMarch 2026\n{headings}{sale}", headings)
-  expect tab.texts(css(".report .warning")) == ["Passed over as a title: 2 rows above the headings"]
+  expect tab.texts(css(".what-was-read .warning"))
+    == ["Passed over as a title: 2 rows above the headings"]
 }
 
 test "Undo brings back a ledger that was pasted over" {
@@ -98,7 +99,7 @@ test "long ledgers are counted to their last rows, on the page and in its export
   tab = with_ledgers("", "")
   tab.paste("Seller’s ledger", sold)
   tab.paste("Buyer’s ledger", bought)
-  expect tab.texts(css(".report"))
+  expect tab.texts(css(".what-was-read"))
     == List.filled(2, Text("600 lines read, from 20 Mar 2026 to 20 Mar 2026"))
   tab.click("Compare the ledgers")
 
@@ -203,7 +204,7 @@ test "revaluations that are refused are named, and stop the sign-off" {
     F;2026-03-31;USD;;152;;Revaluation
     """
   tab = with_ledgers(with_yen + rows, with_yen + "A;2026-03-09;USD;1000;152")
-  expect tab.texts(css(".report .danger")) == [
+  expect tab.texts(css(".what-was-read .danger")) == [
     "Line 2: It’s a Revaluation, so its Amount has to be blank or zero.",
     "Line 3: It’s a Revaluation, so its Fee has to be blank or zero.",
     "Line 4: It’s a Revaluation, so it needs a foreign Currency.",

@@ -12,7 +12,7 @@ pub view Notices() {
       "The work that was saved in this browser couldn’t be read."
     </p>
   }
-  if desk.standing.doubt() is some(doubt) {
+  if desk.signature_state.doubt() is some(doubt) {
     <div class="notice trouble" role="alert">
       <span>"{doubt} Its exports are unsigned drafts until it’s reopened and signed again."</span>
       if screens.current != :sign_off {

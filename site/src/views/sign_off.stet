@@ -15,7 +15,7 @@ import ./statement_paper { StatementPaper }
 pub view SignOffScreen() {
   <div class="signing">
     <div class="stack">
-      if desk.standing is :changed(signed) {
+      if desk.signature_state is :changed(signed) {
         <SignedTotals signed={signed} today={desk.report.figures}/>
       }
       <StatementPaper/>

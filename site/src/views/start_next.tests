@@ -111,7 +111,7 @@ test "the month end and the closing date stay after the signed close" {
   tab.click("Ledgers")
   tab.type("Month end", "2026-04-30")
   tab.type("Seller’s ledger", "Ref,Date,Ccy,Amount\nX,2026-03-31,JPY,5")
-  expect tab.texts(css(".notice.trouble, .report .danger")) == [
+  expect tab.texts(css(".notice.trouble, .what-was-read .danger")) == [
     "The month end has to be after the signed close of 30 Apr 2026, so it’s still 31 May 2026.",
     "Line 2: It’s dated on or before 31 Mar 2026, the close before last, so it can’t be a late entry.",
   ]
@@ -131,7 +131,7 @@ test "each ledger says how many rows it passed over, and how many are late" {
   work.buyer.ledger = sample.example().buyer.ledger
   tab = open_on(Workpaper(work))
   tab.click("Ledgers")
-  expect tab.texts(css(".report p")) == [
+  expect tab.texts(css(".what-was-read p")) == [
     "4 lines read, from 30 Mar 2026 to 9 Apr 2026",
     "Passed over as counted already: 12 rows",
     "1 late entry, dated on or before the signed close",
@@ -146,7 +146,7 @@ test "a ledger says how many rows brought new dates, and the figures follow them
   tab = open_on(Workpaper(with_rows(april, "{sale}2026-04-20", "")))
   expect tab.texts(css(".chips .layer-chip")) == ["Unresolved +¥150,000"]
   tab.click("Ledgers")
-  expect tab.texts(css(".ledger-seller .report p"))
+  expect tab.texts(css(".ledger-seller .what-was-read p"))
     == ["Passed over as counted already: 1 row", "Brought new shipment or arrival dates: 1 row"]
 }
 
@@ -157,7 +157,7 @@ test "a payment that bounces in the next month is refused, and stops the sign-of
   expect tab.texts(css(".face-off strong")) == ["¥0", "¥0", "¥0"]
   tab.click("Show me")
   problem = "Line 2: Earlier months wrote credit notes and payments with a minus. If it reverses one, make its Type Invoice."
-  expect tab.texts(css(".report .danger")) == [problem, problem]
+  expect tab.texts(css(".what-was-read .danger")) == [problem, problem]
   tab.click("Sign off")
   tab.type("Prepared by", "Sato")
   expect tab.is_disabled("Sign and lock")
