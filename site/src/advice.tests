@@ -57,18 +57,18 @@ test "a fee that only the seller has charged goes to the buyer, on a credit note
   expect suggest([charged, invoice(:buyer, 10, 1500)], :fees, march(31), :on_shipment) == :buyer
 }
 
-fn at_month_end(lines: [Line]) -> Assignments {
+fn suggested_for(lines: [Line]) -> Assignments {
   suggestions(Books(lines, Choices {}).statement(march(31)), Map(), :on_shipment)
 }
 
 test "neither side is told to book a shipment that it may have under another number" {
   sales = [shipment, Line { ..shipment, reference: "A-2" }]
   purchases = sales.map(sale => Line { ..sale, side: :buyer, reference: "PO {sale.reference}" })
-  expect at_month_end(sales[..] + purchases).is_empty()
+  expect suggested_for(sales[..] + purchases).is_empty()
 
   // If the buyer books them after the close, it does have to accrue both.
   late = purchases.map(purchase => Line { ..purchase, booked: april(8) })
-  expect at_month_end(sales[..] + late).values() == [:buyer, :buyer]
+  expect suggested_for(sales[..] + late).values() == [:buyer, :buyer]
 }
 
 type Dollars = Int where 1 <= it <= 3
@@ -93,7 +93,7 @@ test "nothing is suggested for ledgers that have the same documents, however the
     })
   }
 
-  expect at_month_end(lines).is_empty()
+  expect suggested_for(lines).is_empty()
 }
 
 fn afloat(side: Side, reference: Str, dollars: Amount) -> Line {
@@ -109,12 +109,12 @@ const inv_1 = afloat(:seller, "INV-1", 10_000)
 
 test "neither side is told to book a shipment that it may have for a slightly different amount" {
   order = afloat(:buyer, "PO-7", each(9900, 9500))
-  expect at_month_end([inv_1, order]).is_empty()
-  expect at_month_end([inv_1, Line { ..order, shipped: none, arrived: none }]).is_empty()
+  expect suggested_for([inv_1, order]).is_empty()
+  expect suggested_for([inv_1, Line { ..order, shipped: none, arrived: none }]).is_empty()
 }
 
 fn suggested_yen(lines: [Line]) -> List<(Side, Int)> {
-  at_month_end(lines).map((difference, side) => (side, difference.yen))
+  suggested_for(lines).map((difference, side) => (side, difference.yen))
 }
 
 test "a document that's more than 5% from the seller's holds nothing back" {
@@ -132,7 +132,7 @@ fn Loose.dollars(self) -> Int {
 }
 
 // Each is at sea under its own number, and none is paired.
-fn statement_of(documents: [Loose]) -> Statement {
+fn all_at_sea(documents: [Loose]) -> Statement {
   var lines = List<Line>(), choices = Choices {}
   for at, one in documents {
     line = Line {
@@ -157,7 +157,7 @@ fn may_be_same(a: Loose, b: Loose) -> Bool {
 test "a shipment gets a suggestion just if the other side has nothing like it" (
   documents: List<Loose>,
 ) {
-  statement = statement_of(documents)
+  statement = all_at_sea(documents)
   suggested = suggestions(statement, Map(), :on_shipment).map((difference, _) => difference.item_id)
   for at, one in documents {
     expect suggested.has(statement.explained_items[at].item.id)
@@ -166,7 +166,7 @@ test "a shipment gets a suggestion just if the other side has nothing like it" (
 }
 
 test "the document that's named is the nearest of those that are like it" (documents: List<Loose>) {
-  statement = statement_of(documents)
+  statement = all_at_sea(documents)
   found = lookalikes.find(statement)
   for at, one in documents {
     alike = documents.filter(other => may_be_same(one, other))
@@ -191,7 +191,7 @@ test "the largest amounts can be compared" {
   order = Line { ..huge, side: :buyer, reference: "PO-7" }
   near = Line { ..order, goods: Money { amount: 950_000_000_000_000, yen: 1 } }
   far = Line { ..order, goods: Money { amount: -1_000_000_000_000_000, yen: -1 } }
-  expect at_month_end([huge, near]).is_empty() and at_month_end([huge, far]).size == 2
+  expect suggested_for([huge, near]).is_empty() and suggested_for([huge, far]).size == 2
 }
 
 test "a lot that the buyer may have under another number isn't booked twice either" {
@@ -200,7 +200,7 @@ test "a lot that the buyer may have under another number isn't booked twice eith
   expect suggested_yen(lines) == [(:buyer, 1_500_000)]
 
   order = afloat(:buyer, "PO-7", 9900)
-  expect at_month_end(lines + [order]).is_empty()
+  expect suggested_for(lines + [order]).is_empty()
   expect suggested_yen(lines + [order, Line { ..inv_1, side: :buyer, booked: april(6) }])
     == [(:buyer, 1_500_000), (:seller, -1_485_000)]
 }

@@ -1,7 +1,8 @@
 // An invoice that only one side has, and has cancelled by credit notes.
 import ./extract { books_of }
 import ./helpers {
-  balances, explanations, go_on, march_with, statement_of, suggested, with_rows, with_suggestions,
+  corrected_balances, explanations, go_on, layers_in, march_with, statement_of, suggested,
+  with_rows, with_suggestions,
 }
 import ./layers { Layers, explain }
 import ./line { Ownership, Side }
@@ -10,37 +11,34 @@ import ./work { Work }
 const at_sea = "A;2026-03-25;USD;1000;150;;;2026-03-25;2026-04-06\n"
 const reissued = "A2;2026-03-26;USD;1100;150\n"
 
-fn credit(reference: Str, dollars: Int, day: Str = "03-26", rate: Int = 150) -> Text {
+fn credit_row(reference: Str, dollars: Int, day: Str = "03-26", rate: Int = 150) -> Text {
   "{reference};2026-{day};USD;{dollars};{rate};Credit note;A\n"
 }
 
-fn layers_in(work: Work) -> List<Layers> {
-  statement_of(work).explained_items.map(explained => explained.layers)
-}
-
 test "an invoice and the credit notes that cancel it are one item, with nothing to correct" {
-  notes = each(credit("CN-1", 1000), credit("CN-1", 600) + credit("CN-2", 400))
+  notes = each(credit_row("CN-1", 1000), credit_row("CN-1", 600) + credit_row("CN-2", 400))
   work = march_with(at_sea + notes + reissued, reissued)
-  expect balances(with_suggestions(work)) == (165_000, 165_000) and suggested(work).is_empty()
+  expect corrected_balances(with_suggestions(work)) == (165_000, 165_000)
+    and suggested(work).is_empty()
   expect layers_in(work) == [Layers {}, Layers {}]
   expect explanations(work)["A"] == "The seller has cancelled this invoice by crediting it in full."
 }
 
 test "any yen that are left are unresolved" {
-  work = march_with(at_sea + credit("CN-1", 1000, rate: 152) + reissued, reissued)
+  work = march_with(at_sea + credit_row("CN-1", 1000, rate: 152) + reissued, reissued)
   expect layers_in(work) == [Layers { unresolved: -2000 }, Layers {}] and suggested(work).is_empty()
   expect explanations(work)["A"].ends_with(" in full. The ¥2,000 that’s left is unresolved.")
 }
 
 test "a credit note for less than the invoice doesn't cancel it" {
-  work = march_with(at_sea + credit("CN-1", 900) + reissued, reissued)
+  work = march_with(at_sea + credit_row("CN-1", 900) + reissued, reissued)
   expect layers_in(work)
     == [Layers { transit: 150_000 }, Layers { unresolved: -135_000 }, Layers {}]
   expect suggested(work) == [(:buyer, :transit, 150_000)]
 }
 
 test "an invoice that's cancelled next month is in transit until then, and then has no difference" {
-  note = credit("CN-1", 1000, day: "04-03")
+  note = credit_row("CN-1", 1000, day: "04-03")
   march = march_with(at_sea + each("", note), "")
   expect statement_of(march).totals == Layers { transit: 150_000 }
   expect suggested(march) == [(:buyer, :transit, 150_000)]
@@ -48,42 +46,42 @@ test "an invoice that's cancelled next month is in transit until then, and then 
   april = with_rows(go_on(march), note, "")
   expect april.opening?.reversals.size == 1
   for work in [april, go_on(april)] {
-    expect balances(work) == (0, 0) and layers_in(work) == [Layers {}]
+    expect corrected_balances(work) == (0, 0) and layers_in(work) == [Layers {}]
   }
 }
 
 test "only that side's notes for that invoice and currency cancel it, and only all together" {
-  note = credit("CN-1", 1000)
+  note = credit_row("CN-1", 1000)
   (seller, buyer) = each(
     (note.replace("USD", "EUR"), ""),
     (note.replace(";A\n", ";B\n"), ""),
-    (note + credit("CN-2", 5), ""),
+    (note + credit_row("CN-2", 5), ""),
     (note + "F-1;2026-03-25;USD;25;150;Fee;A", ""),
-    (credit("CN-1", 600) + credit("CN-1", 400).replace(";A\n", ";B\n"), ""),
+    (credit_row("CN-1", 600) + credit_row("CN-1", 400).replace(";A\n", ";B\n"), ""),
     ("", note),
     (note, note),
-    (note, credit("DN-7", 1000)),
+    (note, credit_row("DN-7", 1000)),
     (note, "PO-7;2026-03-26;USD;1000;150"),
   )
   expect books_of(march_with(at_sea + seller, buyer)).items.all(item => item.basis != :credited)
 }
 
 test "it's cancelled though it was set apart from the buyer's invoice of the same amount" {
-  var work = march_with(at_sea + credit("CN-1", 1000), "PO-7;2026-03-26;USD;1000;150")
+  var work = march_with(at_sea + credit_row("CN-1", 1000), "PO-7;2026-03-26;USD;1000;150")
   work.choices.separate(books_of(work).items[0].documents)
   expect layers_in(work) == [Layers {}, Layers { unresolved: -150_000 }]
 }
 
 test "the buyer's late booking of a cancelled invoice is paired with it" {
-  april = go_on(march_with(at_sea + credit("CN-1", 1000), ""))
+  april = go_on(march_with(at_sea + credit_row("CN-1", 1000), ""))
   work = with_rows(april, "", "{each("A", "PO-7")};2026-04-06;USD;1000;150")
   expect layers_in(work) == [Layers {}, Layers { unresolved: -150_000 }]
 }
 
 test "a note that's like the buyer's holds back what's left of its invoice" {
-  rows = at_sea + credit("CN-1", 600) + credit("CN-2", 400, day: "04-03")
+  rows = at_sea + credit_row("CN-1", 600) + credit_row("CN-2", 400, day: "04-03")
   expect suggested(march_with(rows, "")) == [(:buyer, :transit, 60_000)]
-  expect suggested(march_with(rows, credit("DN-7", 590))).is_empty()
+  expect suggested(march_with(rows, credit_row("DN-7", 590))).is_empty()
 }
 
 table When | day: Str {

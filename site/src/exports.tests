@@ -4,8 +4,8 @@ import ./books { Books, Statement }
 import ./corrections { Difference, differences_in }
 import ./fingerprint { digest_of }
 import ./helpers {
-  all_assigned_to, april, example_april, invoice, march, march_with, month_after, signed,
-  statement_of, with_rows,
+  all_assigned_to, april, example_april, invoice, march, march_with, month_after, report_on, signed,
+  statement_of, with_rows, with_suggestions,
 }
 import ./ledger
 import ./line { Amount, Line, Side }
@@ -177,11 +177,11 @@ fn table_of(rows: [List<Text>], title: Str) -> List<List<Text>> {
   rest[..(rest.find_where(row => row.size == 1) else rest.size)]
 }
 
-fn yen_in(cell: Str) -> Int { cell.to_int() else panic("it's a number") }
+fn number_in(cell: Str) -> Int { cell.to_int() else panic("it's a number") }
 
 fn figure(rows: [List<Text>], label: Str) -> Int {
   row = rows.first_where(row => row.size == 2 and row[0] == label) else panic("it has that figure")
-  yen_in(row[1])
+  number_in(row[1])
 }
 
 test "both exports list the example's documents as they were worked out by hand" {
@@ -215,13 +215,13 @@ fn expect_to_tie_out(rows: [List<Text>], document_count: Int) {
     "Disputes", "Unresolved",
   ]
   for at, label in totals {
-    expect documents.sum(row => yen_in(row[at + 2])) == figure(rows, label)
+    expect documents.sum(row => number_in(row[at + 2])) == figure(rows, label)
   }
 
   var debited = Map<Text, Int>()
   for row in table_of(rows, "Corrections to post") {
-    debited.get_or_insert(row[3], 0) += yen_in(row[5])
-    debited.get_or_insert(row[4], 0) -= yen_in(row[5])
+    debited.get_or_insert(row[3], 0) += number_in(row[5])
+    debited.get_or_insert(row[4], 0) -= number_in(row[5])
   }
 
   receivable = figure(rows, "Seller’s receivable") + debited["Intercompany receivable"]
@@ -230,7 +230,7 @@ fn expect_to_tie_out(rows: [List<Text>], document_count: Int) {
   expect payable == figure(rows, "Corrected payable")
   expect receivable - payable == figure(rows, "Carried forward")
   expect receivable - payable
-    == table_of(rows, "Differences carried forward").sum(row => yen_in(row[2]))
+    == table_of(rows, "Differences carried forward").sum(row => number_in(row[2]))
 }
 
 test "both exports tie out as the closing date moves" {
@@ -348,19 +348,17 @@ test "the same figures have the digest that earlier versions gave them" {
     == "af3adb10cdcd4cd7b40b4f97d26bcd04a56b390256a5fe23c0c94ff4cb9e55a2"
 }
 
-fn report_on(work: Work) -> Report { Report(Workpaper(work), statement_of(work), 0) }
-
 fn joined(rows: [List<Text>]) -> List<Text> { rows.map(row => row.join("|")) }
 
 // The yen of one side's roll-forward. In the spreadsheet, its title has a heading beside it.
 fn rolled(rows: [List<Text>], side: Side) -> List<Int> {
   start = rows.find_where(row => row[0].starts_with("{side.label}’s roll-forward"))
     else panic("it has that table")
-  rows[start + 1..start + 6].map(row => yen_in(row[1]))
+  rows[start + 1..start + 6].map(row => number_in(row[1]))
 }
 
 test "both exports of the example's April have its roll-forward, reversals and agreed balance" {
-  for rows in both_exports(report_on(helpers.with_suggestions(example_april()))) {
+  for rows in both_exports(report_on(with_suggestions(example_april()))) {
     expect rolled(rows, :seller) == [47_865_500, 2_198_200, 0, 1_904_480, 51_968_180]
     expect rolled(rows, :buyer) == [46_699_100, -3_997_400, 0, 7_177_780, 49_879_480]
     expect joined(table_of(rows, "Reversals to post")) == [

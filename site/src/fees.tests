@@ -1,6 +1,7 @@
 // A fee that one side has on an invoice, and the other under a number of its own.
 import ./helpers {
-  balances, explanations, go_on, march_with, statement_of, suggested, with_rows, with_suggestions,
+  corrected_balances, explanations, go_on, layers_in, march_with, statement_of, suggested,
+  with_rows, with_suggestions,
 }
 import ./keys { Key }
 import ./layers { Layers }
@@ -28,9 +29,9 @@ test "a fee that both sides have booked is suggested to neither, in March or in 
     if side == :seller { march_with(on_invoice, alone) } else { march_with(alone, on_invoice) }
   )
   for work in [march, go_on(march)] {
-    expect balances(with_suggestions(work)) == (153_750, 153_750) and suggested(work).is_empty()
-    expect statement_of(work).explained_items.map(explained => explained.layers)
-      == [Layers { fees: sign * 3750 }, Layers { fees: sign * -3750 }]
+    expect corrected_balances(with_suggestions(work)) == (153_750, 153_750)
+      and suggested(work).is_empty()
+    expect layers_in(work) == [Layers { fees: sign * 3750 }, Layers { fees: sign * -3750 }]
     expect explanations(work)["A"].contains(
       " The difference in fees may be the {side.other().name}’s FR-9, for USD 25.00, which has no partner. So neither fee is suggested."
     )
@@ -53,7 +54,7 @@ test "the fees have to be within 5% of the seller's figure" {
 
 test "there's no difference if both fees name the invoice" {
   work = march_with(sale + charge, sale + freight.replace("Fee", "Fee;A"))
-  expect statement_of(work).explained_items.map(explained => explained.layers) == [Layers {}]
+  expect layers_in(work) == [Layers {}]
 }
 
 test "an invoice at sea is held back only while its fee is in transit with it" {
@@ -120,7 +121,7 @@ fn Extra.amount(self) -> Int {
   if @is_refund { -@size } else { @size }
 }
 
-fn may_be_same(a: Extra, b: Extra) -> Bool {
+fn may_be_one_fee(a: Extra, b: Extra) -> Bool {
   sellers = if a.side == :seller { a } else { b }
   a.side != b.side
     and a.is_euro == b.is_euro
@@ -145,7 +146,7 @@ test "a fee is held back just if the other side has one like it, and the nearest
   assigned = with_suggestions(work).assignments.keys().map(difference => difference.item_id)
   for at, one in extras {
     id = Key("invoice:r{at}:{if one.is_euro { "EUR" } else { "USD" }}")
-    alike = extras.filter(other => may_be_same(one, other))
+    alike = extras.filter(other => may_be_one_fee(one, other))
     expect assigned.has(id) == not alike.any(other => one.is_alone or other.is_alone)
 
     opposite = alike.filter(other => other.is_alone != one.is_alone)
@@ -217,6 +218,6 @@ test "however each side has booked a fee, the suggestions don't have it booked t
     )
   }
 
-  (seller, buyer) = balances(with_suggestions(with_fee_column(work)))
+  (seller, buyer) = corrected_balances(with_suggestions(with_fee_column(work)))
   expect seller <= owed and buyer <= owed
 }

@@ -4,16 +4,20 @@ import ./advice
 import ./books { Statement }
 import ./corrections { settle }
 import ./extract { books_of }
-import ./layers { Layer }
+import ./layers { Layer, Layers }
 import ./line { Amount, Line, Money, Side }
 import ./next_month
 import ./report { Report }
 import ./sample
+import ./summary
 import ./work { SignOff, Work, Workpaper }
+import ./work_file
 
 pub fn march(day: Int) -> Date { Date.of(2026, 3, day) else panic("March has that day") }
 
 pub fn april(day: Int) -> Date { Date.of(2026, 4, day) else panic("April has that day") }
+
+pub fn may(day: Int) -> Date { Date.of(2026, 5, day) else panic("May has that day") }
 
 // An invoice in dollars, booked on 10 March.
 pub fn invoice(side: Side, dollars: Amount, yen: Int, reference: Str = "A-1") -> Line {
@@ -42,9 +46,20 @@ pub fn revaluation(
   }
 }
 
-pub fn may(day: Int) -> Date { Date.of(2026, 5, day) else panic("May has that day") }
-
 pub fn statement_of(work: Work) -> Statement { books_of(work).statement(work.closing) }
+
+// A draft, whose ledgers have no problems.
+pub fn report_on(work: Work) -> Report { Report(Workpaper(work), statement_of(work), 0) }
+
+// Each item's layers, in the statement's order.
+pub fn layers_in(work: Work) -> List<Layers> {
+  statement_of(work).explained_items.map(explained => explained.layers)
+}
+
+pub fn named_layers(work: Work) -> List<(Text, Layers)> {
+  statement_of(work).explained_items
+    .map(explained => (summary.name(explained.item), explained.layers))
+}
 
 pub fn with_suggestions(take work: Work) -> Work {
   Work { ..work, assignments: advice.suggestions(statement_of(work), Map(), work.usual_ownership) }
@@ -52,9 +67,13 @@ pub fn with_suggestions(take work: Work) -> Work {
 
 pub fn signed(work: Work) -> Workpaper {
   var paper = Workpaper(work)
-  figures = Report(paper, statement_of(work), 0).figures
+  figures = report_on(work).figures
   paper.sign(SignOff { preparer: "Sato", reviewer: "", date: work.closing, figures })
   paper
+}
+
+pub fn through_a_file(paper: Workpaper) -> Workpaper {
+  work_file.read(work_file.write(paper)) else panic("it's a file of the work")
 }
 
 pub fn month_after(work: Work) -> Work { next_month.after(signed(work)) else panic("it's signed") }
@@ -62,8 +81,14 @@ pub fn month_after(work: Work) -> Work { next_month.after(signed(work)) else pan
 // Accepts the suggestions, signs, and starts next month.
 pub fn go_on(work: Work) -> Work { month_after(with_suggestions(work)) }
 
-// The seller's and the buyer's, after the corrections that are assigned.
-pub fn balances(work: Work) -> (Int, Int) {
+// The seller's and the buyer's, before this month's corrections.
+pub fn booked_balances(work: Work) -> (Int, Int) {
+  statement = statement_of(work)
+  (statement.seller_balance, statement.buyer_balance)
+}
+
+// The same, after the corrections that are assigned.
+pub fn corrected_balances(work: Work) -> (Int, Int) {
   settlement = settle(statement_of(work), work.assignments)
   (settlement.seller_balance, settlement.buyer_balance)
 }
@@ -74,8 +99,7 @@ pub fn suggested(work: Work) -> List<(Side, Layer, Int)> {
 
 // Each item's explanation in the report, by its name.
 pub fn explanations(work: Work) -> Map<Text, Text> {
-  report = Report(Workpaper(work), statement_of(work), 0)
-  table = report.details.last() else panic("it has explanations")
+  table = report_on(work).details.last() else panic("it has explanations")
   Map.of(table.rows, row => match (row[0], row[2]) {
     (:words(name), :prose(told)) => (Text(name), Text(told))
     else => panic("it's a name and an explanation")

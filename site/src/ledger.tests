@@ -1,9 +1,9 @@
-import ./helpers { april, march }
+import ./helpers { april, invoice, march }
 import ./line { Amount, Kind, Money }
 
 const headings = "Reference;Date;Currency;Amount;Rate;Yen;Type;Fee;Shipped;Arrived;Terms\n"
 
-fn line_of(row: Str) -> Line {
+fn line_read_from(row: Str) -> Line {
   [line] = read(headings + row, :seller).lines else panic("the row is one line")
   line
 }
@@ -19,32 +19,32 @@ test "a spreadsheet's paste is read, under a title and with columns in any order
     :buyer,
   )
   expect ledger.problems.is_empty() and ledger.ignored_headings == ["Cost center"]
-  expect ledger.lines == [Line { ..helpers.invoice(:buyer, 1000, 150_000), number: 4 }]
+  expect ledger.lines == [Line { ..invoice(:buyer, 1000, 150_000), number: 4 }]
 }
 
 test "a value is rounded to the nearest yen, unless the ledger states it" {
-  expect line_of("A;2026-03-10;USD;10.01;150").yen() == 1502
-  expect line_of("A;2026-03-10;USD;-10.01;150").yen() == -1502
-  expect line_of("A;2026-03-10;USD;10.01;150;1501").yen() == 1501
-  expect line_of("A;2026-03-10;JPY;5000").yen() == 5000
+  expect line_read_from("A;2026-03-10;USD;10.01;150").yen() == 1502
+  expect line_read_from("A;2026-03-10;USD;-10.01;150").yen() == -1502
+  expect line_read_from("A;2026-03-10;USD;10.01;150;1501").yen() == 1501
+  expect line_read_from("A;2026-03-10;JPY;5000").yen() == 5000
 }
 
 test "credit notes and payments reduce the debt, however they're signed" {
   written = each("100;;15000;Credit note", "-100;;15000;CN", "-100;150", "100;150;;Payment")
-  expect line_of("A;2026-03-10;USD;{written}").goods == Money { amount: -100, yen: -15_000 }
+  expect line_read_from("A;2026-03-10;USD;{written}").goods == Money { amount: -100, yen: -15_000 }
 }
 
 test "an included fee is taken out of the goods" {
-  line = line_of("A;2026-03-10;USD;1040;150;;;40")
+  line = line_read_from("A;2026-03-10;USD;1040;150;;;40")
   expect line.goods == Money { amount: 1000, yen: 150_000 }
   expect line.fees == Money { amount: 40, yen: 6000 }
-  expect line_of("A;2026-03-10;USD;25;150;;Fee").fees == Money { amount: 25, yen: 3750 }
+  expect line_read_from("A;2026-03-10;USD;25;150;;Fee").fees == Money { amount: 25, yen: 3750 }
 }
 
 test "goods have a voyage, and a payment doesn't" {
-  line = line_of("A;2026-03-10;JPY;1;;;;;2026-03-25;2026-04-05;DAP")
+  line = line_read_from("A;2026-03-10;JPY;1;;;;;2026-03-25;2026-04-05;DAP")
   expect line.shipped == march(25) and line.arrived == april(5) and line.ownership == :on_arrival
-  expect line_of("A;2026-03-10;JPY;1;;;Payment;;2026-03-25;2026-04-05").shipped is none
+  expect line_read_from("A;2026-03-10;JPY;1;;;Payment;;2026-03-25;2026-04-05").shipped is none
 }
 
 test "a row that can't be read is reported, and the others are kept" {
@@ -157,13 +157,13 @@ test "the limit is on the whole ledger, and a credit note doesn't make room" {
 }
 
 test "a credit note's included fee reduces the debt too" {
-  line = line_of("A;2026-03-10;USD;1040;150;;Credit note;{each("40", "-40")}")
+  line = line_read_from("A;2026-03-10;USD;1040;150;;Credit note;{each("40", "-40")}")
   expect line.goods == Money { amount: -1000, yen: -150_000 }
   expect line.fees == Money { amount: -40, yen: -6000 }
 }
 
 test "a fee that isn't a whole number of yen leaves the line's value as it was" {
-  line = line_of("A;2026-03-10;USD;3;;100;;1")
+  line = line_read_from("A;2026-03-10;USD;3;;100;;1")
   expect (line.goods.yen, line.fees.yen) == (67, 33)
 }
 
@@ -193,7 +193,7 @@ test "a ledger's values are read as they were written" (cents: i32, rate_in_sen:
   (amount, sen) = (Amount.units(Int(cents) * 10), Int(rate_in_sen) + 1)
   booked = march(Int(day) % 31 + 1)
   in_cents = amount.text().strip_suffix("0") else panic("its third place is empty")
-  line = line_of("A;{booked};USD;{in_cents};{sen / 100}.{(sen % 100).zero_pad(2)}")
+  line = line_read_from("A;{booked};USD;{in_cents};{sen / 100}.{(sen % 100).zero_pad(2)}")
   expect line.amount() == amount and line.booked == booked
 
   // Cents times sen are ten-thousandths of a yen.
@@ -279,10 +279,10 @@ test "12.000 isn't read as twelve" {
 }
 
 test "three decimal places are read where the point can't mark thousands" {
-  expect line_of("A;2026-03-10;KWD;12.500;490").yen() == 6125
-  expect line_of("A;2026-03-10;USD;1,200.000;150").yen() == 180_000
-  expect line_of("A;2026-03-10;USD;0.500;150").yen() == 75
-  expect line_of("A;2026-03-10;EUR;1,000;162.125").yen() == 162_125
+  expect line_read_from("A;2026-03-10;KWD;12.500;490").yen() == 6125
+  expect line_read_from("A;2026-03-10;USD;1,200.000;150").yen() == 180_000
+  expect line_read_from("A;2026-03-10;USD;0.500;150").yen() == 75
+  expect line_read_from("A;2026-03-10;EUR;1,000;162.125").yen() == 162_125
 }
 
 type Thousands = Int where 1 <= it <= 1001
@@ -304,15 +304,15 @@ test "thousands that are marked by points are refused in each column of money" (
 
 test "a currency of a thousand parts keeps its third place, in an amount and in a fee" {
   currency = each("BHD", "IQD", "JOD", "KWD", "LYD", "OMR", "TND")
-  line = line_of("A;2026-03-10;{currency};12.500;400;;;1.125")
+  line = line_read_from("A;2026-03-10;{currency};12.500;400;;;1.125")
   expect line.amount() == 12.5 and line.fees.amount == 1.125
 }
 
 test "a revaluation is its Yen, sign included, and its rate, voyage and terms aren't read" {
   (kind, nothing) = (each("Revaluation", "評価替", "評価替え"), each("", "0.00"))
   (rate, voyage) = each(("152", "2026-03-25;2026-04-05;FOB"), ("n/a", "soon;3/4/2026;Net 30"))
-  expect line_of("A-1;2026-03-10;USD;{nothing};{rate};▲500;{kind};{nothing};{voyage}")
-    == Line { ..helpers.invoice(:seller, 0, -500), number: 2, kind: :revaluation }
+  expect line_read_from("A-1;2026-03-10;USD;{nothing};{rate};▲500;{kind};{nothing};{voyage}")
+    == Line { ..invoice(:seller, 0, -500), number: 2, kind: :revaluation }
 }
 
 test "a revaluation needs whole yen and a foreign currency, and no amount or fee" {

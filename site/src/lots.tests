@@ -127,7 +127,7 @@ data Part { hundreds: Few, fee: Few, booked: Day, arrived: Day?, rate: Few }
 data Shipment { shipped: Day, sold: Part, markdown: Day?, bought: Part }
 type Shipments = List<Shipment> where 2 <= it.size <= 3
 
-fn line_of(side: Side, part: Part, dollars: Int) -> Line {
+fn part_line(side: Side, part: Part, dollars: Int) -> Line {
   Line {
     ..invoice(side, Amount(dollars), dollars * (149 + part.rate)),
     fees: fee(side, 100 * part.fee).fees,
@@ -144,12 +144,12 @@ fn agreed_invoice(shipments: [Shipment], agreed: Agreed) -> List<Line> {
   for one in shipments {
     (dollars, shipped) = (100 * (1 + one.sold.hundreds), date_of(one.shipped))
     extra = if one.markdown is none { 0 } else { 50 }
-    lines.push(Line { ..line_of(:seller, one.sold, dollars + extra), shipped })
+    lines.push(Line { ..part_line(:seller, one.sold, dollars + extra), shipped })
     if one.markdown is some(day) {
       lines.push(Line { ..sent(-50, shipped), booked: date_of(day) })
     }
 
-    lines.push(line_of(:buyer, one.bought, dollars))
+    lines.push(part_line(:buyer, one.bought, dollars))
   }
 
   if agreed == :totals {

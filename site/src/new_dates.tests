@@ -1,7 +1,9 @@
 // The shipment and arrival dates that a row brings, though it's passed over as counted already.
 import time { Date }
 import ./extract { books_of, extract_of }
-import ./helpers { balances, explanations, go_on, march_with, statement_of, suggested, with_rows }
+import ./helpers {
+  corrected_balances, explanations, go_on, march_with, statement_of, suggested, with_rows,
+}
 import ./layers { Layers }
 import ./line { Line, Side }
 import ./work { Work }
@@ -18,7 +20,7 @@ fn pasted_again(in_march: Str, in_april: Str) -> Work {
 test "goods that April's ledger says have arrived aren't in transit" {
   april = pasted_again(sale("2026-05-05"), sale("2026-04-20"))
   expect statement_of(april).totals == Layers { unresolved: 150_000 }
-  expect balances(april) == (150_000, 0) and suggested(april).is_empty()
+  expect corrected_balances(april) == (150_000, 0) and suggested(april).is_empty()
   expect explanations(april)["A"].contains("since the goods arrived on 20 Apr.")
 }
 
@@ -84,14 +86,14 @@ test "a lot's correction follows it to a new shipment date, even one that anothe
 
 type Day = Int where 0 <= it <= 4
 
-fn date_of(day: Day) -> Date {
+fn twentieth_of(day: Day) -> Date {
   Date.of(2026, day + 2, 20) else panic("every month has a 20th")
 }
 
 data Voyage { shipped: Day?, arrived: Day? }
 
 fn Voyage.cells(self) -> Text {
-  [@shipped, @arrived].map(day => day.map(known => "{date_of(known)}") else "").join(";")
+  [@shipped, @arrived].map(day => day.map(known => "{twentieth_of(known)}") else "").join(";")
 }
 
 fn Voyage.is_possible(self) -> Bool {
@@ -99,7 +101,9 @@ fn Voyage.is_possible(self) -> Bool {
 }
 
 fn Voyage.straddles(self, closing: Date) -> Bool {
-  @shipped is some(start) and @arrived is some(end) and date_of(start) <= closing < date_of(end)
+  @shipped is some(start)
+    and @arrived is some(end)
+    and twentieth_of(start) <= closing < twentieth_of(end)
 }
 
 data Shipment { side: Side, in_march: Voyage, in_april: Voyage? }
@@ -131,7 +135,7 @@ test "a shipment is in transit just if the latest dates that it was given stradd
   april = Work { ..go_on(march), seller: pasted.seller, buyer: pasted.buyer }
   expect Side.all.sum(side => extract_of(april, side).ledger.problems.size) == refused
   for work in [april, go_on(april), go_on(go_on(april))] {
-    expect balances(work) == balances(march)
+    expect corrected_balances(work) == corrected_balances(march)
     for explained in statement_of(work).explained_items {
       voyage = latest[explained.item.lines[0].reference]
       expect (explained.layers.transit != 0) == voyage.straddles(work.closing)

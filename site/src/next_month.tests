@@ -1,13 +1,12 @@
 import ./advice
 import ./helpers {
-  all_assigned_to, april, example_april, march, march_with, may, month_after, signed, statement_of,
-  with_rows, with_suggestions,
+  all_assigned_to, april, example_april, march, march_with, may, month_after, report_on, signed,
+  statement_of, through_a_file, with_rows, with_suggestions,
 }
 import ./layers { Layer, Layers }
 import ./line { Kind, Line }
 import ./report { Cell }
 import ./sample
-import ./work_file
 import ./work { SignOff }
 
 // Each item that's listed beside the agreed balance, with its gap, and since when it has differed.
@@ -226,8 +225,6 @@ fn decided(take work: Work, month: Month) -> Work {
   work
 }
 
-fn report_on(work: Work) -> Report { Report(Workpaper(work), statement_of(work), 0) }
-
 fn rows_in(report: Report, title: Str) -> List<List<Cell>> {
   report.details.first_where(section => section.title == title)?.rows else []
 }
@@ -291,8 +288,7 @@ test "however months are chained, the report has each company's own account, to 
       accounts[at] = balance + posted_by(report, "Corrections to post", side)
     }
 
-    paper = work_file.read(work_file.write(signed(work))) else panic("it's a file of the work")
-    work = after(paper) else panic("it's still signed")
+    work = after(through_a_file(signed(work))) else panic("it's still signed")
     last_month = rows
   }
 }

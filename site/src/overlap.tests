@@ -1,15 +1,10 @@
 import ./extract { extract_of }
 import ./helpers {
-  all_assigned_to, example_april, march, march_with, month_after, pasted, statement_of, with_rows,
-  with_suggestions,
+  all_assigned_to, example_april, march, march_with, month_after, pasted, report_on, statement_of,
+  with_rows, with_suggestions,
 }
-import ./report { Report }
 import ./sample
 import ./work { Work, Workpaper }
-
-fn figures(work: Work) -> Text {
-  Report(Workpaper(work), statement_of(work), 0).figures.digest
-}
 
 // How many rows count, are passed over and are refused.
 fn sifted(work: Work, side: Side) -> (Int, Int, Int) {
@@ -32,7 +27,7 @@ const late_rows =
 test "March's rows are passed over in April, and change no figure" {
   work = with_whole_ledgers()
   expect Side.all.map(side => sifted(work, side)) == [(3, 12, 0), (4, 9, 0)]
-  expect figures(work) == figures(example_april())
+  expect report_on(work).figures == report_on(example_april()).figures
 }
 
 test "a row that March didn't count is a late entry, and so is a second copy of one that it did" {
@@ -83,7 +78,8 @@ const reversal = "JE-2;修正;1 Apr 2026;JPY;-2,797,200\n"
 
 test "the postings of a correction and its reversal are passed over, one for one" {
   work = adding(example_april(), :buyer, posting + reversal)
-  expect sifted(work, :buyer) == (4, 2, 0) and figures(work) == figures(example_april())
+  expect sifted(work, :buyer) == (4, 2, 0)
+    and report_on(work).figures == report_on(example_april()).figures
   expect sifted(adding(work, :buyer, "JE-3;Correction;9 May 2026;USD;0;142,800"), :buyer)
     == (4, 3, 0)
   expect sifted(adding(work, :buyer, reversal), :buyer) == (4, 2, 1)

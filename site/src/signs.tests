@@ -1,6 +1,8 @@
 // Each side's way of writing credit notes and payments, from one month to the next.
 import ./extract { extract_of }
-import ./helpers { balances, go_on, march_with, short_headings, signed, with_rows }
+import ./helpers {
+  corrected_balances, go_on, march_with, short_headings, signed, through_a_file, with_rows,
+}
 import ./ledger
 import ./line { Side }
 import ./work { Work }
@@ -26,28 +28,24 @@ fn refused(work: Work) -> List<Text> {
   )
 }
 
-fn through_a_file(work: Work) -> Work {
-  paper = work_file.read(work_file.write(signed(work))) else panic("it's a file of the work")
-  paper.work
-}
-
 test "a payment that bounces in the next month is refused, until it's entered as an invoice" {
   (april, bounce) = (after_paying(-1000, -1000), payment("P-1R", "04-02", 1000))
-  expect balances(in_both(april, bounce)) == (0, 0)
+  expect corrected_balances(in_both(april, bounce)) == (0, 0)
   expect refused(in_both(april, bounce)) == ["seller 2", "buyer 2"]
-  expect balances(in_both(april, bounce.replace("Payment", "Invoice"))) == (150_000, 150_000)
+  expect corrected_balances(in_both(april, bounce.replace("Payment", "Invoice")))
+    == (150_000, 150_000)
   expect refused(in_both(april, bounce + payment("P-2", "04-20", -400))) == ["seller 2", "buyer 2"]
 }
 
 test "it's still refused after a month with no rows, and after the work has been in a file" {
-  may = through_a_file(go_on(in_both(after_paying(-1000, -1000), "")))
+  may = through_a_file(signed(go_on(in_both(after_paying(-1000, -1000), "")))).work
   expect refused(in_both(may, payment("P-1R", "05-02", 1000))) == ["seller 2", "buyer 2"]
 }
 
 test "each side keeps to its own way, and is told which that is" {
   (minus, plain) = (payment("P-2", "04-20", -400), payment("P-2", "04-20", 400))
   april = after_paying(-1000, 1000)
-  expect balances(with_rows(april, minus, plain)) == (-60_000, -60_000)
+  expect corrected_balances(with_rows(april, minus, plain)) == (-60_000, -60_000)
 
   swapped = with_rows(april, plain, minus)
   expect Side.all.flat_map(side => extract_of(swapped, side).ledger.problems.map(it => it.message))
@@ -64,7 +62,7 @@ test "a side that has had no credit note or payment may use either way" {
     payment("P-2", "04-20", dollars),
     payment("P-2", "04-20", -dollars),
   )
-  expect refused(april).is_empty() and balances(april) == (90_000, 90_000)
+  expect refused(april).is_empty() and corrected_balances(april) == (90_000, 90_000)
 }
 
 test "a month that was started before signs were kept may use either way, and then keeps to it" {
@@ -74,7 +72,7 @@ test "a month that was started before signs were kept may use either way, and th
 
   paper = work_file.read(file.replace(kept, "")) else panic("it's a file of the work")
   april = in_both(paper.work, payment("P-2", "04-20", 400))
-  expect refused(april).is_empty() and balances(april) == (-60_000, -60_000)
+  expect refused(april).is_empty() and corrected_balances(april) == (-60_000, -60_000)
   expect refused(in_both(go_on(april), payment("P-3", "05-20", -400))) == ["seller 2", "buyer 2"]
 }
 
@@ -91,7 +89,7 @@ data Drawn { side: Side, written_as: Type, sign: Sign, is_after_close: Bool }
 
 type Short<T> = List<T> where it.size <= 5
 
-fn row_of(one: Drawn, work: Work) -> Text {
+fn row_text(one: Drawn, work: Work) -> Text {
   booked = work.closing.plus_days(if one.is_after_close { 3 } else { -9 }) else panic("it's 2026")
   "R;{booked};JPY;{one.sign * 100};;{one.written_as.cell}\n"
 }
@@ -103,7 +101,7 @@ test "a row is refused just if it would be beside the rows of all the earlier mo
   var work = march_with("", ""), earlier = Map<Side, Text>()
   for month in months {
     for side in Side.all {
-      rows = month.filter(one => one.side == side).map(one => row_of(one, work))
+      rows = month.filter(one => one.side == side).map(one => row_text(one, work))
       work.company(side).ledger = short_headings + rows.join("")
       above = earlier.get(side) else ""
       numbers = extract_of(work, side).ledger.problems.map(problem => problem.line_number)
@@ -120,6 +118,6 @@ test "a row is refused just if it would be beside the rows of all the earlier mo
       earlier[side] = above + kept
     }
 
-    work = through_a_file(go_on(work))
+    work = through_a_file(signed(go_on(work))).work
   }
 }

@@ -1,17 +1,13 @@
 // Whole months that were worked out by hand, each of which crosses several rules.
 import ./extract { books_of, extract_of }
 import ./helpers {
-  all_assigned_to, april, balances, explanations, go_on, march, march_with, statement_of, suggested,
-  with_rows, with_suggestions,
+  all_assigned_to, april, booked_balances, corrected_balances, explanations, go_on, march,
+  march_with, may, month_after, named_layers, pasted, statement_of, suggested, with_rows,
+  with_suggestions,
 }
 import ./layers { Layers }
 import ./summary
 import ./work { Work }
-
-fn items_of(work: Work) -> List<(Text, Layers)> {
-  statement_of(work).explained_items
-    .map(explained => (summary.name(explained.item), explained.layers))
-}
 
 // README.md shows these two ledgers, and their figures.
 const sellers_march = """
@@ -30,13 +26,13 @@ const buyers_march = """
   """
 
 test "README.md's month has something in each layer, and three suggestions for the buyer" {
-  work = helpers.pasted(march_with("", ""), sellers_march, buyers_march)
-  expect balances(work) == (943_750, 434_000)
+  work = pasted(march_with("", ""), sellers_march, buyers_march)
+  expect booked_balances(work) == (943_750, 434_000)
   expect statement_of(work).totals
     == Layers { transit: 450_000, exchange: 1000, fees: 3750, dispute: 15_000, unresolved: 40_000 }
   expect suggested(work)
     == [(:buyer, :exchange, 1000), (:buyer, :fees, 3750), (:buyer, :transit, 450_000)]
-  expect balances(with_suggestions(work)) == (943_750, 888_750)
+  expect corrected_balances(with_suggestions(work)) == (943_750, 888_750)
 }
 
 test "a lone fee that's like both a lone fee and an invoice's names them in that order" {
@@ -45,7 +41,7 @@ test "a lone fee that's like both a lone fee and an invoice's names them in that
     sale + "F-1;2026-03-09;USD;25;150;Fee;A\nF-2;2026-03-09;USD;26;150;Fee",
     sale + "FR-9;2026-03-09;USD;25.50;150;Fee",
   )
-  expect items_of(work) == [
+  expect named_layers(work) == [
     ("A", Layers { fees: 3750 }),
     ("F-2", Layers { fees: 3900 }),
     ("FR-9", Layers { fees: -3825 }),
@@ -65,7 +61,7 @@ test "a cancelled invoice holds back the buyer's shipment that's like it" {
     "A;2026-03-25;USD;1000;150;;;2026-03-25;2026-04-06\nCN-1;2026-03-26;USD;1000;150;Credit note;A",
     "PO-7;2026-03-27;USD;990;150;;;2026-03-25;2026-04-06",
   )
-  expect items_of(work) == [("A", Layers {}), ("PO-7", Layers { transit: -148_500 })]
+  expect named_layers(work) == [("A", Layers {}), ("PO-7", Layers { transit: -148_500 })]
   expect explanations(work)["PO-7"].contains("the seller’s A, for USD 1,000.00")
   expect suggested(work).is_empty()
 }
@@ -79,17 +75,17 @@ test "the yen left on a revalued invoice that's cancelled come back after they'r
       FX;2026-03-31;USD;;;Revaluation;A;;;400
       """,
   )
-  expect items_of(work) == [("A", Layers { unresolved: 600 })] and suggested(work).is_empty()
+  expect named_layers(work) == [("A", Layers { unresolved: 600 })] and suggested(work).is_empty()
   expect explanations(work)["A"]
     == "The buyer has cancelled this invoice by crediting it in full. The ¥600 that’s left is unresolved."
       + " The buyer’s figure includes a revaluation of ¥400."
 
   corrected = all_assigned_to(work, :buyer)
-  expect balances(corrected) == (0, 0)
+  expect corrected_balances(corrected) == (0, 0)
 
-  next = helpers.month_after(corrected)
+  next = month_after(corrected)
   expect next.opening?.reversals.size == 1 and next.opening?.reversal_date() == april(1)
-  expect balances(next) == (0, -600)
+  expect corrected_balances(next) == (0, -600)
   expect explanations(next)["A"].ends_with(" Differing since 31 Mar 2026.")
 }
 
@@ -98,7 +94,7 @@ test "of the buyer's lines of one day, one without dates goes with the later lot
     "A;2026-03-10;USD;500;150;;;2026-03-10\nA;2026-03-17;USD;500;150;;;2026-03-17",
     "A;2026-03-25;USD;500;148\nA;2026-03-25;USD;500;149;;;;2026-03-24",
   )
-  expect items_of(work) == [
+  expect named_layers(work) == [
     ("A (shipped 10 Mar 2026)", Layers { exchange: 500 }),
     ("A (shipped 17 Mar 2026)", Layers { exchange: 1000 }),
   ]
@@ -120,6 +116,5 @@ test "a row can't bring new dates two months after it was counted" {
   work = with_rows(go_on(go_on(march_with("{sale}2026-06-10", ""))), "{sale}2026-05-20", "")
   expect extract_of(work, :seller).ledger.problems.map(problem => problem.message)
     == ["It’s dated on or before 31 Mar 2026, the close before last, so it can’t be a late entry."]
-  expect work.closing == helpers.may(31)
-    and statement_of(work).totals == Layers { transit: 150_000 }
+  expect work.closing == may(31) and statement_of(work).totals == Layers { transit: 150_000 }
 }
