@@ -1,4 +1,5 @@
 import test_tabs { css, open_tab }
+import ./views/page_helpers { expect_screens_to_fit }
 
 with test_tabs
 
@@ -18,17 +19,7 @@ test "a layer's bar starts where the one before it ends" {
 
 test "every screen fits a phone and a laptop" {
   set_time_limit(120s)
-  tab = open_tab("/")
-  for width in [390, 1024, 1360] {
-    tab.resize(width, 800)
-    for screen in ["Ledgers", "Reconcile", "Correct", "Sign off"] {
-      tab.click(screen)
-      expect not tab.overflows_horizontally(css("html"))
-      if screen is "Reconcile" | "Correct" {
-        expect not tab.overflows_horizontally(css(":has(> table)"))
-      }
-    }
-  }
+  expect_screens_to_fit(open_tab("/"))
 }
 
 test "the page survives being used at random" {

@@ -1,7 +1,7 @@
 import test_tabs { BrowserTab, css, open_tab, wait }
 import ../helpers { example_april }
 import ../work { Workpaper }
-import ./start_next { open_on }
+import ./page_helpers { open_on, rows_shown }
 
 with test_tabs
 
@@ -62,26 +62,22 @@ test "clearing every assignment can be undone" {
 }
 
 test "the differences are listed layer by layer, the largest first" {
-  expect open_corrections()
-      .texts(css(".reference, .layer-chip, strong.number"))
-      .chunks(3)
-      .map(row => row.join(" "))
-    == [
-      "INV-2609 Goods in transit +¥2,797,200",
-      "INV-2610 Goods in transit +¥1,721,400",
-      "INV-2612 Goods in transit −¥940,000",
-      "INV-2611 Goods in transit +¥880,200",
-      "CN-0312 Goods in transit +¥476,800",
-      "INV-2601 Exchange rates +¥142,800",
-      "INV-2603 Exchange rates +¥99,000",
-      "INV-2605 Exchange rates +¥57,600",
-      "INV-2603 Fees +¥243,600",
-      "BK-0331 Fees +¥18,500",
-      "INV-2604 Disputes +¥690,800",
-      "INV-2610 Disputes +¥90,600",
-      "INV-2608 Unresolved +¥1,260,000",
-      "INV-2607 Unresolved +¥385,000",
-    ]
+  expect rows_shown(open_corrections(), ".reference, .layer-chip, strong.number", 3) == [
+    "INV-2609 Goods in transit +¥2,797,200",
+    "INV-2610 Goods in transit +¥1,721,400",
+    "INV-2612 Goods in transit −¥940,000",
+    "INV-2611 Goods in transit +¥880,200",
+    "CN-0312 Goods in transit +¥476,800",
+    "INV-2601 Exchange rates +¥142,800",
+    "INV-2603 Exchange rates +¥99,000",
+    "INV-2605 Exchange rates +¥57,600",
+    "INV-2603 Fees +¥243,600",
+    "BK-0331 Fees +¥18,500",
+    "INV-2604 Disputes +¥690,800",
+    "INV-2610 Disputes +¥90,600",
+    "INV-2608 Unresolved +¥1,260,000",
+    "INV-2607 Unresolved +¥385,000",
+  ]
 }
 
 test "a dispute that the buyer corrects is posted to its purchases" {

@@ -1,17 +1,7 @@
 import test_tabs { BrowserTab, css, open_tab }
+import ./page_helpers { open_work_file, saved_file }
 
 with test_tabs
-
-pub fn saved_file(tab: BrowserTab) -> Text {
-  tab.click("Save the work to a file")
-  file = tab.downloads().last() else panic("it's downloaded")
-  file.body.utf8_lossy()
-}
-
-pub fn open_file(tab: BrowserTab, bytes: [u8]) {
-  tab.add_file("chosen.json", "application/json", bytes)
-  tab.type(css(".top-bar [type=file]"), "chosen.json")
-}
 
 fn with_a_note_and_corrections() -> BrowserTab {
   tab = open_tab("/")
@@ -29,7 +19,7 @@ test "unsigned work opens in another browser as it was, and stays after a reload
   expect tab.downloads()[0].name == "reconciliation-2026-03-31-draft.json"
 
   other = open_tab("/", browser: "home")
-  open_file(other, file)
+  open_work_file(other, file)
   other.reload()
   expect other.stored(:local, "workpaper") == tab.stored(:local, "workpaper")
   other.click("Correct")
@@ -39,10 +29,10 @@ test "unsigned work opens in another browser as it was, and stays after a reload
 test "opening a file asks before it replaces work, and Undo doesn't reach back past it" {
   file = saved_file(open_tab("/", browser: "home"))
   tab = with_a_note_and_corrections()
-  open_file(tab, file)
+  open_work_file(tab, file)
   tab.click("Cancel")
   expect tab.texts(css("#gap")) == ["¥1,166,400"]
-  open_file(tab, file)
+  open_work_file(tab, file)
   tab.click("Replace it")
   tab.click("Correct")
   expect tab.texts(css("#gap")) == ["¥7,923,500"] and tab.is_disabled("Undo")
@@ -57,7 +47,7 @@ test "any other file is refused with a sentence, and the work stays as it was" {
     file.bytes[..file.size / 2],
     [0x8b],
   ]
-  open_file(tab, others[each(0..4)])
+  open_work_file(tab, others[each(0..4)])
   expect tab.has_text(css(".toast"), "That isn’t a whole file of work that this page saved")
   expect tab.stored(:local, "workpaper") == before and not tab.is_disabled("Undo")
 }
@@ -70,7 +60,7 @@ test "the files that an earlier version signed open as signed, and offer the nex
   expect signed_files.size == 4
   (_, bytes) = signed_files[each(0..4)]
   tab = open_tab("/")
-  open_file(tab, bytes)
+  open_work_file(tab, bytes)
   tab.click("Sign off")
   expect tab.texts(css(".stage")) == ["Signed off on 9 Jan 2027 by Sato"]
   expect tab.is_visible("Start next month")

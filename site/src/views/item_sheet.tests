@@ -1,4 +1,5 @@
 import test_tabs { BrowserTab, css, open_tab }
+import ./page_helpers { open_with_ledgers }
 
 with test_tabs
 
@@ -77,15 +78,12 @@ test "a note whose document is renamed is shown until it's discarded" {
 }
 
 fn open_two_lots() -> BrowserTab {
-  tab = open_tab("/")
-  tab.click("Ledgers")
-  tab.type(
-    "Seller’s ledger",
+  tab = open_with_ledgers(
     "Ref,Date,Ccy,Amount,Rate,Shipped,Arrived\n"
       + "A,2026-03-10,USD,6000,150,2026-03-10,2026-03-20\n"
       + "A,2026-03-26,USD,4000,150,2026-03-26,2026-04-06",
+    "Ref,Date,Ccy,Amount,Rate\nA,2026-03-20,USD,6000,149",
   )
-  tab.type("Buyer’s ledger", "Ref,Date,Ccy,Amount,Rate\nA,2026-03-20,USD,6000,149")
   tab.click("Reconcile")
   tab
 }

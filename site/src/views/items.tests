@@ -1,15 +1,17 @@
-import test_tabs { css, open_tab, wait }
+import test_tabs { BrowserTab, css, open_tab, wait }
 import ../helpers {
   all_assigned_to, example_april, march_with, month_after, with_rows, with_suggestions,
 }
 import ../work { Workpaper }
-import ./start_next { open_on }
+import ./page_helpers { open_on, rows_shown }
 
 with test_tabs
 
+fn gaps(tab: BrowserTab) -> List<Text> { rows_shown(tab, ".reference, .items .gap", 2) }
+
 test "every document is listed once with its gap, the latest first" {
   tab = open_tab("/")
-  expect tab.texts(css(".reference, .items .gap")).chunks(2).map(row => row.join(" ")) == [
+  expect gaps(tab) == [
     "INV-2612 −¥940,000", "CN-0312 +¥476,800", "INV-2613 ¥0", "BK-0331 +¥18,500",
     "INV-2611 +¥880,200", "INV-2610 +¥1,812,000", "INV-2609 +¥2,797,200", "INV-2608 +¥1,260,000",
     "INV-2607 +¥385,000", "INV-2606 ¥0", "INV-2605 +¥57,600", "INV-2604 +¥690,800",
@@ -61,10 +63,6 @@ test "a line that's booked on the closing date is in the books, and the voyage's
   tab.type("Closing date", "2")
   expect tab.texts(css(".items .buyer > *")) == ["¥2,767,600", "USD 18,500.00"]
   expect (tab.attribute(css(".voyage .closing"), "style") else "").contains("left: 56.9%")
-}
-
-fn gaps(tab: test_tabs.BrowserTab) -> List<Text> {
-  tab.texts(css(".reference, .items .gap")).chunks(2).map(row => row.join(" "))
 }
 
 test "the agreed balance is one row, which opens to list what's in it" {

@@ -1,20 +1,13 @@
-import test_tabs { BrowserTab, css, open_tab }
+import test_tabs { css, open_tab }
+import ./page_helpers { open_with_ledgers }
 
 with test_tabs
 
 const headings = "Reference\tDate\tCurrency\tAmount\tRate\tShipped\tArrived\n"
 const sale = "A-1\t2026-03-20\tUSD\t1,000\t150\t2026-03-20\t2026-04-02\n"
 
-fn with_ledgers(seller: Str, buyer: Str) -> BrowserTab {
-  tab = open_tab("/")
-  tab.click("Ledgers")
-  tab.type("Seller’s ledger", seller)
-  tab.type("Buyer’s ledger", buyer)
-  tab
-}
-
 test "pasted ledgers are compared at the month end that's chosen" {
-  tab = with_ledgers(headings + sale, headings + "a1\t2026-04-02\tUSD\t1,000\t149")
+  tab = open_with_ledgers(headings + sale, headings + "a1\t2026-04-02\tUSD\t1,000\t149")
   expect tab.is_visible("1 line read, from 20 Mar 2026 to 20 Mar 2026")
   tab.type("Seller’s name", "Kaiyo")
   tab.type("Month end", "2026-04-30")
@@ -25,7 +18,7 @@ test "pasted ledgers are compared at the month end that's chosen" {
 }
 
 test "the usual terms decide who's suggested where a line has none" {
-  tab = with_ledgers(headings + sale, headings)
+  tab = open_with_ledgers(headings + sale, headings)
   tab.type("Where a line has no terms, ownership passes", "on arrival")
   tab.click("Compare the ledgers")
   tab.click("A-1")
@@ -33,7 +26,7 @@ test "the usual terms decide who's suggested where a line has none" {
 }
 
 test "a bad row is named, and the figures warn that it's missing" {
-  tab = with_ledgers(headings + sale + "A-2\t2026-03-21\tUSD\t5", headings)
+  tab = open_with_ledgers(headings + sale + "A-2\t2026-03-21\tUSD\t5", headings)
   expect tab.is_visible("Line 3: It needs a Rate or a Yen value.")
   tab.click("Compare the ledgers")
   expect tab.is_visible("These figures are incomplete, because the ledgers have 1 problem.")
@@ -42,13 +35,13 @@ test "a bad row is named, and the figures warn that it's missing" {
 }
 
 test "a title is passed over, and the page says so" {
-  tab = with_ledgers("Receivables\nMarch 2026\n{headings}{sale}", headings)
+  tab = open_with_ledgers("Receivables\nMarch 2026\n{headings}{sale}", headings)
   expect tab.texts(css(".what-was-read .warning"))
     == ["Passed over as a title: 2 rows above the headings"]
 }
 
 test "Undo brings back a ledger that was pasted over" {
-  tab = with_ledgers("", "")
+  tab = open_with_ledgers("", "")
   tab.click("Reconcile")
   expect tab.is_visible("There’s nothing to compare yet")
   tab.click("Paste the ledgers")
@@ -58,7 +51,7 @@ test "Undo brings back a ledger that was pasted over" {
 }
 
 test "a tab that's typed into a ledger is saved like any other key" {
-  tab = with_ledgers("Reference", "")
+  tab = open_with_ledgers("Reference", "")
   tab.press_in("Seller’s ledger", "tab")
   typed = tab.value("Seller’s ledger")
   expect typed.has('\t')
@@ -68,7 +61,7 @@ test "a tab that's typed into a ledger is saved like any other key" {
 }
 
 test "a file can be dropped on a ledger, unless it isn't UTF-8" {
-  tab = with_ledgers("", "")
+  tab = open_with_ledgers("", "")
   tab.add_file(
     "march.csv",
     "text/csv",
@@ -83,7 +76,7 @@ test "a file can be dropped on a ledger, unless it isn't UTF-8" {
 }
 
 test "amounts that differ aren't called agreed because their yen happen to match" {
-  tab = with_ledgers(headings + sale, headings + "A-1\t2026-03-20\tUSD\t1,200\t125")
+  tab = open_with_ledgers(headings + sale, headings + "A-1\t2026-03-20\tUSD\t1,200\t125")
   tab.click("Compare the ledgers")
   expect tab.texts(css(".chips")) == ["The yen agree, but the amounts don’t"]
 }
@@ -96,7 +89,7 @@ test "long ledgers are counted to their last rows, on the page and in its export
     bought.add("R{at}\t2026-03-20\tUSD\t{if at == 600 { 90 } else { 100 }}\t148\n")
   }
 
-  tab = with_ledgers("", "")
+  tab = open_with_ledgers("", "")
   tab.paste("Seller’s ledger", sold)
   tab.paste("Buyer’s ledger", bought)
   expect tab.texts(css(".what-was-read"))
@@ -113,7 +106,7 @@ test "long ledgers are counted to their last rows, on the page and in its export
 
 // In thousandths, these amounts are past what a JavaScript number holds exactly.
 test "the largest ledgers are still right to the yen" {
-  tab = with_ledgers(
+  tab = open_with_ledgers(
     headings + "A\t2026-03-20\tIDR\t999,999,999,999,999.999\t1\t2026-03-20\t2026-04-02",
     headings + "A\t2026-04-02\tIDR\t999,999,999,999,999.998\t1",
   )
@@ -124,7 +117,7 @@ test "the largest ledgers are still right to the yen" {
 }
 
 test "Undo brings back what was typed, after a file of about its size has replaced it" {
-  tab = with_ledgers(headings + sale, "")
+  tab = open_with_ledgers(headings + sale, "")
   tab.add_file("old.tsv", "text/plain", (headings + sale.replace("-20", "-19")).bytes)
   tab.drop_files(css(".ledger-buyer"), ["old.tsv"])
   tab.type("Buyer’s ledger", headings + sale)
@@ -149,7 +142,7 @@ test "Undo goes back through every ledger that was opened, however little they d
 }
 
 test "keys in a row are undone together, and each paste by itself" {
-  tab = with_ledgers("", "")
+  tab = open_with_ledgers("", "")
   tab.type("Seller’s ledger", "Ref")
   tab.paste("Seller’s ledger", "er")
   tab.press_in("Seller’s ledger", "e")
@@ -166,7 +159,7 @@ const revalued_sale =
   "{with_yen}A;2026-03-02;USD;1000;150\nFX-03;2026-03-31;USD;;;2,000;Revaluation;A\n"
 
 test "a revaluation is shown on its invoice, or by itself with no partner to choose" {
-  tab = with_ledgers(
+  tab = open_with_ledgers(
     revalued_sale,
     "{with_yen}A;2026-03-09;USD;1000;152\nRV-9;2026-03-31;USD;0;;▲500;評価替",
   )
@@ -203,7 +196,7 @@ test "revaluations that are refused are named, and stop the sign-off" {
     F;2026-03-31;JPY;;;2000;Revaluation
     F;2026-03-31;USD;;152;;Revaluation
     """
-  tab = with_ledgers(with_yen + rows, with_yen + "A;2026-03-09;USD;1000;152")
+  tab = open_with_ledgers(with_yen + rows, with_yen + "A;2026-03-09;USD;1000;152")
   expect tab.texts(css(".what-was-read .danger")) == [
     "Line 2: It’s a Revaluation, so its Amount has to be blank or zero.",
     "Line 3: It’s a Revaluation, so its Fee has to be blank or zero.",

@@ -1,4 +1,5 @@
 import test_tabs { css, open_tab }
+import ./page_helpers { open_with_ledgers }
 
 with test_tabs
 
@@ -47,10 +48,10 @@ test "two documents that only share a number, in different currencies, can be se
 
 test "two documents that may be one shipment name each other, and are left to the accountant" {
   headings = "Ref,Date,Ccy,Amount,Rate,Shipped,Arrived\n"
-  tab = open_tab("/")
-  tab.click("Ledgers")
-  tab.type("Seller’s ledger", "{headings}INV-1,2026-03-25,USD,10000,150,2026-03-25,2026-04-06")
-  tab.type("Buyer’s ledger", "{headings}PO-7,2026-03-26,USD,9900,150,2026-03-25,2026-04-06")
+  tab = open_with_ledgers(
+    "{headings}INV-1,2026-03-25,USD,10000,150,2026-03-25,2026-04-06",
+    "{headings}PO-7,2026-03-26,USD,9900,150,2026-03-25,2026-04-06",
+  )
   tab.click("Correct")
   expect tab.is_visible("0 of 2 differences assigned") and tab.is_visible("Go to sign-off")
   tab.click("Buyer corrects INV-1, Goods in transit")
@@ -69,10 +70,10 @@ test "two documents that may be one shipment name each other, and are left to th
 
 test "two fees that may be one name each other, and either can be assigned by hand" {
   sale = "Ref,Date,Ccy,Amount,Rate,Type,Applies to\nA,2026-03-05,USD,1000,150,,\n"
-  tab = open_tab("/")
-  tab.click("Ledgers")
-  tab.type("Seller’s ledger", "{sale}F-1,2026-03-09,USD,25,150,Fee,A")
-  tab.type("Buyer’s ledger", "{sale}FR-9,2026-03-09,USD,25,150,Fee,")
+  tab = open_with_ledgers(
+    "{sale}F-1,2026-03-09,USD,25,150,Fee,A",
+    "{sale}FR-9,2026-03-09,USD,25,150,Fee,",
+  )
   tab.click("Correct")
   expect tab.is_visible("0 of 2 differences assigned") and tab.is_visible("Go to sign-off")
   tab.click("Seller corrects A, Fees")
@@ -91,10 +92,7 @@ test "a cancelled invoice says so, and can be set apart from its credit note" {
   headings = "Ref;Date;Ccy;Amount;Rate;Type;Applies to;Shipped;Arrived\n"
   rows =
     "A;2026-03-25;USD;1000;150;;;2026-03-25;2026-04-06\nCN-1;2026-03-26;USD;1000;152;Credit note;A"
-  tab = open_tab("/")
-  tab.click("Ledgers")
-  tab.type("Seller’s ledger", headings + rows)
-  tab.type("Buyer’s ledger", headings)
+  tab = open_with_ledgers(headings + rows, headings)
   tab.click("Reconcile")
   tab.click("A")
   expect tab.texts(css(".heading p, .story, .difference .layer-chip")) == [

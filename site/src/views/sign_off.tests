@@ -1,4 +1,5 @@
 import test_tabs { BrowserTab, css, open_tab }
+import ./page_helpers { rows_shown }
 
 with test_tabs
 
@@ -12,7 +13,7 @@ fn ready_to_sign() -> BrowserTab {
   tab
 }
 
-fn signed() -> BrowserTab {
+fn open_and_sign() -> BrowserTab {
   tab = ready_to_sign()
   tab.type("Prepared by", " Sato Emi ")
   tab.click(carry_forward)
@@ -21,7 +22,7 @@ fn signed() -> BrowserTab {
 }
 
 test "the statement shows the gap, its layers and the corrected balances" {
-  expect ready_to_sign().texts(css("dt, dd")).chunks(2).map(row => row.join(" ")) == [
+  expect rows_shown(ready_to_sign(), "dt, dd", 2) == [
     "Seller’s receivable ¥50,082,200", "Buyer’s payable ¥42,158,700", "Gap ¥7,923,500",
     "Goods in transit ¥4,935,600", "Exchange rates ¥299,400", "Fees ¥262,100", "Disputes ¥781,400",
     "Unresolved ¥1,645,000", "All layers ¥7,923,500",
@@ -64,7 +65,7 @@ test "a closing date that was left moved is pointed out before signing" {
 }
 
 test "signed work is locked in every tab, until it's reopened" {
-  tab = signed()
+  tab = open_and_sign()
   expect tab.texts(css(".stage"))[0].ends_with(" by Sato Emi") and tab.count(css(".seal")) == 1
   expect tab.is_disabled("Undo")
 
@@ -82,7 +83,7 @@ test "signed work is locked in every tab, until it's reopened" {
 }
 
 test "an export says whether it's signed, and has the page's figures" {
-  tab = signed()
+  tab = open_and_sign()
   tab.click("Spreadsheet (CSV)")
   tab.click("Reopen")
   tab.click("Withdraw the sign-off")
@@ -107,7 +108,7 @@ test "a tick lapses when another tab changes what's open" {
 }
 
 test "the printable document that's downloaded has the documents and the sign-off" {
-  tab = signed()
+  tab = open_and_sign()
   tab.click("Printable document")
   [page] = tab.downloads() else panic("there's one")
   expect page.name == "reconciliation-2026-03-31-signed.html" and page.body.contains("by Sato Emi")
@@ -134,7 +135,7 @@ fn expect_exports(tab: BrowserTab, stage: Str) {
 }
 
 test "figures that have changed aren't exported under the old signature" {
-  tab = signed()
+  tab = open_and_sign()
   tab.reload()
   expect tab.count(css(".notice.trouble")) == 0
   expect_exports(tab, "signed")
@@ -153,7 +154,7 @@ fn expect_on_every_screen(tab: BrowserTab, warning: Str) {
 }
 
 fn signed_totals(tab: BrowserTab) -> List<Text> {
-  tab.texts(css(".signed-totals tbody :is(th, td)")).chunks(3).map(row => row.join(" "))
+  rows_shown(tab, ".signed-totals tbody :is(th, td)", 3)
 }
 
 fn expect_to_be_signed_again(tab: BrowserTab) {
@@ -169,7 +170,7 @@ fn expect_to_be_signed_again(tab: BrowserTab) {
 
 test "every screen says that signed figures have changed, until they're signed again" {
   set_time_limit(120s)
-  tab = signed()
+  tab = open_and_sign()
   alter_saved(tab, "6,480,000", "6,490,000")
   expect_on_every_screen(tab, "The figures have changed since this was signed.")
   expect signed_totals(tab) == [
@@ -185,7 +186,7 @@ test "every screen says that signed figures have changed, until they're signed a
 }
 
 test "a change of pairing is noticed though the totals are the same" {
-  tab = signed()
+  tab = open_and_sign()
   alter_saved(tab, "PO-88213", "inv 2605")
   expect_exports(tab, "draft")
   expect tab.texts(css(".signed-totals :is(p, strong)"))

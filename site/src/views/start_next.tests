@@ -1,18 +1,13 @@
-import json
 import test_tabs { BrowserTab, css, open_tab }
 import ../helpers {
   april_rows, example_april, go_on, march_with, month_after, signed, with_rows, with_suggestions,
 }
 import ../sample
+import ./page_helpers {
+  expect_screens_to_fit, open_on, open_work_file, rows_shown, saved_file, type_ledgers,
+}
 
 with test_tabs
-
-pub fn open_on(paper: Workpaper) -> BrowserTab {
-  tab = open_tab("/")
-  tab.store(:local, "workpaper", json.encode(paper))
-  tab.reload()
-  tab
-}
 
 fn sign_with_suggestions(tab: BrowserTab, count: Int) {
   tab.click("Correct")
@@ -31,7 +26,7 @@ fn start_next(tab: BrowserTab) {
 
 fn roll_forward(tab: BrowserTab) -> List<Text> {
   tab.click("Sign off")
-  tab.texts(css(".paper :is(dt, dd)")).chunks(2).map(row => row.join(" "))[..10]
+  rows_shown(tab, ".paper :is(dt, dd)", 2)[..10]
 }
 
 const april_rolled: List<Text> = [
@@ -49,8 +44,7 @@ test "the example goes from March through April to May" {
   expect tab.value("Month end") == "2026-04-30" and tab.value("Seller’s ledger") == ""
   expect tab.value("Buyer’s name") == "Asanagi Asia, Singapore" and tab.is_disabled("Undo")
   expect not tab.is_visible("Close on 31 Mar 2026")
-  tab.type("Seller’s ledger", april_rows(:seller))
-  tab.type("Buyer’s ledger", april_rows(:buyer))
+  type_ledgers(tab, april_rows(:seller), april_rows(:buyer))
   expect roll_forward(tab) == april_rolled
 
   sign_with_suggestions(tab, 3)
@@ -68,7 +62,7 @@ test "the file that it downloads is the signed month, in a fresh browser" {
   start_next(tab)
 
   fresh = open_tab("/", browser: "home")
-  files.open_file(fresh, tab.downloads()[0].body)
+  open_work_file(fresh, tab.downloads()[0].body)
   expect fresh.texts(css("#gap")) == ["¥7,923,500"] and fresh.is_disabled("Closing date")
   fresh.click("Sign off")
   fresh.click("Spreadsheet (CSV)")
@@ -78,7 +72,7 @@ test "the file that it downloads is the signed month, in a fresh browser" {
 
 test "an unsigned April's file has all its figures, and doesn't offer the next month" {
   fresh = open_tab("/", browser: "home")
-  files.open_file(fresh, files.saved_file(open_on(Workpaper(example_april()))))
+  open_work_file(fresh, saved_file(open_on(Workpaper(example_april()))))
   expect fresh.texts(css("#gap")) == ["¥2,088,700"] and roll_forward(fresh) == april_rolled
   expect not fresh.is_visible("Start next month")
 }
@@ -175,13 +169,6 @@ test "a month that has only an agreed balance is shown, and isn't replaced witho
 test "a later month fits a phone and a laptop, and survives being used at random" {
   set_time_limit(120s)
   tab = open_on(Workpaper(example_april()))
-  for width in [390, 1024] {
-    tab.resize(width, 800)
-    for screen in ["Ledgers", "Reconcile", "Correct", "Sign off"] {
-      tab.click(screen)
-      expect not tab.overflows_horizontally(css("html"))
-    }
-  }
-
+  expect_screens_to_fit(tab)
   tab.run_random_steps(60)
 }

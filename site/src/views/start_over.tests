@@ -1,4 +1,5 @@
-import test_tabs { BrowserTab, css, open_tab }
+import test_tabs { css, open_tab }
+import ./page_helpers { type_ledgers }
 
 with test_tabs
 
@@ -44,18 +45,12 @@ test "signed work is only replaced if she agrees, even if it's the untouched exa
   expect tab.texts(css(".stage"))[0].ends_with(" by Sato")
 }
 
-fn empty_the_ledgers(tab: BrowserTab) {
-  tab.click("Ledgers")
-  tab.type("Seller’s ledger", "")
-  tab.type("Buyer’s ledger", "")
-}
-
 test "notes aren't erased without asking, just because the ledgers have been emptied" {
   tab = open_tab("/")
   tab.click("INV-2604")
   tab.type("Note for the reconciliation", "Asked Lim")
   tab.click("Close")
-  empty_the_ledgers(tab)
+  type_ledgers(tab, "", "")
   tab.click("Load the example")
   expect tab.is_visible("Replace it")
 }
@@ -80,7 +75,7 @@ test "she's asked before anything that she entered is erased, and only then" {
     }
 
     tab.click("Close")
-    empty_the_ledgers(tab)
+    type_ledgers(tab, "", "")
   }
 
   if entered == :name { tab.type("Seller’s name", "Kaiyo") }
