@@ -31,6 +31,15 @@ pub fn invoice(side: Side, dollars: Amount, yen: Int, reference: Str = "A-1") ->
   }
 }
 
+// The same, at 150.
+pub fn sold(reference: Str, dollars: Amount) -> Line {
+  invoice(:seller, dollars, dollars.to_int(:down) * 150, reference: reference)
+}
+
+pub fn bought(reference: Str, dollars: Amount) -> Line {
+  Line { ..sold(reference, dollars), side: :buyer }
+}
+
 // A revaluation in dollars, booked on 31 March.
 pub fn revaluation(
   side: Side,

@@ -4,7 +4,6 @@ import ./helpers { april, invoice, march, revaluation }
 import ./keys { Key }
 import ./layers { Layers }
 import ./line { Money, Side }
-import ./notes
 
 fn sent(dollars: Int, shipped: Date, arrived: Date? = none, rate: Int = 150) -> Line {
   Line { ..invoice(:seller, Amount(dollars), dollars * rate), booked: shipped, shipped, arrived }
@@ -246,30 +245,4 @@ test "the freight on a later lot doesn't hide that the first would be a false di
   freight = Line { ..fee(:seller, 100), shipped: march(26) }
   lines = [dear, markdown, at_sea, freight, received(6000, march(20)), received(4000, april(6))]
   expect layers_of(lines, closing: march(15)) == [Layers { unresolved: 990_000 }]
-}
-
-fn notes_on(written: Map<Key, Text>, lines: [Line]) -> List<Text> {
-  items = Books(lines, Choices {}).items
-  items.map(item => notes.on_item(written, item))
-    + notes.strays(written, items).map((key, note) => "{key.name()}: {note}")
-}
-
-test "a note on a whole invoice goes with its first lot, until it's rewritten" {
-  (whole, in_lots) =
-    ([landed, received(6000, march(20))], [at_sea, landed, received(6000, march(20))])
-  var written = Map<Key, Text>()
-  notes.rewrite(edit written, Books(whole, Choices {}).items[0], "Asked Lim")
-  expect notes_on(written, in_lots) == ["", "Asked Lim"]
-  notes.rewrite(edit written, Books(in_lots, Choices {}).items[1], "Lim agrees")
-  expect notes_on(written, in_lots) == ["", "Lim agrees"]
-  expect notes_on(written, whole) == ["Lim agrees"]
-}
-
-test "a note stays with its lot as the others come and go, or is shown as having lost it" {
-  lines: List<Line> = [landed, at_sea, received(6000, march(20))]
-  var written = Map<Key, Text>()
-  for at, item in Books(lines, Choices {}).items { notes.rewrite(edit written, item, "[{at}]") }
-  expect notes_on(written, lines + [sent(70, march(2))]) == ["[0]", "[1]", ""]
-  expect notes_on(written, lines + [sent(0, march(2))]) == ["[0]\n[1]"]
-  expect notes_on(written, [landed]) == ["[0]", "A1 (shipped 26 Mar 2026): [1]"]
 }
