@@ -2,7 +2,7 @@
 import time { Date }
 import ./facts { is_cancelled, is_one_currency, is_sent_ahead, is_under_way, needs_a_person }
 import ./item { Item }
-import ./line { Line, Side, outward }
+import ./line { Line, Side, exact_gap, outward }
 import ./tally { Tally }
 
 // Where a case holds a side, that's the one that has booked the goods.
@@ -25,6 +25,11 @@ pub data Diagnosis { finding: Finding, lines: List<Line> }
 // answer, so an invoice that's credited in full goes by what's booked so far, once anything is.
 pub fn Diagnosis.new(item: Item, closing: Date) -> Diagnosis {
   claim (result.finding is :cancelled(_)) == is_cancelled(item, closing)
+  claim if not is_cancelled(item, closing) { result.finding == diagnose(result.lines, closing) }
+
+  // Only an invoice that's credited in full leaves any line out, and then just its later ones.
+  claim if item.basis != :credited { result.lines == item.lines }
+  claim exact_gap(result.lines, closing) == exact_gap(item.lines, closing)
   claim every line in item.lines {
     if line.booked <= closing { result.lines.has(line) }
   }

@@ -1,6 +1,8 @@
 // The lines of both ledgers that are about one piece of trade.
+import time { Date }
+import ./facts { booked_yen }
 import ./keys { Key, Lot }
-import ./line { Line }
+import ./line { Line, Side }
 import ./lots
 import ./pairing { Basis }
 
@@ -11,6 +13,12 @@ pub data Item { id: Key, basis: Basis, lot: Lot?, lines: List<Line>, documents: 
 
 // A lot without the dates of the fee lines that are for another lot's voyage.
 pub fn Item.with_own_dates(self) -> Item {
+  claim every side: Side {
+    every closing: Date {
+      booked_yen(result.lines, side, closing) == booked_yen(@lines, side, closing)
+    }
+  }
+
   shipped = @lot?.shipped else return self
   Item { ..self, lines: @lines.map(line => lots.with_own_dates(line, shipped)) }
 }

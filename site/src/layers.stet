@@ -200,6 +200,8 @@ pub fn explain(lines: [Line], closing: Date) -> Layers {
 
 // What the finding doesn't account for is unresolved.
 pub fn split_gap(finding: Finding, lines: [Line], closing: Date) -> Layers {
+  claim result.exact_total() == exact_gap(lines, closing)
+
   now = Tally.at(lines, closing)
   var layers = match finding {
     :amounts_agree if has_only_revaluations(lines) and is_foreign(lines) => Layers {
