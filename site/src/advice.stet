@@ -3,7 +3,7 @@ import time { Date }
 import ./books { Explained, Statement }
 import ./corrections { Assignments, differences_in }
 import ./facts { is_cancelled }
-import ./finding
+import ./finding { Diagnosis }
 import ./layers { Layer }
 import ./line { Line, Ownership, Side }
 import ./lookalikes { Lookalike }
@@ -14,21 +14,20 @@ import ./tally { Tally }
 fn suggest(lines: [Line], layer: Layer, closing: Date, usual: Ownership) -> Side? {
   claim if layer == :dispute { result is none }
 
-  now = Tally.at(lines, closing)
   match layer {
     :transit => side_out_of_step(lines, closing, usual)
     :exchange => Side.buyer
-    :fees => if now.seller.fees.yen.abs() < now.buyer.fees.yen.abs() {
-      Side.seller
-    } else {
-      Side.buyer
-    }
+    :fees => side_with_smaller_fees(Tally.at(lines, closing))
     :dispute => none
     :unresolved => {
       if not Tally.in_the_end(lines).totals_agree() { return none }
       if finding.has_one_currency(lines) { side_out_of_step(lines, closing, usual) } else { none }
     }
   }
+}
+
+fn side_with_smaller_fees(now: Tally) -> Side {
+  if now.seller.fees.yen.abs() < now.buyer.fees.yen.abs() { :seller } else { :buyer }
 }
 
 // If the goods have changed hands, one side is late. If they haven't, the other is early.
@@ -68,9 +67,12 @@ pub fn suggestions(statement: Statement, assigned: Assignments, usual: Ownership
   alike = lookalikes.find(statement)
   var suggested: Assignments = Map()
   for explained in statement.explained_items {
-    if explained.diagnosis.finding is :cancelled(_) { continue }
+    differences = differences_in(explained)
+    if differences.is_empty() { continue }
+    diagnosis = Diagnosis(explained.item, statement.closing)
+    if diagnosis.finding is :cancelled(_) { continue }
 
-    for difference in differences_in(explained) {
+    for difference in differences {
       if assigned.has(difference) { continue }
       if alike.get(explained.item.id) is some(found)
           and found.any(one => is_held_back(explained, difference.layer, one, statement.closing)) {
@@ -78,7 +80,7 @@ pub fn suggestions(statement: Statement, assigned: Assignments, usual: Ownership
       }
 
       suggested[difference] =
-        suggest(explained.diagnosis.lines, difference.layer, statement.closing, usual) else continue
+        suggest(diagnosis.lines, difference.layer, statement.closing, usual) else continue
     }
   }
 

@@ -131,13 +131,7 @@ pub data Applied { posted: Posted, excess: Int }
 
 // An item on one closing date. `layers` are what's left of the lines' own, `uncorrected`, after the
 // `earlier` corrections.
-pub data Explained {
-  item: Item,
-  diagnosis: Diagnosis,
-  uncorrected: Layers,
-  layers: Layers,
-  earlier: List<Applied> = [],
-}
+pub data Explained { item: Item, uncorrected: Layers, layers: Layers, earlier: List<Applied> = [] }
 
 // What the item has in one side's balance.
 pub fn Explained.balance(self, side: Side, closing: Date) -> Int {
@@ -161,8 +155,7 @@ spec fn is_balanced(explained: Explained, closing: Date) -> Bool {
 }
 
 fn Explained.take_off(edit self, posted: Posted) {
-  claim @item == old @item and @diagnosis == old @diagnosis
-  claim @uncorrected == old @uncorrected and not @earlier.is_empty()
+  claim @item == old @item and @uncorrected == old @uncorrected and not @earlier.is_empty()
   claim is_within(@layers, old @layers)
 
   // Only its own layer and Unresolved change, and its own as far as zero.
@@ -196,12 +189,11 @@ fn explain_item(item: Item, closing: Date) -> Explained {
 
   // Whatever is left of a cancelled invoice is unresolved. Any other item is as its diagnosis's
   // lines explain it, and those are all of its own unless it's credited in full.
-  claim result.diagnosis == Diagnosis(result.item, closing)
   claim if item.basis != :credited { result.layers == explain(result.item.lines, closing) }
   claim if is_cancelled(item, closing) {
     result.layers == Layers { unresolved: result.layers.unresolved }
   } else {
-    result.layers == explain(result.diagnosis.lines, closing)
+    result.layers == explain(Diagnosis(item.with_own_dates(), closing).lines, closing)
   }
 
   claim result.uncorrected == result.layers and result.earlier.is_empty()
@@ -232,7 +224,7 @@ fn explain_item(item: Item, closing: Date) -> Explained {
   own = item.with_own_dates()
   diagnosis = Diagnosis(own, closing)
   layers = split_gap(diagnosis.finding, diagnosis.lines, closing)
-  Explained { item: own, diagnosis, uncorrected: layers, layers }
+  Explained { item: own, uncorrected: layers, layers }
 }
 
 // `agreed_earlier` is in both balances, and in no item.
@@ -261,11 +253,6 @@ pub type Statement {
 
   // An earlier correction never creates or enlarges a transit, exchange, fee or dispute layer.
   claim every explained in @explained_items { is_within(explained.layers, explained.uncorrected) }
-
-  // An item is found to be cancelled just if it is.
-  claim every explained in @explained_items {
-    (explained.diagnosis.finding is :cancelled(_)) == is_cancelled(explained.item, @closing)
-  }
 
 pub fn Statement.gap(self) -> Int { @seller_balance - @buyer_balance }
 
@@ -340,7 +327,6 @@ fn Books.with_corrections(
 // An item is as its lines explain it, but for what earlier corrections have taken off.
 spec fn is_corrected_from(explained: Explained, booked: Explained) -> Bool {
   explained.item == booked.item
-    and explained.diagnosis == booked.diagnosis
     and explained.uncorrected == booked.layers
     and is_within(explained.layers, booked.layers)
     and if explained.earlier.is_empty() { explained.layers == booked.layers }

@@ -8,7 +8,7 @@ import ./facts {
   needs_a_person, opposite, revalued_yen, total_excess,
 }
 import ./finding { Finding, diagnose, has_only_revaluations }
-import ./line { Line, Money, Side, exact_gap, gap, revalued, yen_code }
+import ./line { Line, Money, Side, balance, exact_gap, gap, revalued, yen_code }
 import ./tally { Tally }
 
 // Two valuations of one amount that are further apart than this are likelier to be a slip of the
@@ -202,17 +202,19 @@ pub fn explain(lines: [Line], closing: Date) -> Layers {
 pub fn split_gap(finding: Finding, lines: [Line], closing: Date) -> Layers {
   claim result.exact_total() == exact_gap(lines, closing)
 
-  now = Tally.at(lines, closing)
   var layers = match finding {
     :amounts_agree if has_only_revaluations(lines) and is_foreign(lines) => Layers {
       exchange: gap(lines, closing),
     }
-    :amounts_agree => Layers { exchange: rate_effect(lines, now.seller.yen(), now.buyer.yen()) }
-    :fees_differ => Layers {
-      exchange: rate_effect(lines, now.seller.goods.yen, now.buyer.goods.yen),
-      fees: now.fees_gap(),
+    :amounts_agree => Layers {
+      exchange: rate_effect(
+        lines,
+        balance(lines, :seller, closing),
+        balance(lines, :buyer, closing),
+      ),
     }
-    :amounts_differ => dispute_layers(now)
+    :fees_differ => fee_layers(lines, Tally.at(lines, closing))
+    :amounts_differ => dispute_layers(Tally.at(lines, closing))
     :in_transit(side) => transit_layers(lines, closing, side)
     :not_yet_booked
       | :currencies_differ
@@ -234,6 +236,14 @@ fn rate_effect(lines: [Line], seller_yen: Int, buyer_yen: Int) -> Int {
 }
 
 fn is_foreign(lines: [Line]) -> Bool { lines.all(line => line.currency != yen_code) }
+
+// The goods agree, so rates may still be blamed for those.
+fn fee_layers(lines: [Line], now: Tally) -> Layers {
+  Layers {
+    exchange: rate_effect(lines, now.seller.goods.yen, now.buyer.goods.yen),
+    fees: now.fees_gap(),
+  }
+}
 
 // Until the amounts are agreed, whatever the rates contribute stays part of the dispute.
 fn dispute_layers(now: Tally) -> Layers {

@@ -15,7 +15,7 @@ pub const of_agreed_balance =
 
 // What its lines say, what it may be the same as, and what earlier months have done about it.
 pub fn tell_all(explained: Explained, closing: Date, usual: Ownership, alike: Lookalikes) -> Text {
-  tell(explained.diagnosis, explained.uncorrected, closing, usual)
+  tell(Diagnosis(explained.item, closing), explained.uncorrected, closing, usual)
     + (alike.get(explained.item.id) else []).map(possible_double).join("")
     + explained.earlier.map(earlier_correction).join("")
     + (summary.differs_since(explained).map(day => " Differing since {show.date(day)}.") else "")

@@ -6,7 +6,7 @@ import ../agreed { agreed_label }
 import ../books { Explained }
 import ../corrections { differences_in }
 import ../desk
-import ../finding { amounts_agree }
+import ../finding { Diagnosis, amounts_agree }
 import ../layers { Layer }
 import ../line { Side }
 import ../show
@@ -213,7 +213,7 @@ view Chips(explained: Explained) {
     }
     if @differences.is_empty() {
       <span class="muted">
-        match explained.diagnosis.finding {
+        match Diagnosis(explained.item, desk.closing).finding {
           :not_yet_booked => "After the close"
           _ if not explained.earlier.is_empty() => "Agreed, once corrected"
           _ if amounts_agree(explained.item.lines, desk.closing) => "Agreed"
