@@ -33,6 +33,11 @@ test "README.md's month has something in each layer, and three suggestions for t
   expect suggested(work)
     == [(:buyer, :exchange, 1000), (:buyer, :fees, 3750), (:buyer, :transit, 450_000)]
   expect corrected_balances(with_suggestions(work)) == (943_750, 888_750)
+
+  headings = buyers_march.lines()[0]
+  next = pasted(go_on(work), headings, "{headings}\nC,2026-04-06,USD,3000,150")
+  expect booked_balances(next) == (943_750, 888_750)
+  expect statement_of(next).totals == Layers { dispute: 15_000, unresolved: 40_000 }
 }
 
 test "a lone fee that's like both a lone fee and an invoice's names them in that order" {
