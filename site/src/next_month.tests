@@ -1,7 +1,7 @@
 import ./advice
 import ./helpers {
-  all_assigned_to, april, example_april, march, march_with, may, month_after, report_on, signed,
-  statement_of, through_a_file, with_rows, with_suggestions,
+  all_assigned_to, april, example_april, layers_in, march, march_with, may, month_after, report_on,
+  signed, statement_of, through_a_file, with_rows, with_suggestions,
 }
 import ./layers { Layer, Layers }
 import ./line { Kind, Line }
@@ -301,6 +301,24 @@ fn item_with(statement: Statement, line: Line) -> Int? {
   )
 }
 
+// A line is known by its row. But lots are found afresh, so two of the buyer's lines that have the
+// same dates and values may change lots with each other.
+fn members(item: Item) -> List<Text> {
+  item.lines
+    .map(line => if item.lot is not none and line.is_invoice_of(:buyer) {
+      "{Line { ..line, number: 0, applies_to: "", origin: :this_month }}"
+    } else {
+      "{line.side.name} {line.number}"
+    })
+    .sorted()
+}
+
+test "equal lines of the buyer's leave equal lots agreed, whichever each goes with" {
+  later_lot = "A;2026-03-26;USD;10;150;;;2026-03-26\n"
+  first = march_with(later_lot + "A;2026-03-26;USD;10;150;;;2026-03-11", later_lot + later_lot)
+  for work in [first, month_after(first)] { expect layers_in(work) == [Layers {}, Layers {}] }
+}
+
 test "a month that was wholly corrected leaves no difference, but for timing" (
   month: Month,
   side: Side,
@@ -319,11 +337,9 @@ test "a month that was wholly corrected leaves no difference, but for timing" (
   (before, now) = (statement_of(first), statement_of(second))
   for explained in before.explained_items {
     // Its lines are still one item, which differs only by what was reversed.
-    places = Set.of(explained.item.lines.map(line => item_with(now, line)))
-    expect places.size == 1
-    later =
-      now.explained_items[item_with(now, explained.item.lines[0]) else panic("it came forward")]
-    expect later.item.lines.size == explained.item.lines.size
+    main = summary.main_line(explained.item.lines)
+    later = now.explained_items[item_with(now, main) else panic("it came forward")]
+    expect members(later.item) == members(explained.item)
       and later.item.basis == explained.item.basis
     reversed = opening_of(second).reversals
       .map(reversal => reversal.reversed.difference)
